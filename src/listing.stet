@@ -1,0 +1,140 @@
+// Reads the file that an agent edits. A hidden address goes no further than this module, so the
+// rest of the program has no way to send one.
+import json { Json }
+import unicode
+
+pub table Status | is_on_market: Bool | label: Str {
+  draft          | false              | "draft"
+  for_sale       | true               | "for sale"
+  under_offer    | true               | "under offer"
+  sold           | false              | "sold"
+  withdrawn      | false              | "taken off the market"
+}
+
+pub Status is Json
+
+pub type Price = Int where it > 0
+pub type Bedrooms = Int where it >= 0
+type Filled = Text where not it.is_blank(), "can't be blank"
+
+// `is_hidden` has no default, so an address is never shown just because the field was forgotten.
+data Address is Json { street: Filled, town: Filled, postcode: Text? = none, is_hidden: Bool }
+
+data ListingFile is Json {
+  status: Status,
+  title: Filled,
+  description: Text = "",
+  price: Price,
+  bedrooms: Bedrooms? = none,
+  address: Address,
+  photos: List<Text> = [],
+  priority: Int = 0,
+}
+
+data StatusOnly is Json { status: Status }
+
+// All that a portal may be told about a home, apart from its photos.
+pub data Details {
+  status: Status,
+  title: Text,
+  description: Text,
+  price: Price,
+  bedrooms: Bedrooms?,
+  street: Text?,
+  town: Text,
+  postcode: Text?,
+}
+
+pub Details is Json
+
+pub data Listing { details: Details, priority: Int, photo_names: List<Text> }
+
+pub type Reading =
+  | on_market(Listing)
+  | off_market(Status)
+  | reveals_address  // The address is hidden, but the listing's own words give it away.
+  | unreadable(Text)
+
+pub fn parse(contents: Str) -> Reading {
+  // A sale counts even if something else in the file is wrong.
+  if json.try_decode<StatusOnly>(contents) is some(only) and not only.status.is_on_market {
+    return :off_market(only.status)
+  }
+
+  file = json.decode_strict<ListingFile>(contents) catch e { return :unreadable("{e}") }
+  for_portals(file)
+}
+
+fn for_portals(file: ListingFile) -> Reading {
+  // A hidden address is left out, and none of the texts that are sent mentions it.
+  claim if result is :on_market(listing) and file.address.is_hidden {
+    listing.details.street is none
+      and listing.details.postcode is none
+      and not file.address.is_mentioned_in(listing.details.title)
+      and not file.address.is_mentioned_in(listing.details.description)
+      and not file.address.is_mentioned_in(listing.details.town)
+  }
+
+  claim if not file.address.is_hidden {
+    result is :on_market(listing) and listing.details.street == file.address.street
+  }
+
+  address = file.address
+  is_mentioned = address.is_mentioned_in(file.title)
+    or address.is_mentioned_in(file.description)
+    or address.is_mentioned_in(address.town)
+  if address.is_hidden and is_mentioned { return :reveals_address }
+
+  details = Details {
+    status: file.status,
+    title: file.title,
+    description: file.description,
+    price: file.price,
+    bedrooms: file.bedrooms,
+    street: if address.is_hidden { none } else { address.street },
+    town: address.town,
+    postcode: if address.is_hidden { none } else { address.postcode },
+  }
+
+  :on_market(Listing { details, priority: file.priority, photo_names: Set.of(file.photos).keys() })
+}
+
+fn Address.is_mentioned_in(self, text: Str) -> Bool {
+  spaced = " {words(text).join(" ")} "
+  @telling_phrases().any(phrase => spaced.contains(" {phrase} "))
+}
+
+// Returns the runs of words that would give the address away. For "Flat 2, 12 Mill Lane" they
+// include "flat 2", "mill lane" and "12 mill", but not "flat", which any advert may say.
+fn Address.telling_phrases(self) -> List<Text> {
+  var phrases = List<List<Text>>()
+  for part in @street.split(',') {
+    all = words(part)
+    name = all.filter(word => not is_number(word))
+    if name.size >= 1 { phrases.push(all) }
+    if name.size >= 2 { phrases.push(name) }
+    if all.size >= 3 and is_number(all[0]) {
+      phrases.push(all[..2])
+      phrases.push(all[1..])
+    }
+  }
+
+  phrases.push(words(@street))
+  if @postcode is some(postcode) {
+    phrases.push(words(postcode))
+    phrases.push([words(postcode).join("")])
+  }
+
+  phrases.map(phrase => phrase.join(" ")).filter(phrase => not phrase.is_empty())
+}
+
+// Splits a text into words, whatever its case, spacing and punctuation.
+fn words(text: Str) -> List<Text> {
+  folded = unicode.fold_full(unicode.nfkc(text))
+  unicode
+    .split_where(folded, c => not unicode.is_letter(c) and not unicode.is_digit(c))
+    .filter(word => not word.is_empty())
+    .map(word => "{word}")
+}
+
+fn is_number(word: Str) -> Bool { word.get(0) is some(first) and first.is_digit() }

@@ -1,0 +1,59 @@
+import json
+
+const cottage = """
+  \{"status": "for_sale", "title": "A cottage", "price": 250000, "photos": ["a.jpg", "b.jpg", "a.jpg"],
+   "address": \{"street": "Flat 2, 12 Mill Lane", "town": "Ely", "postcode": "CB7 4AA", "is_hidden": true\}\}
+  """
+
+fn sent_for(contents: Str) -> Text {
+  :on_market(listing) = parse(contents) else panic("the listing should be on the market")
+  json.encode(listing.details)
+}
+
+test "the street and the postcode are sent only if the address isn't hidden" {
+  start = `{"status":"for_sale","title":"A cottage","description":"","price":250000,`
+  expect sent_for(cottage) == start + `"town":"Ely"}`
+  expect sent_for(cottage.replace("true", "false"))
+    == start + `"street":"Flat 2, 12 Mill Lane","town":"Ely","postcode":"CB7 4AA"}`
+}
+
+test "a listing whose words give away its hidden address is held back" {
+  mention =
+    each("12 Mill Lane", "On MILL  lane.", "mill-lane", "12 Mill Ln", "At cb74aa", "CB7 4AA")
+  place = each("A cottage", "Ely")
+  expect parse(cottage.replace(place, mention)) is :reveals_address
+  expect parse(cottage.replace(`"price"`, `"description": "` + mention + `", "price"`))
+    is :reveals_address
+  expect parse(cottage.replace(place, mention).replace("true", "false")) is :on_market(_)
+}
+
+test "ordinary words don't count as the address" {
+  title = each("A flat with 2 rooms", "Near the windmill lane", "An old mill on a lane")
+  expect parse(cottage.replace("A cottage", title)) is :on_market(_)
+}
+
+test "an address in any script is found, whatever its case" {
+  german = cottage.replace("Flat 2, 12 Mill Lane", "Mühlstraße 5")
+  expect parse(german.replace("A cottage", "MÜHLSTRASSE 5")) is :reveals_address
+}
+
+test "a forgotten or misspelled is_hidden never shows the address" {
+  expect parse(cottage.replace(`, "is_hidden": true`, "")) is :unreadable(_)
+  expect parse(cottage.replace("true", `false, "is_hiden": true`)) is :unreadable(_)
+}
+
+test "a sale counts even if the rest of the file is wrong" {
+  expect parse(`{"status": "sold", "price": "lots"}`) == :off_market(:sold)
+}
+
+test "a mistake is reported with its field" {
+  expect parse(cottage.replace("250000", "0")) is :unreadable(why) and why.contains("price")
+}
+
+test "a half-written file is unreadable" {
+  for size in 0..cottage.size { expect parse(cottage[..size]) is :unreadable(_) }
+}
+
+test "a photo that's named twice counts once" {
+  expect parse(cottage) is :on_market(listing) and listing.photo_names == ["a.jpg", "b.jpg"]
+}
