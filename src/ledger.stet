@@ -1,0 +1,178 @@
+// What one portal has confirmed, and which of its slots are taken.
+//
+// A call that got no clear answer may still take effect until the portal's `late_limit` has passed,
+// even after a later call. Until then the home is *in doubt*: it keeps its slot, it isn't published
+// again, and a withdrawal of it has to be repeated afterward.
+//
+// Times are measured from the start of this run, so the date doesn't matter.
+import json { Json }
+import ./advert { Advert, Terms }
+
+pub type Answer = accepted | refused(Text) | not_done | unknown
+
+pub data Shown { version: Text, price: Int }
+
+pub type Slot {
+  pub readonly shown: Shown? = none,  // what the portal last confirmed
+  pub readonly open_calls: Size = 0,  // the calls since then whose effect isn't known
+  // When the last of those was given up on. It isn't saved, so after a restart it's the start of
+  // the run, which is later than any call of the run before.
+  pub readonly last_doubt: Duration = 0s,
+}
+
+pub type Verdict = accepted | refused(Text)
+pub data Refusal { version: Text, reason: Text }
+
+// Each map's key is a home's id.
+pub type Ledger {
+  pub readonly slots: Map<Text, Slot> = Map(),
+  pub readonly photos: Map<Text, Map<Text, Verdict>> = Map(),
+  pub readonly refusals: Map<Text, Refusal> = Map(),
+}
+  // There's no other way to take a slot, or to free one.
+  claim every method except [begin_publication, finish_publication, finish_withdrawal] {
+    every home: Text { @slots.has(home) == (old @slots).has(home) }
+  }
+
+pub Slot is Json { skip last_doubt }
+pub Ledger is Json
+
+pub fn Ledger.new() -> Ledger { Ledger {} }
+
+// Leave to send one advert. Only `begin_publication` gives it.
+pub type Publication { pub readonly home: Text, pub readonly advert: Advert }
+
+// `is_final` says that no earlier call can take effect after this one.
+pub type Withdrawal { pub readonly home: Text, pub readonly is_final: Bool }
+
+pub fn Ledger.verdict(self, home: Str, photo_id: Str) -> read Verdict? {
+  (try @photos.get(home)).get(photo_id)
+}
+
+pub fn Ledger.has_accepted(self, home: Str, photo_id: Str) -> Bool {
+  @verdict(home, photo_id) is some(:accepted)
+}
+
+// Returns what the portal shows, if that's certain.
+pub fn Ledger.confirmed(self, home: Str) -> read Shown? {
+  slot = try @slots.get(home)
+  if slot.open_calls == 0 { slot.shown } else { none }
+}
+
+// Returns the time after which none of the home's unanswered calls can take effect.
+pub fn Ledger.doubt_ends(self, home: Str, late_limit: Duration) -> Duration {
+  if @slots.get(home) is some(slot) and slot.open_calls > 0 {
+    slot.last_doubt + late_limit
+  } else {
+    0s
+  }
+}
+
+pub fn Ledger.record_photo(edit self, home: Str, photo_id: Str, take verdict: Verdict) {
+  @photos.get_or_insert(home, Map()).put(photo_id, verdict)
+}
+
+// Takes a slot for the advert, unless there's none or its photos aren't ready.
+pub fn Ledger.begin_publication(
+  edit self,
+  home: Str,
+  take ad: Advert,
+  terms: Terms,
+) -> Publication? {
+  // The slot is taken before anything is sent, and only if there's room.
+  claim @slots.size <= max(old @slots.size, terms.slots)
+  claim if result is some(granted) { granted.home == home and @slots.has(home) }
+  claim every other: Text {
+    other == home or @slots.get(other) == (old @slots).get(other)
+  }
+
+  // The portal has accepted every photo in the advert, and there are enough of them.
+  claim if result is some(granted) {
+    granted.advert == old ad
+      and granted.advert.photo_ids.size >= terms.min_photos
+      and every id in granted.advert.photo_ids { (old self).has_accepted(home, id) }
+  }
+
+  if not @slots.has(home) and @slots.size >= terms.slots { return none }
+  if ad.photo_ids.size < terms.min_photos { return none }
+  if not ad.photo_ids.all(id => @has_accepted(home, id)) { return none }
+
+  @slots.get_or_insert(home, Slot {}).open_calls += 1
+  Publication { home, advert: ad }
+}
+
+pub fn Ledger.finish_publication(edit self, sent: Publication, answer: Answer, now: Duration) {
+  // The slot is given back only if this was the home's one call, and it had no effect.
+  claim @slots.size <= old @slots.size
+  claim every other: Text {
+    other == sent.home or @slots.get(other) == (old @slots).get(other)
+  }
+
+  claim if (old @slots).get(sent.home) is some(was) and not @slots.has(sent.home) {
+    answer is :refused(_) | :not_done and was.shown is none and was.open_calls == 1
+  }
+
+  Publication { home, advert: ad } = sent
+  edit slot = @slots.get(home) else panic("a publication has a slot")
+  match answer {
+    :accepted => slot = Slot { shown: Shown { version: ad.version, price: ad.details.price } }
+    :unknown => slot.last_doubt = now
+    :refused(_) | :not_done => {
+      slot.open_calls -= 1
+      if slot.open_calls == 0 and slot.shown is none { @slots.swap_remove(home) }
+    }
+  }
+
+  if answer is :refused(reason) { @refusals[home] = Refusal { version: ad.version, reason } }
+  if answer is :accepted {
+    @refusals.swap_remove(home)
+    @forget_accepted_photos(home, ad.photo_ids)
+  }
+}
+
+pub fn Ledger.begin_withdrawal(
+  edit self,
+  home: Str,
+  late_limit: Duration,
+  now: Duration,
+) -> Withdrawal {
+  claim result.home == home and @slots.size == old @slots.size
+  claim if result.is_final and (old @slots).get(home) is some(was) {
+    was.open_calls == 0 or now >= was.last_doubt + late_limit
+  }
+
+  is_final = now >= @doubt_ends(home, late_limit)
+  edit slot = @slots.get(home) else panic("only a home that has a slot is withdrawn")
+  slot.open_calls += 1
+  @forget_accepted_photos(home, [])
+  Withdrawal { home, is_final }
+}
+
+pub fn Ledger.finish_withdrawal(edit self, sent: Withdrawal, answer: Answer, now: Duration) {
+  // The slot is freed exactly when the portal confirms a withdrawal that nothing can undo.
+  claim @slots.has(sent.home) == not (answer is :accepted and sent.is_final)
+  claim @slots.size <= old @slots.size
+  claim every other: Text {
+    other == sent.home or @slots.get(other) == (old @slots).get(other)
+  }
+
+  edit slot = @slots.get(sent.home) else panic("a withdrawal has a slot")
+  if answer is :unknown { slot.last_doubt = now } else { slot.open_calls -= 1 }
+  if answer is :accepted {
+    slot.shown = none
+    if sent.is_final { @slots.swap_remove(sent.home) }
+  }
+}
+
+// A portal may delete the photos that its advert no longer uses.
+fn Ledger.forget_accepted_photos(edit self, home: Str, still_used: [Text]) {
+  if edit @photos.get(home) is some(verdicts) {
+    verdicts.retain((id, verdict) => verdict is :refused(_) or still_used.has(id))
+  }
+}
+
+// Drops what's known of the photos and refusals of homes that have left the market.
+pub fn Ledger.keep_only(edit self, is_wanted: fn(Str) -> Bool) {
+  @photos.retain((home, _) => is_wanted(home))
+  @refusals.retain((home, _) => is_wanted(home))
+}

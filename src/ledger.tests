@@ -1,0 +1,81 @@
+import json
+import ./samples { offer }
+
+const one_slot = Terms { slots: 1, min_photos: 0 }
+
+fn advert_with(photo_ids: [Text] = [], price: Int = 100) -> Advert {
+  home = offer(price, photo_ids)
+  home.advert(home.photos)
+}
+
+fn Ledger.publish(edit self, home: Str, answer: Answer, now: Duration = 0s, price: Int = 100) {
+  sent = @begin_publication(home, advert_with([], price), one_slot) else panic("there's no room")
+  @finish_publication(sent, answer, now)
+}
+
+fn Ledger.withdraw(edit self, home: Str, answer: Answer, now: Duration) {
+  sent = @begin_withdrawal(home, 60s, now)
+  @finish_withdrawal(sent, answer, now)
+}
+
+test "a publication takes its slot before there's an answer" {
+  var ledger = Ledger.new()
+  expect ledger.begin_publication("a", advert_with(), one_slot) is not none
+  expect ledger.begin_publication("b", advert_with(), one_slot) is none
+  expect ledger.confirmed("a") is none
+}
+
+test "a publication needs enough photos, all of them accepted for that home" {
+  terms = Terms { slots: 1, min_photos: 2 }
+  var ledger = Ledger.new()
+  ledger.record_photo("a", "1", :accepted)
+  ledger.record_photo("a", "2", :refused("blurred"))
+  ledger.record_photo("b", "3", :accepted)
+  expect ledger.begin_publication("a", advert_with(["1"]), terms) is none
+  expect ledger.begin_publication("a", advert_with(["1", "2"]), terms) is none
+  expect ledger.begin_publication("a", advert_with(["1", "3"]), terms) is none
+
+  ledger.record_photo("a", "3", :accepted)
+  expect ledger.begin_publication("a", advert_with(["1", "3"]), terms) is not none
+}
+
+test "a call that had no effect leaves the slot as it was" {
+  answer = each(Answer.not_done, Answer.refused("no"))
+  var ledger = Ledger.new()
+  ledger.publish("a", answer)
+  expect ledger.slots.is_empty()
+
+  ledger.publish("a", :accepted)
+  ledger.publish("a", answer, price: 90)
+  expect ledger.confirmed("a")?.price == 100
+}
+
+test "a refusal doesn't free a slot that an earlier, unanswered call may have filled" {
+  var ledger = Ledger.new()
+  ledger.publish("a", :unknown)
+  ledger.publish("a", :refused("no"), 2m)
+  expect ledger.slots.has("a")
+}
+
+test "a withdrawal frees the slot only once a late publication can't undo it" {
+  var ledger = Ledger.new()
+  ledger.publish("a", :unknown, 10s)
+  ledger.withdraw("a", :accepted, 69s)
+  expect ledger.slots.has("a")
+  ledger.withdraw("a", :accepted, 70s)
+  expect ledger.slots.is_empty()
+}
+
+test "after a restart, a call that was under way is in doubt for the whole time again" {
+  var ledger = Ledger.new()
+  ledger.publish("a", :unknown, 1h)
+  expect json.decode<Ledger>(json.encode(ledger)).doubt_ends("a", 60s) == 60s
+}
+
+test "photos have to be uploaded again after a withdrawal" {
+  var ledger = Ledger.new()
+  ledger.publish("a", :accepted)
+  ledger.record_photo("a", "1", :accepted)
+  ledger.withdraw("a", :unknown, 0s)
+  expect not ledger.has_accepted("a", "1")
+}
