@@ -1,0 +1,159 @@
+// Compares the listings with what a portal has confirmed, and decides where each home stands there.
+// The plan is always made afresh, so there's no queue of old edits to work through or to cancel.
+import ./advert { Advert, Offer, Photo, Shortfall, Terms }
+import ./ledger { Ledger }
+import ./listing { Status }
+
+// Why a home shouldn't be on a portal.
+pub type Reason =
+  | off_market(Status)
+  | removed
+  | reveals_address
+  | unreadable(Text)
+  | shortfall(Shortfall)
+  | refused(Text)
+  | no_slot
+
+pub type Source = offered(Offer) | unavailable(Reason)
+
+// `is_settled` is false while more edits are likely to follow.
+pub data Home { id: Text, source: Source, is_settled: Bool = true }
+
+pub type Standing =
+  | live
+  | needs_photos(List<Photo>)
+  | needs_publishing(Advert)
+  | on_hold           // It's left as it is, because its file is being edited or can't be read.
+  | left_out(Reason)  // If it has a slot, it has to be withdrawn.
+
+pub data Placement { home: Text, standing: Standing }
+
+pub fn sort_best_first(edit homes: [Home]) { homes.sort_with((a, b) => is_better(a, b)) }
+
+fn is_better(a: Home, b: Home) -> Bool {
+  match (a.source, b.source) {
+    (:offered(x), :offered(y)) if merit(x) != merit(y) => merit(x) > merit(y)
+    (:offered(_), :unavailable(_)) => true
+    (:unavailable(_), :offered(_)) => false
+    else => a.id < b.id
+  }
+}
+
+fn merit(offer: Offer) -> (Int, Bool, Int) {
+  (offer.priority, offer.details.status is :for_sale, offer.details.price)
+}
+
+// Places each of the homes, which are sorted best first, and then any others that have a slot.
+pub fn place(homes: [Home], book: Ledger, terms: Terms) -> List<Placement> {
+  bids = homes.map(home => bid(home, book, terms))
+  awards = award_slots(bids, terms.slots, book.slots.size)
+
+  var placements = List<Placement>(), unlisted = Set.of(book.slots.keys())
+  for i, home in homes {
+    unlisted.swap_remove(home.id)
+    standing: Standing = match bids[i] {
+      :out(reason) => :left_out(reason)
+      :keep | :enter if awards[i] => progress(home, book, terms)
+      :keep | :enter => :left_out(:no_slot)
+    }
+
+    placements.push(Placement { home: home.id, standing })
+  }
+
+  for home in unlisted {
+    placements.push(Placement { home, standing: :left_out(:removed) })
+  }
+
+  placements
+}
+
+// What a home asks for: to keep the slot that it has, to get one, or nothing.
+type Bid = keep | enter | out(Reason)
+
+fn bid(home: Home, book: Ledger, terms: Terms) -> Bid {
+  has_slot = book.slots.has(home.id)
+  objection: Reason? = match home.source {
+    :offered(offer) => ineligibility(home.id, offer, book, terms)
+    :unavailable(reason) => reason
+  }
+
+  reason = objection else return if has_slot { :keep } else { :enter }
+  stays = match reason {
+    :off_market(_) | :reveals_address | :no_slot => false
+    // A typing mistake shouldn't cost a live home its slot.
+    :unreadable(_) => not home.is_settled or book.confirmed(home.id) is not none
+    :removed | :shortfall(_) | :refused(_) => not home.is_settled
+  }
+
+  if has_slot and stays { :keep } else { :out(reason) }
+}
+
+fn ineligibility(id: Str, offer: Offer, book: Ledger, terms: Terms) -> Reason? {
+  usable = offer.photos.size - refused_photo_count(id, offer, book)
+  if terms.shortfall(offer.details, usable) is some(shortfall) { return :shortfall(shortfall) }
+
+  refusal = try book.refusals.get(id)
+  if refusal.version != offer.version(chosen_photos(id, offer, book, terms)) { return none }
+  :refused(refusal.reason)
+}
+
+fn refused_photo_count(id: Str, offer: Offer, book: Ledger) -> Size {
+  verdicts = book.photos.get(id) else return 0
+  offer.photos.count(photo => verdicts.get(photo.id) is some(:refused(_)))
+}
+
+// Returns which of the bids, best first, get a slot. `taken` includes the slots of homes that are
+// on their way out.
+fn award_slots(bids: [Bid], slots: Size, taken: Size) -> List<Bool> {
+  claim result.size == bids.size
+
+  // A home gets a free slot exactly if the better homes that want one don't use them all up.
+  claim every i in 0..bids.size {
+    if bids[i] is :enter {
+      result[i] == (bids[..i].count(bid => bid is :enter) < slots - taken)
+    }
+  }
+
+  // A home loses its slot only if the better ones that have slots are enough to fill the limit.
+  claim every i in 0..bids.size {
+    if bids[i] is :keep { result[i] == (bids[..i].count(bid => bid is :keep) < slots) }
+  }
+
+  var awards = List<Bool>(), keeping = 0, entering = 0
+  for bid in bids {
+    match bid {
+      :keep => {
+        awards.push(keeping < slots)
+        keeping += 1
+      }
+      :enter => {
+        awards.push(entering < slots - taken)
+        entering += 1
+      }
+      :out(_) => awards.push(false)
+    }
+  }
+
+  awards
+}
+
+// Returns what's left to do for a home that has been awarded a slot.
+fn progress(home: Home, book: Ledger, terms: Terms) -> Standing {
+  :offered(offer) = home.source else return :on_hold
+  if not home.is_settled { return :on_hold }
+
+  photos = chosen_photos(home.id, offer, book, terms)
+  if book.confirmed(home.id) is some(shown) and shown.version == offer.version(photos) {
+    return :live
+  }
+
+  missing = photos.filter(photo => not book.has_accepted(home.id, photo.id))
+  if missing.is_empty() { :needs_publishing(offer.advert(photos)) } else { :needs_photos(missing) }
+}
+
+// A refused photo is skipped, and the next one takes its place.
+fn chosen_photos(id: Str, offer: Offer, book: Ledger, terms: Terms) -> List<Photo> {
+  var photos = offer.photos.filter(photo => book.verdict(id, photo.id) is not some(:refused(_)))
+  if terms.max_photos is some(limit) { photos.truncate(limit) }
+  photos
+}
