@@ -1,0 +1,173 @@
+// Decides which call to make to a portal next, and records how each one ended. Times are measured
+// from the start of this run.
+import backoff
+import ./advert { Photo, Terms }
+import ./ledger { Answer, Ledger, Publication, Withdrawal }
+import ./plan { Placement }
+
+// The calls to one portal at a time. The last is kept for withdrawals, so that they never wait
+// for other homes' slow uploads.
+pub const max_calls = 4
+
+const first_retry = 1s
+const longest_urgent_retry = 10s
+const longest_retry = 5m
+
+pub data Upload { home: Text, photo: Photo }
+pub type Job = upload(Upload) | publish(Publication) | withdraw(Withdrawal)
+
+pub fn Job.home(self) -> Str {
+  match self {
+    :upload(upload) => upload.home
+    :publish(publication) => publication.home
+    :withdraw(withdrawal) => withdrawal.home
+  }
+}
+
+pub type Outcome =
+  | accepted
+  | refused(Text)                // It would be refused again.
+  | failed(Text)                 // It had no effect, but may work later.
+  | unavailable(Text, Duration)  // The same, for any call to this portal, and for at least so long.
+  | unknown(Text)                // It may have had its effect, or may yet.
+
+table answer_in(outcome: Outcome) -> Answer {
+  :accepted                        => :accepted
+  :refused(reason)                 => :refused(reason)
+  :failed(_) or :unavailable(_, _) => :not_done
+  :unknown(_)                      => :unknown
+}
+
+// A wait before the next try.
+type Rest { failures: Int = 0, until: Duration = 0s }
+
+fn Rest.lengthen(edit self, now: Duration, longest: Duration, at_least: Duration = 0s) {
+  @failures += 1
+  @until = max(@until, now + max(backoff.delay_after(@failures, first_retry, longest), at_least))
+}
+
+pub type Schedule {
+  pub readonly terms: Terms,
+  late_limit: Duration,
+  pub readonly book: Ledger,
+  running: List<Job> = [],
+  portal_rest: Rest = Rest {},
+  // These are apart, so that a withdrawal doesn't inherit the wait of a failing upload.
+  withdrawal_rests: Map<Text, Rest> = Map(),
+  other_rests: Map<Text, Rest> = Map(),
+}
+  // Nothing takes the portal over its limit. It can only be over if the limit was lowered.
+  claim every method { @book.slots.size <= max(old @book.slots.size, @terms.slots) }
+
+pub fn Schedule.new(terms: Terms, late_limit: Duration, take book: Ledger) -> Schedule {
+  Schedule { terms, late_limit, book }
+}
+
+// Starts the most urgent call that can be made now. The ledger has to be saved before it's sent.
+pub fn Schedule.start_next(edit self, placements: [Placement], now: Duration) -> Job? {
+  // Other work starts only if each withdrawal that's owed is under way, or resting after a try.
+  claim if result is some(:upload(_) | :publish(_)) {
+    every owed in placements {
+      if owed.standing is :left_out(_) and (old @book).slots.has(owed.home) {
+        now < ((old @withdrawal_rests).get(owed.home)?.until else 0s)
+          or any other in old @running { other is :withdraw(sent) and sent.home == owed.home }
+      }
+    }
+  }
+
+  if now < @portal_rest.until or @running.size >= max_calls { return none }
+  job = if placements.any(placement => @awaits_withdrawal(placement, now)) {
+    Job.withdraw(try @begin_withdrawal(placements, now))
+  } else if @running.count(other => other is not :withdraw(_)) >= max_calls - 1 {
+    return none
+  } else if @begin_publication(placements, now) is some(publication) {
+    Job.publish(publication)
+  } else {
+    Job.upload(try @next_upload(placements, now))
+  }
+
+  @running.push(job)
+  job
+}
+
+fn Schedule.awaits_withdrawal(self, placement: Placement, now: Duration) -> Bool {
+  placement.standing is :left_out(_)
+    and @book.slots.has(placement.home)
+    and now >= (@withdrawal_rests.get(placement.home)?.until else 0s)
+    and not @running.any(job => job is :withdraw(sent) and sent.home == placement.home)
+}
+
+fn Schedule.begin_withdrawal(edit self, placements: [Placement], now: Duration) -> Withdrawal? {
+  next = try placements.first_where(
+    placement => @awaits_withdrawal(placement, now) and not @is_busy(placement.home)
+  )
+  @book.begin_withdrawal(next.home, @late_limit, now)
+}
+
+fn Schedule.begin_publication(edit self, placements: [Placement], now: Duration) -> Publication? {
+  for Placement { home, standing } in placements {
+    if standing is :needs_publishing(ad) and @is_rested(home, now) and not @is_busy(home) {
+      return @book.begin_publication(home, ad, @terms)
+        else panic("the plan only publishes a home that has room and accepted photos")
+    }
+  }
+
+  none
+}
+
+fn Schedule.next_upload(self, placements: [Placement], now: Duration) -> Upload? {
+  for Placement { home, standing } in placements {
+    :needs_photos(photos) = standing else continue
+    is_changing = @running.any(job => job.home() == home and job is not :upload(_))
+    if is_changing or not @is_rested(home, now) { continue }
+    for photo in photos {
+      upload = Upload { home, photo }
+      if not @running.has(:upload(upload)) { return upload }
+    }
+  }
+
+  none
+}
+
+fn Schedule.is_busy(self, home: Str) -> Bool { @running.any(job => job.home() == home) }
+
+// A home in doubt has to wait too, or a late call could undo the new one.
+fn Schedule.is_rested(self, home: Str, now: Duration) -> Bool {
+  now >= (@other_rests.get(home)?.until else 0s) and now >= @book.doubt_ends(home, @late_limit)
+}
+
+pub fn Schedule.finish(edit self, job: Job, outcome: Outcome, now: Duration) {
+  _ = @running.remove(@running.find(job) else panic("only a running job finishes"))
+  answer = answer_in(outcome)
+  match job {
+    :upload(Upload { home, photo }) => match answer {
+      :accepted => @book.record_photo(home, photo.id, :accepted)
+      :refused(reason) => @book.record_photo(home, photo.id, :refused(reason))
+      :not_done | :unknown => {}
+    }
+    :publish(publication) => @book.finish_publication(publication, answer, now)
+    :withdraw(withdrawal) => @book.finish_withdrawal(withdrawal, answer, now)
+  }
+
+  if outcome is :unavailable(_, wait) {
+    @portal_rest.lengthen(now, longest_urgent_retry, wait)
+    return
+  }
+
+  @portal_rest.failures = 0
+  home = job.home()
+  match (job, answer) {
+    (:withdraw(sent), :accepted) if sent.is_final => {
+      @withdrawal_rests.swap_remove(home)
+      @other_rests.swap_remove(home)
+    }
+    (:withdraw(_), :accepted) => @withdrawal_rests[home] = Rest {
+      until: @book.doubt_ends(home, @late_limit),
+    }
+    (:withdraw(_), _) =>
+      @withdrawal_rests.get_or_insert(home, Rest {}).lengthen(now, longest_urgent_retry)
+    (_, :accepted | :refused(_)) => @other_rests.swap_remove(home)
+    (_, :not_done | :unknown) =>
+      @other_rests.get_or_insert(home, Rest {}).lengthen(now, longest_retry)
+  }
+}

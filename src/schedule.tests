@@ -1,0 +1,115 @@
+import ./plan { Home }
+import ./samples { offer }
+
+fn home(id: Str, photo_ids: [Text] = [], price: Int = 100) -> Home {
+  Home { id, source: :offered(offer(price, photo_ids)) }
+}
+
+fn sold(id: Str) -> Home { Home { id, source: :unavailable(:off_market(:sold)) } }
+
+fn with_slots(slots: Size) -> Schedule {
+  Schedule.new(Terms { slots, min_photos: 0 }, 60s, Ledger.new())
+}
+
+// Starts all that can start, and returns those jobs in words.
+fn Schedule.start(edit self, homes: [Home], now: Duration = 0s) -> Text {
+  placements = plan.place(homes, @book, @terms)
+  var started = List<Text>()
+  while @start_next(placements, now) is some(job) {
+    started.push(match job {
+      :upload(upload) => "upload {upload.photo.id}"
+      :publish(_) => "publish {job.home()}"
+      :withdraw(_) => "withdraw {job.home()}"
+    })
+  }
+
+  started.join(", ")
+}
+
+fn Schedule.finish_all(edit self, outcome: Outcome = :accepted, now: Duration = 0s) {
+  for job in copy @running { @finish(job, outcome, now) }
+}
+
+test "photos go up three at a time, and the advert follows the last of them" {
+  var portal = with_slots(1)
+  homes = [home("a", ["1", "2", "3", "4"])]
+  expect portal.start(homes) == "upload 1, upload 2, upload 3"
+  portal.finish_all()
+  expect portal.start(homes) == "upload 4"
+  expect portal.start(homes) == ""
+  portal.finish_all()
+  expect portal.start(homes) == "publish a"
+  portal.finish_all()
+  expect portal.start(homes) == ""
+}
+
+test "withdrawals go first, then adverts, then photos" {
+  var portal = with_slots(3)
+  _ = portal.start([home("b"), home("c")])
+  portal.finish_all()
+  expect portal.start([home("a", ["1"]), home("b", price: 90), sold("c")])
+    == "withdraw c, publish b, upload 1"
+}
+
+test "a withdrawal doesn't wait for other homes' uploads" {
+  var portal = with_slots(2)
+  _ = portal.start([home("b")])
+  portal.finish_all()
+  busy = home("a", ["1", "2", "3", "4"])
+  _ = portal.start([busy, home("b")])
+  expect portal.start([busy, sold("b")]) == "withdraw b"
+}
+
+test "a home in doubt is withdrawn at once, and again before its slot is given away" {
+  var portal = with_slots(1)
+  _ = portal.start([home("a"), home("b")])
+  portal.finish_all(:unknown("timed out"), 10s)
+
+  homes = [home("b"), sold("a")]
+  expect portal.start(homes, 10s) == "withdraw a"
+  portal.finish_all(:accepted, 11s)
+  expect portal.start(homes, 69s) == ""
+  expect portal.start(homes, 70s) == "withdraw a"
+  portal.finish_all(:accepted, 71s)
+  expect portal.start(homes, 71s) == "publish b"
+}
+
+test "a new price isn't sent while the old one could still overtake it" {
+  var portal = with_slots(1)
+  _ = portal.start([home("a")])
+  portal.finish_all(:unknown("timed out"), 10s)
+  expect portal.start([home("a", price: 90)], 69s) == ""
+  expect portal.start([home("a", price: 90)], 70s) == "publish a"
+}
+
+test "a home that fails waits longer each time, and doesn't hold up the others" {
+  var portal = with_slots(2)
+  for now in [0s, 1s, 3s] {
+    expect portal.start([home("a")], now) == "publish a"
+    portal.finish_all(:failed("conflict"), now)
+  }
+
+  expect portal.start([home("a"), home("b")], 6s) == "publish b"
+  expect portal.start([home("a"), home("b")], 7s) == "publish a"
+}
+
+test "a withdrawal is tried every ten seconds, however often it fails" {
+  var portal = with_slots(1)
+  _ = portal.start([home("a")])
+  portal.finish_all()
+  outcome = each(Outcome.refused("no"), Outcome.unknown("lost"))
+  for attempt in 0..100 {
+    expect portal.start([sold("a")], 10s * attempt) == "withdraw a"
+    portal.finish_all(outcome, 10s * attempt)
+  }
+}
+
+test "a portal that asks for a pause gets no calls, and then the withdrawal first" {
+  var portal = with_slots(2)
+  _ = portal.start([home("b")])
+  portal.finish_all()
+  _ = portal.start([home("a"), home("b")])
+  portal.finish_all(:unavailable("busy", 30s))
+  expect portal.start([home("a"), sold("b")], 29s) == ""
+  expect portal.start([home("a"), sold("b")], 30s) == "withdraw b, publish a"
+}
