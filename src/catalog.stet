@@ -1,0 +1,141 @@
+// Follows the agents' files. It polls them, which also works on a network share. Times are measured
+// from the start of this run.
+import io
+import ./advert { Offer, Photo }
+import ./listing
+import ./plan { Home, Source }
+
+// Edits are acted on once they've stopped for `quiet_time`, or have gone on for `longest_hold`.
+const quiet_time = 2s
+const longest_hold = 30s
+
+// A listing whose file looks unchanged is still read once in this many scans, to notice new photos.
+const scans_per_reread = 10
+
+// The times of the first and the last of a home's recent edits.
+data Burst { began: Duration, latest: Duration }
+
+data Entry { stat: io.Stat?, source: Source, burst: Burst? }
+
+pub type Catalog {
+  agency: Path,
+  entries: Map<Text, Entry> = Map(),
+  scans: Size = 0,
+  pub readonly homes: List<Home> = [],  // best first
+}
+
+// Whatever is there already counts as settled.
+pub fn Catalog.open(agency: Path) -> Catalog {
+  var catalog = Catalog { agency }
+  for id in home_ids(agency) {
+    stat = stat_listing(agency, id)
+    catalog.entries[id] = Entry { stat, source: read_source(agency, id), burst: none }
+  }
+
+  catalog.rank()
+  catalog
+}
+
+// Fails, and changes nothing, if the folder can't be listed.
+pub fn Catalog.scan(edit self, now: Duration) {
+  var ids = Set.of(home_ids(@agency)), has_changed = false
+  ids.extend(@entries.keys())
+  @scans += 1
+
+  for position, id in ids.keys() {
+    stat = stat_listing(@agency, id)
+    edit entry =
+      @entries.get_or_insert(id, Entry { stat, source: :unavailable(:removed), burst: none })
+    is_due = (position + @scans) % scans_per_reread == 0
+    if is_due or stat != entry.stat or entry.may_change_unseen() {
+      entry.stat = stat
+      if entry.update(read_source(@agency, id), now) { has_changed = true }
+    }
+
+    if entry.burst is some(burst) and burst.is_over(now) {
+      entry.burst = none
+      has_changed = true
+    }
+  }
+
+  @entries.retain(
+    (_, entry) => entry.burst is not none or entry.source is not :unavailable(:removed)
+  )
+  if has_changed { @rank() }
+}
+
+// Two quick saves can leave a file with the same size and time, and a missing photo can arrive.
+fn Entry.may_change_unseen(self) -> Bool {
+  @burst is not none or @source is :unavailable(:unreadable(_) | :removed)
+}
+
+// Returns whether anything changed.
+fn Entry.update(edit self, take source: Source, now: Duration) -> Bool {
+  // A typing mistake mustn't call off a withdrawal.
+  was_taken_down = @source is :unavailable(:off_market(_) | :reveals_address)
+  if source == @source or (was_taken_down and source is :unavailable(:unreadable(_))) {
+    return false
+  }
+
+  @source = source
+  @burst = Burst { began: @burst?.began else now, latest: now }
+  true
+}
+
+fn Burst.is_over(self, now: Duration) -> Bool {
+  now - @latest >= quiet_time or now - @began >= longest_hold
+}
+
+fn Catalog.rank(edit self) {
+  @homes =
+    @entries.map((id, entry) => Home { id, source: entry.source, is_settled: entry.burst is none })
+  plan.sort_best_first(edit @homes)
+}
+
+// Editors keep their own files beside a listing, under names that begin with a dot or end
+// otherwise.
+fn home_ids(agency: Path) -> List<Text> {
+  io.list_names("{agency}/listings")
+    .filter(name => name.ends_with(".json") and not name.starts_with("."))
+    .map(name => "{name.trim_suffix(".json")}")
+}
+
+fn listing_path(agency: Path, id: Str) -> Path { "{agency}/listings/{id}.json" }
+
+// Reading the file will report why this failed.
+fn stat_listing(agency: Path, id: Str) -> io.Stat? {
+  io.stat(listing_path(agency, id)) catch _ { none }
+}
+
+fn read_source(agency: Path, id: Str) -> Source {
+  contents = io.read_text(listing_path(agency, id)) catch e {
+    return :unavailable(if e.reason is :missing { :removed } else { :unreadable("{e.reason}") })
+  }
+
+  match listing.parse(contents) {
+    :on_market(home) => {
+      photos = home.photo_names.map(name => find_photo(agency, name)) catch e {
+        return :unavailable(:unreadable("{e}"))
+      }
+
+      :offered(Offer.new(home, photos))
+    }
+    :off_market(status) => :unavailable(:off_market(status))
+    :reveals_address => :unavailable(:reveals_address)
+    :unreadable(why) => :unavailable(:unreadable(why))
+  }
+}
+
+fn photo_path(agency: Path, name: Str) -> Path {
+  photos: Path = "{agency}/photos"
+  photos.inside(name) else fail io.error("{photos}/{name}", :invalid)
+}
+
+// The id comes from the file's size and time, since an agency's photos are too many to read at
+// every start.
+fn find_photo(agency: Path, name: Str) -> Photo {
+  path = photo_path(agency, name)
+  stat = io.stat(path) else fail io.error(path, :missing)
+  if stat.kind is not :file { fail io.error(path, :not_file) }
+  Photo { name, id: advert.digest("{stat.size} {stat.modified} {name}") }
+}

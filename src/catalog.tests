@@ -1,0 +1,97 @@
+import io
+import system { FakeDisk }
+
+with Fs, Disk, FileInfo, FileControl = FakeDisk.new()
+
+fn save_listing(id: Str, price: Int = 100, photo: Str = "a.jpg") {
+  contents = """
+    \{"status": "for_sale", "title": "A house", "price": {price}, "photos": ["{photo}"],
+     "address": \{"street": "1 High Street", "town": "Ely", "is_hidden": false\}\}
+    """
+  io.save("agency/listings/{id}.json", contents)
+}
+
+fn with_one_home() -> Catalog {
+  io.make_folders("agency/listings")
+  io.make_folders("agency/photos")
+  io.save("agency/photos/a.jpg", "first")
+  save_listing("a")
+  Catalog.open("agency")
+}
+
+fn Catalog.only_offer(self) -> Offer {
+  [Home { source: :offered(offer), .. }] = @homes else panic("there should be one offer")
+  offer
+}
+
+test "rapid edits settle two seconds after the last" {
+  var catalog = with_one_home()
+  expect catalog.homes[0].is_settled
+  for second in 1..=5 {
+    save_listing("a", 100 + second)
+    catalog.scan(1s * second)
+    expect not catalog.homes[0].is_settled
+  }
+
+  catalog.scan(6s)
+  expect not catalog.homes[0].is_settled
+  catalog.scan(7s)
+  expect catalog.homes[0].is_settled and catalog.only_offer().details.price == 105
+}
+
+test "edits that never stop still settle every half minute" {
+  var catalog = with_one_home()
+  for second in 1..=62 {
+    save_listing("a", 100 + second)
+    catalog.scan(1s * second)
+    expect catalog.homes[0].is_settled == (second is 31 | 62)
+  }
+}
+
+test "a photo that's replaced gets a new id" {
+  var catalog = with_one_home()
+  first = catalog.only_offer().photos[0].id
+  io.save("agency/photos/a.jpg", "the second")
+  for second in 1..=10 { catalog.scan(1s * second) }
+  expect catalog.only_offer().photos[0].id != first
+}
+
+test "a listing can't be read until its photos are there, inside photos/" {
+  var catalog = with_one_home()
+  save_listing("a", photo: each("missing.jpg", "../listings/a.json", "/etc/passwd", ""))
+  catalog.scan(1s)
+  expect catalog.homes[0].source is :unavailable(:unreadable(_))
+}
+
+test "a file has to stay away before its home is dropped" {
+  var catalog = with_one_home()
+  io.remove("agency/listings/a.json")
+  catalog.scan(1s)
+  expect catalog.homes == [Home { id: "a", source: :unavailable(:removed), is_settled: false }]
+  catalog.scan(3s)
+  expect catalog.homes.is_empty()
+}
+
+test "a sold home stays sold if its file is then damaged" {
+  var catalog = with_one_home()
+  for contents in [`{"status": "sold"}`, `{"status": "sol`] {
+    io.save("agency/listings/a.json", contents)
+    catalog.scan(1s)
+    expect catalog.homes[0].source == :unavailable(:off_market(:sold))
+  }
+}
+
+test "a new listing is found, and an editor's files are ignored" {
+  var catalog = with_one_home()
+  save_listing("b", 200)
+  for name in [".b.json", "b.json~"] { io.save("agency/listings/{name}", "") }
+  catalog.scan(1s)
+  expect catalog.homes.map(home => home.id) == ["b", "a"]
+}
+
+test "a missing folder isn't taken for an empty one" {
+  var catalog = with_one_home()
+  io.rename("agency/listings", "agency/elsewhere")
+  expect catalog.scan(1s) fails io.Error { reason: :missing, .. }
+  expect catalog.homes.size == 1
+}
