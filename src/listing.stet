@@ -3,12 +3,12 @@
 import json { Json }
 import unicode
 
-pub table Status | is_on_market: Bool | label: Str {
-  draft          | false              | "draft"
-  for_sale       | true               | "for sale"
-  under_offer    | true               | "under offer"
-  sold           | false              | "sold"
-  withdrawn      | false              | "taken off the market"
+pub table Status | is_on_market: Bool {
+  draft          | false
+  for_sale       | true
+  under_offer    | true
+  sold           | false
+  withdrawn      | false
 }
 
 pub Status is Json

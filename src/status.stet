@@ -1,0 +1,84 @@
+// Tells agents where each home is live, or why it isn't.
+import unicode
+import ./advert { Offer, Shortfall, Terms }
+import ./ledger { Ledger }
+import ./plan { Home, Placement, Reason, Source }
+import ./saved { PortalState }
+
+pub data PortalView { name: Text, terms: Terms, state: PortalState }
+
+// Reports on every home, or only on the one that's named. Returns none if there's no such home.
+pub fn report(homes: [Home], portals: [PortalView], only: Str?) -> Text? {
+  var rows = List<List<Text>>(), summary = ""
+  for portal in portals {
+    book = portal.state.ledger
+    summary.add("{portal.name}: {book.slots.size} of {portal.terms.slots} slots taken\n")
+    for i, placement in plan.place(homes, book, portal.terms) {
+      if only is some(id) and id != placement.home { continue }
+      source: Source = homes.get(i)?.source else :unavailable(:removed)
+      rows.push([placement.home, portal.name, describe(placement, source, book)])
+      for note in photo_notes(placement.home, source, book) {
+        rows.push([placement.home, portal.name, note])
+      }
+    }
+  }
+
+  if rows.is_empty() {
+    return if only is none { summary } else { none }
+  }
+
+  rows.sort_by(row => row[0][..])
+  lines = unicode.format_table(rows, [])
+  if only is none { "{summary}\n{lines}" } else { lines }
+}
+
+fn describe(placement: Placement, source: Source, book: Ledger) -> Text {
+  home = placement.home
+  presence = if book.confirmed(home) is some(shown) {
+    "live at {shown.price.with_commas()}"
+  } else if book.slots.has(home) {
+    "unconfirmed"
+  } else {
+    "not live"
+  }
+
+  detail = match placement.standing {
+    :live => return presence
+    :needs_photos(photos) => "{photos.size.with_noun("photo", "photos")} to upload"
+    :needs_publishing(ad) => "to be published at {ad.details.price.with_commas()}"
+    :on_hold if source is :unavailable(reason) => "left as it is, because {explain(reason)}"
+    :on_hold => "being edited"
+    :left_out(reason) if book.slots.has(home) => "to be withdrawn, because {explain(reason)}"
+    :left_out(reason) => explain(reason)
+  }
+
+  "{presence}: {detail}"
+}
+
+fn explain(reason: Reason) -> Text {
+  match reason {
+    :off_market(status) => "its status is {status.name}"
+    :removed => "its file is gone"
+    :reveals_address => "its title, description or town gives away its hidden address"
+    :unreadable(why) => "its listing can't be read ({why})"
+    :refused(why) => "the portal refused it ({why})"
+    :no_slot => "there's no slot for it"
+    :shortfall(shortfall) => "the portal {requirement(shortfall)}"
+  }
+}
+
+table requirement(shortfall: Shortfall) -> Text {
+  :under_offer                => "takes no homes that are under offer"
+  :street_hidden              => "needs the street address"
+  :price_too_low(least)       => "needs a price of at least {least.with_commas()}"
+  :description_too_long(most) => "allows at most {most.with_commas()} characters of description"
+  :too_few_photos(least)      => "needs at least {least.with_noun("usable photo", "usable photos")}"
+}
+
+fn photo_notes(home: Str, source: Source, book: Ledger) -> List<Text> {
+  :offered(offer) = source else return []
+  offer.photos.filter_map(photo => {
+    :refused(why) = try book.verdict(home, photo.id) else return none
+    "photo {photo.name} was refused ({why})"
+  })
+}
