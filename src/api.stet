@@ -1,0 +1,71 @@
+// The calls to a portal. README.md describes its side of them.
+import json { Json }
+import web
+import ./advert
+import ./ledger { Publication, Withdrawal }
+import ./listing { Details }
+import ./schedule { Outcome }
+
+const call_timeout = 20s
+const upload_timeout = 2m
+const max_reason_bytes = 300
+
+pub type Api { client: web.Client }
+
+pub fn Api.new(url: Url, take auth: web.Auth?) -> Api {
+  Api { client: web.Client { site: web.site(url), auth } }
+}
+
+// A home's id is the name of its file, which is often its address, so a portal gets this instead.
+fn reference(home: Str) -> Text { advert.digest("home {home}") }
+
+pub fn Api.upload(self, home: Str, photo_id: Str, content_type: Str, picture: [u8]) -> Outcome {
+  call = request("PUT", :bytes(content_type, picture), upload_timeout)
+  outcome_of(@client.send("/listings/{reference(home)}/photos/{photo_id}", call))
+}
+
+data AdvertBody is Json { details: Details, photos: List<Text> }
+
+pub fn Api.publish(self, sent: Publication) -> Outcome {
+  body = json.encode(AdvertBody { details: sent.advert.details, photos: sent.advert.photo_ids })
+  call = request("PUT", :json(body), call_timeout)
+  outcome_of(@client.send("/listings/{reference(sent.home)}", call))
+}
+
+// A 404 confirms nothing, since a proxy or a wrong URL gives one too, with the advert still up.
+pub fn Api.withdraw(self, sent: Withdrawal) -> Outcome {
+  result = @client.send("/listings/{reference(sent.home)}", request("DELETE", :empty, call_timeout))
+  if result.status() == 410 { :accepted } else { outcome_of(result) }
+}
+
+// The client mustn't repeat a call by itself, because the ledger has to know of each one.
+fn request(method: Str, body: web.Body, timeout: Duration) -> web.Request {
+  web.Request { method, body, timeout, effect: :once, max_body: 64 << 10, truncate_body: true }
+}
+
+fn outcome_of(result: web.SendResult) -> Outcome {
+  response = match result {
+    :response(response) => response
+    :not_sent(_) => return :unavailable(result.describe(), 0s)
+    :invalid(why) => return :failed(why)
+    :too_large(_, _) | :truncated(_, _) | :lost(_) | :timed_out | :canceled(_) =>
+      return :unknown(result.describe())
+  }
+
+  if response.status is 200 | 201 | 204 { return :accepted }
+  reason = reason_in(response)
+  if not response.shows_not_done() { return :unknown(reason) }
+  match response.status {
+    400 | 413 | 415 | 422 => :refused(reason)
+    401 | 429 | 503 => :unavailable(reason, response.retry_after(Clock.now()) else 0s)
+    else => :failed(reason)
+  }
+}
+
+data Explanation is Json { reason: Text }
+
+fn reason_in(response: web.Response) -> Text {
+  explanation =
+    json.try_decode<Explanation>(response.lossy_text()) else return "status {response.status}"
+  explanation.reason.first_bytes(max_reason_bytes)
+}
