@@ -2,7 +2,7 @@
 // from the start of this run.
 import io
 import ./advert { Offer, Photo }
-import ./listing
+import ./listing { Details }
 import ./plan { Home, Source }
 
 // Edits are acted on once they've stopped for `quiet_time`, or have gone on for `longest_hold`.
@@ -138,4 +138,18 @@ fn find_photo(agency: Path, name: Str) -> Photo {
   stat = io.stat(path) else fail io.error(path, :missing)
   if stat.kind is not :file { fail io.error(path, :not_file) }
   Photo { name, id: advert.digest("{stat.size} {stat.modified} {name}") }
+}
+
+// Whether the listing's file still says this, right now.
+pub fn is_current(agency: Path, id: Str, details: Details) -> Bool {
+  contents = io.read_text(listing_path(agency, id)) catch _ { return false }
+  listing.parse(contents) is :on_market(home) and home.details == details
+}
+
+// Fails if the file is no longer the one that has this id.
+pub fn read_photo(agency: Path, photo: Photo) -> List<u8> {
+  path = photo_path(agency, photo.name)
+  contents = io.read(path)
+  if find_photo(agency, photo.name) != photo { fail io.error(path, :changed) }
+  contents
 }

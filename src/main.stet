@@ -1,28 +1,57 @@
+// publisher run AGENCY
 // publisher status AGENCY [HOME]
 //
 // Keeps the listings in the folder AGENCY current on the portals in its portals.json.
 import cli
+import client
+import error
 import io
 import settings
+import sockets
+import ./api { Api }
 import ./catalog { Catalog }
-import ./config { Config }
+import ./config { Config, Portal }
 import ./saved
 import ./status { PortalView }
+import ./worker
 
 // Keeps an agency's property listings current on its portals.
 type Command =
+  | run(agency: cli.File)                  // keep the portals current until stopped
   | status(agency: cli.File, home: Text?)  // show where each home is live, or why it isn't
 
 Command is cli.Cli
 
 fn Command.agency(self) -> Path {
   match self {
-    :status(agency, _) => agency.path()
+    :run(agency) | :status(agency, _) => agency.path()
   }
 }
 
 fn load_config() -> Config {
   settings.load(() => settings.read_json<Config>("{cli.given<Command>().agency()}/portals.json"))
+}
+
+fn connect(portal: Portal) -> Api {
+  url = settings.parse_url(portal.url)
+    else fail error.other("{portal.name} needs an http or https URL")
+  Api.new(url, none)
+}
+
+fn run(agency: Path, setup: Config) -> u8 {
+  apis = setup.portals.map(portal => connect(portal)) catch e {
+    return io.report(2, "publisher: {e}")
+  }
+
+  with Http = client.new_pool(quiet: true) {
+    _ = sockets.until_signal(
+      [:int, :term, :hup],
+      10s,
+      () => worker.run(agency, setup.portals, apis),
+    )
+  }
+
+  0
 }
 
 fn show_status(agency: Path, setup: Config, home: Str?) -> u8 {
@@ -44,6 +73,7 @@ fn main() -> u8 {
   command = cli.read<Command>("publisher") catch e { return cli.report(e) }
   setup = load_config() catch e { return io.report(2, "publisher: {e}") }
   match command {
+    :run(agency) => run(agency.path(), setup)
     :status(agency, home) => show_status(agency.path(), setup, home)
   } catch e {
     io.report(3, "publisher: {e}")

@@ -1,14 +1,30 @@
 // These tests run the real main on a simulated machine.
-import server/scenarios { CommandResult, run_command, write_file }
-import ./office { Sheet, save_home, set_up_agency, status_of }
+import server/scenarios {
+  CommandResult, HostProcess, Peers, run_command, set_peer, start_command, wait, write_file,
+}
+import ./office { Sheet, save_home, save_photo, set_up_agency, status_of }
+import ./portals { Portals }
 
-with scenarios
+with scenarios, Peers = Portals {}
 
 fn with_agency(portals: [(Str, Str)], scene: fn()) {
   scenarios.run(main, autostart: false, () => {
     set_up_agency(portals)
     scene()
   })
+}
+
+// Runs the scene with one portal, north.
+fn with_north(slots: Int, scene: fn()) {
+  Peers.open("north", slots)
+  with_agency([("north", "\"slots\": {slots}")], scene)
+}
+
+// Starts the worker, and gives it time to catch up.
+fn start_worker() -> HostProcess {
+  process = start_command("run agency")
+  wait(5s)
+  process
 }
 
 test "the status says what each home is waiting for on each portal" {
@@ -46,14 +62,17 @@ test "the status explains a mistake in a listing" {
 }
 
 test "a mistake in portals.json is refused" {
-  portals = each<List<(Str, Str)>>(
-    [("north", `"slots": -1`)],
-    [("north", `"slots": 1, "min_fotos": 2`)],
-    [("north", `"slots": 1, "min_photos": 3, "max_photos": 2`)],
-    [("North", `"slots": 1`)],
-    [("north", `"slots": 1`), ("north", `"slots": 2`)],
+  (portals, complaint) = each<(List<(Str, Str)>, Str)>(
+    ([("north", `"slots": -1`)], "slots"),
+    ([("north", `"slots": 1, "min_fotos": 2`)], "min_fotos"),
+    ([("north", `"slots": 1, "min_photos": 3, "max_photos": 2`)], "max_photos is below"),
+    ([("North", `"slots": 1`)], "lower-case"),
+    ([("north", `"slots": 1`), ("north", `"slots": 2`)], "the same name"),
   )
-  with_agency(portals, () => { expect run_command("status agency").exit_code == 2 })
+  with_agency(portals, () => {
+    result = run_command("status agency")
+    expect result.exit_code == 2 and result.stderr.contains(complaint)
+  })
 }
 
 test "a damaged state file isn't taken for an empty one" {
@@ -61,5 +80,54 @@ test "a damaged state file isn't taken for an empty one" {
     write_file("agency/state/north.json", "\{")
     result = run_command("status agency")
     expect result.exit_code == 3 and result.stderr.contains("damaged")
+  })
+}
+
+test "photos go first, and each portal gets the best homes that meet its terms" {
+  Peers.open("north", 1)
+  Peers.open("south", 2, min_photos: 2)
+  with_agency([("north", `"slots": 1`), ("south", `"slots": 2, "min_photos": 2`)], () => {
+    save_home("barn", Sheet { price: 200 })
+    save_home("flat", Sheet { photos: ["garden.jpg", "garden.jpg", "kitchen.jpg"] })
+    _ = start_worker()
+    expect Peers.take_events("north") == "photo front, barn at 200"
+    expect Peers.showing("south") == "flat at 100"
+    expect status_of("barn")
+      == "north live at 200; south not live: the portal needs at least 2 usable photos"
+    expect status_of("flat") == "north not live: there's no slot for it; south live at 100"
+  })
+}
+
+test "rapid edits become one change, and only new photos are uploaded" {
+  with_north(1, () => {
+    save_home("barn")
+    _ = start_worker()
+    _ = Peers.take_events("north")
+    for price in 101..=109 {
+      save_home("barn", Sheet { price, photos: ["front.jpg", "garden.jpg"] })
+      wait(700ms)
+    }
+
+    wait(5s)
+    expect Peers.take_events("north") == "photo garden, barn at 109"
+
+    save_photo("front.jpg", "repainted")
+    wait(15s)
+    expect Peers.take_events("north") == "photo repainted, barn at 109"
+  })
+}
+
+test "a sale frees the slot for the best home that's waiting" {
+  with_north(1, () => {
+    save_home("barn")
+    _ = start_worker()
+    save_home("flat", Sheet { price: 300 })
+    save_home("villa", Sheet { price: 200, priority: 1 })
+    wait(5s)
+    expect Peers.take_events("north") == "photo front, barn at 100"
+
+    save_home("barn", Sheet { status: "sold" })
+    wait(1.5s)
+    expect Peers.take_events("north") == "barn withdrawn, photo front, villa at 200"
   })
 }

@@ -8,8 +8,14 @@ pub data PortalState { ledger: Ledger }
 
 PortalState is Json { is_saved = true }
 
+fn state_path(agency: Path, portal: Str) -> Path { "{agency}/state/{portal}.json" }
+
+pub fn save(agency: Path, portal: Str, state: PortalState) {
+  io.save(state_path(agency, portal), json.encode(state))
+}
+
 pub fn load(agency: Path, portal: Str) -> PortalState {
-  path: Path = "{agency}/state/{portal}.json"
+  path = state_path(agency, portal)
   contents = io.read(path) catch io.Error { reason: :missing, .. } {
     return PortalState { ledger: Ledger.new() }
   }
@@ -17,5 +23,13 @@ pub fn load(agency: Path, portal: Str) -> PortalState {
   // Starting afresh would forget which slots are taken.
   json.decode_saved<PortalState>(contents) catch e {
     fail error.other("{path.display()} is damaged: {e}")
+  }
+}
+
+// Two workers would each fill the same slots.
+pub fn lock(agency: Path) -> io.Lock {
+  io.make_folders("{agency}/state")
+  io.lock("{agency}/state/lock", 0s) catch io.Error { reason: :busy, .. } {
+    fail error.other("another worker is using {agency.display()}")
   }
 }

@@ -1,0 +1,73 @@
+// The tasks that carry out the worker's jobs. They decide nothing, and only report what happened.
+import tasks
+import ./api { Api }
+import ./catalog
+import ./schedule { Job, Outcome }
+
+// `portal` is a position in the list of portals.
+pub data Order { portal: Size, job: Job }
+pub data Report { order: Order, outcome: Outcome }
+
+const order_posted = tasks.Notify.new()
+const report_posted = tasks.Notify.new()
+
+shared port Board = Trays { post, next_order, report, take_reports, has_reports }
+
+type Trays { orders: Deque<Order> = Deque(), reports: List<Report> = [] }
+
+fn Trays.post(edit self, take order: Order) {
+  @orders.push_back(order)
+  order_posted.wake_all()
+}
+
+fn Trays.next_order(edit self) -> Order? { @orders.pop_front() }
+
+fn Trays.report(edit self, take report: Report) {
+  @reports.push(report)
+  report_posted.wake_all()
+}
+
+fn Trays.take_reports(edit self) -> List<Report> { replace(edit @reports, []) }
+fn Trays.has_reports(self) -> Bool { not @reports.is_empty() }
+
+default Board = Trays {}
+
+pub fn post(take order: Order) { Board.post(order) }
+
+// Returns the reports that have come in, as soon as there's one or the time is up.
+pub fn wait_for_reports(time_limit: Duration) -> List<Report> {
+  _ = report_posted.wait_until(time_limit, () => Board.has_reports())
+  Board.take_reports()
+}
+
+// Runs until it's canceled. There's a task for each call that can be under way, so no order waits.
+pub fn run(agency: Path, apis: [Api]) {
+  tasks.each_index(apis.size * schedule.max_calls, _ => {
+    while order_posted.wait_for_item(() => Board.next_order()) is :ok(order) {
+      outcome = carry_out(agency, apis[order.portal], order.job)
+      Board.report(Report { order, outcome })
+    }
+  })
+}
+
+fn carry_out(agency: Path, portal: Api, job: Job) -> Outcome {
+  // An agent may have sold the home or hidden its address since the last scan.
+  claim before Api.publish(_, sent) {
+    catalog.is_current(_, sent.home, sent.advert.details) returned true
+  }
+
+  match job {
+    :upload(upload) => {
+      contents = catalog.read_photo(agency, upload.photo) catch e { return :failed("{e}") }
+      portal.upload(upload.home, upload.photo.id, "image/jpeg", contents)
+    }
+    :publish(publication) => {
+      if not catalog.is_current(agency, publication.home, publication.advert.details) {
+        return :failed("the listing has just changed")
+      }
+
+      portal.publish(publication)
+    }
+    :withdraw(withdrawal) => portal.withdraw(withdrawal)
+  }
+}

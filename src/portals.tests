@@ -1,0 +1,91 @@
+// Fake portals, written from README.md. They check the spec's rules at every call.
+import json { Json }
+import server/scenarios { FakeResponse, PeerRequest, Peers }
+
+pub data Body is Json { details: Words, photos: List<Text> }
+pub data Words is Json { title: Text, description: Text, price: Int, street: Text? }
+
+pub data Site {
+  slots: Int,
+  min_photos: Int = 1,
+  adverts: Map<Text, Body> = Map(),
+  photos: Map<(Text, Text), Text> = Map(),  // by listing and id
+  events: List<Text> = [],
+}
+
+pub shared type Portals {
+  pub sites: Map<Text, Site> = Map(),
+  pub is_street_secret: Bool = false,
+  pub upload_ms: Int = 0,
+}
+
+pub Portals is Peers {
+  fn respond(edit self, request: PeerRequest) -> FakeResponse {
+    if @is_street_secret {
+      expect not "{request.route} {request.header_text} {request.body}".lower_ascii()
+        .contains("mill")
+    }
+
+    edit site = @sites.get(request.peer) else panic("there's no such portal")
+    match request.route {
+      ["PUT", "listings", listing, "photos", id] => FakeResponse {
+        ..site.upload(listing, id, request.body),
+        delay_ms: @upload_ms,
+      }
+      ["PUT", "listings", listing] => site.publish(listing, request.body)
+      ["DELETE", "listings", listing] => site.withdraw(listing)
+      else => panic("that isn't a call that portals take")
+    }
+  }
+}
+
+fn Site.upload(edit self, listing: Str, id: Str, contents: Str) -> FakeResponse {
+  picture = ["front", "garden", "kitchen", "blurred", "repainted"].first_where(
+    word => contents.contains(word)
+  ) else panic("that isn't one of the tests' photos")
+  @events.push("photo {picture}")
+  if picture == "blurred" {
+    return FakeResponse { status: 422, body: `{"reason": "blurred"}` }
+  }
+
+  @photos[(listing, id)] = picture
+  FakeResponse { status: 201 }
+}
+
+fn Site.publish(edit self, listing: Str, contents: Str) -> FakeResponse {
+  body = json.try_decode<Body>(contents) else panic("that isn't an advert")
+  @events.push("{body.details.title} at {body.details.price}")
+
+  // A listing goes live only after its required photos are accepted.
+  expect body.photos.size >= @min_photos
+  expect body.photos.all(id => @photos.has((listing, id)))
+  if body.details.description.contains("bargain") {
+    return FakeResponse { status: 422, body: `{"reason": "no sales talk"}` }
+  }
+
+  // A portal never holds more listings than its slots allow.
+  expect @adverts.has(listing) or @adverts.size < @slots
+  @adverts[listing] = body
+  FakeResponse {}
+}
+
+fn Site.withdraw(edit self, listing: Str) -> FakeResponse {
+  if @adverts.swap_remove(listing) is some(body) { @events.push("{body.details.title} withdrawn") }
+  FakeResponse { status: 204 }
+}
+
+pub fn Portals.open(edit self, name: Str, slots: Int, min_photos: Int = 1) {
+  @sites.get_or_insert(name, Site { slots }).slots = slots
+  @sites[name].min_photos = min_photos
+}
+
+// Returns what visitors to the portal see, such as "barn at 200, flat at 100".
+pub fn Portals.showing(self, name: Str) -> Text {
+  adverts = @sites[name].adverts.values()
+  adverts.map(body => "{body.details.title} at {body.details.price}").sorted().join(", ")
+}
+
+// Returns what the portal has been sent since this was last called.
+pub fn Portals.take_events(edit self, name: Str) -> Text {
+  replace(edit @sites[name].events, []).join(", ")
+}

@@ -1,0 +1,135 @@
+// The loop that owns all the state: it scans, plans, saves, and then hands jobs to the couriers.
+import tasks
+import ./api { Api }
+import ./catalog { Catalog }
+import ./config { Portal }
+import ./couriers { Order, Report }
+import ./plan { Home }
+import ./saved { PortalState }
+import ./schedule { Job, Outcome, Schedule }
+
+const scan_interval = 1s
+
+// The work for one portal.
+type Desk {
+  name: Text,
+  schedule: Schedule,
+  has_news: Bool = true,  // It's worth planning again.
+  is_saved: Bool = true,
+}
+
+type Worker {
+  agency: Path,
+  began: MonotonicTime,
+  catalog: Catalog,
+  desks: List<Desk>,
+  next_scan: Duration = scan_interval,
+  is_scan_failing: Bool = false,
+}
+
+// Runs until it's canceled. It fails if it can't save, since it mustn't send what it might forget.
+pub fn run(agency: Path, portals: [Portal], apis: [Api]) {
+  _lock = saved.lock(agency)
+
+  // The clock starts after the lock is taken, so every call of an earlier run came before it.
+  var worker = Worker {
+    agency,
+    began: Clock.monotonic(),
+    catalog: Catalog.open(agency),
+    desks: portals.map(portal => open_desk(agency, portal)),
+  }
+
+  tasks.cancel_when(() => worker.work(), () => couriers.run(agency, apis)) catch e {
+    if not tasks.is_canceled() { fail e }
+  }
+
+  as_cleanup(() => worker.save_changes())
+}
+
+fn open_desk(agency: Path, portal: Portal) -> Desk {
+  late_limit = Duration.from_seconds(portal.late_seconds)
+  book = saved.load(agency, portal.name).ledger
+  Desk { name: portal.name, schedule: Schedule.new(portal.terms.value, late_limit, book) }
+}
+
+fn Worker.now(self) -> Duration { Clock.monotonic() - @began }
+
+fn Worker.work(edit self) {
+  while not tasks.is_canceled() {
+    for position in 0..@desks.size {
+      now = @now()
+      @desks[position].advance(@agency, position, @catalog.homes, now)
+    }
+
+    for Report { order, outcome } in couriers.wait_for_reports(@next_scan - @now()) {
+      now = @now()
+      @desks[order.portal].finish(order.job, outcome, now)
+    }
+
+    if @now() >= @next_scan and not tasks.is_canceled() {
+      @save_changes()
+      @scan()
+    }
+  }
+}
+
+fn Worker.scan(edit self) {
+  now = @now()
+  @next_scan = now + scan_interval
+  for edit desk in @desks { desk.has_news = true }
+
+  @catalog.scan(now) catch e {
+    if not @is_scan_failing { Log.line("edits can't be seen for now: {e}") }
+    @is_scan_failing = true
+    return
+  }
+
+  @is_scan_failing = false
+}
+
+fn Worker.save_changes(edit self) {
+  for edit desk in @desks {
+    if not desk.is_saved { desk.save(@agency) }
+  }
+}
+
+fn Desk.save(edit self, agency: Path) {
+  saved.save(agency, @name, PortalState { ledger: @schedule.book })
+  @is_saved = true
+}
+
+// Starts all the jobs that can start now.
+fn Desk.advance(edit self, agency: Path, position: Size, homes: [Home], now: Duration) {
+  // No advert is sent or withdrawn until the ledger that expects it is on the disk.
+  claim before couriers.post(order) { order.job is :upload(_) or saved.save returned _ }
+
+  if not replace(edit @has_news, false) { return }
+  placements = plan.place(homes, @schedule.book, @schedule.terms)
+  var jobs = List<Job>()
+  while @schedule.start_next(placements, now) is some(job) { jobs.push(job) }
+
+  if jobs.any(job => job is not :upload(_)) { @save(agency) }
+  for job in take jobs { couriers.post(Order { portal: position, job }) }
+}
+
+fn Desk.finish(edit self, job: Job, outcome: Outcome, now: Duration) {
+  @schedule.finish(job, outcome, now)
+  @has_news = true
+  @is_saved = false
+
+  action: LogLine = match job {
+    :upload(_) if outcome is :accepted => return
+    :upload(upload) => "upload of {upload.photo.name}"
+    :publish(publication) => "publication at {publication.advert.details.price}"
+    :withdraw(_) => "withdrawal"
+  }
+
+  ending: LogLine = match outcome {
+    :accepted => "confirmed"
+    :refused(why) => "refused: {why}"
+    :failed(why) | :unavailable(why, _) => "not done: {why}"
+    :unknown(why) => "unconfirmed: {why}"
+  }
+
+  Log.line("{@name}: {job.home()}: {action} {ending}")
+}
