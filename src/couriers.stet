@@ -9,11 +9,24 @@ pub data Order { portal: Size, job: Job }
 pub data Report { order: Order, outcome: Outcome }
 
 const order_posted = tasks.Notify.new()
+const order_recalled = tasks.Notify.new()
 const report_posted = tasks.Notify.new()
 
-shared port Board = Trays { post, next_order, report, take_reports, has_reports }
+shared port Board = Trays {
+  post,
+  next_order,
+  recall,
+  is_recalled,
+  report,
+  take_reports,
+  has_reports,
+}
 
-type Trays { orders: Deque<Order> = Deque(), reports: List<Report> = [] }
+type Trays {
+  orders: Deque<Order> = Deque(),
+  recalled: List<Order> = [],
+  reports: List<Report> = [],
+}
 
 fn Trays.post(edit self, take order: Order) {
   @orders.push_back(order)
@@ -22,7 +35,17 @@ fn Trays.post(edit self, take order: Order) {
 
 fn Trays.next_order(edit self) -> Order? { @orders.pop_front() }
 
+fn Trays.recall(edit self, take order: Order) {
+  // If it has just ended, its courier won't come back to clear the mark.
+  if @reports.any(report => report.order == order) { return }
+  @recalled.push_unique(order)
+  order_recalled.wake_all()
+}
+
+fn Trays.is_recalled(self, order: Order) -> Bool { @recalled.has(order) }
+
 fn Trays.report(edit self, take report: Report) {
+  @recalled.retain(order => order != report.order)
   @reports.push(report)
   report_posted.wake_all()
 }
@@ -34,6 +57,9 @@ default Board = Trays {}
 
 pub fn post(take order: Order) { Board.post(order) }
 
+// Interrupts an order whose report hasn't been collected. There will still be one.
+pub fn recall(take order: Order) { Board.recall(order) }
+
 // Returns the reports that have come in, as soon as there's one or the time is up.
 pub fn wait_for_reports(time_limit: Duration) -> List<Report> {
   _ = report_posted.wait_until(time_limit, () => Board.has_reports())
@@ -44,7 +70,12 @@ pub fn wait_for_reports(time_limit: Duration) -> List<Report> {
 pub fn run(agency: Path, apis: [Api]) {
   tasks.each_index(apis.size * schedule.max_calls, _ => {
     while order_posted.wait_for_item(() => Board.next_order()) is :ok(order) {
-      outcome = carry_out(agency, apis[order.portal], order.job)
+      outcome = tasks.cancel_when(
+        () => carry_out(agency, apis[order.portal], order.job),
+        () => {
+          _ = order_recalled.wait_until(forever, () => Board.is_recalled(order))
+        },
+      )
       Board.report(Report { order, outcome })
     }
   })

@@ -131,3 +131,82 @@ test "a sale frees the slot for the best home that's waiting" {
     expect Peers.take_events("north") == "barn withdrawn, photo front, villa at 200"
   })
 }
+
+test "a sale interrupts the home's uploads, and it never goes live" {
+  with_north(1, () => {
+    Peers.upload_ms = 60_000
+    save_home("barn", Sheet { price: 200, photos: ["front.jpg", "garden.jpg", "kitchen.jpg"] })
+    save_home("flat")
+    _ = start_worker()
+
+    Peers.upload_ms = 0
+    save_home("barn", Sheet { status: "sold" })
+    wait(2s)
+    expect Peers.showing("north") == "flat at 100"
+    wait(2m)
+    expect not Peers.take_events("north").contains("barn")
+  })
+}
+
+test "a withdrawal waits neither for its own home's uploads nor for another's" {
+  with_north(2, () => {
+    save_home("barn")
+    _ = start_worker()
+
+    Peers.upload_ms = 60_000
+    save_home(each("barn", "flat"), Sheet { photos: ["blurred.jpg", "garden.jpg", "kitchen.jpg"] })
+    wait(5s)
+    save_home("barn", Sheet { status: "sold" })
+    wait(1.5s)
+    expect Peers.showing("north") == ""
+  })
+}
+
+test "a publication that lands after the sale is withdrawn again, and keeps its slot till then" {
+  with_north(1, () => {
+    save_home("barn", Sheet { priority: 1 })
+    save_home("flat")
+    _ = start_worker()
+    _ = Peers.take_events("north")
+
+    set_peer("north", :slow(15s))
+    save_home("barn", Sheet { price: 90 })
+    wait(5s)
+    set_peer("north", :ok)
+    save_home("barn", Sheet { status: "sold" })
+    wait(2s)
+    expect Peers.take_events("north") == "barn withdrawn"
+
+    wait(2m)
+    expect Peers.take_events("north") == "barn at 90, barn withdrawn, photo front, flat at 100"
+  })
+}
+
+test "an address that's hidden just before its advert is due isn't sent" {
+  with_north(1, () => {
+    Peers.upload_ms = 5_500
+    save_home("barn")
+    _ = start_worker()
+
+    // The upload ends before the next scan.
+    wait(250ms)
+    save_home("barn", Sheet { is_hidden: true })
+    Peers.is_street_secret = true
+    wait(10s)
+    expect Peers.showing("north") == "barn at 100"
+  })
+}
+
+test "the names of files don't give a hidden address away" {
+  with_north(1, () => {
+    Peers.is_street_secret = true
+    save_photo("12 Mill Lane.jpg", "front")
+    contents = """
+      \{"status": "for_sale", "title": "barn", "price": 100, "photos": ["12 Mill Lane.jpg"],
+       "address": \{"street": "12 Mill Lane", "town": "Ely", "is_hidden": true\}\}
+      """
+    write_file("agency/listings/12-mill-lane.json", contents)
+    _ = start_worker()
+    expect Peers.showing("north") == "barn at 100"
+  })
+}

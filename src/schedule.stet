@@ -136,6 +136,17 @@ fn Schedule.is_rested(self, home: Str, now: Duration) -> Bool {
   now >= (@other_rests.get(home)?.until else 0s) and now >= @book.doubt_ends(home, @late_limit)
 }
 
+// Returns the uploads and publications under way for homes that shouldn't be on the portal any
+// more.
+pub fn Schedule.unwanted(self, placements: [Placement]) -> List<Job> {
+  @running.filter(job => {
+    job is not :withdraw(_)
+      and placements.all(
+        placement => placement.home != job.home() or placement.standing is :left_out(_)
+      )
+  })
+}
+
 pub fn Schedule.finish(edit self, job: Job, outcome: Outcome, now: Duration) {
   _ = @running.remove(@running.find(job) else panic("only a running job finishes"))
   answer = answer_in(outcome)

@@ -98,13 +98,15 @@ fn Desk.save(edit self, agency: Path) {
   @is_saved = true
 }
 
-// Starts all the jobs that can start now.
+// Interrupts the jobs that are no longer wanted, and starts all that can start now.
 fn Desk.advance(edit self, agency: Path, position: Size, homes: [Home], now: Duration) {
   // No advert is sent or withdrawn until the ledger that expects it is on the disk.
   claim before couriers.post(order) { order.job is :upload(_) or saved.save returned _ }
 
   if not replace(edit @has_news, false) { return }
   placements = plan.place(homes, @schedule.book, @schedule.terms)
+  for job in @schedule.unwanted(placements) { couriers.recall(Order { portal: position, job }) }
+
   var jobs = List<Job>()
   while @schedule.start_next(placements, now) is some(job) { jobs.push(job) }
 
