@@ -64,6 +64,11 @@ pub fn Catalog.scan(edit self, now: Duration) {
   if has_changed { @rank() }
 }
 
+// Whether the home's file is there, and doesn't say that it's off the market.
+pub fn Catalog.is_listed(self, id: Str) -> Bool {
+  @entries.get(id) is some(entry) and entry.source is not :unavailable(:off_market(_))
+}
+
 // Two quick saves can leave a file with the same size and time, and a missing photo can arrive.
 fn Entry.may_change_unseen(self) -> Bool {
   @burst is not none or @source is :unavailable(:unreadable(_) | :removed)

@@ -210,3 +210,79 @@ test "the names of files don't give a hidden address away" {
     expect Peers.showing("north") == "barn at 100"
   })
 }
+
+test "agents see why a portal refused a home or a photo, and the slot goes to the next home" {
+  with_north(1, () => {
+    save_home("barn", Sheet { price: 300, description: "A bargain" })
+    save_home("flat", Sheet { price: 200, photos: ["blurred.jpg"] })
+    save_home("villa", Sheet { photos: ["blurred.jpg", "garden.jpg"] })
+    _ = start_worker()
+    expect status_of("barn") == "north not live: the portal refused it (no sales talk)"
+    expect status_of("flat")
+      == "north not live: the portal needs at least 1 usable photo; "
+        + "north photo blurred.jpg was refused (blurred)"
+    expect status_of("villa") == "north live at 100; north photo blurred.jpg was refused (blurred)"
+
+    _ = Peers.take_events("north")
+    wait(9m)
+    expect Peers.take_events("north") == ""
+  })
+}
+
+test "a home whose change is refused is withdrawn, and returns when it's mended" {
+  with_north(1, () => {
+    save_home("barn")
+    _ = start_worker()
+    save_home("barn", Sheet { price: 90, description: "A bargain" })
+    wait(5s)
+    expect Peers.showing("north") == ""
+    save_home("barn", Sheet { price: 90 })
+    wait(5s)
+    expect Peers.showing("north") == "barn at 90"
+  })
+}
+
+test "agents see that a portal is down, which doesn't hold up the others" {
+  for name in ["north", "south"] { Peers.open(name, 1) }
+  with_agency([("north", `"slots": 1`), ("south", `"slots": 1`)], () => {
+    save_home("barn")
+    _ = start_worker()
+    set_peer("north", :down)
+    wait(10s)
+    save_home("barn", Sheet { status: "sold" })
+    wait(3s)
+    expect Peers.showing("south") == ""
+    expect status_of("barn").starts_with(
+      "north live at 100: to be withdrawn, because its status is sold; the portal is unavailable"
+    )
+
+    set_peer("north", :ok)
+    wait(12s)
+    expect status_of("barn")
+      == "north not live: its status is sold; south not live: its status is sold"
+  })
+}
+
+test "a change that got no clear answer isn't reported as live" {
+  with_north(1, () => {
+    save_home("barn")
+    _ = start_worker()
+    set_peer("north", :status(500))
+    save_home("barn", Sheet { price: 90 })
+    wait(6s)
+    expect status_of("barn")
+      == "north unconfirmed: to be published at 90; the last try failed (status 500)"
+  })
+}
+
+test "a typing mistake leaves a live home as it is" {
+  with_north(1, () => {
+    save_home("barn")
+    _ = start_worker()
+    write_file("agency/listings/barn.json", `{"status": "for_sale", `)
+    wait(1m)
+    expect Peers.showing("north") == "barn at 100"
+    expect status_of("barn")
+      .starts_with("north live at 100: left as it is, because its listing can't")
+  })
+}

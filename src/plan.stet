@@ -28,6 +28,14 @@ pub type Standing =
 
 pub data Placement { home: Text, standing: Standing }
 
+pub fn Placement.needs_calls(self, book: Ledger) -> Bool {
+  match @standing {
+    :needs_photos(_) | :needs_publishing(_) => true
+    :left_out(_) => book.slots.has(@home)
+    :live | :on_hold => false
+  }
+}
+
 pub fn sort_best_first(edit homes: [Home]) { homes.sort_with((a, b) => is_better(a, b)) }
 
 fn is_better(a: Home, b: Home) -> Bool {

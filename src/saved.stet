@@ -4,7 +4,11 @@ import io
 import json { Json }
 import ./ledger { Ledger }
 
-pub data PortalState { ledger: Ledger }
+pub data PortalState {
+  ledger: Ledger,
+  outage: Text? = none,               // why the portal took no calls when it was last tried
+  troubles: Map<Text, Text> = Map(),  // why each home's latest call failed, if it did
+}
 
 PortalState is Json { is_saved = true }
 

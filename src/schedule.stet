@@ -182,3 +182,9 @@ pub fn Schedule.finish(edit self, job: Job, outcome: Outcome, now: Duration) {
       @other_rests.get_or_insert(home, Rest {}).lengthen(now, longest_retry)
   }
 }
+
+// Drops what's remembered of homes that have left the market. Their slots still count.
+pub fn Schedule.keep_only(edit self, is_wanted: fn(Str) -> Bool) {
+  @book.keep_only(is_wanted)
+  @other_rests.retain((home, _) => is_wanted(home))
+}

@@ -16,7 +16,7 @@ pub fn report(homes: [Home], portals: [PortalView], only: Str?) -> Text? {
     for i, placement in plan.place(homes, book, portal.terms) {
       if only is some(id) and id != placement.home { continue }
       source: Source = homes.get(i)?.source else :unavailable(:removed)
-      rows.push([placement.home, portal.name, describe(placement, source, book)])
+      rows.push([placement.home, portal.name, describe(placement, source, portal.state)])
       for note in photo_notes(placement.home, source, book) {
         rows.push([placement.home, portal.name, note])
       }
@@ -32,8 +32,9 @@ pub fn report(homes: [Home], portals: [PortalView], only: Str?) -> Text? {
   if only is none { "{summary}\n{lines}" } else { lines }
 }
 
-fn describe(placement: Placement, source: Source, book: Ledger) -> Text {
+fn describe(placement: Placement, source: Source, state: PortalState) -> Text {
   home = placement.home
+  book = state.ledger
   presence = if book.confirmed(home) is some(shown) {
     "live at {shown.price.with_commas()}"
   } else if book.slots.has(home) {
@@ -50,6 +51,16 @@ fn describe(placement: Placement, source: Source, book: Ledger) -> Text {
     :on_hold => "being edited"
     :left_out(reason) if book.slots.has(home) => "to be withdrawn, because {explain(reason)}"
     :left_out(reason) => explain(reason)
+  }
+
+  if placement.needs_calls(book) {
+    if state.outage is some(why) {
+      return "{presence}: {detail}; the portal is unavailable ({why})"
+    }
+
+    if state.troubles.get(home) is some(why) {
+      return "{presence}: {detail}; the last try failed ({why})"
+    }
   }
 
   "{presence}: {detail}"

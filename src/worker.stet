@@ -14,6 +14,8 @@ const scan_interval = 1s
 type Desk {
   name: Text,
   schedule: Schedule,
+  outage: Text?,
+  troubles: Map<Text, Text>,
   has_news: Bool = true,  // It's worth planning again.
   is_saved: Bool = true,
 }
@@ -48,8 +50,13 @@ pub fn run(agency: Path, portals: [Portal], apis: [Api]) {
 
 fn open_desk(agency: Path, portal: Portal) -> Desk {
   late_limit = Duration.from_seconds(portal.late_seconds)
-  book = saved.load(agency, portal.name).ledger
-  Desk { name: portal.name, schedule: Schedule.new(portal.terms.value, late_limit, book) }
+  PortalState { ledger, outage, troubles } = saved.load(agency, portal.name)
+  Desk {
+    name: portal.name,
+    schedule: Schedule.new(portal.terms.value, late_limit, ledger),
+    outage,
+    troubles,
+  }
 }
 
 fn Worker.now(self) -> Duration { Clock.monotonic() - @began }
@@ -85,6 +92,7 @@ fn Worker.scan(edit self) {
   }
 
   @is_scan_failing = false
+  for edit desk in @desks { desk.forget_unlisted(@catalog) }
 }
 
 fn Worker.save_changes(edit self) {
@@ -93,8 +101,18 @@ fn Worker.save_changes(edit self) {
   }
 }
 
+fn Desk.forget_unlisted(edit self, listings: Catalog) {
+  @schedule.keep_only(home => listings.is_listed(home))
+  @troubles.retain((home, _) => listings.is_listed(home) or @schedule.book.slots.has(home))
+}
+
 fn Desk.save(edit self, agency: Path) {
-  saved.save(agency, @name, PortalState { ledger: @schedule.book })
+  saved.save(agency, @name, PortalState {
+    ledger: @schedule.book,
+    outage: @outage,
+    troubles: @troubles,
+  })
+
   @is_saved = true
 }
 
@@ -119,6 +137,17 @@ fn Desk.finish(edit self, job: Job, outcome: Outcome, now: Duration) {
   @has_news = true
   @is_saved = false
 
+  @outage = if outcome is :unavailable(why, _) { why } else { none }
+  match outcome {
+    :accepted | :refused(_) => @troubles.swap_remove(job.home())
+    :failed(why) | :unknown(why) => @troubles[job.home()] = why
+    :unavailable(_, _) => {}
+  }
+
+  log_outcome(@name, job, outcome)
+}
+
+fn log_outcome(portal: Str, job: Job, outcome: Outcome) {
   action: LogLine = match job {
     :upload(_) if outcome is :accepted => return
     :upload(upload) => "upload of {upload.photo.name}"
@@ -133,5 +162,5 @@ fn Desk.finish(edit self, job: Job, outcome: Outcome, now: Duration) {
     :unknown(why) => "unconfirmed: {why}"
   }
 
-  Log.line("{@name}: {job.home()}: {action} {ending}")
+  Log.line("{portal}: {job.home()}: {action} {ending}")
 }
