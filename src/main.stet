@@ -1,4 +1,5 @@
 // publisher run AGENCY
+// publisher sync AGENCY [--within DURATION]
 // publisher status AGENCY [HOME]
 //
 // Keeps the listings in the folder AGENCY current on the portals in its portals.json.
@@ -8,23 +9,30 @@ import error
 import io
 import settings
 import sockets
+import tasks
 import ./api { Api }
 import ./catalog { Catalog }
 import ./config { Config, Portal }
 import ./saved
 import ./status { PortalView }
-import ./worker
+import ./worker { Until }
 
 // Keeps an agency's property listings current on its portals.
 type Command =
   | run(agency: cli.File)                  // keep the portals current until stopped
+  | sync(agency: cli.File, SyncOptions)    // bring the portals up to date, and exit
   | status(agency: cli.File, home: Text?)  // show where each home is live, or why it isn't
 
+data SyncOptions {
+  time_limit: Duration = 10m,  // give up after this long
+}
+
 Command is cli.Cli
+SyncOptions is cli.Cli { time_limit as "--within DURATION" }
 
 fn Command.agency(self) -> Path {
   match self {
-    :run(agency) | :status(agency, _) => agency.path()
+    :run(agency) | :sync(agency, _) | :status(agency, _) => agency.path()
   }
 }
 
@@ -38,20 +46,19 @@ fn connect(portal: Portal) -> Api {
   Api.new(url, none)
 }
 
-fn run(agency: Path, setup: Config) -> u8 {
+fn publish(agency: Path, setup: Config, until: Until, time_limit: Duration) -> u8 {
   apis = setup.portals.map(portal => connect(portal)) catch e {
     return io.report(2, "publisher: {e}")
   }
 
-  with Http = client.new_pool(quiet: true) {
-    _ = sockets.until_signal(
-      [:int, :term, :hup],
-      10s,
-      () => worker.run(agency, setup.portals, apis),
-    )
-  }
+  (is_current, _) = sockets.until_signal([:int, :term, :hup], 10s, () => {
+    with Http = client.new_pool(quiet: true) {
+      tasks.limit_waits(time_limit, () => worker.run(agency, setup.portals, apis, until))
+    }
+  })
 
-  0
+  if is_current or until is :stopped { return 0 }
+  io.report(1, "publisher: some work is left, which `publisher status` shows")
 }
 
 fn show_status(agency: Path, setup: Config, home: Str?) -> u8 {
@@ -73,7 +80,8 @@ fn main() -> u8 {
   command = cli.read<Command>("publisher") catch e { return cli.report(e) }
   setup = load_config() catch e { return io.report(2, "publisher: {e}") }
   match command {
-    :run(agency) => run(agency.path(), setup)
+    :run(agency) => publish(agency.path(), setup, :stopped, forever)
+    :sync(agency, options) => publish(agency.path(), setup, :caught_up, options.time_limit)
     :status(agency, home) => show_status(agency.path(), setup, home)
   } catch e {
     io.report(3, "publisher: {e}")

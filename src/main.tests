@@ -1,8 +1,9 @@
 // These tests run the real main on a simulated machine.
 import server/scenarios {
-  CommandResult, HostProcess, Peers, run_command, set_peer, start_command, wait, write_file,
+  CommandResult, HostProcess, PeerResponse, Peers, remove_file, run_command, set_peer,
+  start_command, wait, write_file,
 }
-import ./office { Sheet, save_home, save_photo, set_up_agency, status_of }
+import ./office { Sheet, save_home, save_photo, save_portals, set_up_agency, status_of }
 import ./portals { Portals }
 
 with scenarios, Peers = Portals {}
@@ -284,5 +285,50 @@ test "a typing mistake leaves a live home as it is" {
     expect Peers.showing("north") == "barn at 100"
     expect status_of("barn")
       .starts_with("north live at 100: left as it is, because its listing can't")
+  })
+}
+
+fn sync() { expect run_command("sync agency").exit_code == 0 }
+
+test "sync does what's needed and exits, and a second one sends nothing" {
+  with_north(1, () => {
+    save_home("barn")
+    sync()
+    expect Peers.take_events("north") == "photo front, barn at 100"
+    sync()
+    expect Peers.take_events("north") == ""
+
+    remove_file("agency/listings/barn.json")
+    sync()
+    expect Peers.take_events("north") == "barn withdrawn"
+  })
+}
+
+test "sync says so if it runs out of time" {
+  with_north(1, () => {
+    save_home("barn")
+    set_peer("north", each(PeerResponse.down, PeerResponse.stall, PeerResponse.status(500)))
+    result = run_command("sync agency --within 30s")
+    expect result.exit_code == 1 and result.stderr.contains("some work is left")
+  })
+}
+
+test "a second worker is refused, and the first stops cleanly at SIGTERM" {
+  with_north(1, () => {
+    first = start_worker()
+    second = run_command("sync agency")
+    expect second.exit_code == 3 and second.stderr.contains("another worker")
+    first.signal(:term)
+    expect first.wait_for_exit(1s) == 0
+  })
+}
+
+test "when the slots are cut, the worst homes are withdrawn" {
+  with_north(3, () => {
+    for i, id in ["a", "b", "c"] { save_home(id, Sheet { price: 100 + i }) }
+    sync()
+    save_portals([("north", `"slots": 1`)])
+    sync()
+    expect Peers.showing("north") == "c at 102"
   })
 }

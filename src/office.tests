@@ -25,11 +25,15 @@ pub fn save_home(id: Str, sheet: Sheet = Sheet {}) {
 pub fn save_photo(name: Str, picture: Str) { write_file("agency/photos/{name}", picture) }
 
 // Each portal is a name, and its terms as JSON members.
-pub fn set_up_agency(portals: [(Str, Str)]) {
+pub fn save_portals(portals: [(Str, Str)]) {
   entries = portals.map(
     ((name, terms)) => "\{\"name\": \"{name}\", \"url\": \"{peer_address(name)}\", {terms}\}"
   )
   write_file("agency/portals.json", "\{\"portals\": [{entries.join(", ")}]\}")
+}
+
+pub fn set_up_agency(portals: [(Str, Str)]) {
+  save_portals(portals)
   write_file("agency/listings/.keep", "")
   for name in ["front", "garden", "kitchen", "blurred"] { save_photo("{name}.jpg", name) }
 }

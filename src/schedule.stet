@@ -129,6 +129,8 @@ fn Schedule.next_upload(self, placements: [Placement], now: Duration) -> Upload?
   none
 }
 
+pub fn Schedule.is_idle(self) -> Bool { @running.is_empty() }
+
 fn Schedule.is_busy(self, home: Str) -> Bool { @running.any(job => job.home() == home) }
 
 // A home in doubt has to wait too, or a late call could undo the new one.

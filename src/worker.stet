@@ -10,6 +10,8 @@ import ./schedule { Job, Outcome, Schedule }
 
 const scan_interval = 1s
 
+pub type Until = stopped | caught_up
+
 // The work for one portal.
 type Desk {
   name: Text,
@@ -18,6 +20,7 @@ type Desk {
   troubles: Map<Text, Text>,
   has_news: Bool = true,  // It's worth planning again.
   is_saved: Bool = true,
+  has_work: Bool = true,
 }
 
 type Worker {
@@ -29,8 +32,9 @@ type Worker {
   is_scan_failing: Bool = false,
 }
 
-// Runs until it's canceled. It fails if it can't save, since it mustn't send what it might forget.
-pub fn run(agency: Path, portals: [Portal], apis: [Api]) {
+// Returns whether every portal is current. It ends early if it's canceled, and fails if it can't
+// save, since it mustn't send what it might forget.
+pub fn run(agency: Path, portals: [Portal], apis: [Api], until: Until) -> Bool {
   _lock = saved.lock(agency)
 
   // The clock starts after the lock is taken, so every call of an earlier run came before it.
@@ -41,11 +45,12 @@ pub fn run(agency: Path, portals: [Portal], apis: [Api]) {
     desks: portals.map(portal => open_desk(agency, portal)),
   }
 
-  tasks.cancel_when(() => worker.work(), () => couriers.run(agency, apis)) catch e {
+  tasks.cancel_when(() => worker.work(until), () => couriers.run(agency, apis)) catch e {
     if not tasks.is_canceled() { fail e }
   }
 
   as_cleanup(() => worker.save_changes())
+  worker.is_caught_up()
 }
 
 fn open_desk(agency: Path, portal: Portal) -> Desk {
@@ -61,13 +66,14 @@ fn open_desk(agency: Path, portal: Portal) -> Desk {
 
 fn Worker.now(self) -> Duration { Clock.monotonic() - @began }
 
-fn Worker.work(edit self) {
+fn Worker.work(edit self, until: Until) {
   while not tasks.is_canceled() {
     for position in 0..@desks.size {
       now = @now()
       @desks[position].advance(@agency, position, @catalog.homes, now)
     }
 
+    if until is :caught_up and @is_caught_up() { return }
     for Report { order, outcome } in couriers.wait_for_reports(@next_scan - @now()) {
       now = @now()
       @desks[order.portal].finish(order.job, outcome, now)
@@ -78,6 +84,12 @@ fn Worker.work(edit self) {
       @scan()
     }
   }
+}
+
+fn Worker.is_caught_up(self) -> Bool {
+  not @is_scan_failing
+    and @catalog.homes.all(home => home.is_settled)
+    and @desks.all(desk => not desk.has_work and desk.schedule.is_idle())
 }
 
 fn Worker.scan(edit self) {
@@ -123,6 +135,7 @@ fn Desk.advance(edit self, agency: Path, position: Size, homes: [Home], now: Dur
 
   if not replace(edit @has_news, false) { return }
   placements = plan.place(homes, @schedule.book, @schedule.terms)
+  @has_work = placements.any(placement => placement.needs_calls(@schedule.book))
   for job in @schedule.unwanted(placements) { couriers.recall(Order { portal: position, job }) }
 
   var jobs = List<Job>()
