@@ -10,6 +10,7 @@ import io
 import settings
 import sockets
 import tasks
+import client/credential_file
 import ./api { Api }
 import ./catalog { Catalog }
 import ./config { Config, Portal }
@@ -40,14 +41,21 @@ fn load_config() -> Config {
   settings.load(() => settings.read_json<Config>("{cli.given<Command>().agency()}/portals.json"))
 }
 
-fn connect(portal: Portal) -> Api {
+fn connect(agency: Path, portal: Portal) -> Api {
   url = settings.parse_url(portal.url)
     else fail error.other("{portal.name} needs an http or https URL")
-  Api.new(url, none)
+  token: Path = "{agency}/tokens/{portal.name}"
+  if not io.exists(token) { return Api.new(url, none) }
+
+  auth = credential_file.read(token, url, :bearer) catch e {
+    fail error.other("{portal.name}'s token can't be used: {e}")
+  }
+
+  Api.new(url, auth)
 }
 
 fn publish(agency: Path, setup: Config, until: Until, time_limit: Duration) -> u8 {
-  apis = setup.portals.map(portal => connect(portal)) catch e {
+  apis = setup.portals.map(portal => connect(agency, portal)) catch e {
     return io.report(2, "publisher: {e}")
   }
 

@@ -332,3 +332,14 @@ test "when the slots are cut, the worst homes are withdrawn" {
     expect Peers.showing("north") == "c at 102"
   })
 }
+
+test "a portal's token goes to that portal alone" {
+  for name in ["north", "south"] { Peers.open(name, 1) }
+  Peers.require_token("north", "placeholder-token")
+  with_agency([("north", `"slots": 1`), ("south", `"slots": 1`)], () => {
+    write_file("agency/tokens/north", "placeholder-token\n")
+    save_home("barn")
+    sync()
+    expect Peers.showing("north") == "barn at 100" and Peers.showing("south") == "barn at 100"
+  })
+}

@@ -8,6 +8,7 @@ pub data Words is Json { title: Text, description: Text, price: Int, street: Tex
 pub data Site {
   slots: Int,
   min_photos: Int = 1,
+  authorization: Text? = none,
   adverts: Map<Text, Body> = Map(),
   photos: Map<(Text, Text), Text> = Map(),  // by listing and id
   events: List<Text> = [],
@@ -27,6 +28,7 @@ pub Portals is Peers {
     }
 
     edit site = @sites.get(request.peer) else panic("there's no such portal")
+    expect request.header("authorization") == site.authorization
     match request.route {
       ["PUT", "listings", listing, "photos", id] => FakeResponse {
         ..site.upload(listing, id, request.body),
@@ -77,6 +79,10 @@ fn Site.withdraw(edit self, listing: Str) -> FakeResponse {
 pub fn Portals.open(edit self, name: Str, slots: Int, min_photos: Int = 1) {
   @sites.get_or_insert(name, Site { slots }).slots = slots
   @sites[name].min_photos = min_photos
+}
+
+pub fn Portals.require_token(edit self, name: Str, token: Str) {
+  @sites[name].authorization = "Bearer {token}"
 }
 
 // Returns what visitors to the portal see, such as "barn at 200, flat at 100".
