@@ -343,3 +343,18 @@ test "a portal's token goes to that portal alone" {
     expect Peers.showing("north") == "barn at 100" and Peers.showing("south") == "barn at 100"
   })
 }
+
+test "a portal can't be dropped until it's been emptied" {
+  with_north(1, () => {
+    save_home("barn")
+    sync()
+    save_portals([])
+    expect run_command("sync agency").stderr.contains(`"north" still holds homes`)
+
+    save_portals([("north", `"slots": 0`)])
+    sync()
+    expect Peers.showing("north") == ""
+    save_portals([])
+    sync()
+  })
+}

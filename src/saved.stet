@@ -37,3 +37,16 @@ pub fn lock(agency: Path) -> io.Lock {
     fail error.other("another worker is using {agency.display()}")
   }
 }
+
+// Fails if a portal that still holds homes isn't one of these. If it was dropped from portals.json,
+// its sold homes would stay up, and if it was renamed, its slots would be filled twice.
+pub fn check_none_abandoned(agency: Path, portals: [Text]) {
+  for file_name in io.list_names("{agency}/state") {
+    portal = file_name.strip_suffix(".json") else continue
+    if not portals.has(portal) and not load(agency, portal).ledger.slots.is_empty() {
+      fail error.other(
+        "{portal} still holds homes, so put it back in portals.json, with 0 slots to empty it"
+      )
+    }
+  }
+}

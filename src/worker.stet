@@ -36,6 +36,7 @@ type Worker {
 // save, since it mustn't send what it might forget.
 pub fn run(agency: Path, portals: [Portal], apis: [Api], until: Until) -> Bool {
   _lock = saved.lock(agency)
+  saved.check_none_abandoned(agency, portals.map(portal => portal.name))
 
   // The clock starts after the lock is taken, so every call of an earlier run came before it.
   var worker = Worker {
