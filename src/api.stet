@@ -4,6 +4,7 @@ import web
 import ./advert
 import ./ledger { Publication, Withdrawal }
 import ./listing { Details }
+import ./picture { Picture }
 import ./schedule { Outcome }
 
 const call_timeout = 20s
@@ -19,8 +20,8 @@ pub fn Api.new(url: Url, take auth: web.Auth?) -> Api {
 // A home's id is the name of its file, which is often its address, so a portal gets this instead.
 fn reference(home: Str) -> Text { advert.digest("home {home}") }
 
-pub fn Api.upload(self, home: Str, photo_id: Str, content_type: Str, picture: [u8]) -> Outcome {
-  call = request("PUT", :bytes(content_type, picture), upload_timeout)
+pub fn Api.upload(self, home: Str, photo_id: Str, picture: Picture) -> Outcome {
+  call = request("PUT", :bytes(picture.content_type, picture.contents), upload_timeout)
   outcome_of(@client.send("/listings/{reference(home)}/photos/{photo_id}", call))
 }
 

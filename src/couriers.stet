@@ -2,6 +2,7 @@
 import tasks
 import ./api { Api }
 import ./catalog
+import ./picture
 import ./schedule { Job, Outcome }
 
 // `portal` is a position in the list of portals.
@@ -90,7 +91,9 @@ fn carry_out(agency: Path, portal: Api, job: Job) -> Outcome {
   match job {
     :upload(upload) => {
       contents = catalog.read_photo(agency, upload.photo) catch e { return :failed("{e}") }
-      portal.upload(upload.home, upload.photo.id, "image/jpeg", contents)
+      clean =
+        picture.without_metadata(contents) else return :refused("it isn't a whole JPEG or PNG file")
+      portal.upload(upload.home, upload.photo.id, clean)
     }
     :publish(publication) => {
       if not catalog.is_current(agency, publication.home, publication.advert.details) {

@@ -358,3 +358,13 @@ test "a portal can't be dropped until it's been emptied" {
     sync()
   })
 }
+
+test "a file that isn't a picture is never uploaded" {
+  with_north(1, () => {
+    write_file("agency/photos/deeds.jpg", "The deeds to 12 Mill Lane")
+    save_home("barn", Sheet { photos: ["deeds.jpg", "front.jpg"] })
+    sync()
+    expect Peers.take_events("north") == "photo front, barn at 100"
+    expect status_of("barn").ends_with("deeds.jpg was refused (it isn't a whole JPEG or PNG file)")
+  })
+}

@@ -1,6 +1,7 @@
 // An agency's folder on a simulated machine, and the edits that its agents make.
 import json
 import server/scenarios { peer_address, run_command, write_file }
+import ./samples { jpeg, jpeg_segment }
 
 pub data Sheet {
   status: Text = "for_sale",
@@ -22,7 +23,10 @@ pub fn save_home(id: Str, sheet: Sheet = Sheet {}) {
   write_file("agency/listings/{id}.json", contents)
 }
 
-pub fn save_photo(name: Str, picture: Str) { write_file("agency/photos/{name}", picture) }
+// Every photo has the address in its caption.
+pub fn save_photo(name: Str, picture: Str) {
+  write_file("agency/photos/{name}", jpeg(picture, jpeg_segment(0xfe, "12 Mill Lane")))
+}
 
 // Each portal is a name, and its terms as JSON members.
 pub fn save_portals(portals: [(Str, Str)]) {
