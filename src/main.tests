@@ -368,3 +368,76 @@ test "a file that isn't a picture is never uploaded" {
     expect status_of("barn").ends_with("deeds.jpg was refused (it isn't a whole JPEG or PNG file)")
   })
 }
+
+// The fake portals check the slots, the photos and the address at every call of the next tests.
+
+test "whatever fails, a sale and a price change get through" {
+  set_time_limit(120s)
+  with_north(2, () => {
+    Peers.is_street_secret = true
+    for id in ["barn", "flat", "villa"] { save_home(id, Sheet { is_hidden: true }) }
+    sync()
+    save_home("barn", Sheet { status: "sold" })
+    save_home("flat", Sheet { price: 90, is_hidden: true })
+    _ = simulate(() => run_command("sync agency --within 3s"))
+    sync()
+    expect Peers.showing("north") == "flat at 90, villa at 100"
+  })
+}
+
+test "whatever fails as a home goes live, it's gone once it's sold" {
+  set_time_limit(120s)
+  with_north(1, () => {
+    for id in ["barn", "flat"] { save_home(id) }
+    simulate(() => {
+      _ = run_command("sync agency --within 3s")
+      save_home("barn", Sheet { status: "sold" })
+      _ = run_command("sync agency --within 3s")
+    })
+
+    save_home("barn", Sheet { status: "sold" })
+    sync()
+    expect Peers.showing("north") == "flat at 100"
+  })
+}
+
+data Edit { home: Int, price: Price, is_sold: Bool, kills_worker: Bool }
+type Price = Int where 1 <= it <= 3
+type Edits = List<Edit> where it.size <= 8
+
+test "a day of edits, kills and unreliable portals ends with both portals right" (edits: Edits) {
+  set_time_limit(120s)
+  Peers.open("north", 1)
+  Peers.open("south", 2)
+  with_agency([("north", `"slots": 1`), ("south", `"slots": 2`)], () => {
+    var prices: Map<Text, Int> = Map.of_pairs([("0", 1), ("1", 1), ("2", 1)])
+    for id, price in prices { save_home(id, Sheet { price }) }
+    for name in ["north", "south"] { set_peer(name, :flaky(40)) }
+
+    var process = start_worker()
+    for change in edits {
+      id = "{change.home.floor_mod(3)}"
+      if change.is_sold { prices.swap_remove(id) } else { prices[id] = change.price }
+      save_home(id, Sheet {
+        price: change.price,
+        status: if change.is_sold { "sold" } else { "for_sale" },
+      })
+
+      wait(4s)
+      if change.kills_worker {
+        process.signal(:kill)
+        _ = process.wait_for_exit(1s)
+        process = start_worker()
+      }
+    }
+
+    for name in ["north", "south"] { set_peer(name, :ok, optional: true) }
+    process.signal(:kill)
+    _ = process.wait_for_exit(1s)
+    sync()
+    for _, site in Peers.sites {
+      expect site.adverts.size == min(site.slots, prices.size)
+      for _, body in site.adverts { expect prices.get(body.details.title) == body.details.price }
+    }
+  })
+}

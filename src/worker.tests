@@ -1,0 +1,155 @@
+// Plays random edits, answers, late calls and restarts against the plan and the schedule, with a
+// model of a portal that knows nothing of the ledger.
+import json
+import ./ledger { Ledger }
+import ./advert { Terms }
+import ./samples { offer }
+
+type Name = a | b | c | d
+type Fate = works | is_dropped | loses_its_reply | lands_late
+
+type Step =
+  | list(Name, price: Bool, has_new_photo: Bool)
+  | sell(Name)
+  | end_call(which: u8, Fate)
+  | end_all_calls
+  | land(which: u8)
+  | pass_time(seconds: u8)
+  | restart
+
+const slots = 2
+const late_limit = 60s
+const terms = Terms { slots }
+
+data LateCall { job: Job, deadline: Duration }
+
+type World {
+  homes: Map<Text, Home> = Map(),
+  schedule: Schedule = Schedule.new(terms, late_limit, Ledger.new()),
+  on_disk: Text = json.encode(Ledger.new()),
+  now: Duration = 0s,
+  under_way: List<Job> = [],
+  late: List<LateCall> = [],
+  prices_shown: Map<Text, Int> = Map(),
+  photos_held: Set<(Text, Text)> = Set(),
+}
+
+fn World.arrive(edit self, job: Job) {
+  match job {
+    :upload(upload) => _ = @photos_held.add((upload.home, upload.photo.id))
+    :publish(sent) => {
+      expect not sent.advert.photo_ids.is_empty()
+      expect sent.advert.photo_ids.all(id => @photos_held.has((sent.home, id)))
+      @prices_shown[sent.home] = sent.advert.details.price
+      expect @prices_shown.size <= slots
+    }
+    :withdraw(sent) => _ = @prices_shown.swap_remove(sent.home)
+  }
+}
+
+fn World.start_calls(edit self) {
+  var homes = @homes.values()
+  plan.sort_best_first(edit homes)
+  placements = plan.place(homes, @schedule.book, terms)
+  while @schedule.start_next(placements, @now) is some(job) {
+    expect job is :withdraw(_) or @homes[job.home()].source is :offered(_)
+    if job is not :upload(_) { @on_disk = json.encode(@schedule.book) }
+    @under_way.push(job)
+  }
+}
+
+fn World.end_call(edit self, position: Size, fate: Fate) {
+  job = @under_way.remove(position)
+  if fate is :works | :loses_its_reply { @arrive(job) }
+  if fate is :lands_late { @late.push(LateCall { job, deadline: @now + late_limit }) }
+  outcome: Outcome = match fate {
+    :works => :accepted
+    :is_dropped => :failed("dropped")
+    :loses_its_reply | :lands_late => :unknown("no answer")
+  }
+
+  @schedule.finish(job, outcome, @now)
+}
+
+// A late call lands at the last moment, unless a step makes it land sooner.
+fn World.pass_time(edit self, time: Duration) {
+  @now += time
+  while @late.find_last_where(call => call.deadline <= @now) is some(position) {
+    @arrive(@late.remove(position).job)
+  }
+}
+
+fn World.restart(edit self) {
+  for job in replace(edit @under_way, []) {
+    @late.push(LateCall { job, deadline: @now + late_limit })
+  }
+
+  for edit call in @late { call.deadline -= @now }
+  @now = 0s
+  @schedule = Schedule.new(terms, late_limit, json.decode<Ledger>(@on_disk))
+}
+
+fn World.play(edit self, step: Step) {
+  match step {
+    :list(home, is_dear, has_new_photo) => {
+      source = offer(if is_dear { 200 } else { 100 }, [if has_new_photo { "new" } else { "old" }])
+      @homes[home.name] = Home { id: home.name, source: :offered(source) }
+    }
+    :sell(home) => @homes[home.name] = Home {
+      id: home.name,
+      source: :unavailable(:off_market(:sold)),
+    }
+    :end_call(which, fate) => if not @under_way.is_empty() {
+      @end_call(Int(which) % @under_way.size, fate)
+    }
+    :end_all_calls => while not @under_way.is_empty() { @end_call(0, :works) }
+    :land(which) => if not @late.is_empty() { @arrive(@late.remove(Int(which) % @late.size).job) }
+    :pass_time(seconds) => @pass_time(1s * Int(seconds))
+    :restart => @restart()
+  }
+
+  @start_calls()
+
+  // Agents are told that a home is live only if it is, at that price.
+  for home, _ in @schedule.book.slots {
+    if @schedule.book.confirmed(home) is some(shown) {
+      expect @prices_shown.get(home) == shown.price
+    }
+  }
+}
+
+fn check_story(steps: [Step]) {
+  var world = World {}
+  for home in Name.all { world.play(:list(home, false, false)) }
+  world.play(:end_all_calls)
+  for step in steps { world.play(step) }
+
+  // Once the trouble is over, the slots are full, of homes that are for sale at the price shown.
+  for _ in 0..12 {
+    world.play(:end_all_calls)
+    world.play(:pass_time(255))
+  }
+
+  for_sale = world.homes.count((_, home) => home.source is :offered(_))
+  expect world.under_way.is_empty() and world.prices_shown.size == min(for_sale, slots)
+  for id, price in world.prices_shown {
+    expect world.homes[id].source is :offered(current) and current.details.price == price
+  }
+}
+
+test "the rules hold in any story" (steps: List<Step>) { check_story(steps) }
+
+test "the rules hold in every story of five steps about one home" {
+  set_time_limit(120s)
+  steps: List<Step> = [
+    :list(:a, true, false),
+    :sell(:a),
+    :end_call(0, :lands_late),
+    :end_all_calls,
+    :pass_time(59),
+    :restart,
+  ]
+  for story in 0..steps.size.pow(5) {
+    check_story(List.filled_by(5, turn => steps[story / steps.size.pow(turn) % steps.size]))
+  }
+}
