@@ -1,0 +1,35 @@
+#!/usr/bin/env python3
+# A large agency: 3,000 homes with ten photos each, and three portals with 200 slots each.
+import subprocess
+import time
+
+from agency import PROGRAM, Portal, open_portals, png, save, save_home, wait_for
+
+portals = {name: Portal(slots=200) for name in ["north", "south", "west"]}
+open_portals(**portals)
+for number in range(3009):
+    save(f"photos/{number}.png", png(8))
+for number in range(3000):
+    photos = [f"{number + offset}.png" for offset in range(10)]
+    save_home(f"home-{number}", price=1000 + number, photos=photos, description="A fine home. " * 100)
+
+
+def all_show(numbers):
+    expected = {f"home-{number}": 1000 + number for number in numbers}
+    return all(portal.showing() == expected for portal in portals.values())
+
+
+began = time.monotonic()
+subprocess.run([PROGRAM, "sync", "agency"], check=True, stderr=subprocess.DEVNULL)
+print(f"the portals were filled in {time.monotonic() - began:.1f} s")
+assert all_show(range(2800, 3000))
+
+worker = subprocess.Popen([PROGRAM, "run", "agency"], stderr=subprocess.DEVNULL)
+try:
+    for number in range(2950, 3000):
+        save_home(f"home-{number}", status="sold")
+    wait_for(lambda: all_show(range(2750, 2950)), 120)
+finally:
+    worker.kill()
+
+assert all(portal.broken_rules == [] for portal in portals.values())
