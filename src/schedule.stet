@@ -121,6 +121,7 @@ fn Schedule.next_upload(self, placements: [Placement], now: Duration) -> Upload?
     is_changing = @running.any(job => job.home() == home and job is not :upload(_))
     if is_changing or not @is_rested(home, now) { continue }
     for photo in photos {
+      if @book.has_accepted(home, photo.id) { continue }  // The plan may be older than that.
       upload = Upload { home, photo }
       if not @running.has(:upload(upload)) { return upload }
     }

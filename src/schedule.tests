@@ -113,3 +113,11 @@ test "a portal that asks for a pause gets no calls, and then the withdrawal firs
   expect portal.start([home("a"), sold("b")], 29s) == ""
   expect portal.start([home("a"), sold("b")], 30s) == "withdraw b, publish a"
 }
+
+test "a photo isn't sent twice from one plan" {
+  var portal = with_slots(1)
+  placements = plan.place([home("a", ["1"])], portal.book, portal.terms)
+  expect portal.start_next(placements, 0s) is some(:upload(_))
+  portal.finish_all()
+  expect portal.start_next(placements, 0s) is none
+}

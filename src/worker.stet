@@ -4,7 +4,7 @@ import ./api { Api }
 import ./catalog { Catalog }
 import ./config { Portal }
 import ./couriers { Order, Report }
-import ./plan { Home }
+import ./plan { Home, Placement }
 import ./saved { PortalState }
 import ./schedule { Job, Outcome, Schedule }
 
@@ -18,10 +18,13 @@ type Desk {
   schedule: Schedule,
   outage: Text?,
   troubles: Map<Text, Text>,
-  has_news: Bool = true,  // It's worth planning again.
+  pending: List<Placement> = [],  // the part of the latest plan that needs calls
+  news: News = :anything,
   is_saved: Bool = true,
-  has_work: Bool = true,
 }
+
+// What has happened since a desk last started jobs.
+type News = nothing | accepted_photos | anything
 
 type Worker {
   agency: Path,
@@ -83,6 +86,7 @@ fn Worker.work(edit self, until: Until) {
     if @now() >= @next_scan and not tasks.is_canceled() {
       @save_changes()
       @scan()
+      @next_scan = @now() + scan_interval
     }
   }
 }
@@ -90,13 +94,12 @@ fn Worker.work(edit self, until: Until) {
 fn Worker.is_caught_up(self) -> Bool {
   not @is_scan_failing
     and @catalog.homes.all(home => home.is_settled)
-    and @desks.all(desk => not desk.has_work and desk.schedule.is_idle())
+    and @desks.all(desk => desk.pending.is_empty() and desk.schedule.is_idle())
 }
 
 fn Worker.scan(edit self) {
   now = @now()
-  @next_scan = now + scan_interval
-  for edit desk in @desks { desk.has_news = true }
+  for edit desk in @desks { desk.news = :anything }
 
   @catalog.scan(now) catch e {
     if not @is_scan_failing { Log.line("edits can't be seen for now: {e}") }
@@ -129,26 +132,43 @@ fn Desk.save(edit self, agency: Path) {
   @is_saved = true
 }
 
-// Interrupts the jobs that are no longer wanted, and starts all that can start now.
+// Sends out all the jobs that can start now.
 fn Desk.advance(edit self, agency: Path, position: Size, homes: [Home], now: Duration) {
   // No advert is sent or withdrawn until the ledger that expects it is on the disk.
   claim before couriers.post(order) { order.job is :upload(_) or saved.save returned _ }
 
-  if not replace(edit @has_news, false) { return }
-  placements = plan.place(homes, @schedule.book, @schedule.terms)
-  @has_work = placements.any(placement => placement.needs_calls(@schedule.book))
-  for job in @schedule.unwanted(placements) { couriers.recall(Order { portal: position, job }) }
+  news = replace(edit @news, :nothing)
+  if news is :nothing { return }
 
-  var jobs = List<Job>()
-  while @schedule.start_next(placements, now) is some(job) { jobs.push(job) }
+  // Planning looks at every home, which is too slow to do for each photo. An accepted photo
+  // spoils nothing in the last plan, so that's used until it has no more to start.
+  var jobs = if news is :accepted_photos { @start_jobs(now) } else { List<Job>() }
+  if jobs.is_empty() {
+    @plan_again(position, homes)
+    jobs = @start_jobs(now)
+  }
 
   if jobs.any(job => job is not :upload(_)) { @save(agency) }
   for job in take jobs { couriers.post(Order { portal: position, job }) }
 }
 
+// Also interrupts the jobs that the new plan doesn't want.
+fn Desk.plan_again(edit self, position: Size, homes: [Home]) {
+  @pending = plan.place(homes, @schedule.book, @schedule.terms)
+  for job in @schedule.unwanted(@pending) { couriers.recall(Order { portal: position, job }) }
+  @pending.retain(placement => placement.needs_calls(@schedule.book))
+}
+
+fn Desk.start_jobs(edit self, now: Duration) -> List<Job> {
+  var jobs = List<Job>()
+  while @schedule.start_next(@pending, now) is some(job) { jobs.push(job) }
+  jobs
+}
+
 fn Desk.finish(edit self, job: Job, outcome: Outcome, now: Duration) {
   @schedule.finish(job, outcome, now)
-  @has_news = true
+  is_routine = job is :upload(_) and outcome is :accepted and @news is not :anything
+  @news = if is_routine { :accepted_photos } else { :anything }
   @is_saved = false
 
   @outage = if outcome is :unavailable(why, _) { why } else { none }
