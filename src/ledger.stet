@@ -98,6 +98,7 @@ pub fn Ledger.begin_publication(
   if not ad.photo_ids.all(id => @has_accepted(home, id)) { return none }
 
   @slots.get_or_insert(home, Slot {}).open_calls += 1
+  @forget_accepted_photos(home, ad.photo_ids)
   Publication { home, advert: ad }
 }
 
@@ -124,10 +125,7 @@ pub fn Ledger.finish_publication(edit self, sent: Publication, answer: Answer, n
   }
 
   if answer is :refused(reason) { @refusals[home] = Refusal { version: ad.version, reason } }
-  if answer is :accepted {
-    @refusals.swap_remove(home)
-    @forget_accepted_photos(home, ad.photo_ids)
-  }
+  if answer is :accepted { @refusals.swap_remove(home) }
 }
 
 pub fn Ledger.begin_withdrawal(
@@ -164,7 +162,7 @@ pub fn Ledger.finish_withdrawal(edit self, sent: Withdrawal, answer: Answer, now
   }
 }
 
-// A portal may delete the photos that its advert no longer uses.
+// A portal may delete the photos that its advert no longer uses, even if its answer never comes.
 fn Ledger.forget_accepted_photos(edit self, home: Str, still_used: [Text]) {
   if edit @photos.get(home) is some(verdicts) {
     verdicts.retain((id, verdict) => verdict is :refused(_) or still_used.has(id))

@@ -42,6 +42,7 @@ fn World.arrive(edit self, job: Job) {
       expect sent.advert.photo_ids.all(id => @photos_held.has((sent.home, id)))
       @prices_shown[sent.home] = sent.advert.details.price
       expect @prices_shown.size <= slots
+      @photos_held.retain(((home, id)) => home != sent.home or sent.advert.photo_ids.has(id))
     }
     :withdraw(sent) => _ = @prices_shown.swap_remove(sent.home)
   }
@@ -152,4 +153,14 @@ test "the rules hold in every story of five steps about one home" {
   for story in 0..steps.size.pow(5) {
     check_story(List.filled_by(5, turn => steps[story / steps.size.pow(turn) % steps.size]))
   }
+}
+
+test "a photo that an unanswered change dropped is uploaded again if it's put back" {
+  check_story([
+    :end_all_calls,
+    :list(:a, false, true),
+    :end_all_calls,
+    :end_call(0, :loses_its_reply),
+    :list(:a, false, false),
+  ])
 }
