@@ -36,7 +36,13 @@ pub fn Api.publish(self, sent: Publication) -> Outcome {
 // A 404 confirms nothing, since a proxy or a wrong URL gives one too, with the advert still up.
 pub fn Api.withdraw(self, sent: Withdrawal) -> Outcome {
   result = @client.send("/listings/{reference(sent.home)}", request("DELETE", :empty, call_timeout))
-  if result.status() == 410 { :accepted } else { outcome_of(result) }
+  if result.status() == 410 { return :accepted }
+
+  // A withdrawal is never given up on.
+  match outcome_of(result) {
+    :refused(why) => :failed(why)
+    other => other
+  }
 }
 
 // The client mustn't repeat a call by itself, because the ledger has to know of each one.

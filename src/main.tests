@@ -276,6 +276,23 @@ test "a change that got no clear answer isn't reported as live" {
   })
 }
 
+test "a withdrawal that's turned down keeps its slot, shows why, and is tried again" {
+  with_north(1, () => {
+    for id in ["barn", "flat"] { save_home(id) }
+    _ = start_worker()
+    code = each(400, 404)
+    set_peer("north", :status(code))
+    save_home("barn", Sheet { status: "sold" })
+    wait(1m)
+    expect status_of("barn").ends_with("its status is sold; the last try failed (status {code})")
+    expect status_of("flat") == "north not live: there's no slot for it"
+
+    set_peer("north", :ok)
+    wait(12s)
+    expect Peers.showing("north") == "flat at 100"
+  })
+}
+
 test "a typing mistake leaves a live home as it is" {
   with_north(1, () => {
     save_home("barn")
