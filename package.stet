@@ -5,3 +5,7 @@ limits src/main.stet
   may read $1
   may edit $1/state
   may connect to config
+
+  // The claims about saving first and rereading the listing are on these callers.
+  only src/worker may use src/couriers.post
+  only src/couriers may use src/api.Api.publish, src/api.Api.withdraw, src/api.Api.upload

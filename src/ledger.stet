@@ -81,7 +81,10 @@ pub fn Ledger.begin_publication(
 ) -> Publication? {
   // The slot is taken before anything is sent, and only if there's room.
   claim @slots.size <= max(old @slots.size, terms.slots)
-  claim if result is some(granted) { granted.home == home and @slots.has(home) }
+  claim if result is some(granted) {
+    granted.home == home and @slots.get(home) is some(taken) and taken.open_calls > 0
+  }
+
   claim every other: Text {
     other == home or @slots.get(other) == (old @slots).get(other)
   }
@@ -91,6 +94,13 @@ pub fn Ledger.begin_publication(
     granted.advert == old ad
       and granted.advert.photo_ids.size >= terms.min_photos
       and every id in granted.advert.photo_ids { (old self).has_accepted(home, id) }
+  }
+
+  // Nothing else is turned down.
+  claim if result is none {
+    (not (old @slots).has(home) and old @slots.size >= terms.slots)
+      or (old ad).photo_ids.size < terms.min_photos
+      or any id in (old ad).photo_ids { not (old self).has_accepted(home, id) }
   }
 
   if not @slots.has(home) and @slots.size >= terms.slots { return none }
@@ -111,6 +121,13 @@ pub fn Ledger.finish_publication(edit self, sent: Publication, answer: Answer, n
 
   claim if (old @slots).get(sent.home) is some(was) and not @slots.has(sent.home) {
     answer is :refused(_) | :not_done and was.shown is none and was.open_calls == 1
+  }
+
+  // A call with no answer stays open, and its doubt starts now.
+  claim if answer is :unknown and (old @slots).get(sent.home) is some(was) {
+    @slots.get(sent.home) is some(kept)
+      and kept.open_calls == was.open_calls
+      and kept.last_doubt == now
   }
 
   Publication { home, advert: ad } = sent

@@ -134,7 +134,7 @@ fn Desk.save(edit self, agency: Path) {
 
 // Sends out all the jobs that can start now.
 fn Desk.advance(edit self, agency: Path, position: Size, homes: [Home], now: Duration) {
-  // No advert is sent or withdrawn until the ledger that expects it is on the disk.
+  // A crash mustn't leave the portal with a change that the saved ledger doesn't expect.
   claim before couriers.post(order) { order.job is :upload(_) or saved.save returned _ }
 
   news = replace(edit @news, :nothing)
@@ -196,5 +196,5 @@ fn log_outcome(portal: Str, job: Job, outcome: Outcome) {
     :unknown(why) => "unconfirmed: {why}"
   }
 
-  Log.line("{portal}: {job.home()}: {action} {ending}")
+  Log.line("home {job.home()} on {portal}: {action} {ending}")
 }
