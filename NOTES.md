@@ -5,7 +5,7 @@
 2. **Which home is "best"?** Here it's the highest `priority`, then for sale before under offer, then the highest price, then the name of the listing's file.
 3. **What do portals speak?** The spec names none, so README.md defines one small HTTP interface. A real portal needs an adapter, or a change to src/api.stet.
 4. **What if a portal refuses a change to a live home?** Here the home is withdrawn from that portal, since it would otherwise keep an old price, or an address that's now hidden.
-5. **Does a withdrawal that failed hold up other work?** Here it doesn't, or one bad advert could freeze a whole portal. It's tried again within 10 seconds, and is first in line each time.
+5. **Does a withdrawal that failed hold up other work?** Here it doesn't, or one bad advert could freeze a whole portal. It's tried again every 10 seconds or so, and is first in line each time.
 
 ## Rules that must always hold
 1. A portal never holds more of our homes than we have slots. A publication counts from the moment that it may have been sent, even if the answer is lost or the worker is killed.
@@ -16,3 +16,18 @@
 6. Once edits and failures stop, each portal shows what the listings say, and agents are told that a home is live only if the portal confirmed it.
 
 ## Other rules
+- Listings are looked at every second, and a replaced photo is noticed within about ten. Edits are acted on after 2 quiet seconds, or after 30 if they don't stop. A sale doesn't wait.
+- Behind its withdrawals, a portal's waiting adverts go before its uploads, and each kind goes best home first. One of a portal's four calls at a time is kept for withdrawals.
+- A change to a live home waits for its new photos, even if it also hides the address.
+- After an unconfirmed publication or withdrawal, the home keeps its slot and isn't published for `late_seconds`. A withdrawal is still sent at once, and repeated after that time. A restart starts the time again.
+- A call times out after 20 seconds, and an upload after 2 minutes. A failed upload or publication is tried again for ever, at most 5 minutes apart, and its home keeps its turn for the slot meanwhile.
+- A portal that's down is tried every 10 seconds or so, or when its Retry-After says, up to a day.
+- A refused advert isn't sent again until it changes. A refused photo is left out until its file changes, and the home still goes live if it has enough others. Taking the home off the market forgets both.
+- A file that isn't a whole JPEG or PNG counts as a refused photo. All photos lose their metadata, apart from color profiles and a JPEG's orientation.
+- A hidden address hides the postcode too. If the title, description or town mentions either, the home is kept off every portal. Portals never see the names of files.
+- A listing with a mistake, an unknown field or a missing photo sends nothing. It stays where it's confirmed as live, and is withdrawn where it's unconfirmed. A sale counts as long as the file is JSON and its `status` is right.
+- Deleting a listing's file withdraws the home, and renaming it makes a new one. If listings/ itself goes missing, a running worker withdraws nothing for that.
+- A home that stops meeting a portal's terms is withdrawn. If `slots` is lowered, the worst live homes are withdrawn.
+- The worker won't start if a portal that still holds homes is missing from portals.json. Set its `slots` to 0 first.
+- The worker exits if it can't save its state, so run it under something that restarts it.
+- `status` reads the listings as they are now, and the worker's record as it was up to a second ago.
