@@ -1,11 +1,7 @@
 # Notes
 
 ## Open questions about the spec
-1. **May a better home push a live one out of its slot?** The spec only says who gets a *freed* slot. Here a live home keeps its slot for as long as it's eligible.
-2. **Which home is "best"?** Here it's the highest `priority`, then for sale before under offer, then the highest price, then the name of the listing's file.
-3. **What do portals speak?** The spec names none, so README.md defines one small HTTP interface. A real portal needs an adapter, or a change to src/api.stet.
-4. **What if a portal refuses a change to a live home?** Here the home is withdrawn from that portal, since it would otherwise keep an old price, or an address that's now hidden.
-5. **Does a withdrawal that failed hold up other work?** Here it doesn't, or one bad advert could freeze a whole portal. It's tried again every 10 seconds or so, and is first in line each time.
+None.
 
 ## Rules that must always hold
 1. A portal never holds more of our homes than we have slots. A publication counts from the moment that it may have been sent, even if the answer is lost or the worker is killed.
@@ -16,6 +12,11 @@
 6. Once edits and failures stop, each portal shows what the listings say, and agents are told that a home is live only if the portal confirmed it.
 
 ## Other rules
+- A live home keeps its slot for as long as it's eligible. A better home never pushes it out.
+- The best home has the highest `priority`, then is for sale and not under offer, then has the highest price, and then comes first by the name of its file.
+- Portals speak the HTTP interface in README.md. One that doesn't needs an adapter.
+- If a portal refuses a change to a live home, the home is withdrawn from it, since it would otherwise keep an old price, or an address that's now hidden.
+- A withdrawal that failed doesn't block other work between its tries. It's tried again every 10 seconds or so, and is first in line each time.
 - Listings are looked at every second, and a replaced photo is noticed within about ten. Edits are acted on after 2 quiet seconds, or after 30 if they don't stop. A sale doesn't wait.
 - Behind its withdrawals, a portal's waiting adverts go before its uploads, and each kind goes best home first. One of a portal's four calls at a time is kept for withdrawals.
 - A change to a live home waits for its new photos, even if it also hides the address.
