@@ -386,6 +386,42 @@ test "a file that isn't a picture is never uploaded" {
   })
 }
 
+test "a sale that's saved with a byte order mark frees the slot" {
+  with_north(1, () => {
+    save_home("barn", Sheet { price: 250_000 })
+    save_home("flat", Sheet { price: 120_000 })
+    sync()
+    expect Peers.take_events("north") == "photo front, barn at 250000"
+
+    if each(true, false) {
+      save_home("barn", Sheet { status: "sold", price: 250_000, has_byte_order_mark: true })
+    } else {
+      write_file(
+        "agency/listings/barn.json",
+        "\u{feff}" + `{"status": "sold", "price": "ask"}` + "\r\n",
+      )
+    }
+
+    sync()
+    expect Peers.take_events("north") == "barn withdrawn, photo front, flat at 120000"
+    expect status_of("barn") == "north not live: its status is sold"
+  })
+}
+
+test "a new listing with a byte order mark is advertised only if it's on the market" {
+  with_north(5, () => {
+    for status in ["draft", "withdrawn", "sold", "for_sale", "under_offer"] {
+      save_home(status, Sheet { status, has_byte_order_mark: true })
+    }
+
+    sync()
+    expect Peers.showing("north") == "for_sale at 100, under_offer at 100"
+    for status in ["draft", "withdrawn", "sold"] {
+      expect status_of(status) == "north not live: its status is {status}"
+    }
+  })
+}
+
 // The fake portals check the slots, the photos and the address at every call of the next tests.
 
 test "whatever fails, a sale and a price change get through" {

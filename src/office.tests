@@ -10,6 +10,7 @@ pub data Sheet {
   priority: Int = 0,
   is_hidden: Bool = false,
   description: Text = "",
+  has_byte_order_mark: Bool = false,
 }
 
 // The title is the home's id, since that's how the fake portals tell the homes apart.
@@ -20,7 +21,8 @@ pub fn save_home(id: Str, sheet: Sheet = Sheet {}) {
      "photos": {json.encode(sheet.photos)},
      "address": \{"street": "12 Mill Lane", "town": "Ely", "is_hidden": {sheet.is_hidden}\}\}
     """
-  write_file("agency/listings/{id}.json", contents)
+  mark = if sheet.has_byte_order_mark { "\u{feff}" } else { "" }
+  write_file("agency/listings/{id}.json", "{mark}{contents}")
 }
 
 // Every photo has the address in its caption.
