@@ -28,6 +28,9 @@ pub fn Api.upload(self, home: Str, photo_id: Str, picture: Picture) -> Outcome {
 data AdvertBody is Json { details: Details, photos: List<Text> }
 
 pub fn Api.publish(self, sent: Publication) -> Outcome {
+  // No portal is sent a home that's off the market, however its listing was read.
+  proved require sent.advert.details.status is :for_sale | :under_offer
+
   body = json.encode(AdvertBody { details: sent.advert.details, photos: sent.advert.photo_ids })
   call = request("PUT", :json(body), call_timeout)
   outcome_of(@client.send("/listings/{reference(sent.home)}", call))

@@ -13,6 +13,9 @@ pub table Status | is_on_market: Bool {
 
 pub Status is Json
 
+// The only statuses that an advert can have.
+pub type Advertised = Status where it is :for_sale | :under_offer
+
 pub type Price = Int where it > 0
 pub type Bedrooms = Int where it >= 0
 type Filled = Text where not it.is_blank(), "can't be blank"
@@ -35,7 +38,7 @@ data StatusOnly is Json { status: Status }
 
 // All that a portal may be told about a home, apart from its photos.
 pub data Details {
-  status: Status,
+  status: Advertised,
   title: Text,
   description: Text,
   price: Price,

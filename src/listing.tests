@@ -46,6 +46,32 @@ test "a sale counts even if the rest of the file is wrong" {
   expect parse(`{"status": "sold", "price": "lots"}`) == :off_market(:sold)
 }
 
+test "a listing's status decides whether it's on the market, however the file was saved" {
+  status = each(Status.all)
+  (right, wrong) = each(("Ely", "Ely"), ("250000", `"ask"`), (`"title"`, `"titel"`))
+  contents = cottage.replace("for_sale", status.name).replace(right, wrong)
+  saved = each("", "\u{feff}") + each("", " \n") + contents.replace("\n", each("\n", "\r\n", "\r"))
+
+  if status is :draft | :sold | :withdrawn {
+    expect parse(saved) == :off_market(status)
+  } else if right == wrong {
+    expect parse(saved) is :on_market(listing) and listing.details.status == status
+  } else {
+    expect parse(saved) is :unreadable(_)
+  }
+}
+
+test "any file reads the same with a byte order mark as without" (
+  status: Status,
+  at: u8,
+  typo: Text,
+) {
+  whole = cottage.replace("for_sale", status.name)
+  position = Int(at) % whole.size
+  contents = "{whole[..position]}{typo}{whole[position..]}".replace("\u{feff}", "")
+  expect parse("\u{feff}{contents}") == parse(contents)
+}
+
 test "a mistake is reported with its field" {
   expect parse(cottage.replace("250000", "0")) is :unreadable(why) and why.contains("price")
 }
