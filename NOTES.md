@@ -10,6 +10,7 @@ None.
 4. Withdrawals go ahead of all other waiting work, and a sold home doesn't stay on a portal or come back to it.
 5. A freed slot goes to the best eligible home.
 6. Once edits and failures stop, each portal shows what the listings say, and agents are told that a home is live only if the portal confirmed it.
+7. Only a home that's for sale or under offer is ever sent to a portal, however its listing was saved.
 
 ## Other rules
 - A live home keeps its slot for as long as it's eligible. A better home never pushes it out.
@@ -27,6 +28,7 @@ None.
 - A file that isn't a whole JPEG or PNG counts as a refused photo. All photos lose their metadata, apart from color profiles and a JPEG's orientation.
 - A hidden address hides the postcode too. If the title, description or town mentions either, the home is kept off every portal. Portals never see the names of files.
 - A listing with a mistake, an unknown field or a missing photo sends nothing. It stays where it's confirmed as live, and is withdrawn where it's unconfirmed. A sale counts as long as the file is JSON and its `status` is right.
+- A listing is UTF-8, and means the same with a byte order mark as without one.
 - Deleting a listing's file withdraws the home, and renaming it makes a new one. If listings/ itself goes missing, a running worker withdraws nothing for that.
 - A home that stops meeting a portal's terms is withdrawn. If `slots` is lowered, the worst live homes are withdrawn.
 - The worker won't start if a portal that still holds homes is missing from portals.json. Set its `slots` to 0 first.

@@ -80,6 +80,7 @@ The slot limit holds as long as the portal keeps to `late_seconds`, and nobody e
 
 - The record of a portal's taken slots never grows past its limit, and no advert can be sent without first taking a slot in it. A slot is freed only by a confirmed withdrawal that began after any unconfirmed call's time was up, or when the home's only publication had no effect. Reading the portal's answers, and carrying the record across a crash, are only tested.
 - No advert can be sent until each of its photos is recorded as accepted, and there are as many as the portal requires. Recording the portal's verdicts is only tested.
+- No advert is sent with a status other than `for_sale` or `under_offer`. Reading the status from a listing's file, and withdrawing a home that has left the market, are only tested.
 - The details made from a listing with a hidden address have no street or postcode, and they're sent only after a last check of the listing's file has passed. That check, finding the address in a title, a description or a town, and removing photos' metadata, are only tested. None of them can catch an address that's paraphrased, or visible in a picture.
 - No upload or publication starts on a portal while a withdrawal that its plan calls for is waiting, unless that has been tried and is pausing before its next try.
 - Free slots are offered to eligible homes in the order of their rank, and none is held back. The ranking, the eligibility and acting on the offer are only tested.

@@ -24,7 +24,7 @@ type Filled = Text where not it.is_blank(), "can't be blank"
 data Address is Json { street: Filled, town: Filled, postcode: Text? = none, is_hidden: Bool }
 
 data ListingFile is Json {
-  status: Status,
+  status: Advertised,
   title: Filled,
   description: Text = "",
   price: Price,
@@ -60,12 +60,16 @@ pub type Reading =
 
 pub fn parse(contents: Str) -> Reading {
   // A sale counts even if something else in the file is wrong.
-  if json.try_decode<StatusOnly>(contents) is some(only) and not only.status.is_on_market {
-    return :off_market(only.status)
-  }
+  if status_in(contents) is some(status) and not status.is_on_market { return :off_market(status) }
 
   file = json.decode_strict<ListingFile>(contents) catch e { return :unreadable("{e}") }
   for_portals(file)
+}
+
+// Unlike `try_decode`, `decode` skips a byte order mark, as `decode_strict` does.
+fn status_in(contents: Str) -> Status? {
+  only = json.decode<StatusOnly>(contents) catch _ { return none }
+  only.status
 }
 
 fn for_portals(file: ListingFile) -> Reading {
