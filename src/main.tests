@@ -422,6 +422,25 @@ test "a new listing with a byte order mark is advertised only if it's on the mar
   })
 }
 
+test "a hidden number and road aren't sent when something stands before them in the street" {
+  with_north(5, () => {
+    street = each("Rose Cottage 12 Mill Lane", "Flat 2 12 Mill Lane", "Rose Cottage\n12 Mill Lane")
+    hidden = Sheet { street, is_hidden: true }
+    viewings = "Viewings at 12 Mill Lane on Saturday."
+    save_home("a", Sheet { ..hidden, description: viewings })
+    save_home("b", Sheet { ..hidden, description: "A home on Mill Lane" })
+    save_home("c", Sheet { ..hidden, description: "A bright flat with 2 bedrooms." })
+    save_home("d", Sheet { ..hidden, description: "A cottage with a rose garden." })
+    save_home("e", Sheet { street, description: viewings })
+    sync()
+    expect Peers.showing("north") == "c at 100, d at 100, e at 100"
+    for id in ["a", "b"] {
+      expect status_of(id)
+        == "north not live: its title, description or town gives away its hidden address"
+    }
+  })
+}
+
 // The fake portals check the slots, the photos and the address at every call of the next tests.
 
 test "whatever fails, a sale and a price change get through" {
