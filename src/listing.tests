@@ -37,6 +37,92 @@ test "an address in any script is found, whatever its case" {
   expect parse(german.replace("A cottage", "MÜHLSTRASSE 5")) is :reveals_address
 }
 
+fn hidden_home(street: Str, description: Str, title: Str = "A home", town: Str = "Ely") -> Reading {
+  address = Address { street: "{street}", town: "{town}", is_hidden: true }
+  parse(json.encode(ListingFile {
+    status: :for_sale,
+    title: "{title}",
+    description,
+    price: 1,
+    address,
+  }))
+}
+
+fn gives_away(street: Str, text: Str) -> Bool { hidden_home(street, text) is :reveals_address }
+
+// What an agent might type ahead of a house number. Some of it touches the number.
+table Lead   | text: Str {
+  house      | "Rose Cottage "
+  flat       | "Flat 2 "
+  floor      | "1st floor "
+  number     | "14"
+  no         | "No"
+  numero     | "№"
+  town       | "Ely"
+  comma      | ","
+  line_break | "\n"
+  space      | " "
+  slash      | "/"
+}
+
+const roads: List<Text> = [
+  "12 Mill Lane",
+  "7a Broadway",
+  "12-14 Old Mill Lane",
+  "350 5th Avenue",
+  "١٢ شارع النيل",
+]
+
+// Every run of the street's words, as a description might have it.
+fn excerpts(street: Str) -> List<Text> {
+  all = street.split_in(ascii_set(" ,\n-")).filter(word => not word.is_empty())
+  var found = List<Text>()
+  for start in 0..all.size {
+    for end in start..all.size { found.push("See {all[start..=end].join(" ")} today.") }
+  }
+
+  found
+}
+
+test "a hidden number and road are never sent, whatever stands before them" (leads: List<Lead>) {
+  lead = leads.first_items(6).map(piece => piece.text).join("")
+
+  // A digit that touches the number would make it another number.
+  gap = if leads.first_items(6).last() == Lead.number { " " } else { "" }
+  for road in roads {
+    for ending in ["", ", Ely", "\nStuntney", " Stuntney"] {
+      street = "{lead}{gap}{road}{ending}"
+      expect hidden_home(street, "Viewings at {road} on Saturday.") is :reveals_address
+      expect hidden_home(street, "", title: road) is :reveals_address
+      expect hidden_home(street, "", town: road) is :reveals_address
+    }
+
+    for text in excerpts(road) {
+      if gives_away(road, text) { expect gives_away("{lead}{gap}{road}", text) }
+    }
+  }
+}
+
+test "a line break in the street hides all that a comma would" {
+  street = each("Rose Cottage,Mill Lane", "Flat 2,The Maltings,12 Mill Lane", "12,Broadway")
+  line_break = each("\n", "\r\n", "\r", "\u{b}", "\u{c}", "\u{85}", "\u{2028}", "\u{2029}")
+  for text in excerpts(street) {
+    if gives_away(street, text) { expect gives_away(street.replace(",", line_break), text) }
+  }
+}
+
+test "a number and road are still found if a line break divides them" {
+  expect gives_away("12\nMill Lane", "At 12 Mill Ln")
+  expect gives_away("12 Old\nMill 3", "By the Old Mill")
+}
+
+test "a number or an ordinary word from the street isn't a mention" {
+  street =
+    each("Rose Cottage 12 Mill Lane", "Flat 2 12 Mill Lane", "Flat 2\nRose Cottage", "Mill Lane 12")
+  text = each("A flat", "A rose", "2 bedrooms", "12 acres", "2 rose beds", "A mill", "A lane")
+  expect hidden_home(street, text) is :on_market(_)
+}
+
 test "a forgotten or misspelled is_hidden never shows the address" {
   expect parse(cottage.replace(`, "is_hidden": true`, "")) is :unreadable(_)
   expect parse(cottage.replace("true", `false, "is_hiden": true`)) is :unreadable(_)
