@@ -6,7 +6,7 @@ None.
 ## Rules that must always hold
 1. A portal never holds more of our homes than we have slots. A publication counts from the moment that it may have been sent, even if the answer is lost or the worker is killed.
 2. A home goes live only after the portal has accepted every photo in its advert, and at least as many as the portal requires.
-3. A hidden street address is never sent.
+3. A hidden street address is never sent. Nor are its house number and road, whatever stands before them in the street.
 4. Withdrawals go ahead of all other waiting work, and a sold home doesn't stay on a portal or come back to it.
 5. A freed slot goes to the best eligible home.
 6. Once edits and failures stop, each portal shows what the listings say, and agents are told that a home is live only if the portal confirmed it.

@@ -115,16 +115,16 @@ fn Address.is_mentioned_in(self, text: Str) -> Bool {
 // include "flat 2", "mill lane" and "12 mill", but not "flat", which any advert may say.
 fn Address.telling_phrases(self) -> List<Text> {
   var phrases = List<List<Text>>()
-  for part in @street.split(',') {
+  for part in unicode.split_where(@street, c => c == ',' or is_line_break(c)) {
     all = words(part)
-    name = all.filter(word => not is_number(word))
-    if name.size >= 1 { phrases.push(all) }
-    if name.size >= 2 { phrases.push(name) }
-    if all.size >= 3 and is_number(all[0]) {
-      phrases.push(all[..2])
-      phrases.push(all[1..])
+    phrases.append(phrases_in(all))
+    for rest in from_each_number(all) {
+      if rest.any(word => not is_number(word)) { phrases.append(phrases_in(rest)) }
     }
   }
+
+  // A line break may also fall in the middle of a part.
+  for part in @street.split(',') { phrases.append(phrases_in(words(part))) }
 
   phrases.push(words(@street))
   if @postcode is some(postcode) {
@@ -135,6 +135,43 @@ fn Address.telling_phrases(self) -> List<Text> {
   phrases.map(phrase => phrase.join(" ")).filter(phrase => not phrase.is_empty())
 }
 
+// Returns the runs of words that would give away one part of a street.
+fn phrases_in(all: [Text]) -> List<List<Text>> {
+  var phrases = List<List<Text>>()
+
+  // A number in another script stays in the name, so it's a secret even on its own.
+  name = all.filter(word => not (word.get(0) is some(first) and first.is_digit()))
+  if name.size >= 1 { phrases.push(all) }
+  if name.size >= 2 { phrases.push(name) }
+  if all.size >= 3 and is_number(all[0]) {
+    phrases.push(all[..2])
+    phrases.push(all[1..])
+  }
+
+  phrases
+}
+
+// Returns each number with the words after it, even a number that's joined on, as in "No12".
+fn from_each_number(all: [Text]) -> List<List<Text>> {
+  var runs = List<List<Text>>()
+  for position, word in all {
+    var is_in_number = false
+    for (at, c) in unicode.char_indices(word) {
+      if unicode.is_digit(c) and not is_in_number {
+        var run: List<Text> = [word[at..]]
+        run.extend(all[position + 1..])
+        runs.push(run)
+      }
+
+      is_in_number = unicode.is_digit(c)
+    }
+  }
+
+  runs
+}
+
+fn is_line_break(c: Char) -> Bool { c is '\n'..='\r' | '\u{85}' | '\u{2028}' | '\u{2029}' }
+
 // Splits a text into words, whatever its case, spacing and punctuation.
 fn words(text: Str) -> List<Text> {
   folded = unicode.fold_full(unicode.nfkc(text))
@@ -144,4 +181,6 @@ fn words(text: Str) -> List<Text> {
     .map(word => "{word}")
 }
 
-fn is_number(word: Str) -> Bool { word.get(0) is some(first) and first.is_digit() }
+fn is_number(word: Str) -> Bool {
+  word.decode_char(0) is some((first, _)) and unicode.is_digit(first)
+}
