@@ -441,6 +441,33 @@ test "a hidden number and road aren't sent when something stands before them in 
   })
 }
 
+test "a home whose hidden street ends with its town is published, without the street" {
+  with_north(5, () => {
+    Peers.is_street_secret = true
+    hidden = Sheet { street: "12 Mill Lane, Ely", postcode: "CB7 4AA", is_hidden: true }
+    save_home("a", Sheet { ..hidden, description: "Oak beams." })
+    save_home("b", Sheet {
+      ..hidden,
+      street: "12 Mill Lane, ELY",
+      description: "In the heart of Ely.",
+    })
+
+    save_home("c", Sheet { ..hidden, description: "On Mill Lane." })
+    save_home("d", Sheet { ..hidden, street: "3 Ely Road, Ely", description: "On Ely Road." })
+    sync()
+    expect Peers.showing("north") == "a at 100, b at 100"
+    for _, body in Peers.sites["north"].adverts {
+      expect body.details.town == "Ely"
+      expect body.details.street is none and body.details.postcode is none
+    }
+
+    for id in ["c", "d"] {
+      expect status_of(id)
+        == "north not live: its title, description or town gives away its hidden address"
+    }
+  })
+}
+
 // The fake portals check the slots, the photos and the address at every call of the next tests.
 
 test "whatever fails, a sale and a price change get through" {

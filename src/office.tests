@@ -9,6 +9,7 @@ pub data Sheet {
   photos: List<Text> = ["front.jpg"],
   priority: Int = 0,
   street: Text = "12 Mill Lane",
+  postcode: Text? = none,
   is_hidden: Bool = false,
   description: Text = "",
   has_byte_order_mark: Bool = false,
@@ -20,7 +21,8 @@ pub fn save_home(id: Str, sheet: Sheet = Sheet {}) {
     \{"status": "{sheet.status}", "title": "{id}", "price": {sheet.price},
      "description": "{sheet.description}", "priority": {sheet.priority},
      "photos": {json.encode(sheet.photos)},
-     "address": \{"street": {json.encode(sheet.street)}, "town": "Ely", "is_hidden": {sheet.is_hidden}\}\}
+     "address": \{"street": {json.encode(sheet.street)}, "town": "Ely",
+       "postcode": {json.encode(sheet.postcode)}, "is_hidden": {sheet.is_hidden}\}\}
     """
   mark = if sheet.has_byte_order_mark { "\u{feff}" } else { "" }
   write_file("agency/listings/{id}.json", "{mark}{contents}")

@@ -3,7 +3,15 @@ import json { Json }
 import server/scenarios { FakeResponse, PeerRequest, Peers }
 
 pub data Body is Json { details: Words, photos: List<Text> }
-pub data Words is Json { title: Text, description: Text, price: Int, street: Text? }
+
+pub data Words is Json {
+  title: Text,
+  description: Text,
+  price: Int,
+  street: Text?,
+  town: Text,
+  postcode: Text?,
+}
 
 pub data Site {
   slots: Int,
