@@ -123,6 +123,35 @@ test "a number or an ordinary word from the street isn't a mention" {
   expect hidden_home(street, text) is :on_market(_)
 }
 
+test "the town's name as a part of the street neither hides nor shows anything" {
+  street = each("12 Mill Lane", "Rose Cottage", "Flat 2, 3 Ely Road", "Rose Cottage 7a Broadway")
+  town = each("Ely", "St Ives", "Dublin 4", "Gießen")
+  part = each(town, unicode.upper(town))
+  separator = each(", ", "\n", ",\r\n")
+  longer = each("{street}{separator}{part}", "{part}{separator}{street}")
+  for text in excerpts(street) + excerpts(town) {
+    expect hidden_home(longer, text, town: town) == hidden_home(street, text, town: town)
+  }
+}
+
+test "a home with just a number in its town is published, unless the two are given together" {
+  street = each("12, St Ives", "12\nSt Ives", "Rose Cottage, 12, St Ives", "No12, St Ives, Cambs")
+  expect hidden_home(street, "In St Ives, with 12 acres", town: "St Ives") is :on_market(_)
+  expect hidden_home(street, "At 12 St Ives", town: "St Ives") is :reveals_address
+}
+
+test "a town that gives away the rest of the street, or all of it, is still held back" {
+  (street, town) = each(
+    ("Ely", "Ely"),
+    ("Ely,\n", "Ely"),
+    ("12 St Ives, St Ives", "St Ives"),
+    ("12 Mill Lane, Ely", "Ely, Cambs"),
+    ("12 Mill Lane, Mill Lane", "Mill Lane"),
+    ("Rose Cottage, 12 Mill Lane", "12 Mill Lane"),
+  )
+  expect hidden_home(street, "", town: town) is :reveals_address
+}
+
 test "a forgotten or misspelled is_hidden never shows the address" {
   expect parse(cottage.replace(`, "is_hidden": true`, "")) is :unreadable(_)
   expect parse(cottage.replace("true", `false, "is_hiden": true`)) is :unreadable(_)
