@@ -1,7 +1,7 @@
 # Notes
 
 ## Open questions about the spec
-None.
+1. **What if the town's name looks like an address?** A part of the street that's just the town is no secret, but a hidden number and road are never sent. Here the second wins, so a town with a number followed by words, such as `12 Mill Lane` or `29 Palms`, holds the home back if the street repeats it. One that ends with its number, such as `Dublin 4`, is public, though `Mühlstraße 5` typed as the town looks the same.
 
 ## Rules that must always hold
 1. A portal never holds more of our homes than we have slots. A publication counts from the moment that it may have been sent, even if the answer is lost or the worker is killed.
@@ -27,6 +27,8 @@ None.
 - A refused advert isn't sent again until it changes. A refused photo is left out until its file changes, and the home still goes live if it has enough others. Taking the home off the market forgets both.
 - A file that isn't a whole JPEG or PNG counts as a refused photo. All photos lose their metadata, apart from color profiles and a JPEG's orientation.
 - A hidden address hides the postcode too. If the title, description or town mentions either, the home is kept off every portal. Portals never see the names of files.
+- A hidden street's parts count both with and without its line breaks, so `12 Mill` mentions a street that has `12` on one line and `Mill Lane` on the next. A number counts even if it's joined to the word before it, as in `No12`.
+- A number just before the town in a hidden street is secret together with it, so `12 Ely` mentions `Rose Cottage, 12, Ely`.
 - A listing with a mistake, an unknown field or a missing photo sends nothing. It stays where it's confirmed as live, and is withdrawn where it's unconfirmed. A sale counts as long as the file is JSON and its `status` is right.
 - A listing is UTF-8, and means the same with a byte order mark as without one.
 - Deleting a listing's file withdraws the home, and renaming it makes a new one. If listings/ itself goes missing, a running worker withdraws nothing for that.

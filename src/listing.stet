@@ -114,18 +114,31 @@ fn Address.is_mentioned_in(self, text: Str) -> Bool {
 // Returns the runs of words that would give the address away. For "Flat 2, 12 Mill Lane" they
 // include "flat 2", "mill lane" and "12 mill", but not "flat", which any advert may say.
 fn Address.telling_phrases(self) -> List<Text> {
+  town = words(@town)
+  parts = unicode
+    .split_where(@street, c => c == ',' or is_line_break(c))
+    .map(part => words(part))
+    .filter(part => not part.is_empty())
+
   var phrases = List<List<Text>>()
-  for part in unicode.split_where(@street, c => c == ',' or is_line_break(c)) {
-    all = words(part)
-    phrases.append(phrases_in(all))
-    for rest in from_each_number(all) {
+  for position, part in parts {
+    if part != town { phrases.append(phrases_in(part)) }
+
+    // A number and a road are secret even if they're given as the town, and so is a house number
+    // together with the town that follows it.
+    for rest in from_each_number(part) {
       if rest.any(word => not is_number(word)) { phrases.append(phrases_in(rest)) }
+      if parts.get(position + 1) == town { phrases.push(rest + town) }
     }
   }
 
   // A line break may also fall in the middle of a part.
-  for part in @street.split(',') { phrases.append(phrases_in(words(part))) }
+  public = if parts.has(town) { phrases_in(town) } else { List<List<Text>>() }
+  for part in @street.split(',') {
+    phrases.append(phrases_in(words(part)).filter(phrase => not public.has(phrase)))
+  }
 
+  // The whole street is secret even if it's just the town's name.
   phrases.push(words(@street))
   if @postcode is some(postcode) {
     phrases.push(words(postcode))
