@@ -76,7 +76,17 @@ fn Entry.may_change_unseen(self) -> Bool {
 
 // Returns whether anything changed.
 fn Entry.update(edit self, take source: Source, now: Duration) -> Bool {
-  // A typing mistake mustn't call off a withdrawal.
+  claim result == (@source != old @source)
+  claim if not result { identical(self, old self) }
+
+  // The latest reading counts, except that a typing mistake mustn't call off a withdrawal.
+  claim if old source is :unavailable(:unreadable(_))
+      and old @source is :unavailable(:off_market(_) | :reveals_address) {
+    @source == old @source
+  } else {
+    @source == old source
+  }
+
   was_taken_down = @source is :unavailable(:off_market(_) | :reveals_address)
   if source == @source or (was_taken_down and source is :unavailable(:unreadable(_))) {
     return false
@@ -113,6 +123,24 @@ fn stat_listing(agency: Path, id: Str) -> io.Stat? {
 }
 
 fn read_source(agency: Path, id: Str) -> Source {
+  // What the home's own file says is passed on, even if its photos are gone.
+  claim before io.read_text(path, _) { path == listing_path(agency, id) }
+  claim before listing.parse(text) { io.read_text returned text }
+  claim after io.read_text(_, _) returned _ { listing.parse returned _ }
+  claim every listing.parse(_) returned reading {
+    match reading {
+      :off_market(status) => result == :unavailable(:off_market(status))
+      :reveals_address => result is :unavailable(:reveals_address)
+      :on_market(_) | :unreadable(_) => true
+    }
+  }
+
+  claim if result is :offered(offer) {
+    last listing.parse returned :on_market(home)
+      and offer.details == home.details
+      and offer.priority == home.priority
+  }
+
   contents = io.read_text(listing_path(agency, id)) catch e {
     return :unavailable(if e.reason is :missing { :removed } else { :unreadable("{e.reason}") })
   }
@@ -147,6 +175,12 @@ fn find_photo(agency: Path, name: Str) -> Photo {
 
 // Whether the listing's file still says this, right now.
 pub fn is_current(agency: Path, id: Str, details: Details) -> Bool {
+  claim result == any io.read_text(path, _) returned text {
+    path == listing_path(agency, id)
+      and listing.parse(text) is :on_market(home)
+      and home.details == details
+  }
+
   contents = io.read_text(listing_path(agency, id)) catch _ { return false }
   listing.parse(contents) is :on_market(home) and home.details == details
 }

@@ -59,7 +59,23 @@ pub type Reading =
   | unreadable(Text)
 
 pub fn parse(contents: Str) -> Reading {
-  // A sale counts even if something else in the file is wrong.
+  // A sale counts even if something else in the file is wrong, or it has a byte order mark.
+  claim every said: StatusOnly {
+    if json.means(json.unmarked(contents), said) and said.status is :draft | :sold | :withdrawn {
+      result == :off_market(said.status)
+    }
+  }
+
+  claim if result is :off_market(status) {
+    status is :draft | :sold | :withdrawn
+      and json.means(json.unmarked(contents), StatusOnly { status })
+  }
+
+  // Any other valid listing is judged by its words.
+  claim if json.decode_strict<ListingFile>(contents) returns file {
+    result is :off_market(_) or result == for_portals(file)
+  }
+
   if status_in(contents) is some(status) and not status.is_on_market { return :off_market(status) }
 
   file = json.decode_strict<ListingFile>(contents) catch e { return :unreadable("{e}") }
@@ -84,6 +100,20 @@ fn for_portals(file: ListingFile) -> Reading {
 
   claim if not file.address.is_hidden {
     result is :on_market(listing) and listing.details.street == file.address.street
+  }
+
+  // A mention isn't taken for a typing mistake, which would leave the home live. Nothing else here
+  // holds a home back.
+  claim if file.address.is_hidden
+      and (file.address.is_mentioned_in(file.title)
+        or file.address.is_mentioned_in(file.description)
+        or file.address.is_mentioned_in(file.address.town)) {
+    result is :reveals_address
+  } else {
+    result is :on_market(listing)
+      and listing.priority == file.priority
+      and listing.details.status == file.status
+      and listing.details.price == file.price
   }
 
   address = file.address

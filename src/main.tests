@@ -198,6 +198,21 @@ test "an address that's hidden just before its advert is due isn't sent" {
   })
 }
 
+test "a live home is withdrawn at the next scan if its words come to give its address away" {
+  with_north(1, () => {
+    save_home("barn", Sheet { description: "On Mill Lane" })
+    _ = start_worker()
+    expect Peers.take_events("north") == "photo front, barn at 100"
+
+    // A photo that's missing as well mustn't turn this into a typing mistake.
+    photos: List<Text> = [each("front.jpg", "lost.jpg")]
+    save_home("barn", Sheet { description: "On Mill Lane", is_hidden: true, photos })
+    Peers.is_street_secret = true
+    wait(1.5s)
+    expect Peers.take_events("north") == "barn withdrawn"
+  })
+}
+
 test "the names of files don't give a hidden address away" {
   with_north(1, () => {
     Peers.is_street_secret = true

@@ -19,6 +19,13 @@ pub type Source = offered(Offer) | unavailable(Reason)
 // `is_settled` is false while more edits are likely to follow.
 pub data Home { id: Text, source: Source, is_settled: Bool = true }
 
+// Whether the home mustn't be on any portal: it's off the market, its words give away its hidden
+// address, or its file has stayed away.
+pub spec fn must_go(home: Home) -> Bool {
+  home.source is :unavailable(:off_market(_) | :reveals_address)
+    or (home.source is :unavailable(:removed) and home.is_settled)
+}
+
 pub type Standing =
   | live
   | needs_photos(List<Photo>)
@@ -53,11 +60,40 @@ fn merit(offer: Offer) -> (Int, Bool, Int) {
 
 // Places each of the homes, which are sorted best first, and then any others that have a slot.
 pub fn place(homes: [Home], book: Ledger, terms: Terms) -> List<Placement> {
+  claim result.size >= homes.size and every i, home in homes { result[i].home == home.id }
+
+  // Neither its slot nor further edits keep such a home in.
+  claim every i, home in homes {
+    if must_go(home) { result[i].standing is :left_out(_) }
+  }
+
+  // No slot is overlooked, and one whose home has no listing is given up.
+  claim every id, _ in book.slots {
+    any placement in result { placement.home == id }
+  }
+
+  claim every i in homes.size..result.size {
+    result[i].standing is :left_out(_) and every home in homes { home.id != result[i].home }
+  }
+
+  // Nothing is sent for a home that isn't on offer, and an advert says what its own listing does.
+  claim every i, home in homes {
+    match result[i].standing {
+      :needs_publishing(ad) => home.source is :offered(offer) and ad.details == offer.details
+      :needs_photos(_) | :live => home.source is :offered(_)
+      :on_hold | :left_out(_) => true
+    }
+  }
+
   bids = homes.map(home => bid(home, book, terms))
   awards = award_slots(bids, terms.slots, book.slots.size)
 
   var placements = List<Placement>(), unlisted = Set.of(book.slots.keys())
   for i, home in homes {
+    invariant every id: Text {
+      unlisted.has(id) == (book.slots.has(id) and every done in homes[..i] { done.id != id })
+    }
+
     unlisted.swap_remove(home.id)
     standing: Standing = match bids[i] {
       :out(reason) => :left_out(reason)
@@ -68,11 +104,7 @@ pub fn place(homes: [Home], book: Ledger, terms: Terms) -> List<Placement> {
     placements.push(Placement { home: home.id, standing })
   }
 
-  for home in unlisted {
-    placements.push(Placement { home, standing: :left_out(:removed) })
-  }
-
-  placements
+  placements + unlisted.map(home => Placement { home, standing: :left_out(:removed) })
 }
 
 // What a home asks for: to keep the slot that it has, to get one, or nothing.
