@@ -14,7 +14,7 @@
 
 ## Other rules
 - A live home keeps its slot for as long as it's eligible. A better home never pushes it out.
-- The best home has the highest `priority`, then is for sale and not under offer, then has the highest price, and then comes first by the name of its file.
+- The best home has the highest `priority`, then is for sale and not under offer, then has the highest price, and then comes first by the name of its file, byte by byte and without `.json`.
 - Portals speak the HTTP interface in README.md. One that doesn't needs an adapter.
 - If a portal refuses a change to a live home, the home is withdrawn from it, since it would otherwise keep an old price, or an address that's now hidden.
 - A withdrawal that failed doesn't block other work between its tries. It's tried again every 10 seconds or so, and is first in line each time.

@@ -23,17 +23,27 @@ pub type Catalog {
   scans: Size = 0,
   pub readonly homes: List<Home> = [],  // best first
 }
+  claim plan.is_ranked(@homes)
+
+  // The ranked list is never behind the latest readings.
+  claim every id, entry in @entries {
+    any home in @homes { is_home_for(home, id, entry) }
+  }
+  claim every home in @homes { @entries.has(home.id) or plan.must_go(home) }
+
+spec fn is_home_for(home: Home, id: Str, entry: Entry) -> Bool {
+  home.id == id and home.source == entry.source and home.is_settled == (entry.burst is none)
+}
 
 // Whatever is there already counts as settled.
 pub fn Catalog.open(agency: Path) -> Catalog {
-  var catalog = Catalog { agency }
+  var entries = Map<Text, Entry>()
   for id in home_ids(agency) {
     stat = stat_listing(agency, id)
-    catalog.entries[id] = Entry { stat, source: read_source(agency, id), burst: none }
+    entries[id] = Entry { stat, source: read_source(agency, id), burst: none }
   }
 
-  catalog.rank()
-  catalog
+  Catalog { agency, homes: ranked(entries), entries }
 }
 
 // Fails, and changes nothing, if the folder can't be listed.
@@ -43,6 +53,15 @@ pub fn Catalog.scan(edit self, now: Duration) {
   @scans += 1
 
   for position, id in ids.keys() {
+    invariant has_changed or every known, _ in old @entries { @entries.has(known) }
+    invariant has_changed or every known, entry in @entries {
+      if (old @entries).get(known) is some(was) {
+        entry.source == was.source and entry.burst == was.burst
+      } else {
+        entry.source is :unavailable(:removed) and entry.burst is none
+      }
+    }
+
     stat = stat_listing(@agency, id)
     edit entry =
       @entries.get_or_insert(id, Entry { stat, source: :unavailable(:removed), burst: none })
@@ -61,7 +80,7 @@ pub fn Catalog.scan(edit self, now: Duration) {
   @entries.retain(
     (_, entry) => entry.burst is not none or entry.source is not :unavailable(:removed)
   )
-  if has_changed { @rank() }
+  if has_changed { @homes = ranked(@entries) }
 }
 
 // Whether the home's file is there, and doesn't say that it's off the market.
@@ -101,10 +120,18 @@ fn Burst.is_over(self, now: Duration) -> Bool {
   now - @latest >= quiet_time or now - @began >= longest_hold
 }
 
-fn Catalog.rank(edit self) {
-  @homes =
-    @entries.map((id, entry) => Home { id, source: entry.source, is_settled: entry.burst is none })
-  plan.sort_best_first(edit @homes)
+fn ranked(entries: Map<Text, Entry>) -> List<Home> {
+  claim plan.is_ranked(result)
+  claim every id, entry in entries {
+    any home in result { is_home_for(home, id, entry) }
+  }
+
+  claim every home in result { entries.has(home.id) }
+
+  var homes =
+    entries.map((id, entry) => Home { id, source: entry.source, is_settled: entry.burst is none })
+  plan.sort_best_first(edit homes)
+  homes
 }
 
 // Editors keep their own files beside a listing, under names that begin with a dot or end

@@ -89,6 +89,13 @@ test "a new listing is found, and an editor's files are ignored" {
   expect catalog.homes.map(home => home.id) == ["b", "a"]
 }
 
+test "homes that tie are ranked by their names, less the ending" {
+  var catalog = with_one_home()
+  for id in ["a-2", "B"] { save_listing(id) }
+  catalog.scan(1s)
+  expect catalog.homes.map(home => home.id) == ["B", "a", "a-2"]
+}
+
 test "a missing folder isn't taken for an empty one" {
   var catalog = with_one_home()
   io.rename("agency/listings", "agency/elsewhere")

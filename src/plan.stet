@@ -43,9 +43,39 @@ pub fn Placement.needs_calls(self, book: Ledger) -> Bool {
   }
 }
 
-pub fn sort_best_first(edit homes: [Home]) { homes.sort_with((a, b) => is_better(a, b)) }
+// The ranking in NOTES.md. A home that isn't on offer comes after all those that are.
+pub spec fn outranks(a: Home, b: Home) -> Bool {
+  :offered(x) = a.source else return b.source is :unavailable(_) and a.id < b.id
+  :offered(y) = b.source else return true
+  if x.priority != y.priority { return x.priority > y.priority }
+  if x.details.status != y.details.status { return y.details.status is :under_offer }
+  if x.details.price != y.details.price { return x.details.price > y.details.price }
+  a.id < b.id
+}
+
+// No home is listed twice, and each outranks all those after it.
+pub spec fn is_ranked(homes: [Home]) -> Bool {
+  every j in 0..homes.size {
+    every i in 0..j { homes[i].id != homes[j].id and outranks(homes[i], homes[j]) }
+  }
+}
+
+pub spec fn has_distinct_ids(homes: [Home]) -> Bool {
+  every j in 0..homes.size {
+    every i in 0..j { homes[i].id != homes[j].id }
+  }
+}
+
+pub fn sort_best_first(edit homes: [Home]) {
+  claim is_permutation(homes, old homes)
+  claim if has_distinct_ids(old homes) { is_ranked(homes) }
+
+  homes.sort_with((a, b) => is_better(a, b))
+}
 
 fn is_better(a: Home, b: Home) -> Bool {
+  claim result == outranks(a, b)
+
   match (a.source, b.source) {
     (:offered(x), :offered(y)) if merit(x) != merit(y) => merit(x) > merit(y)
     (:offered(_), :unavailable(_)) => true
@@ -60,6 +90,7 @@ fn merit(offer: Offer) -> (Int, Bool, Int) {
 
 // Places each of the homes, which are sorted best first, and then any others that have a slot.
 pub fn place(homes: [Home], book: Ledger, terms: Terms) -> List<Placement> {
+  proved require is_ranked(homes)
   claim result.size >= homes.size and every i, home in homes { result[i].home == home.id }
 
   // Neither its slot nor further edits keep such a home in.

@@ -9,6 +9,8 @@ pub data PortalView { name: Text, terms: Terms, state: PortalState }
 
 // Reports on every home, or only on the one that's named. Returns none if there's no such home.
 pub fn report(homes: [Home], portals: [PortalView], only: Str?) -> Text? {
+  proved require plan.is_ranked(homes)
+
   var rows = List<List<Text>>(), summary = ""
   for portal in portals {
     book = portal.state.ledger

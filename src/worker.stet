@@ -134,6 +134,8 @@ fn Desk.save(edit self, agency: Path) {
 
 // Sends out all the jobs that can start now.
 fn Desk.advance(edit self, agency: Path, position: Size, homes: [Home], now: Duration) {
+  proved require plan.is_ranked(homes)
+
   // A crash mustn't leave the portal with a change that the saved ledger doesn't expect.
   claim before couriers.post(order) { order.job is :upload(_) or saved.save returned _ }
 
@@ -154,6 +156,8 @@ fn Desk.advance(edit self, agency: Path, position: Size, homes: [Home], now: Dur
 
 // Also interrupts the jobs that the new plan doesn't want.
 fn Desk.plan_again(edit self, position: Size, homes: [Home]) {
+  proved require plan.is_ranked(homes)
+
   @pending = plan.place(homes, @schedule.book, @schedule.terms)
   for job in @schedule.unwanted(@pending) { couriers.recall(Order { portal: position, job }) }
   @pending.retain(placement => placement.needs_calls(@schedule.book))
