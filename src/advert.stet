@@ -63,7 +63,18 @@ pub type Shortfall =
   | description_too_long(Int)
   | too_few_photos(Int)
 
+// The requirements in README.md.
+pub spec fn Terms.are_met_by(self, details: Details, usable_photos: Int) -> Bool {
+  (details.status is :for_sale or @takes_under_offer)
+    and (details.street is not none or not @needs_street)
+    and details.price >= @min_price
+    and not (@max_description is some(limit) and details.description.char_count() > limit)
+    and usable_photos >= @min_photos
+}
+
 pub fn Terms.shortfall(self, details: Details, usable_photos: Size) -> Shortfall? {
+  claim (result is none) == @are_met_by(details, usable_photos)
+
   if details.status is :under_offer and not @takes_under_offer { return :under_offer }
   if @needs_street and details.street is none { return :street_hidden }
   if details.price < @min_price { return :price_too_low(@min_price) }

@@ -1,6 +1,7 @@
 // Compares the listings with what a portal has confirmed, and decides where each home stands there.
 // The plan is always made afresh, so there's no queue of old edits to work through or to cancel.
 import ./advert { Advert, Offer, Photo, Shortfall, Terms }
+import ./entitlement { due_photos, has_place, may_stay, usable_photos, wants_slot }
 import ./ledger { Ledger }
 import ./listing { Status }
 
@@ -116,11 +117,26 @@ pub fn place(homes: [Home], book: Ledger, terms: Terms) -> List<Placement> {
     }
   }
 
+  // Just the homes that are entitled to a slot have one set aside.
+  claim every i in 0..homes.size {
+    (result[i].standing is not :left_out(_)) == has_place(homes, i, book, terms)
+  }
+
   bids = homes.map(home => bid(home, book, terms))
   awards = award_slots(bids, terms.slots, book.slots.size)
+  prove every i in 0..homes.size { awards[i] == has_place(homes, i, book, terms) } by {
+    prove bids[..i].count(bid => bid is :enter)
+      == homes[..i].count(better => wants_slot(better, book, terms))
+    prove bids[..i].count(bid => bid is :keep)
+      == homes[..i].count(better => may_stay(better, book, terms))
+  }
 
   var placements = List<Placement>(), unlisted = Set.of(book.slots.keys())
   for i, home in homes {
+    invariant placements.size == i and every done in 0..i {
+      (placements[done].standing is not :left_out(_)) == awards[done]
+    }
+
     invariant every id: Text {
       unlisted.has(id) == (book.slots.has(id) and every done in homes[..i] { done.id != id })
     }
@@ -142,6 +158,9 @@ pub fn place(homes: [Home], book: Ledger, terms: Terms) -> List<Placement> {
 type Bid = keep | enter | out(Reason)
 
 fn bid(home: Home, book: Ledger, terms: Terms) -> Bid {
+  claim (result is :enter) == wants_slot(home, book, terms)
+  claim (result is :keep) == may_stay(home, book, terms)
+
   has_slot = book.slots.has(home.id)
   objection: Reason? = match home.source {
     :offered(offer) => ineligibility(home.id, offer, book, terms)
@@ -169,6 +188,8 @@ fn ineligibility(id: Str, offer: Offer, book: Ledger, terms: Terms) -> Reason? {
 }
 
 fn refused_photo_count(id: Str, offer: Offer, book: Ledger) -> Size {
+  claim result == offer.photos.size - usable_photos(id, offer, book).size
+
   verdicts = book.photos.get(id) else return 0
   offer.photos.count(photo => verdicts.get(photo.id) is some(:refused(_)))
 }
@@ -177,6 +198,9 @@ fn refused_photo_count(id: Str, offer: Offer, book: Ledger) -> Size {
 // on their way out.
 fn award_slots(bids: [Bid], slots: Size, taken: Size) -> List<Bool> {
   claim result.size == bids.size
+  claim every i in 0..bids.size {
+    if bids[i] is :out(_) { not result[i] }
+  }
 
   // A home gets a free slot exactly if the better homes that want one don't use them all up.
   claim every i in 0..bids.size {
@@ -224,6 +248,8 @@ fn progress(home: Home, book: Ledger, terms: Terms) -> Standing {
 
 // A refused photo is skipped, and the next one takes its place.
 fn chosen_photos(id: Str, offer: Offer, book: Ledger, terms: Terms) -> List<Photo> {
+  claim result == due_photos(id, offer, book, terms)
+
   var photos = offer.photos.filter(photo => book.verdict(id, photo.id) is not some(:refused(_)))
   if terms.max_photos is some(limit) { photos.truncate(limit) }
   photos

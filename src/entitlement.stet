@@ -1,0 +1,101 @@
+// Which homes are entitled to a portal's slots, as README.md and NOTES.md put it. None of this
+// runs: src/plan is proved to agree with it, so keep the two apart.
+import ./advert { Offer, Photo, Terms }
+import ./ledger { Ledger }
+import ./plan { Home }
+
+// The home's photos that the portal hasn't refused.
+pub spec fn usable_photos(id: Str, offer: Offer, book: Ledger) -> [Photo] {
+  offer.photos.filter(photo => book.verdict(id, photo.id) is not some(:refused(_)))
+}
+
+// The photos that its advert should have.
+pub spec fn due_photos(id: Str, offer: Offer, book: Ledger, terms: Terms) -> [Photo] {
+  usable = usable_photos(id, offer, book)
+  usable[..min(usable.size, terms.max_photos else usable.size)]
+}
+
+// Whether the home is on offer and meets the portal's terms, with an advert that it hasn't refused.
+pub spec fn is_eligible(home: Home, book: Ledger, terms: Terms) -> Bool {
+  :offered(offer) = home.source else return false
+  terms.are_met_by(offer.details, usable_photos(home.id, offer, book).size)
+    and book.refusals.get(home.id)?.version
+      != offer.version(due_photos(home.id, offer, book, terms))
+}
+
+pub spec fn wants_slot(home: Home, book: Ledger, terms: Terms) -> Bool {
+  not book.slots.has(home.id) and is_eligible(home, book, terms)
+}
+
+// Besides an eligible home, one that's being edited keeps its slot, and so does a live one whose
+// listing has a mistake.
+pub spec fn may_stay(home: Home, book: Ledger, terms: Terms) -> Bool {
+  book.slots.has(home.id)
+    and not plan.must_go(home)
+    and home.source is not :unavailable(:no_slot)
+    and (is_eligible(home, book, terms)
+      or not home.is_settled
+      or (home.source is :unavailable(:unreadable(_)) and book.confirmed(home.id) is not none))
+}
+
+// Whether the home at `at` is entitled to a slot, and the better homes don't use them all up. The
+// slot of a home that's on its way out isn't free yet.
+pub spec fn has_place(homes: [Home], at: Int, book: Ledger, terms: Terms) -> Bool {
+  home = homes.get(at) else return false
+  if book.slots.has(home.id) {
+    may_stay(home, book, terms)
+      and homes[..at].count(better => may_stay(better, book, terms)) < terms.slots
+  } else {
+    wants_slot(home, book, terms)
+      and homes[..at].count(better => wants_slot(better, book, terms))
+        < terms.slots - book.slots.size
+  }
+}
+
+// No home is given a free slot while a better one that's eligible goes without.
+pub proof fn no_home_is_passed_over(
+  homes: [Home],
+  given: Int,
+  rival: Int,
+  book: Ledger,
+  terms: Terms,
+) {
+  require plan.is_ranked(homes), 0 <= given < homes.size, 0 <= rival < homes.size
+  require not book.slots.has(homes[given].id), has_place(homes, given, book, terms)
+  require wants_slot(homes[rival], book, terms), plan.outranks(homes[rival], homes[given])
+  claim has_place(homes, rival, book, terms)
+}
+
+// An eligible home goes without only if every free slot has been given to another.
+pub proof fn no_slot_stands_idle(homes: [Home], waiting: Int, book: Ledger, terms: Terms) {
+  require 0 <= waiting < homes.size
+  require wants_slot(homes[waiting], book, terms), not has_place(homes, waiting, book, terms)
+  claim range_list(0, waiting).count(at => is_newcomer(homes, at, book, terms))
+    >= terms.slots - book.slots.size
+
+  newcomers_fill_free_slots(homes, waiting, book, terms)
+}
+
+spec fn is_newcomer(homes: [Home], at: Int, book: Ledger, terms: Terms) -> Bool {
+  has_place(homes, at, book, terms) and not book.slots.has(homes[at].id)
+}
+
+proof fn newcomers_fill_free_slots(homes: [Home], end: Int, book: Ledger, terms: Terms) {
+  require 0 <= end <= homes.size
+  claim range_list(0, end).count(at => is_newcomer(homes, at, book, terms)) == min(
+    homes[..end].count(home => wants_slot(home, book, terms)),
+    max(terms.slots - book.slots.size, 0),
+  )
+
+  if end > 0 { newcomers_fill_free_slots(homes, end - 1, book, terms) }
+}
+
+// Unless the limit has been lowered, an eligible home never loses its slot to a better one.
+pub proof fn no_home_is_pushed_out(homes: [Home], at: Int, book: Ledger, terms: Terms) {
+  require plan.is_ranked(homes), 0 <= at < homes.size, book.slots.size <= terms.slots
+  require book.slots.has(homes[at].id), is_eligible(homes[at], book, terms)
+  claim has_place(homes, at, book, terms)
+
+  spec staying = homes[..=at].filter(home => may_stay(home, book, terms))
+  pigeonhole(staying, home => home.id, book.slots.keys())
+}
