@@ -2,7 +2,7 @@
 // runs: src/plan is proved to agree with it, so keep the two apart.
 import ./advert { Offer, Photo, Terms }
 import ./ledger { Ledger }
-import ./plan { Home }
+import ./plan { Home, Standing }
 
 // The home's photos that the portal hasn't refused.
 pub spec fn usable_photos(id: Str, offer: Offer, book: Ledger) -> [Photo] {
@@ -50,6 +50,26 @@ pub spec fn has_place(homes: [Home], at: Int, book: Ledger, terms: Terms) -> Boo
       and homes[..at].count(better => wants_slot(better, book, terms))
         < terms.slots - book.slots.size
   }
+}
+
+// Whether this is what's left to do for a home that has a place. It waits only while its file is
+// being edited or can't be read, and it's live only if the portal confirmed this very advert.
+pub spec fn is_next_step(standing: Standing, home: Home, book: Ledger, terms: Terms) -> Bool {
+  :offered(offer) = home.source else return standing is :on_hold
+  if not home.is_settled { return standing is :on_hold }
+
+  photos = due_photos(home.id, offer, book, terms)
+  if book.confirmed(home.id)?.version == offer.version(photos) { return standing is :live }
+
+  missing = photos.filter(photo => not book.has_accepted(home.id, photo.id))
+  if not missing.is_empty() {
+    return standing is :needs_photos(wanted) and wanted == missing
+  }
+
+  standing is :needs_publishing(ad)
+    and ad.details == offer.details
+    and ad.photo_ids == photos.map(photo => photo.id)
+    and ad.version == offer.version(photos)
 }
 
 // No home is given a free slot while a better one that's eligible goes without.

@@ -1,7 +1,7 @@
 // Compares the listings with what a portal has confirmed, and decides where each home stands there.
 // The plan is always made afresh, so there's no queue of old edits to work through or to cancel.
 import ./advert { Advert, Offer, Photo, Shortfall, Terms }
-import ./entitlement { due_photos, has_place, may_stay, usable_photos, wants_slot }
+import ./entitlement { due_photos, has_place, is_next_step, may_stay, usable_photos, wants_slot }
 import ./ledger { Ledger }
 import ./listing { Status }
 
@@ -122,6 +122,11 @@ pub fn place(homes: [Home], book: Ledger, terms: Terms) -> List<Placement> {
     (result[i].standing is not :left_out(_)) == has_place(homes, i, book, terms)
   }
 
+  // Each of those is on its way to being live, with the advert that its listing calls for.
+  claim every i, home in homes {
+    result[i].standing is :left_out(_) or is_next_step(result[i].standing, home, book, terms)
+  }
+
   bids = homes.map(home => bid(home, book, terms))
   awards = award_slots(bids, terms.slots, book.slots.size)
   prove every i in 0..homes.size { awards[i] == has_place(homes, i, book, terms) } by {
@@ -234,6 +239,8 @@ fn award_slots(bids: [Bid], slots: Size, taken: Size) -> List<Bool> {
 
 // Returns what's left to do for a home that has been awarded a slot.
 fn progress(home: Home, book: Ledger, terms: Terms) -> Standing {
+  claim is_next_step(result, home, book, terms)
+
   :offered(offer) = home.source else return :on_hold
   if not home.is_settled { return :on_hold }
 

@@ -63,6 +63,63 @@ pub fn Schedule.new(terms: Terms, late_limit: Duration, take book: Ledger) -> Sc
   Schedule { terms, late_limit, book }
 }
 
+pub spec fn calls_for(placement: Placement, job: Job) -> Bool {
+  match job {
+    :upload(upload) => upload.home == placement.home
+      and placement.standing is :needs_photos(photos)
+      and photos.has(upload.photo)
+    :publish(sent) => sent.home == placement.home
+      and placement.standing is :needs_publishing(ad)
+      and sent.advert == ad
+    :withdraw(sent) => sent.home == placement.home and placement.standing is :left_out(_)
+  }
+}
+
+spec fn Schedule.can_call(self, now: Duration) -> Bool {
+  now >= @portal_rest.until and @running.size < max_calls
+}
+
+// Whether the home's withdrawal is neither under way, nor resting after a try.
+spec fn Schedule.owes_withdrawal(self, placement: Placement, now: Duration) -> Bool {
+  placement.standing is :left_out(_)
+    and @book.slots.has(placement.home)
+    and now >= (@withdrawal_rests.get(placement.home)?.until else 0s)
+    and every job in @running { not (job is :withdraw(sent) and sent.home == placement.home) }
+}
+
+spec fn Schedule.may_withdraw(self, placement: Placement, now: Duration) -> Bool {
+  @owes_withdrawal(placement, now) and every job in @running { job.home() != placement.home }
+}
+
+spec fn Schedule.can_start_other_work(self, placements: [Placement], now: Duration) -> Bool {
+  @can_call(now)
+    and @running.count(job => job is not :withdraw(_)) < max_calls - 1
+    and every placement in placements { not @owes_withdrawal(placement, now) }
+}
+
+// Whether the home is neither in doubt, nor resting after a failure.
+spec fn Schedule.may_try(self, home: Str, now: Duration) -> Bool {
+  now >= (@other_rests.get(home)?.until else 0s) and now >= @book.doubt_ends(home, @late_limit)
+}
+
+spec fn Schedule.may_publish(self, placement: Placement, now: Duration) -> Bool {
+  placement.standing is :needs_publishing(_)
+    and @may_try(placement.home, now)
+    and every job in @running { job.home() != placement.home }
+}
+
+spec fn Schedule.may_upload(self, placement: Placement, now: Duration) -> Bool {
+  home = placement.home
+  placement.standing is :needs_photos(photos)
+    and @may_try(home, now)
+    and (every job in @running { job.home() != home or job is :upload(_) })
+    and any photo in photos {
+      not @book.has_accepted(home, photo.id) and every job in @running {
+        not (job is :upload(other) and other.home == home and other.photo == photo)
+      }
+    }
+}
+
 // Starts the most urgent call that can be made now. The ledger has to be saved before it's sent.
 pub fn Schedule.start_next(edit self, placements: [Placement], now: Duration) -> Job? {
   // Other work starts only if each withdrawal that's owed is under way, or resting after a try.
@@ -72,6 +129,29 @@ pub fn Schedule.start_next(edit self, placements: [Placement], now: Duration) ->
         now < ((old @withdrawal_rests).get(owed.home)?.until else 0s)
           or any other in old @running { other is :withdraw(sent) and sent.home == owed.home }
       }
+    }
+  }
+
+  // Each call is one that the plan asks for.
+  claim if result is some(job) {
+    any placement in placements { calls_for(placement, job) }
+  }
+
+  // If the portal can take a call, a withdrawal that's owed starts, once its home has no other.
+  claim if (old self).can_call(now)
+      and any owed in placements { (old self).may_withdraw(owed, now) } {
+    result is some(:withdraw(_))
+  }
+
+  // Failing that, the first advert that's ready starts, and then the first photo.
+  claim if (old self).can_start_other_work(placements, now) {
+    if placements.find_where(placement => (old self).may_publish(placement, now)) is some(first) {
+      result is some(job) and calls_for(placements[first], job)
+    } else if placements.find_where(placement => (old self).may_upload(placement, now))
+        is some(first) {
+      result is some(job) and calls_for(placements[first], job)
+    } else {
+      result is none
     }
   }
 
@@ -116,7 +196,15 @@ fn Schedule.begin_publication(edit self, placements: [Placement], now: Duration)
 }
 
 fn Schedule.next_upload(self, placements: [Placement], now: Duration) -> Upload? {
-  for Placement { home, standing } in placements {
+  claim if placements.find_where(placement => @may_upload(placement, now)) is some(first) {
+    result is some(upload) and calls_for(placements[first], :upload(upload))
+  } else {
+    result is none
+  }
+
+  for at, Placement { home, standing } in placements {
+    invariant every earlier in placements[..at] { not @may_upload(earlier, now) }
+
     :needs_photos(photos) = standing else continue
     is_changing = @running.any(job => job.home() == home and job is not :upload(_))
     if is_changing or not @is_rested(home, now) { continue }
