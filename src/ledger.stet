@@ -59,6 +59,11 @@ pub fn Ledger.confirmed(self, home: Str) -> read Shown? {
   if slot.open_calls == 0 { slot.shown } else { none }
 }
 
+// Whether the home has a slot, with a call whose effect isn't known.
+pub spec fn Ledger.has_open_call(self, home: Str) -> Bool {
+  @slots.get(home) is some(slot) and slot.open_calls > 0
+}
+
 // Returns the time after which none of the home's unanswered calls can take effect.
 pub fn Ledger.doubt_ends(self, home: Str, late_limit: Duration) -> Duration {
   if @slots.get(home) is some(slot) and slot.open_calls > 0 {

@@ -48,9 +48,9 @@ fn Rest.lengthen(edit self, now: Duration, longest: Duration, at_least: Duration
 
 pub type Schedule {
   pub readonly terms: Terms,
-  late_limit: Duration,
+  pub readonly late_limit: Duration,
   pub readonly book: Ledger,
-  running: List<Job> = [],
+  pub readonly running: List<Job> = [],
   portal_rest: Rest = Rest {},
   // These are apart, so that a withdrawal doesn't inherit the wait of a failing upload.
   withdrawal_rests: Map<Text, Rest> = Map(),
@@ -58,6 +58,35 @@ pub type Schedule {
 }
   // Nothing takes the portal over its limit. It can only be over if the limit was lowered.
   claim every method { @book.slots.size <= max(old @book.slots.size, @terms.slots) }
+  claim every method { @terms == old @terms and @late_limit == old @late_limit }
+
+  // A publication or a withdrawal holds its slot for as long as it's under way, and nothing else is
+  // sent for its home meanwhile, so two calls never race.
+  claim every job in @running { job is :upload(_) or @book.has_open_call(job.home()) }
+  claim every j in 0..@running.size {
+    every i in 0..j {
+      @running[i].home() != @running[j].home()
+        or (@running[i] is :upload(_) and @running[j] is :upload(_))
+    }
+  }
+
+  // Only the end of a call begins or ends a doubt.
+  claim every pub method except [finish] {
+    every home: Text { @doubt_began(home) == (old self).doubt_began(home) }
+  }
+
+// When the home's last unanswered call was given up on, unless all of its calls have been answered
+// or are still under way.
+spec fn Schedule.doubt_began(self, home: Str) -> Duration? {
+  slot = try @book.slots.get(home)
+  is_under_way = any job in @running { job.home() == home and job is not :upload(_) }
+  if slot.open_calls > Int(is_under_way) { slot.last_doubt } else { none }
+}
+
+// Whether the portal's yes to this call would settle what it shows.
+spec fn Job.would_settle(self) -> Bool {
+  self is :publish(_) or (self is :withdraw(sent) and sent.is_final)
+}
 
 pub fn Schedule.new(terms: Terms, late_limit: Duration, take book: Ledger) -> Schedule {
   Schedule { terms, late_limit, book }
@@ -131,6 +160,14 @@ pub fn Schedule.start_next(edit self, placements: [Placement], now: Duration) ->
       }
     }
   }
+
+  // Until its time is up, a home in doubt gets no advert and no photo, and a withdrawal of it
+  // doesn't count as the last.
+  claim if result is some(job) and (old self).doubt_began(job.home()) is some(began) {
+    now >= began + @late_limit or (job is :withdraw(sent) and not sent.is_final)
+  }
+
+  claim @running == if result is some(job) { old @running + [job] } else { old @running }
 
   // Each call is one that the plan asks for.
   claim if result is some(job) {
@@ -239,6 +276,21 @@ pub fn Schedule.unwanted(self, placements: [Placement]) -> List<Job> {
 }
 
 pub fn Schedule.finish(edit self, job: Job, outcome: Outcome, now: Duration) {
+  // A change with no clear answer begins a doubt. Only a yes to a call that began after the doubt's
+  // time was up can end it.
+  claim every home: Text {
+    @doubt_began(home)
+      == if home != job.home() or job is :upload(_) {
+        (old self).doubt_began(home)
+      } else if outcome is :unknown(_) {
+        now
+      } else if outcome is :accepted and job.would_settle() {
+        none
+      } else {
+        (old self).doubt_began(home)
+      }
+  }
+
   _ = @running.remove(@running.find(job) else panic("only a running job finishes"))
   answer = answer_in(outcome)
   match job {

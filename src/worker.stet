@@ -58,6 +58,11 @@ pub fn run(agency: Path, portals: [Portal], apis: [Api], until: Until) -> Bool {
 }
 
 fn open_desk(agency: Path, portal: Portal) -> Desk {
+  claim if succeeds {
+    result.schedule.terms == portal.terms.value
+      and result.schedule.late_limit == Duration.from_seconds(portal.late_seconds)
+  }
+
   late_limit = Duration.from_seconds(portal.late_seconds)
   PortalState { ledger, outage, troubles } = saved.load(agency, portal.name)
   Desk {
