@@ -53,18 +53,30 @@ fn request(method: Str, body: web.Body, timeout: Duration) -> web.Request {
   web.Request { method, body, timeout, effect: :once, max_body: 64 << 10, truncate_body: true }
 }
 
-fn outcome_of(result: web.SendResult) -> Outcome {
-  response = match result {
+fn outcome_of(ending: web.SendResult) -> Outcome {
+  // Only a portal's clear yes counts as one.
+  claim (result is :accepted) == (ending is :response(reply) and reply.status is 200 | 201 | 204)
+
+  // A call is taken to have had no effect only if it wasn't sent, or the portal said so.
+  claim if result is :refused(_) | :failed(_) | :unavailable(_, _) {
+    ending is :not_sent(_) | :invalid(_)
+      or (ending is :response(reply) and reply.status is 400..=407 | 409..=498 | 503)
+  }
+
+  response = match ending {
     :response(response) => response
-    :not_sent(_) => return :unavailable(result.describe(), 0s)
+    :not_sent(_) => return :unavailable(ending.describe(), 0s)
     :invalid(why) => return :failed(why)
     :too_large(_, _) | :truncated(_, _) | :lost(_) | :timed_out | :canceled(_) =>
-      return :unknown(result.describe())
+      return :unknown(ending.describe())
   }
 
   if response.status is 200 | 201 | 204 { return :accepted }
   reason = reason_in(response)
-  if not response.shows_not_done() { return :unknown(reason) }
+
+  // The client also takes a 507 with Retry-After to have had no effect, but portals don't promise
+  // that.
+  if not response.shows_not_done() or response.status == 507 { return :unknown(reason) }
   match response.status {
     400 | 413 | 415 | 422 => :refused(reason)
     401 | 429 | 503 => :unavailable(reason, response.retry_after(Clock.now()) else 0s)
