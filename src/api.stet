@@ -20,9 +20,25 @@ pub fn Api.new(url: Url, take auth: web.Auth?) -> Api {
 // A home's id is the name of its file, which is often its address, so a portal gets this instead.
 fn reference(home: Str) -> Text { advert.digest("home {home}") }
 
+fn listing_url(home: Str) -> Url { "/listings/{reference(home)}" }
+fn photo_url(home: Str, photo_id: Str) -> Url { "/listings/{reference(home)}/photos/{photo_id}" }
+
+spec fn portal_said_yes() -> Bool {
+  any web.Client.send(_, _, _) returned :response(reply) { reply.status is 200 | 201 | 204 }
+}
+
 pub fn Api.upload(self, home: Str, photo_id: Str, picture: Picture) -> Outcome {
+  claim before web.Client.send(_, url, call) {
+    url == photo_url(home, photo_id)
+      and call.method == "PUT"
+      and call.body is :bytes(_, sent)
+      and sent == picture.contents
+  }
+
+  claim web.Client.send.calls.size == 1 and (result is :accepted) == portal_said_yes()
+
   call = request("PUT", :bytes(picture.content_type, picture.contents), upload_timeout)
-  outcome_of(@client.send("/listings/{reference(home)}/photos/{photo_id}", call))
+  outcome_of(@client.send(photo_url(home, photo_id), call))
 }
 
 data AdvertBody is Json { details: Details, photos: List<Text> }
@@ -30,19 +46,33 @@ data AdvertBody is Json { details: Details, photos: List<Text> }
 pub fn Api.publish(self, sent: Publication) -> Outcome {
   // No portal is sent a home that's off the market, however its listing was read.
   proved require sent.advert.details.status is :for_sale | :under_offer
+  claim before web.Client.send(_, url, call) {
+    url == listing_url(sent.home) and call.method == "PUT"
+  }
+
+  claim web.Client.send.calls.size == 1 and (result is :accepted) == portal_said_yes()
 
   body = json.encode(AdvertBody { details: sent.advert.details, photos: sent.advert.photo_ids })
   call = request("PUT", :json(body), call_timeout)
-  outcome_of(@client.send("/listings/{reference(sent.home)}", call))
+  outcome_of(@client.send(listing_url(sent.home), call))
 }
 
 // A 404 confirms nothing, since a proxy or a wrong URL gives one too, with the advert still up.
 pub fn Api.withdraw(self, sent: Withdrawal) -> Outcome {
-  result = @client.send("/listings/{reference(sent.home)}", request("DELETE", :empty, call_timeout))
-  if result.status() == 410 { return :accepted }
+  claim before web.Client.send(_, url, call) {
+    url == listing_url(sent.home) and call.method == "DELETE"
+  }
+
+  claim web.Client.send.calls.size == 1 and result is not :refused(_)
+  claim (result is :accepted)
+    == (portal_said_yes()
+      or any web.Client.send(_, _, _) returned ending { ending.status() == 410 })
+
+  ending = @client.send(listing_url(sent.home), request("DELETE", :empty, call_timeout))
+  if ending.status() == 410 { return :accepted }
 
   // A withdrawal is never given up on.
-  match outcome_of(result) {
+  match outcome_of(ending) {
     :refused(why) => :failed(why)
     other => other
   }

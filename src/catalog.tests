@@ -56,6 +56,13 @@ test "a photo that's replaced gets a new id" {
   expect catalog.only_offer().photos[0].id != first
 }
 
+test "a photo that's replaced isn't read under its old id" {
+  photo = with_one_home().only_offer().photos[0]
+  expect read_photo("agency", photo) == "first".bytes
+  io.save("agency/photos/a.jpg", "the second")
+  expect read_photo("agency", photo) fails io.Error { reason: :changed, .. }
+}
+
 test "a listing can't be read until its photos are there, inside photos/" {
   var catalog = with_one_home()
   save_listing("a", photo: each("missing.jpg", "../listings/a.json", "/etc/passwd", ""))

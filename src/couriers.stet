@@ -28,6 +28,7 @@ type Trays {
   recalled: List<Order> = [],
   reports: List<Report> = [],
 }
+  claim every method except [report, take_reports] { @reports == old @reports }
 
 fn Trays.post(edit self, take order: Order) {
   @orders.push_back(order)
@@ -46,12 +47,19 @@ fn Trays.recall(edit self, take order: Order) {
 fn Trays.is_recalled(self, order: Order) -> Bool { @recalled.has(order) }
 
 fn Trays.report(edit self, take report: Report) {
+  claim @reports == old @reports + [old report]
+
   @recalled.retain(order => order != report.order)
   @reports.push(report)
   report_posted.wake_all()
 }
 
-fn Trays.take_reports(edit self) -> List<Report> { replace(edit @reports, []) }
+fn Trays.take_reports(edit self) -> List<Report> {
+  claim result == old @reports and @reports.is_empty()
+
+  replace(edit @reports, [])
+}
+
 fn Trays.has_reports(self) -> Bool { not @reports.is_empty() }
 
 default Board = Trays {}
@@ -63,6 +71,8 @@ pub fn recall(take order: Order) { Board.recall(order) }
 
 // Returns the reports that have come in, as soon as there's one or the time is up.
 pub fn wait_for_reports(time_limit: Duration) -> List<Report> {
+  claim Board.take_reports.calls.size == 1 and Board.take_reports returned result
+
   _ = report_posted.wait_until(time_limit, () => Board.has_reports())
   Board.take_reports()
 }
@@ -71,21 +81,54 @@ pub fn wait_for_reports(time_limit: Duration) -> List<Report> {
 pub fn run(agency: Path, apis: [Api]) {
   tasks.each_index(apis.size * schedule.max_calls, _ => {
     while order_posted.wait_for_item(() => Board.next_order()) is :ok(order) {
-      outcome = tasks.cancel_when(
-        () => carry_out(agency, apis[order.portal], order.job),
-        () => {
-          _ = order_recalled.wait_until(forever, () => Board.is_recalled(order))
-        },
-      )
-      Board.report(Report { order, outcome })
+      deliver(agency, apis, order)
     }
   })
+}
+
+fn deliver(agency: Path, apis: [Api], order: Order) {
+  // An order gets one report, with the outcome of its own job at its own portal.
+  claim before carry_out(_, portal, job) {
+    order.portal < apis.size and identical(portal, apis[order.portal]) and job == order.job
+  }
+
+  claim before Board.report(report) { report.order == order and carry_out returned report.outcome }
+  claim Board.report.calls.size == 1
+
+  outcome = tasks.cancel_when(
+    () => carry_out(agency, apis[order.portal], order.job),
+    () => {
+      _ = order_recalled.wait_until(forever, () => Board.is_recalled(order))
+    },
+  )
+  Board.report(Report { order, outcome })
 }
 
 fn carry_out(agency: Path, portal: Api, job: Job) -> Outcome {
   // An agent may have sold the home or hidden its address since the last scan.
   claim before Api.publish(_, sent) {
     catalog.is_current(_, sent.home, sent.advert.details) returned true
+  }
+
+  // The call is the one that the job asks for, and a photo is sent as read, less its metadata.
+  claim before Api.publish(_, sent) { job == :publish(sent) }
+  claim before Api.withdraw(_, sent) { job == :withdraw(sent) }
+  claim before Api.upload(_, home, id, clean) {
+    job is :upload(upload)
+      and home == upload.home
+      and id == upload.photo.id
+      and any catalog.read_photo(_, photo) returned contents {
+        photo == upload.photo
+          and picture.without_metadata(contents) is some(made)
+          and made.contents == clean.contents
+      }
+  }
+
+  // The outcome is the portal's answer. If there was no call, it's that nothing was done.
+  claim if Api.upload called or Api.publish called or Api.withdraw called {
+    Api.upload returned result or Api.publish returned result or Api.withdraw returned result
+  } else {
+    result is :failed(_) | :refused(_)
   }
 
   match job {

@@ -34,6 +34,9 @@ pub type Ledger {
     every home: Text { @slots.has(home) == (old @slots).has(home) }
   }
 
+  // Nor is there another way for a photo to count as accepted.
+  claim every method except [record_photo] { @accepts_no_more_than(old self) }
+
 pub Slot is Json { skip last_doubt }
 pub Ledger is Json
 
@@ -51,6 +54,14 @@ pub fn Ledger.verdict(self, home: Str, photo_id: Str) -> read Verdict? {
 
 pub fn Ledger.has_accepted(self, home: Str, photo_id: Str) -> Bool {
   @verdict(home, photo_id) is some(:accepted)
+}
+
+pub spec fn Ledger.accepts_no_more_than(self, earlier: Ledger) -> Bool {
+  every home: Text {
+    every id: Text {
+      not @has_accepted(home, id) or earlier.has_accepted(home, id)
+    }
+  }
 }
 
 // Returns what the portal shows, if that's certain.

@@ -14,9 +14,15 @@ import client/credential_file
 import ./api { Api }
 import ./catalog { Catalog }
 import ./config { Config, Portal }
+import ./couriers
 import ./saved
+import ./schedule
 import ./status { PortalView }
 import ./worker { Until }
+
+// There's no other way for an outcome to reach a portal's record.
+claim never uses couriers.Board.report except [couriers.deliver]
+claim never uses schedule.Schedule.finish except [worker.Worker.record]
 
 // Keeps an agency's property listings current on its portals.
 type Command =

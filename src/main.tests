@@ -308,6 +308,35 @@ test "a withdrawal that's turned down keeps its slot, shows why, and is tried ag
   })
 }
 
+test "a 410 confirms a withdrawal" {
+  with_north(1, () => {
+    save_home("barn")
+    _ = start_worker()
+    set_peer("north", :status(410))
+    save_home("barn", Sheet { status: "sold" })
+    wait(3s)
+    expect status_of("barn") == "north not live: its status is sold"
+  })
+}
+
+test "a photo that homes and portals share has to be accepted for each of them" {
+  for name in ["north", "south"] { Peers.open(name, 2) }
+  with_agency([("north", `"slots": 2`), ("south", `"slots": 2`)], () => {
+    set_peer("south", each(PeerResponse.status(202), PeerResponse.status(409), PeerResponse.drop))
+    save_home("barn")
+    _ = start_worker()
+    expect status_of("barn").starts_with("north live at 100; south not live: 1 photo to upload")
+
+    set_peer("south", :ok)
+    wait(20s)
+    save_home("flat")
+    wait(5s)
+    for name in ["north", "south"] {
+      expect Peers.take_events(name) == "photo front, barn at 100, photo front, flat at 100"
+    }
+  })
+}
+
 test "a typing mistake leaves a live home as it is" {
   with_north(1, () => {
     save_home("barn")

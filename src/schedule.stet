@@ -70,6 +70,9 @@ pub type Schedule {
     }
   }
 
+  // Only the end of a call makes a photo count as accepted.
+  claim every method except [finish] { @book.accepts_no_more_than(old @book) }
+
   // Only the end of a call begins or ends a doubt.
   claim every pub method except [finish] {
     every home: Text { @doubt_began(home) == (old self).doubt_began(home) }
@@ -289,6 +292,21 @@ pub fn Schedule.finish(edit self, job: Job, outcome: Outcome, now: Duration) {
       } else {
         (old self).doubt_began(home)
       }
+  }
+
+  // A photo is recorded as accepted exactly when its own upload, for that home, was accepted.
+  claim every home: Text {
+    every id: Text {
+      @book.has_accepted(home, id)
+        == if job is :upload(sent)
+            and sent.home == home
+            and sent.photo.id == id
+            and outcome is :accepted | :refused(_) {
+              outcome is :accepted
+            } else {
+              (old @book).has_accepted(home, id)
+            }
+    }
   }
 
   _ = @running.remove(@running.find(job) else panic("only a running job finishes"))

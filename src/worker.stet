@@ -76,6 +76,10 @@ fn open_desk(agency: Path, portal: Portal) -> Desk {
 fn Worker.now(self) -> Duration { Clock.monotonic() - @began }
 
 fn Worker.work(edit self, until: Until) {
+  claim before Worker.record(_, report) {
+    last couriers.wait_for_reports returned reports and reports.has(report)
+  }
+
   while not tasks.is_canceled() {
     for position in 0..@desks.size {
       now = @now()
@@ -83,10 +87,7 @@ fn Worker.work(edit self, until: Until) {
     }
 
     if until is :caught_up and @is_caught_up() { return }
-    for Report { order, outcome } in couriers.wait_for_reports(@next_scan - @now()) {
-      now = @now()
-      @desks[order.portal].finish(order.job, outcome, now)
-    }
+    for report in couriers.wait_for_reports(@next_scan - @now()) { @record(report) }
 
     if @now() >= @next_scan and not tasks.is_canceled() {
       @save_changes()
@@ -94,6 +95,22 @@ fn Worker.work(edit self, until: Until) {
       @next_scan = @now() + scan_interval
     }
   }
+}
+
+fn Worker.record(edit self, report: Report) {
+  // The outcome goes to its own portal's schedule, with the time that it came in.
+  claim before Schedule.finish(schedule, job, outcome, now) {
+    (old @desks).get(report.order.portal) is some(desk)
+      and identical(schedule, desk.schedule)
+      and job == report.order.job
+      and outcome == report.outcome
+      and Worker.now returned now
+  }
+
+  claim Schedule.finish.calls.size == 1
+
+  now = @now()
+  @desks[report.order.portal].finish(report.order.job, report.outcome, now)
 }
 
 fn Worker.is_caught_up(self) -> Bool {
