@@ -72,6 +72,15 @@ test "after a restart, a call that was under way is in doubt for the whole time 
   expect json.decode<Ledger>(json.encode(ledger)).doubt_ends("a", 60s) == 60s
 }
 
+test "all that a ledger says of slots, photos and refusals is read back" (ledger: Ledger) {
+  loaded = json.decode<Ledger>(json.encode(ledger))
+  expect loaded.photos == ledger.photos and loaded.refusals == ledger.refusals
+  expect loaded.slots.size == ledger.slots.size
+  for home, slot in ledger.slots {
+    expect loaded.slots.get(home) == Slot { ..slot, last_doubt: 0s }
+  }
+}
+
 test "photos have to be uploaded again after a withdrawal" {
   var ledger = Ledger.new()
   ledger.publish("a", :accepted)

@@ -24,6 +24,10 @@ import ./worker { Until }
 claim never uses couriers.Board.report except [couriers.deliver]
 claim never uses schedule.Schedule.finish except [worker.Worker.record]
 
+// Nor for a call to be sent, or a record to be saved.
+claim never uses couriers.post except [worker.Desk.advance]
+claim never uses saved.save except [worker.Desk.save]
+
 // Keeps an agency's property listings current on its portals.
 type Command =
   | run(agency: cli.File)                  // keep the portals current until stopped

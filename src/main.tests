@@ -183,6 +183,30 @@ test "a publication that lands after the sale is withdrawn again, and keeps its 
   })
 }
 
+test "a change that's under way at a kill is in doubt for the portal's whole time after the restart" {
+  Peers.open("north", 1)
+  with_agency([("north", `"slots": 1, "late_seconds": 100`)], () => {
+    save_home("barn")
+    process = start_worker()
+    _ = Peers.take_events("north")
+
+    set_peer("north", :slow(90s))
+    save_home("barn", Sheet { price: 90 })
+    wait(5s)
+    process.signal(:kill)
+    _ = process.wait_for_exit(1s)
+    expect status_of("barn") == "north unconfirmed: to be published at 90"
+
+    set_peer("north", :ok)
+    save_home("barn", Sheet { price: 80 })
+    _ = start_command("run agency")
+    wait(99s)
+    expect Peers.take_events("north") == "barn at 90"
+    wait(3s)
+    expect Peers.take_events("north") == "barn at 80"
+  })
+}
+
 test "an address that's hidden just before its advert is due isn't sent" {
   with_north(1, () => {
     Peers.upload_ms = 5_500

@@ -15,10 +15,26 @@ PortalState is Json { is_saved = true }
 fn state_path(agency: Path, portal: Str) -> Path { "{agency}/state/{portal}.json" }
 
 pub fn save(agency: Path, portal: Str, state: PortalState) {
+  // The portal's own file is replaced with this state, and that survives a power cut.
+  claim before io.save(path, contents, durable) {
+    path == state_path(agency, portal) and contents == json.encode(state).bytes and durable
+  }
+
+  claim if succeeds { io.save returned _ }
+
   io.save(state_path(agency, portal), json.encode(state))
 }
 
 pub fn load(agency: Path, portal: Str) -> PortalState {
+  // It starts afresh only if there's no file.
+  claim before io.read(path, _) { path == state_path(agency, portal) }
+  claim if succeeds {
+    (any io.read(_, _) failed problem { problem.reason is :missing })
+      or any io.read(_, _) returned contents {
+        json.decode_saved<PortalState>(contents) returns state and identical(state, result)
+      }
+  }
+
   path = state_path(agency, portal)
   contents = io.read(path) catch io.Error { reason: :missing, .. } {
     return PortalState { ledger: Ledger.new() }

@@ -145,6 +145,16 @@ fn Desk.forget_unlisted(edit self, listings: Catalog) {
 }
 
 fn Desk.save(edit self, agency: Path) {
+  // No later save drops the mark of a call that's still under way.
+  claim before saved.save(folder, portal, state) {
+    folder == agency
+      and portal == old @name
+      and identical(state.ledger, (old @schedule).book)
+      and every job in (old @schedule).running {
+        job is :upload(_) or state.ledger.has_open_call(job.home())
+      }
+  }
+
   saved.save(agency, @name, PortalState {
     ledger: @schedule.book,
     outage: @outage,
@@ -158,8 +168,16 @@ fn Desk.save(edit self, agency: Path) {
 fn Desk.advance(edit self, agency: Path, position: Size, homes: [Home], now: Duration) {
   proved require plan.is_ranked(homes)
 
-  // A crash mustn't leave the portal with a change that the saved ledger doesn't expect.
-  claim before couriers.post(order) { order.job is :upload(_) or saved.save returned _ }
+  // A crash mustn't leave the portal with a change that the saved ledger doesn't expect. So this
+  // portal's latest save has the home's slot, marked as having a call open.
+  claim before couriers.post(order) {
+    order.portal == position
+      and (order.job is :upload(_)
+        or (last saved.save(folder, portal, state) returned _
+          and folder == agency
+          and portal == old @name
+          and state.ledger.has_open_call(order.job.home())))
+  }
 
   news = replace(edit @news, :nothing)
   if news is :nothing { return }
@@ -186,6 +204,8 @@ fn Desk.plan_again(edit self, position: Size, homes: [Home]) {
 }
 
 fn Desk.start_jobs(edit self, now: Duration) -> List<Job> {
+  claim @schedule.running == (old @schedule).running + result
+
   var jobs = List<Job>()
   while @schedule.start_next(@pending, now) is some(job) { jobs.push(job) }
   jobs
