@@ -89,6 +89,28 @@ fn merit(offer: Offer) -> (Int, Bool, Int) {
   (offer.priority, offer.details.status is :for_sale, offer.details.price)
 }
 
+// Whether the placements withdraw every home that has a slot but must go, or has no listing, and
+// send only what the listings offer.
+pub spec fn follows_listings(placements: [Placement], homes: [Home], book: Ledger) -> Bool {
+  (every id, _ in book.slots {
+    (any home in homes { home.id == id and not must_go(home) })
+      or any placement in placements { placement.home == id and placement.standing is :left_out(_) }
+  })
+    and every placement in placements {
+      match placement.standing {
+        :needs_publishing(ad) => any home in homes {
+          home.id == placement.home
+            and home.source is :offered(offer)
+            and ad.details == offer.details
+        }
+        :needs_photos(_) => any home in homes {
+          home.id == placement.home and home.source is :offered(_)
+        }
+        :live | :on_hold | :left_out(_) => true
+      }
+    }
+}
+
 // Places each of the homes, which are sorted best first, and then any others that have a slot.
 pub fn place(homes: [Home], book: Ledger, terms: Terms) -> List<Placement> {
   proved require is_ranked(homes)
@@ -116,6 +138,8 @@ pub fn place(homes: [Home], book: Ledger, terms: Terms) -> List<Placement> {
       :on_hold | :left_out(_) => true
     }
   }
+
+  claim follows_listings(result, homes, book)
 
   // Just the homes that are entitled to a slot have one set aside.
   claim every i in 0..homes.size {

@@ -172,6 +172,11 @@ pub fn Schedule.start_next(edit self, placements: [Placement], now: Duration) ->
 
   claim @running == if result is some(job) { old @running + [job] } else { old @running }
 
+  claim every home: Text {
+    @book.slots.has(home)
+      == ((old @book).slots.has(home) or (result is some(:publish(sent)) and sent.home == home))
+  }
+
   // Each call is one that the plan asks for.
   claim if result is some(job) {
     any placement in placements { calls_for(placement, job) }

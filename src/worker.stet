@@ -26,6 +26,11 @@ type Desk {
 // What has happened since a desk last started jobs.
 type News = nothing | accepted_photos | anything
 
+// A plan that may be used again still follows the listings.
+spec fn Desk.is_up_to_date(self, homes: [Home]) -> Bool {
+  @news is :anything or plan.follows_listings(@pending, homes, @schedule.book)
+}
+
 type Worker {
   agency: Path,
   began: MonotonicTime,
@@ -34,6 +39,7 @@ type Worker {
   next_scan: Duration = scan_interval,
   is_scan_failing: Bool = false,
 }
+  claim every desk in @desks { desk.is_up_to_date(@catalog.homes) }
 
 // Returns whether every portal is current. It ends early if it's canceled, and fails if it can't
 // save, since it mustn't send what it might forget.
@@ -59,7 +65,9 @@ pub fn run(agency: Path, portals: [Portal], apis: [Api], until: Until) -> Bool {
 
 fn open_desk(agency: Path, portal: Portal) -> Desk {
   claim if succeeds {
-    result.schedule.terms == portal.terms.value
+    result.name == portal.name
+      and result.news is :anything
+      and result.schedule.terms == portal.terms.value
       and result.schedule.late_limit == Duration.from_seconds(portal.late_seconds)
   }
 
@@ -166,7 +174,22 @@ fn Desk.save(edit self, agency: Path) {
 
 // Sends out all the jobs that can start now.
 fn Desk.advance(edit self, agency: Path, position: Size, homes: [Home], now: Duration) {
-  proved require plan.is_ranked(homes)
+  proved require plan.is_ranked(homes), @is_up_to_date(homes)
+  claim if succeeds { @is_up_to_date(homes) }
+
+  // Each call is chosen from a plan that follows the listings, whether it's new or not.
+  claim before Schedule.start_next(schedule, placements, time) {
+    plan.follows_listings(placements, homes, schedule.book) and time == now
+  }
+
+  // Whatever can start does, and each job that starts is posted, once.
+  claim if succeeds and old @news is not :nothing { last Schedule.start_next returned none }
+  claim if succeeds {
+    couriers.post.calls.size == @schedule.running.size - (old @schedule).running.size
+      and every job in @schedule.running[(old @schedule).running.size..] {
+        any couriers.post(order) returned _ { order.job == job }
+      }
+  }
 
   // A crash mustn't leave the portal with a change that the saved ledger doesn't expect. So this
   // portal's latest save has the home's slot, marked as having a call open.
@@ -184,26 +207,49 @@ fn Desk.advance(edit self, agency: Path, position: Size, homes: [Home], now: Dur
 
   // Planning looks at every home, which is too slow to do for each photo. An accepted photo
   // spoils nothing in the last plan, so that's used until it has no more to start.
-  var jobs = if news is :accepted_photos { @start_jobs(now) } else { List<Job>() }
+  var jobs = if news is :accepted_photos {
+    @start_jobs(now, proof_only(homes))
+  } else {
+    List<Job>()
+  }
+
   if jobs.is_empty() {
     @plan_again(position, homes)
-    jobs = @start_jobs(now)
+    jobs = @start_jobs(now, proof_only(homes))
   }
 
   if jobs.any(job => job is not :upload(_)) { @save(agency) }
-  for job in take jobs { couriers.post(Order { portal: position, job }) }
+  prove @schedule.running == (old @schedule).running + jobs
+  for at, job in jobs {
+    invariant couriers.post.calls.size == at
+    invariant every done in jobs[..at] {
+      any couriers.post(order) returned _ { order.job == done }
+    }
+
+    couriers.post(Order { portal: position, job })
+  }
 }
 
 // Also interrupts the jobs that the new plan doesn't want.
 fn Desk.plan_again(edit self, position: Size, homes: [Home]) {
   proved require plan.is_ranked(homes)
+  claim plan.follows_listings(@pending, homes, @schedule.book)
+
+  // All of the plan's work is kept, in its order.
+  claim last plan.place(homes, @schedule.book, @schedule.terms) returned all
+    and @pending == all.filter(placement => {
+      placement.standing is :needs_photos(_) | :needs_publishing(_)
+        or (placement.standing is :left_out(_) and @schedule.book.slots.has(placement.home))
+    })
 
   @pending = plan.place(homes, @schedule.book, @schedule.terms)
   for job in @schedule.unwanted(@pending) { couriers.recall(Order { portal: position, job }) }
   @pending.retain(placement => placement.needs_calls(@schedule.book))
 }
 
-fn Desk.start_jobs(edit self, now: Duration) -> List<Job> {
+fn Desk.start_jobs(edit self, now: Duration, homes: ProofOnly<[Home]>) -> List<Job> {
+  proved require plan.follows_listings(@pending, homes, @schedule.book)
+  claim plan.follows_listings(@pending, homes, @schedule.book)
   claim @schedule.running == (old @schedule).running + result
 
   var jobs = List<Job>()
