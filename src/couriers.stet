@@ -107,7 +107,7 @@ fn deliver(agency: Path, apis: [Api], order: Order) {
 fn carry_out(agency: Path, portal: Api, job: Job) -> Outcome {
   // An agent may have sold the home or hidden its address since the last scan.
   claim before Api.publish(_, sent) {
-    catalog.is_current(_, sent.home, sent.advert.details) returned true
+    catalog.is_current(agency, sent.home, sent.advert.details) returned true
   }
 
   // The call is the one that the job asks for, and a photo is sent as read, less its metadata.

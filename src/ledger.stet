@@ -34,7 +34,10 @@ pub type Ledger {
     every home: Text { @slots.has(home) == (old @slots).has(home) }
   }
 
-  // Nor is there another way for a photo to count as accepted.
+  // Nor is there another way for an advert to be recorded as shown.
+  claim every method except [finish_publication] { @shows_no_more_than(old self) }
+
+  // Nor for a photo to count as accepted.
   claim every method except [record_photo] { @accepts_no_more_than(old self) }
 
 pub Slot is Json { skip last_doubt }
@@ -64,8 +67,16 @@ pub spec fn Ledger.accepts_no_more_than(self, earlier: Ledger) -> Bool {
   }
 }
 
+pub spec fn Ledger.shows_no_more_than(self, earlier: Ledger) -> Bool {
+  every home, slot in @slots {
+    slot.shown is none or slot.shown == earlier.slots.get(home)?.shown
+  }
+}
+
 // Returns what the portal shows, if that's certain.
 pub fn Ledger.confirmed(self, home: Str) -> read Shown? {
+  claim result == if @has_open_call(home) { none } else { @slots.get(home)?.shown }
+
   slot = try @slots.get(home)
   if slot.open_calls == 0 { slot.shown } else { none }
 }

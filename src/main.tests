@@ -62,6 +62,26 @@ test "the status explains a mistake in a listing" {
   })
 }
 
+test "the status names the requirement that a home misses" {
+  (terms, sheet, expected) = each<(Str, Sheet, Str)>(
+    (
+      `"takes_under_offer": false`,
+      Sheet { status: "under_offer" },
+      "takes no homes that are under offer",
+    ),
+    (`"min_price": 1000`, Sheet { price: 999 }, "needs a price of at least 1,000"),
+    (
+      `"max_description": 3`,
+      Sheet { description: "Cosy" },
+      "allows at most 3 characters of description",
+    ),
+  )
+  with_agency([("north", "\"slots\": 1, {terms}")], () => {
+    save_home("barn", sheet)
+    expect status_of("barn") == "north not live: the portal {expected}"
+  })
+}
+
 test "a mistake in portals.json is refused" {
   (portals, complaint) = each<(List<(Str, Str)>, Str)>(
     ([("north", `"slots": -1`)], "slots"),
@@ -384,8 +404,10 @@ test "sync does what's needed and exits, and a second one sends nothing" {
     expect Peers.take_events("north") == ""
 
     remove_file("agency/listings/barn.json")
+    expect status_of("barn") == "north live at 100: to be withdrawn, because its file is gone"
     sync()
     expect Peers.take_events("north") == "barn withdrawn"
+    expect run_command("status agency").stdout == "north: 0 of 1 slots taken\n"
   })
 }
 

@@ -2,7 +2,7 @@
 // from the start of this run.
 import backoff
 import ./advert { Photo, Terms }
-import ./ledger { Answer, Ledger, Publication, Withdrawal }
+import ./ledger { Answer, Ledger, Publication, Shown, Withdrawal }
 import ./plan { Placement }
 
 // The calls to one portal at a time. The last is kept for withdrawals, so that they never wait
@@ -70,8 +70,13 @@ pub type Schedule {
     }
   }
 
-  // Only the end of a call makes a photo count as accepted.
-  claim every method except [finish] { @book.accepts_no_more_than(old @book) }
+  // Only the end of a call makes a photo count as accepted or an advert as shown, or puts off a
+  // withdrawal.
+  claim every method except [finish] {
+    @book.accepts_no_more_than(old @book)
+      and @book.shows_no_more_than(old @book)
+      and @withdrawal_rests == old @withdrawal_rests
+  }
 
   // Only the end of a call begins or ends a doubt.
   claim every pub method except [finish] {
@@ -312,6 +317,43 @@ pub fn Schedule.finish(edit self, job: Job, outcome: Outcome, now: Duration) {
               (old @book).has_accepted(home, id)
             }
     }
+  }
+
+  // An advert is recorded as shown exactly when the portal accepted it.
+  claim if job is :publish(sent) and outcome is :accepted {
+    @book.confirmed(sent.home)
+        == Shown { version: sent.advert.version, price: sent.advert.details.price }
+      and every home, slot in @book.slots {
+        home == sent.home or slot == (old @book).slots.get(home)
+      }
+  } else {
+    @book.shows_no_more_than(old @book)
+  }
+
+  // A withdrawal is put off only by a try of its own: for ten seconds at most if that failed, and
+  // otherwise until the home's doubt is over.
+  claim every home, rest in @withdrawal_rests {
+    rest.until == (old @withdrawal_rests).get(home)?.until
+      or (job is :withdraw(sent)
+        and sent.home == home
+        and rest.until
+          <= if outcome is :accepted {
+            @book.doubt_ends(home, @late_limit)
+          } else {
+            max(now + 10s, 0s)
+          })
+  }
+
+  // A slot is freed only by a yes to its last withdrawal, or a no to its only publication.
+  claim every home, was in (old @book).slots {
+    @book.slots.has(home)
+      or (job.home() == home and match job {
+        :withdraw(sent) => sent.is_final and outcome is :accepted
+        :publish(_) => outcome is :refused(_) | :failed(_) | :unavailable(_, _)
+          and was.shown is none
+          and was.open_calls == 1
+        :upload(_) => false
+      })
   }
 
   _ = @running.remove(@running.find(job) else panic("only a running job finishes"))

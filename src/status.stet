@@ -35,6 +35,15 @@ pub fn report(homes: [Home], portals: [PortalView], only: Str?) -> Text? {
 }
 
 fn describe(placement: Placement, source: Source, state: PortalState) -> Text {
+  // An agent is told that a home is live exactly if the portal confirmed it, and at what price.
+  claim if state.ledger.confirmed(placement.home) is some(shown) {
+    result.starts_with("live at {shown.price.with_commas()}")
+  } else if state.ledger.slots.has(placement.home) {
+    result.starts_with("unconfirmed")
+  } else {
+    result.starts_with("not live")
+  }
+
   home = placement.home
   book = state.ledger
   presence = if book.confirmed(home) is some(shown) {

@@ -148,6 +148,8 @@ fn Worker.save_changes(edit self) {
 }
 
 fn Desk.forget_unlisted(edit self, listings: Catalog) {
+  claim @news == old @news
+
   @schedule.keep_only(home => listings.is_listed(home))
   @troubles.retain((home, _) => listings.is_listed(home) or @schedule.book.slots.has(home))
 }
@@ -258,6 +260,14 @@ fn Desk.start_jobs(edit self, now: Duration, homes: ProofOnly<[Home]>) -> List<J
 }
 
 fn Desk.finish(edit self, job: Job, outcome: Outcome, now: Duration) {
+  // The plan is used again only after an accepted photo, which leaves the slots as they were.
+  claim @news is :anything
+    or (job is :upload(_)
+      and outcome is :accepted
+      and old @news is not :anything
+      and identical(@pending, old @pending)
+      and identical(@schedule.book.slots, (old @schedule).book.slots))
+
   @schedule.finish(job, outcome, now)
   is_routine = job is :upload(_) and outcome is :accepted and @news is not :anything
   @news = if is_routine { :accepted_photos } else { :anything }
