@@ -32,7 +32,8 @@ pub type Offer {
 pub Offer is Equal
 
 pub fn Offer.new(source: Listing, take photos: List<Photo>) -> Offer {
-  claim result.details == source.details
+  claim result.details == source.details and result.priority == source.priority
+  claim result.photos == old photos
 
   details_digest = digest(json.encode(source.details))
   Offer { details: source.details, priority: source.priority, photos, details_digest }

@@ -30,3 +30,22 @@ test "the version changes with what a portal shows, and with nothing else" {
   expect version_of(offer(100, ["b", "a"])) != first
   expect version_of(offer(100, ["a"])) != first
 }
+
+fn version_with(take changed: Details) -> Text {
+  version_of(Offer.new(Listing { details: changed, priority: 0, photo_names: [] }, []))
+}
+
+test "a change to any one detail changes the version" {
+  first = details()
+  changed = each(
+    Details { ..first, status: :under_offer },
+    Details { ..first, title: "A barn" },
+    Details { ..first, description: "" },
+    Details { ..first, price: 99 },
+    Details { ..first, bedrooms: none },
+    Details { ..first, street: none },
+    Details { ..first, town: "Soham" },
+    Details { ..first, postcode: "CB7 4AA" },
+  )
+  expect version_with(changed) != version_with(first)
+}

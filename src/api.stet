@@ -47,7 +47,13 @@ pub fn Api.publish(self, sent: Publication) -> Outcome {
   // No portal is sent a home that's off the market, however its listing was read.
   proved require sent.advert.details.status is :for_sale | :under_offer
   claim before web.Client.send(_, url, call) {
-    url == listing_url(sent.home) and call.method == "PUT"
+    url == listing_url(sent.home)
+      and call.method == "PUT"
+      and call.body is :json(text)
+      and json.spells(text, AdvertBody {
+        details: sent.advert.details,
+        photos: sent.advert.photo_ids,
+      })
   }
 
   claim web.Client.send.calls.size == 1 and (result is :accepted) == portal_said_yes()
@@ -80,6 +86,8 @@ pub fn Api.withdraw(self, sent: Withdrawal) -> Outcome {
 
 // The client mustn't repeat a call by itself, because the ledger has to know of each one.
 fn request(method: Str, body: web.Body, timeout: Duration) -> web.Request {
+  claim result.effect is :once and result.max_redirects == 0
+
   web.Request { method, body, timeout, effect: :once, max_body: 64 << 10, truncate_body: true }
 }
 

@@ -113,7 +113,12 @@ fn for_portals(file: ListingFile) -> Reading {
     result is :on_market(listing)
       and listing.priority == file.priority
       and listing.details.status == file.status
+      and listing.details.title == file.title
+      and listing.details.description == file.description
       and listing.details.price == file.price
+      and listing.details.bedrooms == file.bedrooms
+      and listing.details.town == file.address.town
+      and (file.address.is_hidden or listing.details.postcode == file.address.postcode)
   }
 
   address = file.address

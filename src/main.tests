@@ -4,7 +4,7 @@ import server/scenarios {
   start_command, wait, write_file,
 }
 import ./office { Sheet, save_home, save_photo, save_portals, set_up_agency, status_of }
-import ./portals { Portals }
+import ./portals { Body, Portals, Words }
 
 with scenarios, Peers = Portals {}
 
@@ -239,6 +239,23 @@ test "an address that's hidden just before its advert is due isn't sent" {
     Peers.is_street_secret = true
     wait(10s)
     expect Peers.showing("north") == "barn at 100"
+  })
+}
+
+test "hiding a live home's address takes it out of the advert, and changes nothing else" {
+  with_north(1, () => {
+    sheet = Sheet { postcode: "CB7 4AA", photos: ["kitchen.jpg", "front.jpg", "garden.jpg"] }
+    save_home("barn", sheet)
+    _ = start_worker()
+    [first] = Peers.sites["north"].adverts.values() else panic("the barn is live")
+    expect first.details.street == "12 Mill Lane" and first.details.postcode == "CB7 4AA"
+    expect Peers.pictures_shown("north") == "kitchen front garden"
+
+    save_home("barn", Sheet { ..sheet, is_hidden: true })
+    Peers.is_street_secret = true
+    wait(5s)
+    expected = Body { ..first, details: Words { ..first.details, street: none, postcode: none } }
+    expect Peers.sites["north"].adverts.values() == [expected]
   })
 }
 

@@ -99,6 +99,17 @@ pub fn Portals.showing(self, name: Str) -> Text {
   adverts.map(body => "{body.details.title} at {body.details.price}").sorted().join(", ")
 }
 
+// Returns the pictures in the portal's adverts, in their order.
+pub fn Portals.pictures_shown(self, name: Str) -> Text {
+  site = @sites[name]
+  var pictures = List<Text>()
+  for listing, body in site.adverts {
+    for id in body.photos { pictures.push(site.photos[(listing, id)]) }
+  }
+
+  pictures.join(" ")
+}
+
 // Returns what the portal has been sent since this was last called.
 pub fn Portals.take_events(edit self, name: Str) -> Text {
   replace(edit @sites[name].events, []).join(", ")
