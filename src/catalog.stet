@@ -162,6 +162,10 @@ fn read_source(agency: Path, id: Str) -> Source {
     }
   }
 
+  // Only a file that isn't there counts as removed, and not one that can't be read just now.
+  claim (result is :unavailable(:removed))
+    == any io.read_text(_, _) failed problem { problem.reason is :missing }
+
   claim if result is :offered(offer) {
     last listing.parse returned :on_market(home)
       and offer.details == home.details

@@ -1,5 +1,6 @@
+import file_details
 import io
-import system { FakeDisk }
+import system { FakeDisk, FileTime }
 
 with Fs, Disk, FileInfo, FileControl = FakeDisk.new()
 
@@ -54,6 +55,33 @@ test "a photo that's replaced gets a new id" {
   io.save("agency/photos/a.jpg", "the second")
   for second in 1..=10 { catalog.scan(1s * second) }
   expect catalog.only_offer().photos[0].id != first
+}
+
+fn set_time(path: Path, seconds: Int) {
+  time = FileTime { seconds, subsecond_nanos: 0 }
+  file_details.set_times(path, time, time)
+}
+
+test "a photo's id follows its time and its name, as well as its size" {
+  _ = with_one_home()
+  io.save("agency/photos/b.jpg", "other")
+  for name in ["a.jpg", "b.jpg"] { set_time("agency/photos/{name}", 1) }
+  first = find_photo("agency", "a.jpg")
+  expect find_photo("agency", "b.jpg").id != first.id
+
+  set_time("agency/photos/a.jpg", 2)
+  expect find_photo("agency", "a.jpg").id != first.id
+}
+
+test "a second save is noticed even if it leaves the file's size and time as they were" {
+  var catalog = with_one_home()
+  contents = io.read_text("agency/listings/a.json")
+  for second, price in [101, 102] {
+    io.open_to_write("agency/listings/a.json").write_at(0, contents.replace("100", "{price}"))
+    set_time("agency/listings/a.json", 1)
+    catalog.scan(1s * second)
+    expect catalog.only_offer().details.price == price
+  }
 }
 
 test "a photo that's replaced isn't read under its old id" {

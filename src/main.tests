@@ -1,6 +1,6 @@
 // These tests run the real main on a simulated machine.
 import server/scenarios {
-  CommandResult, HostProcess, PeerResponse, Peers, remove_file, run_command, set_peer,
+  CommandResult, HostProcess, PeerResponse, Peers, main_host, remove_file, run_command, set_peer,
   start_command, wait, write_file,
 }
 import ./office { Sheet, save_home, save_photo, save_portals, set_up_agency, status_of }
@@ -434,6 +434,31 @@ test "sync says so if it runs out of time" {
     set_peer("north", each(PeerResponse.down, PeerResponse.stall, PeerResponse.status(500)))
     result = run_command("sync agency --within 30s")
     expect result.exit_code == 1 and result.stderr.contains("some work is left")
+  })
+}
+
+test "sync doesn't end while an edit is still settling" {
+  with_north(1, () => {
+    Peers.upload_ms = 1_500
+    save_home("barn")
+    process = start_command("sync agency")
+    wait(500ms)
+    save_home("barn", Sheet { price: 90 })
+    expect process.wait_for_exit(1m) == 0
+    expect Peers.showing("north") == "barn at 90"
+  })
+}
+
+test "sync doesn't say that the portals are current while it can't see the listings" {
+  with_north(1, () => {
+    save_home("barn")
+    sync()
+    save_home("barn", Sheet { status: "sold" })
+    set_peer("north", :slow(3s))
+    process = start_command("sync agency --within 30s")
+    wait(500ms)
+    main_host().edit_disk(disk => disk.denied.push("agency/listings"))
+    expect process.wait_for_exit(1m) == 1
   })
 }
 

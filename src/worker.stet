@@ -71,6 +71,11 @@ fn open_desk(agency: Path, portal: Portal) -> Desk {
       and result.schedule.late_limit == Duration.from_seconds(portal.late_seconds)
   }
 
+  claim if succeeds {
+    last saved.load(agency, portal.name) returned state
+      and identical(result.schedule.book, state.ledger)
+  }
+
   late_limit = Duration.from_seconds(portal.late_seconds)
   PortalState { ledger, outage, troubles } = saved.load(agency, portal.name)
   Desk {
