@@ -183,6 +183,36 @@ test "a withdrawal waits neither for its own home's uploads nor for another's" {
   })
 }
 
+test "a sale is acted on at once on every portal, while all of them are busy with uploads" {
+  for name in ["north", "south"] { Peers.open(name, 2) }
+  with_agency([("north", `"slots": 2`), ("south", `"slots": 2`)], () => {
+    save_home("barn")
+    _ = start_worker()
+
+    Peers.upload_ms = 60_000
+    save_home(each("barn", "flat"), Sheet { photos: ["blurred.jpg", "garden.jpg", "kitchen.jpg"] })
+    wait(5s)
+    save_home("barn", Sheet { status: "sold" })
+    wait(1.5s)
+    expect Peers.showing("north") == "" and Peers.showing("south") == ""
+  })
+}
+
+test "a home whose uploads were interrupted goes live if it's put back on the market" {
+  with_north(1, () => {
+    Peers.upload_ms = 60_000
+    save_home("barn")
+    _ = start_worker()
+    save_home("barn", Sheet { status: "withdrawn" })
+    wait(5s)
+
+    Peers.upload_ms = 100
+    save_home("barn")
+    wait(5s)
+    expect Peers.showing("north") == "barn at 100"
+  })
+}
+
 test "a publication that lands after the sale is withdrawn again, and keeps its slot till then" {
   with_north(1, () => {
     save_home("barn", Sheet { priority: 1 })

@@ -280,6 +280,14 @@ fn Schedule.is_rested(self, home: Str, now: Duration) -> Bool {
 // Returns the uploads and publications under way for homes that shouldn't be on the portal any
 // more.
 pub fn Schedule.unwanted(self, placements: [Placement]) -> List<Job> {
+  claim every job in result { @running.has(job) }
+  claim every job in @running {
+    result.has(job)
+      == (job is not :withdraw(_) and not any placement in placements {
+        placement.home == job.home() and placement.standing is not :left_out(_)
+      })
+  }
+
   @running.filter(job => {
     job is not :withdraw(_)
       and placements.all(

@@ -242,6 +242,10 @@ fn Desk.plan_again(edit self, position: Size, homes: [Home]) {
   proved require plan.is_ranked(homes)
   claim plan.follows_listings(@pending, homes, @schedule.book)
 
+  claim before couriers.recall(order) {
+    order.portal == position and last Schedule.unwanted returned jobs and jobs.has(order.job)
+  }
+
   // All of the plan's work is kept, in its order.
   claim last plan.place(homes, @schedule.book, @schedule.terms) returned all
     and @pending == all.filter(placement => {
