@@ -198,6 +198,8 @@ pub fn Ledger.finish_withdrawal(edit self, sent: Withdrawal, answer: Answer, now
     other == sent.home or @slots.get(other) == (old @slots).get(other)
   }
 
+  claim if answer is :accepted { @slots.get(sent.home)?.shown is none }
+
   edit slot = @slots.get(sent.home) else panic("a withdrawal has a slot")
   if answer is :unknown { slot.last_doubt = now } else { slot.open_calls -= 1 }
   if answer is :accepted {

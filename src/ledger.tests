@@ -88,3 +88,18 @@ test "photos have to be uploaded again after a withdrawal" {
   ledger.withdraw("a", :unknown, 0s)
   expect not ledger.has_accepted("a", "1")
 }
+
+test "a refused photo stays refused while its home is published and withdrawn" {
+  var ledger = Ledger.new()
+  ledger.record_photo("a", "1", :refused("blurred"))
+  ledger.publish("a", :accepted)
+  ledger.withdraw("a", :accepted, 0s)
+  expect ledger.verdict("a", "1") == :refused("blurred")
+}
+
+test "a refusal is forgotten once a later advert is accepted" {
+  var ledger = Ledger.new()
+  ledger.publish("a", :refused("no"))
+  ledger.publish("a", :accepted, price: 90)
+  expect ledger.refusals.is_empty()
+}

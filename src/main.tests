@@ -336,6 +336,21 @@ test "agents see why a portal refused a home or a photo, and the slot goes to th
   })
 }
 
+test "taking a home off the market forgets its refused advert and photo" {
+  with_north(1, () => {
+    sheet = Sheet { description: "A bargain", photos: ["blurred.jpg", "front.jpg"] }
+    save_home("barn", sheet)
+    _ = start_worker()
+    expect Peers.take_events("north") == "photo blurred, photo front, barn at 100"
+
+    save_home("barn", Sheet { ..sheet, status: "draft" })
+    wait(5s)
+    save_home("barn", sheet)
+    wait(5s)
+    expect Peers.take_events("north") == "photo blurred, photo front, barn at 100"
+  })
+}
+
 test "a home whose change is refused is withdrawn, and returns when it's mended" {
   with_north(1, () => {
     save_home("barn")

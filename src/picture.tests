@@ -22,6 +22,11 @@ fn camera_exif() -> List<u8> {
   jpeg_segment(0xe1, concat([content, "52.399 N 0.262 E"]))
 }
 
+test "padding before a caption doesn't hide it" {
+  expect cleaned(jpeg("pixels", concat([[0xff, 0xff], jpeg_segment(0xfe, "12 Mill Lane")])))
+    == jpeg("pixels")
+}
+
 test "a JPEG loses its captions, its comments and whatever follows it" {
   caption = jpeg_segment(each(0xe0, 0xe1, 0xe2, 0xed, 0xee, 0xfe), "12 Mill Lane")
   expect cleaned(concat([jpeg("pixels", caption), "12 Mill Lane"])) == jpeg("pixels")

@@ -121,3 +121,26 @@ test "a photo isn't sent twice from one plan" {
   portal.finish_all()
   expect portal.start_next(placements, 0s) is none
 }
+
+test "a portal that's down is tried every ten seconds, and a failing home every five minutes" {
+  (outcome, gap) =
+    each<(Outcome, Duration)>((:unavailable("down", 0s), 10s), (:failed("conflict"), 5m))
+  var portal = with_slots(1)
+  for attempt in 0..100 {
+    expect portal.start([home("a")], gap * attempt) == "publish a"
+    portal.finish_all(outcome, gap * attempt)
+  }
+}
+
+test "a portal's pauses start short again once it has answered" {
+  var portal = with_slots(1)
+  for attempt in 0..6 {
+    expect portal.start([home("a")], 10s * attempt) == "publish a"
+    portal.finish_all(
+      if attempt == 4 { :failed("conflict") } else { :unavailable("down", 0s) },
+      10s * attempt,
+    )
+  }
+
+  expect portal.start([home("a")], 51s) == "publish a"
+}
