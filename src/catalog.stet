@@ -206,6 +206,7 @@ fn find_photo(agency: Path, name: Str) -> Photo {
 
 // Whether the listing's file still says this, right now.
 pub fn is_current(agency: Path, id: Str, details: Details) -> Bool {
+  claim io.read_text.calls.size == 1
   claim result == any io.read_text(path, _) returned text {
     path == listing_path(agency, id)
       and listing.parse(text) is :on_market(home)

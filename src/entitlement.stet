@@ -28,7 +28,7 @@ pub spec fn wants_slot(home: Home, book: Ledger, terms: Terms) -> Bool {
 }
 
 // Besides an eligible home, one that's being edited keeps its slot, and so does a live one whose
-// listing has a mistake.
+// listing has a mistake. (No listing is ever read as :no_slot, but the type allows it.)
 pub spec fn may_stay(home: Home, book: Ledger, terms: Terms) -> Bool {
   book.slots.has(home.id)
     and not plan.must_go(home)

@@ -56,6 +56,9 @@ pub fn Ledger.verdict(self, home: Str, photo_id: Str) -> read Verdict? {
 }
 
 pub fn Ledger.has_accepted(self, home: Str, photo_id: Str) -> Bool {
+  claim result
+    == (@photos.get(home) is some(verdicts) and verdicts.get(photo_id) is some(:accepted))
+
   @verdict(home, photo_id) is some(:accepted)
 }
 
@@ -88,6 +91,8 @@ pub spec fn Ledger.has_open_call(self, home: Str) -> Bool {
 
 // Returns the time after which none of the home's unanswered calls can take effect.
 pub fn Ledger.doubt_ends(self, home: Str, late_limit: Duration) -> Duration {
+  claim result == if @has_open_call(home) { @slots[home].last_doubt + late_limit } else { 0s }
+
   if @slots.get(home) is some(slot) and slot.open_calls > 0 {
     slot.last_doubt + late_limit
   } else {
