@@ -32,7 +32,7 @@
 - A listing with a mistake, an unknown field or a missing photo sends nothing. It stays where it's confirmed as live, and is withdrawn where it's unconfirmed. A sale counts as long as the file is JSON and its `status` is right.
 - A listing is UTF-8, and means the same with a byte order mark as without one.
 - Deleting a listing's file withdraws the home, and renaming it makes a new one. If listings/ itself goes missing, a running worker withdraws nothing for that.
-- A home that stops meeting a portal's terms is withdrawn. If `slots` is lowered, the worst live homes are withdrawn.
+- A home that stops meeting a portal's terms is withdrawn. If `slots` is lowered, the worst live homes are withdrawn, and one whose listing can't be read counts as the worst.
 - The worker won't start if a portal that still holds homes is missing from portals.json. Set its `slots` to 0 first.
 - The worker exits if it can't save its state, so run it under something that restarts it.
 - `status` reads the listings as they are now, and the worker's record as it was up to a second ago.

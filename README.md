@@ -82,15 +82,34 @@ The slot limit holds as long as the portal keeps to `late_seconds`, and nobody e
 
 ## What's proved
 
-- The record of a portal's taken slots never grows past its limit, and no advert can be sent without first taking a slot in it. A slot is freed only by a confirmed withdrawal that began after any unconfirmed call's time was up, or when the home's only publication had no effect. Reading the portal's answers, and carrying the record across a crash, are only tested.
-- No advert can be sent until each of its photos is recorded as accepted, and there are as many as the portal requires. Recording the portal's verdicts is only tested.
-- No advert is sent with a status other than `for_sale` or `under_offer`. Reading the status from a listing's file, and withdrawing a home that has left the market, are only tested.
-- The details made from a listing with a hidden address have no street or postcode, and they're sent only after a last check of the listing's file has passed. That check, finding the address in a title, a description or a town, and removing photos' metadata, are only tested. None of them can catch an address that's paraphrased, or visible in a picture.
-- No upload or publication starts on a portal while a withdrawal that its plan calls for is waiting, unless that has been tried and is pausing before its next try.
-- Free slots are offered to eligible homes in the order of their rank, and none is held back. The ranking, the eligibility and acting on the offer are only tested.
+**Slots**
+- The record of a portal's taken slots never grows past its limit, and no advert can be sent without first taking a slot in it. A slot is freed only by a confirmed withdrawal that began after any unconfirmed call's time was up, or when the home's only publication had no effect.
+- Before an advert or a withdrawal is sent, that portal's record has been saved with the home's slot in it, marked as unconfirmed. Later saves keep the mark while the call is under way, and a run starts from the record that it reads. That the file survives a crash, and reads back the same, is only tested.
+- After an unconfirmed publication or withdrawal, no advert or photo starts for that home until `late_seconds` have passed. A home never has another call under way beside an advert or a withdrawal. Keeping the time, and starting it again after a restart, are only tested.
+- Only a 200, 201 or 204, or a 410 to a withdrawal, confirms a call. A call is taken to have had no effect only if it wasn't sent, or got a 503 or a 4xx other than 408 and 499. What each of those then means, and that a 503 needs its Retry-After, are only tested.
 
-Everything else is only tested, including that edits collapse, that a sale interrupts calls, what `status` says, and that the portals end up right. The tests use fake portals that check the rules at each call, with lost and late calls, kills and power cuts. test/ runs the built program, with up to 3,000 homes.
+**Who gets a slot**
+- Homes are planned in the order of the ranking in NOTES.md. A home without a slot is offered one exactly if it's on the market, meets the portal's terms, hasn't had that same advert refused, and better such homes don't use up the free slots. So none is passed over, and no free slot is held back. An eligible home keeps the slot that it has, unless the limit was lowered.
+- Unless its file is being edited or can't be read, such a home is live, or its missing photos or its advert are planned. Whenever the worker picks calls, it starts all that can start, and adverts go before uploads, each in the plan's order. How long other work pauses after a failure, and that the worker comes back to pick again and its calls get made, are only tested. So is that a plan which is used again between photos still has the same awards.
+
+**Photos**
+- No advert can be sent until each of its photos is recorded as accepted, and there are as many as the portal requires. The request has just that advert's details and photos.
+- A photo is recorded as accepted only when the upload of that photo, for that home, was confirmed. Pairing each portal's record with its URL, noticing that a photo's file has changed, and forgetting the photos that a portal may have dropped, are only tested.
+
+**Sales and withdrawals**
+- A listing that's JSON with the status `sold`, `withdrawn` or `draft` is read as off the market, whatever else is wrong with it. No advert is sent with a status other than `for_sale` or `under_offer`.
+- Once a home has been read as off the market or as giving away its hidden address, or its file has stayed away, every plan that calls are picked from has no advert or photo for it, and withdraws it if it has a slot. Noticing that a file has changed and reading it again, and interrupting the calls that are under way, are only tested.
+- No upload or publication starts on a portal while a withdrawal that its plan calls for is waiting, unless that has been tried and is pausing before its next try. That pause is ten seconds at most, or if the try was confirmed, until an earlier unconfirmed call's time is up.
+
+**Hidden addresses**
+- The details made from a listing with a hidden address have no street or postcode, and they're sent only if a last reading of the listing's file gave the same details. A valid listing whose words are found to mention its hidden address is read as giving it away.
+- Finding the address in a title, a description or a town, and removing photos' metadata, are only tested. Neither can catch an address that's paraphrased, or visible in a picture.
+
+**What agents see**
+- `status` calls a home live only if the record says that the portal accepted its advert, and has no later call for it that's unconfirmed. The reasons that it gives, and its table, are only tested.
+
+Everything else is only tested, including that edits collapse, that any change to an advert is told apart from the one before, and that the portals end up right. The proofs don't rule out a panic: the worker checks at run time that a planned advert has its slot and its photos, and stops if it hasn't. The tests use fake portals that check the rules at each call, with lost and late calls, kills and power cuts. test/ runs the built program, with up to 3,000 homes.
 
 ## The code
 
-src/catalog follows the listings, src/plan decides where each home stands on a portal, src/schedule picks the next call, and src/ledger records what the portal holds. src/worker runs those in one loop, and src/couriers makes up to four calls to each portal at a time. NOTES.md has the open questions and the smaller rules.
+src/catalog follows the listings, src/plan decides where each home stands on a portal, src/schedule picks the next call, and src/ledger records what the portal holds. src/worker runs those in one loop, and src/couriers makes up to four calls to each portal at a time. src/entitlement says who's owed a slot, for the proofs alone. NOTES.md has the open questions and the smaller rules.
