@@ -27,6 +27,16 @@ spec fn portal_said_yes() -> Bool {
   any web.Client.send(_, _, _) returned :response(reply) { reply.status is 200 | 201 | 204 }
 }
 
+// A call is taken to have had no effect only if it wasn't sent, or the portal said so.
+spec fn had_no_effect(ending: web.SendResult) -> Bool {
+  ending is :not_sent(_) | :invalid(_)
+    or (ending is :response(reply) and reply.status is 400..=407 | 409..=498 | 503)
+}
+
+spec fn portal_did_nothing() -> Bool {
+  every web.Client.send(_, _, _) returned ending { had_no_effect(ending) }
+}
+
 pub fn Api.upload(self, home: Str, photo_id: Str, picture: Picture) -> Outcome {
   claim before web.Client.send(_, url, call) {
     url == photo_url(home, photo_id)
@@ -36,6 +46,7 @@ pub fn Api.upload(self, home: Str, photo_id: Str, picture: Picture) -> Outcome {
   }
 
   claim web.Client.send.calls.size == 1 and (result is :accepted) == portal_said_yes()
+  claim result is :accepted | :unknown(_) or portal_did_nothing()
 
   call = request("PUT", :bytes(picture.content_type, picture.contents), upload_timeout)
   outcome_of(@client.send(photo_url(home, photo_id), call))
@@ -57,6 +68,7 @@ pub fn Api.publish(self, sent: Publication) -> Outcome {
   }
 
   claim web.Client.send.calls.size == 1 and (result is :accepted) == portal_said_yes()
+  claim result is :accepted | :unknown(_) or portal_did_nothing()
 
   body = json.encode(AdvertBody { details: sent.advert.details, photos: sent.advert.photo_ids })
   call = request("PUT", :json(body), call_timeout)
@@ -73,6 +85,7 @@ pub fn Api.withdraw(self, sent: Withdrawal) -> Outcome {
   claim (result is :accepted)
     == (portal_said_yes()
       or any web.Client.send(_, _, _) returned ending { ending.status() == 410 })
+  claim result is :accepted | :unknown(_) or portal_did_nothing()
 
   ending = @client.send(listing_url(sent.home), request("DELETE", :empty, call_timeout))
   if ending.status() == 410 { return :accepted }
@@ -95,11 +108,7 @@ fn outcome_of(ending: web.SendResult) -> Outcome {
   // Only a portal's clear yes counts as one.
   claim (result is :accepted) == (ending is :response(reply) and reply.status is 200 | 201 | 204)
 
-  // A call is taken to have had no effect only if it wasn't sent, or the portal said so.
-  claim if result is :refused(_) | :failed(_) | :unavailable(_, _) {
-    ending is :not_sent(_) | :invalid(_)
-      or (ending is :response(reply) and reply.status is 400..=407 | 409..=498 | 503)
-  }
+  claim result is :accepted | :unknown(_) or had_no_effect(ending)
 
   response = match ending {
     :response(response) => response
