@@ -645,6 +645,22 @@ test "a home whose hidden street ends with its town is published, without the st
   })
 }
 
+test "a hidden address isn't sent when its words are divided differently" {
+  (street, description) = each(
+    ("12 King's Road", "Viewings at 12 Kings Road."),
+    ("12 Mill Lane", "For your sat nav: CB7 4AA"),
+    ("12 Mill Lane", "See 12MillLane.example"),
+    ("12 Broadway", "Viewings at №12 Broadway."),
+    ("南京路12号", "位于南京路12号的公寓"),
+  )
+  with_north(1, () => {
+    save_home("barn", Sheet { street, postcode: "CB74AA", is_hidden: true, description })
+    sync()
+    expect Peers.take_events("north") == ""
+    expect status_of("barn").ends_with("gives away its hidden address")
+  })
+}
+
 // The fake portals check the slots, the photos and the address at every call of the next tests.
 
 test "whatever fails, a sale and a price change get through" {
