@@ -103,6 +103,71 @@ test "a hidden number and road are never sent, whatever stands before them" (lea
   }
 }
 
+// Streets with a bar wherever an agent might divide them.
+const divisible: List<Text> = [
+  "12|King|s|Road",
+  "7|a|Broad|way",
+  "12|M|G|Road",
+  "Mühl|straße|5|a",
+  "南京|路|12|号",
+]
+
+fn divided_any_way(pattern: Str) -> Text {
+  var text = ""
+  for piece in pattern.split('|') {
+    if not text.is_empty() { text.add(each("", " ", "’")) }
+    text.add(piece)
+  }
+
+  text
+}
+
+test "a street is found however it and its mention are divided" {
+  pattern = each(divisible)
+  street = divided_any_way(pattern)
+  expect gives_away(street, "At {divided_any_way(pattern)}, today")
+}
+
+test "a postcode is found however it and its mention are divided" {
+  pattern = each("CB|7|4|AA", "1012|JS", "104|0061")
+  contents = cottage.replace("CB7 4AA", divided_any_way(pattern))
+  expect parse(contents.replace("A cottage", "At {divided_any_way(pattern)}.")) is :reveals_address
+}
+
+test "a number and the road's first word are found with or without its apostrophe" {
+  expect gives_away("12 {each("King's", "Kings")} Road", "At 12 {each("King's", "Kings")} Rd")
+}
+
+test "a street is found where other words touch it, if that's how they're written" {
+  (lead, street, tail) = each(
+    ("No", "12 Broadway", ""),
+    ("位于", "南京路12号", "的公寓"),
+    ("タワー", "銀座4-5-6", "です"),
+    ("", "테헤란로 12", "에 있는 집"),
+    ("บ้านที่", "ถนนสีลม 12", "ใกล้สวน"),
+  )
+  expect gives_away(street, "{lead}{street}{tail}")
+}
+
+test "other numbers and longer words aren't taken for the street" {
+  (street, text) = each(
+    ("12 Acre Lane", "A 1.2 acre plot"),
+    ("12 Broadway", "Near 112 Broadway"),
+    ("Mühlstraße 5", "Mühlstraße 51"),
+    ("Flat 2, Mill Lane", "A flat, 2nd floor"),
+    ("1 St John's Road", "On the 1st floor"),
+    ("12 King's Road", "On Viking's Road"),
+    ("12 King's Road", "The Kings Roadhouse"),
+  )
+  expect not gives_away(street, text)
+}
+
+test "the town's name in a street is no secret, however either is divided" {
+  town = divided_any_way("King|s|Lynn")
+  street = "12 Mill Lane{each(", ", "\n")}{divided_any_way("King|s|Lynn")}"
+  expect hidden_home(street, "In {town}", town: town) is :on_market(_)
+}
+
 test "a line break in the street hides all that a comma would" {
   street = each("Rose Cottage,Mill Lane", "Flat 2,The Maltings,12 Mill Lane", "12,Broadway")
   line_break = each("\n", "\r\n", "\r", "\u{b}", "\u{c}", "\u{85}", "\u{2028}", "\u{2029}")
