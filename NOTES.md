@@ -28,6 +28,7 @@
 - A file that isn't a whole JPEG or PNG counts as a refused photo. All photos lose their metadata, apart from color profiles and a JPEG's orientation.
 - A hidden address hides the postcode too. If the title, description or town mentions either, the home is kept off every portal. Portals never see the names of files.
 - A hidden street's parts count both with and without its line breaks, so `12 Mill` mentions a street that has `12` on one line and `Mill Lane` on the next. A number counts even if it's joined to the word before it, as in `No12`.
+- Spacing doesn't matter to a mention, so `sea view` mentions a house called `Seaview`. It does matter between two digits, and in a phrase with under three letters: `1.2 acre` doesn't mention `12 Acre Lane`, nor does `1st` mention `1 St John's Road`. A postcode counts with one gap anywhere in it, even if it's all digits.
 - A number just before the town in a hidden street is secret together with it, so `12 Ely` mentions `Rose Cottage, 12, Ely`.
 - A listing with a mistake, an unknown field or a missing photo sends nothing. It stays where it's confirmed as live, and is withdrawn where it's unconfirmed. A sale counts as long as the file is JSON and its `status` is right.
 - A listing is UTF-8, and means the same with a byte order mark as without one.

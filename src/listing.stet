@@ -142,14 +142,41 @@ fn for_portals(file: ListingFile) -> Reading {
 }
 
 fn Address.is_mentioned_in(self, text: Str) -> Bool {
-  spaced = " {words(text).join(" ")} "
-  @telling_phrases().any(phrase => spaced.contains(" {phrase} "))
+  said = words(text)
+  spaced = " {said.join(" ")} "
+  said_pieces = pieces(said)
+  @telling_phrases().any(phrase => {
+    if needs_its_spaces(phrase) {
+      spaced.contains(" {phrase.join(" ")} ")
+    } else {
+      is_spelled_in(said_pieces, spelling(phrase))
+    }
+  })
+}
+
+// Run together, a phrase with few letters may be another word, as "1 St" would be "1st".
+fn needs_its_spaces(phrase: [Text]) -> Bool {
+  letters = phrase.join("").char_list().filter(c => unicode.is_letter(c))
+  letters.size < 3 and not letters.any(c => is_unspaced_letter(c))
+}
+
+// Whether some of the pieces, one after another, make up exactly this spelling.
+fn is_spelled_in(all: [Text], wanted: Str) -> Bool {
+  for start in 0..all.size {
+    var rest = wanted
+    for piece in all[start..] {
+      rest = rest.strip_prefix(piece) else break
+      if rest.is_empty() { return true }
+    }
+  }
+
+  false
 }
 
 // Returns the runs of words that would give the address away. For "Flat 2, 12 Mill Lane" they
 // include "flat 2", "mill lane" and "12 mill", but not "flat", which any advert may say.
-fn Address.telling_phrases(self) -> List<Text> {
-  town = words(@town)
+fn Address.telling_phrases(self) -> List<List<Text>> {
+  town = spelling(words(@town))
   parts = unicode
     .split_where(@street, c => c == ',' or is_line_break(c))
     .map(part => words(part))
@@ -157,18 +184,20 @@ fn Address.telling_phrases(self) -> List<Text> {
 
   var phrases = List<List<Text>>()
   for position, part in parts {
-    if part != town { phrases.append(phrases_in(part)) }
+    if spelling(part) != town { phrases.append(phrases_in(part)) }
 
     // A number and a road are secret even if they're given as the town, and so is a house number
     // together with the town that follows it.
     for rest in from_each_number(part) {
       if rest.any(word => not is_number(word)) { phrases.append(phrases_in(rest)) }
-      if parts.get(position + 1) == town { phrases.push(rest + town) }
+      if parts.get(position + 1) is some(next) and spelling(next) == town {
+        phrases.push(rest + next)
+      }
     }
   }
 
   // A line break may also fall in the middle of a part.
-  public = if parts.has(town) { phrases_in(town) } else { List<List<Text>>() }
+  public = parts.filter(part => spelling(part) == town).flat_map(part => phrases_in(part))
   for part in @street.split(',') {
     phrases.append(phrases_in(words(part)).filter(phrase => not public.has(phrase)))
   }
@@ -177,10 +206,15 @@ fn Address.telling_phrases(self) -> List<Text> {
   phrases.push(words(@street))
   if @postcode is some(postcode) {
     phrases.push(words(postcode))
-    phrases.push([words(postcode).join("")])
+
+    // It may have been typed without the space that others put in it.
+    joined = words(postcode).join("")
+    for (at, _) in unicode.char_indices(joined) {
+      phrases.push(words("{joined[..at]} {joined[at..]}"))
+    }
   }
 
-  phrases.map(phrase => phrase.join(" ")).filter(phrase => not phrase.is_empty())
+  phrases.filter(phrase => not phrase.is_empty())
 }
 
 // Returns the runs of words that would give away one part of a street.
@@ -193,6 +227,7 @@ fn phrases_in(all: [Text]) -> List<List<Text>> {
   if name.size >= 2 { phrases.push(name) }
   if all.size >= 3 and is_number(all[0]) {
     phrases.push(all[..2])
+    phrases.push(all[..3])  // The road's first word counts as two if it's like "King's".
     phrases.push(all[1..])
   }
 
@@ -227,6 +262,33 @@ fn words(text: Str) -> List<Text> {
     .split_where(folded, c => not unicode.is_letter(c) and not unicode.is_digit(c))
     .filter(word => not word.is_empty())
     .map(word => "{word}")
+}
+
+// It's the same however the words are divided, except between two digits.
+fn spelling(all: [Text]) -> Text { pieces(all).join("") }
+
+// Splits words wherever else a mention may begin or end: before a number, and at each letter of a
+// script whose words run together. A number gets a # in front, so that 1 and 2 don't make 12.
+fn pieces(all: [Text]) -> List<Text> {
+  var marked = ""
+  for word in all {
+    var is_in_number = false
+    for c in word.chars {
+      if unicode.is_digit(c) and not is_in_number { marked.add(" #") }
+      is_in_number = unicode.is_digit(c)
+      if is_unspaced_letter(c) { marked.add(" {c} ") } else { marked.push_char(c) }
+    }
+
+    marked.push(' ')
+  }
+
+  marked.words().map(piece => "{piece}")
+}
+
+fn is_unspaced_letter(c: Char) -> Bool {
+  unicode.is_letter(c)
+    and unicode.script(c) is :han | :hiragana | :katakana | :hangul | :thai | :lao | :khmer
+      | :myanmar
 }
 
 fn is_number(word: Str) -> Bool {
