@@ -37,6 +37,15 @@ test "an address in any script is found, whatever its case" {
   expect parse(german.replace("A cottage", "MÜHLSTRASSE 5")) is :reveals_address
 }
 
+test "an address is found in capitals as its own language writes them" {
+  (street, capitals) = each(
+    ("Atatürk Bulvarı 5", "ATATÜRK BULVARI 5"),
+    ("Οδός Ερμού 5", "ΟΔΟΣ ΕΡΜΟΥ 5"),
+    ("Rue de l'Église", "RUE DE L'EGLISE"),
+  )
+  expect gives_away(street, capitals) and gives_away(capitals, street)
+}
+
 fn hidden_home(street: Str, description: Str, title: Str = "A home", town: Str = "Ely") -> Reading {
   address = Address { street: "{street}", town: "{town}", is_hidden: true }
   parse(json.encode(ListingFile {
