@@ -46,7 +46,7 @@ listings/barn.json:
 
 `status` is `for_sale`, `under_offer`, `sold`, `withdrawn` or `draft`, and only the first two are advertised. `description`, `bedrooms`, `postcode`, `photos` and `priority` (0) may be left out. A free slot goes to the highest priority, then to a home that isn't under offer, then to the highest price.
 
-A home whose address is hidden is kept off every portal if its title, description or town *mentions* the address. That means having the postcode, the street or one of the street's parts, as whole words, in any case and with any punctuation or spacing, so `Kings Road` mentions `King's Road`. In a script such as Chinese or Thai, it counts anywhere in a sentence. Commas and line breaks divide the parts, and a number that's followed by words also counts as the start of one. So `Rose Cottage 12 Mill Lane` is mentioned by `12 Mill Lane`, by `Mill Lane` without the number, and by `12 Mill`, but not by `rose` or `12` alone. Where a street has several parts, one that's just the town's name is no secret.
+A home whose address is hidden is kept off every portal if its title, description or town *mentions* the address. That means having the postcode, the street or one of the street's parts, as whole words, in any case and with any accents, punctuation or spacing, so `Kings Road` mentions `King's Road`. In a script such as Chinese or Thai, it counts anywhere in a sentence. Commas and line breaks divide the parts, and a number that's followed by words also counts as the start of one. So `Rose Cottage 12 Mill Lane` is mentioned by `12 Mill Lane`, by `Mill Lane` without the number, and by `12 Mill`, but not by `rose` or `12` alone. Where a street has several parts, one that's just the town's name is no secret.
 
 The check doesn't catch a misspelling, a paraphrase, `Mill Ln` without its number, or a house number in a picture. It also misses `Rose Cottage` on its own in that example, so put a comma after a house's name, and after the road if more follows it.
 

@@ -1,6 +1,7 @@
 // Reads the file that an agent edits. A hidden address goes no further than this module, so the
 // rest of the program has no way to send one.
 import json { Json }
+import text_search
 import unicode
 
 pub table Status | is_on_market: Bool {
@@ -220,9 +221,7 @@ fn Address.telling_phrases(self) -> List<List<Text>> {
 // Returns the runs of words that would give away one part of a street.
 fn phrases_in(all: [Text]) -> List<List<Text>> {
   var phrases = List<List<Text>>()
-
-  // A number in another script stays in the name, so it's a secret even on its own.
-  name = all.filter(word => not (word.get(0) is some(first) and first.is_digit()))
+  name = all.filter(word => not is_number(word))
   if name.size >= 1 { phrases.push(all) }
   if name.size >= 2 { phrases.push(name) }
   if all.size >= 3 and is_number(all[0]) {
@@ -255,9 +254,9 @@ fn from_each_number(all: [Text]) -> List<List<Text>> {
 
 fn is_line_break(c: Char) -> Bool { c is '\n'..='\r' | '\u{85}' | '\u{2028}' | '\u{2029}' }
 
-// Splits a text into words, whatever its case, spacing and punctuation.
+// Splits a text into words, whatever its case, accents, spacing and punctuation.
 fn words(text: Str) -> List<Text> {
-  folded = unicode.fold_full(unicode.nfkc(text))
+  folded = text_search.fold(unicode.fold_full(unicode.nfkc(text)))
   unicode
     .split_where(folded, c => not unicode.is_letter(c) and not unicode.is_digit(c))
     .filter(word => not word.is_empty())
