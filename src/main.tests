@@ -482,6 +482,16 @@ test "sync says so if it runs out of time" {
   })
 }
 
+test "sync says that work is left if its time runs out as it starts" {
+  with_north(1, () => {
+    save_home("barn")
+    sync()
+    save_home("barn", Sheet { status: "sold" })
+    result = run_command("sync agency --within 0s")
+    expect result.exit_code == 1 and result.stderr.contains("some work is left")
+  })
+}
+
 test "sync doesn't end while an edit is still settling" {
   with_north(1, () => {
     Peers.upload_ms = 1_500

@@ -1,6 +1,8 @@
 // Plays random edits, answers, late calls and restarts against the plan and the schedule, with a
 // model of a portal that knows nothing of the ledger.
+import io
 import json
+import system { FakeDisk }
 import ./ledger { Ledger }
 import ./advert { Terms }
 import ./samples { offer }
@@ -163,4 +165,26 @@ test "a photo that an unanswered change dropped is uploaded again if it's put ba
     :end_call(0, :loses_its_reply),
     :list(:a, false, false),
   ])
+}
+
+test "a worker that's stopped before its first plan isn't caught up"
+    with Fs, Disk, FileInfo, FileControl = FakeDisk.new() {
+  io.make_folders("agency/listings")
+  var book = Ledger.new()
+  _ = book.begin_publication("gone", offer().advert([]), Terms { slots, min_photos: 0 })
+  desk = Desk {
+    name: "north",
+    schedule: Schedule.new(terms, late_limit, book),
+    outage: none,
+    troubles: Map(),
+  }
+
+  worker = Worker {
+    agency: "agency",
+    began: Clock.monotonic(),
+    catalog: Catalog.open("agency"),
+    desks: [desk],
+  }
+
+  expect not worker.is_caught_up()
 }
