@@ -31,6 +31,13 @@ spec fn Desk.is_up_to_date(self, homes: [Home]) -> Bool {
   @news is :anything or plan.follows_listings(@pending, homes, @schedule.book)
 }
 
+// Whether a fresh plan would find nothing to upload, publish or withdraw.
+spec fn Desk.needs_no_calls(self, homes: [Home]) -> Bool {
+  plan.is_ranked(homes) and every placement in plan.place(homes, @schedule.book, @schedule.terms) {
+    not placement.needs_calls(@schedule.book)
+  }
+}
+
 type Worker {
   agency: Path,
   began: MonotonicTime,
@@ -127,6 +134,11 @@ fn Worker.record(edit self, report: Report) {
 }
 
 fn Worker.is_caught_up(self) -> Bool {
+  // Wherever the worker was stopped, it never calls a portal current that has work left.
+  claim if result {
+    every desk in @desks { desk.needs_no_calls(@catalog.homes) }
+  }
+
   not @is_scan_failing
     and @catalog.homes.all(home => home.is_settled)
     and @desks.all(desk => desk.pending.is_empty() and desk.schedule.is_idle())
