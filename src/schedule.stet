@@ -176,6 +176,7 @@ pub fn Schedule.start_next(edit self, placements: [Placement], now: Duration) ->
   }
 
   claim @running == if result is some(job) { old @running + [job] } else { old @running }
+  claim if result is none { identical(self, old self) }
 
   claim every home: Text {
     @book.slots.has(home)

@@ -1,4 +1,5 @@
 // The loop that owns all the state: it scans, plans, saves, and then hands jobs to the couriers.
+import io
 import tasks
 import ./api { Api }
 import ./catalog { Catalog }
@@ -26,9 +27,10 @@ type Desk {
 // What has happened since a desk last started jobs.
 type News = nothing | accepted_photos | anything
 
-// A plan that may be used again still follows the listings.
+// A plan that may be used again still follows the listings, and an empty one has missed nothing.
 spec fn Desk.is_up_to_date(self, homes: [Home]) -> Bool {
-  @news is :anything or plan.follows_listings(@pending, homes, @schedule.book)
+  (@news is :anything or plan.follows_listings(@pending, homes, @schedule.book))
+    and (not @is_done() or @needs_no_calls(homes))
 }
 
 // Whether a fresh plan would find nothing to upload, publish or withdraw.
@@ -51,15 +53,9 @@ type Worker {
 // Returns whether every portal is current. It ends early if it's canceled, and fails if it can't
 // save, since it mustn't send what it might forget.
 pub fn run(agency: Path, portals: [Portal], apis: [Api], until: Until) -> Bool {
-  _lock = saved.lock(agency)
-  saved.check_none_abandoned(agency, portals.map(portal => portal.name))
-
-  // The clock starts after the lock is taken, so every call of an earlier run came before it.
-  var worker = Worker {
-    agency,
-    began: Clock.monotonic(),
-    catalog: Catalog.open(agency),
-    desks: portals.map(portal => open_desk(agency, portal)),
+  var (_lock, worker) = start(agency, portals) catch e {
+    if tasks.is_canceled() { return false }
+    fail e
   }
 
   tasks.cancel_when(() => worker.work(until), () => couriers.run(agency, apis)) catch e {
@@ -68,6 +64,21 @@ pub fn run(agency: Path, portals: [Portal], apis: [Api], until: Until) -> Bool {
 
   as_cleanup(() => worker.save_changes())
   worker.is_caught_up()
+}
+
+fn start(agency: Path, portals: [Portal]) -> (io.Lock, Worker) {
+  lock = saved.lock(agency)
+  saved.check_none_abandoned(agency, portals.map(portal => portal.name))
+
+  // The clock starts after the lock is taken, so every call of an earlier run came before it.
+  worker = Worker {
+    agency,
+    began: Clock.monotonic(),
+    catalog: Catalog.open(agency),
+    desks: portals.map(portal => open_desk(agency, portal)),
+  }
+
+  (lock, worker)
 }
 
 fn open_desk(agency: Path, portal: Portal) -> Desk {
@@ -141,10 +152,17 @@ fn Worker.is_caught_up(self) -> Bool {
 
   not @is_scan_failing
     and @catalog.homes.all(home => home.is_settled)
-    and @desks.all(desk => desk.pending.is_empty() and desk.schedule.is_idle())
+    and @desks.all(desk => desk.is_done())
+}
+
+// An empty plan says nothing if there's been news since it was made.
+fn Desk.is_done(self) -> Bool {
+  @news is :nothing and @pending.is_empty() and @schedule.is_idle()
 }
 
 fn Worker.scan(edit self) {
+  claim every desk in @desks { desk.news is :anything }
+
   now = @now()
   for edit desk in @desks { desk.news = :anything }
 
@@ -253,6 +271,7 @@ fn Desk.advance(edit self, agency: Path, position: Size, homes: [Home], now: Dur
 fn Desk.plan_again(edit self, position: Size, homes: [Home]) {
   proved require plan.is_ranked(homes)
   claim plan.follows_listings(@pending, homes, @schedule.book)
+  claim if @pending.is_empty() { @needs_no_calls(homes) }
 
   claim before couriers.recall(order) {
     order.portal == position and last Schedule.unwanted returned jobs and jobs.has(order.job)
@@ -274,6 +293,7 @@ fn Desk.start_jobs(edit self, now: Duration, homes: ProofOnly<[Home]>) -> List<J
   proved require plan.follows_listings(@pending, homes, @schedule.book)
   claim plan.follows_listings(@pending, homes, @schedule.book)
   claim @schedule.running == (old @schedule).running + result
+  claim if result.is_empty() { identical(@schedule, old @schedule) }
 
   var jobs = List<Job>()
   while @schedule.start_next(@pending, now) is some(job) { jobs.push(job) }
@@ -283,7 +303,8 @@ fn Desk.start_jobs(edit self, now: Duration, homes: ProofOnly<[Home]>) -> List<J
 fn Desk.finish(edit self, job: Job, outcome: Outcome, now: Duration) {
   // The plan is used again only after an accepted photo, which leaves the slots as they were.
   claim @news is :anything
-    or (job is :upload(_)
+    or (@news is :accepted_photos
+      and job is :upload(_)
       and outcome is :accepted
       and old @news is not :anything
       and identical(@pending, old @pending)
