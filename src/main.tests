@@ -351,6 +351,20 @@ test "taking a home off the market forgets its refused advert and photo" {
   })
 }
 
+test "a refused home is sent again after a sync has seen it as a draft" {
+  with_north(1, () => {
+    save_home("barn")
+    set_peer("north", :status(422))
+    sync()
+    set_peer("north", :ok)
+    save_home("barn", Sheet { status: "draft" })
+    sync()
+    save_home("barn")
+    sync()
+    expect Peers.showing("north") == "barn at 100"
+  })
+}
+
 test "a home whose change is refused is withdrawn, and returns when it's mended" {
   with_north(1, () => {
     save_home("barn")
