@@ -1,7 +1,7 @@
 // These tests run the real main on a simulated machine.
 import server/scenarios {
-  CommandResult, HostProcess, PeerResponse, Peers, main_host, remove_file, run_command, set_peer,
-  start_command, wait, write_file,
+  CommandResult, HostProcess, PeerResponse, Peers, main_host, read_file, remove_file, run_command,
+  set_peer, start_command, wait, write_file,
 }
 import ./office { Sheet, save_home, save_photo, save_portals, set_up_agency, status_of }
 import ./portals { Body, Portals, Words }
@@ -362,6 +362,24 @@ test "a refused home is sent again after a sync has seen it as a draft" {
     save_home("barn")
     sync()
     expect Peers.showing("north") == "barn at 100"
+  })
+}
+
+test "a home that has left the market leaves nothing in the record, whichever worker saw it go" {
+  with_north(1, () => {
+    save_home("barn", Sheet { description: "A bargain", photos: ["blurred.jpg", "front.jpg"] })
+    sync()
+    earlier: HostProcess? = if each(true, false) { start_worker() } else { none }
+    match each("sold", "withdrawn", "draft", "removed") {
+      "removed" => remove_file("agency/listings/barn.json")
+      status => save_home("barn", Sheet { status })
+    }
+
+    process = earlier else start_command(each("run agency", "sync agency"))
+    wait(6s)
+    process.signal(:kill)
+    _ = process.wait_for_exit(1s)
+    expect read_file("agency/state/north.json") is some(record) and not record.contains("barn")
   })
 }
 
