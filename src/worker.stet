@@ -71,14 +71,16 @@ fn start(agency: Path, portals: [Portal]) -> (io.Lock, Worker) {
   saved.check_none_abandoned(agency, portals.map(portal => portal.name))
 
   // The clock starts after the lock is taken, so every call of an earlier run came before it.
-  worker = Worker {
-    agency,
-    began: Clock.monotonic(),
-    catalog: Catalog.open(agency),
-    desks: portals.map(portal => open_desk(agency, portal)),
+  began = Clock.monotonic()
+  listings = Catalog.open(agency)
+  var desks = List<Desk>()
+  for portal in portals {
+    var desk = open_desk(agency, portal)
+    desk.forget_unlisted(listings)
+    desks.push(desk)
   }
 
-  (lock, worker)
+  (lock, Worker { agency, began, catalog: listings, desks })
 }
 
 fn open_desk(agency: Path, portal: Portal) -> Desk {
@@ -185,8 +187,15 @@ fn Worker.save_changes(edit self) {
 fn Desk.forget_unlisted(edit self, listings: Catalog) {
   claim @news == old @news
 
+  had = @note_count()
   @schedule.keep_only(home => listings.is_listed(home))
   @troubles.retain((home, _) => listings.is_listed(home) or @schedule.book.slots.has(home))
+  if @note_count() != had { @is_saved = false }
+}
+
+// Counts what's saved about homes, apart from their slots.
+fn Desk.note_count(self) -> Int {
+  @schedule.book.photos.size + @schedule.book.refusals.size + @troubles.size
 }
 
 fn Desk.save(edit self, agency: Path) {
