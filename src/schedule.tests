@@ -104,6 +104,20 @@ test "a withdrawal is tried every ten seconds, however often it fails" {
   }
 }
 
+test "a withdrawal gets its turn behind eight that keep timing out" {
+  ids = ["a", "b", "c", "d", "e", "f", "g", "h", "i"]
+  var portal = with_slots(ids.size)
+  while portal.start(ids.map(id => home(id))) != "" { portal.finish_all() }
+
+  var started = ""
+  for round in 0..30 {
+    started.add(portal.start(ids.map(id => sold(id)), 20s * round))
+    portal.finish_all(:unknown("timed out"), 20s * (round + 1))
+  }
+
+  expect started.contains("withdraw i")
+}
+
 test "a portal that asks for a pause gets no calls, and then the withdrawal first" {
   var portal = with_slots(2)
   _ = portal.start([home("b")])
