@@ -194,7 +194,17 @@ pub fn Schedule.start_next(edit self, placements: [Placement], now: Duration) ->
     result is some(:withdraw(_))
   }
 
-  // Failing that, the first advert that's ready starts, and then the first photo.
+  // None goes ahead of one that has been due for longer, so failing ones can't crowd another out.
+  claim if result is some(:withdraw(sent)) {
+    every owed in placements {
+      if (old self).may_withdraw(owed, now) {
+        ((old @withdrawal_rests).get(sent.home)?.until else 0s)
+          <= ((old @withdrawal_rests).get(owed.home)?.until else 0s)
+      }
+    }
+  }
+
+  // If none is owed, the first advert that's ready starts, and then the first photo.
   claim if (old self).can_start_other_work(placements, now) {
     if placements.find_where(placement => (old self).may_publish(placement, now)) is some(first) {
       result is some(job) and calls_for(placements[first], job)
