@@ -17,7 +17,7 @@
 - The best home has the highest `priority`, then is for sale and not under offer, then has the highest price, and then comes first by the name of its file, byte by byte and without `.json`.
 - Portals speak the HTTP interface in README.md. One that doesn't needs an adapter.
 - If a portal refuses a change to a live home, the home is withdrawn from it, since it would otherwise keep an old price, or an address that's now hidden.
-- A withdrawal that failed doesn't block other work between its tries. It's tried again every 10 seconds or so, and is first in line each time.
+- A withdrawal that failed doesn't block other work between its tries. It's tried again every 10 seconds or so, ahead of all but the withdrawals that haven't been tried or have been due for longer.
 - Listings are looked at every second, and a replaced photo is noticed within about ten. Edits are acted on after 2 quiet seconds, or after 30 if they don't stop. A sale doesn't wait.
 - Behind its withdrawals, a portal's waiting adverts go before its uploads, and each kind goes best home first. One of a portal's four calls at a time is kept for withdrawals.
 - A change to a live home waits for its new photos, even if it also hides the address.

@@ -231,17 +231,22 @@ pub fn Schedule.start_next(edit self, placements: [Placement], now: Duration) ->
   job
 }
 
+fn Schedule.withdrawal_due(self, home: Str) -> Duration {
+  @withdrawal_rests.get(home)?.until else 0s
+}
+
 fn Schedule.awaits_withdrawal(self, placement: Placement, now: Duration) -> Bool {
   placement.standing is :left_out(_)
     and @book.slots.has(placement.home)
-    and now >= (@withdrawal_rests.get(placement.home)?.until else 0s)
+    and now >= @withdrawal_due(placement.home)
     and not @running.any(job => job is :withdraw(sent) and sent.home == placement.home)
 }
 
 fn Schedule.begin_withdrawal(edit self, placements: [Placement], now: Duration) -> Withdrawal? {
-  next = try placements.first_where(
+  ready = placements.filter(
     placement => @awaits_withdrawal(placement, now) and not @is_busy(placement.home)
   )
+  next = try ready.min_by(placement => @withdrawal_due(placement.home))
   @book.begin_withdrawal(next.home, @late_limit, now)
 }
 
