@@ -45,6 +45,15 @@ test "a JPEG loses its position, but stays the right way up" {
   expect cleaned(upright) == upright
 }
 
+// Its name, version, unit and densities. The width, height and pixels of a thumbnail follow.
+fn jfif_header() -> List<u8> { concat(["JFIF", [0, 1, 2, 1, 0, 72, 0, 72]]) }
+
+test "a JPEG loses the thumbnail in its header" {
+  header = jpeg_segment(0xe0, concat([jfif_header(), [2, 2], "12 Mill Lane"]))
+  expect cleaned(jpeg("pixels", header))
+    == jpeg("pixels", jpeg_segment(0xe0, jfif_header() + [0, 0]))
+}
+
 test "a PNG loses its texts" {
   caption = (each("tEXt", "iTXt", "zTXt", "eXIf"), "12 Mill Lane")
   expect cleaned(png([("IHDR", "size"), caption, ("IDAT", "pixels"), ("IEND", "")]))
