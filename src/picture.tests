@@ -54,6 +54,15 @@ test "a JPEG loses the thumbnail in its header" {
     == jpeg("pixels", jpeg_segment(0xe0, jfif_header() + [0, 0]))
 }
 
+test "a header that's kept carries nothing but its own fields" (extra: List<u8>) {
+  (marker, fields) = each<(u8, List<u8>)>(
+    (0xe0, jfif_header() + [0, 0]),
+    (0xee, concat(["Adobe", [0, 100, 0, 0, 0, 0, 1]])),
+  )
+  expect cleaned(jpeg("pixels", jpeg_segment(marker, fields + extra.first_items(60_000))))
+    == jpeg("pixels", jpeg_segment(marker, fields))
+}
+
 test "a PNG loses its texts" {
   caption = (each("tEXt", "iTXt", "zTXt", "eXIf"), "12 Mill Lane")
   expect cleaned(png([("IHDR", "size"), caption, ("IDAT", "pixels"), ("IEND", "")]))
