@@ -57,6 +57,8 @@ fn clean_jpeg(file: [u8]) -> List<u8>? {
       clean.extend(segment)
     } else if marker == exif_marker and orientation(content) is some(turn) {
       clean.extend(orientation_segment(turn))
+    } else if bare_header(marker, content) is some(header) {
+      clean.extend(header)
     }
 
     if marker == start_of_scan {
@@ -69,11 +71,20 @@ fn clean_jpeg(file: [u8]) -> List<u8>? {
 
 fn is_needed_to_draw(marker: u8, content: [u8]) -> Bool {
   match marker {
-    0xe0 => content.starts_with("JFIF")
     0xe2 => content.starts_with("ICC_PROFILE")
-    0xee => content.starts_with("Adobe")
-    0xe1 | 0xe3..=0xed | 0xef..=0xfe => false  // These are other programs' data, and comments.
+    0xe0 | 0xe1 | 0xe3..=0xfe => false  // These are other programs' data, and comments.
     else => true
+  }
+}
+
+// JFIF's and Adobe's headers say how to read the colors, in their first twelve bytes. JFIF's goes
+// on with a thumbnail, which is left with no width or height.
+fn bare_header(marker: u8, content: [u8]) -> List<u8>? {
+  fields = try content.slice(0, 12)
+  match marker {
+    0xe0 if fields.starts_with("JFIF") => concat([[0xff, marker, 0, 16], fields, [0, 0]])
+    0xee if fields.starts_with("Adobe") => concat([[0xff, marker, 0, 14], fields])
+    else => none
   }
 }
 
