@@ -2,6 +2,14 @@
 
 ## Open questions about the spec
 1. **What if the town's name looks like an address?** A part of the street that's just the town is no secret, but a hidden number and road are never sent. Here the second wins, so a town with a number followed by words, such as `12 Mill Lane` or `29 Palms`, holds the home back if the street repeats it. One that ends with its number, such as `Dublin 4`, is public, though `Mühlstraße 5` typed as the town looks the same.
+2. **Should a live home stay up while its listing can't be read?** It does, so that a typing mistake doesn't cost it its slot. But so does one whose sale is saved as `"Sold"`, with a stray comma or not in UTF-8, and one whose address is hidden in the same save as a mistake. A mistake followed by a restart also calls off a withdrawal that's still waiting. Only `status` shows any of this, and `sync` exits with 0. The alternatives are to withdraw such a home after some minutes, or to have `sync` exit with 1.
+3. **Should hiding a live home's address wait for its new photos?** It does, so the portal shows the street for as long as an upload keeps failing. The alternative is to withdraw the home at once, which may cost it its slot.
+4. **How much of an address is a mention?** README.md lists what gets through, such as `On Broadway` for `12 Broadway`. Catching more would hold more innocent homes back. Already a county that's typed in the street can't be named, and `bedroom 2, the view` mentions `2 The Green`.
+5. **May a portal be able to guess a file's name?** A home's REF is a hash of that name, with no secret in it, so a portal that tries `12-mill-lane` can confirm it. A secret key would stop that, but every live advert would have to be withdrawn and sent again. Until then, don't name a hidden home's file after its address.
+6. **Should a home whose calls keep failing give up its turn?** It doesn't, so a paid slot stays empty for as long as the portal answers that home with, say, a 403. The alternative is to pass it over after some time.
+7. **Is a portal with a new `url` the same portal?** It's taken to be. If it isn't, `status` calls homes live that it has never had, and sold ones stay up at the old one. The alternative is to refuse a new `url` while the portal holds homes.
+8. **Should a half-copied photo cost a live home its slot?** It does if the copy pauses, or a worker starts during it, and the home has too few other photos. The alternative is to treat it as a missing photo, which leaves the home as it is.
+9. **Should `late_seconds` count across restarts?** It doesn't, so that a wrong date can't free a slot early. So after an unconfirmed call, no number of `sync` runs will finish if `--within` is shorter than that.
 
 ## Rules that must always hold
 1. A portal never holds more of our homes than we have slots. A publication counts from the moment that it may have been sent, even if the answer is lost or the worker is killed.
@@ -24,8 +32,8 @@
 - After an unconfirmed publication or withdrawal, the home keeps its slot and isn't published for `late_seconds`. A withdrawal is still sent at once, and repeated after that time. A restart starts the time again.
 - A call times out after 20 seconds, and an upload after 2 minutes. A failed upload or publication is tried again for ever, at most 5 minutes apart, and its home keeps its turn for the slot meanwhile.
 - A portal that's down is tried every 10 seconds or so, or when its Retry-After says, up to a day.
-- A refused advert isn't sent again until it changes. A refused photo is left out until its file changes, and the home still goes live if it has enough others. Taking the home off the market forgets both.
-- A file that isn't a whole JPEG or PNG counts as a refused photo. All photos lose their metadata, apart from color profiles and a JPEG's orientation.
+- A refused advert isn't sent again until it changes. A refused photo is left out until its file changes, and the home still goes live if it has enough others. Both are forgotten once a worker sees the home off the market.
+- A file that isn't a whole JPEG or PNG counts as a refused photo. All photos lose their metadata, apart from color profiles, pixel density and a JPEG's orientation.
 - A hidden address hides the postcode too. If the title, description or town mentions either, the home is kept off every portal. Portals never see the names of files.
 - A hidden street's parts count both with and without its line breaks, so `12 Mill` mentions a street that has `12` on one line and `Mill Lane` on the next. A number counts even if it's joined to the word before it, as in `No12`.
 - Spacing doesn't matter to a mention, so `sea view` mentions a house called `Seaview`. It does matter between two digits, and in a phrase with under three letters: `1.2 acre` doesn't mention `12 Acre Lane`, nor does `1st` mention `1 St John's Road`. A postcode counts with one gap anywhere in it, even if it's all digits.

@@ -48,7 +48,7 @@ listings/barn.json:
 
 A home whose address is hidden is kept off every portal if its title, description or town *mentions* the address. That means having the postcode, the street or one of the street's parts, as whole words, in any case and with any accents, punctuation or spacing, so `Kings Road` mentions `King's Road`. In a script such as Chinese or Thai, it counts anywhere in a sentence. Commas and line breaks divide the parts, and a number that's followed by words also counts as the start of one. So `Rose Cottage 12 Mill Lane` is mentioned by `12 Mill Lane`, by `Mill Lane` without the number, and by `12 Mill`, but not by `rose` or `12` alone. Where a street has several parts, one that's just the town's name is no secret.
 
-The check doesn't catch a misspelling, a paraphrase, `Mill Ln` without its number, or a house number in a picture. It also misses `Rose Cottage` on its own in that example, so put a comma after a house's name, and after the road if more follows it.
+The check doesn't catch a misspelling, a paraphrase, `Mill Ln` without its number, or a house number in a picture. It misses a one-word road unless its whole number is right beside it, so `On Broadway` and `12 Broadway` both get through for `12-14 Broadway`, and `Mühlstraße Nr. 5` does for `Mühlstraße 5`. It also misses `Rose Cottage` on its own in that example, so put a comma after a house's name, and after the road if more follows it, and keep the postcode in its own field.
 
 portals.json:
 
@@ -97,9 +97,9 @@ The slot limit holds as long as the portal keeps to `late_seconds`, and nobody e
 - A photo is recorded as accepted only when the upload of that photo, for that home, was confirmed. Pairing each portal's record with its URL, noticing that a photo's file has changed, and forgetting the photos that a portal may have dropped, are only tested.
 
 **Sales and withdrawals**
-- A listing that's JSON with the status `sold`, `withdrawn` or `draft` is read as off the market, whatever else is wrong with it. No advert is sent with a status other than `for_sale` or `under_offer`.
-- Once a home has been read as off the market or as giving away its hidden address, or its file has stayed away, every plan that calls are picked from has no advert or photo for it, and withdraws it if it has a slot. Noticing that a file has changed and reading it again, and interrupting the calls that are under way, are only tested.
-- No upload or publication starts on a portal while a withdrawal that its plan calls for is waiting, unless that has been tried and is pausing before its next try. That pause is ten seconds at most, or if the try was confirmed, until an earlier unconfirmed call's time is up.
+- A listing that's JSON in UTF-8, and whose one status is `sold`, `withdrawn` or `draft`, is read as off the market, whatever else is wrong with it. No advert is sent with a status other than `for_sale` or `under_offer`.
+- While a worker's latest reading of a home is that it's off the market or gives away its hidden address, or its file has stayed away, every plan that calls are picked from has no advert or photo for it, and withdraws it if it has a slot. A later typing mistake doesn't replace that reading, unless the worker restarts. Noticing that a file has changed and reading it again, and interrupting the calls that are under way, are only tested.
+- No upload or publication starts on a portal while a withdrawal that its plan calls for is waiting, unless that has been tried and is pausing before its next try. That pause is ten seconds at most, or if the try was confirmed, until an earlier unconfirmed call's time is up. Of the withdrawals that can start, the one that has been due for longest goes first.
 
 **Hidden addresses**
 - The details made from a listing with a hidden address have no street or postcode, and they're sent only if a last reading of the listing's file gave the same details. A valid listing whose words are found to mention its hidden address is read as giving it away.
@@ -107,6 +107,7 @@ The slot limit holds as long as the portal keeps to `late_seconds`, and nobody e
 
 **What agents see**
 - `status` calls a home live only if the record says that the portal accepted its advert, and has no later call for it that's unconfirmed. The reasons that it gives, and its table, are only tested.
+- `sync` counts the portals as current only if the listings, as it last read them, call for no upload, advert or withdrawal. A live home whose listing can't be read calls for none. The exit codes are only tested.
 
 Everything else is only tested, including that edits collapse, that any change to an advert is told apart from the one before, and that the portals end up right. The proofs don't rule out a panic: the worker checks at run time that a planned advert has its slot and its photos, and stops if it hasn't. The tests use fake portals that check the rules at each call, with lost and late calls, kills and power cuts. test/ runs the built program, with up to 3,000 homes.
 
