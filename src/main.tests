@@ -3,7 +3,9 @@ import server/scenarios {
   CommandResult, HostProcess, PeerResponse, Peers, main_host, read_file, remove_file, run_command,
   set_peer, start_command, wait, write_file,
 }
-import ./office { Sheet, save_home, save_photo, save_portals, set_up_agency, status_of }
+import ./office {
+  Sheet, Slip, save_home, save_photo, save_portals, set_up_agency, spoil, status_of,
+}
 import ./portals { Body, Portals, Words }
 
 with scenarios, Peers = Portals {}
@@ -700,6 +702,34 @@ test "a hidden address isn't sent when its words are divided differently" {
     sync()
     expect Peers.take_events("north") == ""
     expect status_of("barn").ends_with("gives away its hidden address")
+  })
+}
+
+// Runs the scene with barn live in north's only slot, and flat waiting for it.
+fn with_barn_live(scene: fn()) {
+  with_north(1, () => {
+    save_home("barn", Sheet { priority: 1 })
+    save_home("flat", Sheet { street: "1 High Street" })
+    sync()
+    expect Peers.take_events("north") == "photo front, barn at 100"
+    scene()
+  })
+}
+
+test "a sale that can't be read frees the slot after a quarter of an hour" {
+  with_barn_live(() => {
+    spoil("barn", each(Slip.odd_status, Slip.stray_comma, Slip.utf16))
+    wait(1h)  // No worker has seen it yet, so this doesn't count.
+    _ = run_command("sync agency")
+    wait(899s)
+    _ = run_command("sync agency")
+    expect status_of("barn").starts_with("north live at 100: left as it is, because")
+
+    wait(1s)
+    expect status_of("barn")
+      .starts_with("north live at 100: to be withdrawn, because its listing can't be read (")
+    _ = run_command("sync agency")
+    expect Peers.take_events("north") == "barn withdrawn, photo front, flat at 100"
   })
 }
 

@@ -1,6 +1,6 @@
 // An agency's folder on a simulated machine, and the edits that its agents make.
 import json
-import server/scenarios { peer_address, run_command, write_file }
+import server/scenarios { peer_address, read_file, run_command, write_file }
 import ./samples { jpeg, jpeg_segment }
 
 pub data Sheet {
@@ -26,6 +26,44 @@ pub fn save_home(id: Str, sheet: Sheet = Sheet {}) {
     """
   mark = if sheet.has_byte_order_mark { "\u{feff}" } else { "" }
   write_file("agency/listings/{id}.json", "{mark}{contents}")
+}
+
+// What can go wrong as a listing is saved, and which of its fields can still be read afterward.
+pub table Slip   | keeps_status: Bool | keeps_is_hidden: Bool {
+  odd_status     | false              | true
+  no_status      | false              | true
+  odd_is_hidden  | true               | false
+  no_is_hidden   | true               | false
+  stray_comma    | false              | false
+  utf16          | false              | false
+  empty          | false              | false
+  bad_price      | true               | true
+  blank_town     | true               | true
+  unknown_field  | true               | true
+  repeated_field | true               | true
+  missing_photo  | true               | true
+}
+
+// Saves the home's listing again, with this slip in it.
+pub fn spoil(id: Str, slip: Slip) {
+  path = "agency/listings/{id}.json"
+  good = read_file(path) else panic("the home has a listing")
+  bad: Text = match slip {
+    :odd_status => good.replace("for_sale", "Sold")
+    :no_status => good.replace(`"status"`, `"state"`)
+    :odd_is_hidden => good.replace("true", `"yes"`).replace("false", `"no"`)
+    :no_is_hidden => good.replace("is_hidden", "is_hiden")
+    :stray_comma => good.replace(`}}`, `},}`)
+    :utf16 => return write_file(path, concat([[0xff, 0xfe], good.bytes.flat_map(c => [c, 0])]))
+    :empty => ""
+    :bad_price => good.replace(`"price": `, `"price": -`)
+    :blank_town => good.replace("Ely", "")
+    :unknown_field => good.replace("priority", "priorty")
+    :repeated_field => good.replace(`"price"`, `"price": 1, "price"`)
+    :missing_photo => good.replace(`["`, `["lost.jpg", "`)
+  }
+
+  write_file(path, bad)
 }
 
 // Every photo has the address in its caption.
