@@ -733,6 +733,39 @@ test "a sale that can't be read frees the slot after a quarter of an hour" {
   })
 }
 
+// A save, and then a worker that sees it: a sync, or one that's killed before its first scan.
+data Visit { slip: Slip?, is_killed: Bool, is_much_later: Bool }
+type Visits = List<Visit> where it.size <= 8
+
+test "a home goes just when its grace ends, through any saves and restarts" (visits: Visits) {
+  set_time_limit(120s)
+  with_barn_live(() => {
+    var unreadable_for: Duration? = none
+    for visit in visits {
+      gap = if visit.is_much_later { 1000s } else { 500s }
+      wait(gap)
+      save_home("barn", Sheet { priority: 1 })
+      if visit.slip is some(slip) { spoil("barn", slip) }
+      is_unreadable = visit.slip is some(slip) and not (slip.keeps_status and slip.keeps_is_hidden)
+      so_far = unreadable_for.map(time => time + gap) else 0s
+      unreadable_for = if is_unreadable { so_far } else { none }
+
+      if visit.is_killed {
+        process = start_command("run agency")
+        wait(500ms)
+        process.signal(:kill)
+        _ = process.wait_for_exit(1s)
+      } else {
+        _ = run_command("sync agency")
+      }
+
+      is_over = is_unreadable and so_far >= 900s
+      expect Peers.showing("north") == if is_over { "flat at 100" } else { "barn at 100" }
+      if is_over { break }
+    }
+  })
+}
+
 // The fake portals check the slots, the photos and the address at every call of the next tests.
 
 test "whatever fails, a sale and a price change get through" {
