@@ -46,6 +46,8 @@ listings/barn.json:
 
 `status` is `for_sale`, `under_offer`, `sold`, `withdrawn` or `draft`, and only the first two are advertised. `description`, `bedrooms`, `postcode`, `photos` and `priority` (0) may be left out. A free slot goes to the highest priority, then to a home that isn't under offer, then to the highest price.
 
+A live home whose listing has a mistake or a missing photo is left as it is. But it's withdrawn once its `status` or its `is_hidden` has been unreadable for the portal's `grace_seconds`. That's counted from when a worker first saw the trouble, through further bad saves, restarts and separate runs of `sync`, until a worker reads both fields again.
+
 A home whose address is hidden is kept off every portal if its title, description or town *mentions* the address. That means having the postcode, the street or one of the street's parts, as whole words, in any case and with any accents, punctuation or spacing, so `Kings Road` mentions `King's Road`. In a script such as Chinese or Thai, it counts anywhere in a sentence. Commas and line breaks divide the parts, and a number that's followed by words also counts as the start of one. So `Rose Cottage 12 Mill Lane` is mentioned by `12 Mill Lane`, by `Mill Lane` without the number, and by `12 Mill`, but not by `rose` or `12` alone. Where a street has several parts, one that's just the town's name is no secret.
 
 The check doesn't catch a misspelling, a paraphrase, `Mill Ln` without its number, or a house number in a picture. It misses a one-word road unless its whole number is right beside it, so `On Broadway` and `12 Broadway` both get through for `12-14 Broadway`, and `Mühlstraße Nr. 5` does for `Mühlstraße 5`. It also misses `Rose Cottage` on its own in that example, so put a comma after a house's name, and after the road if more follows it, and keep the postcode in its own field.
@@ -67,6 +69,7 @@ portals.json:
 | `needs_street` | false | It takes no home whose address is hidden |
 | `takes_under_offer` | true | |
 | `late_seconds` | 60 | How long a call that got no clear answer may still take effect there |
+| `grace_seconds` | 900 | How long a live home stays up while its `status` or `is_hidden` can't be read. 0 gives no grace |
 
 ## What a portal has to do
 

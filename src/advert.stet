@@ -13,6 +13,7 @@ pub data Terms {
   max_description: Size? = none,  // in characters
   needs_street: Bool = false,
   takes_under_offer: Bool = true,
+  grace_seconds: Size = 900,  // how long a home stays up while its essentials can't be read
 } where (max_photos else min_photos) >= min_photos, "max_photos is below min_photos"
 
 pub Terms is Json

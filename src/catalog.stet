@@ -1,12 +1,12 @@
 // Follows the agents' files. It polls them, which also works on a network share. Times are measured
 // from the start of this run.
 import io
+import tasks
 import ./advert { Offer, Photo }
-import ./listing { Details }
-import ./plan { Home, Source }
+import ./listing { Details, Essentials }
+import ./plan { Home, Reason, Source, quiet_time }
 
-// Edits are acted on once they've stopped for `quiet_time`, or have gone on for `longest_hold`.
-const quiet_time = 2s
+// Edits are acted on once they've stopped for `quiet_time`, or have gone on for this long.
 const longest_hold = 30s
 
 // A listing whose file looks unchanged is still read once in this many scans, to notice new photos.
@@ -15,7 +15,17 @@ const scans_per_reread = 10
 // The times of the first and the last of a home's recent edits.
 data Burst { began: Duration, latest: Duration }
 
-data Entry { stat: io.Stat?, source: Source, burst: Burst? }
+// What one look at a home's files found.
+data Look { source: Source, essentials: Essentials }
+
+const nothing_read = Essentials { has_status: false, is_hidden: none }
+
+data Entry {
+  stat: io.Stat?,
+  source: Source = :unavailable(:removed),
+  essentials: Essentials = nothing_read,
+  burst: Burst? = none,
+}
 
 pub type Catalog {
   agency: Path,
@@ -32,7 +42,10 @@ pub type Catalog {
   claim every home in @homes { @entries.has(home.id) or plan.must_go(home) }
 
 spec fn is_home_for(home: Home, id: Str, entry: Entry) -> Bool {
-  home.id == id and home.source == entry.source and home.is_settled == (entry.burst is none)
+  home.id == id
+    and home.source == entry.source
+    and home.essentials == entry.essentials
+    and home.is_settled == (entry.burst is none)
 }
 
 // Whatever is there already counts as settled.
@@ -40,7 +53,8 @@ pub fn Catalog.open(agency: Path) -> Catalog {
   var entries = Map<Text, Entry>()
   for id in home_ids(agency) {
     stat = stat_listing(agency, id)
-    entries[id] = Entry { stat, source: read_source(agency, id), burst: none }
+    Look { source, essentials } = look_at(agency, id)
+    entries[id] = Entry { stat, source, essentials }
   }
 
   Catalog { agency, homes: ranked(entries), entries }
@@ -56,19 +70,22 @@ pub fn Catalog.scan(edit self, now: Duration) {
     invariant has_changed or every known, _ in old @entries { @entries.has(known) }
     invariant has_changed or every known, entry in @entries {
       if (old @entries).get(known) is some(was) {
-        entry.source == was.source and entry.burst == was.burst
+        entry.source == was.source
+          and entry.essentials == was.essentials
+          and entry.burst == was.burst
       } else {
         entry.source is :unavailable(:removed) and entry.burst is none
       }
     }
 
     stat = stat_listing(@agency, id)
-    edit entry =
-      @entries.get_or_insert(id, Entry { stat, source: :unavailable(:removed), burst: none })
+    edit entry = @entries.get_or_insert(id, Entry { stat })
     is_due = (position + @scans) % scans_per_reread == 0
     if is_due or stat != entry.stat or entry.may_change_unseen() {
+      look = look_at(@agency, id)
+      if tasks.is_canceled() { break }  // A read that's cut short is no mistake in the listing.
       entry.stat = stat
-      if entry.update(read_source(@agency, id), now) { has_changed = true }
+      if entry.update(look, now) { has_changed = true }
     }
 
     if entry.burst is some(burst) and burst.is_over(now) {
@@ -94,24 +111,26 @@ fn Entry.may_change_unseen(self) -> Bool {
 }
 
 // Returns whether anything changed.
-fn Entry.update(edit self, take source: Source, now: Duration) -> Bool {
-  claim result == (@source != old @source)
+fn Entry.update(edit self, take look: Look, now: Duration) -> Bool {
+  claim result == (@source != old @source or @essentials != old @essentials)
   claim if not result { identical(self, old self) }
 
   // The latest reading counts, except that a typing mistake mustn't call off a withdrawal.
-  claim if old source is :unavailable(:unreadable(_))
+  claim @essentials == old look.essentials
+  claim if old look.source is :unavailable(:unreadable(_))
       and old @source is :unavailable(:off_market(_) | :reveals_address) {
     @source == old @source
   } else {
-    @source == old source
+    @source == old look.source
   }
 
+  Look { source, essentials } = take look
   was_taken_down = @source is :unavailable(:off_market(_) | :reveals_address)
-  if source == @source or (was_taken_down and source is :unavailable(:unreadable(_))) {
-    return false
-  }
+  keeps_source = source == @source or (was_taken_down and source is :unavailable(:unreadable(_)))
+  if keeps_source and essentials == @essentials { return false }
 
-  @source = source
+  if not keeps_source { @source = source }
+  @essentials = essentials
   @burst = Burst { began: @burst?.began else now, latest: now }
   true
 }
@@ -128,8 +147,13 @@ fn ranked(entries: Map<Text, Entry>) -> List<Home> {
 
   claim every home in result { entries.has(home.id) }
 
-  var homes =
-    entries.map((id, entry) => Home { id, source: entry.source, is_settled: entry.burst is none })
+  var homes = entries.map((id, entry) => Home {
+    id,
+    source: entry.source,
+    essentials: entry.essentials,
+    is_settled: entry.burst is none,
+  })
+
   plan.sort_best_first(edit homes)
   homes
 }
@@ -149,33 +173,41 @@ fn stat_listing(agency: Path, id: Str) -> io.Stat? {
   io.stat(listing_path(agency, id)) catch _ { none }
 }
 
-fn read_source(agency: Path, id: Str) -> Source {
+fn look_at(agency: Path, id: Str) -> Look {
   // What the home's own file says is passed on, even if its photos are gone.
   claim before io.read_text(path, _) { path == listing_path(agency, id) }
   claim before listing.parse(text) { io.read_text returned text }
   claim after io.read_text(_, _) returned _ { listing.parse returned _ }
   claim every listing.parse(_) returned reading {
     match reading {
-      :off_market(status) => result == :unavailable(:off_market(status))
-      :reveals_address => result is :unavailable(:reveals_address)
+      :off_market(status) => result.source == :unavailable(:off_market(status))
+      :reveals_address => result.source is :unavailable(:reveals_address)
       :on_market(_) | :unreadable(_) => true
     }
   }
 
   // Only a file that isn't there counts as removed, and not one that can't be read just now.
-  claim (result is :unavailable(:removed))
+  claim (result.source is :unavailable(:removed))
     == any io.read_text(_, _) failed problem { problem.reason is :missing }
 
-  claim if result is :offered(offer) {
+  claim if result.source is :offered(offer) {
     last listing.parse returned :on_market(home)
       and offer.details == home.details
       and offer.priority == home.priority
   }
 
+  claim every io.read_text(_, _) returned text { result.essentials == listing.essentials(text) }
+  claim every io.read_text(_, _) failed _ { result.essentials == nothing_read }
+
   contents = io.read_text(listing_path(agency, id)) catch e {
-    return :unavailable(if e.reason is :missing { :removed } else { :unreadable("{e.reason}") })
+    reason: Reason = if e.reason is :missing { :removed } else { :unreadable("{e.reason}") }
+    return Look { source: :unavailable(reason), essentials: nothing_read }
   }
 
+  Look { source: source_in(agency, contents), essentials: listing.essentials(contents) }
+}
+
+fn source_in(agency: Path, contents: Str) -> Source {
   match listing.parse(contents) {
     :on_market(home) => {
       photos = home.photo_names.map(name => find_photo(agency, name)) catch e {

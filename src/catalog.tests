@@ -102,7 +102,9 @@ test "a file has to stay away before its home is dropped" {
   var catalog = with_one_home()
   io.remove("agency/listings/a.json")
   catalog.scan(1s)
-  expect catalog.homes == [Home { id: "a", source: :unavailable(:removed), is_settled: false }]
+  expect catalog.homes == [
+    Home { id: "a", source: :unavailable(:removed), essentials: nothing_read, is_settled: false },
+  ]
   catalog.scan(3s)
   expect catalog.homes.is_empty()
 }

@@ -27,11 +27,23 @@ pub spec fn wants_slot(home: Home, book: Ledger, terms: Terms) -> Bool {
   not book.slots.has(home.id) and is_eligible(home, book, terms)
 }
 
+// Whether the home's status or its `is_hidden` has been unreadable for the portal's whole grace,
+// and for two seconds at least if it's being edited.
+pub spec fn has_used_its_grace(home: Home, book: Ledger, terms: Terms, date: Moment) -> Bool {
+  grace = Duration.from_seconds(terms.grace_seconds)
+  due = if home.is_settled { grace } else { max(grace, 2s) }
+  home.source is :unavailable(:unreadable(_))
+    and (not home.essentials.has_status or home.essentials.is_hidden is none)
+    and (due == 0s
+      or (book.slots.get(home.id)?.unreadable_since is some(since) and date - since >= due))
+}
+
 // Besides an eligible home, one that's being edited keeps its slot, and so does a live one whose
 // listing has a mistake. (No listing is ever read as :no_slot, but the type allows it.)
-pub spec fn may_stay(home: Home, book: Ledger, terms: Terms) -> Bool {
+pub spec fn may_stay(home: Home, book: Ledger, terms: Terms, date: Moment) -> Bool {
   book.slots.has(home.id)
     and not plan.must_go(home)
+    and not has_used_its_grace(home, book, terms, date)
     and home.source is not :unavailable(:no_slot)
     and (is_eligible(home, book, terms)
       or not home.is_settled
@@ -40,11 +52,11 @@ pub spec fn may_stay(home: Home, book: Ledger, terms: Terms) -> Bool {
 
 // Whether the home at `at` is entitled to a slot, and the better homes don't use them all up. The
 // slot of a home that's on its way out isn't free yet.
-pub spec fn has_place(homes: [Home], at: Int, book: Ledger, terms: Terms) -> Bool {
+pub spec fn has_place(homes: [Home], at: Int, book: Ledger, terms: Terms, date: Moment) -> Bool {
   home = homes.get(at) else return false
   if book.slots.has(home.id) {
-    may_stay(home, book, terms)
-      and homes[..at].count(better => may_stay(better, book, terms)) < terms.slots
+    may_stay(home, book, terms, date)
+      and homes[..at].count(better => may_stay(better, book, terms, date)) < terms.slots
   } else {
     wants_slot(home, book, terms)
       and homes[..at].count(better => wants_slot(better, book, terms))
@@ -79,43 +91,62 @@ pub proof fn no_home_is_passed_over(
   rival: Int,
   book: Ledger,
   terms: Terms,
+  date: Moment,
 ) {
   require plan.is_ranked(homes), 0 <= given < homes.size, 0 <= rival < homes.size
-  require not book.slots.has(homes[given].id), has_place(homes, given, book, terms)
+  require not book.slots.has(homes[given].id), has_place(homes, given, book, terms, date)
   require wants_slot(homes[rival], book, terms), plan.outranks(homes[rival], homes[given])
-  claim has_place(homes, rival, book, terms)
+  claim has_place(homes, rival, book, terms, date)
 }
 
 // An eligible home goes without only if every free slot has been given to another.
-pub proof fn no_slot_stands_idle(homes: [Home], waiting: Int, book: Ledger, terms: Terms) {
+pub proof fn no_slot_stands_idle(
+  homes: [Home],
+  waiting: Int,
+  book: Ledger,
+  terms: Terms,
+  date: Moment,
+) {
   require 0 <= waiting < homes.size
-  require wants_slot(homes[waiting], book, terms), not has_place(homes, waiting, book, terms)
-  claim range_list(0, waiting).count(at => is_newcomer(homes, at, book, terms))
+  require wants_slot(homes[waiting], book, terms), not has_place(homes, waiting, book, terms, date)
+  claim range_list(0, waiting).count(at => is_newcomer(homes, at, book, terms, date))
     >= terms.slots - book.slots.size
 
-  newcomers_fill_free_slots(homes, waiting, book, terms)
+  newcomers_fill_free_slots(homes, waiting, book, terms, date)
 }
 
-spec fn is_newcomer(homes: [Home], at: Int, book: Ledger, terms: Terms) -> Bool {
-  has_place(homes, at, book, terms) and not book.slots.has(homes[at].id)
+spec fn is_newcomer(homes: [Home], at: Int, book: Ledger, terms: Terms, date: Moment) -> Bool {
+  has_place(homes, at, book, terms, date) and not book.slots.has(homes[at].id)
 }
 
-proof fn newcomers_fill_free_slots(homes: [Home], end: Int, book: Ledger, terms: Terms) {
+proof fn newcomers_fill_free_slots(
+  homes: [Home],
+  end: Int,
+  book: Ledger,
+  terms: Terms,
+  date: Moment,
+) {
   require 0 <= end <= homes.size
-  claim range_list(0, end).count(at => is_newcomer(homes, at, book, terms)) == min(
+  claim range_list(0, end).count(at => is_newcomer(homes, at, book, terms, date)) == min(
     homes[..end].count(home => wants_slot(home, book, terms)),
     max(terms.slots - book.slots.size, 0),
   )
 
-  if end > 0 { newcomers_fill_free_slots(homes, end - 1, book, terms) }
+  if end > 0 { newcomers_fill_free_slots(homes, end - 1, book, terms, date) }
 }
 
 // Unless the limit has been lowered, an eligible home never loses its slot to a better one.
-pub proof fn no_home_is_pushed_out(homes: [Home], at: Int, book: Ledger, terms: Terms) {
+pub proof fn no_home_is_pushed_out(
+  homes: [Home],
+  at: Int,
+  book: Ledger,
+  terms: Terms,
+  date: Moment,
+) {
   require plan.is_ranked(homes), 0 <= at < homes.size, book.slots.size <= terms.slots
   require book.slots.has(homes[at].id), is_eligible(homes[at], book, terms)
-  claim has_place(homes, at, book, terms)
+  claim has_place(homes, at, book, terms, date)
 
-  spec staying = homes[..=at].filter(home => may_stay(home, book, terms))
+  spec staying = homes[..=at].filter(home => may_stay(home, book, terms, date))
   pigeonhole(staying, home => home.id, book.slots.keys())
 }

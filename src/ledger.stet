@@ -4,9 +4,10 @@
 // even after a later call. Until then the home is *in doubt*: it keeps its slot, it isn't published
 // again, and a withdrawal of it has to be repeated afterward.
 //
-// Times are measured from the start of this run, so the date doesn't matter.
+// Those times are measured from the start of this run, so a wrong date can't free a slot.
 import json { Json }
 import ./advert { Advert, Terms }
+import ./listing { Essentials }
 
 pub type Answer = accepted | refused(Text) | not_done | unknown
 
@@ -18,6 +19,9 @@ pub type Slot {
   // When the last of those was given up on. It isn't saved, so after a restart it's the start of
   // the run, which is later than any call of the run before.
   pub readonly last_doubt: Duration = 0s,
+  // When a worker first saw that the listing's essentials can't be read, unless they have been
+  // since.
+  pub readonly unreadable_since: Moment? = none,
 }
 
 pub type Verdict = accepted | refused(Text)
@@ -39,6 +43,13 @@ pub type Ledger {
 
   // Nor for a photo to count as accepted.
   claim every method except [record_photo] { @accepts_no_more_than(old self) }
+
+  // No call starts a home's grace again.
+  claim every method except [note_listing] {
+    every home, slot in @slots {
+      slot.unreadable_since == (old @slots).get(home)?.unreadable_since
+    }
+  }
 
 pub Slot is Json { skip last_doubt }
 pub Ledger is Json
@@ -98,6 +109,31 @@ pub fn Ledger.doubt_ends(self, home: Str, late_limit: Duration) -> Duration {
   } else {
     0s
   }
+}
+
+// Keeps what a later run has to know of the home's listing. Returns whether that changed.
+pub fn Ledger.note_listing(edit self, home: Str, essentials: Essentials, date: Moment) -> Bool {
+  // Only reading both fields ends the count, and nothing moves its start later.
+  claim if (old @slots).get(home) is some(was) {
+    @slots[home].unreadable_since
+      == if essentials.has_status and essentials.is_hidden is not none {
+        none
+      } else if was.unreadable_since is some(since) and since <= date {
+        since
+      } else {
+        date
+      }
+  }
+
+  claim result == (@slots.get(home) != (old @slots).get(home))
+
+  edit slot = @slots.get(home) else return false
+  was = copy slot
+
+  // A start that's in the future means that the date has been set back.
+  since = min(slot.unreadable_since else date, date)
+  slot.unreadable_since = if essentials.are_readable() { none } else { since }
+  slot != was
 }
 
 pub fn Ledger.record_photo(edit self, home: Str, photo_id: Str, take verdict: Verdict) {
@@ -165,7 +201,12 @@ pub fn Ledger.finish_publication(edit self, sent: Publication, answer: Answer, n
   Publication { home, advert: ad } = sent
   edit slot = @slots.get(home) else panic("a publication has a slot")
   match answer {
-    :accepted => slot = Slot { shown: Shown { version: ad.version, price: ad.details.price } }
+    :accepted => slot = Slot {
+      ..slot,
+      shown: Shown { version: ad.version, price: ad.details.price },
+      open_calls: 0,
+      last_doubt: 0s,
+    }
     :unknown => slot.last_doubt = now
     :refused(_) | :not_done => {
       slot.open_calls -= 1

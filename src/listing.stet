@@ -36,6 +36,13 @@ data ListingFile is Json {
 }
 
 data StatusOnly is Json { status: Status }
+data HidingOnly is Json { address: Hiding }
+data Hiding { is_hidden: Bool }
+
+// What can be read of the two fields that say whether an advert may stay up.
+pub data Essentials { has_status: Bool, is_hidden: Bool? }
+
+pub fn Essentials.are_readable(self) -> Bool { @has_status and @is_hidden is not none }
 
 // All that a portal may be told about a home, apart from its photos.
 pub data Details {
@@ -81,6 +88,22 @@ pub fn parse(contents: Str) -> Reading {
 
   file = json.decode_strict<ListingFile>(contents) catch e { return :unreadable("{e}") }
   for_portals(file)
+}
+
+// Each field is read by itself, whatever else is wrong with the listing.
+pub fn essentials(contents: Str) -> Essentials {
+  claim result.has_status == any said: StatusOnly { json.means(json.unmarked(contents), said) }
+  claim every is_hidden: Bool {
+    (result.is_hidden == is_hidden)
+      == json.means(json.unmarked(contents), HidingOnly { address: Hiding { is_hidden } })
+  }
+
+  Essentials { has_status: status_in(contents) is not none, is_hidden: is_hidden_in(contents) }
+}
+
+fn is_hidden_in(contents: Str) -> Bool? {
+  only = json.decode<HidingOnly>(contents) catch _ { return none }
+  only.address.is_hidden
 }
 
 // Unlike `try_decode`, `decode` skips a byte order mark, as `decode_strict` does.

@@ -88,7 +88,7 @@ fn show_status(agency: Path, setup: Config, home: Str?) -> u8 {
     }
   })
 
-  report = status.report(Catalog.open(agency).homes, portals, home)
+  report = status.report(Catalog.open(agency).homes, portals, home, Clock.now())
     else return io.report(1, "publisher: there's no such home")
   io.write_stdout(report)
   0

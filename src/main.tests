@@ -1,7 +1,7 @@
 // These tests run the real main on a simulated machine.
 import server/scenarios {
-  CommandResult, HostProcess, PeerResponse, Peers, main_host, read_file, remove_file, run_command,
-  set_peer, start_command, wait, write_file,
+  CommandResult, HostProcess, PeerResponse, Peers, main_host, move_clock, read_file, remove_file,
+  run_command, set_peer, start_command, wait, write_file,
 }
 import ./office {
   Sheet, Slip, save_home, save_photo, save_portals, set_up_agency, spoil, status_of,
@@ -89,6 +89,8 @@ test "a mistake in portals.json is refused" {
     ([("north", `"slots": -1`)], "slots"),
     ([("north", `"slots": 1, "min_fotos": 2`)], "min_fotos"),
     ([("north", `"slots": 1, "min_photos": 3, "max_photos": 2`)], "max_photos is below"),
+    ([("north", `"slots": 1, "grace_seconds": -1`)], "grace_seconds"),
+    ([("north", `"slots": 1, "grace_seconds": "15m"`)], "grace_seconds"),
     ([("North", `"slots": 1`)], "lower-case"),
     ([("north", `"slots": 1`), ("north", `"slots": 2`)], "the same name"),
   )
@@ -763,6 +765,103 @@ test "a home goes just when its grace ends, through any saves and restarts" (vis
       expect Peers.showing("north") == if is_over { "flat at 100" } else { "barn at 100" }
       if is_over { break }
     }
+  })
+}
+
+test "a running worker withdraws a home when its grace ends, though the bad saves never stop" {
+  with_barn_live(() => {
+    save_portals([("north", `"slots": 1, "grace_seconds": 10`)])
+    _ = start_worker()
+    for second in 0..12 {
+      if second <= 10 { expect Peers.showing("north") == "barn at 100" }
+      save_home("barn")
+      spoil("barn", if second % 2 == 0 { :odd_status } else { :no_is_hidden })
+      if second == 5 { remove_file("agency/listings/barn.json") }  // Some editors do, as they save.
+      wait(1s)
+    }
+
+    expect Peers.showing("north") == "flat at 100"
+  })
+}
+
+test "with no grace, a home goes as soon as its file has settled" {
+  with_barn_live(() => {
+    save_portals([("north", `"slots": 1, "grace_seconds": 0`)])
+    _ = start_worker()
+    spoil("barn", :empty)
+    wait(1s)
+    save_home("barn", Sheet { priority: 1 })
+    wait(5s)
+    expect Peers.take_events("north") == ""
+
+    spoil("barn", :empty)
+    wait(3.5s)
+    expect Peers.showing("north") == "flat at 100"
+  })
+}
+
+test "a date that's set back starts the grace again, and no more" {
+  with_barn_live(() => {
+    spoil("barn", :odd_status)
+    _ = run_command("sync agency")
+    move_clock(-24h)
+    _ = run_command("sync agency")
+    expect Peers.showing("north") == "barn at 100"
+    wait(900s)
+    _ = run_command("sync agency")
+    expect Peers.showing("north") == "flat at 100"
+  })
+}
+
+test "grace is counted while a sale's withdrawal is still waiting" {
+  with_barn_live(() => {
+    set_peer("north", :down)
+    save_home("barn", Sheet { status: "sold" })
+    process = start_worker()
+    spoil("barn", :stray_comma)
+    wait(2s)
+    process.signal(:kill)
+    wait(900s)
+    set_peer("north", :ok)
+    _ = run_command("sync agency")
+    expect Peers.showing("north") == "flat at 100"
+  })
+}
+
+// Runs the scene on a record in the first layout, in which barn is live and shows its street.
+fn with_old_record(terms: Str, scene: fn()) {
+  with_agency([("north", "\"slots\": 1, \"min_photos\": 0{terms}")], () => {
+    write_file(
+      "agency/state/north.json",
+      `{"ledger":{"slots":{"barn":{"shown":{"version":"088278fc4d4952ddf2ae9e7d","price":250000},`
+        + `"open_calls":0}},"photos":{},"refusals":{}},"troubles":{}}`,
+    )
+    save_home("barn", old_barn)
+    save_home("flat", Sheet { price: 120_000, street: "1 High Street", photos: [] })
+    scene()
+  })
+}
+
+const old_barn = Sheet { title: "Barn", price: 250_000, photos: [] }
+
+test "the status says whether a mistake leaves a home as it is" {
+  odd_status = `"status": must be draft, for_sale, under_offer, sold or withdrawn`
+  no_grace = `, "grace_seconds": 0`
+  (terms, sheet, fate, why) = each<(Str, Sheet, Str, Str)>(
+    ("", Sheet { ..old_barn, status: "Sold" }, "left as it is", odd_status),
+    (no_grace, Sheet { ..old_barn, status: "Sold" }, "to be withdrawn", odd_status),
+    (no_grace, Sheet { ..old_barn, price: 0 }, "left as it is", `"price": must be at least 1`),
+  )
+  with_old_record(terms, () => {
+    save_home("barn", sheet)
+    expected = """
+      north: 1 of 1 slots taken
+
+      barn  north  live at 250,000: {fate}, because its listing can't be read ({why})
+      flat  north  not live: there's no slot for it
+
+      """
+    expect run_command("status agency") == CommandResult { stdout: expected }
   })
 }
 

@@ -5,6 +5,7 @@ import ./samples { jpeg, jpeg_segment }
 
 pub data Sheet {
   status: Text = "for_sale",
+  title: Text? = none,
   price: Int = 100,
   photos: List<Text> = ["front.jpg"],
   priority: Int = 0,
@@ -15,10 +16,10 @@ pub data Sheet {
   has_byte_order_mark: Bool = false,
 }
 
-// The title is the home's id, since that's how the fake portals tell the homes apart.
+// The usual title is the home's id, since that's how the fake portals tell the homes apart.
 pub fn save_home(id: Str, sheet: Sheet = Sheet {}) {
   contents = """
-    \{"status": "{sheet.status}", "title": "{id}", "price": {sheet.price},
+    \{"status": "{sheet.status}", "title": "{sheet.title else id}", "price": {sheet.price},
      "description": "{sheet.description}", "priority": {sheet.priority},
      "photos": {json.encode(sheet.photos)},
      "address": \{"street": {json.encode(sheet.street)}, "town": "Ely",

@@ -1,9 +1,11 @@
 // Compares the listings with what a portal has confirmed, and decides where each home stands there.
 // The plan is always made afresh, so there's no queue of old edits to work through or to cancel.
 import ./advert { Advert, Offer, Photo, Shortfall, Terms }
-import ./entitlement { due_photos, has_place, is_next_step, may_stay, usable_photos, wants_slot }
+import ./entitlement {
+  due_photos, has_place, has_used_its_grace, is_next_step, may_stay, usable_photos, wants_slot,
+}
 import ./ledger { Ledger }
-import ./listing { Status }
+import ./listing { Essentials, Status }
 
 // Why a home shouldn't be on a portal.
 pub type Reason =
@@ -17,8 +19,15 @@ pub type Reason =
 
 pub type Source = offered(Offer) | unavailable(Reason)
 
-// `is_settled` is false while more edits are likely to follow.
-pub data Home { id: Text, source: Source, is_settled: Bool = true }
+// For this long after an edit, more are likely to follow.
+pub const quiet_time = 2s
+
+pub data Home {
+  id: Text,
+  source: Source,
+  essentials: Essentials = Essentials { has_status: true, is_hidden: false },
+  is_settled: Bool = true,  // false while it's being edited
+}
 
 // Whether the home mustn't be on any portal: it's off the market, its words give away its hidden
 // address, or its file has stayed away.
@@ -112,13 +121,15 @@ pub spec fn follows_listings(placements: [Placement], homes: [Home], book: Ledge
 }
 
 // Places each of the homes, which are sorted best first, and then any others that have a slot.
-pub fn place(homes: [Home], book: Ledger, terms: Terms) -> List<Placement> {
+pub fn place(homes: [Home], book: Ledger, terms: Terms, date: Moment) -> List<Placement> {
   proved require is_ranked(homes)
   claim result.size >= homes.size and every i, home in homes { result[i].home == home.id }
 
   // Neither its slot nor further edits keep such a home in.
   claim every i, home in homes {
-    if must_go(home) { result[i].standing is :left_out(_) }
+    if must_go(home) or has_used_its_grace(home, book, terms, date) {
+      result[i].standing is :left_out(_)
+    }
   }
 
   // No slot is overlooked, and one whose home has no listing is given up.
@@ -143,7 +154,7 @@ pub fn place(homes: [Home], book: Ledger, terms: Terms) -> List<Placement> {
 
   // Just the homes that are entitled to a slot have one set aside.
   claim every i in 0..homes.size {
-    (result[i].standing is not :left_out(_)) == has_place(homes, i, book, terms)
+    (result[i].standing is not :left_out(_)) == has_place(homes, i, book, terms, date)
   }
 
   // Each of those is on its way to being live, with the advert that its listing calls for.
@@ -151,13 +162,13 @@ pub fn place(homes: [Home], book: Ledger, terms: Terms) -> List<Placement> {
     result[i].standing is :left_out(_) or is_next_step(result[i].standing, home, book, terms)
   }
 
-  bids = homes.map(home => bid(home, book, terms))
+  bids = homes.map(home => bid(home, book, terms, date))
   awards = award_slots(bids, terms.slots, book.slots.size)
-  prove every i in 0..homes.size { awards[i] == has_place(homes, i, book, terms) } by {
+  prove every i in 0..homes.size { awards[i] == has_place(homes, i, book, terms, date) } by {
     prove bids[..i].count(bid => bid is :enter)
       == homes[..i].count(better => wants_slot(better, book, terms))
     prove bids[..i].count(bid => bid is :keep)
-      == homes[..i].count(better => may_stay(better, book, terms))
+      == homes[..i].count(better => may_stay(better, book, terms, date))
   }
 
   var placements = List<Placement>(), unlisted = Set.of(book.slots.keys())
@@ -186,9 +197,9 @@ pub fn place(homes: [Home], book: Ledger, terms: Terms) -> List<Placement> {
 // What a home asks for: to keep the slot that it has, to get one, or nothing.
 type Bid = keep | enter | out(Reason)
 
-fn bid(home: Home, book: Ledger, terms: Terms) -> Bid {
+fn bid(home: Home, book: Ledger, terms: Terms, date: Moment) -> Bid {
   claim (result is :enter) == wants_slot(home, book, terms)
-  claim (result is :keep) == may_stay(home, book, terms)
+  claim (result is :keep) == may_stay(home, book, terms, date)
 
   has_slot = book.slots.has(home.id)
   objection: Reason? = match home.source {
@@ -199,12 +210,23 @@ fn bid(home: Home, book: Ledger, terms: Terms) -> Bid {
   reason = objection else return if has_slot { :keep } else { :enter }
   stays = match reason {
     :off_market(_) | :reveals_address | :no_slot => false
-    // A typing mistake shouldn't cost a live home its slot.
+    :unreadable(_) if is_out_of_grace(home, book, terms, date) => false
+    // Until then, a typing mistake shouldn't cost a live home its slot.
     :unreadable(_) => not home.is_settled or book.confirmed(home.id) is not none
     :removed | :shortfall(_) | :refused(_) => not home.is_settled
   }
 
   if has_slot and stays { :keep } else { :out(reason) }
+}
+
+// Further saves don't put this off. But even with no grace, a file that's caught half written has
+// its quiet time.
+fn is_out_of_grace(home: Home, book: Ledger, terms: Terms, date: Moment) -> Bool {
+  if home.essentials.are_readable() { return false }
+
+  since = book.slots.get(home.id)?.unreadable_since else date
+  waited = date - min(since, date)
+  waited >= Duration.from_seconds(terms.grace_seconds) and (home.is_settled or waited >= quiet_time)
 }
 
 fn ineligibility(id: Str, offer: Offer, book: Ledger, terms: Terms) -> Reason? {

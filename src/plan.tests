@@ -1,7 +1,7 @@
 import ./advert
 import ./ledger { Answer }
 import ./listing { Details, Listing }
-import ./samples { details, offer }
+import ./samples { details, offer, today }
 
 const two_slots = Terms { slots: 2, min_photos: 0 }
 
@@ -14,7 +14,7 @@ fn sold(id: Str) -> Home { Home { id, source: :unavailable(:off_market(:sold)) }
 // Returns the ledger after the portal has given this answer to each home's publication.
 fn after_publishing(homes: [Home], answer: Answer = :accepted) -> Ledger {
   var book = Ledger.new()
-  for Placement { home: id, standing } in place(homes, Ledger.new(), two_slots) {
+  for Placement { home: id, standing } in place(homes, Ledger.new(), two_slots, today) {
     :needs_publishing(ad) = standing else continue
     sent = book.begin_publication(id, ad, two_slots) else panic("there's a slot")
     book.finish_publication(sent, answer, 0s)
@@ -24,7 +24,7 @@ fn after_publishing(homes: [Home], answer: Answer = :accepted) -> Ledger {
 }
 
 fn standings(homes: [Home], book: Ledger, terms: Terms = two_slots) -> List<Standing> {
-  place(homes, book, terms).map(placement => placement.standing)
+  place(homes, book, terms, today).map(placement => placement.standing)
 }
 
 test "homes are ranked by priority, then status, then price, then name" {
@@ -109,6 +109,6 @@ test "an unreadable listing stays only if the portal has confirmed it" {
 }
 
 test "a home whose file is gone is withdrawn" {
-  expect place([], after_publishing([home("a")]), two_slots)
+  expect place([], after_publishing([home("a")]), two_slots, today)
     == [Placement { home: "a", standing: :left_out(:removed) }]
 }

@@ -2,6 +2,8 @@
 import ./advert { Offer, Photo }
 import ./listing { Details, Listing, Price }
 
+pub const today = Moment.from_seconds(1_800_000_000)
+
 pub fn details(price: Price = 100) -> Details {
   Details {
     status: :for_sale,

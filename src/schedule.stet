@@ -3,7 +3,7 @@
 import backoff
 import ./advert { Photo, Terms }
 import ./ledger { Answer, Ledger, Publication, Shown, Withdrawal }
-import ./plan { Placement }
+import ./plan { Home, Placement }
 
 // The calls to one portal at a time. The last is kept for withdrawals, so that they never wait
 // for other homes' slow uploads.
@@ -413,6 +413,11 @@ pub fn Schedule.finish(edit self, job: Job, outcome: Outcome, now: Duration) {
     (_, :not_done | :unknown) =>
       @other_rests.get_or_insert(home, Rest {}).lengthen(now, longest_retry)
   }
+}
+
+// Returns whether the ledger changed.
+pub fn Schedule.note_listing(edit self, home: Home, date: Moment) -> Bool {
+  @book.note_listing(home.id, home.essentials, date)
 }
 
 // Drops what's remembered of homes that have left the market. Their slots still count.

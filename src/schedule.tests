@@ -1,5 +1,5 @@
 import ./plan { Home }
-import ./samples { offer }
+import ./samples { offer, today }
 
 fn home(id: Str, photo_ids: [Text] = [], price: Int = 100) -> Home {
   Home { id, source: :offered(offer(price, photo_ids)) }
@@ -13,7 +13,7 @@ fn with_slots(slots: Size) -> Schedule {
 
 // Starts all that can start, and returns those jobs in words.
 fn Schedule.start(edit self, homes: [Home], now: Duration = 0s) -> Text {
-  placements = plan.place(homes, @book, @terms)
+  placements = plan.place(homes, @book, @terms, today)
   var started = List<Text>()
   while @start_next(placements, now) is some(job) {
     started.push(match job {
@@ -130,7 +130,7 @@ test "a portal that asks for a pause gets no calls, and then the withdrawal firs
 
 test "a photo isn't sent twice from one plan" {
   var portal = with_slots(1)
-  placements = plan.place([home("a", ["1"])], portal.book, portal.terms)
+  placements = plan.place([home("a", ["1"])], portal.book, portal.terms, today)
   expect portal.start_next(placements, 0s) is some(:upload(_))
   portal.finish_all()
   expect portal.start_next(placements, 0s) is none

@@ -8,14 +8,14 @@ import ./saved { PortalState }
 pub data PortalView { name: Text, terms: Terms, state: PortalState }
 
 // Reports on every home, or only on the one that's named. Returns none if there's no such home.
-pub fn report(homes: [Home], portals: [PortalView], only: Str?) -> Text? {
+pub fn report(homes: [Home], portals: [PortalView], only: Str?, date: Moment) -> Text? {
   proved require plan.is_ranked(homes)
 
   var rows = List<List<Text>>(), summary = ""
   for portal in portals {
     book = portal.state.ledger
     summary.add("{portal.name}: {book.slots.size} of {portal.terms.slots} slots taken\n")
-    for i, placement in plan.place(homes, book, portal.terms) {
+    for i, placement in plan.place(homes, book, portal.terms, date) {
       if only is some(id) and id != placement.home { continue }
       source: Source = homes.get(i)?.source else :unavailable(:removed)
       rows.push([placement.home, portal.name, describe(placement, source, portal.state)])

@@ -19,6 +19,7 @@ type Desk {
   schedule: Schedule,
   outage: Text?,
   troubles: Map<Text, Text>,
+  date: Moment = Moment.epoch(),  // when the listings were last looked at
   pending: List<Placement> = [],  // the part of the latest plan that needs calls
   news: News = :anything,
   is_saved: Bool = true,
@@ -35,9 +36,10 @@ spec fn Desk.is_up_to_date(self, homes: [Home]) -> Bool {
 
 // Whether a fresh plan would find nothing to upload, publish or withdraw.
 spec fn Desk.needs_no_calls(self, homes: [Home]) -> Bool {
-  plan.is_ranked(homes) and every placement in plan.place(homes, @schedule.book, @schedule.terms) {
-    not placement.needs_calls(@schedule.book)
-  }
+  plan.is_ranked(homes)
+    and every placement in plan.place(homes, @schedule.book, @schedule.terms, @date) {
+      not placement.needs_calls(@schedule.book)
+    }
 }
 
 type Worker {
@@ -77,6 +79,7 @@ fn start(agency: Path, portals: [Portal]) -> (io.Lock, Worker) {
   for portal in portals {
     var desk = open_desk(agency, portal)
     desk.forget_unlisted(listings)
+    desk.note_listings(listings.homes, Clock.now())
     desks.push(desk)
   }
 
@@ -113,6 +116,9 @@ fn Worker.work(edit self, until: Until) {
     last couriers.wait_for_reports returned reports and reports.has(report)
   }
 
+  // What's seen in the listings is saved at once, or a worker that's soon killed would count no
+  // grace.
+  @save_changes()
   while not tasks.is_canceled() {
     for position in 0..@desks.size {
       now = @now()
@@ -123,8 +129,8 @@ fn Worker.work(edit self, until: Until) {
     for report in couriers.wait_for_reports(@next_scan - @now()) { @record(report) }
 
     if @now() >= @next_scan and not tasks.is_canceled() {
-      @save_changes()
       @scan()
+      @save_changes()
       @next_scan = @now() + scan_interval
     }
   }
@@ -165,6 +171,16 @@ fn Desk.is_done(self) -> Bool {
 fn Worker.scan(edit self) {
   claim every desk in @desks { desk.news is :anything }
 
+  @read_listings()
+
+  // A grace that has begun runs out even while the folder can't be read.
+  date = Clock.now()
+  for edit desk in @desks { desk.note_listings(@catalog.homes, date) }
+}
+
+fn Worker.read_listings(edit self) {
+  claim every desk in @desks { desk.news is :anything }
+
   now = @now()
   for edit desk in @desks { desk.news = :anything }
 
@@ -181,6 +197,15 @@ fn Worker.scan(edit self) {
 fn Worker.save_changes(edit self) {
   for edit desk in @desks {
     if not desk.is_saved { desk.save(@agency) }
+  }
+}
+
+fn Desk.note_listings(edit self, homes: [Home], date: Moment) {
+  claim @news == old @news and @date == date
+
+  @date = date
+  for home in homes {
+    if @schedule.note_listing(home, date) { @is_saved = false }
   }
 }
 
@@ -287,13 +312,13 @@ fn Desk.plan_again(edit self, position: Size, homes: [Home]) {
   }
 
   // All of the plan's work is kept, in its order.
-  claim last plan.place(homes, @schedule.book, @schedule.terms) returned all
+  claim last plan.place(homes, @schedule.book, @schedule.terms, @date) returned all
     and @pending == all.filter(placement => {
       placement.standing is :needs_photos(_) | :needs_publishing(_)
         or (placement.standing is :left_out(_) and @schedule.book.slots.has(placement.home))
     })
 
-  @pending = plan.place(homes, @schedule.book, @schedule.terms)
+  @pending = plan.place(homes, @schedule.book, @schedule.terms, @date)
   for job in @schedule.unwanted(@pending) { couriers.recall(Order { portal: position, job }) }
   @pending.retain(placement => placement.needs_calls(@schedule.book))
 }

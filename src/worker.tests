@@ -5,7 +5,7 @@ import json
 import system { FakeDisk }
 import ./ledger { Ledger }
 import ./advert { Terms }
-import ./samples { offer }
+import ./samples { offer, today }
 
 type Name = a | b | c | d
 type Fate = works | is_dropped | loses_its_reply | lands_late
@@ -53,7 +53,7 @@ fn World.arrive(edit self, job: Job) {
 fn World.start_calls(edit self) {
   var homes = @homes.values()
   plan.sort_best_first(edit homes)
-  placements = plan.place(homes, @schedule.book, terms)
+  placements = plan.place(homes, @schedule.book, terms, today)
   while @schedule.start_next(placements, @now) is some(job) {
     expect job is :withdraw(_) or @homes[job.home()].source is :offered(_)
     if job is not :upload(_) { @on_disk = json.encode(@schedule.book) }
