@@ -865,6 +865,17 @@ test "the status says whether a mistake leaves a home as it is" {
   })
 }
 
+test "sync names a home whose listing has a mistake, whether it's live or not" {
+  (id, sheet) = each(("barn", Sheet { ..old_barn, status: "Sold" }), ("flat", Sheet { price: 0 }))
+  with_old_record("", () => {
+    save_home(id, sheet)
+    result = run_command("sync agency")
+    expect result.exit_code == 1 and result.stdout == "" and result.stderr.contains(id)
+    expect status_of("barn").starts_with("north live at 250,000")
+    expect not status_of("barn").contains("to be withdrawn")
+  })
+}
+
 // The fake portals check the slots, the photos and the address at every call of the next tests.
 
 test "whatever fails, a sale and a price change get through" {
