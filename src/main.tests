@@ -876,6 +876,62 @@ test "sync names a home whose listing has a mistake, whether it's live or not" {
   })
 }
 
+test "sync does its other work, and then gives each mistake as the status does" {
+  slip = each(Slip.all)
+  with_north(2, () => {
+    save_home("barn")
+    sync()
+    for id in ["cottage", "flat"] { save_home(id) }
+    for id in ["barn", "cottage"] { spoil(id, slip) }
+    save_home("villa", Sheet { status: "sold", price: 0, photos: ["lost.jpg"] })
+
+    why = status_of("cottage").trim_prefix("north not live: ")
+    result = run_command("sync agency")
+    expect Peers.showing("north") == "barn at 100, flat at 100"
+    expect result.exit_code == 1
+    expect complaints(result.stderr) is [first, second]
+      and first.starts_with("barn: its listing can't be read (")
+      and second == "cottage: {why}"
+
+    for id in ["barn", "cottage"] { save_home(id) }
+    sync()
+  })
+}
+
+// Returns what the command said as it ended, without its log of calls.
+fn complaints(stderr: Str) -> List<Str> {
+  stderr.lines().filter_map(line => line.strip_prefix("publisher: "))
+}
+
+test "sync reports a mistake that's made while it runs, whatever the listing said before" {
+  before = each(
+    Sheet {},
+    Sheet { status: "draft" },
+    Sheet { is_hidden: true, description: "On Mill Lane" },
+  )
+  with_north(1, () => {
+    Peers.upload_ms = 3_000
+    save_home("barn")
+    save_home("flat", before)
+    process = start_command("sync agency")
+    wait(500ms)
+    save_home("flat", Sheet { price: 0 })
+    expect process.wait_for_exit(1m) == 1
+  })
+}
+
+test "sync names mistakes even if it runs out of time" {
+  with_north(1, () => {
+    save_home("barn")
+    save_home("flat", Sheet { price: 0 })
+    set_peer("north", :down)
+    expect complaints(run_command("sync agency --within 5s").stderr) == [
+      `flat: its listing can't be read ("price": must be at least 1)`,
+      "some work is left, which `publisher status` shows",
+    ]
+  })
+}
+
 // The fake portals check the slots, the photos and the address at every call of the next tests.
 
 test "whatever fails, a sale and a price change get through" {
