@@ -20,6 +20,7 @@
 6. Once edits and failures stop, each portal shows what the listings say, and agents are told that a home is live only if the portal confirmed it.
 7. Only a home that's for sale or under offer is ever sent to a portal, however its listing was saved.
 8. A home whose status can't be read is withdrawn when its grace ends, however often the worker restarts.
+9. `sync` never exits with 0 while a mistake in a listing keeps a portal out of date.
 
 ## Other rules
 - A live home keeps its slot for as long as it's eligible. A better home never pushes it out.
@@ -40,6 +41,7 @@
 - Spacing doesn't matter to a mention, so `sea view` mentions a house called `Seaview`. It does matter between two digits, and in a phrase with under three letters: `1.2 acre` doesn't mention `12 Acre Lane`, nor does `1st` mention `1 St John's Road`. A postcode counts with one gap anywhere in it, even if it's all digits.
 - A number just before the town in a hidden street is secret together with it, so `12 Ely` mentions `Rose Cottage, 12, Ely`.
 - A listing with a mistake, an unknown field or a missing photo sends nothing. It stays where it's confirmed as live, except as README.md says, and is withdrawn where it's unconfirmed. A sale counts as long as the file is JSON and its `status` is right.
+- `sync` names mistakes even if its time runs out. A home that's kept off because it mentions its hidden address, misses a portal's terms or was refused isn't a mistake.
 - Grace is counted by the machine's date. Setting that forward shortens it, and setting it back starts it again at worst. A file that can't be opened counts as unreadable, and one that's briefly missing doesn't end the count.
 - Further bad saves don't put off the end of a grace. But a running worker gives a file that has just been saved 2 seconds, even with no grace, since it may be half written.
 - If a sale's withdrawal is still waiting when its status becomes unreadable and the worker restarts, the home is left until its grace ends.

@@ -17,7 +17,9 @@ barn  north  live at 250,000
 barn  south  not live: the portal needs the street address
 ```
 
-The exit code is 1 if `sync` left work undone or there's no such home, 2 for a wrong command line, portals.json or token, and 3 if the folder can't be used or another worker has it.
+If any listing, live or not, has a mistake or a missing photo, `sync` finishes its other work, and then names each such home and its reason on standard error. A home that's read as off the market doesn't count. `sync` doesn't wait for a grace to end.
+
+The exit code is 1 if `sync` named a home or left work undone, or if `status` finds no such home, 2 for a wrong command line, portals.json or token, and 3 if the folder can't be used or another worker has it.
 
 ## The agency's folder
 

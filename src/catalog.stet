@@ -18,12 +18,17 @@ data Burst { began: Duration, latest: Duration }
 // What one look at a home's files found.
 data Look { source: Source, essentials: Essentials }
 
+fn Look.mistake(self) -> Text? {
+  if @source is :unavailable(:unreadable(why)) { why } else { none }
+}
+
 const nothing_read = Essentials { has_status: false, is_hidden: none }
 
 data Entry {
   stat: io.Stat?,
   source: Source = :unavailable(:removed),
   essentials: Essentials = nothing_read,
+  mistake: Text? = none,  // what's wrong with the listing now, even if `source` is an earlier sale
   burst: Burst? = none,
 }
 
@@ -41,6 +46,12 @@ pub type Catalog {
   }
   claim every home in @homes { @entries.has(home.id) or plan.must_go(home) }
 
+  claim every _, entry in @entries { entry.shows_its_mistake() }
+
+spec fn Entry.shows_its_mistake(self) -> Bool {
+  @source is not :unavailable(:unreadable(_)) or @mistake is not none
+}
+
 spec fn is_home_for(home: Home, id: Str, entry: Entry) -> Bool {
   home.id == id
     and home.source == entry.source
@@ -53,8 +64,13 @@ pub fn Catalog.open(agency: Path) -> Catalog {
   var entries = Map<Text, Entry>()
   for id in home_ids(agency) {
     stat = stat_listing(agency, id)
-    Look { source, essentials } = look_at(agency, id)
-    entries[id] = Entry { stat, source, essentials }
+    look = look_at(agency, id)
+    entries[id] = Entry {
+      stat,
+      mistake: look.mistake(),
+      source: look.source,
+      essentials: look.essentials,
+    }
   }
 
   Catalog { agency, homes: ranked(entries), entries }
@@ -67,6 +83,7 @@ pub fn Catalog.scan(edit self, now: Duration) {
   @scans += 1
 
   for position, id in ids.keys() {
+    invariant every _, entry in @entries { entry.shows_its_mistake() }
     invariant has_changed or every known, _ in old @entries { @entries.has(known) }
     invariant has_changed or every known, entry in @entries {
       if (old @entries).get(known) is some(was) {
@@ -105,6 +122,20 @@ pub fn Catalog.is_listed(self, id: Str) -> Bool {
   @entries.get(id) is some(entry) and entry.source is not :unavailable(:off_market(_))
 }
 
+// Returns what's wrong with each listing that has a mistake or a missing photo.
+pub fn Catalog.mistakes(self) -> Map<Text, Text> {
+  claim every home in @homes {
+    if home.source is :unavailable(:unreadable(_)) { result.has(home.id) }
+  }
+
+  var mistakes = Map<Text, Text>()
+  for id, entry in @entries {
+    if entry.mistake is some(why) { mistakes[id] = why }
+  }
+
+  mistakes
+}
+
 // Two quick saves can leave a file with the same size and time, and a missing photo can arrive.
 fn Entry.may_change_unseen(self) -> Bool {
   @burst is not none or @source is :unavailable(:unreadable(_) | :removed)
@@ -112,11 +143,12 @@ fn Entry.may_change_unseen(self) -> Bool {
 
 // Returns whether anything changed.
 fn Entry.update(edit self, take look: Look, now: Duration) -> Bool {
-  claim result == (@source != old @source or @essentials != old @essentials)
+  claim result
+    == (@source != old @source or @essentials != old @essentials or @mistake != old @mistake)
   claim if not result { identical(self, old self) }
 
   // The latest reading counts, except that a typing mistake mustn't call off a withdrawal.
-  claim @essentials == old look.essentials
+  claim @essentials == old look.essentials and @mistake == (old look).mistake()
   claim if old look.source is :unavailable(:unreadable(_))
       and old @source is :unavailable(:off_market(_) | :reveals_address) {
     @source == old @source
@@ -124,13 +156,15 @@ fn Entry.update(edit self, take look: Look, now: Duration) -> Bool {
     @source == old look.source
   }
 
+  mistake = look.mistake()
   Look { source, essentials } = take look
   was_taken_down = @source is :unavailable(:off_market(_) | :reveals_address)
   keeps_source = source == @source or (was_taken_down and source is :unavailable(:unreadable(_)))
-  if keeps_source and essentials == @essentials { return false }
+  if keeps_source and essentials == @essentials and mistake == @mistake { return false }
 
   if not keeps_source { @source = source }
   @essentials = essentials
+  @mistake = mistake
   @burst = Burst { began: @burst?.began else now, latest: now }
   true
 }

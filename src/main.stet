@@ -9,6 +9,7 @@ import error
 import io
 import settings
 import sockets
+import system
 import tasks
 import client/credential_file
 import ./api { Api }
@@ -18,7 +19,7 @@ import ./couriers
 import ./saved
 import ./schedule
 import ./status { PortalView }
-import ./worker { Until }
+import ./worker { Summary, Until }
 
 // There's no other way for an outcome to reach a portal's record.
 claim never uses couriers.Board.report except [couriers.deliver]
@@ -69,14 +70,27 @@ fn publish(agency: Path, setup: Config, until: Until, time_limit: Duration) -> u
     return io.report(2, "publisher: {e}")
   }
 
-  (is_current, _) = sockets.until_signal([:int, :term, :hup], 10s, () => {
+  (summary, _) = sockets.until_signal([:int, :term, :hup], 10s, () => {
     with Http = client.new_pool(quiet: true) {
       tasks.limit_waits(time_limit, () => worker.run(agency, setup.portals, apis, until))
     }
   })
 
-  if is_current or until is :stopped { return 0 }
-  io.report(1, "publisher: some work is left, which `publisher status` shows")
+  if until is :stopped { 0 } else { report_sync(summary) }
+}
+
+fn report_sync(summary: Summary) -> u8 {
+  claim result == if summary.is_caught_up and summary.mistakes.is_empty() { 0 } else { 1 }
+
+  for home, why in summary.mistakes {
+    Log.line(system.unquoted_line("publisher: {home}: {status.explain(:unreadable(why))}"))
+  }
+
+  if not summary.is_caught_up {
+    return io.report(1, "publisher: some work is left, which `publisher status` shows")
+  }
+
+  if summary.mistakes.is_empty() { 0 } else { 1 }
 }
 
 fn show_status(agency: Path, setup: Config, home: Str?) -> u8 {

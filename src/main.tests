@@ -932,6 +932,19 @@ test "sync names mistakes even if it runs out of time" {
   })
 }
 
+test "sync blames no listing for a read that its time limit cut short" {
+  limit = each(0..40)
+  with_north(1, () => {
+    for id in ["barn", "flat"] { save_home(id) }
+    set_peer("north", :down, optional: true)
+    process = start_command("sync agency --within {1000 + limit}ms")
+    wait(900ms)
+    save_home("flat", Sheet { price: 90 })
+    expect process.wait_for_exit(1m) == 1
+    expect complaints(process.stderr()) == ["some work is left, which `publisher status` shows"]
+  })
+}
+
 // The fake portals check the slots, the photos and the address at every call of the next tests.
 
 test "whatever fails, a sale and a price change get through" {

@@ -77,7 +77,7 @@ fn describe(placement: Placement, source: Source, state: PortalState) -> Text {
   "{presence}: {detail}"
 }
 
-fn explain(reason: Reason) -> Text {
+pub fn explain(reason: Reason) -> Text {
   match reason {
     :off_market(status) => "its status is {status.name}"
     :removed => "its file is gone"

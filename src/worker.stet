@@ -13,6 +13,12 @@ const scan_interval = 1s
 
 pub type Until = stopped | caught_up
 
+// How things stand when a worker ends.
+pub data Summary {
+  is_caught_up: Bool,                 // whether no portal needs a call
+  mistakes: Map<Text, Text> = Map(),  // what agents have to mend, for each home
+}
+
 // The work for one portal.
 type Desk {
   name: Text,
@@ -52,11 +58,15 @@ type Worker {
 }
   claim every desk in @desks { desk.is_up_to_date(@catalog.homes) }
 
-// Returns whether every portal is current. It ends early if it's canceled, and fails if it can't
-// save, since it mustn't send what it might forget.
-pub fn run(agency: Path, portals: [Portal], apis: [Api], until: Until) -> Bool {
+// It ends early if it's canceled, and fails if it can't save, since it mustn't send what it might
+// forget.
+pub fn run(agency: Path, portals: [Portal], apis: [Api], until: Until) -> Summary {
+  claim if succeeds and result.is_caught_up {
+    last Worker.is_caught_up returned true and last Worker.mistakes returned result.mistakes
+  }
+
   var (_lock, worker) = start(agency, portals) catch e {
-    if tasks.is_canceled() { return false }
+    if tasks.is_canceled() { return Summary { is_caught_up: false } }
     fail e
   }
 
@@ -65,7 +75,7 @@ pub fn run(agency: Path, portals: [Portal], apis: [Api], until: Until) -> Bool {
   }
 
   as_cleanup(() => worker.save_changes())
-  worker.is_caught_up()
+  Summary { is_caught_up: worker.is_caught_up(), mistakes: worker.mistakes() }
 }
 
 fn start(agency: Path, portals: [Portal]) -> (io.Lock, Worker) {
@@ -161,6 +171,14 @@ fn Worker.is_caught_up(self) -> Bool {
   not @is_scan_failing
     and @catalog.homes.all(home => home.is_settled)
     and @desks.all(desk => desk.is_done())
+}
+
+fn Worker.mistakes(self) -> Map<Text, Text> {
+  claim every home in @catalog.homes {
+    if home.source is :unavailable(:unreadable(_)) { result.has(home.id) }
+  }
+
+  @catalog.mistakes()
 }
 
 // An empty plan says nothing if there's been news since it was made.
