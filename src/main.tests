@@ -945,6 +945,25 @@ test "sync blames no listing for a read that its time limit cut short" {
   })
 }
 
+const hidden_barn = Sheet { priority: 1, is_hidden: true }
+
+test "hiding an address doesn't wait for a price or a photo" {
+  sheet = each(
+    Sheet { ..hidden_barn, price: 0 },
+    Sheet { ..hidden_barn, photos: ["lost.jpg"] },
+    Sheet { ..hidden_barn, photos: ["garden.jpg"] },
+  )
+  with_barn_live(() => {
+    _ = start_worker()
+    Peers.takes_uploads = false
+    save_home("barn", sheet)
+    wait(1.5s)
+    expect Peers.take_events("north") == ""
+    wait(2s)
+    expect Peers.take_events("north") == "barn withdrawn"
+  })
+}
+
 // The fake portals check the slots, the photos and the address at every call of the next tests.
 
 test "whatever fails, a sale and a price change get through" {

@@ -26,6 +26,7 @@ pub shared type Portals {
   pub sites: Map<Text, Site> = Map(),
   pub is_street_secret: Bool = false,
   pub upload_ms: Int = 0,
+  pub takes_uploads: Bool = true,
 }
 
 pub Portals is Peers {
@@ -38,6 +39,7 @@ pub Portals is Peers {
     edit site = @sites.get(request.peer) else panic("there's no such portal")
     expect request.header("authorization") == site.authorization
     match request.route {
+      ["PUT", "listings", _, "photos", _] if not @takes_uploads => FakeResponse { status: 500 }
       ["PUT", "listings", listing, "photos", id] => FakeResponse {
         ..site.upload(listing, id, request.body),
         delay_ms: @upload_ms,
@@ -97,6 +99,10 @@ pub fn Portals.require_token(edit self, name: Str, token: Str) {
 pub fn Portals.showing(self, name: Str) -> Text {
   adverts = @sites[name].adverts.values()
   adverts.map(body => "{body.details.title} at {body.details.price}").sorted().join(", ")
+}
+
+pub fn Portals.shows_street(self, name: Str) -> Bool {
+  @sites[name].adverts.any((_, body) => body.details.street == "12 Mill Lane")
 }
 
 // Returns the pictures in the portal's adverts, in their order.
