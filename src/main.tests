@@ -964,6 +964,71 @@ test "hiding an address doesn't wait for a price or a photo" {
   })
 }
 
+// How a portal takes an advert. It gives a 500 both for one that's lost and for one that lands.
+type Reception = confirmed | turned_down | lost | landed
+data Sending { is_hidden: Bool, reception: Reception }
+type Sendings = List<Sending> where it.size <= 4
+
+test "a held-up home is withdrawn just if a portal may be showing its hidden street" (
+  sendings: Sendings,
+  slip: Slip,
+) {
+  set_time_limit(120s)
+  with_barn_live(() => {
+    save_portals([("north", `"slots": 1, "late_seconds": 0`)])
+    var may_show_street = true, is_confirmed = true
+    for turn, Sending { is_hidden, reception } in sendings {
+      response: PeerResponse = match reception {
+        :confirmed => :ok
+        :turned_down => :status(403)
+        :lost => :status(500)
+        :landed => :late(1ms)
+      }
+
+      set_peer("north", response)
+      save_home("barn", Sheet { priority: 1, price: 200 + turn, is_hidden })
+      _ = run_command("sync agency --within 500ms")
+      if reception is :confirmed { may_show_street = false }
+      if reception is not :turned_down {
+        if not is_hidden { may_show_street = true }
+        is_confirmed = reception is :confirmed
+      }
+    }
+
+    // The new advert is held up by a slip, or else by a photo that can't be uploaded.
+    set_peer("north", :ok, optional: true)
+    Peers.takes_uploads = false
+    save_home("barn", Sheet { ..hidden_barn, photos: ["garden.jpg"] })
+    if slip.keeps_is_hidden { spoil("barn", slip) }
+
+    goes_anyway = slip.keeps_is_hidden and not is_confirmed
+    expect status_of("barn").contains("to be withdrawn, because its address is now hidden")
+      == (may_show_street and not goes_anyway)
+    _ = run_command("sync agency --within 500ms")
+    expect not Peers.shows_street("north")
+    expect (Peers.showing("north") == "") == (may_show_street or goes_anyway)
+  })
+}
+
+test "no later slip or restart calls off the hiding of an address" {
+  slip = each(Slip.all)
+  with_barn_live(() => {
+    process = start_worker()
+    save_home("barn", hidden_barn)
+    wait(1s)
+    spoil("barn", slip)
+    expect Peers.shows_street("north")
+    if each(true, false) {
+      process.signal(:kill)
+      _ = process.wait_for_exit(1s)
+      _ = start_command("run agency")
+    }
+
+    wait(3.5s)
+    expect Peers.showing("north") == "flat at 100"
+  })
+}
+
 // The fake portals check the slots, the photos and the address at every call of the next tests.
 
 test "whatever fails, a sale and a price change get through" {
