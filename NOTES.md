@@ -21,16 +21,19 @@
 7. Only a home that's for sale or under offer is ever sent to a portal, however its listing was saved.
 8. A home whose status can't be read is withdrawn when its grace ends, however often the worker restarts.
 9. `sync` never exits with 0 while a mistake in a listing keeps a portal out of date.
+10. Taking down a street that's now hidden never waits for a photo, or for another field to be corrected.
 
 ## Other rules
-- A live home keeps its slot for as long as it's eligible. A better home never pushes it out.
+- A live home keeps its slot for as long as it's eligible, unless it's withdrawn to hide its street. A better home never pushes it out.
 - The best home has the highest `priority`, then is for sale and not under offer, then has the highest price, and then comes first by the name of its file, byte by byte and without `.json`.
 - Portals speak the HTTP interface in README.md. One that doesn't needs an adapter.
 - If a portal refuses a change to a live home, the home is withdrawn from it, since it would otherwise keep an old price, or an address that's now hidden.
 - A withdrawal that failed doesn't block other work between its tries. It's tried again every 10 seconds or so, ahead of all but the withdrawals that haven't been tried or have been due for longer.
 - Listings are looked at every second, and a replaced photo is noticed within about ten. Edits are acted on after 2 quiet seconds, or after 30 if they don't stop. A sale doesn't wait.
 - Behind its withdrawals, a portal's waiting adverts go before its uploads, and each kind goes best home first. One of a portal's four calls at a time is kept for withdrawals.
-- A change to a live home waits for its new photos, even if it also hides the address.
+- A change to a live home waits for its new photos, unless it hides a street that the portal may be showing.
+- Once a worker has read `is_hidden` as true, that stands until it's read as false, through later mistakes and restarts.
+- An advert in an older record is taken to show its street, until a worker starts while the listing is hidden and gives that very advert.
 - After an unconfirmed publication or withdrawal, the home keeps its slot and isn't published for `late_seconds`. A withdrawal is still sent at once, and repeated after that time. A restart starts the time again.
 - A call times out after 20 seconds, and an upload after 2 minutes. A failed upload or publication is tried again for ever, at most 5 minutes apart, and its home keeps its turn for the slot meanwhile.
 - A portal that's down is tried every 10 seconds or so, or when its Retry-After says, up to a day.

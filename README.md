@@ -50,6 +50,8 @@ listings/barn.json:
 
 A live home whose listing has a mistake or a missing photo is left as it is. But it's withdrawn once its `status` or its `is_hidden` has been unreadable for the portal's `grace_seconds`. That's counted from when a worker first saw the trouble, through further bad saves, restarts and separate runs of `sync`, until a worker reads both fields again.
 
+Once a listing is JSON and its `is_hidden` is true, any advert that was sent with the street goes, confirmed or not, after the usual quiet seconds and with no grace. If the new advert needs no upload, it's sent. Otherwise, or if the listing has a mistake or a missing photo, the home is withdrawn, and then competes for a slot like any other.
+
 A home whose address is hidden is kept off every portal if its title, description or town *mentions* the address. That means having the postcode, the street or one of the street's parts, as whole words, in any case and with any accents, punctuation or spacing, so `Kings Road` mentions `King's Road`. In a script such as Chinese or Thai, it counts anywhere in a sentence. Commas and line breaks divide the parts, and a number that's followed by words also counts as the start of one. So `Rose Cottage 12 Mill Lane` is mentioned by `12 Mill Lane`, by `Mill Lane` without the number, and by `12 Mill`, but not by `rose` or `12` alone. Where a street has several parts, one that's just the town's name is no secret.
 
 The check doesn't catch a misspelling, a paraphrase, `Mill Ln` without its number, or a house number in a picture. It misses a one-word road unless its whole number is right beside it, so `On Broadway` and `12 Broadway` both get through for `12-14 Broadway`, and `Mühlstraße Nr. 5` does for `Mühlstraße 5`. It also misses `Rose Cottage` on its own in that example, so put a comma after a house's name, and after the road if more follows it, and keep the postcode in its own field.
@@ -94,7 +96,7 @@ The slot limit holds as long as the portal keeps to `late_seconds`, and nobody e
 - Only a 200, 201 or 204, or a 410 to a withdrawal, confirms a call. A call is taken to have had no effect only if it wasn't sent, or got a 503 or a 4xx other than 408 and 499. What each of those then means, and that a 503 needs its Retry-After, are only tested.
 
 **Who gets a slot**
-- Homes are planned in the order of the ranking in NOTES.md. A home without a slot is offered one exactly if it's on the market, meets the portal's terms, hasn't had that same advert refused, and better such homes don't use up the free slots. So none is passed over, and no free slot is held back. An eligible home keeps the slot that it has, unless the limit was lowered.
+- Homes are planned in the order of the ranking in NOTES.md. A home without a slot is offered one exactly if it's on the market, meets the portal's terms, hasn't had that same advert refused, and better such homes don't use up the free slots. So none is passed over, and no free slot is held back. An eligible home keeps the slot that it has, unless the limit was lowered, or its street is now hidden and its new advert needs an upload.
 - Unless its file is being edited or can't be read, such a home is live, or its missing photos or its advert are planned. Whenever the worker picks calls, it starts all that can start, and adverts go before uploads, each in the plan's order. How long other work pauses after a failure, and that the worker comes back to pick again and its calls get made, are only tested. So is that a plan which is used again between photos still has the same awards.
 
 **Photos**

@@ -38,13 +38,37 @@ pub spec fn has_used_its_grace(home: Home, book: Ledger, terms: Terms, date: Mom
       or (book.slots.get(home.id)?.unreadable_since is some(since) and date - since >= due))
 }
 
+// Whether the last `is_hidden` that could be read was true.
+pub spec fn hides_address(home: Home, book: Ledger) -> Bool {
+  if home.source is :offered(offer) { return offer.details.street is none }
+  home.essentials.is_hidden == true
+    or (home.essentials.is_hidden is none and book.slots.get(home.id)?.was_hidden == true)
+}
+
+// Whether the listing's advert is up already, or can be sent with no upload.
+spec fn is_advert_ready(home: Home, book: Ledger, terms: Terms) -> Bool {
+  :offered(offer) = home.source else return false
+  photos = due_photos(home.id, offer, book, terms)
+  book.confirmed(home.id)?.version == offer.version(photos)
+    or every photo in photos { book.has_accepted(home.id, photo.id) }
+}
+
+spec fn is_stuck_with_its_street(home: Home, book: Ledger, terms: Terms) -> Bool {
+  home.is_settled
+    and hides_address(home, book)
+    and book.may_show_street(home.id)
+    and not is_advert_ready(home, book, terms)
+}
+
 // Besides an eligible home, one that's being edited keeps its slot, and so does a live one whose
-// listing has a mistake. (No listing is ever read as :no_slot, but the type allows it.)
+// listing has a mistake. (No listing is ever read as :now_hidden or :no_slot, but the type allows
+// it.)
 pub spec fn may_stay(home: Home, book: Ledger, terms: Terms, date: Moment) -> Bool {
   book.slots.has(home.id)
     and not plan.must_go(home)
     and not has_used_its_grace(home, book, terms, date)
-    and home.source is not :unavailable(:no_slot)
+    and not is_stuck_with_its_street(home, book, terms)
+    and home.source is not :unavailable(:now_hidden | :no_slot)
     and (is_eligible(home, book, terms)
       or not home.is_settled
       or (home.source is :unavailable(:unreadable(_)) and book.confirmed(home.id) is not none))
@@ -145,6 +169,7 @@ pub proof fn no_home_is_pushed_out(
 ) {
   require plan.is_ranked(homes), 0 <= at < homes.size, book.slots.size <= terms.slots
   require book.slots.has(homes[at].id), is_eligible(homes[at], book, terms)
+  require not is_stuck_with_its_street(homes[at], book, terms)
   claim has_place(homes, at, book, terms, date)
 
   spec staying = homes[..=at].filter(home => may_stay(home, book, terms, date))

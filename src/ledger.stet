@@ -22,6 +22,9 @@ pub type Slot {
   // When a worker first saw that the listing's essentials can't be read, unless they have been
   // since.
   pub readonly unreadable_since: Moment? = none,
+  pub readonly was_hidden: Bool = false,  // the last `is_hidden` that a worker could read
+  // Whether an advert with the street may be up, or may yet land. An older record doesn't say.
+  pub readonly may_show_street: Bool = true,
 }
 
 pub type Verdict = accepted | refused(Text)
@@ -51,13 +54,29 @@ pub type Ledger {
     }
   }
 
+  // Nor does one forget that its address is hidden.
+  claim every method except [note_listing] {
+    every home, slot in @slots {
+      slot.was_hidden == ((old @slots).get(home)?.was_hidden else false)
+    }
+  }
+
+  // Short of freeing its slot, there's no other way for a street to count as taken down.
+  claim every method except [begin_publication, finish_publication, recognize] {
+    every home, slot in @slots { slot.may_show_street == (old self).may_show_street(home) }
+  }
+
 pub Slot is Json { skip last_doubt }
 pub Ledger is Json
 
 pub fn Ledger.new() -> Ledger { Ledger {} }
 
 // Leave to send one advert. Only `begin_publication` gives it.
-pub type Publication { pub readonly home: Text, pub readonly advert: Advert }
+pub type Publication {
+  pub readonly home: Text,
+  pub readonly advert: Advert,
+  pub readonly replaces_street: Bool,  // whether the portal may have been showing the street before
+}
 
 // `is_final` says that no earlier call can take effect after this one.
 pub type Withdrawal { pub readonly home: Text, pub readonly is_final: Bool }
@@ -95,6 +114,10 @@ pub fn Ledger.confirmed(self, home: Str) -> read Shown? {
   if slot.open_calls == 0 { slot.shown } else { none }
 }
 
+pub fn Ledger.may_show_street(self, home: Str) -> Bool {
+  @slots.get(home) is some(slot) and slot.may_show_street
+}
+
 // Whether the home has a slot, with a call whose effect isn't known.
 pub spec fn Ledger.has_open_call(self, home: Str) -> Bool {
   @slots.get(home) is some(slot) and slot.open_calls > 0
@@ -125,6 +148,11 @@ pub fn Ledger.note_listing(edit self, home: Str, essentials: Essentials, date: M
       }
   }
 
+  claim if (old @slots).get(home) is some(was) {
+    @slots[home].was_hidden
+      == (essentials.is_hidden == true or (was.was_hidden and essentials.is_hidden != false))
+  }
+
   claim result == (@slots.get(home) != (old @slots).get(home))
 
   edit slot = @slots.get(home) else return false
@@ -133,7 +161,23 @@ pub fn Ledger.note_listing(edit self, home: Str, essentials: Essentials, date: M
   // A start that's in the future means that the date has been set back.
   since = min(slot.unreadable_since else date, date)
   slot.unreadable_since = if essentials.are_readable() { none } else { since }
+  slot.was_hidden = essentials.is_hidden else slot.was_hidden
   slot != was
+}
+
+// An older record's advert is known to have no street if it's this one, which has none. Returns
+// whether that's news.
+pub fn Ledger.recognize(edit self, home: Str, ad: Advert) -> Bool {
+  claim every id: Text {
+    @may_show_street(id) == ((old self).may_show_street(id) and not (result and id == home))
+  }
+
+  claim if result {
+    ad.details.street is none and @confirmed(home)?.version == ad.version
+  }
+
+  if ad.details.street is not none or @confirmed(home)?.version != ad.version { return false }
+  replace(edit @slots[home].may_show_street, false)
 }
 
 pub fn Ledger.record_photo(edit self, home: Str, photo_id: Str, take verdict: Verdict) {
@@ -164,6 +208,14 @@ pub fn Ledger.begin_publication(
       and every id in granted.advert.photo_ids { (old self).has_accepted(home, id) }
   }
 
+  // A street counts as shown from the moment that it may be sent.
+  claim if result is some(granted) {
+    granted.replaces_street == (old self).may_show_street(home)
+      and @may_show_street(home) == (granted.replaces_street or (old ad).details.street is not none)
+  } else {
+    identical(self, old self)
+  }
+
   // Nothing else is turned down.
   claim if result is none {
     (not (old @slots).has(home) and old @slots.size >= terms.slots)
@@ -175,9 +227,12 @@ pub fn Ledger.begin_publication(
   if ad.photo_ids.size < terms.min_photos { return none }
   if not ad.photo_ids.all(id => @has_accepted(home, id)) { return none }
 
-  @slots.get_or_insert(home, Slot {}).open_calls += 1
+  replaces_street = @may_show_street(home)
+  edit slot = @slots.get_or_insert(home, Slot {})
+  slot.open_calls += 1
+  slot.may_show_street = replaces_street or ad.details.street is not none
   @forget_accepted_photos(home, ad.photo_ids)
-  Publication { home, advert: ad }
+  Publication { home, advert: ad, replaces_street }
 }
 
 pub fn Ledger.finish_publication(edit self, sent: Publication, answer: Answer, now: Duration) {
@@ -198,7 +253,16 @@ pub fn Ledger.finish_publication(edit self, sent: Publication, answer: Answer, n
       and kept.last_doubt == now
   }
 
-  Publication { home, advert: ad } = sent
+  // Only the portal's yes to an advert without the street takes an earlier street down.
+  claim if @slots.has(sent.home) {
+    @may_show_street(sent.home) == match answer {
+      :accepted => sent.advert.details.street is not none
+      :unknown => (old self).may_show_street(sent.home)
+      :refused(_) | :not_done => sent.replaces_street
+    }
+  }
+
+  Publication { home, advert: ad, replaces_street } = sent
   edit slot = @slots.get(home) else panic("a publication has a slot")
   match answer {
     :accepted => slot = Slot {
@@ -206,10 +270,12 @@ pub fn Ledger.finish_publication(edit self, sent: Publication, answer: Answer, n
       shown: Shown { version: ad.version, price: ad.details.price },
       open_calls: 0,
       last_doubt: 0s,
+      may_show_street: ad.details.street is not none,
     }
     :unknown => slot.last_doubt = now
     :refused(_) | :not_done => {
       slot.open_calls -= 1
+      slot.may_show_street = replaces_street
       if slot.open_calls == 0 and slot.shown is none { @slots.swap_remove(home) }
     }
   }

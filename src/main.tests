@@ -1029,6 +1029,62 @@ test "no later slip or restart calls off the hiding of an address" {
   })
 }
 
+test "the status says how an older record's street will be taken down" {
+  hidden = Sheet { ..old_barn, is_hidden: true }
+  (sheet, fate) = each<(Sheet, Str)>(
+    (Sheet { ..hidden, price: 0 }, "to be withdrawn, because its address is now hidden"),
+    (
+      Sheet { ..hidden, photos: ["barn/front.jpg"] },
+      "to be withdrawn, because its address is now hidden",
+    ),
+    (Sheet { ..hidden, price: 240_000 }, "to be published at 240,000"),
+  )
+  with_old_record("", () => {
+    save_home("barn", sheet)
+    expect status_of("barn") == "north live at 250,000: {fate}"
+    expect status_of("flat") == "north not live: there's no slot for it"
+  })
+}
+
+test "an older record's advert counts as public until a worker finds that it's the hidden one" {
+  is_seen_unchanged = each(true, false)
+  with_north(1, () => {
+    save_home("barn", hidden_barn)
+    sync()
+    record = read_file("agency/state/north.json") else panic("there's a record")
+    write_file("agency/state/north.json", record.replace(`,"may_show_street":false`, ""))
+    expect status_of("barn") == "north live at 100"
+
+    if is_seen_unchanged { sync() }
+    spoil("barn", :bad_price)
+    _ = run_command("sync agency")
+    expect Peers.take_events("north")
+      == "photo front, barn at 100" + if is_seen_unchanged { "" } else { ", barn withdrawn" }
+  })
+}
+
+test "any other reason for a withdrawal is given before that the address is now hidden" {
+  (terms, why) = each(
+    (`"slots": 0`, "there's no slot for it"),
+    (`"slots": 1, "needs_street": true`, "the portal needs the street address"),
+  )
+  with_barn_live(() => {
+    save_portals([("north", terms)])
+    save_home("barn", Sheet { ..hidden_barn, photos: ["garden.jpg"] })
+    expect status_of("barn") == "north live at 100: to be withdrawn, because {why}"
+  })
+}
+
+test "a home that's withdrawn to hide its street competes for the slot like any other" {
+  (priority, next) = each((1, "photo garden, barn at 100"), (-1, "photo front, flat at 100"))
+  with_barn_live(() => {
+    save_home("barn", Sheet { ..hidden_barn, priority, photos: ["garden.jpg"] })
+    sync()
+    expect Peers.take_events("north") == "barn withdrawn, {next}"
+    expect not Peers.shows_street("north")
+  })
+}
+
 // The fake portals check the slots, the photos and the address at every call of the next tests.
 
 test "whatever fails, a sale and a price change get through" {

@@ -2,7 +2,8 @@
 // The plan is always made afresh, so there's no queue of old edits to work through or to cancel.
 import ./advert { Advert, Offer, Photo, Shortfall, Terms }
 import ./entitlement {
-  due_photos, has_place, has_used_its_grace, is_next_step, may_stay, usable_photos, wants_slot,
+  due_photos, has_place, has_used_its_grace, hides_address, is_next_step, may_stay, usable_photos,
+  wants_slot,
 }
 import ./ledger { Ledger }
 import ./listing { Essentials, Status }
@@ -15,6 +16,7 @@ pub type Reason =
   | unreadable(Text)
   | shortfall(Shortfall)
   | refused(Text)
+  | now_hidden  // The portal may be showing its street, and the advert without it isn't ready.
   | no_slot
 
 pub type Source = offered(Offer) | unavailable(Reason)
@@ -162,6 +164,20 @@ pub fn place(homes: [Home], book: Ledger, terms: Terms, date: Moment) -> List<Pl
     result[i].standing is :left_out(_) or is_next_step(result[i].standing, home, book, terms)
   }
 
+  // Whatever is wrong with its listing or its photos, a home whose street may be up and is now
+  // hidden is withdrawn, unless an advert without the street can be sent now, or is the one that's
+  // up.
+  claim every i, home in homes {
+    if home.is_settled and book.may_show_street(home.id) and hides_address(home, book) {
+      match result[i].standing {
+        :left_out(_) => true
+        :needs_publishing(ad) => ad.details.street is none
+        :live => home.source is :offered(offer) and offer.details.street is none
+        :needs_photos(_) | :on_hold => false
+      }
+    }
+  }
+
   bids = homes.map(home => bid(home, book, terms, date))
   awards = award_slots(bids, terms.slots, book.slots.size)
   prove every i in 0..homes.size { awards[i] == has_place(homes, i, book, terms, date) } by {
@@ -171,7 +187,7 @@ pub fn place(homes: [Home], book: Ledger, terms: Terms, date: Moment) -> List<Pl
       == homes[..i].count(better => may_stay(better, book, terms, date))
   }
 
-  var placements = List<Placement>(), unlisted = Set.of(book.slots.keys())
+  var placements = List<Placement>(), unlisted = Set.of(book.slots.keys()), holders = 0
   for i, home in homes {
     invariant placements.size == i and every done in 0..i {
       (placements[done].standing is not :left_out(_)) == awards[done]
@@ -183,11 +199,14 @@ pub fn place(homes: [Home], book: Ledger, terms: Terms, date: Moment) -> List<Pl
 
     unlisted.swap_remove(home.id)
     standing: Standing = match bids[i] {
+      // If a lowered limit would have withdrawn it anyway, that's the reason to give.
+      :out(:now_hidden) if holders >= terms.slots => :left_out(:no_slot)
       :out(reason) => :left_out(reason)
       :keep | :enter if awards[i] => progress(home, book, terms)
       :keep | :enter => :left_out(:no_slot)
     }
 
+    if bids[i] is :keep | :out(:now_hidden) { holders += 1 }
     placements.push(Placement { home: home.id, standing })
   }
 
@@ -207,16 +226,32 @@ fn bid(home: Home, book: Ledger, terms: Terms, date: Moment) -> Bid {
     :unavailable(reason) => reason
   }
 
-  reason = objection else return if has_slot { :keep } else { :enter }
+  reason = objection else return if has_slot { bid_to_stay(home, book, terms) } else { :enter }
   stays = match reason {
-    :off_market(_) | :reveals_address | :no_slot => false
+    :off_market(_) | :reveals_address | :now_hidden | :no_slot => false
     :unreadable(_) if is_out_of_grace(home, book, terms, date) => false
     // Until then, a typing mistake shouldn't cost a live home its slot.
     :unreadable(_) => not home.is_settled or book.confirmed(home.id) is not none
     :removed | :shortfall(_) | :refused(_) => not home.is_settled
   }
 
-  if has_slot and stays { :keep } else { :out(reason) }
+  if has_slot and stays { bid_to_stay(home, book, terms) } else { :out(reason) }
+}
+
+// A street that's now hidden can't wait for an upload, or for the listing to be mended.
+fn bid_to_stay(home: Home, book: Ledger, terms: Terms) -> Bid {
+  slot = book.slots[home.id]
+  is_hidden = match home.source {
+    :offered(offer) => offer.details.street is none
+    :unavailable(_) => home.essentials.is_hidden else slot.was_hidden
+  }
+
+  if not (is_hidden and slot.may_show_street and home.is_settled) { return :keep }
+  if progress(home, book, terms) is :live | :needs_publishing(_) {
+    :keep
+  } else {
+    :out(:now_hidden)
+  }
 }
 
 // Further saves don't put this off. But even with no grace, a file that's caught half written has
@@ -300,7 +335,7 @@ fn progress(home: Home, book: Ledger, terms: Terms) -> Standing {
 }
 
 // A refused photo is skipped, and the next one takes its place.
-fn chosen_photos(id: Str, offer: Offer, book: Ledger, terms: Terms) -> List<Photo> {
+pub fn chosen_photos(id: Str, offer: Offer, book: Ledger, terms: Terms) -> List<Photo> {
   claim result == due_photos(id, offer, book, terms)
 
   var photos = offer.photos.filter(photo => book.verdict(id, photo.id) is not some(:refused(_)))

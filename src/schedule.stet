@@ -420,6 +420,14 @@ pub fn Schedule.note_listing(edit self, home: Home, date: Moment) -> Bool {
   @book.note_listing(home.id, home.essentials, date)
 }
 
+// Fills in what an older record doesn't say of the home's advert. Returns whether the ledger
+// changed.
+pub fn Schedule.recognize(edit self, home: Home) -> Bool {
+  :offered(offer) = home.source else return false
+  @book.may_show_street(home.id)
+    and @book.recognize(home.id, offer.advert(plan.chosen_photos(home.id, offer, @book, @terms)))
+}
+
 // Drops what's remembered of homes that have left the market. Their slots still count.
 pub fn Schedule.keep_only(edit self, is_wanted: fn(Str) -> Bool) {
   @book.keep_only(is_wanted)

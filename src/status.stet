@@ -84,6 +84,7 @@ pub fn explain(reason: Reason) -> Text {
     :reveals_address => "its title, description or town gives away its hidden address"
     :unreadable(why) => "its listing can't be read ({why})"
     :refused(why) => "the portal refused it ({why})"
+    :now_hidden => "its address is now hidden"
     :no_slot => "there's no slot for it"
     :shortfall(shortfall) => "the portal {requirement(shortfall)}"
   }

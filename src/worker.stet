@@ -90,6 +90,10 @@ fn start(agency: Path, portals: [Portal]) -> (io.Lock, Worker) {
     var desk = open_desk(agency, portal)
     desk.forget_unlisted(listings)
     desk.note_listings(listings.homes, Clock.now())
+    for home in listings.homes {
+      if desk.schedule.recognize(home) { desk.is_saved = false }
+    }
+
     desks.push(desk)
   }
 
