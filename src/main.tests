@@ -1085,6 +1085,18 @@ test "a home that's withdrawn to hide its street competes for the slot like any 
   })
 }
 
+test "hiding an address doesn't wait for a failing photo that the same save drops" {
+  with_barn_live(() => {
+    Peers.takes_uploads = false
+    save_home("barn", Sheet { priority: 1, photos: ["front.jpg", "garden.jpg"] })
+    _ = start_worker()
+    wait(70s)
+    save_home("barn", hidden_barn)
+    wait(3.5s)
+    expect Peers.take_events("north") == "barn at 100" and not Peers.shows_street("north")
+  })
+}
+
 // The fake portals check the slots, the photos and the address at every call of the next tests.
 
 test "whatever fails, a sale and a price change get through" {
