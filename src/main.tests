@@ -1097,6 +1097,23 @@ test "hiding an address doesn't wait for a failing photo that the same save drop
   })
 }
 
+test "no home's uploads hold up the advert that takes a street down" {
+  id = each("barn", "flat")
+  photos: List<Text> = ["front.jpg", "garden.jpg", "kitchen.jpg", "blurred.jpg"]
+  with_north(2, () => {
+    save_home("barn")
+    _ = start_worker()
+    if each(true, false) { Peers.upload_ms = 100_000 } else { Peers.takes_uploads = false }
+    save_home(id, Sheet { photos: photos[..each(2, 4)] })
+    wait(40s)
+    _ = Peers.take_events("north")
+
+    save_home("barn", hidden_barn)
+    wait(3.5s)
+    expect Peers.take_events("north") == "barn at 100" and not Peers.shows_street("north")
+  })
+}
+
 // The fake portals check the slots, the photos and the address at every call of the next tests.
 
 test "whatever fails, a sale and a price change get through" {
