@@ -30,12 +30,12 @@
 - If a portal refuses a change to a live home, the home is withdrawn from it, since it would otherwise keep an old price, or an address that's now hidden.
 - A withdrawal that failed doesn't block other work between its tries. It's tried again every 10 seconds or so, ahead of all but the withdrawals that haven't been tried or have been due for longer.
 - Listings are looked at every second, and a replaced photo is noticed within about ten. Edits are acted on after 2 quiet seconds, or after 30 if they don't stop. A sale doesn't wait.
-- Behind its withdrawals, a portal's waiting adverts go before its uploads, and each kind goes best home first. One of a portal's four calls at a time is kept for withdrawals.
+- Behind its withdrawals, a portal's waiting adverts go before its uploads, and each kind goes best home first. One of a portal's four calls at a time is kept for withdrawals. An advert that takes a street down may use it too, if uploads are in its way, and it interrupts its own home's uploads, which it doesn't need.
 - A change to a live home waits for its new photos, unless it hides a street that the portal may be showing.
 - Once a worker has read `is_hidden` as true, that stands until it's read as false, through later mistakes and restarts.
 - An advert in an older record is taken to show its street, until a worker starts while the listing is hidden and gives that very advert.
 - After an unconfirmed publication or withdrawal, the home keeps its slot and isn't published for `late_seconds`. A withdrawal is still sent at once, and repeated after that time. A restart starts the time again.
-- A call times out after 20 seconds, and an upload after 2 minutes. A failed upload or publication is tried again for ever, at most 5 minutes apart, and its home keeps its turn for the slot meanwhile.
+- A call times out after 20 seconds, and an upload after 2 minutes. A failed upload or publication is tried again for ever, at most 5 minutes apart, and its home keeps its turn for the slot meanwhile. A failed upload doesn't delay an advert that can do without it.
 - A portal that's down is tried every 10 seconds or so, or when its Retry-After says, up to a day.
 - A refused advert isn't sent again until it changes. A refused photo is left out until its file changes, and the home still goes live if it has enough others. Both are forgotten once a worker sees the home off the market.
 - A file that isn't a whole JPEG or PNG counts as a refused photo. All photos lose their metadata, apart from color profiles, pixel density and a JPEG's orientation.

@@ -5,8 +5,8 @@ import ./advert { Photo, Terms }
 import ./ledger { Answer, Ledger, Publication, Shown, Withdrawal }
 import ./plan { Home, Placement }
 
-// The calls to one portal at a time. The last is kept for withdrawals, so that they never wait
-// for other homes' slow uploads.
+// The calls to one portal at a time. The last is kept for withdrawals, and adverts that take a
+// street down, so that they never wait for other homes' slow uploads.
 pub const max_calls = 4
 
 const first_retry = 1s
@@ -52,9 +52,11 @@ pub type Schedule {
   pub readonly book: Ledger,
   pub readonly running: List<Job> = [],
   portal_rest: Rest = Rest {},
-  // These are apart, so that a withdrawal doesn't inherit the wait of a failing upload.
+  // These are apart, so that a withdrawal or an advert doesn't inherit the wait of a failing
+  // upload.
   withdrawal_rests: Map<Text, Rest> = Map(),
-  other_rests: Map<Text, Rest> = Map(),
+  advert_rests: Map<Text, Rest> = Map(),
+  upload_rests: Map<Text, Rest> = Map(),
 }
   // Nothing takes the portal over its limit. It can only be over if the limit was lowered.
   claim every method { @book.slots.size <= max(old @book.slots.size, @terms.slots) }
@@ -135,20 +137,20 @@ spec fn Schedule.can_start_other_work(self, placements: [Placement], now: Durati
 }
 
 // Whether the home is neither in doubt, nor resting after a failure.
-spec fn Schedule.may_try(self, home: Str, now: Duration) -> Bool {
-  now >= (@other_rests.get(home)?.until else 0s) and now >= @book.doubt_ends(home, @late_limit)
+spec fn Schedule.may_try(self, home: Str, rests: Map<Text, Rest>, now: Duration) -> Bool {
+  now >= (rests.get(home)?.until else 0s) and now >= @book.doubt_ends(home, @late_limit)
 }
 
 spec fn Schedule.may_publish(self, placement: Placement, now: Duration) -> Bool {
   placement.standing is :needs_publishing(_)
-    and @may_try(placement.home, now)
+    and @may_try(placement.home, @advert_rests, now)
     and every job in @running { job.home() != placement.home }
 }
 
 spec fn Schedule.may_upload(self, placement: Placement, now: Duration) -> Bool {
   home = placement.home
   placement.standing is :needs_photos(photos)
-    and @may_try(home, now)
+    and @may_try(home, @upload_rests, now)
     and (every job in @running { job.home() != home or job is :upload(_) })
     and any photo in photos {
       not @book.has_accepted(home, photo.id) and every job in @running {
@@ -216,11 +218,23 @@ pub fn Schedule.start_next(edit self, placements: [Placement], now: Duration) ->
     }
   }
 
+  // Uploads can't use up the call that an advert needs to take a street down.
+  claim if (old self).can_call(now)
+      and (any other in old @running { other is :upload(_) })
+      and (every owed in placements { not (old self).owes_withdrawal(owed, now) })
+      and any ready in placements {
+        (old self).may_publish(ready, now) and ready.takes_street_down(old @book)
+      } {
+    result is some(:publish(_))
+  }
+
   if now < @portal_rest.until or @running.size >= max_calls { return none }
   job = if placements.any(placement => @awaits_withdrawal(placement, now)) {
     Job.withdraw(try @begin_withdrawal(placements, now))
   } else if @running.count(other => other is not :withdraw(_)) >= max_calls - 1 {
-    return none
+    if not @running.any(other => other is :upload(_)) { return none }
+    urgent = placements.filter(placement => placement.takes_street_down(@book))
+    Job.publish(try @begin_publication(urgent, now))
   } else if @begin_publication(placements, now) is some(publication) {
     Job.publish(publication)
   } else {
@@ -252,7 +266,9 @@ fn Schedule.begin_withdrawal(edit self, placements: [Placement], now: Duration) 
 
 fn Schedule.begin_publication(edit self, placements: [Placement], now: Duration) -> Publication? {
   for Placement { home, standing } in placements {
-    if standing is :needs_publishing(ad) and @is_rested(home, now) and not @is_busy(home) {
+    if standing is :needs_publishing(ad)
+        and @is_rested(home, @advert_rests, now)
+        and not @is_busy(home) {
       return @book.begin_publication(home, ad, @terms)
         else panic("the plan only publishes a home that has room and accepted photos")
     }
@@ -273,7 +289,7 @@ fn Schedule.next_upload(self, placements: [Placement], now: Duration) -> Upload?
 
     :needs_photos(photos) = standing else continue
     is_changing = @running.any(job => job.home() == home and job is not :upload(_))
-    if is_changing or not @is_rested(home, now) { continue }
+    if is_changing or not @is_rested(home, @upload_rests, now) { continue }
     for photo in photos {
       if @book.has_accepted(home, photo.id) { continue }  // The plan may be older than that.
       upload = Upload { home, photo }
@@ -289,26 +305,29 @@ pub fn Schedule.is_idle(self) -> Bool { @running.is_empty() }
 fn Schedule.is_busy(self, home: Str) -> Bool { @running.any(job => job.home() == home) }
 
 // A home in doubt has to wait too, or a late call could undo the new one.
-fn Schedule.is_rested(self, home: Str, now: Duration) -> Bool {
-  now >= (@other_rests.get(home)?.until else 0s) and now >= @book.doubt_ends(home, @late_limit)
+fn Schedule.is_rested(self, home: Str, rests: Map<Text, Rest>, now: Duration) -> Bool {
+  now >= (rests.get(home)?.until else 0s) and now >= @book.doubt_ends(home, @late_limit)
 }
 
 // Returns the uploads and publications under way for homes that shouldn't be on the portal any
-// more.
+// more, and the uploads that are in the way of an advert that takes a street down.
 pub fn Schedule.unwanted(self, placements: [Placement]) -> List<Job> {
   claim every job in result { @running.has(job) }
   claim every job in @running {
     result.has(job)
       == (job is not :withdraw(_) and not any placement in placements {
-        placement.home == job.home() and placement.standing is not :left_out(_)
+        placement.home == job.home()
+          and placement.standing is not :left_out(_)
+          and not (job is :upload(_) and placement.takes_street_down(@book))
       })
   }
 
   @running.filter(job => {
-    job is not :withdraw(_)
-      and placements.all(
-        placement => placement.home != job.home() or placement.standing is :left_out(_)
-      )
+    job is not :withdraw(_) and placements.all(placement => {
+      placement.home != job.home()
+        or placement.standing is :left_out(_)
+        or (job is :upload(_) and placement.takes_street_down(@book))
+    })
   })
 }
 
@@ -402,16 +421,18 @@ pub fn Schedule.finish(edit self, job: Job, outcome: Outcome, now: Duration) {
   match (job, answer) {
     (:withdraw(sent), :accepted) if sent.is_final => {
       @withdrawal_rests.swap_remove(home)
-      @other_rests.swap_remove(home)
+      @advert_rests.swap_remove(home)
+      @upload_rests.swap_remove(home)
     }
     (:withdraw(_), :accepted) => @withdrawal_rests[home] = Rest {
       until: @book.doubt_ends(home, @late_limit),
     }
     (:withdraw(_), _) =>
       @withdrawal_rests.get_or_insert(home, Rest {}).lengthen(now, longest_urgent_retry)
-    (_, :accepted | :refused(_)) => @other_rests.swap_remove(home)
-    (_, :not_done | :unknown) =>
-      @other_rests.get_or_insert(home, Rest {}).lengthen(now, longest_retry)
+    (:publish(_), :accepted | :refused(_)) => @advert_rests.swap_remove(home)
+    (:publish(_), _) => @advert_rests.get_or_insert(home, Rest {}).lengthen(now, longest_retry)
+    (:upload(_), :accepted | :refused(_)) => @upload_rests.swap_remove(home)
+    (:upload(_), _) => @upload_rests.get_or_insert(home, Rest {}).lengthen(now, longest_retry)
   }
 }
 
@@ -431,5 +452,6 @@ pub fn Schedule.recognize(edit self, home: Home) -> Bool {
 // Drops what's remembered of homes that have left the market. Their slots still count.
 pub fn Schedule.keep_only(edit self, is_wanted: fn(Str) -> Bool) {
   @book.keep_only(is_wanted)
-  @other_rests.retain((home, _) => is_wanted(home))
+  @advert_rests.retain((home, _) => is_wanted(home))
+  @upload_rests.retain((home, _) => is_wanted(home))
 }
