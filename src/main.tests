@@ -4,7 +4,8 @@ import server/scenarios {
   run_command, set_peer, start_command, wait, write_file,
 }
 import ./office {
-  Sheet, Slip, save_home, save_photo, save_portals, set_up_agency, spoil, status_of,
+  Sheet, Slip, save_half_a_photo, save_home, save_photo, save_portals, set_up_agency, spoil,
+  status_of,
 }
 import ./portals { Body, Portals, Words }
 
@@ -1111,6 +1112,22 @@ test "no home's uploads hold up the advert that takes a street down" {
     save_home("barn", hidden_barn)
     wait(3.5s)
     expect Peers.take_events("north") == "barn at 100" and not Peers.shows_street("north")
+  })
+}
+
+test "a half-copied photo doesn't cost a live home its slot" {
+  with_barn_live(() => {
+    save_half_a_photo("front.jpg")
+    result = run_command("sync agency")
+    expect Peers.take_events("north") == ""
+
+    why = "its listing can't be read (photo front.jpg isn't a whole JPEG or PNG file)"
+    expect result.exit_code == 1 and complaints(result.stderr) == ["barn: {why}"]
+    expect status_of("barn").starts_with("north live at 100: left as it is, because {why}")
+
+    save_photo("front.jpg", "repainted")
+    sync()
+    expect Peers.take_events("north") == "photo repainted, barn at 100"
   })
 }
 

@@ -72,6 +72,11 @@ pub fn save_photo(name: Str, picture: Str) {
   write_file("agency/photos/{name}", jpeg(picture, jpeg_segment(0xfe, "12 Mill Lane")))
 }
 
+pub fn save_half_a_photo(name: Str) {
+  whole = jpeg("repainted")
+  write_file("agency/photos/{name}", whole[..whole.size / 2])
+}
+
 // Each portal is a name, and its terms as JSON members.
 pub fn save_portals(portals: [(Str, Str)]) {
   entries = portals.map(
