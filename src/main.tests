@@ -1131,6 +1131,43 @@ test "a half-copied photo doesn't cost a live home its slot" {
   })
 }
 
+test "only a portal's refusals can leave a live home with too few photos to stay" {
+  Peers.open("north", 1, min_photos: 2)
+  with_agency([("north", `"slots": 1, "min_photos": 2, "grace_seconds": 0`)], () => {
+    photos: List<Text> = ["front.jpg", "garden.jpg", "kitchen.jpg"]
+    save_home("barn", Sheet { photos })
+    sync()
+
+    var refused = 0, halved = 0
+    for name in photos {
+      change = each("kept", "blurred", "halved")
+      if change == "blurred" {
+        save_photo(name, "blurred")
+        refused += 1
+      }
+
+      if change == "halved" {
+        save_half_a_photo(name)
+        halved += 1
+      }
+    }
+
+    save_home("barn", Sheet { photos, price: 90 })
+    (showing, exit_code) = if refused > 1 {
+      ("", 0)
+    } else if refused + halved > 1 {
+      ("barn at 100", 1)
+    } else {
+      ("barn at 90", 0)
+    }
+
+    for _ in 0..2 {
+      result = run_command("sync agency")
+      expect Peers.showing("north") == showing and result.exit_code == exit_code
+    }
+  })
+}
+
 // The fake portals check the slots, the photos and the address at every call of the next tests.
 
 test "whatever fails, a sale and a price change get through" {
