@@ -38,7 +38,8 @@
 - A call times out after 20 seconds, and an upload after 2 minutes. A failed upload or publication is tried again for ever, at most 5 minutes apart, and its home keeps its turn for the slot meanwhile. A failed upload doesn't delay an advert that can do without it.
 - A portal that's down is tried every 10 seconds or so, or when its Retry-After says, up to a day.
 - A refused advert isn't sent again until it changes. A refused photo is left out until its file changes, and the home still goes live if it has enough others. Both are forgotten once a worker sees the home off the market.
-- A file that isn't a whole JPEG or PNG counts as a refused photo. All photos lose their metadata, apart from color profiles, pixel density and a JPEG's orientation.
+- A file that isn't a whole JPEG or PNG counts as a refused photo. But where a home that's confirmed as live has too few photos only because of such files, they count as missing: the home is left as it is, with its rank, and `sync` names it. `status` shows that once a worker has tried the files.
+- All photos lose their metadata, apart from color profiles, pixel density and a JPEG's orientation.
 - A hidden address hides the postcode too. If the title, description or town mentions either, the home is kept off every portal. Portals never see the names of files.
 - A hidden street's parts count both with and without its line breaks, so `12 Mill` mentions a street that has `12` on one line and `Mill Lane` on the next. A number counts even if it's joined to the word before it, as in `No12`.
 - Spacing doesn't matter to a mention, so `sea view` mentions a house called `Seaview`. It does matter between two digits, and in a phrase with under three letters: `1.2 acre` doesn't mention `12 Acre Lane`, nor does `1st` mention `1 St John's Road`. A postcode counts with one gap anywhere in it, even if it's all digits.

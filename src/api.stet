@@ -109,6 +109,7 @@ fn outcome_of(ending: web.SendResult) -> Outcome {
   claim (result is :accepted) == (ending is :response(reply) and reply.status is 200 | 201 | 204)
 
   claim result is :accepted | :unknown(_) or had_no_effect(ending)
+  claim result is not :not_whole
 
   response = match ending {
     :response(response) => response

@@ -128,14 +128,13 @@ fn carry_out(agency: Path, portal: Api, job: Job) -> Outcome {
   claim if Api.upload called or Api.publish called or Api.withdraw called {
     Api.upload returned result or Api.publish returned result or Api.withdraw returned result
   } else {
-    result is :failed(_) | :refused(_)
+    result is :failed(_) | :not_whole
   }
 
   match job {
     :upload(upload) => {
       contents = catalog.read_photo(agency, upload.photo) catch e { return :failed("{e}") }
-      clean =
-        picture.without_metadata(contents) else return :refused("it isn't a whole JPEG or PNG file")
+      clean = picture.without_metadata(contents) else return :not_whole
       portal.upload(upload.home, upload.photo.id, clean)
     }
     :publish(publication) => {

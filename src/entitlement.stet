@@ -4,9 +4,9 @@ import ./advert { Offer, Photo, Terms }
 import ./ledger { Ledger }
 import ./plan { Home, Standing }
 
-// The home's photos that the portal hasn't refused.
+// The home's photos that the portal hasn't refused, and that haven't been found not to be whole.
 pub spec fn usable_photos(id: Str, offer: Offer, book: Ledger) -> [Photo] {
-  offer.photos.filter(photo => book.verdict(id, photo.id) is not some(:refused(_)))
+  offer.photos.filter(photo => book.verdict(id, photo.id) is not some(:refused(_) | :not_whole))
 }
 
 // The photos that its advert should have.
@@ -21,6 +21,15 @@ pub spec fn is_eligible(home: Home, book: Ledger, terms: Terms) -> Bool {
   terms.are_met_by(offer.details, usable_photos(home.id, offer, book).size)
     and book.refusals.get(home.id)?.version
       != offer.version(due_photos(home.id, offer, book, terms))
+}
+
+// Whether the home is live, and misses the terms only because some files aren't whole pictures.
+pub spec fn awaits_whole_photos(home: Home, book: Ledger, terms: Terms) -> Bool {
+  :offered(offer) = home.source else return false
+  unrefused = offer.photos.count(photo => book.verdict(home.id, photo.id) is not some(:refused(_)))
+  book.confirmed(home.id) is not none
+    and usable_photos(home.id, offer, book).size < terms.min_photos
+    and terms.are_met_by(offer.details, unrefused)
 }
 
 pub spec fn wants_slot(home: Home, book: Ledger, terms: Terms) -> Bool {
@@ -48,12 +57,14 @@ pub spec fn hides_address(home: Home, book: Ledger) -> Bool {
 // Whether the listing's advert is up already, or can be sent with no upload.
 spec fn is_advert_ready(home: Home, book: Ledger, terms: Terms) -> Bool {
   :offered(offer) = home.source else return false
+  if awaits_whole_photos(home, book, terms) { return false }
+
   photos = due_photos(home.id, offer, book, terms)
   book.confirmed(home.id)?.version == offer.version(photos)
     or every photo in photos { book.has_accepted(home.id, photo.id) }
 }
 
-spec fn is_stuck_with_its_street(home: Home, book: Ledger, terms: Terms) -> Bool {
+pub spec fn is_stuck_with_its_street(home: Home, book: Ledger, terms: Terms) -> Bool {
   home.is_settled
     and hides_address(home, book)
     and book.may_show_street(home.id)
@@ -71,6 +82,7 @@ pub spec fn may_stay(home: Home, book: Ledger, terms: Terms, date: Moment) -> Bo
     and home.source is not :unavailable(:now_hidden | :no_slot)
     and (is_eligible(home, book, terms)
       or not home.is_settled
+      or awaits_whole_photos(home, book, terms)
       or (home.source is :unavailable(:unreadable(_)) and book.confirmed(home.id) is not none))
 }
 
@@ -89,10 +101,11 @@ pub spec fn has_place(homes: [Home], at: Int, book: Ledger, terms: Terms, date: 
 }
 
 // Whether this is what's left to do for a home that has a place. It waits only while its file is
-// being edited or can't be read, and it's live only if the portal confirmed this very advert.
+// being edited or can't be read, or for whole photos, and it's live only if the portal confirmed
+// this very advert.
 pub spec fn is_next_step(standing: Standing, home: Home, book: Ledger, terms: Terms) -> Bool {
   :offered(offer) = home.source else return standing is :on_hold
-  if not home.is_settled { return standing is :on_hold }
+  if not home.is_settled or awaits_whole_photos(home, book, terms) { return standing is :on_hold }
 
   photos = due_photos(home.id, offer, book, terms)
   if book.confirmed(home.id)?.version == offer.version(photos) { return standing is :live }

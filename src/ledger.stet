@@ -27,7 +27,9 @@ pub type Slot {
   pub readonly may_show_street: Bool = true,
 }
 
-pub type Verdict = accepted | refused(Text)
+// A file that isn't a whole picture is never sent, so that verdict isn't the portal's.
+pub type Verdict = accepted | refused(Text) | not_whole
+
 pub data Refusal { version: Text, reason: Text }
 
 // Each map's key is a home's id.
@@ -67,7 +69,29 @@ pub type Ledger {
   }
 
 pub Slot is Json { skip last_doubt }
-pub Ledger is Json
+
+pub Ledger is Json {
+  version = 2
+  fn upgrade(take old: LedgerV1) -> Ledger {
+    var LedgerV1 { slots, photos, refusals } = take old
+    for _, edit verdicts in photos {
+      for _, edit verdict in verdicts {
+        if verdict == :refused("it isn't a whole JPEG or PNG file") { verdict = :not_whole }
+      }
+    }
+
+    Ledger { slots, photos, refusals }
+  }
+}
+
+// In this version, a file that isn't a whole picture was recorded as a refusal.
+data LedgerV1 {
+  slots: Map<Text, Slot> = Map(),
+  photos: Map<Text, Map<Text, Verdict>> = Map(),
+  refusals: Map<Text, Refusal> = Map(),
+}
+
+pub LedgerV1 is Json
 
 pub fn Ledger.new() -> Ledger { Ledger {} }
 
@@ -323,7 +347,7 @@ pub fn Ledger.finish_withdrawal(edit self, sent: Withdrawal, answer: Answer, now
 // A portal may delete the photos that its advert no longer uses, even if its answer never comes.
 fn Ledger.forget_accepted_photos(edit self, home: Str, still_used: [Text]) {
   if edit @photos.get(home) is some(verdicts) {
-    verdicts.retain((id, verdict) => verdict is :refused(_) or still_used.has(id))
+    verdicts.retain((id, verdict) => verdict is not :accepted or still_used.has(id))
   }
 }
 

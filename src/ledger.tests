@@ -1,5 +1,6 @@
 import json
 import ./samples { offer }
+import ./saved { PortalState }
 
 const one_slot = Terms { slots: 1, min_photos: 0 }
 
@@ -102,4 +103,15 @@ test "a refusal is forgotten once a later advert is accepted" {
   ledger.publish("a", :refused("no"))
   ledger.publish("a", :accepted, price: 90)
   expect ledger.refusals.is_empty()
+}
+
+test "an older record's files that weren't whole are told from a portal's refusals" {
+  why = "it isn't a whole JPEG or PNG file"
+  verdicts = `{"1": {"refused": "` + why + `"}, "2": {"refused": "blurred"}, "3": "accepted"}`
+  var state = json.decode_saved<PortalState>(`{"ledger": {"photos": {"a": ` + verdicts + `}}}`)
+  expect state.ledger.photos["a"].values() == [:not_whole, :refused("blurred"), :accepted]
+
+  // From now on, a portal's refusal stays one whatever it says.
+  state.ledger.record_photo("a", "4", :refused(why))
+  expect json.decode_saved<PortalState>(json.encode(state)).ledger.photos == state.ledger.photos
 }

@@ -1168,6 +1168,30 @@ test "only a portal's refusals can leave a live home with too few photos to stay
   })
 }
 
+test "a running worker carries on when a live home's photo has been copied" {
+  with_barn_live(() => {
+    _ = start_worker()
+    save_half_a_photo("front.jpg")
+    wait(30s)
+    save_photo("front.jpg", "repainted")
+    wait(15s)
+    expect Peers.take_events("north") == "photo repainted, barn at 100"
+  })
+}
+
+test "a half-copied photo keeps up neither a hidden street nor a home that misses other terms" {
+  sheet = each(hidden_barn, Sheet { priority: 1, price: 99 })
+  with_barn_live(() => {
+    save_portals([("north", `"slots": 1, "min_price": 100`)])
+    save_home("flat", Sheet { photos: ["garden.jpg"] })
+    save_half_a_photo("front.jpg")
+    expect run_command("sync agency").exit_code == 1
+    save_home("barn", sheet)
+    sync()
+    expect Peers.take_events("north") == "barn withdrawn, photo garden, flat at 100"
+  })
+}
+
 // The fake portals check the slots, the photos and the address at every call of the next tests.
 
 test "whatever fails, a sale and a price change get through" {

@@ -2,8 +2,8 @@
 // The plan is always made afresh, so there's no queue of old edits to work through or to cancel.
 import ./advert { Advert, Offer, Photo, Shortfall, Terms }
 import ./entitlement {
-  due_photos, has_place, has_used_its_grace, hides_address, is_next_step, may_stay, usable_photos,
-  wants_slot,
+  awaits_whole_photos, due_photos, has_place, has_used_its_grace, hides_address, is_next_step,
+  is_stuck_with_its_street, may_stay, usable_photos, wants_slot,
 }
 import ./ledger { Ledger }
 import ./listing { Essentials, Status }
@@ -42,7 +42,7 @@ pub type Standing =
   | live
   | needs_photos(List<Photo>)
   | needs_publishing(Advert)
-  | on_hold           // It's left as it is, because its file is being edited or can't be read.
+  | on_hold           // It's left as it is, because it's being edited or has a mistake.
   | left_out(Reason)  // If it has a slot, it has to be withdrawn.
 
 pub data Placement { home: Text, standing: Standing }
@@ -236,7 +236,8 @@ fn bid(home: Home, book: Ledger, terms: Terms, date: Moment) -> Bid {
     :unreadable(_) if is_out_of_grace(home, book, terms, date) => false
     // Until then, a typing mistake shouldn't cost a live home its slot.
     :unreadable(_) => not home.is_settled or book.confirmed(home.id) is not none
-    :removed | :shortfall(_) | :refused(_) => not home.is_settled
+    :shortfall(_) => not home.is_settled or photo_mistake(home, book, terms) is not none
+    :removed | :refused(_) => not home.is_settled
   }
 
   if has_slot and stays { bid_to_stay(home, book, terms) } else { :out(reason) }
@@ -244,6 +245,9 @@ fn bid(home: Home, book: Ledger, terms: Terms, date: Moment) -> Bid {
 
 // A street that's now hidden can't wait for an upload, or for the listing to be mended.
 fn bid_to_stay(home: Home, book: Ledger, terms: Terms) -> Bid {
+  claim result
+    == if is_stuck_with_its_street(home, book, terms) { :out(:now_hidden) } else { :keep }
+
   slot = book.slots[home.id]
   is_hidden = match home.source {
     :offered(offer) => offer.details.street is none
@@ -269,7 +273,7 @@ fn is_out_of_grace(home: Home, book: Ledger, terms: Terms, date: Moment) -> Bool
 }
 
 fn ineligibility(id: Str, offer: Offer, book: Ledger, terms: Terms) -> Reason? {
-  usable = offer.photos.size - refused_photo_count(id, offer, book)
+  usable = offer.photos.size - unusable_photo_count(id, offer, book)
   if terms.shortfall(offer.details, usable) is some(shortfall) { return :shortfall(shortfall) }
 
   refusal = try book.refusals.get(id)
@@ -277,11 +281,38 @@ fn ineligibility(id: Str, offer: Offer, book: Ledger, terms: Terms) -> Reason? {
   :refused(refusal.reason)
 }
 
-fn refused_photo_count(id: Str, offer: Offer, book: Ledger) -> Size {
+// If a live home has too few photos only because some files aren't whole, they count as missing,
+// since they may be half copied. Returns what to tell the agent.
+pub fn photo_mistake(home: Home, book: Ledger, terms: Terms) -> Text? {
+  claim (result is not none) == awaits_whole_photos(home, book, terms)
+
+  :offered(offer) = home.source else return none
+  if book.confirmed(home.id) is none { return none }
+
+  usable = offer.photos.size - unusable_photo_count(home.id, offer, book)
+  if usable >= terms.min_photos { return none }
+
+  broken = offer.photos.filter(photo => book.verdict(home.id, photo.id) is some(:not_whole))
+  proof unrefused_photos_are_usable_or_broken(home.id, offer.photos, book)
+  if terms.shortfall(offer.details, usable + broken.size) is not none { return none }
+  "photo {broken[0].name} isn't a whole JPEG or PNG file"
+}
+
+proof fn unrefused_photos_are_usable_or_broken(id: Str, photos: [Photo], book: Ledger) {
+  claim photos.count(photo => book.verdict(id, photo.id) is not some(:refused(_)))
+    == photos.count(photo => book.verdict(id, photo.id) is not some(:refused(_) | :not_whole))
+      + photos.count(photo => book.verdict(id, photo.id) is some(:not_whole))
+
+  if photos.size > 0 {
+    unrefused_photos_are_usable_or_broken(id, photos[..photos.size - 1], book)
+  }
+}
+
+fn unusable_photo_count(id: Str, offer: Offer, book: Ledger) -> Size {
   claim result == offer.photos.size - usable_photos(id, offer, book).size
 
   verdicts = book.photos.get(id) else return 0
-  offer.photos.count(photo => verdicts.get(photo.id) is some(:refused(_)))
+  offer.photos.count(photo => verdicts.get(photo.id) is some(:refused(_) | :not_whole))
 }
 
 // Returns which of the bids, best first, get a slot. `taken` includes the slots of homes that are
@@ -327,7 +358,7 @@ fn progress(home: Home, book: Ledger, terms: Terms) -> Standing {
   claim is_next_step(result, home, book, terms)
 
   :offered(offer) = home.source else return :on_hold
-  if not home.is_settled { return :on_hold }
+  if not home.is_settled or photo_mistake(home, book, terms) is not none { return :on_hold }
 
   photos = chosen_photos(home.id, offer, book, terms)
   if book.confirmed(home.id) is some(shown) and shown.version == offer.version(photos) {
@@ -342,7 +373,8 @@ fn progress(home: Home, book: Ledger, terms: Terms) -> Standing {
 pub fn chosen_photos(id: Str, offer: Offer, book: Ledger, terms: Terms) -> List<Photo> {
   claim result == due_photos(id, offer, book, terms)
 
-  var photos = offer.photos.filter(photo => book.verdict(id, photo.id) is not some(:refused(_)))
+  var photos =
+    offer.photos.filter(photo => book.verdict(id, photo.id) is not some(:refused(_) | :not_whole))
   if terms.max_photos is some(limit) { photos.truncate(limit) }
   photos
 }

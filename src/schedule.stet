@@ -1,7 +1,7 @@
 // Decides which call to make to a portal next, and records how each one ended. Times are measured
 // from the start of this run.
 import backoff
-import ./advert { Photo, Terms }
+import ./advert { Advert, Photo, Terms }
 import ./ledger { Answer, Ledger, Publication, Shown, Withdrawal }
 import ./plan { Home, Placement }
 
@@ -29,13 +29,14 @@ pub type Outcome =
   | refused(Text)                // It would be refused again.
   | failed(Text)                 // It had no effect, but may work later.
   | unavailable(Text, Duration)  // The same, for any call to this portal, and for at least so long.
+  | not_whole                    // The photo wasn't sent, since its file isn't a whole picture.
   | unknown(Text)                // It may have had its effect, or may yet.
 
 table answer_in(outcome: Outcome) -> Answer {
-  :accepted                        => :accepted
-  :refused(reason)                 => :refused(reason)
-  :failed(_) or :unavailable(_, _) => :not_done
-  :unknown(_)                      => :unknown
+  :accepted                                      => :accepted
+  :refused(reason)                               => :refused(reason)
+  :failed(_) or :unavailable(_, _) or :not_whole => :not_done
+  :unknown(_)                                    => :unknown
 }
 
 // A wait before the next try.
@@ -231,12 +232,12 @@ pub fn Schedule.start_next(edit self, placements: [Placement], now: Duration) ->
   if now < @portal_rest.until or @running.size >= max_calls { return none }
   job = if placements.any(placement => @awaits_withdrawal(placement, now)) {
     Job.withdraw(try @begin_withdrawal(placements, now))
-  } else if @running.count(other => other is not :withdraw(_)) >= max_calls - 1 {
-    if not @running.any(other => other is :upload(_)) { return none }
-    urgent = placements.filter(placement => placement.takes_street_down(@book))
-    Job.publish(try @begin_publication(urgent, now))
-  } else if @begin_publication(placements, now) is some(publication) {
+  } else if @next_advert(placements, now) is some((home, ad)) {
+    publication = @book.begin_publication(home, ad, @terms)
+      else panic("the plan only publishes a home that has room and accepted photos")
     Job.publish(publication)
+  } else if @has_one_call_left() {
+    return none
   } else {
     Job.upload(try @next_upload(placements, now))
   }
@@ -264,14 +265,40 @@ fn Schedule.begin_withdrawal(edit self, placements: [Placement], now: Duration) 
   @book.begin_withdrawal(next.home, @late_limit, now)
 }
 
-fn Schedule.begin_publication(edit self, placements: [Placement], now: Duration) -> Publication? {
-  for Placement { home, standing } in placements {
-    if standing is :needs_publishing(ad)
-        and @is_rested(home, @advert_rests, now)
-        and not @is_busy(home) {
-      return @book.begin_publication(home, ad, @terms)
-        else panic("the plan only publishes a home that has room and accepted photos")
+fn Schedule.has_one_call_left(self) -> Bool {
+  @running.count(job => job is not :withdraw(_)) >= max_calls - 1
+}
+
+fn Schedule.next_advert(self, placements: [Placement], now: Duration) -> (Text, Advert)? {
+  claim if result is some((home, ad)) {
+    any ready in placements {
+      @may_publish(ready, now) and ready.home == home and ready.standing == :needs_publishing(ad)
     }
+  }
+
+  claim if not @has_one_call_left() {
+    if placements.find_where(placement => @may_publish(placement, now)) is some(first) {
+      result is some((home, ad))
+        and placements[first].home == home
+        and placements[first].standing == :needs_publishing(ad)
+    } else {
+      result is none
+    }
+  }
+
+  claim if (any job in @running { job is :upload(_) })
+      and any ready in placements { @may_publish(ready, now) and ready.takes_street_down(@book) } {
+    result is not none
+  }
+
+  is_last_call = @has_one_call_left()
+  if is_last_call and not @running.any(job => job is :upload(_)) { return none }
+
+  for placement in placements {
+    :needs_publishing(ad) = placement.standing else continue
+    if is_last_call and not placement.takes_street_down(@book) { continue }
+    home = placement.home
+    if @is_rested(home, @advert_rests, now) and not @is_busy(home) { return (home, ad) }
   }
 
   none
@@ -354,7 +381,7 @@ pub fn Schedule.finish(edit self, job: Job, outcome: Outcome, now: Duration) {
         == if job is :upload(sent)
             and sent.home == home
             and sent.photo.id == id
-            and outcome is :accepted | :refused(_) {
+            and outcome is :accepted | :refused(_) | :not_whole {
               outcome is :accepted
             } else {
               (old @book).has_accepted(home, id)
@@ -392,7 +419,7 @@ pub fn Schedule.finish(edit self, job: Job, outcome: Outcome, now: Duration) {
     @book.slots.has(home)
       or (job.home() == home and match job {
         :withdraw(sent) => sent.is_final and outcome is :accepted
-        :publish(_) => outcome is :refused(_) | :failed(_) | :unavailable(_, _)
+        :publish(_) => outcome is :refused(_) | :failed(_) | :unavailable(_, _) | :not_whole
           and was.shown is none
           and was.open_calls == 1
         :upload(_) => false
@@ -402,10 +429,11 @@ pub fn Schedule.finish(edit self, job: Job, outcome: Outcome, now: Duration) {
   _ = @running.remove(@running.find(job) else panic("only a running job finishes"))
   answer = answer_in(outcome)
   match job {
-    :upload(Upload { home, photo }) => match answer {
+    :upload(Upload { home, photo }) => match outcome {
       :accepted => @book.record_photo(home, photo.id, :accepted)
       :refused(reason) => @book.record_photo(home, photo.id, :refused(reason))
-      :not_done | :unknown => {}
+      :not_whole => @book.record_photo(home, photo.id, :not_whole)
+      :failed(_) | :unavailable(_, _) | :unknown(_) => {}
     }
     :publish(publication) => @book.finish_publication(publication, answer, now)
     :withdraw(withdrawal) => @book.finish_withdrawal(withdrawal, answer, now)
@@ -418,7 +446,7 @@ pub fn Schedule.finish(edit self, job: Job, outcome: Outcome, now: Duration) {
 
   @portal_rest.failures = 0
   home = job.home()
-  match (job, answer) {
+  match (job, outcome) {
     (:withdraw(sent), :accepted) if sent.is_final => {
       @withdrawal_rests.swap_remove(home)
       @advert_rests.swap_remove(home)
@@ -431,7 +459,7 @@ pub fn Schedule.finish(edit self, job: Job, outcome: Outcome, now: Duration) {
       @withdrawal_rests.get_or_insert(home, Rest {}).lengthen(now, longest_urgent_retry)
     (:publish(_), :accepted | :refused(_)) => @advert_rests.swap_remove(home)
     (:publish(_), _) => @advert_rests.get_or_insert(home, Rest {}).lengthen(now, longest_retry)
-    (:upload(_), :accepted | :refused(_)) => @upload_rests.swap_remove(home)
+    (:upload(_), :accepted | :refused(_) | :not_whole) => @upload_rests.swap_remove(home)
     (:upload(_), _) => @upload_rests.get_or_insert(home, Rest {}).lengthen(now, longest_retry)
   }
 }

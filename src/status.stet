@@ -18,7 +18,13 @@ pub fn report(homes: [Home], portals: [PortalView], only: Str?, date: Moment) ->
     for i, placement in plan.place(homes, book, portal.terms, date) {
       if only is some(id) and id != placement.home { continue }
       source: Source = homes.get(i)?.source else :unavailable(:removed)
-      rows.push([placement.home, portal.name, describe(placement, source, portal.state)])
+      hold: Reason? = if homes.get(i) is some(home) {
+        reason_to_hold(home, book, portal.terms)
+      } else {
+        none
+      }
+
+      rows.push([placement.home, portal.name, describe(placement, hold, portal.state)])
       for note in photo_notes(placement.home, source, book) {
         rows.push([placement.home, portal.name, note])
       }
@@ -34,7 +40,12 @@ pub fn report(homes: [Home], portals: [PortalView], only: Str?, date: Moment) ->
   if only is none { "{summary}\n{lines}" } else { lines }
 }
 
-fn describe(placement: Placement, source: Source, state: PortalState) -> Text {
+fn reason_to_hold(home: Home, book: Ledger, terms: Terms) -> Reason? {
+  if home.source is :unavailable(reason) { return reason }
+  :unreadable(try plan.photo_mistake(home, book, terms))
+}
+
+fn describe(placement: Placement, hold: Reason?, state: PortalState) -> Text {
   // An agent is told that a home is live exactly if the portal confirmed it, and at what price.
   claim if state.ledger.confirmed(placement.home) is some(shown) {
     result.starts_with("live at {shown.price.with_commas()}")
@@ -58,7 +69,7 @@ fn describe(placement: Placement, source: Source, state: PortalState) -> Text {
     :live => return presence
     :needs_photos(photos) => "{photos.size.with_noun("photo", "photos")} to upload"
     :needs_publishing(ad) => "to be published at {ad.details.price.with_commas()}"
-    :on_hold if source is :unavailable(reason) => "left as it is, because {explain(reason)}"
+    :on_hold if hold is some(reason) => "left as it is, because {explain(reason)}"
     :on_hold => "being edited"
     :left_out(reason) if book.slots.has(home) => "to be withdrawn, because {explain(reason)}"
     :left_out(reason) => explain(reason)
@@ -101,7 +112,12 @@ table requirement(shortfall: Shortfall) -> Text {
 fn photo_notes(home: Str, source: Source, book: Ledger) -> List<Text> {
   :offered(offer) = source else return []
   offer.photos.filter_map(photo => {
-    :refused(why) = try book.verdict(home, photo.id) else return none
+    why: Str = match try book.verdict(home, photo.id) {
+      :accepted => return none
+      :refused(reason) => reason
+      :not_whole => "it isn't a whole JPEG or PNG file"
+    }
+
     "photo {photo.name} was refused ({why})"
   })
 }

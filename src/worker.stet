@@ -5,6 +5,7 @@ import ./api { Api }
 import ./catalog { Catalog }
 import ./config { Portal }
 import ./couriers { Order, Report }
+import ./entitlement { awaits_whole_photos }
 import ./plan { Home, Placement }
 import ./saved { PortalState }
 import ./schedule { Job, Outcome, Schedule }
@@ -182,7 +183,42 @@ fn Worker.mistakes(self) -> Map<Text, Text> {
     if home.source is :unavailable(:unreadable(_)) { result.has(home.id) }
   }
 
-  @catalog.mistakes()
+  claim every desk in @desks {
+    every home in @catalog.homes {
+      if awaits_whole_photos(home, desk.schedule.book, desk.schedule.terms) { result.has(home.id) }
+    }
+  }
+
+  var mistakes = @catalog.mistakes()
+  for at, desk in @desks {
+    invariant every home in @catalog.homes {
+      if home.source is :unavailable(:unreadable(_)) { mistakes.has(home.id) }
+    }
+
+    invariant every done in @desks[..at] {
+      every home in @catalog.homes {
+        if awaits_whole_photos(home, done.schedule.book, done.schedule.terms) {
+          mistakes.has(home.id)
+        }
+      }
+    }
+
+    desk.add_photo_mistakes(@catalog.homes, edit mistakes)
+  }
+
+  mistakes
+}
+
+fn Desk.add_photo_mistakes(self, homes: [Home], edit mistakes: Map<Text, Text>) {
+  claim every id, _ in old mistakes { mistakes.has(id) }
+  claim every home in homes {
+    if awaits_whole_photos(home, @schedule.book, @schedule.terms) { mistakes.has(home.id) }
+  }
+
+  for home in homes {
+    why = plan.photo_mistake(home, @schedule.book, @schedule.terms) else continue
+    mistakes[home.id] = why
+  }
 }
 
 // An empty plan says nothing if there's been news since it was made.
@@ -373,7 +409,7 @@ fn Desk.finish(edit self, job: Job, outcome: Outcome, now: Duration) {
 
   @outage = if outcome is :unavailable(why, _) { why } else { none }
   match outcome {
-    :accepted | :refused(_) => @troubles.swap_remove(job.home())
+    :accepted | :refused(_) | :not_whole => @troubles.swap_remove(job.home())
     :failed(why) | :unknown(why) => @troubles[job.home()] = why
     :unavailable(_, _) => {}
   }
@@ -392,6 +428,7 @@ fn log_outcome(portal: Str, job: Job, outcome: Outcome) {
   ending: LogLine = match outcome {
     :accepted => "confirmed"
     :refused(why) => "refused: {why}"
+    :not_whole => "refused: it isn't a whole JPEG or PNG file"
     :failed(why) | :unavailable(why, _) => "not done: {why}"
     :unknown(why) => "unconfirmed: {why}"
   }
