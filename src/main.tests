@@ -1192,6 +1192,18 @@ test "a half-copied photo keeps up neither a hidden street nor a home that misse
   })
 }
 
+test "while listings/ can't be read, no grace begins, but one that has begun runs out" {
+  has_begun = each(true, false)
+  with_barn_live(() => {
+    save_portals([("north", `"slots": 1, "grace_seconds": 10`)])
+    if has_begun { spoil("barn", :odd_status) }
+    _ = start_worker()
+    main_host().edit_disk(disk => disk.denied.push("agency/listings"))
+    wait(20s)
+    expect Peers.showing("north").contains("barn") == not has_begun
+  })
+}
+
 // The fake portals check the slots, the photos and the address at every call of the next tests.
 
 test "whatever fails, a sale and a price change get through" {
@@ -1221,6 +1233,25 @@ test "whatever fails as a home goes live, it's gone once it's sold" {
     save_home("barn", Sheet { status: "sold" })
     sync()
     expect Peers.showing("north") == "flat at 100"
+  })
+}
+
+test "whatever fails, a hidden street goes, and a grace that has begun isn't put off" {
+  set_time_limit(120s)
+  with_north(2, () => {
+    for id in ["barn", "flat"] { save_home(id) }
+    sync()
+    spoil("barn", :odd_status)
+    _ = run_command("sync agency")
+    wait(450s)
+
+    save_home("flat", Sheet { price: 0, is_hidden: true })
+
+    // To the next run, a date that was set back looks just as if less time had passed.
+    _ = simulate(except: [:clock_jump], () => run_command("sync agency --within 3s"))
+    wait(450s)
+    expect run_command("sync agency").exit_code == 1
+    expect Peers.showing("north") == ""
   })
 }
 

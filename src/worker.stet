@@ -6,6 +6,7 @@ import ./catalog { Catalog }
 import ./config { Portal }
 import ./couriers { Order, Report }
 import ./entitlement { awaits_whole_photos }
+import ./ledger { Ledger }
 import ./plan { Home, Placement }
 import ./saved { PortalState }
 import ./schedule { Job, Outcome, Schedule }
@@ -258,11 +259,28 @@ fn Worker.save_changes(edit self) {
   }
 }
 
+// If the home has a slot and its essentials can't be read, its grace has begun, and not afresh.
+spec fn is_counted(home: Home, earlier: Ledger, book: Ledger, date: Moment) -> Bool {
+  was = earlier.slots.get(home.id) else return true
+  home.essentials.are_readable()
+    or book.slots.get(home.id)?.unreadable_since == min(was.unreadable_since else date, date)
+}
+
 fn Desk.note_listings(edit self, homes: [Home], date: Moment) {
+  proved require plan.is_ranked(homes)
   claim @news == old @news and @date == date
+  claim every home in homes { is_counted(home, (old @schedule).book, @schedule.book, date) }
 
   @date = date
-  for home in homes {
+  for at, home in homes {
+    invariant every later in at..homes.size {
+      @schedule.book.slots.get(homes[later].id) == (old @schedule).book.slots.get(homes[later].id)
+    }
+
+    invariant every done in 0..at {
+      is_counted(homes[done], (old @schedule).book, @schedule.book, date)
+    }
+
     if @schedule.note_listing(home, date) { @is_saved = false }
   }
 }

@@ -33,3 +33,17 @@ finally:
     worker.kill()
 
 assert all(portal.broken_rules == [] for portal in portals.values())
+
+# Every listing is damaged at once. They're all named, and withdrawn only when there's no grace left.
+worker.wait()
+subprocess.run([PROGRAM, "sync", "agency"], check=True, stderr=subprocess.DEVNULL)
+for number in range(3000):
+    save_home(f"home-{number}", status="Sold")
+result = subprocess.run([PROGRAM, "sync", "agency"], capture_output=True, text=True)
+assert result.returncode == 1 and result.stderr.count("its listing can't be read") == 3000
+assert all_show(range(2750, 2950))
+
+with open("agency/portals.json", "rb") as file:
+    save("portals.json", file.read().replace(b'"slots"', b'"grace_seconds": 0, "slots"'))
+assert subprocess.run([PROGRAM, "sync", "agency"], stderr=subprocess.DEVNULL).returncode == 1
+assert all_show([])
