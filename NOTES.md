@@ -1,15 +1,8 @@
 # Notes
 
 ## Open questions about the spec
-1. **What if the town's name looks like an address?** A part of the street that's just the town is no secret, but a hidden number and road are never sent. Here the second wins, so a town with a number followed by words, such as `12 Mill Lane` or `29 Palms`, holds the home back if the street repeats it. One that ends with its number, such as `Dublin 4`, is public, though `Mühlstraße 5` typed as the town looks the same.
-2. **Should a live home stay up while its listing can't be read?** It does, so that a typing mistake doesn't cost it its slot. But so does one whose sale is saved as `"Sold"`, with a stray comma or not in UTF-8, and one whose address is hidden in the same save as a mistake. A mistake followed by a restart also calls off a withdrawal that's still waiting. Only `status` shows any of this, and `sync` exits with 0. The alternatives are to withdraw such a home after some minutes, or to have `sync` exit with 1.
-3. **Should hiding a live home's address wait for its new photos?** It does, so the portal shows the street for as long as an upload keeps failing. The alternative is to withdraw the home at once, which may cost it its slot.
-4. **How much of an address is a mention?** README.md lists what gets through, such as `On Broadway` for `12 Broadway`. Catching more would hold more innocent homes back. Already a county that's typed in the street can't be named, and `bedroom 2, the view` mentions `2 The Green`.
-5. **May a portal be able to guess a file's name?** A home's REF is a hash of that name, with no secret in it, so a portal that tries `12-mill-lane` can confirm it. A secret key would stop that, but every live advert would have to be withdrawn and sent again. Until then, don't name a hidden home's file after its address.
-6. **Should a home whose calls keep failing give up its turn?** It doesn't, so a paid slot stays empty for as long as the portal answers that home with, say, a 403. The alternative is to pass it over after some time.
-7. **Is a portal with a new `url` the same portal?** It's taken to be. If it isn't, `status` calls homes live that it has never had, and sold ones stay up at the old one. The alternative is to refuse a new `url` while the portal holds homes.
-8. **Should a half-copied photo cost a live home its slot?** It does if the copy pauses, or a worker starts during it, and the home has too few other photos. The alternative is to treat it as a missing photo, which leaves the home as it is.
-9. **Should `late_seconds` count across restarts?** It doesn't, so that a wrong date can't free a slot early. So after an unconfirmed call, no number of `sync` runs will finish if `--within` is shorter than that.
+1. **Should a home be withdrawn if the advert that hides its street can't get through?** It isn't, since an advert that needs no upload is sent like any other. So the street stays up for `late_seconds` after an unconfirmed call, and for as long as the portal answers that advert with, say, a 403. Withdrawing the home would be quicker, but may cost it its slot.
+2. **Should `sync` name a home that isn't live, and has too few whole photos?** It doesn't, and exits with 0, since such files count as missing only for a live home. `status` shows them.
 
 ## Rules that must always hold
 1. A portal never holds more of our homes than we have slots. A publication counts from the moment that it may have been sent, even if the answer is lost or the worker is killed.
@@ -29,18 +22,21 @@
 - Portals speak the HTTP interface in README.md. One that doesn't needs an adapter.
 - If a portal refuses a change to a live home, the home is withdrawn from it, since it would otherwise keep an old price, or an address that's now hidden.
 - A withdrawal that failed doesn't block other work between its tries. It's tried again every 10 seconds or so, ahead of all but the withdrawals that haven't been tried or have been due for longer.
-- Listings are looked at every second, and a replaced photo is noticed within about ten. Edits are acted on after 2 quiet seconds, or after 30 if they don't stop. A sale doesn't wait.
+- Listings are looked at every second, and a replaced photo is noticed within about ten. Edits are acted on after 2 quiet seconds, or after 30 if they don't stop, and a photo's file that's still growing counts as being edited. A sale doesn't wait.
 - Behind its withdrawals, a portal's waiting adverts go before its uploads, and each kind goes best home first. One of a portal's four calls at a time is kept for withdrawals. An advert that takes a street down may use it too, if uploads are in its way, and it interrupts its own home's uploads, which it doesn't need.
 - A change to a live home waits for its new photos, unless it hides a street that the portal may be showing.
 - Once a worker has read `is_hidden` as true, that stands until it's read as false, through later mistakes and restarts.
 - An advert in an older record is taken to show its street, until a worker starts while the listing is hidden and gives that very advert.
-- After an unconfirmed publication or withdrawal, the home keeps its slot and isn't published for `late_seconds`. A withdrawal is still sent at once, and repeated after that time. A restart starts the time again.
-- A call times out after 20 seconds, and an upload after 2 minutes. A failed upload or publication is tried again for ever, at most 5 minutes apart, and its home keeps its turn for the slot meanwhile. A failed upload doesn't delay an advert that can do without it.
+- After an unconfirmed publication or withdrawal, the home keeps its slot and isn't published for `late_seconds`. A withdrawal is still sent at once, and repeated after that time. A restart starts the time again, so that a wrong date can't free a slot early.
+- A call times out after 20 seconds, and an upload after 2 minutes. A failed upload or publication is tried again for ever, at most 5 minutes apart, and its home keeps its turn for the slot meanwhile, even if that leaves a paid slot empty. A failed upload doesn't delay an advert that can do without it.
 - A portal that's down is tried every 10 seconds or so, or when its Retry-After says, up to a day.
 - A refused advert isn't sent again until it changes. A refused photo is left out until its file changes, and the home still goes live if it has enough others. Both are forgotten once a worker sees the home off the market.
 - A file that isn't a whole JPEG or PNG counts as a refused photo. But where a home that's confirmed as live has too few photos only because of such files, they count as missing: the home is left as it is, with its rank, and `sync` names it. `status` shows that once a worker has tried the files.
 - All photos lose their metadata, apart from color profiles, pixel density and a JPEG's orientation.
-- A hidden address hides the postcode too. If the title, description or town mentions either, the home is kept off every portal. Portals never see the names of files.
+- A hidden address hides the postcode too. If the title, description or town mentions either, the home is kept off every portal.
+- Portals never see the names of files. But a home's REF is a hash of its file's name, with no secret in it, so a portal can confirm a guess.
+- README.md says what counts as a mention, and what gets through. Some innocent homes are held back: a county that's typed in the street can't be named, and `bedroom 2, the view` mentions `2 The Green`.
+- A town with a number followed by words, such as `29 Palms`, holds the home back if its hidden street repeats it. One that ends with its number, such as `Dublin 4` or even `Mühlstraße 5`, is public.
 - A hidden street's parts count both with and without its line breaks, so `12 Mill` mentions a street that has `12` on one line and `Mill Lane` on the next. A number counts even if it's joined to the word before it, as in `No12`.
 - Spacing doesn't matter to a mention, so `sea view` mentions a house called `Seaview`. It does matter between two digits, and in a phrase with under three letters: `1.2 acre` doesn't mention `12 Acre Lane`, nor does `1st` mention `1 St John's Road`. A postcode counts with one gap anywhere in it, even if it's all digits.
 - A number just before the town in a hidden street is secret together with it, so `12 Ely` mentions `Rose Cottage, 12, Ely`.
@@ -50,8 +46,9 @@
 - Further bad saves don't put off the end of a grace. But a running worker gives a file that has just been saved 2 seconds, even with no grace, since it may be half written.
 - If a sale's withdrawal is still waiting when its status becomes unreadable and the worker restarts, the home is left until its grace ends.
 - A listing is UTF-8, and means the same with a byte order mark as without one.
-- Deleting a listing's file withdraws the home, and renaming it makes a new one. If listings/ itself goes missing, a running worker withdraws nothing for that.
+- Deleting a listing's file withdraws the home, and renaming it makes a new one. If listings/ itself goes missing, a running worker withdraws nothing for that, though a grace that has begun still runs out.
 - A home that stops meeting a portal's terms is withdrawn. If `slots` is lowered, the worst live homes are withdrawn, and one whose listing can't be read counts as the worst.
+- A portal with a new `url` is the same portal, and keeps its record.
 - The worker won't start if a portal that still holds homes is missing from portals.json. Set its `slots` to 0 first.
 - The worker exits if it can't save its state, so run it under something that restarts it.
 - `status` reads the listings as they are now, and the worker's record as it was up to a second ago.

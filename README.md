@@ -48,13 +48,15 @@ listings/barn.json:
 
 `status` is `for_sale`, `under_offer`, `sold`, `withdrawn` or `draft`, and only the first two are advertised. `description`, `bedrooms`, `postcode`, `photos` and `priority` (0) may be left out. A free slot goes to the highest priority, then to a home that isn't under offer, then to the highest price.
 
-A live home whose listing has a mistake or a missing photo is left as it is. But it's withdrawn once its `status` or its `is_hidden` has been unreadable for the portal's `grace_seconds`. That's counted from when a worker first saw the trouble, through further bad saves, restarts and separate runs of `sync`, until a worker reads both fields again.
+A live home whose listing has a mistake or a missing photo is left as it is, and so is one that has too few photos only because some files aren't whole pictures. But a home is withdrawn once its `status` or its `is_hidden` has been unreadable for the portal's `grace_seconds`. That's counted from when a worker first saw the trouble, through further bad saves, restarts and separate runs of `sync`, until a worker reads both fields again.
 
 Once a listing is JSON and its `is_hidden` is true, any advert that was sent with the street goes, confirmed or not, after the usual quiet seconds and with no grace. If the new advert needs no upload, it's sent. Otherwise, or if the listing has a mistake or a missing photo, the home is withdrawn, and then competes for a slot like any other.
 
 A home whose address is hidden is kept off every portal if its title, description or town *mentions* the address. That means having the postcode, the street or one of the street's parts, as whole words, in any case and with any accents, punctuation or spacing, so `Kings Road` mentions `King's Road`. In a script such as Chinese or Thai, it counts anywhere in a sentence. Commas and line breaks divide the parts, and a number that's followed by words also counts as the start of one. So `Rose Cottage 12 Mill Lane` is mentioned by `12 Mill Lane`, by `Mill Lane` without the number, and by `12 Mill`, but not by `rose` or `12` alone. Where a street has several parts, one that's just the town's name is no secret.
 
 The check doesn't catch a misspelling, a paraphrase, `Mill Ln` without its number, or a house number in a picture. It misses a one-word road unless its whole number is right beside it, so `On Broadway` and `12 Broadway` both get through for `12-14 Broadway`, and `Mühlstraße Nr. 5` does for `Mühlstraße 5`. It also misses `Rose Cottage` on its own in that example, so put a comma after a house's name, and after the road if more follows it, and keep the postcode in its own field.
+
+**Don't name a hidden home's file after its address.** A portal knows each home by a hash of that name, so it could confirm a guess such as `12-mill-lane`.
 
 portals.json:
 
@@ -74,6 +76,10 @@ portals.json:
 | `takes_under_offer` | true | |
 | `late_seconds` | 60 | How long a call that got no clear answer may still take effect there |
 | `grace_seconds` | 900 | How long a live home stays up while its `status` or `is_hidden` can't be read. 0 gives no grace |
+
+**Don't point a portal's `url` at a different portal.** The record goes with the name, so `status` would call homes live that the new portal has never had, and sold ones would stay up at the old one. Empty the old portal by setting its `slots` to 0, and give the new one its own name.
+
+**Don't set `--within` below a portal's `late_seconds`.** Each run starts that time again, so after an unconfirmed call, no such `sync` would ever finish.
 
 ## What a portal has to do
 
@@ -97,7 +103,8 @@ The slot limit holds as long as the portal keeps to `late_seconds`, and nobody e
 
 **Who gets a slot**
 - Homes are planned in the order of the ranking in NOTES.md. A home without a slot is offered one exactly if it's on the market, meets the portal's terms, hasn't had that same advert refused, and better such homes don't use up the free slots. So none is passed over, and no free slot is held back. An eligible home keeps the slot that it has, unless the limit was lowered, or its street is now hidden and its new advert needs an upload.
-- Unless its file is being edited or can't be read, such a home is live, or its missing photos or its advert are planned. Whenever the worker picks calls, it starts all that can start, and adverts go before uploads, each in the plan's order. How long other work pauses after a failure, and that the worker comes back to pick again and its calls get made, are only tested. So is that a plan which is used again between photos still has the same awards.
+- A live home that has too few photos only because some were found not to be whole keeps its slot, and nothing is planned for it, unless the limit was lowered or its street is now hidden. Telling such a file from a whole one, and recording that, are only tested.
+- Unless its file is being edited, an eligible home that has or is offered a slot is live, or its missing photos or its advert are planned. Whenever the worker picks calls, it starts all that can start, and adverts go before uploads, each in the plan's order. How long other work pauses after a failure, and that the worker comes back to pick again and its calls get made, are only tested. So is that a plan which is used again between photos still has the same awards.
 
 **Photos**
 - No advert can be sent until each of its photos is recorded as accepted, and there are as many as the portal requires. The request has just that advert's details and photos.
@@ -106,15 +113,18 @@ The slot limit holds as long as the portal keeps to `late_seconds`, and nobody e
 **Sales and withdrawals**
 - A listing that's JSON in UTF-8, and whose one status is `sold`, `withdrawn` or `draft`, is read as off the market, whatever else is wrong with it. No advert is sent with a status other than `for_sale` or `under_offer`.
 - While a worker's latest reading of a home is that it's off the market or gives away its hidden address, or its file has stayed away, every plan that calls are picked from has no advert or photo for it, and withdraws it if it has a slot. A later typing mistake doesn't replace that reading, unless the worker restarts. Noticing that a file has changed and reading it again, and interrupting the calls that are under way, are only tested.
+- A home whose status or `is_hidden` can't be read is planned for withdrawal once the date in its record is `grace_seconds` old, or two seconds if that's more and it's being edited. That date is set whenever a worker takes in such a reading, nothing moves it later, and while the home has its slot, only reading both fields clears it. Saving the date at once, and reading the clock at each scan, are only tested.
 - No upload or publication starts on a portal while a withdrawal that its plan calls for is waiting, unless that has been tried and is pausing before its next try. That pause is ten seconds at most, or if the try was confirmed, until an earlier unconfirmed call's time is up. Of the withdrawals that can start, the one that has been due for longest goes first.
 
 **Hidden addresses**
 - The details made from a listing with a hidden address have no street or postcode, and they're sent only if a last reading of the listing's file gave the same details. A valid listing whose words are found to mention its hidden address is read as giving it away.
+- The record counts a street as shown from the moment that its advert may be sent. Where it does, and the address is now hidden and the edits have settled, the plan withdraws the home or sends an advert without the street, unless that advert is the one that's confirmed. It never plans an upload first, or leaves the home as it is for a mistake. Other homes' uploads can't use up the call that such an advert needs.
+- In a listing that's JSON, `status` and `is_hidden` are each read whatever is wrong with the other fields. Interrupting the home's own uploads, and remembering `is_hidden` across a restart, are only tested.
 - Finding the address in a title, a description or a town, and removing photos' metadata, are only tested. Neither can catch an address that's paraphrased, or visible in a picture.
 
 **What agents see**
 - `status` calls a home live only if the record says that the portal accepted its advert, and has no later call for it that's unconfirmed. The reasons that it gives, and its table, are only tested.
-- `sync` counts the portals as current only if the listings, as it last read them, call for no upload, advert or withdrawal. A live home whose listing can't be read calls for none. The exit codes are only tested.
+- `sync` counts the portals as current only if the listings, as it last read them, call for no upload, advert or withdrawal. It reports success only if, besides, none was read as having a mistake or a missing photo, and no live home is waiting for whole photos. Its messages, a mistake that follows a sale in the same run, and passing the answer on as the exit code, are only tested.
 
 Everything else is only tested, including that edits collapse, that any change to an advert is told apart from the one before, and that the portals end up right. The proofs don't rule out a panic: the worker checks at run time that a planned advert has its slot and its photos, and stops if it hasn't. The tests use fake portals that check the rules at each call, with lost and late calls, kills and power cuts. test/ runs the built program, with up to 3,000 homes.
 
