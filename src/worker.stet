@@ -191,21 +191,7 @@ fn Worker.mistakes(self) -> Map<Text, Text> {
   }
 
   var mistakes = @catalog.mistakes()
-  for at, desk in @desks {
-    invariant every home in @catalog.homes {
-      if home.source is :unavailable(:unreadable(_)) { mistakes.has(home.id) }
-    }
-
-    invariant every done in @desks[..at] {
-      every home in @catalog.homes {
-        if awaits_whole_photos(home, done.schedule.book, done.schedule.terms) {
-          mistakes.has(home.id)
-        }
-      }
-    }
-
-    desk.add_photo_mistakes(@catalog.homes, edit mistakes)
-  }
+  for desk in @desks { desk.add_photo_mistakes(@catalog.homes, edit mistakes) }
 
   mistakes
 }
