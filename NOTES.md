@@ -1,8 +1,7 @@
 # Notes
 
 ## Open questions about the spec
-1. **Should a home be withdrawn if the advert that hides its street can't get through?** It isn't, since an advert that needs no upload is sent like any other. So the street stays up for `late_seconds` after an unconfirmed call, and for as long as the portal answers that advert with, say, a 403. Withdrawing the home would be quicker, but may cost it its slot.
-2. **Should `sync` name a home that isn't live, and has too few whole photos?** It doesn't, and exits with 0, since such files count as missing only for a live home. `status` shows them.
+1. **Should a newcomer whose advert was refused be able to replace a home again?** A portal only judges an advert once there's a slot for it, so the live home has gone by then. The slot goes to the best eligible home, which may be the one that left. Each edit makes the refused home a newcomer again, so each can cost one more withdrawal.
 
 ## Rules that must always hold
 1. A portal never holds more of our homes than we have slots. A publication counts from the moment that it may have been sent, even if the answer is lost or the worker is killed.
@@ -14,10 +13,17 @@
 7. Only a home that's for sale or under offer is ever sent to a portal, however its listing was saved.
 8. A home whose status can't be read is withdrawn when its grace ends, however often the worker restarts.
 9. `sync` never exits with 0 while a mistake in a listing keeps a portal out of date.
-10. Taking down a street that's now hidden never waits for a photo, or for another field to be corrected.
+10. Taking down a street that's now hidden never waits for a photo, or for another field to be corrected. Nor does it wait for an advert that has failed, or for an unconfirmed call.
+11. No home is withdrawn for another before its stay is over, or before the newcomer's photos are accepted.
+12. One newcomer costs at most one home its slot, even when calls fail or the worker restarts.
+13. Once edits stop, swapping stops: homes never take turns in a slot.
 
 ## Other rules
-- A live home keeps its slot for as long as it's eligible, unless it's withdrawn to hide its street. A better home never pushes it out.
+- A live home keeps its slot for as long as it's eligible, unless it's withdrawn to hide its street, or is replaced on a portal that has `min_stay_seconds`.
+- A stay is counted by the machine's date, so setting that forward shortens it, and setting it back lengthens it. Its start is recorded even without `min_stay_seconds`. A home that has never been confirmed in its slot hasn't begun its stay, unless its record is from before stays were kept.
+- A swap can't be called off once its withdrawal may have reached the portal. That home is paired before any other, whoever's stay ends meanwhile, and counts as gone if its pair doesn't stand. A withdrawal that had no effect commits it to nothing.
+- Homes that are over a lowered limit when a swap's withdrawal starts still go, so that none of them inherits the newcomer's slot.
+- No pair is ready while a home that has had its stay is being edited and its file is unreadable or missing, since it may be half saved, and be the one to go.
 - The best home has the highest `priority`, then is for sale and not under offer, then has the highest price, and then comes first by the name of its file, byte by byte and without `.json`.
 - Portals speak the HTTP interface in README.md. One that doesn't needs an adapter.
 - If a portal refuses a change to a live home, the home is withdrawn from it, since it would otherwise keep an old price, or an address that's now hidden.
@@ -25,13 +31,14 @@
 - Listings are looked at every second, and a replaced photo is noticed within about ten. Edits are acted on after 2 quiet seconds, or after 30 if they don't stop, and a photo's file that's still growing counts as being edited. A sale doesn't wait.
 - Behind its withdrawals, a portal's waiting adverts go before its uploads, and each kind goes best home first. One of a portal's four calls at a time is kept for withdrawals. An advert that takes a street down may use it too, if uploads are in its way, and it interrupts its own home's uploads, which it doesn't need.
 - A change to a live home waits for its new photos, unless it hides a street that the portal may be showing.
+- An advert that takes a street down gets one try, which doesn't wait for an earlier advert's retry. It has failed if it's turned down or unconfirmed, or if the last reading of its file stops it from being sent. The withdrawal then stands through restarts, unless `is_hidden` is read as false. A call that's still under way is waited for.
 - Once a worker has read `is_hidden` as true, that stands until it's read as false, through later mistakes and restarts.
 - An advert in an older record is taken to show its street, until a worker starts while the listing is hidden and gives that very advert.
 - After an unconfirmed publication or withdrawal, the home keeps its slot and isn't published for `late_seconds`. A withdrawal is still sent at once, and repeated after that time. A restart starts the time again, so that a wrong date can't free a slot early.
 - A call times out after 20 seconds, and an upload after 2 minutes. A failed upload or publication is tried again for ever, at most 5 minutes apart, and its home keeps its turn for the slot meanwhile, even if that leaves a paid slot empty. A failed upload doesn't delay an advert that can do without it.
 - A portal that's down is tried every 10 seconds or so, or when its Retry-After says, up to a day.
 - A refused advert isn't sent again until it changes. A refused photo is left out until its file changes, and the home still goes live if it has enough others. Both are forgotten once a worker sees the home off the market.
-- A file that isn't a whole JPEG or PNG counts as a refused photo. But where a home that's confirmed as live has too few photos only because of such files, they count as missing: the home is left as it is, with its rank, and `sync` names it. `status` shows that once a worker has tried the files.
+- A file that isn't a whole JPEG or PNG counts as a refused photo. But where a home that's confirmed as live has too few photos only because of such files, they count as missing: the home is left as it is, with its rank, and `sync` names it. `status` shows that once a worker has tried the files. `sync` doesn't name a home that isn't live and has too few whole photos, and exits with 0.
 - All photos lose their metadata, apart from color profiles, pixel density and a JPEG's orientation.
 - A hidden address hides the postcode too. If the title, description or town mentions either, the home is kept off every portal.
 - Portals never see the names of files. But a home's REF is a hash of its file's name, with no secret in it, so a portal can confirm a guess.
@@ -46,9 +53,9 @@
 - Further bad saves don't put off the end of a grace. But a running worker gives a file that has just been saved 2 seconds, even with no grace, since it may be half written.
 - If a sale's withdrawal is still waiting when its status becomes unreadable and the worker restarts, the home is left until its grace ends.
 - A listing is UTF-8, and means the same with a byte order mark as without one.
-- Deleting a listing's file withdraws the home, and renaming it makes a new one. If listings/ itself goes missing, a running worker withdraws nothing for that, though a grace that has begun still runs out.
+- Deleting a listing's file withdraws the home, and renaming it makes a new one. If listings/ itself goes missing, a running worker withdraws nothing for that, though a grace or a stay that has begun still runs out.
 - A home that stops meeting a portal's terms is withdrawn. If `slots` is lowered, the worst live homes are withdrawn, and one whose listing can't be read counts as the worst.
 - A portal with a new `url` is the same portal, and keeps its record.
 - The worker won't start if a portal that still holds homes is missing from portals.json. Set its `slots` to 0 first.
 - The worker exits if it can't save its state, so run it under something that restarts it.
-- `status` reads the listings as they are now, and the worker's record as it was up to a second ago.
+- `status` and `queue` read the listings as they are now, and the worker's record as it was up to a second ago. They say what a worker that started now would do, so they take a call that's under way to be unconfirmed.
