@@ -68,7 +68,7 @@ pub spec fn is_stuck_with_its_street(home: Home, book: Ledger, terms: Terms) -> 
   home.is_settled
     and hides_address(home, book)
     and book.may_show_street(home.id)
-    and not is_advert_ready(home, book, terms)
+    and (book.has_hiding_failed(home.id) or not is_advert_ready(home, book, terms))
 }
 
 // Besides an eligible home, one that's being edited keeps its slot, and so does a live one whose

@@ -25,6 +25,8 @@ pub type Slot {
   pub readonly was_hidden: Bool = false,  // the last `is_hidden` that a worker could read
   // Whether an advert with the street may be up, or may yet land. An older record doesn't say.
   pub readonly may_show_street: Bool = true,
+  // Whether the advert that would take that street down has failed, or has had to wait out a doubt.
+  pub readonly has_hiding_failed: Bool = false,
 }
 
 // A file that isn't a whole picture is never sent, so that verdict isn't the portal's.
@@ -66,6 +68,11 @@ pub type Ledger {
   // Short of freeing its slot, there's no other way for a street to count as taken down.
   claim every method except [begin_publication, finish_publication, recognize] {
     every home, slot in @slots { slot.may_show_street == (old self).may_show_street(home) }
+  }
+
+  // No call gives that advert another try.
+  claim every method except [note_listing, fail_hiding] {
+    every home, slot in @slots { slot.has_hiding_failed == (old self).has_hiding_failed(home) }
   }
 
 pub Slot is Json { skip last_doubt }
@@ -142,6 +149,10 @@ pub fn Ledger.may_show_street(self, home: Str) -> Bool {
   @slots.get(home) is some(slot) and slot.may_show_street
 }
 
+pub fn Ledger.has_hiding_failed(self, home: Str) -> Bool {
+  @slots.get(home) is some(slot) and slot.has_hiding_failed
+}
+
 // Whether the home has a slot, with a call whose effect isn't known.
 pub spec fn Ledger.has_open_call(self, home: Str) -> Bool {
   @slots.get(home) is some(slot) and slot.open_calls > 0
@@ -177,6 +188,9 @@ pub fn Ledger.note_listing(edit self, home: Str, essentials: Essentials, date: M
       == (essentials.is_hidden == true or (was.was_hidden and essentials.is_hidden != false))
   }
 
+  claim @has_hiding_failed(home)
+    == ((old self).has_hiding_failed(home) and essentials.is_hidden != false)
+
   claim result == (@slots.get(home) != (old @slots).get(home))
 
   edit slot = @slots.get(home) else return false
@@ -186,7 +200,19 @@ pub fn Ledger.note_listing(edit self, home: Str, essentials: Essentials, date: M
   since = min(slot.unreadable_since else date, date)
   slot.unreadable_since = if essentials.are_readable() { none } else { since }
   slot.was_hidden = essentials.is_hidden else slot.was_hidden
+  if essentials.is_hidden == false { slot.has_hiding_failed = false }
   slot != was
+}
+
+// Gives up on taking the home's street down with an advert, if it may be up. Returns whether that's
+// news.
+pub fn Ledger.fail_hiding(edit self, home: Str) -> Bool {
+  claim every id: Text {
+    @has_hiding_failed(id)
+      == ((old self).has_hiding_failed(id) or (id == home and @may_show_street(id)))
+  }
+
+  @may_show_street(home) and not replace(edit @slots[home].has_hiding_failed, true)
 }
 
 // An older record's advert is known to have no street if it's this one, which has none. Returns

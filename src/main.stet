@@ -94,15 +94,12 @@ fn report_sync(summary: Summary) -> u8 {
 }
 
 fn show_status(agency: Path, setup: Config, home: Str?) -> u8 {
-  portals = setup.portals.map(portal => {
-    PortalView {
-      name: portal.name,
-      terms: portal.terms.value,
-      state: saved.load(agency, portal.name),
-    }
-  })
+  listings = Catalog.open(agency)
+  portals = setup.portals.map(
+    portal => PortalView.new(portal, saved.load(agency, portal.name), listings.homes)
+  )
 
-  report = status.report(Catalog.open(agency).homes, portals, home, Clock.now())
+  report = status.report(listings.homes, portals, home, Clock.now())
     else return io.report(1, "publisher: there's no such home")
   io.write_stdout(report)
   0

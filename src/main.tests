@@ -1115,6 +1115,87 @@ test "no home's uploads hold up the advert that takes a street down" {
   })
 }
 
+test "a home is withdrawn if the advert that takes its street down fails" {
+  with_barn_live(() => {
+    save_portals([("north", "\"slots\": 1, \"late_seconds\": {each(0, 60)}")])
+    _ = start_worker()
+    Peers.advert_status = each(403, 500)
+    save_home("barn", hidden_barn)
+    wait(3.5s)
+    expect Peers.showing("north") == ""
+
+    Peers.advert_status = none
+    wait(2m)
+    expect Peers.showing("north") == "barn at 100" and not Peers.shows_street("north")
+  })
+}
+
+test "that withdrawal stands through a restart, unless the address is made public again" {
+  is_hidden = each(true, false)
+  with_barn_live(() => {
+    set_peer("north", :status(403))
+    save_home("barn", hidden_barn)
+    _ = run_command("sync agency --within 500ms")
+    expect status_of("barn")
+      == "north live at 100: to be withdrawn, because its address is now hidden; "
+        + "the last try failed (status 403)"
+
+    set_peer("north", :ok)
+    save_home("barn", Sheet { priority: 1, price: 90, is_hidden })
+    sync()
+    expect Peers.take_events("north")
+      == (if is_hidden { "barn withdrawn, " } else { "" }) + "photo front, barn at 90"
+  })
+}
+
+test "a street waits neither for an unconfirmed call nor for an earlier advert's retry" {
+  (code, expected) = each((500, "barn withdrawn"), (403, "barn at 100"))
+  with_barn_live(() => {
+    Peers.advert_status = code
+    save_home("barn", Sheet { priority: 1, price: 90 })
+    process = start_worker()
+    wait(30s)
+    Peers.advert_status = none
+    save_home("barn", hidden_barn)
+    expect status_of("barn").contains("to be withdrawn, because its address is now hidden")
+      == (code == 500)
+    if each(true, false) {
+      process.signal(:kill)
+      _ = process.wait_for_exit(1s)
+      _ = start_command("run agency")
+    }
+
+    wait(3.5s)
+    expect Peers.take_events("north") == expected and not Peers.shows_street("north")
+  })
+}
+
+test "a home isn't withdrawn for a doubt that's over when its address is hidden" {
+  with_barn_live(() => {
+    Peers.advert_status = 500
+    save_home("barn", Sheet { priority: 1, price: 90 })
+    _ = start_worker()
+    Peers.advert_status = 403
+    wait(70s)
+    Peers.advert_status = none
+    save_home("barn", hidden_barn)
+    wait(3.5s)
+    expect Peers.take_events("north") == "barn at 100" and not Peers.shows_street("north")
+  })
+}
+
+test "a portal that's pausing or slow doesn't cost a home that hides its street the slot" {
+  response = each<PeerResponse>(:down, :status(401), :status(429), :slow(10s))
+  with_barn_live(() => {
+    set_peer("north", response)
+    save_home("barn", hidden_barn)
+    _ = start_worker()
+    set_peer("north", :ok, optional: true)
+    wait(15s)
+    expect Peers.take_events("north") == "barn at 100" and not Peers.shows_street("north")
+  })
+}
+
 test "a half-copied photo doesn't cost a live home its slot" {
   with_barn_live(() => {
     save_half_a_photo("front.jpg")

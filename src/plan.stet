@@ -175,7 +175,7 @@ pub fn place(homes: [Home], book: Ledger, terms: Terms, date: Moment) -> List<Pl
     if home.is_settled and book.may_show_street(home.id) and hides_address(home, book) {
       match result[i].standing {
         :left_out(_) => true
-        :needs_publishing(ad) => ad.details.street is none
+        :needs_publishing(ad) => ad.details.street is none and not book.has_hiding_failed(home.id)
         :live => home.source is :offered(offer) and offer.details.street is none
         :needs_photos(_) | :on_hold => false
       }
@@ -243,7 +243,7 @@ fn bid(home: Home, book: Ledger, terms: Terms, date: Moment) -> Bid {
   if has_slot and stays { bid_to_stay(home, book, terms) } else { :out(reason) }
 }
 
-// A street that's now hidden can't wait for an upload, or for the listing to be mended.
+// A street that's now hidden can't wait for an upload, a second try or the listing to be mended.
 fn bid_to_stay(home: Home, book: Ledger, terms: Terms) -> Bid {
   claim result
     == if is_stuck_with_its_street(home, book, terms) { :out(:now_hidden) } else { :keep }
@@ -255,7 +255,7 @@ fn bid_to_stay(home: Home, book: Ledger, terms: Terms) -> Bid {
   }
 
   if not (is_hidden and slot.may_show_street and home.is_settled) { return :keep }
-  if progress(home, book, terms) is :live | :needs_publishing(_) {
+  if not slot.has_hiding_failed and progress(home, book, terms) is :live | :needs_publishing(_) {
     :keep
   } else {
     :out(:now_hidden)

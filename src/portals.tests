@@ -27,6 +27,7 @@ pub shared type Portals {
   pub is_street_secret: Bool = false,
   pub upload_ms: Int = 0,
   pub takes_uploads: Bool = true,
+  pub advert_status: Int? = none,  // If it's set, adverts get this answer, and have no effect.
 }
 
 pub Portals is Peers {
@@ -44,6 +45,7 @@ pub Portals is Peers {
         ..site.upload(listing, id, request.body),
         delay_ms: @upload_ms,
       }
+      ["PUT", "listings", _] if @advert_status is some(status) => FakeResponse { status }
       ["PUT", "listings", listing] => site.publish(listing, request.body)
       ["DELETE", "listings", listing] => site.withdraw(listing)
       else => panic("that isn't a call that portals take")

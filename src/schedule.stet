@@ -426,6 +426,13 @@ pub fn Schedule.finish(edit self, job: Job, outcome: Outcome, now: Duration) {
       })
   }
 
+  // An advert gets one try at taking a street down, unless the whole portal is pausing.
+  claim if job is :publish(sent) and @book.may_show_street(sent.home) {
+    @book.has_hiding_failed(sent.home)
+      == ((old @book).has_hiding_failed(sent.home)
+        or (sent.advert.details.street is none and outcome is :failed(_) | :unknown(_)))
+  }
+
   _ = @running.remove(@running.find(job) else panic("only a running job finishes"))
   answer = answer_in(outcome)
   match job {
@@ -435,7 +442,12 @@ pub fn Schedule.finish(edit self, job: Job, outcome: Outcome, now: Duration) {
       :not_whole => @book.record_photo(home, photo.id, :not_whole)
       :failed(_) | :unavailable(_, _) | :unknown(_) => {}
     }
-    :publish(publication) => @book.finish_publication(publication, answer, now)
+    :publish(publication) => {
+      @book.finish_publication(publication, answer, now)
+      if publication.advert.details.street is none and outcome is :failed(_) | :unknown(_) {
+        _ = @book.fail_hiding(publication.home)
+      }
+    }
     :withdraw(withdrawal) => @book.finish_withdrawal(withdrawal, answer, now)
   }
 
@@ -466,7 +478,35 @@ pub fn Schedule.finish(edit self, job: Job, outcome: Outcome, now: Duration) {
 
 // Returns whether the ledger changed.
 pub fn Schedule.note_listing(edit self, home: Home, date: Moment) -> Bool {
+  // The advert that takes a street down doesn't inherit the wait of one that showed it.
+  if home.essentials.is_hidden == true and @book.slots.get(home.id) is some(slot) {
+    if slot.may_show_street and not slot.was_hidden { @advert_rests.swap_remove(home.id) }
+  }
+
   @book.note_listing(home.id, home.essentials, date)
+}
+
+// Gives up on each advert that would have to wait out a doubt to take a street down. Returns
+// whether the ledger changed.
+pub fn Schedule.note_doubts(edit self, homes: [Home], now: Duration) -> Bool {
+  var has_changed = false
+  for home in homes {
+    :offered(offer) = home.source else continue
+    if home.is_settled and offer.details.street is none and @is_in_doubt(home.id, now) {
+      if @book.fail_hiding(home.id) { has_changed = true }
+    }
+  }
+
+  has_changed
+}
+
+// A call that's under way is open too, but may yet be answered.
+fn Schedule.is_in_doubt(self, home: Str, now: Duration) -> Bool {
+  claim result == (@doubt_began(home) is some(began) and now < began + @late_limit)
+
+  slot = @book.slots.get(home) else return false
+  is_under_way = @running.any(job => job.home() == home and job is not :upload(_))
+  slot.open_calls > Int(is_under_way) and now < @book.doubt_ends(home, @late_limit)
 }
 
 // Fills in what an older record doesn't say of the home's advert. Returns whether the ledger

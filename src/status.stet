@@ -1,11 +1,21 @@
 // Tells agents where each home is live, or why it isn't.
 import unicode
 import ./advert { Offer, Shortfall, Terms }
+import ./config { Portal }
 import ./ledger { Ledger }
 import ./plan { Home, Placement, Reason, Source }
 import ./saved { PortalState }
+import ./schedule { Schedule }
 
 pub data PortalView { name: Text, terms: Terms, state: PortalState }
+
+// Sees the record as a worker that started now would.
+pub fn PortalView.new(portal: Portal, state: PortalState, homes: [Home]) -> PortalView {
+  terms = portal.terms.value
+  var started = Schedule.new(terms, Duration.from_seconds(portal.late_seconds), state.ledger)
+  _ = started.note_doubts(homes, 0s)
+  PortalView { name: portal.name, terms, state: PortalState { ..state, ledger: started.book } }
+}
 
 // Reports on every home, or only on the one that's named. Returns none if there's no such home.
 pub fn report(homes: [Home], portals: [PortalView], only: Str?, date: Moment) -> Text? {

@@ -92,6 +92,7 @@ fn start(agency: Path, portals: [Portal]) -> (io.Lock, Worker) {
     var desk = open_desk(agency, portal)
     desk.forget_unlisted(listings)
     desk.note_listings(listings.homes, Clock.now())
+    desk.note_doubts(listings.homes, 0s)
     for home in listings.homes {
       if desk.schedule.recognize(home) { desk.is_saved = false }
     }
@@ -220,7 +221,11 @@ fn Worker.scan(edit self) {
 
   // A grace that has begun runs out even while the folder can't be read.
   date = Clock.now()
-  for edit desk in @desks { desk.note_listings(@catalog.homes, date) }
+  now = @now()
+  for edit desk in @desks {
+    desk.note_listings(@catalog.homes, date)
+    desk.note_doubts(@catalog.homes, now)
+  }
 }
 
 fn Worker.read_listings(edit self) {
@@ -269,6 +274,12 @@ fn Desk.note_listings(edit self, homes: [Home], date: Moment) {
 
     if @schedule.note_listing(home, date) { @is_saved = false }
   }
+}
+
+fn Desk.note_doubts(edit self, homes: [Home], now: Duration) {
+  claim @news == old @news
+
+  if @schedule.note_doubts(homes, now) { @is_saved = false }
 }
 
 fn Desk.forget_unlisted(edit self, listings: Catalog) {
