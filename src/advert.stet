@@ -13,7 +13,8 @@ pub data Terms {
   max_description: Size? = none,  // in characters
   needs_street: Bool = false,
   takes_under_offer: Bool = true,
-  grace_seconds: Size = 900,  // how long a home stays up while its essentials can't be read
+  grace_seconds: Size = 900,       // how long a home stays up while its essentials can't be read
+  min_stay_seconds: Size? = none,  // Without it, no home is replaced by a better one.
 } where (max_photos else min_photos) >= min_photos, "max_photos is below min_photos"
 
 pub Terms is Json

@@ -13,6 +13,12 @@ pub type Answer = accepted | refused(Text) | not_done | unknown
 
 pub data Shown { version: Text, price: Int }
 
+// How long a home has been in its present slot.
+pub type Stay =
+  | not_begun      // The portal has never confirmed it there.
+  | since(Moment)  // when the portal first did
+  | over           // Its record is from before stays were kept.
+
 pub type Slot {
   pub readonly shown: Shown? = none,  // what the portal last confirmed
   pub readonly open_calls: Size = 0,  // the calls since then whose effect isn't known
@@ -27,6 +33,7 @@ pub type Slot {
   pub readonly may_show_street: Bool = true,
   // Whether the advert that would take that street down has failed, or has had to wait out a doubt.
   pub readonly has_hiding_failed: Bool = false,
+  pub readonly stay: Stay = :over,
 }
 
 // A file that isn't a whole picture is never sent, so that verdict isn't the portal's.
@@ -73,6 +80,12 @@ pub type Ledger {
   // No call gives that advert another try.
   claim every method except [note_listing, fail_hiding] {
     every home, slot in @slots { slot.has_hiding_failed == (old self).has_hiding_failed(home) }
+  }
+
+  // A home that takes a slot has all of its stay ahead of it, and only an advert's answer begins
+  // it.
+  claim every method except [finish_publication] {
+    every home, slot in @slots { slot.stay == ((old @slots).get(home)?.stay else :not_begun) }
   }
 
 pub Slot is Json { skip last_doubt }
@@ -151,6 +164,15 @@ pub fn Ledger.may_show_street(self, home: Str) -> Bool {
 
 pub fn Ledger.has_hiding_failed(self, home: Str) -> Bool {
   @slots.get(home) is some(slot) and slot.has_hiding_failed
+}
+
+pub fn Ledger.has_stayed(self, home: Str, seconds: Size, date: Moment) -> Bool {
+  slot = @slots.get(home) else return false
+  match slot.stay {
+    :not_begun => false
+    :since(began) => date - min(began, date) >= Duration.from_seconds(seconds)
+    :over => true
+  }
 }
 
 // Whether the home has a slot, with a call whose effect isn't known.
@@ -278,14 +300,20 @@ pub fn Ledger.begin_publication(
   if not ad.photo_ids.all(id => @has_accepted(home, id)) { return none }
 
   replaces_street = @may_show_street(home)
-  edit slot = @slots.get_or_insert(home, Slot {})
+  edit slot = @slots.get_or_insert(home, Slot { stay: :not_begun })
   slot.open_calls += 1
   slot.may_show_street = replaces_street or ad.details.street is not none
   @forget_accepted_photos(home, ad.photo_ids)
   Publication { home, advert: ad, replaces_street }
 }
 
-pub fn Ledger.finish_publication(edit self, sent: Publication, answer: Answer, now: Duration) {
+pub fn Ledger.finish_publication(
+  edit self,
+  sent: Publication,
+  answer: Answer,
+  now: Duration,
+  date: Moment,
+) {
   // The slot is given back only if this was the home's one call, and it had no effect.
   claim @slots.size <= old @slots.size
   claim every other: Text {
@@ -312,6 +340,12 @@ pub fn Ledger.finish_publication(edit self, sent: Publication, answer: Answer, n
     }
   }
 
+  // A stay begins with the portal's first yes, and no later one moves it.
+  claim if @slots.get(sent.home) is some(kept) and (old @slots).get(sent.home) is some(was) {
+    kept.stay
+      == if answer is :accepted and was.stay is :not_begun { :since(date) } else { was.stay }
+  }
+
   Publication { home, advert: ad, replaces_street } = sent
   edit slot = @slots.get(home) else panic("a publication has a slot")
   match answer {
@@ -321,6 +355,7 @@ pub fn Ledger.finish_publication(edit self, sent: Publication, answer: Answer, n
       open_calls: 0,
       last_doubt: 0s,
       may_show_street: ad.details.street is not none,
+      stay: if slot.stay is :not_begun { :since(date) } else { slot.stay },
     }
     :unknown => slot.last_doubt = now
     :refused(_) | :not_done => {

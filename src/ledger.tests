@@ -1,5 +1,5 @@
 import json
-import ./samples { offer }
+import ./samples { offer, today }
 import ./saved { PortalState }
 
 const one_slot = Terms { slots: 1, min_photos: 0 }
@@ -11,7 +11,7 @@ fn advert_with(photo_ids: [Text] = [], price: Int = 100) -> Advert {
 
 fn Ledger.publish(edit self, home: Str, answer: Answer, now: Duration = 0s, price: Int = 100) {
   sent = @begin_publication(home, advert_with([], price), one_slot) else panic("there's no room")
-  @finish_publication(sent, answer, now)
+  @finish_publication(sent, answer, now, today + now)
 }
 
 fn Ledger.withdraw(edit self, home: Str, answer: Answer, now: Duration) {
@@ -114,4 +114,28 @@ test "an older record's files that weren't whole are told from a portal's refusa
   // From now on, a portal's refusal stays one whatever it says.
   state.ledger.record_photo("a", "4", :refused(why))
   expect json.decode_saved<PortalState>(json.encode(state)).ledger.photos == state.ledger.photos
+}
+
+test "a stay counts from the first confirmation, and starts afresh in a new slot" {
+  var ledger = Ledger.new()
+  ledger.publish("a", :unknown)
+  expect not ledger.has_stayed("a", 0, today + 1h)
+
+  ledger.publish("a", :accepted, 100s)
+  ledger.publish("a", :accepted, 130s, price: 90)
+  ledger = json.decode<Ledger>(json.encode(ledger))
+  expect not ledger.has_stayed("a", 60, today + each(-24h, 159s))
+  expect ledger.has_stayed("a", 60, today + 160s)
+  expect not ledger.has_stayed("a", 1 << 56, today + 160s)
+
+  ledger.withdraw("a", :accepted, 200s)
+  ledger.publish("a", :accepted, 200s)
+  expect not ledger.has_stayed("a", 60, today + 259s)
+}
+
+test "a home in an older record has had its stay, even if it's unconfirmed" {
+  var state = json.decode_saved<PortalState>(`{"ledger": {"slots": {"a": {"open_calls": 1}}}}`)
+  expect state.ledger.has_stayed("a", 604_800, today)
+  state.ledger.publish("a", :accepted)
+  expect state.ledger.has_stayed("a", 604_800, today)
 }

@@ -92,6 +92,8 @@ test "a mistake in portals.json is refused" {
     ([("north", `"slots": 1, "min_photos": 3, "max_photos": 2`)], "max_photos is below"),
     ([("north", `"slots": 1, "grace_seconds": -1`)], "grace_seconds"),
     ([("north", `"slots": 1, "grace_seconds": "15m"`)], "grace_seconds"),
+    ([("north", `"slots": 1, "min_stay_seconds": -1`)], "min_stay_seconds"),
+    ([("north", `"slots": 1, "min_stay_seconds": "7d"`)], "min_stay_seconds"),
     ([("North", `"slots": 1`)], "lower-case"),
     ([("north", `"slots": 1`), ("north", `"slots": 2`)], "the same name"),
   )

@@ -17,7 +17,7 @@ fn after_publishing(homes: [Home], answer: Answer = :accepted) -> Ledger {
   for Placement { home: id, standing } in place(homes, Ledger.new(), two_slots, today) {
     :needs_publishing(ad) = standing else continue
     sent = book.begin_publication(id, ad, two_slots) else panic("there's a slot")
-    book.finish_publication(sent, answer, 0s)
+    book.finish_publication(sent, answer, 0s, today)
   }
 
   book

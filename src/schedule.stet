@@ -358,7 +358,7 @@ pub fn Schedule.unwanted(self, placements: [Placement]) -> List<Job> {
   })
 }
 
-pub fn Schedule.finish(edit self, job: Job, outcome: Outcome, now: Duration) {
+pub fn Schedule.finish(edit self, job: Job, outcome: Outcome, now: Duration, date: Moment) {
   // A change with no clear answer begins a doubt. Only a yes to a call that began after the doubt's
   // time was up can end it.
   claim every home: Text {
@@ -443,7 +443,7 @@ pub fn Schedule.finish(edit self, job: Job, outcome: Outcome, now: Duration) {
       :failed(_) | :unavailable(_, _) | :unknown(_) => {}
     }
     :publish(publication) => {
-      @book.finish_publication(publication, answer, now)
+      @book.finish_publication(publication, answer, now, date)
       if publication.advert.details.street is none and outcome is :failed(_) | :unknown(_) {
         _ = @book.fail_hiding(publication.home)
       }

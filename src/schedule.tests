@@ -27,7 +27,7 @@ fn Schedule.start(edit self, homes: [Home], now: Duration = 0s) -> Text {
 }
 
 fn Schedule.finish_all(edit self, outcome: Outcome = :accepted, now: Duration = 0s) {
-  for job in copy @running { @finish(job, outcome, now) }
+  for job in copy @running { @finish(job, outcome, now, today) }
 }
 
 test "photos go up three at a time, and the advert follows the last of them" {

@@ -155,18 +155,19 @@ fn Worker.work(edit self, until: Until) {
 
 fn Worker.record(edit self, report: Report) {
   // The outcome goes to its own portal's schedule, with the time that it came in.
-  claim before Schedule.finish(schedule, job, outcome, now) {
+  claim before Schedule.finish(schedule, job, outcome, now, date) {
     (old @desks).get(report.order.portal) is some(desk)
       and identical(schedule, desk.schedule)
       and job == report.order.job
       and outcome == report.outcome
       and Worker.now returned now
+      and Clock.now returned date
   }
 
   claim Schedule.finish.calls.size == 1
 
   now = @now()
-  @desks[report.order.portal].finish(report.order.job, report.outcome, now)
+  @desks[report.order.portal].finish(report.order.job, report.outcome, now, Clock.now())
 }
 
 fn Worker.is_caught_up(self) -> Bool {
@@ -407,7 +408,7 @@ fn Desk.start_jobs(edit self, now: Duration, homes: ProofOnly<[Home]>) -> List<J
   jobs
 }
 
-fn Desk.finish(edit self, job: Job, outcome: Outcome, now: Duration) {
+fn Desk.finish(edit self, job: Job, outcome: Outcome, now: Duration, date: Moment) {
   // The plan is used again only after an accepted photo, which leaves the slots as they were.
   claim @news is :anything
     or (@news is :accepted_photos
@@ -417,7 +418,7 @@ fn Desk.finish(edit self, job: Job, outcome: Outcome, now: Duration) {
       and identical(@pending, old @pending)
       and identical(@schedule.book.slots, (old @schedule).book.slots))
 
-  @schedule.finish(job, outcome, now)
+  @schedule.finish(job, outcome, now, date)
   is_routine = job is :upload(_) and outcome is :accepted and @news is not :anything
   @news = if is_routine { :accepted_photos } else { :anything }
   @is_saved = false

@@ -71,7 +71,7 @@ fn World.end_call(edit self, position: Size, fate: Fate) {
     :loses_its_reply | :lands_late => :unknown("no answer")
   }
 
-  @schedule.finish(job, outcome, @now)
+  @schedule.finish(job, outcome, @now, today)
 }
 
 // A late call lands at the last moment, unless a step makes it land sooner.
