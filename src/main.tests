@@ -979,7 +979,7 @@ test "a held-up home is withdrawn just if a portal may be showing its hidden str
   set_time_limit(120s)
   with_barn_live(() => {
     save_portals([("north", `"slots": 1, "late_seconds": 0`)])
-    var may_show_street = true, is_confirmed = true
+    var may_show_street = true, is_confirmed = true, needs_upload = false
     for turn, Sending { is_hidden, reception } in sendings {
       response: PeerResponse = match reception {
         :confirmed => :ok
@@ -991,6 +991,11 @@ test "a held-up home is withdrawn just if a portal may be showing its hidden str
       set_peer("north", response)
       save_home("barn", Sheet { priority: 1, price: 200 + turn, is_hidden })
       _ = run_command("sync agency --within 500ms")
+
+      // A failed try at hiding is followed by a withdrawal, which fares the same. The photo then
+      // has to go up again, and no public advert is sent until it has.
+      if needs_upload and not is_hidden and reception is not :confirmed { continue }
+      needs_upload = is_hidden and may_show_street and reception is not :confirmed
       if reception is :confirmed { may_show_street = false }
       if reception is not :turned_down {
         if not is_hidden { may_show_street = true }
