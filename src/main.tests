@@ -1292,6 +1292,184 @@ test "while listings/ can't be read, no grace begins, but one that has begun run
   })
 }
 
+const agreed = Sheet { status: "under_offer" }
+const promoted = Sheet { priority: 1, photos: ["garden.jpg"] }
+
+// Runs the scene just after barn, which is under offer, and mill have taken north's two slots.
+fn with_stay_of(seconds: Int, scene: fn()) {
+  Peers.open("north", 2)
+  with_agency([("north", "\"slots\": 2, \"min_stay_seconds\": {seconds}")], () => {
+    save_home("barn", agreed)
+    save_home("mill")
+    sync()
+    _ = Peers.take_events("north")
+    scene()
+  })
+}
+
+test "a running worker replaces the worst home when its stay ends, with the photos first" {
+  with_stay_of(100, () => {
+    save_home("flat", promoted)
+    _ = start_command("run agency")
+    wait(99.5s)
+    expect Peers.take_events("north") == ""
+    expect status_of("flat") == "north not live: there's no slot for it"
+    wait(2s)
+    expect Peers.take_events("north") == "photo garden, barn withdrawn, flat at 100"
+    wait(5m)
+    expect Peers.take_events("north") == ""
+  })
+}
+
+test "sync doesn't wait for a stay, which runs through edits, and starts afresh on a return" {
+  with_stay_of(100, () => {
+    save_home("flat", promoted)
+    wait(90s)
+    save_home("barn", Sheet { ..agreed, price: 90 })
+    sync()
+    expect Peers.take_events("north") == "barn at 90"
+    wait(10s)
+    sync()
+    expect Peers.showing("north") == "flat at 100, mill at 100"
+
+    save_home("flat", Sheet { status: "sold" })
+    sync()
+    save_home("loft")
+    wait(90s)
+    sync()
+    expect Peers.showing("north") == "barn at 90, mill at 100"
+    wait(10s)
+    sync()
+    expect Peers.showing("north") == "loft at 100, mill at 100"
+  })
+}
+
+test "live homes are kept current while the first newcomer's photos fail, and stay if it goes" {
+  with_stay_of(0, () => {
+    Peers.open("north", 2, min_photos: 0)
+    save_portals([("north", `"slots": 2, "min_photos": 0, "min_stay_seconds": 0`)])
+    Peers.takes_uploads = false
+    save_home("flat", promoted)
+    save_home("loft", Sheet { ..promoted, photos: [] })
+    save_home("barn", Sheet { ..agreed, price: 90 })
+    expect status_of("barn") == "north live at 100: to be published at 90"
+    _ = start_worker()
+    expect Peers.take_events("north") == "barn at 90"
+    expect status_of("barn") == "north live at 90: to make way for flat"
+
+    for id in ["flat", "loft"] { save_home(id, Sheet { status: "sold" }) }
+    wait(5s)
+    expect Peers.take_events("north") == "" and status_of("barn") == "north live at 90"
+  })
+}
+
+test "a newcomer that the portal refuses doesn't keep pushing homes out" {
+  (sheet, expected) = each(
+    (Sheet { ..promoted, photos: ["blurred.jpg"] }, "photo blurred"),
+    (
+      Sheet { ..promoted, description: "A bargain" },
+      "photo garden, barn withdrawn, flat at 100, photo front, barn at 100",
+    ),
+  )
+  with_stay_of(0, () => {
+    save_home("flat", sheet)
+    for _ in 0..2 { sync() }
+    expect Peers.take_events("north") == expected
+  })
+}
+
+test "a swap waits while either listing is being edited, even if it's caught half saved" {
+  change = each("newcomer", "price", "half saved", "missing")
+  with_stay_of(0, () => {
+    Peers.upload_ms = 1_500
+    save_home("flat", promoted)
+    _ = start_command("run agency")
+    wait(500ms)
+    match change {
+      "newcomer" => save_home("flat", Sheet { ..promoted, description: "Bright" })
+      "price" => save_home("barn", Sheet { ..agreed, price: 90 })
+      "half saved" => spoil("barn", :empty)
+      else => remove_file("agency/listings/barn.json")
+    }
+
+    wait(1.4s)
+    save_home("barn", agreed)
+    wait(1s)
+    expect Peers.showing("north") == "barn at 100, mill at 100"
+    wait(3s)
+    expect Peers.take_events("north") == "photo garden, barn withdrawn, flat at 100"
+  })
+}
+
+const a_week = `, "min_stay_seconds": 604800`
+const bare = Sheet { street: "1 High Street", photos: [] }
+const bare_barn = Sheet { ..bare, title: "Barn", price: 250_000, status: "under_offer" }
+const bare_flat = Sheet { ..bare, price: 120_000, priority: 1 }
+const bare_loft = Sheet { ..bare, price: 900_000 }
+
+// Runs the scene on a record from before stays were kept. Barn and mill are live, and flat and loft
+// are waiting.
+fn with_no_stays_kept(terms: Str, scene: fn()) {
+  with_agency([("north", "\"slots\": 2, \"min_photos\": 0{terms}")], () => {
+    rest = `"open_calls":0,"was_hidden":false,"may_show_street":true}`
+    write_file(
+      "agency/state/north.json",
+      `{"ledger":{"stet_version":2,"slots":{`
+        + `"mill":{"shown":{"version":"9a31e763c5fe941b0685eabf","price":180000},`
+        + rest
+        + `,"barn":{"shown":{"version":"b7d522cc0025cc0c1c358390","price":250000},`
+        + rest
+        + `},"photos":{},"refusals":{}},"troubles":{}}`,
+    )
+    save_home("barn", bare_barn)
+    save_home("mill", Sheet { ..bare, title: "Mill", price: 180_000 })
+    save_home("flat", bare_flat)
+    save_home("loft", bare_loft)
+    scene()
+  })
+}
+
+test "the status shows a pair that's ready" {
+  with_no_stays_kept(a_week, () => {
+    expected = """
+      north: 2 of 2 slots taken
+
+      barn  north  live at 250,000: to be withdrawn, because flat takes its slot
+      flat  north  not live: to replace barn
+      loft  north  not live: there's no slot for it
+      mill  north  live at 180,000
+
+      """
+    expect run_command("status agency") == CommandResult { stdout: expected }
+  })
+}
+
+test "the status shows a pair that waits for its photos, and one that waits behind it" {
+  with_no_stays_kept(a_week, () => {
+    write_file("agency/photos/flat/front.png", "not yet tried")
+    save_home("flat", Sheet { ..bare_flat, priority: 2, photos: ["flat/front.png"] })
+    save_home("loft", Sheet { ..bare_loft, priority: 1 })
+    expected = """
+      north: 2 of 2 slots taken
+
+      barn  north  live at 250,000: to make way for flat
+      flat  north  not live: 1 photo to upload
+      loft  north  not live: to replace mill
+      mill  north  live at 180,000: to make way for loft
+
+      """
+    expect run_command("status agency") == CommandResult { stdout: expected }
+  })
+}
+
+test "neither a higher price nor being for sale at a lower priority replaces a home" {
+  with_no_stays_kept(a_week, () => {
+    save_home("flat", Sheet { ..bare_flat, priority: -1 })
+    save_home("loft", Sheet { ..bare_loft, status: "under_offer" })
+    expect run_command("sync agency --within 5s") == CommandResult {}
+  })
+}
+
 // The fake portals check the slots, the photos and the address at every call of the next tests.
 
 test "whatever fails, a sale and a price change get through" {

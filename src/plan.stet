@@ -7,6 +7,7 @@ import ./entitlement {
 }
 import ./ledger { Ledger }
 import ./listing { Essentials, Status }
+import ./swaps { Lineup }
 
 // Why a home shouldn't be on a portal.
 pub type Reason =
@@ -18,6 +19,7 @@ pub type Reason =
   | refused(Text)
   | now_hidden  // The portal may be showing its street, and the advert without it isn't ready.
   | no_slot
+  | replaced
 
 pub type Source = offered(Offer) | unavailable(Reason)
 
@@ -45,7 +47,11 @@ pub type Standing =
   | on_hold           // It's left as it is, because it's being edited or has a mistake.
   | left_out(Reason)  // If it has a slot, it has to be withdrawn.
 
-pub data Placement { home: Text, standing: Standing }
+pub data Placement {
+  home: Text,
+  standing: Standing,
+  partner: Text? = none,  // the home that it's to replace, or to make way for
+}
 
 pub fn Placement.needs_calls(self, book: Ledger) -> Bool {
   match @standing {
@@ -128,6 +134,57 @@ pub spec fn follows_listings(placements: [Placement], homes: [Home], book: Ledge
 
 // Places each of the homes, which are sorted best first, and then any others that have a slot.
 pub fn place(homes: [Home], book: Ledger, terms: Terms, date: Moment) -> List<Placement> {
+  proved require is_ranked(homes)
+
+  var placements = allot(homes, book, terms, date)
+  if terms.min_stay_seconds is none { return placements }
+
+  var is_ready = not homes.any(home => may_be_half_saved(home, book, terms, date))
+  for pair in line_up(homes, book, terms, date).pairs(homes, book, terms, date) {
+    newcomer = homes[pair.newcomer]
+    holder = homes[pair.holder]
+    placements[pair.newcomer].partner = holder.id
+    placements[pair.holder].partner = newcomer.id
+
+    // A newcomer's photos need no slot, but its advert waits for one like any other.
+    step = progress(newcomer, book, terms)
+    is_prepared = step is :needs_publishing(_)
+    if not is_prepared { placements[pair.newcomer].standing = step }
+    is_ready = is_ready and is_prepared and holder.is_settled
+    if is_ready { placements[pair.holder].standing = :left_out(:replaced) }
+  }
+
+  placements
+}
+
+// Such a home has no rank until its file settles, and may then be the one that has to make way.
+fn may_be_half_saved(home: Home, book: Ledger, terms: Terms, date: Moment) -> Bool {
+  not home.is_settled
+    and home.source is :unavailable(:unreadable(_) | :removed)
+    and swaps.has_had_stay(home, book, terms, date)
+}
+
+pub fn line_up(homes: [Home], book: Ledger, terms: Terms, date: Moment) -> Lineup {
+  var lineup = Lineup { waiting: [], free_slots: terms.slots, holders: [] }
+  for at, home in homes {
+    match bid(home, book, terms, date) {
+      :enter => lineup.waiting.push(at)
+      :keep if lineup.free_slots > 0 => {
+        lineup.free_slots -= 1
+        if home.source is :offered(_) and photo_mistake(home, book, terms) is none {
+          lineup.holders.push(at)
+        }
+      }
+      :keep | :out(_) => {}
+    }
+  }
+
+  lineup.holders.reverse()
+  lineup
+}
+
+// Places the homes as they stand before any is replaced.
+fn allot(homes: [Home], book: Ledger, terms: Terms, date: Moment) -> List<Placement> {
   proved require is_ranked(homes)
   claim result.size >= homes.size and every i, home in homes { result[i].home == home.id }
 
@@ -232,7 +289,7 @@ fn bid(home: Home, book: Ledger, terms: Terms, date: Moment) -> Bid {
 
   reason = objection else return if has_slot { bid_to_stay(home, book, terms) } else { :enter }
   stays = match reason {
-    :off_market(_) | :reveals_address | :now_hidden | :no_slot => false
+    :off_market(_) | :reveals_address | :now_hidden | :no_slot | :replaced => false
     :unreadable(_) if is_out_of_grace(home, book, terms, date) => false
     // Until then, a typing mistake shouldn't cost a live home its slot.
     :unreadable(_) => not home.is_settled or book.confirmed(home.id) is not none

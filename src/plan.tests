@@ -14,7 +14,7 @@ fn sold(id: Str) -> Home { Home { id, source: :unavailable(:off_market(:sold)) }
 // Returns the ledger after the portal has given this answer to each home's publication.
 fn after_publishing(homes: [Home], answer: Answer = :accepted) -> Ledger {
   var book = Ledger.new()
-  for Placement { home: id, standing } in place(homes, Ledger.new(), two_slots, today) {
+  for Placement { home: id, standing, .. } in place(homes, Ledger.new(), two_slots, today) {
     :needs_publishing(ad) = standing else continue
     sent = book.begin_publication(id, ad, two_slots) else panic("there's a slot")
     book.finish_publication(sent, answer, 0s, today)

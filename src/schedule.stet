@@ -311,7 +311,7 @@ fn Schedule.next_upload(self, placements: [Placement], now: Duration) -> Upload?
     result is none
   }
 
-  for at, Placement { home, standing } in placements {
+  for at, Placement { home, standing, .. } in placements {
     invariant every earlier in placements[..at] { not @may_upload(earlier, now) }
 
     :needs_photos(photos) = standing else continue

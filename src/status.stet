@@ -76,11 +76,15 @@ fn describe(placement: Placement, hold: Reason?, state: PortalState) -> Text {
   }
 
   detail = match placement.standing {
+    :live if placement.partner is some(newcomer) => "to make way for {newcomer}"
     :live => return presence
     :needs_photos(photos) => "{photos.size.with_noun("photo", "photos")} to upload"
     :needs_publishing(ad) => "to be published at {ad.details.price.with_commas()}"
     :on_hold if hold is some(reason) => "left as it is, because {explain(reason)}"
     :on_hold => "being edited"
+    :left_out(:replaced) if placement.partner is some(newcomer) =>
+      "to be withdrawn, because {newcomer} takes its slot"
+    :left_out(:no_slot) if placement.partner is some(holder) => "to replace {holder}"
     :left_out(reason) if book.slots.has(home) => "to be withdrawn, because {explain(reason)}"
     :left_out(reason) => explain(reason)
   }
@@ -107,6 +111,7 @@ pub fn explain(reason: Reason) -> Text {
     :refused(why) => "the portal refused it ({why})"
     :now_hidden => "its address is now hidden"
     :no_slot => "there's no slot for it"
+    :replaced => "it has given up its slot"
     :shortfall(shortfall) => "the portal {requirement(shortfall)}"
   }
 }
