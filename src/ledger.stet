@@ -34,6 +34,8 @@ pub type Slot {
   // Whether the advert that would take that street down has failed, or has had to wait out a doubt.
   pub readonly has_hiding_failed: Bool = false,
   pub readonly stay: Stay = :over,
+  // Whether a swap that counts on this home's going may have reached the portal.
+  pub readonly is_given_up: Bool = false,
 }
 
 // A file that isn't a whole picture is never sent, so that verdict isn't the portal's.
@@ -122,8 +124,11 @@ pub type Publication {
   pub readonly replaces_street: Bool,  // whether the portal may have been showing the street before
 }
 
-// `is_final` says that no earlier call can take effect after this one.
-pub type Withdrawal { pub readonly home: Text, pub readonly is_final: Bool }
+pub type Withdrawal {
+  pub readonly home: Text,
+  pub readonly is_final: Bool,      // No earlier call can take effect after this one.
+  pub readonly was_given_up: Bool,  // whether its slot was, before this call
+}
 
 pub fn Ledger.verdict(self, home: Str, photo_id: Str) -> read Verdict? {
   (try @photos.get(home)).get(photo_id)
@@ -164,6 +169,10 @@ pub fn Ledger.may_show_street(self, home: Str) -> Bool {
 
 pub fn Ledger.has_hiding_failed(self, home: Str) -> Bool {
   @slots.get(home) is some(slot) and slot.has_hiding_failed
+}
+
+pub fn Ledger.has_given_up(self, home: Str) -> Bool {
+  @slots.get(home) is some(slot) and slot.is_given_up
 }
 
 pub fn Ledger.has_stayed(self, home: Str, seconds: Size, date: Moment) -> Bool {
@@ -356,6 +365,7 @@ pub fn Ledger.finish_publication(
       last_doubt: 0s,
       may_show_street: ad.details.street is not none,
       stay: if slot.stay is :not_begun { :since(date) } else { slot.stay },
+      is_given_up: false,
     }
     :unknown => slot.last_doubt = now
     :refused(_) | :not_done => {
@@ -376,6 +386,7 @@ pub fn Ledger.begin_withdrawal(
   now: Duration,
 ) -> Withdrawal {
   claim result.home == home and @slots.size == old @slots.size
+  claim result.was_given_up == (old self).has_given_up(home)
   claim if result.is_final and (old @slots).get(home) is some(was) {
     was.open_calls == 0 or now >= was.last_doubt + late_limit
   }
@@ -384,7 +395,18 @@ pub fn Ledger.begin_withdrawal(
   edit slot = @slots.get(home) else panic("only a home that has a slot is withdrawn")
   slot.open_calls += 1
   @forget_accepted_photos(home, [])
-  Withdrawal { home, is_final }
+  Withdrawal { home, is_final, was_given_up: @has_given_up(home) }
+}
+
+pub fn Ledger.give_up_slots(edit self, homes: [Text]) {
+  claim @slots.size == old @slots.size
+  claim every home, was in old @slots {
+    @slots.get(home) == Slot { ..was, is_given_up: was.is_given_up or homes.has(home) }
+  }
+
+  for home, edit slot in @slots {
+    if homes.has(home) { slot.is_given_up = true }
+  }
 }
 
 pub fn Ledger.finish_withdrawal(edit self, sent: Withdrawal, answer: Answer, now: Duration) {
@@ -397,7 +419,16 @@ pub fn Ledger.finish_withdrawal(edit self, sent: Withdrawal, answer: Answer, now
 
   claim if answer is :accepted { @slots.get(sent.home)?.shown is none }
 
+  // A swap is called off only if none of its withdrawals can have had an effect.
+  claim if @slots.has(sent.home) {
+    @has_given_up(sent.home) == match answer {
+      :accepted | :unknown => (old self).has_given_up(sent.home)
+      :refused(_) | :not_done => sent.was_given_up
+    }
+  }
+
   edit slot = @slots.get(sent.home) else panic("a withdrawal has a slot")
+  if answer is :refused(_) | :not_done { slot.is_given_up = sent.was_given_up }
   if answer is :unknown { slot.last_doubt = now } else { slot.open_calls -= 1 }
   if answer is :accepted {
     slot.shown = none

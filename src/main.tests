@@ -1401,6 +1401,92 @@ test "a swap waits while either listing is being edited, even if it's caught hal
   })
 }
 
+// Runs the scene while mill has had its stay, and barn, which is worse, has 30 seconds of its left.
+fn with_barn_staying(scene: fn()) {
+  with_stay_of(100, () => {
+    save_home("barn", Sheet { status: "draft" })
+    sync()
+    wait(100s)
+    save_home("barn", agreed)
+    sync()
+    wait(70s)
+    _ = Peers.take_events("north")
+    save_home("flat", promoted)
+    scene()
+  })
+}
+
+test "a newcomer moves on to a worse home only if its first withdrawal had no effect" {
+  (code, loser) = each((403, "barn"), (500, "mill"))
+  with_barn_staying(() => {
+    Peers.withdrawal_status = code
+    _ = run_command("sync agency --within 5s")
+    Peers.withdrawal_status = 403
+    _ = run_command("sync agency --within 5s")
+    expect status_of("mill").contains("to be withdrawn, because flat takes its slot; the last try")
+
+    wait(30s)
+    expect status_of("flat") == "north not live: to replace {loser}"
+    Peers.withdrawal_status = none
+    sync()
+
+    // Once it's out, mill is a newcomer in its turn.
+    sequel = if loser == "mill" { ", photo front, barn withdrawn, mill at 100" } else { "" }
+    expect Peers.take_events("north") == "photo garden, {loser} withdrawn, flat at 100{sequel}"
+  })
+}
+
+test "if its newcomer is sold, a home stays unless its withdrawal may have had an effect" {
+  (code, status, events) = each(
+    (403, "live at 100", "photo garden"),
+    (
+      500,
+      "unconfirmed: to be withdrawn, because it has given up its slot; the last try failed (status 500)",
+      "photo garden, mill withdrawn, photo front, mill at 100",
+    ),
+  )
+  with_barn_staying(() => {
+    Peers.withdrawal_status = code
+    _ = run_command("sync agency --within 5s")
+    Peers.withdrawal_status = none
+    save_home("flat", Sheet { status: "sold" })
+    expect status_of("mill") == "north {status}"
+    sync()
+    expect Peers.take_events("north") == events
+  })
+}
+
+test "turning swaps off calls off one whose withdrawal is unconfirmed" {
+  with_barn_staying(() => {
+    Peers.withdrawal_status = 500
+    _ = run_command("sync agency --within 5s")
+    save_portals([("north", `"slots": 2`)])
+    sync()
+    expect Peers.take_events("north") == "photo garden, photo front, mill at 100"
+    save_portals([("north", `"slots": 2` + a_week)])
+    expect status_of("mill") == "north live at 100"
+  })
+}
+
+test "a home that's over a lowered limit doesn't inherit a newcomer's slot" {
+  with_barn_staying(() => {
+    for id in ["a", "b", "c", "d"] { save_home(id, agreed) }
+    save_home("flat", Sheet { status: "draft" })
+    Peers.open("north", 6, min_photos: 0)
+    save_portals([("north", `"slots": 6`)])
+    sync()
+
+    // Mill's withdrawal is the first, and is confirmed while the others are turned down.
+    save_home("flat", Sheet { ..promoted, photos: [] })
+    save_portals([("north", `"slots": 1, "min_photos": 0, "min_stay_seconds": 100`)])
+    Peers.withdraws_only = "mill"
+    _ = run_command("sync agency --within 5s")
+    Peers.withdraws_only = none
+    sync()
+    expect Peers.showing("north") == "flat at 100"
+  })
+}
+
 const a_week = `, "min_stay_seconds": 604800`
 const bare = Sheet { street: "1 High Street", photos: [] }
 const bare_barn = Sheet { ..bare, title: "Barn", price: 250_000, status: "under_offer" }

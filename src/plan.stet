@@ -139,6 +139,12 @@ pub fn place(homes: [Home], book: Ledger, terms: Terms, date: Moment) -> List<Pl
   var placements = allot(homes, book, terms, date)
   if terms.min_stay_seconds is none { return placements }
 
+  for at, home in homes {
+    if book.has_given_up(home.id) and placements[at].standing is not :left_out(_) {
+      placements[at].standing = :left_out(:replaced)
+    }
+  }
+
   var is_ready = not homes.any(home => may_be_half_saved(home, book, terms, date))
   for pair in line_up(homes, book, terms, date).pairs(homes, book, terms, date) {
     newcomer = homes[pair.newcomer]
@@ -165,13 +171,15 @@ fn may_be_half_saved(home: Home, book: Ledger, terms: Terms, date: Moment) -> Bo
 }
 
 pub fn line_up(homes: [Home], book: Ledger, terms: Terms, date: Moment) -> Lineup {
-  var lineup = Lineup { waiting: [], free_slots: terms.slots, holders: [] }
+  var lineup = Lineup { waiting: [], free_slots: terms.slots, leaving: [], holders: [] }
   for at, home in homes {
     match bid(home, book, terms, date) {
       :enter => lineup.waiting.push(at)
       :keep if lineup.free_slots > 0 => {
         lineup.free_slots -= 1
-        if home.source is :offered(_) and photo_mistake(home, book, terms) is none {
+        if terms.min_stay_seconds is not none and book.has_given_up(home.id) {
+          lineup.leaving.push(at)
+        } else if home.source is :offered(_) and photo_mistake(home, book, terms) is none {
           lineup.holders.push(at)
         }
       }
@@ -179,6 +187,7 @@ pub fn line_up(homes: [Home], book: Ledger, terms: Terms, date: Moment) -> Lineu
     }
   }
 
+  lineup.leaving.reverse()
   lineup.holders.reverse()
   lineup
 }

@@ -27,7 +27,9 @@ pub shared type Portals {
   pub is_street_secret: Bool = false,
   pub upload_ms: Int = 0,
   pub takes_uploads: Bool = true,
-  pub advert_status: Int? = none,  // If it's set, adverts get this answer, and have no effect.
+  pub advert_status: Int? = none,      // If it's set, adverts get this answer, and have no effect.
+  pub withdrawal_status: Int? = none,  // The same, for withdrawals.
+  pub withdraws_only: Text? = none,    // If it's set, a home with any other title gets a 403.
 }
 
 pub Portals is Peers {
@@ -47,6 +49,10 @@ pub Portals is Peers {
       }
       ["PUT", "listings", _] if @advert_status is some(status) => FakeResponse { status }
       ["PUT", "listings", listing] => site.publish(listing, request.body)
+      ["DELETE", "listings", _] if @withdrawal_status is some(status) => FakeResponse { status }
+      ["DELETE", "listings", listing]
+        if @withdraws_only is some(title)
+          and site.adverts.get(listing)?.details.title != title => FakeResponse { status: 403 }
       ["DELETE", "listings", listing] => site.withdraw(listing)
       else => panic("that isn't a call that portals take")
     }

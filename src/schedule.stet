@@ -262,7 +262,14 @@ fn Schedule.begin_withdrawal(edit self, placements: [Placement], now: Duration) 
     placement => @awaits_withdrawal(placement, now) and not @is_busy(placement.home)
   )
   next = try ready.min_by(placement => @withdrawal_due(placement.home))
-  @book.begin_withdrawal(next.home, @late_limit, now)
+  sent = @book.begin_withdrawal(next.home, @late_limit, now)
+  if next.standing is :left_out(:replaced) {
+    // A home that's over a lowered limit would otherwise inherit the room that this one leaves.
+    surplus = placements.filter(other => other.standing is :left_out(:no_slot))
+    @book.give_up_slots([next.home] + surplus.map(other => other.home))
+  }
+
+  sent
 }
 
 fn Schedule.has_one_call_left(self) -> Bool {

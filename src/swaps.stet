@@ -7,21 +7,25 @@ import ./plan { Home }
 pub data Lineup {
   waiting: List<Size>,  // best first
   free_slots: Size,     // including those of homes that are due to be withdrawn anyway
-  holders: List<Size>,  // the homes that are replaceable once they've had their stay, worst first
+  leaving: List<Size>,  // the homes that have given up their slots, worst first
+  holders: List<Size>,  // the others that are replaceable once they've had their stay, worst first
 }
 
 pub data Pair { newcomer: Size, holder: Size }
 
-// Returns the pairs that stand, best newcomer first.
+// Returns the pairs that stand, best newcomer first. Each home that's already leaving uses up a
+// newcomer's turn before any other is paired, so that no newcomer pushes out a second.
 pub fn Lineup.pairs(self, homes: [Home], book: Ledger, terms: Terms, date: Moment) -> List<Pair> {
-  @pair_with(@holders.filter(at => has_had_stay(homes[at], book, terms, date)), homes)
-}
-
-fn Lineup.pair_with(self, replaceable: [Size], homes: [Home]) -> List<Pair> {
   var pairs = List<Pair>()
-  for turn, holder in replaceable {
+  for turn, holder in @leaving + @holders.filter(at => has_had_stay(homes[at], book, terms, date)) {
     newcomer = @waiting.get(@free_slots + turn) else break
-    if displaces(homes[newcomer], homes[holder]) { pairs.push(Pair { newcomer, holder }) }
+
+    // A home that's leaving before its stay is over does so for a lowered limit, and not for a
+    // pair.
+    if has_had_stay(homes[holder], book, terms, date)
+        and displaces(homes[newcomer], homes[holder]) {
+      pairs.push(Pair { newcomer, holder })
+    }
   }
 
   pairs
