@@ -1,6 +1,7 @@
 // publisher run AGENCY
 // publisher sync AGENCY [--within DURATION]
 // publisher status AGENCY [HOME]
+// publisher queue AGENCY PORTAL
 //
 // Keeps the listings in the folder AGENCY current on the portals in its portals.json.
 import cli
@@ -34,6 +35,7 @@ type Command =
   | run(agency: cli.File)                  // keep the portals current until stopped
   | sync(agency: cli.File, SyncOptions)    // bring the portals up to date, and exit
   | status(agency: cli.File, home: Text?)  // show where each home is live, or why it isn't
+  | queue(agency: cli.File, portal: Text)  // list the homes that are waiting for a portal's slots
 
 data SyncOptions {
   time_limit: Duration = 10m,  // give up after this long
@@ -44,7 +46,7 @@ SyncOptions is cli.Cli { time_limit as "--within DURATION" }
 
 fn Command.agency(self) -> Path {
   match self {
-    :run(agency) | :sync(agency, _) | :status(agency, _) => agency.path()
+    :run(agency) | :sync(agency, _) | :status(agency, _) | :queue(agency, _) => agency.path()
   }
 }
 
@@ -105,6 +107,15 @@ fn show_status(agency: Path, setup: Config, home: Str?) -> u8 {
   0
 }
 
+fn show_queue(agency: Path, setup: Config, name: Str) -> u8 {
+  portal = setup.portals.first_where(portal => portal.name == name)
+    else return io.report(1, "publisher: there's no such portal")
+  listings = Catalog.open(agency)
+  view = PortalView.new(portal, saved.load(agency, portal.name), listings.homes)
+  io.write_stdout(status.queue(listings.homes, view, Clock.now()))
+  0
+}
+
 fn main() -> u8 {
   command = cli.read<Command>("publisher") catch e { return cli.report(e) }
   setup = load_config() catch e { return io.report(2, "publisher: {e}") }
@@ -112,6 +123,7 @@ fn main() -> u8 {
     :run(agency) => publish(agency.path(), setup, :stopped, forever)
     :sync(agency, options) => publish(agency.path(), setup, :caught_up, options.time_limit)
     :status(agency, home) => show_status(agency.path(), setup, home)
+    :queue(agency, portal) => show_queue(agency.path(), setup, portal)
   } catch e {
     io.report(3, "publisher: {e}")
   }

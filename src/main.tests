@@ -98,7 +98,7 @@ test "a mistake in portals.json is refused" {
     ([("north", `"slots": 1`), ("north", `"slots": 2`)], "the same name"),
   )
   with_agency(portals, () => {
-    result = run_command("status agency")
+    result = run_command(each("status agency", "queue agency north"))
     expect result.exit_code == 2 and result.stderr.contains(complaint)
   })
 }
@@ -106,7 +106,7 @@ test "a mistake in portals.json is refused" {
 test "a damaged state file isn't taken for an empty one" {
   with_agency([("north", `"slots": 1`)], () => {
     write_file("agency/state/north.json", "\{")
-    result = run_command("status agency")
+    result = run_command(each("status agency", "queue agency north"))
     expect result.exit_code == 3 and result.stderr.contains("damaged")
   })
 }
@@ -1553,6 +1553,55 @@ test "neither a higher price nor being for sale at a lower priority replaces a h
     save_home("flat", Sheet { ..bare_flat, priority: -1 })
     save_home("loft", Sheet { ..bare_loft, status: "under_offer" })
     expect run_command("sync agency --within 5s") == CommandResult {}
+  })
+}
+
+fn expect_queue(lines: Str) {
+  expect run_command("queue agency north") == CommandResult { stdout: lines }
+}
+
+test "the queue says who takes a free slot, who replaces whom and who waits" {
+  (terms, change, expected) = each(
+    ("", "", "1. flat: waits\n2. loft: waits\n"),
+    ("", "sale", "1. flat: takes a free slot\n2. loft: waits\n"),
+    (a_week, "", "1. flat: replaces barn\n2. loft: waits\n"),
+    (a_week, "sale", "1. flat: takes a free slot\n2. loft: replaces barn\n"),
+    (a_week, "mistake", "1. flat: replaces mill\n2. loft: waits\n"),
+  )
+  with_no_stays_kept(terms, () => {
+    if change == "sale" { save_home("mill", Sheet { status: "sold" }) }
+    if change == "mistake" { spoil("barn", :bad_price) }
+    record = read_file("agency/state/north.json")
+    expect_queue(expected)
+    expect read_file("agency/state/north.json") == record
+  })
+}
+
+test "the queue works beside a running worker, and says who's waiting for a stay to end" {
+  with_stay_of(100, () => {
+    _ = start_worker()
+    expect_queue("")
+    for id in ["flat", "loft", "shed"] { save_home(id) }
+    expect_queue("1. flat: waits for a stay to end\n2. loft: waits\n3. shed: waits\n")
+    wait(100s)
+    expect_queue("1. loft: waits\n2. shed: waits\n3. barn: waits\n")
+  })
+}
+
+test "a home that's left as it is for its photos isn't replaced" {
+  with_stay_of(0, () => {
+    save_home("barn", Sheet { ..agreed, photos: ["kitchen.jpg"] })
+    save_half_a_photo("kitchen.jpg")
+    _ = run_command("sync agency")
+    save_home("flat", promoted)
+    expect_queue("1. flat: replaces mill\n")
+  })
+}
+
+test "there's no queue for an unknown portal" {
+  with_no_stays_kept(a_week, () => {
+    expect run_command("queue agency {each("south", "../North")}")
+      == CommandResult { exit_code: 1, stderr: "publisher: there's no such portal\n" }
   })
 }
 

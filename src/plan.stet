@@ -7,7 +7,7 @@ import ./entitlement {
 }
 import ./ledger { Ledger }
 import ./listing { Essentials, Status }
-import ./swaps { Lineup }
+import ./swaps { Lineup, Turn }
 
 // Why a home shouldn't be on a portal.
 pub type Reason =
@@ -146,18 +146,19 @@ pub fn place(homes: [Home], book: Ledger, terms: Terms, date: Moment) -> List<Pl
   }
 
   var is_ready = not homes.any(home => may_be_half_saved(home, book, terms, date))
-  for pair in line_up(homes, book, terms, date).pairs(homes, book, terms, date) {
-    newcomer = homes[pair.newcomer]
-    holder = homes[pair.holder]
-    placements[pair.newcomer].partner = holder.id
-    placements[pair.holder].partner = newcomer.id
+  for turn in queue(homes, book, terms, date) {
+    :replaces(at) = turn.prospect else continue
+    newcomer = homes[turn.home]
+    holder = homes[at]
+    placements[turn.home].partner = holder.id
+    placements[at].partner = newcomer.id
 
     // A newcomer's photos need no slot, but its advert waits for one like any other.
     step = progress(newcomer, book, terms)
     is_prepared = step is :needs_publishing(_)
-    if not is_prepared { placements[pair.newcomer].standing = step }
+    if not is_prepared { placements[turn.home].standing = step }
     is_ready = is_ready and is_prepared and holder.is_settled
-    if is_ready { placements[pair.holder].standing = :left_out(:replaced) }
+    if is_ready { placements[at].standing = :left_out(:replaced) }
   }
 
   placements
@@ -170,14 +171,20 @@ fn may_be_half_saved(home: Home, book: Ledger, terms: Terms, date: Moment) -> Bo
     and swaps.has_had_stay(home, book, terms, date)
 }
 
-pub fn line_up(homes: [Home], book: Ledger, terms: Terms, date: Moment) -> Lineup {
+// Returns what's in store for each home that's eligible and has no slot, best first.
+pub fn queue(homes: [Home], book: Ledger, terms: Terms, date: Moment) -> List<Turn> {
+  line_up(homes, book, terms, date).turns(homes, book, terms, date)
+}
+
+fn line_up(homes: [Home], book: Ledger, terms: Terms, date: Moment) -> Lineup {
   var lineup = Lineup { waiting: [], free_slots: terms.slots, leaving: [], holders: [] }
   for at, home in homes {
     match bid(home, book, terms, date) {
       :enter => lineup.waiting.push(at)
       :keep if lineup.free_slots > 0 => {
         lineup.free_slots -= 1
-        if terms.min_stay_seconds is not none and book.has_given_up(home.id) {
+        if terms.min_stay_seconds is none { continue }
+        if book.has_given_up(home.id) {
           lineup.leaving.push(at)
         } else if home.source is :offered(_) and photo_mistake(home, book, terms) is none {
           lineup.holders.push(at)

@@ -50,6 +50,23 @@ pub fn report(homes: [Home], portals: [PortalView], only: Str?, date: Moment) ->
   if only is none { "{summary}\n{lines}" } else { lines }
 }
 
+// Lists the homes that are waiting for a slot on the portal, best first.
+pub fn queue(homes: [Home], portal: PortalView, date: Moment) -> Text {
+  var rows = List<List<Text>>()
+  for rank, turn in plan.queue(homes, portal.state.ledger, portal.terms, date) {
+    prospect: Text = match turn.prospect {
+      :takes_free_slot => "takes a free slot"
+      :replaces(at) => "replaces {homes[at].id}"
+      :awaits_stay => "waits for a stay to end"
+      :waits => "waits"
+    }
+
+    rows.push(["{rank + 1}. {homes[turn.home].id}: {prospect}"])
+  }
+
+  unicode.format_table(rows, [])  // This also makes a file's name safe to print.
+}
+
 fn reason_to_hold(home: Home, book: Ledger, terms: Terms) -> Reason? {
   if home.source is :unavailable(reason) { return reason }
   :unreadable(try plan.photo_mistake(home, book, terms))

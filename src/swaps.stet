@@ -11,24 +11,35 @@ pub data Lineup {
   holders: List<Size>,  // the others that are replaceable once they've had their stay, worst first
 }
 
-pub data Pair { newcomer: Size, holder: Size }
+// What's in store for a waiting home.
+pub type Prospect = takes_free_slot | replaces(Size) | awaits_stay | waits
 
-// Returns the pairs that stand, best newcomer first. Each home that's already leaving uses up a
-// newcomer's turn before any other is paired, so that no newcomer pushes out a second.
-pub fn Lineup.pairs(self, homes: [Home], book: Ledger, terms: Terms, date: Moment) -> List<Pair> {
-  var pairs = List<Pair>()
-  for turn, holder in @leaving + @holders.filter(at => has_had_stay(homes[at], book, terms, date)) {
-    newcomer = @waiting.get(@free_slots + turn) else break
+pub data Turn { home: Size, prospect: Prospect }
 
-    // A home that's leaving before its stay is over does so for a lowered limit, and not for a
-    // pair.
-    if has_had_stay(homes[holder], book, terms, date)
-        and displaces(homes[newcomer], homes[holder]) {
-      pairs.push(Pair { newcomer, holder })
+// Returns a turn for each waiting home, best first.
+pub fn Lineup.turns(self, homes: [Home], book: Ledger, terms: Terms, date: Moment) -> List<Turn> {
+  replaceable = @holders.filter(at => has_had_stay(homes[at], book, terms, date))
+  List.filled_by(@waiting.size, rank => {
+    newcomer = homes[@waiting[rank]]
+
+    // Each home that's already leaving uses up a turn, so that no newcomer pushes out a second.
+    behind = rank - @free_slots - @leaving.size
+    prospect: Prospect = if rank < @free_slots {
+      :takes_free_slot
+    } else if behind < 0 {
+      at = @leaving[rank - @free_slots]
+      stands = has_had_stay(homes[at], book, terms, date) and displaces(newcomer, homes[at])
+      if stands { :replaces(at) } else { :takes_free_slot }
+    } else if replaceable.get(behind) is some(at) and displaces(newcomer, homes[at]) {
+      :replaces(at)
+    } else if @holders.get(behind) is some(at) and displaces(newcomer, homes[at]) {
+      :awaits_stay
+    } else {
+      :waits
     }
-  }
 
-  pairs
+    Turn { home: @waiting[rank], prospect }
+  })
 }
 
 pub fn has_had_stay(home: Home, book: Ledger, terms: Terms, date: Moment) -> Bool {
