@@ -1656,6 +1656,22 @@ test "whatever fails, a hidden street goes, and a grace that has begun isn't put
   })
 }
 
+test "whatever fails, a newcomer costs one home its slot" {
+  set_time_limit(120s)
+  with_stay_of(0, () => {
+    save_home("flat", promoted)
+    _ = simulate(() => run_command("sync agency --within 3s"))
+    sync()
+    expect Peers.showing("north") == "flat at 100, mill at 100"
+
+    // If barn's files can't be read, it's left as it is, so mill makes way, and replaces it later.
+    events = Peers.take_events("north")
+    (before, some(after)) = events.cut_text("flat at 100") else panic("the flat is live")
+    expect before.count("withdrawn") == 1
+    expect after.count("withdrawn") == before.count("mill withdrawn")
+  })
+}
+
 data Edit { home: Int, price: Price, is_sold: Bool, kills_worker: Bool }
 type Price = Int where 1 <= it <= 3
 type Edits = List<Edit> where it.size <= 8

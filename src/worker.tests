@@ -21,7 +21,10 @@ type Step =
 
 const slots = 2
 const late_limit = 60s
-const terms = Terms { slots }
+const min_stay = 100s
+
+// Homes that have the same priority never replace each other, so most stories have no swap.
+const terms = Terms { slots, min_stay_seconds: min_stay.seconds() }
 
 data LateCall { job: Job, deadline: Duration }
 
@@ -30,10 +33,13 @@ type World {
   schedule: Schedule = Schedule.new(terms, late_limit, Ledger.new()),
   on_disk: Text = json.encode(Ledger.new()),
   now: Duration = 0s,
+  date: Moment = today,
   under_way: List<Job> = [],
   late: List<LateCall> = [],
   prices_shown: Map<Text, Int> = Map(),
   photos_held: Set<(Text, Text)> = Set(),
+  confirmed_at: Map<Text, Moment> = Map(),  // when each home first was, in its present slot
+  leaving: Set<Text> = Set(),               // the homes whose withdrawals may have had an effect
 }
 
 fn World.arrive(edit self, job: Job) {
@@ -53,12 +59,33 @@ fn World.arrive(edit self, job: Job) {
 fn World.start_calls(edit self) {
   var homes = @homes.values()
   plan.sort_best_first(edit homes)
-  placements = plan.place(homes, @schedule.book, terms, today)
+  placements = plan.place(homes, @schedule.book, terms, @date)
   while @schedule.start_next(placements, @now) is some(job) {
     expect job is :withdraw(_) or @homes[job.home()].source is :offered(_)
     if job is not :upload(_) { @on_disk = json.encode(@schedule.book) }
     @under_way.push(job)
+    if job is :withdraw(sent) and not @leaving.has(sent.home) { @check_swap(sent.home) }
   }
+}
+
+// A home that's on the market goes only after its stay, for a better one whose photo is there. And
+// there's such a newcomer for each slot that's empty, or being emptied.
+fn World.check_swap(self, id: Str) {
+  :offered(held) = @homes[id].source else return
+  expect @date - @confirmed_at[id] >= min_stay
+
+  taken = @schedule.book.slots
+  better = @homes.values().filter(home => {
+    not taken.has(home.id) and home.source is :offered(new) and new.priority > held.priority
+  })
+
+  expect better.any(home => @photos_held.has((home.id, "old")))
+  staying = taken.count((home, _) => {
+    not @leaving.has(home)
+      and not @under_way.any(job => job is :withdraw(sent) and sent.home == home)
+  })
+
+  expect slots - staying <= better.size
 }
 
 fn World.end_call(edit self, position: Size, fate: Fate) {
@@ -71,12 +98,19 @@ fn World.end_call(edit self, position: Size, fate: Fate) {
     :loses_its_reply | :lands_late => :unknown("no answer")
   }
 
-  @schedule.finish(job, outcome, @now, today)
+  @schedule.finish(job, outcome, @now, @date)
+  if job is :publish(_) and fate is :works { _ = @confirmed_at.get_or_insert(job.home(), @date) }
+  if job is :withdraw(_) and fate is not :is_dropped { @leaving.add(job.home()) }
+  if not @schedule.book.slots.has(job.home()) {
+    @confirmed_at.swap_remove(job.home())
+    @leaving.swap_remove(job.home())
+  }
 }
 
 // A late call lands at the last moment, unless a step makes it land sooner.
 fn World.pass_time(edit self, time: Duration) {
   @now += time
+  @date += time
   while @late.find_last_where(call => call.deadline <= @now) is some(position) {
     @arrive(@late.remove(position).job)
   }
@@ -155,6 +189,42 @@ test "the rules hold in every story of five steps about one home" {
   for story in 0..steps.size.pow(5) {
     check_story(List.filled_by(5, turn => steps[story / steps.size.pow(turn) % steps.size]))
   }
+}
+
+type Priority = Int where 0 <= it <= 3
+
+test "once edits stop, the swaps end with the best homes live, whatever goes wrong" (
+  priorities: [Priority; 4],
+  steps: List<Step>,
+) {
+  // The first two homes take the slots, and their stays end a minute apart.
+  var world = World {}
+  for home in [Name.a, Name.b] {
+    for step in [Step.list(home, false, false), :end_all_calls, :end_all_calls, :pass_time(60)] {
+      world.play(step)
+    }
+  }
+
+  for at, home in Name.all {
+    world.homes[home.name] = Home {
+      id: home.name,
+      source: :offered(offer(100, ["old"], priorities[at])),
+    }
+  }
+
+  world.start_calls()
+  for step in steps {
+    if step is not :list(_, _, _) | :sell(_) { world.play(step) }
+  }
+
+  for round in 0..30 {
+    world.play(:end_all_calls)
+    world.play(:pass_time(255))
+    if round >= 20 { expect world.under_way.is_empty() }
+  }
+
+  live = Name.all.filter(home => world.prices_shown.has(home.name))
+  expect live.map(home => priorities[Int(home)]).sorted() == priorities.sorted()[2..]
 }
 
 test "a photo that an unanswered change dropped is uploaded again if it's put back" {

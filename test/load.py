@@ -34,14 +34,31 @@ finally:
 
 assert all(portal.broken_rules == [] for portal in portals.values())
 
-# Every listing is damaged at once. They're all named, and withdrawn only when there's no grace left.
+# Swaps are turned on, and the hundred cheapest homes are promoted.
 worker.wait()
 subprocess.run([PROGRAM, "sync", "agency"], check=True, stderr=subprocess.DEVNULL)
+with open("agency/portals.json", "rb") as file:
+    save("portals.json", file.read().replace(b'"slots"', b'"min_stay_seconds": 0, "slots"'))
+for number in range(100):
+    photos = [f"{number + offset}.png" for offset in range(10)]
+    save_home(f"home-{number}", price=1000 + number, photos=photos, priority=1)
+queue = subprocess.check_output([PROGRAM, "queue", "agency", "west"], text=True).splitlines()
+assert len(queue) == 2750
+assert queue[99:101] == ["100. home-0: replaces home-2849", "101. home-2749: waits"]
+
+began = time.monotonic()
+subprocess.run([PROGRAM, "sync", "agency"], check=True, stderr=subprocess.DEVNULL)
+print(f"the swaps took {time.monotonic() - began:.1f} s")
+live = [*range(100), *range(2850, 2950)]
+assert all_show(live)
+assert all(portal.broken_rules == [] for portal in portals.values())
+
+# Every listing is damaged at once. They're all named, and withdrawn only when there's no grace left.
 for number in range(3000):
     save_home(f"home-{number}", status="Sold")
 result = subprocess.run([PROGRAM, "sync", "agency"], capture_output=True, text=True)
 assert result.returncode == 1 and result.stderr.count("its listing can't be read") == 3000
-assert all_show(range(2750, 2950))
+assert all_show(live)
 
 with open("agency/portals.json", "rb") as file:
     save("portals.json", file.read().replace(b'"slots"', b'"grace_seconds": 0, "slots"'))
