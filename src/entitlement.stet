@@ -86,8 +86,8 @@ pub spec fn may_stay(home: Home, book: Ledger, terms: Terms, date: Moment) -> Bo
       or (home.source is :unavailable(:unreadable(_)) and book.confirmed(home.id) is not none))
 }
 
-// Whether the home at `at` is entitled to a slot, and the better homes don't use them all up. The
-// slot of a home that's on its way out isn't free yet.
+// Whether the home at `at` is entitled to a slot, swaps aside, and the better homes don't use them
+// all up. The slot of a home that's on its way out isn't free yet.
 pub spec fn has_place(homes: [Home], at: Int, book: Ledger, terms: Terms, date: Moment) -> Bool {
   home = homes.get(at) else return false
   if book.slots.has(home.id) {
@@ -119,6 +119,56 @@ pub spec fn is_next_step(standing: Standing, home: Home, book: Ledger, terms: Te
     and ad.details == offer.details
     and ad.photo_ids == photos.map(photo => photo.id)
     and ad.version == offer.version(photos)
+}
+
+pub spec fn has_had_its_stay(home: Home, book: Ledger, terms: Terms, date: Moment) -> Bool {
+  seconds = terms.min_stay_seconds else return false
+  slot = book.slots.get(home.id) else return false
+  slot.stay is :over
+    or (slot.stay is :since(began)
+      and (seconds == 0 or date - began >= Duration.from_seconds(seconds)))
+}
+
+pub spec fn is_clearly_better(newcomer: Home, holder: Home) -> Bool {
+  :offered(new) = newcomer.source else return false
+  :offered(held) = holder.source else return false
+  new.priority > held.priority
+    or (new.priority == held.priority
+      and new.details.status is :for_sale
+      and held.details.status is :under_offer)
+}
+
+// Whether a pair of the homes at these positions would stand.
+pub spec fn may_replace(
+  homes: [Home],
+  new: Int,
+  held: Int,
+  book: Ledger,
+  terms: Terms,
+  date: Moment,
+) -> Bool {
+  newcomer = homes.get(new) else return false
+  holder = homes.get(held) else return false
+  wants_slot(newcomer, book, terms)
+    and is_clearly_better(newcomer, holder)
+    and has_had_its_stay(holder, book, terms, date)
+    and (book.has_given_up(holder.id) or not awaits_whole_photos(holder, book, terms))
+}
+
+pub spec fn are_ready_to_swap(newcomer: Home, holder: Home, book: Ledger, terms: Terms) -> Bool {
+  :offered(offer) = newcomer.source else return false
+  newcomer.is_settled
+    and holder.is_settled
+    and every photo in due_photos(newcomer.id, offer, book, terms) {
+      book.has_accepted(newcomer.id, photo.id)
+    }
+}
+
+// While their listings stay the same, a replaced home can neither replace its newcomer, nor be
+// given a free slot ahead of it.
+pub proof fn homes_never_take_turns(newcomer: Home, holder: Home) {
+  require is_clearly_better(newcomer, holder)
+  claim not is_clearly_better(holder, newcomer) and plan.outranks(newcomer, holder)
 }
 
 // No home is given a free slot while a better one that's eligible goes without.
@@ -172,7 +222,8 @@ proof fn newcomers_fill_free_slots(
   if end > 0 { newcomers_fill_free_slots(homes, end - 1, book, terms, date) }
 }
 
-// Unless the limit has been lowered, an eligible home never loses its slot to a better one.
+// Unless the limit has been lowered, only a swap makes an eligible home lose its slot to a better
+// one.
 pub proof fn no_home_is_pushed_out(
   homes: [Home],
   at: Int,

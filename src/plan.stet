@@ -2,8 +2,8 @@
 // The plan is always made afresh, so there's no queue of old edits to work through or to cancel.
 import ./advert { Advert, Offer, Photo, Shortfall, Terms }
 import ./entitlement {
-  awaits_whole_photos, due_photos, has_place, has_used_its_grace, hides_address, is_next_step,
-  is_stuck_with_its_street, may_stay, usable_photos, wants_slot,
+  are_ready_to_swap, awaits_whole_photos, due_photos, has_place, has_used_its_grace, hides_address,
+  is_next_step, is_stuck_with_its_street, may_replace, may_stay, usable_photos, wants_slot,
 }
 import ./ledger { Ledger }
 import ./listing { Essentials, Status }
@@ -132,21 +132,157 @@ pub spec fn follows_listings(placements: [Placement], homes: [Home], book: Ledge
     }
 }
 
+// Each home is placed, in order. No slot is overlooked, and one whose home has no listing is freed.
+spec fn covers(placements: [Placement], homes: [Home], book: Ledger) -> Bool {
+  placements.size >= homes.size
+    and (every i, home in homes { placements[i].home == home.id })
+    and (every id, _ in book.slots {
+      any placement in placements { placement.home == id }
+    })
+    and every i in homes.size..placements.size {
+      placements[i].standing is :left_out(_)
+        and every home in homes { home.id != placements[i].home }
+    }
+}
+
+// Whether the home is on its way to being live only if it's entitled to a slot, or is a newcomer
+// that's getting ready, and then with the step that its listing calls for.
+spec fn is_rightly_in(
+  placement: Placement,
+  homes: [Home],
+  at: Int,
+  book: Ledger,
+  terms: Terms,
+  date: Moment,
+) -> Bool {
+  home = homes.get(at) else return false
+  is_next_step(placement.standing, home, book, terms)
+    and (has_place(homes, at, book, terms, date)
+      or (wants_slot(home, book, terms)
+        and placement.partner is not none
+        and placement.standing is :needs_photos(_) | :on_hold))
+}
+
 // Places each of the homes, which are sorted best first, and then any others that have a slot.
 pub fn place(homes: [Home], book: Ledger, terms: Terms, date: Moment) -> List<Placement> {
   proved require is_ranked(homes)
+  claim covers(result, homes, book)
+  claim if terms.min_stay_seconds is none { result == allot(homes, book, terms, date) }
+
+  claim every i in 0..homes.size {
+    result[i].standing is :left_out(_) or is_rightly_in(result[i], homes, i, book, terms, date)
+  }
+
+  // A home that's entitled to a slot loses it only in a swap that has begun, or to its partner, who
+  // may replace it and is ready to.
+  claim every i, home in homes {
+    if has_place(homes, i, book, terms, date) and result[i].standing is :left_out(_) {
+      book.has_given_up(home.id) or any j, newcomer in homes {
+        result[i].partner == newcomer.id
+          and may_replace(homes, j, i, book, terms, date)
+          and are_ready_to_swap(newcomer, home, book, terms)
+      }
+    }
+  }
+
+  // No two homes make way for the same newcomer.
+  claim every i, home in homes {
+    every j in 0..i {
+      if book.slots.has(home.id) and book.slots.has(homes[j].id) {
+        result[i].partner is none or result[i].partner != result[j].partner
+      }
+    }
+  }
+
+  // Neither its slot nor further edits keep such a home in.
+  claim every i, home in homes {
+    if must_go(home) or has_used_its_grace(home, book, terms, date) {
+      result[i].standing is :left_out(_)
+    }
+  }
+
+  // Nothing is sent for a home that isn't on offer, and an advert says what its own listing does.
+  claim every i, home in homes {
+    match result[i].standing {
+      :needs_publishing(ad) => home.source is :offered(offer) and ad.details == offer.details
+      :needs_photos(_) | :live => home.source is :offered(_)
+      :on_hold | :left_out(_) => true
+    }
+  }
+
+  claim follows_listings(result, homes, book)
+
+  // Whatever is wrong with its listing or its photos, a home whose street may be up and is now
+  // hidden is withdrawn, unless an advert without the street can be sent now, or is the one that's
+  // up.
+  claim every i, home in homes {
+    if home.is_settled and book.may_show_street(home.id) and hides_address(home, book) {
+      match result[i].standing {
+        :left_out(_) => true
+        :needs_publishing(ad) => ad.details.street is none and not book.has_hiding_failed(home.id)
+        :live => home.source is :offered(offer) and offer.details.street is none
+        :needs_photos(_) | :on_hold => false
+      }
+    }
+  }
 
   var placements = allot(homes, book, terms, date)
   if terms.min_stay_seconds is none { return placements }
 
+  spec allotted = placements
   for at, home in homes {
+    invariant placements.size == allotted.size and every i in 0..placements.size {
+      placements[i] == allotted[i]
+        or (i < homes.size
+          and book.has_given_up(homes[i].id)
+          and placements[i] == Placement { ..allotted[i], standing: :left_out(:replaced) })
+    }
+
     if book.has_given_up(home.id) and placements[at].standing is not :left_out(_) {
       placements[at].standing = :left_out(:replaced)
     }
   }
 
   var is_ready = not homes.any(home => may_be_half_saved(home, book, terms, date))
-  for turn in queue(homes, book, terms, date) {
+  turns = queue(homes, book, terms, date)
+  for rank, turn in turns {
+    invariant placements.size == allotted.size and every i in 0..placements.size {
+      placements[i].home == allotted[i].home and (i < homes.size or placements[i] == allotted[i])
+    }
+
+    invariant every i in 0..homes.size {
+      placements[i].standing is :left_out(_)
+        or is_rightly_in(placements[i], homes, i, book, terms, date)
+    }
+
+    invariant every i, home in homes {
+      if has_place(homes, i, book, terms, date) and placements[i].standing is :left_out(_) {
+        book.has_given_up(home.id) or any j, other in homes {
+          placements[i].partner == other.id
+            and may_replace(homes, j, i, book, terms, date)
+            and are_ready_to_swap(other, home, book, terms)
+        }
+      }
+    }
+
+    invariant every i, home in homes {
+      every later in rank..turns.size {
+        if book.slots.has(home.id) { placements[i].partner != homes[turns[later].home].id }
+      }
+    }
+
+    invariant every i, home in homes {
+      every j in 0..i {
+        if book.slots.has(home.id) and book.slots.has(homes[j].id) {
+          placements[i].partner is none or placements[i].partner != placements[j].partner
+        }
+      }
+    }
+
+    invariant every later in rank..turns.size {
+      if turns[later].prospect is :replaces(at) { placements[at].partner is none }
+    }
+
     :replaces(at) = turn.prospect else continue
     newcomer = homes[turn.home]
     holder = homes[at]
@@ -158,6 +294,8 @@ pub fn place(homes: [Home], book: Ledger, terms: Terms, date: Moment) -> List<Pl
     is_prepared = step is :needs_publishing(_)
     if not is_prepared { placements[turn.home].standing = step }
     is_ready = is_ready and is_prepared and holder.is_settled
+    prove may_replace(homes, turn.home, at, book, terms, date)
+    prove if is_ready { are_ready_to_swap(newcomer, holder, book, terms) }
     if is_ready { placements[at].standing = :left_out(:replaced) }
   }
 
@@ -173,12 +311,72 @@ fn may_be_half_saved(home: Home, book: Ledger, terms: Terms, date: Moment) -> Bo
 
 // Returns what's in store for each home that's eligible and has no slot, best first.
 pub fn queue(homes: [Home], book: Ledger, terms: Terms, date: Moment) -> List<Turn> {
+  claim every turn in result {
+    turn.home < homes.size and wants_slot(homes[turn.home], book, terms)
+  }
+
+  claim result.size == homes.count(home => wants_slot(home, book, terms))
+  claim every j in 0..result.size {
+    every i in 0..j { result[i].home < result[j].home }
+  }
+
+  claim every turn in result {
+    if turn.prospect is :replaces(at) { may_replace(homes, turn.home, at, book, terms, date) }
+  }
+
+  // No two newcomers count on the same slot.
+  claim every j in 0..result.size {
+    every i in 0..j {
+      result[i].prospect is not :replaces(_) or result[i].prospect != result[j].prospect
+    }
+  }
+
+  // The best take the slots that are free, or whose homes are due to go, and replace nobody.
+  claim every rank, turn in result {
+    if rank < terms.slots - homes.count(home => may_stay(home, book, terms, date)) {
+      turn.prospect is :takes_free_slot
+    }
+  }
+
   line_up(homes, book, terms, date).turns(homes, book, terms, date)
 }
 
+spec fn is_best_first(positions: [Size]) -> Bool {
+  every j in 0..positions.size {
+    every i in 0..j { positions[i] < positions[j] }
+  }
+}
+
+spec fn is_worst_first(positions: [Size]) -> Bool {
+  every j in 0..positions.size {
+    every i in 0..j { positions[i] > positions[j] }
+  }
+}
+
 fn line_up(homes: [Home], book: Ledger, terms: Terms, date: Moment) -> Lineup {
+  claim every at in result.waiting { at < homes.size and wants_slot(homes[at], book, terms) }
+  claim result.waiting.size == homes.count(home => wants_slot(home, book, terms))
+  claim is_best_first(result.waiting)
+  claim result.free_slots
+    == max(terms.slots - homes.count(home => may_stay(home, book, terms, date)), 0)
+  claim every at in result.leaving { at < homes.size and book.has_given_up(homes[at].id) }
+  claim every at in result.holders {
+    at < homes.size and not awaits_whole_photos(homes[at], book, terms)
+  }
+
+  claim every at in result.holders { not book.has_given_up(homes[at].id) }
+  claim is_worst_first(result.leaving) and is_worst_first(result.holders)
+
   var lineup = Lineup { waiting: [], free_slots: terms.slots, leaving: [], holders: [] }
   for at, home in homes {
+    invariant every earlier in lineup.waiting { earlier < at }
+    invariant every earlier in lineup.leaving { earlier < at }
+    invariant every earlier in lineup.holders { earlier < at }
+    invariant is_best_first(lineup.leaving) and is_best_first(lineup.holders)
+    invariant lineup.waiting.size == homes[..at].count(done => wants_slot(done, book, terms))
+    invariant lineup.free_slots
+      == max(terms.slots - homes[..at].count(done => may_stay(done, book, terms, date)), 0)
+
     match bid(home, book, terms, date) {
       :enter => lineup.waiting.push(at)
       :keep if lineup.free_slots > 0 => {
@@ -202,34 +400,7 @@ fn line_up(homes: [Home], book: Ledger, terms: Terms, date: Moment) -> Lineup {
 // Places the homes as they stand before any is replaced.
 fn allot(homes: [Home], book: Ledger, terms: Terms, date: Moment) -> List<Placement> {
   proved require is_ranked(homes)
-  claim result.size >= homes.size and every i, home in homes { result[i].home == home.id }
-
-  // Neither its slot nor further edits keep such a home in.
-  claim every i, home in homes {
-    if must_go(home) or has_used_its_grace(home, book, terms, date) {
-      result[i].standing is :left_out(_)
-    }
-  }
-
-  // No slot is overlooked, and one whose home has no listing is given up.
-  claim every id, _ in book.slots {
-    any placement in result { placement.home == id }
-  }
-
-  claim every i in homes.size..result.size {
-    result[i].standing is :left_out(_) and every home in homes { home.id != result[i].home }
-  }
-
-  // Nothing is sent for a home that isn't on offer, and an advert says what its own listing does.
-  claim every i, home in homes {
-    match result[i].standing {
-      :needs_publishing(ad) => home.source is :offered(offer) and ad.details == offer.details
-      :needs_photos(_) | :live => home.source is :offered(_)
-      :on_hold | :left_out(_) => true
-    }
-  }
-
-  claim follows_listings(result, homes, book)
+  claim covers(result, homes, book) and every placement in result { placement.partner is none }
 
   // Just the homes that are entitled to a slot have one set aside.
   claim every i in 0..homes.size {
@@ -239,20 +410,6 @@ fn allot(homes: [Home], book: Ledger, terms: Terms, date: Moment) -> List<Placem
   // Each of those is on its way to being live, with the advert that its listing calls for.
   claim every i, home in homes {
     result[i].standing is :left_out(_) or is_next_step(result[i].standing, home, book, terms)
-  }
-
-  // Whatever is wrong with its listing or its photos, a home whose street may be up and is now
-  // hidden is withdrawn, unless an advert without the street can be sent now, or is the one that's
-  // up.
-  claim every i, home in homes {
-    if home.is_settled and book.may_show_street(home.id) and hides_address(home, book) {
-      match result[i].standing {
-        :left_out(_) => true
-        :needs_publishing(ad) => ad.details.street is none and not book.has_hiding_failed(home.id)
-        :live => home.source is :offered(offer) and offer.details.street is none
-        :needs_photos(_) | :on_hold => false
-      }
-    }
   }
 
   bids = homes.map(home => bid(home, book, terms, date))

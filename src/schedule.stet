@@ -258,6 +258,13 @@ fn Schedule.awaits_withdrawal(self, placement: Placement, now: Duration) -> Bool
 }
 
 fn Schedule.begin_withdrawal(edit self, placements: [Placement], now: Duration) -> Withdrawal? {
+  // A swap is in the ledger before its withdrawal is sent.
+  claim if result is some(sent) and not @book.has_given_up(sent.home) {
+    any owed in placements {
+      owed.home == sent.home and owed.standing is :left_out(reason) and reason is not :replaced
+    }
+  }
+
   ready = placements.filter(
     placement => @awaits_withdrawal(placement, now) and not @is_busy(placement.home)
   )
@@ -496,6 +503,16 @@ pub fn Schedule.note_listing(edit self, home: Home, date: Moment) -> Bool {
 // Gives up on each advert that would have to wait out a doubt to take a street down. Returns
 // whether the ledger changed.
 pub fn Schedule.note_doubts(edit self, homes: [Home], now: Duration) -> Bool {
+  claim every home in homes {
+    if home.is_settled
+        and home.source is :offered(offer)
+        and offer.details.street is none
+        and @book.may_show_street(home.id)
+        and @doubt_began(home.id) is some(began) {
+      now >= began + @late_limit or @book.has_hiding_failed(home.id)
+    }
+  }
+
   var has_changed = false
   for home in homes {
     :offered(offer) = home.source else continue

@@ -1,6 +1,7 @@
 // Pairs the homes that are waiting for one of a portal's slots with the worse ones that they
 // replace. Each home is known by its position in the ranking.
 import ./advert { Terms }
+import ./entitlement { has_had_its_stay, is_clearly_better }
 import ./ledger { Ledger }
 import ./plan { Home }
 
@@ -43,11 +44,15 @@ pub fn Lineup.turns(self, homes: [Home], book: Ledger, terms: Terms, date: Momen
 }
 
 pub fn has_had_stay(home: Home, book: Ledger, terms: Terms, date: Moment) -> Bool {
+  claim result == has_had_its_stay(home, book, terms, date)
+
   terms.min_stay_seconds is some(seconds) and book.has_stayed(home.id, seconds, date)
 }
 
 // Price or name alone replaces nobody.
 fn displaces(newcomer: Home, holder: Home) -> Bool {
+  claim result == is_clearly_better(newcomer, holder)
+
   :offered(new) = newcomer.source else return false
   :offered(held) = holder.source else return false
   (new.priority, new.details.status is :for_sale)
