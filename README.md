@@ -8,6 +8,7 @@ Build it with `stet release -o out/publisher`, and ship the whole of out/.
     publisher sync agency           # brings them up to date and exits (--within 10m)
     publisher status agency         # shows where each home is live, or why it isn't
     publisher status agency barn    # the same for one home
+    publisher queue agency north    # lists the homes that are waiting for that portal's slots
 
 ```text
 north: 1 of 20 slots taken
@@ -19,7 +20,7 @@ barn  south  not live: the portal needs the street address
 
 If any listing, live or not, has a mistake or a missing photo, `sync` finishes its other work, and then names each such home and its reason on standard error. A home that's read as off the market doesn't count. `sync` doesn't wait for a grace to end.
 
-The exit code is 1 if `sync` named a home or left work undone, or if `status` finds no such home, 2 for a wrong command line, portals.json or token, and 3 if the folder can't be used or another worker has it.
+The exit code is 1 if `sync` named a home or left work undone, or if `status` finds no such home or `queue` no such portal, 2 for a wrong command line, portals.json or token, and 3 if the folder can't be used or another worker has it.
 
 ## The agency's folder
 
@@ -50,7 +51,7 @@ listings/barn.json:
 
 A live home whose listing has a mistake or a missing photo is left as it is, and so is one that has too few photos only because some files aren't whole pictures. But a home is withdrawn once its `status` or its `is_hidden` has been unreadable for the portal's `grace_seconds`. That's counted from when a worker first saw the trouble, through further bad saves, restarts and separate runs of `sync`, until a worker reads both fields again.
 
-Once a listing is JSON and its `is_hidden` is true, any advert that was sent with the street goes, confirmed or not, after the usual quiet seconds and with no grace. If the new advert needs no upload, it's sent. Otherwise, or if the listing has a mistake or a missing photo, the home is withdrawn, and then competes for a slot like any other.
+Once a listing is JSON and its `is_hidden` is true, any advert that was sent with the street goes, confirmed or not, after the usual quiet seconds and with no grace. If the new advert needs no upload, it's sent. Otherwise, or if the listing has a mistake or a missing photo, the home is withdrawn, and then competes for a slot like any other. It's also withdrawn if that advert fails, or would have to wait out an unconfirmed call, but not for a pause of the whole portal.
 
 A home whose address is hidden is kept off every portal if its title, description or town *mentions* the address. That means having the postcode, the street or one of the street's parts, as whole words, in any case and with any accents, punctuation or spacing, so `Kings Road` mentions `King's Road`. In a script such as Chinese or Thai, it counts anywhere in a sentence. Commas and line breaks divide the parts, and a number that's followed by words also counts as the start of one. So `Rose Cottage 12 Mill Lane` is mentioned by `12 Mill Lane`, by `Mill Lane` without the number, and by `12 Mill`, but not by `rose` or `12` alone. Where a street has several parts, one that's just the town's name is no secret.
 
@@ -76,10 +77,32 @@ portals.json:
 | `takes_under_offer` | true | |
 | `late_seconds` | 60 | How long a call that got no clear answer may still take effect there |
 | `grace_seconds` | 900 | How long a live home stays up while its `status` or `is_hidden` can't be read. 0 gives no grace |
+| `min_stay_seconds` | none | How long a home keeps its slot before a better one may replace it. Without it, nobody is replaced |
 
 **Don't point a portal's `url` at a different portal.** The record goes with the name, so `status` would call homes live that the new portal has never had, and sold ones would stay up at the old one. Empty the old portal by setting its `slots` to 0, and give the new one its own name.
 
 **Don't set `--within` below a portal's `late_seconds`.** Each run starts that time again, so after an unconfirmed call, no such `sync` would ever finish.
+
+## Replacing a home
+
+On a portal that has `min_stay_seconds`, a better home can take a live one's slot. A home's stay counts by the date from when the portal first confirmed it in its present slot, through edits and restarts. One whose record is from before stays were kept has had its stay.
+
+A *waiting* home is eligible and has no slot. The best take the free slots, including those of homes that are due to be withdrawn anyway. The best of the rest is paired with the worst home that has had its stay, the second best with the second worst, and so on, leaving out any home that's left as it is for a mistake or its photos. A pair stands only if the newcomer has a higher priority, or has the same and is for sale while the other is under offer. Price or name alone replaces nobody.
+
+The newcomer's photos go up first, and the live home is kept current meanwhile. It's withdrawn once the newcomer needs no upload, neither listing is being edited, and the same is true of every earlier pair. If the pair stops standing before that, it stays. The freed slot goes to the best eligible home, and the replaced one waits like any other, with a new stay if it returns. `run` acts when a stay ends. `sync` finishes the swaps that are due, and doesn't wait for a stay.
+
+In `status`, the live home has `to make way for flat`, and then `to be withdrawn, because flat takes its slot`. The newcomer has `to replace barn` once its photos are up. `queue` lists the waiting homes, best first, and prints nothing if there are none:
+
+```text
+1. flat: takes a free slot
+2. loft: replaces barn
+3. lodge: waits for a stay to end
+4. shed: waits
+```
+
+Here lodge would be in a pair if every home in a slot had had its stay.
+
+**A portal may treat a returning home as a new listing.** A replaced home's advert is deleted, so it may come back without its history or enquiries, or be charged for again.
 
 ## What a portal has to do
 
@@ -102,9 +125,15 @@ The slot limit holds as long as the portal keeps to `late_seconds`, and nobody e
 - Only a 200, 201 or 204, or a 410 to a withdrawal, confirms a call. A call is taken to have had no effect only if it wasn't sent, or got a 503 or a 4xx other than 408 and 499. What each of those then means, and that a 503 needs its Retry-After, are only tested.
 
 **Who gets a slot**
-- Homes are planned in the order of the ranking in NOTES.md. A home without a slot is offered one exactly if it's on the market, meets the portal's terms, hasn't had that same advert refused, and better such homes don't use up the free slots. So none is passed over, and no free slot is held back. An eligible home keeps the slot that it has, unless the limit was lowered, or its street is now hidden and its new advert needs an upload.
-- A live home that has too few photos only because some were found not to be whole keeps its slot, and nothing is planned for it, unless the limit was lowered or its street is now hidden. Telling such a file from a whole one, and recording that, are only tested.
+- Homes are planned in the order of the ranking in NOTES.md. A home without a slot is offered one exactly if it's on the market, meets the portal's terms, hasn't had that same advert refused, and better such homes don't use up the free slots. So none is passed over, and no free slot is held back. An eligible home keeps the slot that it has, unless the limit was lowered, it's replaced, or its street is now hidden and its new advert needs an upload or has been given up on.
+- A live home that has too few photos only because some were found not to be whole keeps its slot, and nothing is planned for it, unless the limit was lowered, its street is now hidden or it has already given up its slot. Telling such a file from a whole one, and recording that, are only tested.
 - Unless its file is being edited, an eligible home that has or is offered a slot is live, or its missing photos or its advert are planned. Whenever the worker picks calls, it starts all that can start, and adverts go before uploads, each in the plan's order. How long other work pauses after a failure, and that the worker comes back to pick again and its calls get made, are only tested. So is that a plan which is used again between photos still has the same awards.
+
+**Swaps**
+- Without `min_stay_seconds`, no swap is planned. With it, a swap's withdrawal is first planned only once the home's recorded stay is over, for a waiting home that has a higher priority, or the same and a better status, whose photos are all recorded as accepted, and while neither is being edited. A stay is recorded as beginning when the first yes in that slot comes in, and nothing moves it.
+- In any one plan, no two homes make way for the same newcomer, no two newcomers replace the same home, and a home that's due a free slot replaces nobody. A swap's withdrawal marks its slot as given up, and an unconfirmed answer leaves the mark. That a newcomer therefore costs just one home its slot, through failures and restarts, is only tested.
+- A newcomer outranks the home that it replaces, which can't replace it back unless a listing changes. That swapping comes to an end is only tested.
+- The queue has just the waiting homes, best first. That the worst home goes first, that a pair waits for earlier ones, that every swap that's due is made, and the words that `queue` prints, are only tested.
 
 **Photos**
 - No advert can be sent until each of its photos is recorded as accepted, and there are as many as the portal requires. The request has just that advert's details and photos.
@@ -119,6 +148,7 @@ The slot limit holds as long as the portal keeps to `late_seconds`, and nobody e
 **Hidden addresses**
 - The details made from a listing with a hidden address have no street or postcode, and they're sent only if a last reading of the listing's file gave the same details. A valid listing whose words are found to mention its hidden address is read as giving it away.
 - The record counts a street as shown from the moment that its advert may be sent. Where it does, and the address is now hidden and the edits have settled, the plan withdraws the home or sends an advert without the street, unless that advert is the one that's confirmed. It never plans an upload first, or leaves the home as it is for a mistake. Other homes' uploads can't use up the call that such an advert needs.
+- Such an advert is given up on if it fails or is unconfirmed, or a check finds that it would have to wait out an unconfirmed call. It isn't planned again until the home has been withdrawn, or `is_hidden` is read as false. Making that check at each scan, and keeping the mark across a restart, are only tested.
 - In a listing that's JSON, `status` and `is_hidden` are each read whatever is wrong with the other fields. Interrupting the home's own uploads, and remembering `is_hidden` across a restart, are only tested.
 - Finding the address in a title, a description or a town, and removing photos' metadata, are only tested. Neither can catch an address that's paraphrased, or visible in a picture.
 
@@ -130,4 +160,4 @@ Everything else is only tested, including that edits collapse, that any change t
 
 ## The code
 
-src/catalog follows the listings, src/plan decides where each home stands on a portal, src/schedule picks the next call, and src/ledger records what the portal holds. src/worker runs those in one loop, and src/couriers makes up to four calls to each portal at a time. src/entitlement says who's owed a slot, for the proofs alone. NOTES.md has the open questions and the smaller rules.
+src/catalog follows the listings, src/plan decides where each home stands on a portal, src/swaps says who replaces whom, src/schedule picks the next call, and src/ledger records what the portal holds. src/worker runs those in one loop, and src/couriers makes up to four calls to each portal at a time. src/entitlement says who's owed a slot, for the proofs alone. NOTES.md has the open questions and the smaller rules.
