@@ -130,8 +130,8 @@ The slot limit holds as long as the portal keeps to `late_seconds`, and nobody e
 - Unless its file is being edited, an eligible home that has or is offered a slot is live, or its missing photos or its advert are planned. Whenever the worker picks calls, it starts all that can start, and adverts go before uploads, each in the plan's order. How long other work pauses after a failure, and that the worker comes back to pick again and its calls get made, are only tested. So is that a plan which is used again between photos still has the same awards.
 
 **Swaps**
-- Without `min_stay_seconds`, no swap is planned. With it, a swap's withdrawal is first planned only once the home's recorded stay is over, for a waiting home that has a higher priority, or the same and a better status, whose photos are all recorded as accepted, and while neither is being edited. A stay is recorded as beginning when the first yes in that slot comes in, and nothing moves it.
-- In any one plan, no two homes make way for the same newcomer, no two newcomers replace the same home, and a home that's due a free slot replaces nobody. A swap's withdrawal marks its slot as given up, and an unconfirmed answer leaves the mark. That a newcomer therefore costs just one home its slot, through failures and restarts, is only tested.
+- Without `min_stay_seconds`, no swap is planned. With it, a home whose slot isn't already marked as given up is planned to be replaced only once its recorded stay is over, for a waiting home that has a higher priority, or the same and a better status, whose photos are all recorded as accepted, and while neither is being edited. A stay is recorded as beginning when the first yes in that slot comes in, and nothing moves it.
+- In any one plan, no two homes make way for the same newcomer, no two newcomers replace the same home, and a home that's due a free slot replaces nobody. A swap's withdrawal marks its slot as given up, and an unconfirmed answer leaves the mark. That only swaps set the mark, and that a newcomer costs just one home its slot through failures and restarts, are only tested.
 - A newcomer outranks the home that it replaces, which can't replace it back unless a listing changes. That swapping comes to an end is only tested.
 - The queue has just the waiting homes, best first. That the worst home goes first, that a pair waits for earlier ones, that every swap that's due is made, and the words that `queue` prints, are only tested.
 
