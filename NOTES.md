@@ -1,12 +1,12 @@
 # Notes
 
 ## Open questions about the spec
-1. **Should a newcomer whose advert was refused be able to replace a home again?** A portal only judges an advert once there's a slot for it, so the live home has gone by then. The slot goes to the best eligible home, which may be the one that left. Each edit makes the refused home a newcomer again, so each can cost one more withdrawal.
+1. **What should become of a home whose tour link gives away its hidden address?** The ticket sends every link, but rule 3 outranks it, and the link can't be altered. So the home is kept off every portal until the link is changed or removed, as it would be if the link were in its description. It could be advertised without the link instead, but agents might then not notice.
 
 ## Rules that must always hold
 1. A portal never holds more of our homes than we have slots. A publication counts from the moment that it may have been sent, even if the answer is lost or the worker is killed.
 2. A home goes live only after the portal has accepted every photo in its advert, and at least as many as the portal requires.
-3. A hidden street address is never sent. Nor are its house number and road, whatever stands before them in the street.
+3. A hidden street address is never sent. Nor are its house number and road, whatever stands before them in the street. That goes for a tour link too.
 4. Withdrawals go ahead of all other waiting work, and a sold home doesn't stay on a portal or come back to it.
 5. A freed slot goes to the best eligible home.
 6. Once edits and failures stop, each portal shows what the listings say, and agents are told that a home is live only if the portal confirmed it.
@@ -17,6 +17,9 @@
 11. No home is withdrawn for another before its stay is over, or before the newcomer's photos are accepted.
 12. One newcomer costs at most one home its slot, even when calls fail or the worker restarts.
 13. Once edits stop, swapping stops: homes never take turns in a slot.
+14. A tour link that reaches a portal is exactly the one that the agent wrote.
+15. Once edits stop, no portal shows a link that was changed or removed, unless a mistake leaves that home as it is. As with a price, the calls that it takes have to get through first.
+16. A home with no tour has the advert that it had before there were tours, and isn't sent again because of them.
 
 ## Other rules
 - A live home keeps its slot for as long as it's eligible, unless it's withdrawn to hide its street, or is replaced on a portal that has `min_stay_seconds`.
@@ -37,16 +40,18 @@
 - After an unconfirmed publication or withdrawal, the home keeps its slot and isn't published for `late_seconds`. A withdrawal is still sent at once, and repeated after that time. A restart starts the time again, so that a wrong date can't free a slot early.
 - A call times out after 20 seconds, and an upload after 2 minutes. A failed upload or publication is tried again for ever, at most 5 minutes apart, and its home keeps its turn for the slot meanwhile, even if that leaves a paid slot empty. A failed upload doesn't delay an advert that can do without it.
 - A portal that's down is tried every 10 seconds or so, or when its Retry-After says, up to a day.
-- A refused advert isn't sent again until it changes. A refused photo is left out until its file changes, and the home still goes live if it has enough others. Both are forgotten once a worker sees the home off the market.
+- A refused advert isn't sent again until it changes. Any change, even to its price or link, makes the home a newcomer again, since only the portal can say whether that mended it. A refused photo is left out until its file changes, and the home still goes live if it has enough others. Both are forgotten once a worker sees the home off the market.
 - A file that isn't a whole JPEG or PNG counts as a refused photo. But where a home that's confirmed as live has too few photos only because of such files, they count as missing: the home is left as it is, with its rank, and `sync` names it. `status` shows that once a worker has tried the files. `sync` doesn't name a home that isn't live and has too few whole photos, and exits with 0.
 - All photos lose their metadata, apart from color profiles, pixel density and a JPEG's orientation.
-- A hidden address hides the postcode too. If the title, description or town mentions either, the home is kept off every portal.
+- A hidden address hides the postcode too. If the title, description, town or tour link mentions either, the home is kept off every portal.
 - Portals never see the names of files. But a home's REF is a hash of its file's name, with no secret in it, so a portal can confirm a guess.
 - README.md says what counts as a mention, and what gets through. Some innocent homes are held back: a county that's typed in the street can't be named, and `bedroom 2, the view` mentions `2 The Green`.
 - A town with a number followed by words, such as `29 Palms`, holds the home back if its hidden street repeats it. One that ends with its number, such as `Dublin 4` or even `Mühlstraße 5`, is public.
 - A hidden street's parts count both with and without its line breaks, so `12 Mill` mentions a street that has `12` on one line and `Mill Lane` on the next. A number counts even if it's joined to the word before it, as in `No12`.
 - Spacing doesn't matter to a mention, so `sea view` mentions a house called `Seaview`. It does matter between two digits, and in a phrase with under three letters: `1.2 acre` doesn't mention `12 Acre Lane`, nor does `1st` mention `1 St John's Road`. A postcode counts with one gap anywhere in it, even if it's all digits.
 - A number just before the town in a hidden street is secret together with it, so `12 Ely` mentions `Rose Cottage, 12, Ely`.
+- A tour link's `https://` is in lower case. Its spaces, line breaks and control characters are Unicode's, so a no-break space is a mistake. Invisible formatting marks, such as a zero-width joiner or space, are sent as they are.
+- All of a link is searched for a hidden address, including its host. So a street that ends with `, UK` holds back a home whose link is at a `.uk` site.
 - A listing with a mistake, an unknown field or a missing photo sends nothing. It stays where it's confirmed as live, except as README.md says, and is withdrawn where it's unconfirmed. A sale counts as long as the file is JSON and its `status` is right.
 - `sync` names mistakes even if its time runs out. A home that's kept off because it mentions its hidden address, misses a portal's terms or was refused isn't a mistake.
 - Grace is counted by the machine's date. Setting that forward shortens it, and setting it back starts it again at worst. A file that can't be opened counts as unreadable, and one that's briefly missing doesn't end the count.
