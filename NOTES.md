@@ -50,7 +50,7 @@
 - A hidden street's parts count both with and without its line breaks, so `12 Mill` mentions a street that has `12` on one line and `Mill Lane` on the next. A number counts even if it's joined to the word before it, as in `No12`.
 - Spacing doesn't matter to a mention, so `sea view` mentions a house called `Seaview`. It does matter between two digits, and in a phrase with under three letters: `1.2 acre` doesn't mention `12 Acre Lane`, nor does `1st` mention `1 St John's Road`. A postcode counts with one gap anywhere in it, even if it's all digits.
 - A number just before the town in a hidden street is secret together with it, so `12 Ely` mentions `Rose Cottage, 12, Ely`.
-- A tour link's `https://` is in lower case. Its spaces, line breaks and control characters are Unicode's, so a no-break space is a mistake. Invisible formatting marks, such as a zero-width joiner or space, are sent as they are.
+- A tour link's `https://` is in lower case. Its spaces, line breaks and control characters are Unicode's, so a no-break space is a mistake. Invisible formatting marks, such as a zero-width joiner or space, are sent as they are. A link that breaks the file's JSON, such as with a bare line break, is reported as broken JSON, without the field's name.
 - All of a link is searched for a hidden address, including its host. So a street that ends with `, UK` holds back a home whose link is at a `.uk` site.
 - A listing with a mistake, an unknown field or a missing photo sends nothing. It stays where it's confirmed as live, except as README.md says, and is withdrawn where it's unconfirmed. A sale counts as long as the file is JSON and its `status` is right.
 - `sync` names mistakes even if its time runs out. A home that's kept off because it mentions its hidden address, misses a portal's terms or was refused isn't a mistake.

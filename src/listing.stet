@@ -21,6 +21,15 @@ pub type Price = Int where it > 0
 pub type Bedrooms = Int where it >= 0
 type Filled = Text where not it.is_blank(), "can't be blank"
 
+type Link = Text
+  where is_link(it), "must be an https:// link with no spaces, line breaks or control characters"
+
+fn is_link(text: Str) -> Bool {
+  rest = text.strip_prefix("https://") else return false
+  not rest.is_empty()
+    and not rest.char_list().any(c => c.is_space() or unicode.category(c) is :control)
+}
+
 // `is_hidden` has no default, so an address is never shown just because the field was forgotten.
 data Address is Json { street: Filled, town: Filled, postcode: Text? = none, is_hidden: Bool }
 
@@ -33,6 +42,7 @@ data ListingFile is Json {
   address: Address,
   photos: List<Text> = [],
   priority: Int = 0,
+  tour: Link? = none,
 }
 
 data StatusOnly is Json { status: Status }

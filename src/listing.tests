@@ -272,3 +272,40 @@ test "a half-written file is unreadable" {
 test "a photo that's named twice counts once" {
   expect parse(cottage) is :on_market(listing) and listing.photo_names == ["a.jpg", "b.jpg"]
 }
+
+// The cottage, with this JSON as its tour.
+fn with_tour(value: Str) -> Text { cottage.replace(`"price"`, "\"tour\": {value}, \"price\"") }
+
+test "a tour that isn't a link is a mistake that names the field" {
+  value = each(
+    `""`,
+    `"https://"`,
+    `"http://video.example/v/81"`,
+    `"HTTPS://video.example/v/81"`,
+    `"https:/video.example"`,
+    `" https://video.example/v/81"`,
+    `"https://video.example/v/81 "`,
+    `["https://video.example/v/81"]`,
+    `"https://a.example", "tour": "https://b.example"`,
+    "81",
+    "false",
+  )
+  expect parse(with_tour(value)) is :unreadable(why) and why.contains("tour")
+}
+
+// The file's JSON is at fault here, as it would be in any field, so no field is named.
+test "a link with half a character in it isn't patched up" {
+  expect parse(with_tour(`"https://video.example/\ud800"`))
+    == :unreadable(`"*": has half of a surrogate pair`)
+}
+
+test "a link may have any character but a space, a line break or a control character" {
+  for code in u32(0)..0x3100 {
+    c = Char.of(code) else panic("surrogates come later")
+    is_barred = code is 0..=0x20 | 0x7f..=0xa0 | 0x1680 | 0x2000..=0x200a | 0x2028 | 0x2029 | 0x202f
+      | 0x205f | 0x3000
+    for link in ["https://{c}", "https://a{c}b"] { expect is_link(link) == not is_barred }
+  }
+}
+
+test "a tour that's null is the same as none" { expect parse(with_tour("null")) == parse(cottage) }

@@ -1605,6 +1605,27 @@ test "there's no queue for an unknown portal" {
   })
 }
 
+test "sync names a tour that isn't a link, and leaves its home as it is" {
+  tour: Text = each("http://video.example/v/81", "https://video.example/v/81 ", "https://", "")
+  (id, sheet) = each(("barn", bare_barn), ("flat", bare_flat))
+  with_no_stays_kept("", () => {
+    save_home(id, Sheet { ..sheet, tour })
+    why = `its listing can't be read ("tour": must be an https:// link with no spaces, line breaks `
+      + "or control characters)"
+    expect run_command("sync agency")
+      == CommandResult { exit_code: 1, stderr: "publisher: {id}: {why}\n" }
+
+    expect status_of("barn").contains("left as it is") == (id == "barn")
+  })
+}
+
+test "a sale counts even if its tour isn't a link" {
+  with_no_stays_kept("", () => {
+    save_home("barn", Sheet { ..bare_barn, status: "sold", tour: "to follow" })
+    expect status_of("barn") == "north live at 250,000: to be withdrawn, because its status is sold"
+  })
+}
+
 // The fake portals check the slots, the photos and the address at every call of the next tests.
 
 test "whatever fails, a sale and a price change get through" {

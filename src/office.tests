@@ -13,15 +13,17 @@ pub data Sheet {
   postcode: Text? = none,
   is_hidden: Bool = false,
   description: Text = "",
+  tour: Text? = none,
   has_byte_order_mark: Bool = false,
 }
 
 // The usual title is the home's id, since that's how the fake portals tell the homes apart.
 pub fn save_home(id: Str, sheet: Sheet = Sheet {}) {
+  tour = if sheet.tour is some(link) { " \"tour\": {json.encode(link)}," } else { "" }
   contents = """
     \{"status": "{sheet.status}", "title": "{sheet.title else id}", "price": {sheet.price},
      "description": "{sheet.description}", "priority": {sheet.priority},
-     "photos": {json.encode(sheet.photos)},
+     "photos": {json.encode(sheet.photos)},{tour}
      "address": \{"street": {json.encode(sheet.street)}, "town": "Ely",
        "postcode": {json.encode(sheet.postcode)}, "is_hidden": {sheet.is_hidden}\}\}
     """
@@ -43,6 +45,7 @@ pub table Slip   | keeps_status: Bool | keeps_is_hidden: Bool {
   unknown_field  | true               | true
   repeated_field | true               | true
   missing_photo  | true               | true
+  bad_tour       | true               | true
 }
 
 // Saves the home's listing again, with this slip in it.
@@ -62,6 +65,7 @@ pub fn spoil(id: Str, slip: Slip) {
     :unknown_field => good.replace("priority", "priorty")
     :repeated_field => good.replace(`"price"`, `"price": 1, "price"`)
     :missing_photo => good.replace(`["`, `["lost.jpg", "`)
+    :bad_tour => good.replace(`"price"`, `"tour": "to follow", "price"`)
   }
 
   write_file(path, bad)
