@@ -150,7 +150,7 @@ fn Entry.update(edit self, take look: Look, now: Duration) -> Bool {
   // The latest reading counts, except that a typing mistake mustn't call off a withdrawal.
   claim @essentials == old look.essentials and @mistake == (old look).mistake()
   claim if old look.source is :unavailable(:unreadable(_))
-      and old @source is :unavailable(:off_market(_) | :reveals_address) {
+      and old @source is :unavailable(:off_market(_) | :reveals_address(_)) {
     @source == old @source
   } else {
     @source == old look.source
@@ -158,7 +158,7 @@ fn Entry.update(edit self, take look: Look, now: Duration) -> Bool {
 
   mistake = look.mistake()
   Look { source, essentials } = take look
-  was_taken_down = @source is :unavailable(:off_market(_) | :reveals_address)
+  was_taken_down = @source is :unavailable(:off_market(_) | :reveals_address(_))
   keeps_source = source == @source or (was_taken_down and source is :unavailable(:unreadable(_)))
   if keeps_source and essentials == @essentials and mistake == @mistake { return false }
 
@@ -215,7 +215,7 @@ fn look_at(agency: Path, id: Str) -> Look {
   claim every listing.parse(_) returned reading {
     match reading {
       :off_market(status) => result.source == :unavailable(:off_market(status))
-      :reveals_address => result.source is :unavailable(:reveals_address)
+      :reveals_address(part) => result.source == :unavailable(:reveals_address(part))
       :on_market(_) | :unreadable(_) => true
     }
   }
@@ -251,7 +251,7 @@ fn source_in(agency: Path, contents: Str) -> Source {
       :offered(Offer.new(home, photos))
     }
     :off_market(status) => :unavailable(:off_market(status))
-    :reveals_address => :unavailable(:reveals_address)
+    :reveals_address(part) => :unavailable(:reveals_address(part))
     :unreadable(why) => :unavailable(:unreadable(why))
   }
 }

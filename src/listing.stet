@@ -70,10 +70,13 @@ pub Details is Json
 
 pub data Listing { details: Details, priority: Int, photo_names: List<Text> }
 
+// The part of a listing that mentions its hidden address.
+pub type Giveaway = words | tour
+
 pub type Reading =
   | on_market(Listing)
   | off_market(Status)
-  | reveals_address  // The address is hidden, but the listing's own words give it away.
+  | reveals_address(Giveaway)
   | unreadable(Text)
 
 pub fn parse(contents: Str) -> Reading {
@@ -142,7 +145,11 @@ fn for_portals(file: ListingFile) -> Reading {
       and (file.address.is_mentioned_in(file.title)
         or file.address.is_mentioned_in(file.description)
         or file.address.is_mentioned_in(file.address.town)) {
-    result is :reveals_address
+    result is :reveals_address(:words)
+  } else if file.address.is_hidden
+      and file.tour is some(link)
+      and file.address.is_mentioned_in_link(link) {
+    result is :reveals_address(:tour)
   } else {
     result is :on_market(listing)
       and listing.priority == file.priority
@@ -159,7 +166,10 @@ fn for_portals(file: ListingFile) -> Reading {
   is_mentioned = address.is_mentioned_in(file.title)
     or address.is_mentioned_in(file.description)
     or address.is_mentioned_in(address.town)
-  if address.is_hidden and is_mentioned { return :reveals_address }
+  if address.is_hidden and is_mentioned { return :reveals_address(:words) }
+  if address.is_hidden and file.tour is some(link) and address.is_mentioned_in_link(link) {
+    return :reveals_address(:tour)
+  }
 
   details = Details {
     status: file.status,
@@ -186,6 +196,53 @@ fn Address.is_mentioned_in(self, text: Str) -> Bool {
       is_spelled_in(said_pieces, spelling(phrase))
     }
   })
+}
+
+// A link can't have spaces, so it escapes them or runs its words together.
+fn Address.is_mentioned_in_link(self, link: Str) -> Bool {
+  text = unescaped(link)
+  divided = spaced_where(text, (a, b) => unicode.is_lower(a) and unicode.is_upper(b))
+  if @is_mentioned_in(link) or @is_mentioned_in(text) or @is_mentioned_in(divided) { return true }
+
+  letters = pieces(words(spaced_where(text, (a, _) => unicode.is_letter(a))))
+  @telling_phrases().any(phrase => {
+    // Its numbers may be joined too, as "350 5th Avenue" is in "3505thavenue".
+    is_unmistakable(phrase)
+      and (is_spelled_in(letters, spelling(phrase))
+        or is_spelled_in(letters, spelling([phrase.join("")])))
+  })
+}
+
+// Decodes each %XX, however many times over it was escaped.
+fn unescaped(link: Str) -> Text {
+  var decoded = List<u8>()
+  for byte in link.bytes {
+    decoded.push(byte)
+    while decoded.size >= 3 and decoded.last_items(3).percent_decode() is some([meant]) {
+      decoded.truncate(decoded.size - 3)
+      decoded.push(meant)
+    }
+  }
+
+  decoded.utf8_lossy()
+}
+
+fn spaced_where(text: Str, is_gap: fn(Char, Char) -> Bool) -> Text {
+  var spaced = "", previous: Char = ' '
+  for c in text.chars {
+    if is_gap(previous, c) { spaced.push(' ') }
+    spaced.push_char(c)
+    previous = c
+  }
+
+  spaced
+}
+
+// Whether the phrase is telling even inside a longer word. "12 Mill Lane" is, but "12 Mill" may be
+// the start of "12 Millennium", and "Mill Lane" the end of "Windmill Lane".
+fn is_unmistakable(phrase: [Text]) -> Bool {
+  phrase.any(word => is_number(word))
+    and phrase.join("").char_list().count(c => unicode.is_letter(c)) >= 5
 }
 
 // Run together, a phrase with few letters may be another word, as "1 St" would be "1st".

@@ -21,9 +21,9 @@ test "a listing whose words give away its hidden address is held back" {
   mention =
     each("12 Mill Lane", "On MILL  lane.", "mill-lane", "12 Mill Ln", "At cb74aa", "CB7 4AA")
   place = each("A cottage", "Ely")
-  expect parse(cottage.replace(place, mention)) is :reveals_address
+  expect parse(cottage.replace(place, mention)) is :reveals_address(:words)
   expect parse(cottage.replace(`"price"`, `"description": "` + mention + `", "price"`))
-    is :reveals_address
+    is :reveals_address(:words)
   expect parse(cottage.replace(place, mention).replace("true", "false")) is :on_market(_)
 }
 
@@ -34,7 +34,7 @@ test "ordinary words don't count as the address" {
 
 test "an address in any script is found, whatever its case" {
   german = cottage.replace("Flat 2, 12 Mill Lane", "Mühlstraße 5")
-  expect parse(german.replace("A cottage", "MÜHLSTRASSE 5")) is :reveals_address
+  expect parse(german.replace("A cottage", "MÜHLSTRASSE 5")) is :reveals_address(:words)
 }
 
 test "an address is found in capitals as its own language writes them" {
@@ -57,7 +57,9 @@ fn hidden_home(street: Str, description: Str, title: Str = "A home", town: Str =
   }))
 }
 
-fn gives_away(street: Str, text: Str) -> Bool { hidden_home(street, text) is :reveals_address }
+fn gives_away(street: Str, text: Str) -> Bool {
+  hidden_home(street, text) is :reveals_address(:words)
+}
 
 // What an agent might type ahead of a house number. Some of it touches the number.
 table Lead   | text: Str {
@@ -101,9 +103,9 @@ test "a hidden number and road are never sent, whatever stands before them" (lea
   for road in roads {
     for ending in ["", ", Ely", "\nStuntney", " Stuntney"] {
       street = "{lead}{gap}{road}{ending}"
-      expect hidden_home(street, "Viewings at {road} on Saturday.") is :reveals_address
-      expect hidden_home(street, "", title: road) is :reveals_address
-      expect hidden_home(street, "", town: road) is :reveals_address
+      expect hidden_home(street, "Viewings at {road} on Saturday.") is :reveals_address(:words)
+      expect hidden_home(street, "", title: road) is :reveals_address(:words)
+      expect hidden_home(street, "", town: road) is :reveals_address(:words)
     }
 
     for text in excerpts(road) {
@@ -140,7 +142,8 @@ test "a street is found however it and its mention are divided" {
 test "a postcode is found however it and its mention are divided" {
   pattern = each("CB|7|4|AA", "1012|JS", "104|0061")
   contents = cottage.replace("CB7 4AA", divided_any_way(pattern))
-  expect parse(contents.replace("A cottage", "At {divided_any_way(pattern)}.")) is :reveals_address
+  expect parse(contents.replace("A cottage", "At {divided_any_way(pattern)}."))
+    is :reveals_address(:words)
 }
 
 test "a number and the road's first word are found with or without its apostrophe" {
@@ -211,7 +214,7 @@ test "the town's name as a part of the street neither hides nor shows anything" 
 test "a home with just a number in its town is published, unless the two are given together" {
   street = each("12, St Ives", "12\nSt Ives", "Rose Cottage, 12, St Ives", "No12, St Ives, Cambs")
   expect hidden_home(street, "In St Ives, with 12 acres", town: "St Ives") is :on_market(_)
-  expect hidden_home(street, "At 12 St Ives", town: "St Ives") is :reveals_address
+  expect hidden_home(street, "At 12 St Ives", town: "St Ives") is :reveals_address(:words)
 }
 
 test "a town that gives away the rest of the street, or all of it, is still held back" {
@@ -223,7 +226,7 @@ test "a town that gives away the rest of the street, or all of it, is still held
     ("12 Mill Lane, Mill Lane", "Mill Lane"),
     ("Rose Cottage, 12 Mill Lane", "12 Mill Lane"),
   )
-  expect hidden_home(street, "", town: town) is :reveals_address
+  expect hidden_home(street, "", town: town) is :reveals_address(:words)
 }
 
 test "a forgotten or misspelled is_hidden never shows the address" {
@@ -309,3 +312,57 @@ test "a link may have any character but a space, a line break or a control chara
 }
 
 test "a tour that's null is the same as none" { expect parse(with_tour("null")) == parse(cottage) }
+
+fn toured(street: Str, link: Str, is_hidden: Bool = true) -> Reading {
+  contents = with_tour(json.encode(link)).replace("Flat 2, 12 Mill Lane", street)
+  parse(contents.replace("true", "{is_hidden}"))
+}
+
+test "a link that gives away a hidden address holds the home back" {
+  (street, rest) = each(
+    ("12 Mill Lane", "video.example/12-mill-lane"),
+    ("12 Mill Lane", "video.example/watch?title=Mill+Lane&t=5"),
+    ("12 Mill Lane", "video.example/v/81#mill_lane"),
+    ("12 Mill Lane", "video.example/Tour%20of%20Mill%20Lane.mp4"),
+    ("12 Mill Lane", "video.example/100%/%ff/Mill%20Lane%"),
+    ("12 Mill Lane", "video.example/go?to=%252FMill%2520Lane"),
+    ("12 Mill Lane", "video.example/TheMillLaneTour"),
+    ("12 Mill Lane", "www.12milllaneely.example"),
+    ("12 Mill Lane", "video.example/cb7%204aa"),
+    ("12 Broadway", "video.example/100%12-broadway"),
+    ("350 5th Avenue", "3505thavenue.example"),
+    ("Rose Cottage", "video.example/RoseCottageTour.mp4"),
+    ("Mühlstraße 5", "video.example/M%C3%BChlstra%C3%9Fe%205"),
+    ("Mühlstraße 5", "video.example/rundgangmuhlstrasse5"),
+  )
+  expect toured(street, "https://{rest}") == :reveals_address(:tour)
+  expect toured(street, "https://{rest}", is_hidden: false) is :on_market(_)
+}
+
+test "a hidden number and road are found in a link, however it joins and escapes them" (
+  escapes: [Bool; 7],
+) {
+  for road in roads {
+    for gap in ["", "-", "_", "+", "/", "%20"] {
+      var rest = ""
+      for at, byte in "tour{gap}{road.replace(" ", gap)}{gap}video".bytes {
+        rest.add(if byte > 127 or escapes[at % 7] { "%{Int(byte).hex(2)}" } else { "{Char(byte)}" })
+      }
+
+      expect toured(road, "https://video.example/{rest}") == :reveals_address(:tour)
+    }
+  }
+}
+
+test "an ordinary link doesn't count as the address" {
+  (street, rest) = each(
+    ("Flat 2, 12 Mill Lane", "watch?v=Qx7-aB3&t=5"),
+    ("Flat 2, 12 Mill Lane", "ely/flat-2027?t=12"),
+    ("12 Mill Lane", "windmill-lane"),
+    ("12 Mill Lane", "12-millennium-way"),
+    ("12 Broadway", "112broadway"),
+    ("Mühlstraße 5", "muhlstrasse51"),
+    ("Ash, Mill Lane", "dashboard/81"),
+  )
+  expect toured(street, "https://video.example/{rest}") is :on_market(_)
+}

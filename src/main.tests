@@ -1626,6 +1626,28 @@ test "a sale counts even if its tour isn't a link" {
   })
 }
 
+test "a home is kept off while its link gives away its hidden address" {
+  with_north(1, () => {
+    sheet = Sheet { tour: "https://video.example/12%20Mill%20Lane", is_hidden: each(false, true) }
+    save_home("barn", Sheet { ..sheet, tour: if sheet.is_hidden { none } else { sheet.tour } })
+    _ = start_worker()
+    expect Peers.take_events("north") == "photo front, barn at 100"
+
+    // Either the link is new, or the hiding is. A missing photo doesn't make it a typing mistake.
+    Peers.is_street_secret = true
+    save_home("barn", Sheet { ..sheet, is_hidden: true, photos: [each("front.jpg", "lost.jpg")] })
+    wait(1.5s)
+    expect Peers.take_events("north") == "barn withdrawn"
+    expect status_of("barn") == "north not live: its tour link gives away its hidden address"
+    wait(1m)
+    expect Peers.take_events("north") == ""
+
+    save_home("barn", Sheet { is_hidden: true, tour: "https://video.example/v/81" })
+    wait(5s)
+    expect Peers.showing("north") == "barn at 100"
+  })
+}
+
 // The fake portals check the slots, the photos and the address at every call of the next tests.
 
 test "whatever fails, a sale and a price change get through" {

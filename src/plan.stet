@@ -6,14 +6,14 @@ import ./entitlement {
   is_next_step, is_stuck_with_its_street, may_replace, may_stay, usable_photos, wants_slot,
 }
 import ./ledger { Ledger }
-import ./listing { Essentials, Status }
+import ./listing { Essentials, Giveaway, Status }
 import ./swaps { Lineup, Turn }
 
 // Why a home shouldn't be on a portal.
 pub type Reason =
   | off_market(Status)
   | removed
-  | reveals_address
+  | reveals_address(Giveaway)
   | unreadable(Text)
   | shortfall(Shortfall)
   | refused(Text)
@@ -33,10 +33,10 @@ pub data Home {
   is_settled: Bool = true,  // false while it's being edited
 }
 
-// Whether the home mustn't be on any portal: it's off the market, its words give away its hidden
-// address, or its file has stayed away.
+// Whether the home mustn't be on any portal: it's off the market, its listing gives away its
+// hidden address, or its file has stayed away.
 pub spec fn must_go(home: Home) -> Bool {
-  home.source is :unavailable(:off_market(_) | :reveals_address)
+  home.source is :unavailable(:off_market(_) | :reveals_address(_))
     or (home.source is :unavailable(:removed) and home.is_settled)
 }
 
@@ -462,7 +462,7 @@ fn bid(home: Home, book: Ledger, terms: Terms, date: Moment) -> Bid {
 
   reason = objection else return if has_slot { bid_to_stay(home, book, terms) } else { :enter }
   stays = match reason {
-    :off_market(_) | :reveals_address | :now_hidden | :no_slot | :replaced => false
+    :off_market(_) | :reveals_address(_) | :now_hidden | :no_slot | :replaced => false
     :unreadable(_) if is_out_of_grace(home, book, terms, date) => false
     // Until then, a typing mistake shouldn't cost a live home its slot.
     :unreadable(_) => not home.is_settled or book.confirmed(home.id) is not none

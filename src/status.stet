@@ -123,7 +123,8 @@ pub fn explain(reason: Reason) -> Text {
   match reason {
     :off_market(status) => "its status is {status.name}"
     :removed => "its file is gone"
-    :reveals_address => "its title, description or town gives away its hidden address"
+    :reveals_address(:words) => "its title, description or town gives away its hidden address"
+    :reveals_address(:tour) => "its tour link gives away its hidden address"
     :unreadable(why) => "its listing can't be read ({why})"
     :refused(why) => "the portal refused it ({why})"
     :now_hidden => "its address is now hidden"
