@@ -46,6 +46,7 @@ test "a change to any one detail changes the version" {
     Details { ..first, street: none },
     Details { ..first, town: "Soham" },
     Details { ..first, postcode: "CB7 4AA" },
+    Details { ..first, tour: "https://video.example/v/81" },
   )
   expect version_with(changed) != version_with(first)
 }

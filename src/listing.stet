@@ -64,6 +64,7 @@ pub data Details {
   street: Text?,
   town: Text,
   postcode: Text?,
+  tour: Text?,
 }
 
 pub Details is Json
@@ -133,6 +134,7 @@ fn for_portals(file: ListingFile) -> Reading {
       and not file.address.is_mentioned_in(listing.details.title)
       and not file.address.is_mentioned_in(listing.details.description)
       and not file.address.is_mentioned_in(listing.details.town)
+      and not (listing.details.tour is some(link) and file.address.is_mentioned_in_link(link))
   }
 
   claim if not file.address.is_hidden {
@@ -159,6 +161,7 @@ fn for_portals(file: ListingFile) -> Reading {
       and listing.details.price == file.price
       and listing.details.bedrooms == file.bedrooms
       and listing.details.town == file.address.town
+      and listing.details.tour == file.tour
       and (file.address.is_hidden or listing.details.postcode == file.address.postcode)
   }
 
@@ -180,6 +183,7 @@ fn for_portals(file: ListingFile) -> Reading {
     street: if address.is_hidden { none } else { address.street },
     town: address.town,
     postcode: if address.is_hidden { none } else { address.postcode },
+    tour: file.tour,
   }
 
   :on_market(Listing { details, priority: file.priority, photo_names: Set.of(file.photos).keys() })

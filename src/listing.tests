@@ -276,8 +276,10 @@ test "a photo that's named twice counts once" {
   expect parse(cottage) is :on_market(listing) and listing.photo_names == ["a.jpg", "b.jpg"]
 }
 
-// The cottage, with this JSON as its tour.
-fn with_tour(value: Str) -> Text { cottage.replace(`"price"`, "\"tour\": {value}, \"price\"") }
+// The listing, with this JSON as its tour.
+fn with_tour(value: Str, home: Str = cottage) -> Text {
+  home.replace(`"price"`, "\"tour\": {value}, \"price\"")
+}
 
 test "a tour that isn't a link is a mistake that names the field" {
   value = each(
@@ -314,8 +316,8 @@ test "a link may have any character but a space, a line break or a control chara
 test "a tour that's null is the same as none" { expect parse(with_tour("null")) == parse(cottage) }
 
 fn toured(street: Str, link: Str, is_hidden: Bool = true) -> Reading {
-  contents = with_tour(json.encode(link)).replace("Flat 2, 12 Mill Lane", street)
-  parse(contents.replace("true", "{is_hidden}"))
+  home = cottage.replace("Flat 2, 12 Mill Lane", street).replace("true", "{is_hidden}")
+  parse(with_tour(json.encode(link), home))
 }
 
 test "a link that gives away a hidden address holds the home back" {
@@ -365,4 +367,14 @@ test "an ordinary link doesn't count as the address" {
     ("Ash, Mill Lane", "dashboard/81"),
   )
   expect toured(street, "https://video.example/{rest}") is :on_market(_)
+}
+
+test "a link is passed on just as it was written" (typed: Text) {
+  link = "https://Video.example:443/a/../%7e{typed}"
+  reading = toured("12 Mill Lane", link, is_hidden: false)
+  if is_link(link) {
+    expect reading is :on_market(listing) and listing.details.tour == link
+  } else {
+    expect reading is :unreadable(_)
+  }
 }

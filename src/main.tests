@@ -1605,6 +1605,76 @@ test "there's no queue for an unknown portal" {
   })
 }
 
+const video = "https://video.example/watch?v=Qx7-aB3&t=5"
+
+test "adding, changing or removing a link sends the advert to every portal, with no uploads" {
+  for name in ["north", "south"] { Peers.open(name, 1) }
+  with_agency([("north", `"slots": 1`), ("south", `"slots": 1, "max_description": 10`)], () => {
+    is_hidden = each(false, true)
+    save_home("barn", Sheet { is_hidden })
+    _ = start_worker()
+    for name in ["north", "south"] { _ = Peers.take_events(name) }
+
+    tours: List<Text?> = [video, `https://Vidéo.example/a/../%7e"\<b>#`, none]
+    for tour in tours {
+      save_home("barn", Sheet { is_hidden, tour })
+      wait(5s)
+      for name in ["north", "south"] {
+        expect Peers.take_events(name) == "barn at 100"
+        expect Peers.sites[name].adverts.values().map(body => body.details.tour) == [tour]
+      }
+    }
+  })
+}
+
+test "a link doesn't count toward the description's limit" {
+  with_agency([("north", `"slots": 2, "min_photos": 0, "max_description": 10`)], () => {
+    save_home("flat", Sheet { ..bare_flat, tour: video })
+    expect status_of("flat") == "north not live: to be published at 120,000"
+  })
+}
+
+test "in an older record, only a home that gains a link is sent again" {
+  with_no_stays_kept("", () => {
+    path = "agency/listings/mill.json"
+    mill = read_file(path) else panic("the mill has a listing")
+    write_file(path, mill.replace(`"price"`, each(`"price"`, `"tour": null, "price"`)))
+    expect run_command("sync agency") == CommandResult {}
+
+    save_home("barn", Sheet { ..bare_barn, tour: video })
+    expect status_of("barn") == "north live at 250,000: to be published at 250,000"
+    expect status_of("mill") == "north live at 180,000"
+  })
+}
+
+test "a link plays no part in a home's rank" {
+  with_no_stays_kept(`, "min_stay_seconds": 0`, () => {
+    save_home("flat", Sheet { ..bare_flat, priority: 0, tour: video })
+    expect_queue("1. loft: replaces barn\n2. flat: waits\n")
+  })
+}
+
+test "a new link makes a refused home a newcomer again" {
+  with_stay_of(0, () => {
+    for tour in [video, "https://video.example/v/81"] {
+      save_home("flat", Sheet { ..promoted, description: "A bargain", tour })
+      for _ in 0..2 { sync() }
+      expect Peers.take_events("north").count("barn withdrawn") == 1
+    }
+  })
+}
+
+test "an old link doesn't stay up when the portal refuses the advert without it" {
+  with_north(1, () => {
+    save_home("barn", Sheet { tour: video })
+    sync()
+    Peers.advert_status = 422
+    save_home("barn")
+    sync()
+    expect Peers.showing("north") == ""
+  })
+}
+
 test "sync names a tour that isn't a link, and leaves its home as it is" {
   tour: Text = each("http://video.example/v/81", "https://video.example/v/81 ", "https://", "")
   (id, sheet) = each(("barn", bare_barn), ("flat", bare_flat))
@@ -1644,6 +1714,7 @@ test "a home is kept off while its link gives away its hidden address" {
 
     save_home("barn", Sheet { is_hidden: true, tour: "https://video.example/v/81" })
     wait(5s)
+    expect Peers.tours_shown("north") == ["https://video.example/v/81"]
     expect Peers.showing("north") == "barn at 100"
   })
 }
@@ -1712,6 +1783,23 @@ test "whatever fails, a newcomer costs one home its slot" {
     (before, some(after)) = events.cut_text("flat at 100") else panic("the flat is live")
     expect before.count("withdrawn") == 1
     expect after.count("withdrawn") == before.count("mill withdrawn")
+  })
+}
+
+test "whatever fails, a link that was changed or removed doesn't stay up" {
+  set_time_limit(120s)
+  with_north(2, () => {
+    for id in ["barn", "flat"] { save_home(id, Sheet { tour: video }) }
+    sync()
+    for id in ["barn", "flat"] { save_home(id, Sheet { tour: "https://video.example/v/81" }) }
+    _ = simulate(() => run_command("sync agency --within 3s"))
+
+    // One goes back to the link that the portal may last have confirmed.
+    save_home("barn", Sheet { tour: video })
+    save_home("flat")
+    sync()
+    expect Peers.showing("north") == "barn at 100, flat at 100"
+    expect Peers.tours_shown("north") == [video]
   })
 }
 

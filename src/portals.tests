@@ -11,6 +11,7 @@ pub data Words is Json {
   street: Text?,
   town: Text,
   postcode: Text?,
+  tour: Text?,
 }
 
 pub data Site {
@@ -107,6 +108,11 @@ pub fn Portals.require_token(edit self, name: Str, token: Str) {
 pub fn Portals.showing(self, name: Str) -> Text {
   adverts = @sites[name].adverts.values()
   adverts.map(body => "{body.details.title} at {body.details.price}").sorted().join(", ")
+}
+
+// Returns the links in the portal's adverts.
+pub fn Portals.tours_shown(self, name: Str) -> List<Text> {
+  @sites[name].adverts.filter_map((_, body) => body.details.tour)
 }
 
 pub fn Portals.shows_street(self, name: Str) -> Bool {

@@ -14,6 +14,7 @@ pub fn details(price: Price = 100) -> Details {
     street: "1 High Street",
     town: "Ely",
     postcode: none,
+    tour: none,
   }
 }
 

@@ -5,13 +5,19 @@ import time
 
 from agency import PROGRAM, Portal, open_portals, png, save, save_home, wait_for
 
+
+def tour(number):
+    return f"https://video.example/Caf%C3%A9/watch?v=Qx7-aB3&n={number}"
+
+
 portals = {name: Portal(slots=200) for name in ["north", "south", "west"]}
 open_portals(**portals)
 for number in range(3009):
     save(f"photos/{number}.png", png(8))
 for number in range(3000):
     photos = [f"{number + offset}.png" for offset in range(10)]
-    save_home(f"home-{number}", price=1000 + number, photos=photos, description="A fine home. " * 100)
+    description = "A fine home. " * 100
+    save_home(f"home-{number}", price=1000 + number, photos=photos, description=description, tour=tour(number))
 
 
 def all_show(numbers):
@@ -23,6 +29,8 @@ began = time.monotonic()
 subprocess.run([PROGRAM, "sync", "agency"], check=True, stderr=subprocess.DEVNULL)
 print(f"the portals were filled in {time.monotonic() - began:.1f} s")
 assert all_show(range(2800, 3000))
+for portal in portals.values():
+    assert all(ad["details"]["tour"] == tour(ad["details"]["price"] - 1000) for ad in portal.adverts.values())
 
 worker = subprocess.Popen([PROGRAM, "run", "agency"], stderr=subprocess.DEVNULL)
 try:
