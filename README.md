@@ -43,19 +43,26 @@ listings/barn.json:
   "bedrooms": 3,
   "address": {"street": "12 Mill Lane", "town": "Ely", "postcode": "CB7 4AA", "is_hidden": true},
   "photos": ["barn/front.jpg", "barn/kitchen.jpg"],
+  "tour": "https://video.example/watch?v=Qx7-aB3&t=5",
   "priority": 1
 }
 ```
 
-`status` is `for_sale`, `under_offer`, `sold`, `withdrawn` or `draft`, and only the first two are advertised. `description`, `bedrooms`, `postcode`, `photos` and `priority` (0) may be left out. A free slot goes to the highest priority, then to a home that isn't under offer, then to the highest price.
+`status` is `for_sale`, `under_offer`, `sold`, `withdrawn` or `draft`, and only the first two are advertised. `description`, `bedrooms`, `postcode`, `photos`, `tour` and `priority` (0) may be left out. A free slot goes to the highest priority, then to a home that isn't under offer, then to the highest price.
+
+`tour` is one link to a video, or `null`. It starts with `https://`, has something after that, and has no spaces, line breaks or other control characters. Anything else is a mistake. It goes to every portal just as it's written, and the worker never visits it. Adding, changing or removing it is an edit like a change of price. It plays no part in a home's rank, and doesn't count toward `max_description`.
 
 A live home whose listing has a mistake or a missing photo is left as it is, and so is one that has too few photos only because some files aren't whole pictures. But a home is withdrawn once its `status` or its `is_hidden` has been unreadable for the portal's `grace_seconds`. That's counted from when a worker first saw the trouble, through further bad saves, restarts and separate runs of `sync`, until a worker reads both fields again.
 
 Once a listing is JSON and its `is_hidden` is true, any advert that was sent with the street goes, confirmed or not, after the usual quiet seconds and with no grace. If the new advert needs no upload, it's sent. Otherwise, or if the listing has a mistake or a missing photo, the home is withdrawn, and then competes for a slot like any other. It's also withdrawn if that advert fails, or would have to wait out an unconfirmed call, but not for a pause of the whole portal.
 
-A home whose address is hidden is kept off every portal if its title, description or town *mentions* the address. That means having the postcode, the street or one of the street's parts, as whole words, in any case and with any accents, punctuation or spacing, so `Kings Road` mentions `King's Road`. In a script such as Chinese or Thai, it counts anywhere in a sentence. Commas and line breaks divide the parts, and a number that's followed by words also counts as the start of one. So `Rose Cottage 12 Mill Lane` is mentioned by `12 Mill Lane`, by `Mill Lane` without the number, and by `12 Mill`, but not by `rose` or `12` alone. Where a street has several parts, one that's just the town's name is no secret.
+A home whose address is hidden is kept off every portal if its title, description, town or tour link *mentions* the address. That means having the postcode, the street or one of the street's parts, as whole words, in any case and with any accents, punctuation or spacing, so `Kings Road` mentions `King's Road`. In a script such as Chinese or Thai, it counts anywhere in a sentence. Commas and line breaks divide the parts, and a number that's followed by words also counts as the start of one. So `Rose Cottage 12 Mill Lane` is mentioned by `12 Mill Lane`, by `Mill Lane` without the number, and by `12 Mill`, but not by `rose` or `12` alone. Where a street has several parts, one that's just the town's name is no secret.
 
 The check doesn't catch a misspelling, a paraphrase, `Mill Ln` without its number, or a house number in a picture. It misses a one-word road unless its whole number is right beside it, so `On Broadway` and `12 Broadway` both get through for `12-14 Broadway`, and `Mühlstraße Nr. 5` does for `Mühlstraße 5`. It also misses `Rose Cottage` on its own in that example, so put a comma after a house's name, and after the road if more follows it, and keep the postcode in its own field.
+
+A link is also read with its `%XX` escapes decoded, and with a new word wherever a capital follows a small letter, as in `MillLaneTour`. A number and a road of five letters or more count even inside a longer word, as in `12milllanetour`. But `milllanetour` gets through, and so does an address in any other encoding, such as an `xn--` host.
+
+**Check a hidden home's video yourself.** Only the link's own text is searched, and the video, its title or its page may show the address.
 
 **Don't name a hidden home's file after its address.** A portal knows each home by a hash of that name, so it could confirm a guess such as `12-mill-lane`.
 
@@ -102,6 +109,8 @@ In `status`, the live home has `to make way for flat`, and then `to be withdrawn
 
 Here lodge would be in a pair if every home in a slot had had its stay.
 
+**Deal with a portal's reason before making any other edit to a home that it refused.** Any edit that changes a refused advert, even its price or link, makes the home a newcomer again. A portal only judges an advert once there's a slot for it, so each such edit can cost a live home its slot.
+
 **A portal may treat a returning home as a new listing.** A replaced home's advert is deleted, so it may come back without its history or enquiries, or be charged for again.
 
 ## What a portal has to do
@@ -109,7 +118,7 @@ Here lodge would be in a pair if every home in a slot had had its stay.
 | Call | Meaning |
 |-|-|
 | `PUT /listings/REF/photos/ID` | Keeps this picture for the listing. It takes no slot |
-| `PUT /listings/REF` | Shows or replaces the advert: `{"details": {"status", "title", "description", "price", "bedrooms", "street", "town", "postcode"}, "photos": [ID, …]}`, less any field that's absent or hidden |
+| `PUT /listings/REF` | Shows or replaces the advert: `{"details": {"status", "title", "description", "price", "bedrooms", "street", "town", "postcode", "tour"}, "photos": [ID, …]}`, less any field that's absent or hidden |
 | `DELETE /listings/REF` | Takes the advert down. It answers 204 or 410 even if there's none, since a 404 confirms nothing |
 
 200, 201 and 204 mean that it's done. 400, 413, 415 and 422 refuse the photo or advert, and may give a `{"reason": "…"}` for agents to see. 401, 429, a 503 with Retry-After or a failed connection pause all calls to the portal. Any other 4xx but 408 and 499 had no effect, and is tried again. Anything else, or no answer, is *unconfirmed*.
@@ -146,11 +155,14 @@ The slot limit holds as long as the portal keeps to `late_seconds`, and nobody e
 - No upload or publication starts on a portal while a withdrawal that its plan calls for is waiting, unless that has been tried and is pausing before its next try. That pause is ten seconds at most, or if the try was confirmed, until an earlier unconfirmed call's time is up. Of the withdrawals that can start, the one that has been due for longest goes first.
 
 **Hidden addresses**
-- The details made from a listing with a hidden address have no street or postcode, and they're sent only if a last reading of the listing's file gave the same details. A valid listing whose words are found to mention its hidden address is read as giving it away.
+- The details made from a listing with a hidden address have no street or postcode, and they're sent only if a last reading of the listing's file gave the same details. A valid listing whose words or link are found to mention its hidden address is read as giving it away.
 - The record counts a street as shown from the moment that its advert may be sent. Where it does, and the address is now hidden and the edits have settled, the plan withdraws the home or sends an advert without the street, unless that advert is the one that's confirmed. It never plans an upload first, or leaves the home as it is for a mistake. Other homes' uploads can't use up the call that such an advert needs.
 - Such an advert is given up on if it fails or is unconfirmed, or a check finds that it would have to wait out an unconfirmed call. It isn't planned again until the home has been withdrawn, or `is_hidden` is read as false. Making that check at each scan, and keeping the mark across a restart, are only tested.
 - In a listing that's JSON, `status` and `is_hidden` are each read whatever is wrong with the other fields. Interrupting the home's own uploads, and remembering `is_hidden` across a restart, are only tested.
-- Finding the address in a title, a description or a town, and removing photos' metadata, are only tested. Neither can catch an address that's paraphrased, or visible in a picture.
+- Finding the address in a title, a description, a town or a link, and removing photos' metadata, are only tested. Neither can catch an address that's paraphrased, or visible in a picture or a video.
+
+**Tours**
+- An advert's link is exactly the one in a last reading of the listing's file, and it has none if that has none. Which texts count as links, that a changed or removed link leaves the portals, and that a home with no tour isn't sent again, are only tested.
 
 **What agents see**
 - `status` calls a home live only if the record says that the portal accepted its advert, and has no later call for it that's unconfirmed. The reasons that it gives, and its table, are only tested.
