@@ -127,48 +127,64 @@ The slot limit holds as long as the portal keeps to `late_seconds`, and nobody e
 
 ## What's proved
 
+The *record* is what the worker knows of a portal, which it keeps in state/. The *plan* is what it means to do there, given that record and its latest reading of each listing. Here a home is *live* only if the portal accepted its advert, and no later advert or withdrawal is under way or unconfirmed.
+
+The rules below all rely on these jobs, which are only tested:
+- Noticing that a listing or a photo has changed, and telling a changed advert from the one before.
+- Telling a good listing from one with a mistake, and finding the photos that it names.
+- Reading the clock, and coming back to make each call that's planned.
+- That the saved record survives a crash, and that a restarted worker carries on from all of it.
+
 **Slots**
-- The record of a portal's taken slots never grows past its limit, and no advert can be sent without first taking a slot in it. A slot is freed only by a confirmed withdrawal that began after any unconfirmed call's time was up, or when the home's only publication had no effect.
-- Before an advert or a withdrawal is sent, that portal's record has been saved with the home's slot in it, marked as unconfirmed. Later saves keep the mark while the call is under way, and a run starts from the record that it reads. That the file survives a crash, and reads back the same, is only tested.
-- After an unconfirmed publication or withdrawal, no advert or photo starts for that home until `late_seconds` have passed. A home never has another call under way beside an advert or a withdrawal. Keeping the time, and starting it again after a restart, are only tested.
+- The record of a portal's taken slots never grows past its limit, and no advert can be sent without first taking a slot in it.
+- A slot is freed only if the home's one publication had no effect, or the portal confirms a withdrawal that began after any unconfirmed call's `late_seconds` were up.
+- Before an advert or a withdrawal is sent, the record has been saved with the home's slot marked as unconfirmed. Later saves keep the mark while the call is under way.
+- After an unconfirmed advert or withdrawal, no advert or photo starts for that home until `late_seconds` have passed. A home never has another call under way beside an advert or a withdrawal. Starting that time again after a restart is only tested.
 - Only a 200, 201 or 204, or a 410 to a withdrawal, confirms a call. A call is taken to have had no effect only if it wasn't sent, or got a 503 or a 4xx other than 408 and 499. What each of those then means, and that a 503 needs its Retry-After, are only tested.
 
 **Who gets a slot**
-- Homes are planned in the order of the ranking in NOTES.md. A home without a slot is offered one exactly if it's on the market, meets the portal's terms, hasn't had that same advert refused, and better such homes don't use up the free slots. So none is passed over, and no free slot is held back. An eligible home keeps the slot that it has, unless the limit was lowered, it's replaced, or its street is now hidden and its new advert needs an upload or has been given up on.
-- A live home that has too few photos only because some were found not to be whole keeps its slot, and nothing is planned for it, unless the limit was lowered, its street is now hidden or it has already given up its slot. Telling such a file from a whole one, and recording that, are only tested.
-- Unless its file is being edited, an eligible home that has or is offered a slot is live, or its missing photos or its advert are planned. Whenever the worker picks calls, it starts all that can start, and adverts go before uploads, each in the plan's order. How long other work pauses after a failure, and that the worker comes back to pick again and its calls get made, are only tested. So is that a plan which is used again between photos still has the same awards.
+- A home is *eligible* if it's on the market, meets the portal's terms and hasn't had that same advert refused. It isn't eligible while its listing has a mistake or a missing photo, is caught half saved, or gives away its hidden address.
+- Free slots are offered to the best eligible homes, by the ranking in NOTES.md. No eligible home is passed over, and no free slot is held back.
+- An eligible home keeps the slot that it has, unless the limit was lowered, it's replaced, or it has to be withdrawn to hide its street.
+- A live home that has too few photos only because some aren't whole is left as it is, with the same exceptions, though only a swap that has already begun can replace it. Finding and recording that a photo isn't whole are only tested.
+- Unless its file is being edited, an eligible home that keeps or is offered a slot is live, or its missing photos or its advert are planned.
+- Whenever the worker picks calls, it starts all that can start. Adverts go before uploads, and each kind goes best home first. How long it pauses after a failure, and that a plan which is used again between photos still offers the same slots, are only tested.
 
 **Swaps**
-- Without `min_stay_seconds`, no swap is planned. With it, a home whose slot isn't already marked as given up is planned to be replaced only once its recorded stay is over, for a waiting home that has a higher priority, or the same and a better status, whose photos are all recorded as accepted, and while neither is being edited. A stay is recorded as beginning when the first yes in that slot comes in, and nothing moves it.
-- In any one plan, no two homes make way for the same newcomer, no two newcomers replace the same home, and a home that's due a free slot replaces nobody. A swap's withdrawal marks its slot as given up, and an unconfirmed answer leaves the mark. That only swaps set the mark, and that a newcomer costs just one home its slot through failures and restarts, are only tested.
+- Without `min_stay_seconds`, no swap is planned.
+- A swap begins only once the home's recorded stay is over, and while neither listing is being edited. The newcomer has a higher priority, or the same and a better status, and all its photos are recorded as accepted.
+- A stay begins with the portal's first yes in that slot, and nothing moves it. That the right date is recorded is only tested.
+- In any one plan, no two homes make way for the same newcomer. A swap's withdrawal marks the slot as given up, and an unconfirmed answer leaves the mark. That only swaps set the mark, and that a newcomer costs just one home its slot through failures and restarts, are only tested.
 - A newcomer outranks the home that it replaces, which can't replace it back unless a listing changes. That swapping comes to an end is only tested.
-- The queue has just the waiting homes, best first. That the worst home goes first, that a pair waits for earlier ones, that every swap that's due is made, and the words that `queue` prints, are only tested.
+- The queue has just the waiting homes, best first. In it, no two newcomers replace the same home, and a home that's due a free slot replaces nobody. That the worker makes just the swaps in the queue is only tested. So are replacing the worst home first, waiting for earlier pairs, and the words that `queue` prints.
 
 **Photos**
 - No advert can be sent until each of its photos is recorded as accepted, and there are as many as the portal requires. The request has just that advert's details and photos.
-- A photo is recorded as accepted only when the upload of that photo, for that home, was confirmed. Pairing each portal's record with its URL, noticing that a photo's file has changed, and forgetting the photos that a portal may have dropped, are only tested.
+- A photo is recorded as accepted only when the upload of that photo, for that home, was confirmed. Pairing each portal's record with its URL, and forgetting the photos that a portal may have dropped, are only tested.
 
 **Sales and withdrawals**
 - A listing that's JSON in UTF-8, and whose one status is `sold`, `withdrawn` or `draft`, is read as off the market, whatever else is wrong with it. No advert is sent with a status other than `for_sale` or `under_offer`.
-- While a worker's latest reading of a home is that it's off the market or gives away its hidden address, or its file has stayed away, every plan that calls are picked from has no advert or photo for it, and withdraws it if it has a slot. A later typing mistake doesn't replace that reading, unless the worker restarts. Noticing that a file has changed and reading it again, and interrupting the calls that are under way, are only tested.
-- A home whose status or `is_hidden` can't be read is planned for withdrawal once the date in its record is `grace_seconds` old, or two seconds if that's more and it's being edited. That date is set whenever a worker takes in such a reading, nothing moves it later, and while the home has its slot, only reading both fields clears it. Saving the date at once, and reading the clock at each scan, are only tested.
-- No upload or publication starts on a portal while a withdrawal that its plan calls for is waiting, unless that has been tried and is pausing before its next try. That pause is ten seconds at most, or if the try was confirmed, until an earlier unconfirmed call's time is up. Of the withdrawals that can start, the one that has been due for longest goes first.
+- While a home is read as off the market or as giving away its hidden address, or its file has stayed away, the plan withdraws it and has no advert or photo for it. A later typing mistake doesn't undo either reading, unless the worker restarts. Interrupting the calls that are under way is only tested.
+- A home whose `status` or `is_hidden` can't be read is planned for withdrawal once `grace_seconds` have passed, and at least two seconds if it's being edited. The count begins when a worker first records the trouble. Nothing puts it off, and only reading both fields or freeing the slot ends it. Saving its start at once is only tested.
+- No upload or advert starts on a portal while a planned withdrawal is waiting, unless that has been tried and is between tries. Of the withdrawals that can start, the one that has been due for longest goes first.
+- A withdrawal that failed is due again within ten seconds. One that has to be repeated after an unconfirmed call is due when that call's `late_seconds` are up. Either still waits while the whole portal is paused, which can last a day.
+- A withdrawal, or an advert that takes a street down, doesn't wait for other homes' uploads if one of the portal's four calls is free. That uploads always leave one free is only tested.
 
 **Hidden addresses**
-- The details made from a listing with a hidden address have no street or postcode, and they're sent only if a last reading of the listing's file gave the same details. A valid listing whose words or link are found to mention its hidden address is read as giving it away.
-- The record counts a street as shown from the moment that its advert may be sent. Where it does, and the address is now hidden and the edits have settled, the plan withdraws the home or sends an advert without the street, unless that advert is the one that's confirmed. It never plans an upload first, or leaves the home as it is for a mistake. Other homes' uploads can't use up the call that such an advert needs.
-- Such an advert is given up on if it fails or is unconfirmed, or a check finds that it would have to wait out an unconfirmed call. It isn't planned again until the home has been withdrawn, or `is_hidden` is read as false. Making that check at each scan, and keeping the mark across a restart, are only tested.
-- In a listing that's JSON, `status` and `is_hidden` are each read whatever is wrong with the other fields. Interrupting the home's own uploads, and remembering `is_hidden` across a restart, are only tested.
-- Finding the address in a title, a description, a town or a link, and removing photos' metadata, are only tested. Neither can catch an address that's paraphrased, or visible in a picture or a video.
+- An advert made from a listing with a hidden address has no `street` or `postcode` field. An advert is sent only if a last reading of the listing's file gave the same details.
+- If the title, description, town or link of a listing with no mistake is found to mention its hidden address, the home is read as giving it away. Finding a mention is only tested, and it misses some, even word for word (see above, and REVIEWS.md). Removing photos' metadata is only tested too.
+- The record counts a street as shown from the moment that its advert may be sent. Once the address is hidden and the edits have settled, the plan withdraws the home or sends an advert without the street, unless that advert is already live. It never plans an upload first, or leaves the home as it is for a mistake.
+- That advert is given up on if it fails or is unconfirmed, or a check finds that it would have to wait out an unconfirmed call. It isn't planned again until the home has been withdrawn, or `is_hidden` is read as false. Making that check at each look at the listings is only tested.
+- In a listing that's JSON, `status` and `is_hidden` are each read whatever is wrong with the other fields. Interrupting the home's own uploads to hide its street is only tested.
 
 **Tours**
 - An advert's link is exactly the one in a last reading of the listing's file, and it has none if that has none. Which texts count as links, that a changed or removed link leaves the portals, and that a home with no tour isn't sent again, are only tested.
 
 **What agents see**
-- `status` calls a home live only if the record says that the portal accepted its advert, and has no later call for it that's unconfirmed. The reasons that it gives, and its table, are only tested.
-- `sync` counts the portals as current only if the listings, as it last read them, call for no upload, advert or withdrawal. It reports success only if, besides, none was read as having a mistake or a missing photo, and no live home is waiting for whole photos. Its messages, a mistake that follows a sale in the same run, and passing the answer on as the exit code, are only tested.
+- `status` calls a home live only if the record says that it is. The reasons that it gives, and its table, are only tested.
+- `sync` reports success only if the listings, as it last read them, call for no upload, advert or withdrawal, none has a mistake or a missing photo, and no live home is waiting for whole photos. Its messages, a mistake that follows a sale in the same run, and passing the answer on as the exit code, are only tested.
 
-Everything else is only tested, including that edits collapse, that any change to an advert is told apart from the one before, and that the portals end up right. The proofs don't rule out a panic: the worker checks at run time that a planned advert has its slot and its photos, and stops if it hasn't. The tests use fake portals that check the rules at each call, with lost and late calls, kills and power cuts. test/ runs the built program, with up to 3,000 homes.
+Everything else is only tested, including that edits collapse and that the portals end up right. The proofs don't rule out a panic: the worker checks at run time that a planned advert has its slot and its photos, and stops if it hasn't. The tests use fake portals that check the rules at each call, with lost and late calls, kills and power cuts. test/ runs the built program, with up to 3,000 homes.
 
 ## The code
 
