@@ -1,7 +1,7 @@
 # Notes
 
 ## Open questions about the spec
-1. **What should become of a home whose tour link gives away its hidden address?** The ticket sends every link, but rule 3 outranks it, and the link can't be altered. So the home is kept off every portal until the link is changed or removed, as it would be if the link were in its description. It could be advertised without the link instead, but agents might then not notice.
+None.
 
 ## Rules that must always hold
 1. A portal never holds more of our homes than we have slots. A publication counts from the moment that it may have been sent, even if the answer is lost or the worker is killed.
