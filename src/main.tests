@@ -710,6 +710,80 @@ test "a hidden address isn't sent when its words are divided differently" {
   })
 }
 
+const villa_rosa = Sheet { street: "Villa Rosa Via Roma 12", town: "Como", is_hidden: true }
+
+const sonnenschein = Sheet {
+  street: "Haus Sonnenschein Mühlstraße 5",
+  town: "Trier",
+  is_hidden: true,
+}
+
+const jianguo = Sheet { street: "朝阳区建国路88号", town: "北京", is_hidden: true }
+
+test "a hidden road isn't sent with the number that follows it" {
+  sheet = each(
+    Sheet { ..villa_rosa, description: "Visite in Via Roma 12." },
+    Sheet { ..sonnenschein, description: "Besichtigung in der Mühlstraße 5 am Samstag." },
+    Sheet {
+      street: "ul. Długa 12",
+      town: "Gdańsk",
+      is_hidden: true,
+      title: "Mieszkanie: Długa 12",
+    },
+    Sheet {
+      street: "فيلا الورد، شارع النيل 12",
+      town: "الجيزة",
+      is_hidden: true,
+      description: "المعاينة في شارع النيل 12",
+    },
+    Sheet { ..jianguo, description: "位于建国路88号" },
+    Sheet { ..jianguo, street: "建国路88号，3单元", description: "位于建国路88号，交通便利。" },
+    Sheet { ..sonnenschein, tour: "https://v.example/M%C3%BChlstra%C3%9Fe-5" },
+    Sheet {
+      ..villa_rosa,
+      street: "Villa Rosa Via Roma 12, Como",
+      tour: "https://v.example/via-roma-12",
+    },
+  )
+  part = if sheet.tour is none { "title, description or town" } else { "tour link" }
+  why = "its {part} gives away its hidden address"
+  with_north(2, () => {
+    save_home("barn", villa_rosa)
+    sync()
+    for id in ["barn", "flat"] { save_home(id, sheet) }
+    expect status_of("barn") == "north live at 100: to be withdrawn, because {why}"
+    expect status_of("flat") == "north not live: {why}"
+    sync()
+    expect Peers.take_events("north") == "photo front, barn at 100, barn withdrawn"
+  })
+}
+
+test "a home is published if only its number, its road's last word or its town is named" {
+  sheet = each(
+    Sheet { ..jianguo, description: "面积88平方米" },
+    Sheet { ..villa_rosa, tour: "https://v.example/watch/12" },
+    Sheet { ..villa_rosa, town: "Frascati", description: "A 12 km da Roma." },
+    Sheet { ..villa_rosa, town: "Orvieto", description: "Roma 120 km." },
+    Sheet {
+      street: "12 Mill Lane Dublin 4",
+      town: "Dublin 4",
+      is_hidden: true,
+      description: "In the heart of Dublin 4.",
+    },
+    Sheet {
+      street: "Rose Cottage 12 Mill Lane",
+      is_hidden: true,
+      description: "A cottage 12 miles from Cambridge.",
+    },
+    Sheet { ..villa_rosa, is_hidden: false, description: "Visite in Via Roma 12." },
+  )
+  with_north(1, () => {
+    save_home("barn", sheet)
+    sync()
+    expect Peers.showing("north") == "barn at 100"
+  })
+}
+
 // Runs the scene with barn live in north's only slot, and flat waiting for it.
 fn with_barn_live(scene: fn()) {
   with_north(1, () => {

@@ -10,6 +10,7 @@ pub data Sheet {
   photos: List<Text> = ["front.jpg"],
   priority: Int = 0,
   street: Text = "12 Mill Lane",
+  town: Text = "Ely",
   postcode: Text? = none,
   is_hidden: Bool = false,
   description: Text = "",
@@ -24,7 +25,7 @@ pub fn save_home(id: Str, sheet: Sheet = Sheet {}) {
     \{"status": "{sheet.status}", "title": "{sheet.title else id}", "price": {sheet.price},
      "description": "{sheet.description}", "priority": {sheet.priority},
      "photos": {json.encode(sheet.photos)},{tour}
-     "address": \{"street": {json.encode(sheet.street)}, "town": "Ely",
+     "address": \{"street": {json.encode(sheet.street)}, "town": "{sheet.town}",
        "postcode": {json.encode(sheet.postcode)}, "is_hidden": {sheet.is_hidden}\}\}
     """
   mark = if sheet.has_byte_order_mark { "\u{feff}" } else { "" }
