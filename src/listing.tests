@@ -114,6 +114,61 @@ test "a hidden number and road are never sent, whatever stands before them" (lea
   }
 }
 
+const roads_before_numbers: List<Text> = [
+  "Via Roma 12",
+  "Via Roma, 12",
+  "Via Roma 12-14",
+  "Via Roma 12/A",
+  "Via Roma n. 12",
+  "Via 4 Novembre 12",
+  "Mühlstraße 5a",
+  "Mühlstraße5",
+  "شارع النيل ١٢",
+  "गांधी मार्ग 12",
+  "建国路88号",
+  "銀座4-5-6",
+  "테헤란로 12",
+  "ถนนสุขุมวิท 12",
+]
+
+test "a hidden road and number are never sent, whatever stands before them" (leads: List<Lead>) {
+  lead = leads.first_items(6).map(piece => piece.text).join("")
+  for road in roads_before_numbers {
+    for ending in ["", ", Ely", "\nStuntney", "，3单元", "، الجيزة"] {
+      street = "{lead} {road}{ending}"
+      expect hidden_home(street, "Viewings at {road} on Saturday.") is :reveals_address(:words)
+      expect hidden_home(street, "", title: road) is :reveals_address(:words)
+      for gap in ["", "-"] {
+        link = "https://video.example/tour{gap}{road.replace(" ", gap)}{gap}video"
+        expect toured(street.replace("\n", `\n`), link) == :reveals_address(:tour)
+      }
+    }
+  }
+}
+
+test "in a script without spaces, each number is secret with two characters, and no fewer" {
+  (street, secret, innocent) = each(
+    ("朝阳区建国路88号院花园3单元", "国路88", "公路88"),
+    ("朝阳区建国路88号院花园3单元", "花园3", "公园3"),
+    ("中央区銀座４丁目", "銀座4", "口座4"),
+    ("강남구테헤란로 12길", "란로12", "도로 12"),
+    ("บ้านสวนถนนสุขุมวิท 12", "วิท 12", "บาท 12"),
+  )
+  expect gives_away(street, secret)
+  expect not gives_away(street, innocent) and not gives_away(street, "{secret}0")
+}
+
+test "a town that ends with its number is no secret at the end of a street" {
+  town = each("Dublin 4", "Paris Cedex 15", "London NW3")
+  street = "12 Mill Lane{each(" ", ", ", "\n")}{unicode.upper(town)}"
+  expect hidden_home(street, "In {town}", town: town) is :on_market(_)
+}
+
+test "a road that's named after the town is still secret with its number" {
+  expect hidden_home("Villa Rosa Via Roma 12", "Via Roma 12", town: "Roma")
+    is :reveals_address(:words)
+}
+
 // Streets with a bar wherever an agent might divide them.
 const divisible: List<Text> = [
   "12|King|s|Road",
