@@ -6,7 +6,7 @@ None.
 ## Rules that must always hold
 1. A portal never holds more of our homes than we have slots. A publication counts from the moment that it may have been sent, even if the answer is lost or the worker is killed.
 2. A home goes live only after the portal has accepted every photo in its advert, and at least as many as the portal requires.
-3. A hidden street address is never sent. Nor are its house number and road, whatever stands before them in the street. That goes for a tour link too.
+3. A hidden street address is never sent. Nor are its house number and road, whichever comes first and whatever stands before them in the street. That goes for a tour link too.
 4. Withdrawals go ahead of all other waiting work, and a sold home doesn't stay on a portal or come back to it.
 5. A freed slot goes to the best eligible home.
 6. Once edits and failures stop, each portal shows what the listings say, and agents are told that a home is live only if the portal confirmed it.
@@ -50,6 +50,7 @@ None.
 - A hidden street's parts count both with and without its line breaks, so `12 Mill` mentions a street that has `12` on one line and `Mill Lane` on the next. A number counts even if it's joined to the word before it, as in `No12`.
 - Spacing doesn't matter to a mention, so `sea view` mentions a house called `Seaview`. It does matter between two digits, and in a phrase with under three letters: `1.2 acre` doesn't mention `12 Acre Lane`, nor does `1st` mention `1 St John's Road`. A postcode counts with one gap anywhere in it, even if it's all digits.
 - A number just before the town in a hidden street is secret together with it, so `12 Ely` mentions `Rose Cottage, 12, Ely`.
+- A number that ends a part is secret with the word before it even across a comma, as in `Via Roma, 12`, and even if that word alone is the town. For this, `，`, `、` and `،` end a part too, and `Roma 12` mentions both `Via Roma 12-14` and `Via Roma 12/A`.
 - A tour link's `https://` is in lower case. Its spaces, line breaks and control characters are Unicode's, so a no-break space is a mistake. Invisible formatting marks, such as a zero-width joiner or space, are sent as they are. A link that breaks the file's JSON, such as with a bare line break, is reported as broken JSON, without the field's name.
 - All of a link is searched for a hidden address, including its host. So a street that ends with `, UK` holds back a home whose link is at a `.uk` site.
 - A listing with a mistake, an unknown field or a missing photo sends nothing. It stays where it's confirmed as live, except as README.md says, and is withdrawn where it's unconfirmed. A sale counts as long as the file is JSON and its `status` is right.

@@ -58,9 +58,13 @@ Once a listing is JSON and its `is_hidden` is true, any advert that was sent wit
 
 A home whose address is hidden is kept off every portal if its title, description, town or tour link *mentions* the address. That means having the postcode, the street or one of the street's parts, as whole words, in any case and with any accents, punctuation or spacing, so `Kings Road` mentions `King's Road`. In a script such as Chinese or Thai, it counts anywhere in a sentence. Commas and line breaks divide the parts, and a number that's followed by words also counts as the start of one. So `Rose Cottage 12 Mill Lane` is mentioned by `12 Mill Lane`, by `Mill Lane` without the number, and by `12 Mill`, but not by `rose` or `12` alone. Where a street has several parts, one that's just the town's name is no secret.
 
-The check doesn't catch a misspelling, a paraphrase, `Mill Ln` without its number, or a house number in a picture. It misses a one-word road unless its whole number is right beside it, so `On Broadway` and `12 Broadway` both get through for `12-14 Broadway`, and `Mühlstraße Nr. 5` does for `Mühlstraße 5`. It also misses `Rose Cottage` on its own in that example, so put a comma after a house's name, and after the road if more follows it, and keep the postcode in its own field.
+A number that ends a part is also secret together with the word just before it, so `Roma 12` mentions `Villa Rosa Via Roma 12`, unless the two are just the town, as in `Dublin 4`. In a script without spaces, any number is secret with the two characters before it, so `建国路88号` mentions `朝阳区建国路88号`.
 
-A link is also read with its `%XX` escapes decoded, and with a new word wherever a capital follows a small letter, as in `MillLaneTour`. A number and a road of five letters or more count even inside a longer word, as in `12milllanetour`. But `milllanetour` gets through, and so does an address in any other encoding, such as an `xn--` host.
+The check doesn't catch a misspelling, a paraphrase, `Mill Ln` without its number, or a house number in a picture. It misses a one-word road unless its whole number is right beside it, so `On Broadway` and `12 Broadway` both get through for `12-14 Broadway`, and `Mühlstraße Nr. 5` does for `Mühlstraße 5`. So does a word that's added, dropped, joined on or spelled another way, as in `Via Roma 12` for `Via Roma n. 12`, `12 Main Street` for `12 N Main Street`, `בהרצל 12` for `הרצל 12`, `Muehlstrasse 5` or `12&nbsp;Mill&nbsp;Lane`.
+
+Even word for word, it misses `Rose Cottage` or `Via Roma` on its own in the examples above, `rue de la Paix` for `12 bis rue de la Paix`, `Via Roma 12` for `Via Roma 12 Como`, whose number doesn't end a part, and a number that isn't in digits, such as `八十八号`. So put a plain comma (`,`) after a house's name, and after the road and number if more follows them, and keep the postcode in its own field.
+
+A link is also read with its `%XX` escapes decoded, and with a new word wherever a capital follows a small letter, as in `MillLaneTour`. A number and a road of five letters or more count even inside a longer word, as in `12milllanetour`. But `milllanetour` and `2027MillLane` get through, and so does an address in any other encoding, such as an `xn--` host.
 
 **Check a hidden home's video yourself.** Only the link's own text is searched, and the video, its title or its page may show the address.
 

@@ -208,7 +208,8 @@ fn Address.is_mentioned_in_link(self, link: Str) -> Bool {
   divided = spaced_where(text, (a, b) => unicode.is_lower(a) and unicode.is_upper(b))
   if @is_mentioned_in(link) or @is_mentioned_in(text) or @is_mentioned_in(divided) { return true }
 
-  letters = pieces(words(spaced_where(text, (a, _) => unicode.is_letter(a))))
+  letters =
+    pieces(words(spaced_where(text, (a, b) => unicode.is_letter(a) or unicode.is_letter(b))))
   @telling_phrases().any(phrase => {
     // Its numbers may be joined too, as "350 5th Avenue" is in "3505thavenue".
     is_unmistakable(phrase)
@@ -245,8 +246,9 @@ fn spaced_where(text: Str, is_gap: fn(Char, Char) -> Bool) -> Text {
 // Whether the phrase is telling even inside a longer word. "12 Mill Lane" is, but "12 Mill" may be
 // the start of "12 Millennium", and "Mill Lane" the end of "Windmill Lane".
 fn is_unmistakable(phrase: [Text]) -> Bool {
-  phrase.any(word => is_number(word))
-    and phrase.join("").char_list().count(c => unicode.is_letter(c)) >= 5
+  joined = phrase.join("")
+  has_digit(joined)
+    and (joined.char_list().count(c => unicode.is_letter(c)) >= 5 or has_unspaced_letter(joined))
 }
 
 // Run together, a phrase with few letters may be another word, as "1 St" would be "1st".
@@ -272,12 +274,8 @@ fn is_spelled_in(all: [Text], wanted: Str) -> Bool {
 // include "flat 2", "mill lane" and "12 mill", but not "flat", which any advert may say.
 fn Address.telling_phrases(self) -> List<List<Text>> {
   town = spelling(words(@town))
-  parts = unicode
-    .split_where(@street, c => c == ',' or is_line_break(c))
-    .map(part => words(part))
-    .filter(part => not part.is_empty())
-
-  var phrases = List<List<Text>>()
+  parts = @street_parts([','])
+  var phrases = @roads_before_numbers()
   for position, part in parts {
     if spelling(part) != town { phrases.append(phrases_in(part)) }
 
@@ -310,6 +308,61 @@ fn Address.telling_phrases(self) -> List<List<Text>> {
   }
 
   phrases.filter(phrase => not phrase.is_empty())
+}
+
+fn Address.street_parts(self, commas: [Char]) -> List<List<Text>> {
+  unicode
+    .split_where(@street, c => commas.has(c) or is_line_break(c))
+    .map(part => words(part))
+    .filter(part => not part.is_empty())
+}
+
+// A street doesn't show where its road's name starts. So this returns the numbers that may follow a
+// road, each with what comes just before it.
+fn Address.roads_before_numbers(self) -> List<List<Text>> {
+  town = spelling(words(@town))
+  var phrases = List<List<Text>>(), run = List<Text>()
+  for part in @street_parts([',', '，', '、', '،']) {
+    // A comma may come between a road and its number, as in "Via Roma, 12".
+    if not is_number(part[0]) { run.clear() }
+    run.extend(part)
+    if spelling(part) == town { continue }
+
+    endings = numbered_endings(run)
+    if not endings.any(ending => spelling(ending) == town) { phrases.append(endings) }
+    phrases.append(numbers_in_unspaced_script(run))
+  }
+
+  phrases
+}
+
+// For "Via Roma 12", returns "roma 12", and also "via roma 12", which a text may run together. The
+// same goes for "12-14" and "12/A". Returns nothing unless the words end with a number.
+fn numbered_endings(all: [Text]) -> List<List<Text>> {
+  last_name = all.find_last_where(word => not is_number(word) and word.char_count() > 1) else 0
+  var endings = List<List<Text>>()
+  for name in last_name..all.size {
+    if is_number(all[name]) or has_unspaced_letter(all[name]) { continue }
+
+    // The number is the next word, or is joined to this one.
+    end = if all.get(name + 1) is some(next) and is_number(next) { name + 1 } else { name }
+    if not has_digit(all[end]) { continue }
+    for start in 0..=name { endings.push(all[start..=end]) }
+  }
+
+  endings
+}
+
+// Returns each such number with the two characters before it, as "国路88" for "建国路88号".
+fn numbers_in_unspaced_script(all: [Text]) -> List<List<Text>> {
+  split = pieces(all)
+  var found = List<List<Text>>()
+  for at in 2..split.size {
+    phrase = split[at - 2..=at].join("")
+    if has_digit(split[at]) and has_unspaced_letter(phrase) { found.push(words(phrase)) }
+  }
+
+  found
 }
 
 // Returns the runs of words that would give away one part of a street.
@@ -383,6 +436,9 @@ fn is_unspaced_letter(c: Char) -> Bool {
     and unicode.script(c) is :han | :hiragana | :katakana | :hangul | :thai | :lao | :khmer
       | :myanmar
 }
+
+fn has_unspaced_letter(text: Str) -> Bool { text.char_list().any(c => is_unspaced_letter(c)) }
+fn has_digit(text: Str) -> Bool { text.char_list().any(c => unicode.is_digit(c)) }
 
 fn is_number(word: Str) -> Bool {
   word.decode_char(0) is some((first, _)) and unicode.is_digit(first)
