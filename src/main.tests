@@ -566,6 +566,23 @@ test "a second worker is refused, and the first stops cleanly at SIGTERM" {
   })
 }
 
+test "only one worker carries on if the lock is deleted" {
+  with_north(1, () => {
+    save_home("barn")
+    first = start_worker()
+    remove_file("agency/state/lock")
+    wait(12s)
+    save_home("barn", Sheet { status: "sold" })
+    save_home("flat")
+    sync()
+    save_home("loft", Sheet { price: 200 })
+    wait(6s)
+    save_home("flat", Sheet { status: "sold" })
+    sync()
+    expect Peers.showing("north") == "loft at 200" and first.exit_code() == 3
+  })
+}
+
 test "when the slots are cut, the worst homes are withdrawn" {
   with_north(3, () => {
     for i, id in ["a", "b", "c"] { save_home(id, Sheet { price: 100 + i }) }
