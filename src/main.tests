@@ -1,7 +1,7 @@
 // These tests run the real main on a simulated machine.
 import server/scenarios {
-  CommandResult, HostProcess, PeerResponse, Peers, main_host, move_clock, read_file, remove_file,
-  run_command, set_peer, start_command, wait, write_file,
+  CommandResult, HostProcess, PeerResponse, Peers, checkpoint, main_host, move_clock, read_file,
+  remove_file, run_command, set_peer, start_command, wait, write_file,
 }
 import ./office {
   Sheet, Slip, save_half_a_photo, save_home, save_photo, save_portals, set_up_agency, spoil,
@@ -581,6 +581,41 @@ test "only one worker carries on if the lock is deleted" {
     sync()
     expect Peers.showing("north") == "loft at 200" and first.exit_code() == 3
   })
+}
+
+// Runs the scene at each stage of a worker's withdrawal, upload and advert, just as its lock is
+// deleted.
+fn with_lock_lost(scene: fn(HostProcess)) {
+  with_barn_live(() => {
+    save_home("barn", Sheet { status: "sold" })
+    process = start_command(each("run agency", "sync agency"))
+    wait(10ms + 2ms * each(0..30))
+    if process.exit_code() == 0 { return }
+
+    remove_file("agency/state/lock")
+    scene(process)
+    expect process.wait_for_exit(2s) == 3
+    expect complaints(process.stderr()) is [why] and why.contains("was deleted or replaced")
+    sync()
+    expect Peers.showing("north") == "flat at 100"
+  })
+}
+
+test "whenever a worker loses its lock, it sends and saves nothing more" {
+  set_time_limit(120s)
+  with_lock_lost(_ => {
+    if each(true, false) { write_file("agency/state/lock", "") }
+    wait(4ms)  // A call or a save may be under way.
+    record = read_file("agency/state/north.json")
+    since = checkpoint()
+    wait(5s)
+    expect since.outgoing_calls("").is_empty() and read_file("agency/state/north.json") == record
+  })
+}
+
+test "whenever a second worker takes the lock, it alone finishes the work" {
+  set_time_limit(120s)
+  with_lock_lost(_ => sync())
 }
 
 test "when the slots are cut, the worst homes are withdrawn" {
