@@ -20,6 +20,7 @@ None.
 14. A tour link that reaches a portal is exactly the one that the agent wrote.
 15. Once edits stop, no portal shows a link that was changed or removed, unless a mistake leaves that home as it is. As with a price, the calls that it takes have to get through first.
 16. A home with no tour has the advert that it had before there were tours, and isn't sent again because of them.
+17. At most one worker acts for an agency.
 
 ## Other rules
 - A live home keeps its slot for as long as it's eligible, unless it's withdrawn to hide its street, or is replaced on a portal that has `min_stay_seconds`.
@@ -64,4 +65,5 @@ None.
 - A portal with a new `url` is the same portal, and keeps its record.
 - The worker won't start if a portal that still holds homes is missing from portals.json. Set its `slots` to 0 first.
 - The worker exits if it can't save its state, so run it under something that restarts it.
+- A worker that loses its lock exits even if no other has started, and leaves the calls that were under way unconfirmed. While the disk can't say whether the lock is in place, no call starts.
 - `status` and `queue` read the listings as they are now, and the worker's record as it was up to a second ago. They say what a worker that started now would do, so they take a call that's under way to be unconfirmed.

@@ -22,6 +22,8 @@ If any listing, live or not, has a mistake or a missing photo, `sync` finishes i
 
 The exit code is 1 if `sync` named a home or left work undone, or if `status` finds no such home or `queue` no such portal, 2 for a wrong command line, portals.json or token, and 3 if the folder can't be used or another worker has it.
 
+Only one worker acts for an agency. If the folder is moved or replaced by a copy, or state/lock is deleted, a running worker starts no more calls and leaves the record alone. Within about a second it says why and exits with 3, and the next worker carries on.
+
 ## The agency's folder
 
 | Path | What it has |
@@ -31,6 +33,8 @@ The exit code is 1 if `sync` named a home or left work undone, or if `status` fi
 | portals.json | The portals, read when the worker starts |
 | tokens/PORTAL | That portal's bearer token, if it needs one, also read at the start |
 | state/ | The worker's record of what each portal holds. Don't delete it |
+
+**Don't restore an older record,** such as state/ from a backup, or from a copy that was made while a worker was busy. It doesn't know what has been sent since, so a sold home or a hidden street could stay up, and a portal could go over its limit. Stop the worker before you copy or replace the folder, and keep the latest state/.
 
 listings/barn.json:
 
@@ -138,6 +142,9 @@ The rules below all rely on these jobs, which are only tested:
 - Telling a good listing from one with a mistake, and finding the photos that it names.
 - Reading the clock, and coming back to make each call that's planned.
 - That the saved record survives a crash, and that a restarted worker carries on from all of it.
+
+**One worker**
+- Each call, and each save of the record, comes after a check that state/lock is still the file that the worker locked. The lock can still be lost while that call or save is under way. Taking the lock, noticing that the folder has moved, and exiting with 3 are only tested.
 
 **Slots**
 - The record of a portal's taken slots never grows past its limit, and no advert can be sent without first taking a slot in it.

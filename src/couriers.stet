@@ -3,6 +3,7 @@ import tasks
 import ./api { Api }
 import ./catalog
 import ./picture
+import ./saved { Tenure }
 import ./schedule { Job, Outcome }
 
 // `portal` is a position in the list of portals.
@@ -78,15 +79,15 @@ pub fn wait_for_reports(time_limit: Duration) -> List<Report> {
 }
 
 // Runs until it's canceled. There's a task for each call that can be under way, so no order waits.
-pub fn run(agency: Path, apis: [Api]) {
+pub fn run(tenure: Tenure, apis: [Api]) {
   tasks.each_index(apis.size * schedule.max_calls, _ => {
     while order_posted.wait_for_item(() => Board.next_order()) is :ok(order) {
-      deliver(agency, apis, order)
+      deliver(tenure, apis, order)
     }
   })
 }
 
-fn deliver(agency: Path, apis: [Api], order: Order) {
+fn deliver(tenure: Tenure, apis: [Api], order: Order) {
   // An order gets one report, with the outcome of its own job at its own portal.
   claim before carry_out(_, portal, job) {
     order.portal < apis.size and identical(portal, apis[order.portal]) and job == order.job
@@ -96,7 +97,7 @@ fn deliver(agency: Path, apis: [Api], order: Order) {
   claim Board.report.calls.size == 1
 
   outcome = tasks.cancel_when(
-    () => carry_out(agency, apis[order.portal], order.job),
+    () => carry_out(tenure, apis[order.portal], order.job),
     () => {
       _ = order_recalled.wait_until(forever, () => Board.is_recalled(order))
     },
@@ -104,10 +105,15 @@ fn deliver(agency: Path, apis: [Api], order: Order) {
   Board.report(Report { order, outcome })
 }
 
-fn carry_out(agency: Path, portal: Api, job: Job) -> Outcome {
+fn carry_out(tenure: Tenure, portal: Api, job: Job) -> Outcome {
+  // Another worker may have taken over since the job was posted.
+  claim before Api.upload(_, _, _, _) { Tenure.check(tenure) returned _ }
+  claim before Api.publish(_, _) { Tenure.check(tenure) returned _ }
+  claim before Api.withdraw(_, _) { Tenure.check(tenure) returned _ }
+
   // An agent may have sold the home or hidden its address since the last scan.
   claim before Api.publish(_, sent) {
-    catalog.is_current(agency, sent.home, sent.advert.details) returned true
+    catalog.is_current(tenure.agency, sent.home, sent.advert.details) returned true
   }
 
   // The call is the one that the job asks for, and a photo is sent as read, less its metadata.
@@ -133,17 +139,24 @@ fn carry_out(agency: Path, portal: Api, job: Job) -> Outcome {
 
   match job {
     :upload(upload) => {
-      contents = catalog.read_photo(agency, upload.photo) catch e { return :failed("{e}") }
+      contents = catalog.read_photo(tenure.agency, upload.photo)
       clean = picture.without_metadata(contents) else return :not_whole
+      tenure.check()
       portal.upload(upload.home, upload.photo.id, clean)
     }
     :publish(publication) => {
-      if not catalog.is_current(agency, publication.home, publication.advert.details) {
+      if not catalog.is_current(tenure.agency, publication.home, publication.advert.details) {
         return :failed("the listing has just changed")
       }
 
+      tenure.check()
       portal.publish(publication)
     }
-    :withdraw(withdrawal) => portal.withdraw(withdrawal)
+    :withdraw(withdrawal) => {
+      tenure.check()
+      portal.withdraw(withdrawal)
+    }
+  } catch e {
+    :failed("{e}")
   }
 }

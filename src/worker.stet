@@ -8,7 +8,7 @@ import ./couriers { Order, Report }
 import ./entitlement { awaits_whole_photos }
 import ./ledger { Ledger }
 import ./plan { Home, Placement }
-import ./saved { PortalState }
+import ./saved { PortalState, Tenure }
 import ./schedule { Job, Outcome, Schedule }
 
 const scan_interval = 1s
@@ -51,7 +51,7 @@ spec fn Desk.needs_no_calls(self, homes: [Home]) -> Bool {
 }
 
 type Worker {
-  agency: Path,
+  tenure: Tenure,
   began: MonotonicTime,
   catalog: Catalog,
   desks: List<Desk>,
@@ -61,7 +61,7 @@ type Worker {
   claim every desk in @desks { desk.is_up_to_date(@catalog.homes) }
 
 // It ends early if it's canceled, and fails if it can't save, since it mustn't send what it might
-// forget.
+// forget. It also fails if it loses its lock.
 pub fn run(agency: Path, portals: [Portal], apis: [Api], until: Until) -> Summary {
   claim if succeeds and result.is_caught_up {
     last Worker.is_caught_up returned true and last Worker.mistakes returned result.mistakes
@@ -72,7 +72,8 @@ pub fn run(agency: Path, portals: [Portal], apis: [Api], until: Until) -> Summar
     fail e
   }
 
-  tasks.cancel_when(() => worker.work(until), () => couriers.run(agency, apis)) catch e {
+  tenure = copy worker.tenure
+  tasks.cancel_when(() => worker.work(until), () => couriers.run(tenure, apis)) catch e {
     if not tasks.is_canceled() { fail e }
   }
 
@@ -81,7 +82,7 @@ pub fn run(agency: Path, portals: [Portal], apis: [Api], until: Until) -> Summar
 }
 
 fn start(agency: Path, portals: [Portal]) -> (io.Lock, Worker) {
-  lock = saved.lock(agency)
+  (lock, tenure) = saved.lock(agency)
   saved.check_none_abandoned(agency, portals.map(portal => portal.name))
 
   // The clock starts after the lock is taken, so every call of an earlier run came before it.
@@ -100,7 +101,7 @@ fn start(agency: Path, portals: [Portal]) -> (io.Lock, Worker) {
     desks.push(desk)
   }
 
-  (lock, Worker { agency, began, catalog: listings, desks })
+  (lock, Worker { tenure, began, catalog: listings, desks })
 }
 
 fn open_desk(agency: Path, portal: Portal) -> Desk {
@@ -139,7 +140,7 @@ fn Worker.work(edit self, until: Until) {
   while not tasks.is_canceled() {
     for position in 0..@desks.size {
       now = @now()
-      @desks[position].advance(@agency, position, @catalog.homes, now)
+      @desks[position].advance(@tenure, position, @catalog.homes, now)
     }
 
     if until is :caught_up and @is_caught_up() { return }
@@ -247,8 +248,11 @@ fn Worker.read_listings(edit self) {
 
 fn Worker.save_changes(edit self) {
   for edit desk in @desks {
-    if not desk.is_saved { desk.save(@agency) }
+    if not desk.is_saved { desk.save(@tenure) }
   }
+
+  // Even an idle worker stops once its lock is gone, though not for a disk that fails to answer.
+  @tenure.check() catch io.Error(_) {}
 }
 
 // If the home has a slot and its essentials can't be read, its grace has begun, and not afresh.
@@ -297,10 +301,10 @@ fn Desk.note_count(self) -> Int {
   @schedule.book.photos.size + @schedule.book.refusals.size + @troubles.size
 }
 
-fn Desk.save(edit self, agency: Path) {
+fn Desk.save(edit self, tenure: Tenure) {
   // No later save drops the mark of a call that's still under way.
-  claim before saved.save(folder, portal, state) {
-    folder == agency
+  claim before saved.save(used, portal, state) {
+    identical(used, tenure)
       and portal == old @name
       and identical(state.ledger, (old @schedule).book)
       and every job in (old @schedule).running {
@@ -308,7 +312,7 @@ fn Desk.save(edit self, agency: Path) {
       }
   }
 
-  saved.save(agency, @name, PortalState {
+  saved.save(tenure, @name, PortalState {
     ledger: @schedule.book,
     outage: @outage,
     troubles: @troubles,
@@ -318,7 +322,7 @@ fn Desk.save(edit self, agency: Path) {
 }
 
 // Sends out all the jobs that can start now.
-fn Desk.advance(edit self, agency: Path, position: Size, homes: [Home], now: Duration) {
+fn Desk.advance(edit self, tenure: Tenure, position: Size, homes: [Home], now: Duration) {
   proved require plan.is_ranked(homes), @is_up_to_date(homes)
   claim if succeeds { @is_up_to_date(homes) }
 
@@ -341,8 +345,8 @@ fn Desk.advance(edit self, agency: Path, position: Size, homes: [Home], now: Dur
   claim before couriers.post(order) {
     order.portal == position
       and (order.job is :upload(_)
-        or (last saved.save(folder, portal, state) returned _
-          and folder == agency
+        or (last saved.save(used, portal, state) returned _
+          and identical(used, tenure)
           and portal == old @name
           and state.ledger.has_open_call(order.job.home())))
   }
@@ -363,7 +367,7 @@ fn Desk.advance(edit self, agency: Path, position: Size, homes: [Home], now: Dur
     jobs = @start_jobs(now, proof_only(homes))
   }
 
-  if jobs.any(job => job is not :upload(_)) { @save(agency) }
+  if jobs.any(job => job is not :upload(_)) { @save(tenure) }
   prove @schedule.running == (old @schedule).running + jobs
   for at, job in jobs {
     invariant couriers.post.calls.size == at

@@ -250,7 +250,7 @@ test "a worker that's stopped before its first plan isn't caught up"
   }
 
   worker = Worker {
-    agency: "agency",
+    tenure: saved.lock("agency").1,
     began: Clock.monotonic(),
     catalog: Catalog.open("agency"),
     desks: [desk],

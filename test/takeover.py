@@ -22,10 +22,11 @@ def is_live(home):
     return "north  live" in subprocess.check_output([PROGRAM, "status", "agency", home], text=True)
 
 
-def check_takeover(take_away):
+def check_takeover(take_away, start_in="."):
     save_home("barn", photos=["front.png"])
     save_home("flat", status="draft")
-    worker = subprocess.Popen([PROGRAM, "run", "agency"], stderr=subprocess.PIPE, text=True)
+    command = [PROGRAM, "run", os.path.relpath("agency", start_in)]
+    worker = subprocess.Popen(command, cwd=start_in, stderr=subprocess.PIPE, text=True)
     try:
         wait_for(lambda: is_live("barn"))
         take_away()
@@ -41,5 +42,6 @@ def check_takeover(take_away):
 
 
 check_takeover(lambda: replace_with_copy("agency"))
+check_takeover(lambda: replace_with_copy("agency"), start_in="agency")
 check_takeover(lambda: replace_with_copy("agency/state"))
 check_takeover(lambda: os.remove("agency/state/lock"))
