@@ -1,7 +1,7 @@
 // These tests run the real main on a simulated machine.
 import server/scenarios {
-  CommandResult, HostProcess, PeerResponse, Peers, checkpoint, main_host, move_clock, read_file,
-  remove_file, run_command, set_peer, start_command, wait, write_file,
+  CommandResult, FakeResponse, HostProcess, PeerResponse, Peers, checkpoint, main_host, move_clock,
+  read_file, remove_file, run_command, set_peer, start_command, wait, write_file,
 }
 import ./office {
   Sheet, Slip, save_half_a_photo, save_home, save_photo, save_portals, set_up_agency, spoil,
@@ -450,6 +450,33 @@ test "a withdrawal that's turned down keeps its slot, shows why, and is tried ag
     set_peer("north", :ok)
     wait(12s)
     expect Peers.showing("north") == "flat at 100"
+  })
+}
+
+fn pause(status: Int, seconds: Int) -> FakeResponse {
+  FakeResponse { status, headers: [("Retry-After", "{seconds}")] }
+}
+
+// Runs the scene with these homes live on north, and then all sold.
+fn with_all_sold(ids: [Text], scene: fn()) {
+  with_north(ids.size, () => {
+    for id in ids { save_home(id) }
+    sync()
+    _ = Peers.take_events("north")
+    for id in ids { save_home(id, Sheet { status: "sold" }) }
+    scene()
+  })
+}
+
+test "a sold home goes when the first pause ends, though four others keep getting a 503" {
+  with_all_sold(["a", "b", "c", "d", "flat"], () => {
+    for id in ["a", "b", "c", "d"] { Peers.fail_withdrawals(id, pause(503, 1)) }
+    _ = start_command("run agency")
+    wait(1s)
+    expect Peers.take_events("north").count("stuck") == 4
+      and Peers.showing("north").contains("flat")
+    wait(9s)  // Four failures in a row make a pause of eight seconds.
+    expect Peers.take_events("north").contains("flat withdrawn")
   })
 }
 

@@ -28,9 +28,10 @@ pub shared type Portals {
   pub is_street_secret: Bool = false,
   pub upload_ms: Int = 0,
   pub takes_uploads: Bool = true,
-  pub advert_status: Int? = none,      // If it's set, adverts get this answer, and have no effect.
+  pub advert_status: Int? = none,  // If it's set, adverts get this answer, and have no effect.
   pub withdrawal_status: Int? = none,  // The same, for withdrawals.
-  pub withdraws_only: Text? = none,    // If it's set, a home with any other title gets a 403.
+  pub withdraws_only: Text? = none,  // If it's set, a home with any other title gets a 403.
+  pub stuck: Map<Text, FakeResponse> = Map(),  // what the withdrawals of these titles always get
 }
 
 pub Portals is Peers {
@@ -54,6 +55,11 @@ pub Portals is Peers {
       ["DELETE", "listings", listing]
         if @withdraws_only is some(title)
           and site.adverts.get(listing)?.details.title != title => FakeResponse { status: 403 }
+      ["DELETE", "listings", listing]
+          if site.adverts.get(listing)?.details.title is some(title) and @stuck.has(title) => {
+        site.events.push("{title} stuck")
+        @stuck[title]
+      }
       ["DELETE", "listings", listing] => site.withdraw(listing)
       else => panic("that isn't a call that portals take")
     }
@@ -98,6 +104,10 @@ fn Site.withdraw(edit self, listing: Str) -> FakeResponse {
 pub fn Portals.open(edit self, name: Str, slots: Int, min_photos: Int = 1) {
   @sites.get_or_insert(name, Site { slots }).slots = slots
   @sites[name].min_photos = min_photos
+}
+
+pub fn Portals.fail_withdrawals(edit self, title: Str, take response: FakeResponse) {
+  @stuck[title] = response
 }
 
 pub fn Portals.require_token(edit self, name: Str, token: Str) {
