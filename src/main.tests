@@ -480,6 +480,33 @@ test "a sold home goes when the first pause ends, though four others keep gettin
   })
 }
 
+test "failing withdrawals take turns, however they fail and however short each run is" {
+  set_time_limit(120s)
+  response = each(
+    pause(503, 1),
+    pause(429, 30),
+    FakeResponse { status: 401 },
+    FakeResponse { status: 403 },
+    FakeResponse { status: 500 },
+    FakeResponse { status: 0 },
+    FakeResponse { status: 500, delay_ms: 60_000 },
+  )
+  failing = List.filled_by(each(4, 9), number => "{number}")
+  with_all_sold(failing + ["flat"], () => {
+    for id in failing { Peers.fail_withdrawals(id, response) }
+    if each(true, false) {
+      _ = run_command("sync agency --within 3m")
+    } else {
+      for _ in 0..6 { _ = run_command("sync agency --within 500ms") }
+    }
+
+    events = Peers.take_events("north")
+    tries = failing.map(id => events.count("{id} stuck"))
+    expect events.contains("flat withdrawn")
+    expect tries.all(count => count >= 2 and tries.all(other => other <= count + 1))
+  })
+}
+
 test "a 410 confirms a withdrawal" {
   with_north(1, () => {
     save_home("barn")

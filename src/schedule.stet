@@ -428,6 +428,11 @@ pub fn Schedule.finish(edit self, job: Job, outcome: Outcome, now: Duration, dat
           })
   }
 
+  // However a withdrawal fails, it goes behind those that were due already.
+  claim if job is :withdraw(sent) and outcome is not :accepted {
+    @withdrawal_rests.get(sent.home) is some(rest) and rest.until >= now
+  }
+
   // A slot is freed only by a yes to its last withdrawal, or a no to its only publication.
   claim every home, was in (old @book).slots {
     @book.slots.has(home)
