@@ -21,6 +21,7 @@ None.
 15. Once edits stop, no portal shows a link that was changed or removed, unless a mistake leaves that home as it is. As with a price, the calls that it takes have to get through first.
 16. A home with no tour has the advert that it had before there were tours, and isn't sent again because of them.
 17. At most one worker acts for an agency.
+18. Every sold home's withdrawal gets its turn, however others fail.
 
 ## Other rules
 - A live home keeps its slot for as long as it's eligible, unless it's withdrawn to hide its street, or is replaced on a portal that has `min_stay_seconds`.
@@ -31,7 +32,7 @@ None.
 - The best home has the highest `priority`, then is for sale and not under offer, then has the highest price, and then comes first by the name of its file, byte by byte and without `.json`.
 - Portals speak the HTTP interface in README.md. One that doesn't needs an adapter.
 - If a portal refuses a change to a live home, the home is withdrawn from it, since it would otherwise keep an old price, or an address that's now hidden.
-- A withdrawal that failed doesn't block other work between its tries. It's tried again every 10 seconds or so, ahead of all but the withdrawals that haven't been tried or have been due for longer.
+- A withdrawal that failed doesn't block other work between its tries. It's tried again every 10 seconds or so, ahead of all but the withdrawals that haven't been tried or have been due for longer. That goes for one that paused the portal too. After a restart, the one that was tried longest ago goes first.
 - Listings are looked at every second, and a replaced photo is noticed within about ten. Edits are acted on after 2 quiet seconds, or after 30 if they don't stop, and a photo's file that's still growing counts as being edited. A sale doesn't wait.
 - Behind its withdrawals, a portal's waiting adverts go before its uploads, and each kind goes best home first. One of a portal's four calls at a time is kept for withdrawals. An advert that takes a street down may use it too, if uploads are in its way, and it interrupts its own home's uploads, which it doesn't need.
 - A change to a live home waits for its new photos, unless it hides a street that the portal may be showing.

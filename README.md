@@ -178,6 +178,7 @@ The rules below all rely on these jobs, which are only tested:
 - While a home is read as off the market or as giving away its hidden address, or its file has stayed away, the plan withdraws it and has no advert or photo for it. A later typing mistake doesn't undo either reading, unless the worker restarts. Interrupting the calls that are under way is only tested.
 - A home whose `status` or `is_hidden` can't be read is planned for withdrawal once `grace_seconds` have passed, and at least two seconds if it's being edited. The count begins when a worker first records the trouble. Nothing puts it off, and only reading both fields or freeing the slot ends it. Saving its start at once is only tested.
 - No upload or advert starts on a portal while a planned withdrawal is waiting, unless that has been tried and is between tries. Of the withdrawals that can start, the one that has been due for longest goes first.
+- However a withdrawal fails, it goes behind those that were due already. Taking turns through restarts is only tested.
 - A withdrawal that failed is due again within ten seconds. One that has to be repeated after an unconfirmed call is due when that call's `late_seconds` are up. Either still waits while the whole portal is paused, which can last a day.
 - A withdrawal, or an advert that takes a street down, doesn't wait for other homes' uploads if one of the portal's four calls is free. That uploads always leave one free is only tested.
 

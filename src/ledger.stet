@@ -36,6 +36,8 @@ pub type Slot {
   pub readonly stay: Stay = :over,
   // Whether a swap that counts on this home's going may have reached the portal.
   pub readonly is_given_up: Bool = false,
+  // Each try at withdrawing it puts this past every other home's, so that turns survive a restart.
+  pub readonly withdrawal_turn: Size = 0,
 }
 
 // A file that isn't a whole picture is never sent, so that verdict isn't the portal's.
@@ -392,7 +394,9 @@ pub fn Ledger.begin_withdrawal(
   }
 
   is_final = now >= @doubt_ends(home, late_limit)
+  last_turn = @slots.map((_, other) => other.withdrawal_turn).max() else 0
   edit slot = @slots.get(home) else panic("only a home that has a slot is withdrawn")
+  slot.withdrawal_turn = last_turn + 1
   slot.open_calls += 1
   @forget_accepted_photos(home, [])
   Withdrawal { home, is_final, was_given_up: @has_given_up(home) }

@@ -268,7 +268,9 @@ fn Schedule.begin_withdrawal(edit self, placements: [Placement], now: Duration) 
   ready = placements.filter(
     placement => @awaits_withdrawal(placement, now) and not @is_busy(placement.home)
   )
-  next = try ready.min_by(placement => @withdrawal_due(placement.home))
+  next = try ready.min_by(
+    placement => (@withdrawal_due(placement.home), @book.slots[placement.home].withdrawal_turn)
+  )
   sent = @book.begin_withdrawal(next.home, @late_limit, now)
   if next.standing is :left_out(:replaced) {
     // A home that's over a lowered limit would otherwise inherit the room that this one leaves.
@@ -472,6 +474,13 @@ pub fn Schedule.finish(edit self, job: Job, outcome: Outcome, now: Duration, dat
 
   if outcome is :unavailable(_, wait) {
     @portal_rest.lengthen(now, longest_urgent_retry, wait)
+
+    // A withdrawal loses its turn, but is due again by the time that any other work can start.
+    if job is :withdraw(sent) {
+      edit rest = @withdrawal_rests.get_or_insert(sent.home, Rest {})
+      rest.until = min(@portal_rest.until, now + longest_urgent_retry)
+    }
+
     return
   }
 
