@@ -1128,6 +1128,27 @@ test "sync blames no listing for a read that its time limit cut short" {
   })
 }
 
+// Runs the scene just as barn's cut in price, to 90, reaches a portal that takes 5 seconds over it.
+fn with_cut_under_way(terms: Str, scene: fn(HostProcess)) {
+  with_barn_live(() => {
+    save_portals([("north", "\"slots\": 1{terms}")])
+    set_peer("north", :slow(5s))
+    save_home("barn", Sheet { priority: 1, price: 90 })
+    process = start_command("run agency")
+    wait(100ms)
+    set_peer("north", :ok, optional: true)
+    scene(process)
+  })
+}
+
+test "a mistake that's saved during a call doesn't cost a live home its slot" {
+  with_cut_under_way("", _ => {
+    spoil("barn", each(Slip.bad_tour, Slip.missing_photo))
+    wait(2m)
+    expect Peers.take_events("north") == "barn at 90"
+  })
+}
+
 const hidden_barn = Sheet { priority: 1, is_hidden: true }
 
 test "hiding an address doesn't wait for a price or a photo" {
