@@ -1149,6 +1149,78 @@ test "a mistake that's saved during a call doesn't cost a live home its slot" {
   })
 }
 
+test "whatever mistake is saved during a call, the portal's answer decides the home's fate" {
+  set_time_limit(120s)
+  (answer, price) = each<(Int?, Int?)>((none, 90), (403, 100), (429, 100), (422, none), (500, none))
+  with_cut_under_way(`, "late_seconds": 5`, _ => {
+    Peers.advert_status = answer
+    if each(true, false) {
+      spoil("barn", each(Slip.all))
+    } else {
+      save_half_a_photo("garden.jpg")
+      save_home("barn", Sheet { priority: 1, price: 90, photos: ["garden.jpg"] })
+    }
+
+    wait(4.5s)
+    expect Peers.showing("north") == "barn at 100"
+    wait(10s)
+    if price is some(kept) {
+      expect Peers.showing("north") == "barn at {kept}"
+      expect status_of("barn").starts_with("north live at {kept}: left as it is")
+    } else {
+      expect Peers.showing("north") == "flat at 100"
+    }
+  })
+}
+
+test "a first advert is waited for too, even if the home is left with only a half-copied photo" {
+  with_north(1, () => {
+    save_half_a_photo("garden.jpg")
+    save_home("barn", Sheet { photos: ["front.jpg", "garden.jpg"] })
+    set_peer("north", :slow(4.5s))
+    _ = start_worker()
+    save_home("barn", Sheet { photos: [each("garden.jpg", "lost.jpg")] })
+    wait(20s)
+    expect Peers.take_events("north") == "photo front, barn at 100"
+  })
+}
+
+test "neither a sale, a hidden address nor the end of a grace waits for that call" {
+  sheet = each(Sheet { status: "sold" }, hidden_barn, Sheet { status: "Sold" })
+  with_cut_under_way(`, "grace_seconds": 0`, _ => {
+    save_home("barn", Sheet { ..sheet, tour: "www.video.example/1" })
+    wait(3.5s)
+    expect Peers.take_events("north") == "barn withdrawn"
+  })
+}
+
+test "a restart doesn't save a home with a mistake, if its call was cut short or refused" {
+  with_cut_under_way("", process => {
+    Peers.advert_status = 422
+    Peers.withdrawal_status = 403
+    spoil("barn", :bad_tour)
+    wait(each(4s, 6.5s))
+    process.signal(:kill)
+    _ = process.wait_for_exit(1s)
+    Peers.withdrawal_status = none
+    _ = start_worker()
+    expect Peers.take_events("north").starts_with("barn withdrawn")
+  })
+}
+
+test "a refused change that was taken back doesn't count against a later mistake" {
+  with_cut_under_way("", _ => {
+    Peers.advert_status = 422
+    save_home("barn", Sheet { priority: 1, price: each(100, 80) })
+    wait(4s)
+    set_peer("north", :status(403), optional: true)
+    wait(5s)
+    spoil("barn", :bad_tour)
+    wait(10s)
+    expect status_of("barn").starts_with("north live at 100: left as it is")
+  })
+}
+
 const hidden_barn = Sheet { priority: 1, is_hidden: true }
 
 test "hiding an address doesn't wait for a price or a photo" {
