@@ -22,6 +22,7 @@ None.
 16. A home with no tour has the advert that it had before there were tours, and isn't sent again because of them.
 17. At most one worker acts for an agency.
 18. Every sold home's withdrawal gets its turn, however others fail.
+19. A mistake that's saved during a call that succeeds costs no home its slot, apart from rules 8 and 10.
 
 ## Other rules
 - A live home keeps its slot for as long as it's eligible, unless it's withdrawn to hide its street, or is replaced on a portal that has `min_stay_seconds`.
@@ -55,7 +56,7 @@ None.
 - A number that ends a part is secret with the word before it even across a comma, as in `Via Roma, 12`, and even if that word alone is the town. For this, `，`, `、` and `،` end a part too, and `Roma 12` mentions both `Via Roma 12-14` and `Via Roma 12/A`.
 - A tour link's `https://` is in lower case. Its spaces, line breaks and control characters are Unicode's, so a no-break space is a mistake. Invisible formatting marks, such as a zero-width joiner or space, are sent as they are. A link that breaks the file's JSON, such as with a bare line break, is reported as broken JSON, without the field's name.
 - All of a link is searched for a hidden address, including its host. So a street that ends with `, UK` holds back a home whose link is at a `.uk` site.
-- A listing with a mistake, an unknown field or a missing photo sends nothing. It stays where it's confirmed as live, except as README.md says, and is withdrawn where it's unconfirmed. A sale counts as long as the file is JSON and its `status` is right.
+- A listing with a mistake, an unknown field or a missing photo sends nothing. It stays where it's confirmed as live, except as README.md says, and is withdrawn where it's unconfirmed, or its last change was refused and hasn't been taken back. An advert that's under way is waited for, even if it's the home's first. A sale counts as long as the file is JSON and its `status` is right.
 - `sync` names mistakes even if its time runs out. A home that's kept off because it mentions its hidden address, misses a portal's terms or was refused isn't a mistake.
 - Grace is counted by the machine's date. Setting that forward shortens it, and setting it back starts it again at worst. A file that can't be opened counts as unreadable, and one that's briefly missing doesn't end the count.
 - Further bad saves don't put off the end of a grace. But a running worker gives a file that has just been saved 2 seconds, even with no grace, since it may be half written.

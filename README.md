@@ -58,6 +58,8 @@ listings/barn.json:
 
 A live home whose listing has a mistake or a missing photo is left as it is, and so is one that has too few photos only because some files aren't whole pictures. But a home is withdrawn once its `status` or its `is_hidden` has been unreadable for the portal's `grace_seconds`. That's counted from when a worker first saw the trouble, through further bad saves, restarts and separate runs of `sync`, until a worker reads both fields again.
 
+If such a mistake is saved while the home's advert is being sent, the call finishes first. The home is left with the new advert if that's accepted, and with the old one if the call had no effect. It's withdrawn if the advert is refused or ends unconfirmed. A sale, a street that's now hidden and the end of a grace don't wait for the call.
+
 Once a listing is JSON and its `is_hidden` is true, any advert that was sent with the street goes, confirmed or not, after the usual quiet seconds and with no grace. If the new advert needs no upload, it's sent. Otherwise, or if the listing has a mistake or a missing photo, the home is withdrawn, and then competes for a slot like any other. It's also withdrawn if that advert fails, or would have to wait out an unconfirmed call, but not for a pause of the whole portal.
 
 A home whose address is hidden is kept off every portal if its title, description, town or tour link *mentions* the address. That means having the postcode, the street or one of the street's parts, as whole words, in any case and with any accents, punctuation or spacing, so `Kings Road` mentions `King's Road`. In a script such as Chinese or Thai, it counts anywhere in a sentence. Commas and line breaks divide the parts, and a number that's followed by words also counts as the start of one. So `Rose Cottage 12 Mill Lane` is mentioned by `12 Mill Lane`, by `Mill Lane` without the number, and by `12 Mill`, but not by `rose` or `12` alone. Where a street has several parts, one that's just the town's name is no secret.
@@ -157,7 +159,7 @@ The rules below all rely on these jobs, which are only tested:
 - A home is *eligible* if it's on the market, meets the portal's terms and hasn't had that same advert refused. It isn't eligible while its listing has a mistake or a missing photo, is caught half saved, or gives away its hidden address.
 - Free slots are offered to the best eligible homes, by the ranking in NOTES.md. No eligible home is passed over, and no free slot is held back.
 - An eligible home keeps the slot that it has, unless the limit was lowered, it's replaced, or it has to be withdrawn to hide its street.
-- A live home that has too few photos only because some aren't whole is left as it is, with the same exceptions, though only a swap that has already begun can replace it. Finding and recording that a photo isn't whole are only tested.
+- A live home that has too few photos only because some aren't whole is left as it is, with the same exceptions, though only a swap that has already begun can replace it. So is one whose listing has a mistake, until any grace ends. That goes for a home whose advert is under way too, but not for one whose last change was refused. Finding and recording that a photo isn't whole are only tested.
 - Unless its file is being edited, an eligible home that keeps or is offered a slot is live, or its missing photos or its advert are planned.
 - Whenever the worker picks calls, it starts all that can start. Adverts go before uploads, and each kind goes best home first. How long it pauses after a failure, and that a plan which is used again between photos still offers the same slots, are only tested.
 

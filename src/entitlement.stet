@@ -23,11 +23,18 @@ pub spec fn is_eligible(home: Home, book: Ledger, terms: Terms) -> Bool {
       != offer.version(due_photos(home.id, offer, book, terms))
 }
 
-// Whether the home is live, and misses the terms only because some files aren't whole pictures.
+// Whether an advert of the home's is under way, or else it's live and has no refused change.
+spec fn survives_mistakes(home: Home, book: Ledger) -> Bool {
+  slot = book.slots.get(home.id) else return false
+  slot.is_publishing
+    or (slot.shown is not none and slot.open_calls == 0 and not slot.is_change_refused)
+}
+
+// Whether such a home misses the terms only because some files aren't whole pictures.
 pub spec fn awaits_whole_photos(home: Home, book: Ledger, terms: Terms) -> Bool {
   :offered(offer) = home.source else return false
   unrefused = offer.photos.count(photo => book.verdict(home.id, photo.id) is not some(:refused(_)))
-  book.confirmed(home.id) is not none
+  survives_mistakes(home, book)
     and usable_photos(home.id, offer, book).size < terms.min_photos
     and terms.are_met_by(offer.details, unrefused)
 }
@@ -83,7 +90,7 @@ pub spec fn may_stay(home: Home, book: Ledger, terms: Terms, date: Moment) -> Bo
     and (is_eligible(home, book, terms)
       or not home.is_settled
       or awaits_whole_photos(home, book, terms)
-      or (home.source is :unavailable(:unreadable(_)) and book.confirmed(home.id) is not none))
+      or (home.source is :unavailable(:unreadable(_)) and survives_mistakes(home, book)))
 }
 
 // Whether the home at `at` is entitled to a slot, swaps aside, and the better homes don't use them

@@ -25,6 +25,11 @@ pub type Slot {
   // When the last of those was given up on. It isn't saved, so after a restart it's the start of
   // the run, which is later than any call of the run before.
   pub readonly last_doubt: Duration = 0s,
+  // Whether one of those is an advert that's still under way. That doesn't outlast the run either.
+  pub readonly is_publishing: Bool = false,
+  // Whether its latest advert was refused, unless the listing has gone back to the one that's
+  // shown.
+  pub readonly is_change_refused: Bool = false,
   // When a worker first saw that the listing's essentials can't be read, unless they have been
   // since.
   pub readonly unreadable_since: Moment? = none,
@@ -92,7 +97,7 @@ pub type Ledger {
     every home, slot in @slots { slot.stay == ((old @slots).get(home)?.stay else :not_begun) }
   }
 
-pub Slot is Json { skip last_doubt }
+pub Slot is Json { skip last_doubt, is_publishing }
 
 pub Ledger is Json {
   version = 2
@@ -163,6 +168,13 @@ pub fn Ledger.confirmed(self, home: Str) -> read Shown? {
 
   slot = try @slots.get(home)
   if slot.open_calls == 0 { slot.shown } else { none }
+}
+
+// Whether the home can be left as it is while its listing has a mistake. If an advert is under way,
+// the portal's answer will decide that.
+pub fn Ledger.can_hold(self, home: Str) -> Bool {
+  slot = @slots.get(home) else return false
+  slot.is_publishing or (@confirmed(home) is not none and not slot.is_change_refused)
 }
 
 pub fn Ledger.may_show_street(self, home: Str) -> Bool {
@@ -263,6 +275,12 @@ pub fn Ledger.recognize(edit self, home: Str, ad: Advert) -> Bool {
   replace(edit @slots[home].may_show_street, false)
 }
 
+// A refused change has been taken back if the listing's advert is the one that's shown. Returns
+// whether that's news.
+pub fn Ledger.note_advert(edit self, home: Str, version: Str) -> Bool {
+  @confirmed(home)?.version == version and replace(edit @slots[home].is_change_refused, false)
+}
+
 pub fn Ledger.record_photo(edit self, home: Str, photo_id: Str, take verdict: Verdict) {
   @photos.get_or_insert(home, Map()).put(photo_id, verdict)
 }
@@ -313,6 +331,7 @@ pub fn Ledger.begin_publication(
   replaces_street = @may_show_street(home)
   edit slot = @slots.get_or_insert(home, Slot { stay: :not_begun })
   slot.open_calls += 1
+  slot.is_publishing = true
   slot.may_show_street = replaces_street or ad.details.street is not none
   @forget_accepted_photos(home, ad.photo_ids)
   Publication { home, advert: ad, replaces_street }
@@ -351,6 +370,10 @@ pub fn Ledger.finish_publication(
     }
   }
 
+  claim if @slots.get(sent.home) is some(kept) {
+    not kept.is_publishing and kept.is_change_refused == (answer is :refused(_))
+  }
+
   // A stay begins with the portal's first yes, and no later one moves it.
   claim if @slots.get(sent.home) is some(kept) and (old @slots).get(sent.home) is some(was) {
     kept.stay
@@ -359,6 +382,8 @@ pub fn Ledger.finish_publication(
 
   Publication { home, advert: ad, replaces_street } = sent
   edit slot = @slots.get(home) else panic("a publication has a slot")
+  slot.is_publishing = false
+  slot.is_change_refused = answer is :refused(_)
   match answer {
     :accepted => slot = Slot {
       ..slot,

@@ -78,7 +78,7 @@ test "all that a ledger says of slots, photos and refusals is read back" (ledger
   expect loaded.photos == ledger.photos and loaded.refusals == ledger.refusals
   expect loaded.slots.size == ledger.slots.size
   for home, slot in ledger.slots {
-    expect loaded.slots.get(home) == Slot { ..slot, last_doubt: 0s }
+    expect loaded.slots.get(home) == Slot { ..slot, last_doubt: 0s, is_publishing: false }
   }
 }
 

@@ -1163,7 +1163,12 @@ test "whatever mistake is saved during a call, the portal's answer decides the h
 
     wait(4.5s)
     expect Peers.showing("north") == "barn at 100"
-    wait(10s)
+
+    // Only barn's advert is to get that answer, so flat's is held up until it has.
+    set_peer("north", :slow(1s), optional: true)
+    wait(1s)
+    Peers.advert_status = none
+    wait(15s)
     if price is some(kept) {
       expect Peers.showing("north") == "barn at {kept}"
       expect status_of("barn").starts_with("north live at {kept}: left as it is")

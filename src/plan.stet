@@ -465,7 +465,7 @@ fn bid(home: Home, book: Ledger, terms: Terms, date: Moment) -> Bid {
     :off_market(_) | :reveals_address(_) | :now_hidden | :no_slot | :replaced => false
     :unreadable(_) if is_out_of_grace(home, book, terms, date) => false
     // Until then, a typing mistake shouldn't cost a live home its slot.
-    :unreadable(_) => not home.is_settled or book.confirmed(home.id) is not none
+    :unreadable(_) => not home.is_settled or book.can_hold(home.id)
     :shortfall(_) => not home.is_settled or photo_mistake(home, book, terms) is not none
     :removed | :refused(_) => not home.is_settled
   }
@@ -517,7 +517,7 @@ pub fn photo_mistake(home: Home, book: Ledger, terms: Terms) -> Text? {
   claim (result is not none) == awaits_whole_photos(home, book, terms)
 
   :offered(offer) = home.source else return none
-  if book.confirmed(home.id) is none { return none }
+  if not book.can_hold(home.id) { return none }
 
   usable = offer.photos.size - unusable_photo_count(home.id, offer, book)
   if usable >= terms.min_photos { return none }

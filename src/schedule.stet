@@ -66,6 +66,9 @@ pub type Schedule {
   // A publication or a withdrawal holds its slot for as long as it's under way, and nothing else is
   // sent for its home meanwhile, so two calls never race.
   claim every job in @running { job is :upload(_) or @book.has_open_call(job.home()) }
+  claim every job in @running {
+    job is not :publish(_) or @book.slots.get(job.home())?.is_publishing == true
+  }
   claim every j in 0..@running.size {
     every i in 0..j {
       @running[i].home() != @running[j].home()
@@ -511,7 +514,10 @@ pub fn Schedule.note_listing(edit self, home: Home, date: Moment) -> Bool {
     if slot.may_show_street and not slot.was_hidden { @advert_rests.swap_remove(home.id) }
   }
 
-  @book.note_listing(home.id, home.essentials, date)
+  is_taken_back = @book.slots.get(home.id)?.is_change_refused == true
+    and home.source is :offered(offer)
+    and @book.note_advert(home.id, offer.version(plan.chosen_photos(home.id, offer, @book, @terms)))
+  @book.note_listing(home.id, home.essentials, date) or is_taken_back
 }
 
 // Gives up on each advert that would have to wait out a doubt to take a street down. Returns
