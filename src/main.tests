@@ -1765,6 +1765,36 @@ test "a home that's over a lowered limit doesn't inherit a newcomer's slot" {
   })
 }
 
+// Runs the scene just as barn's withdrawal, to make way for flat, reaches a portal that takes 1.2
+// seconds over it. Loft is live and has had its stay too, and shed is waiting.
+fn with_swap_under_way(scene: fn(HostProcess)) {
+  Peers.open("north", 2)
+  with_agency([("north", `"slots": 2, "min_stay_seconds": 20, "late_seconds": 1`)], () => {
+    save_home("barn")
+    save_home("loft", Sheet { price: 200 })
+    sync()
+    wait(20s)
+    save_home("flat", promoted)
+    save_home("shed", Sheet { price: 300 })
+    set_peer("north", :slow(1.2s))
+    process = start_command("run agency")
+    wait(1.3s)
+    set_peer("north", :ok, optional: true)
+    _ = Peers.take_events("north")
+    scene(process)
+  })
+}
+
+test "a newcomer that's half saved during its swap costs one home its slot" {
+  with_swap_under_way(_ => {
+    spoil("flat", :empty)
+    wait(1.5s)
+    save_home("flat", promoted)
+    wait(1m)
+    expect Peers.take_events("north") == "barn withdrawn, flat at 100"
+  })
+}
+
 const a_week = `, "min_stay_seconds": 604800`
 const bare = Sheet { street: "1 High Street", photos: [] }
 const bare_barn = Sheet { ..bare, title: "Barn", price: 250_000, status: "under_offer" }
