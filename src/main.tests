@@ -1795,6 +1795,70 @@ test "a newcomer that's half saved during its swap costs one home its slot" {
   })
 }
 
+test "a freed slot waits for its newcomer, whatever its file briefly says, even at a restart" {
+  set_time_limit(120s)
+  with_swap_under_way(process => {
+    // The worker meets the save in a scan, as it's about to send the advert, or as it starts.
+    (delay, restarts) = each((0s, false), (1s, false), (1s, true))
+    wait(delay)
+    match each("slip", "missing", "edit") {
+      "slip" => spoil("flat", each(Slip.all))
+      "missing" => remove_file("agency/listings/flat.json")
+      else => save_home(
+        "flat",
+        each(
+          Sheet { ..promoted, priority: 0 },
+          Sheet { ..promoted, photos: [] },
+          Sheet { ..promoted, status: "draft" },
+          Sheet { ..promoted, is_hidden: true, description: "On Mill Lane" },
+        ),
+      )
+    }
+
+    if restarts {
+      process.signal(:kill)
+      _ = process.wait_for_exit(1s)
+      _ = start_command("run agency")
+    }
+
+    wait(1.5s)
+    save_home("flat", promoted)
+    wait(10s)
+    expect Peers.take_events("north").replace("photo garden, ", "") == "barn withdrawn, flat at 100"
+  })
+}
+
+test "a newcomer that's still ineligible loses the slot, and is a newcomer again once it's mended" {
+  with_swap_under_way(_ => {
+    spoil("flat", :bad_tour)
+    wait(4s)
+    expect Peers.take_events("north") == "barn withdrawn, photo front, shed at 300"
+    save_home("flat", promoted)
+    wait(5s)
+    expect Peers.take_events("north") == "loft withdrawn, flat at 100"
+  })
+}
+
+test "a freed slot waits for no other home's edit" {
+  with_swap_under_way(_ => {
+    spoil(each("barn", "loft", "shed"), :empty)
+    wait(1.5s)
+    expect Peers.take_events("north") == "barn withdrawn, flat at 100"
+  })
+}
+
+test "no slot waits for a newcomer whose own went to a better home" {
+  with_swap_under_way(_ => {
+    for id in ["loft", "villa"] { save_home(id, Sheet { priority: 2 }) }
+    wait(10s)
+    expect Peers.showing("north") == "loft at 100, villa at 100"
+    spoil("flat", :empty)
+    save_home("loft", Sheet { status: "sold" })
+    wait(1.5s)
+    expect Peers.showing("north") == "shed at 300, villa at 100"
+  })
+}
+
 const a_week = `, "min_stay_seconds": 604800`
 const bare = Sheet { street: "1 High Street", photos: [] }
 const bare_barn = Sheet { ..bare, title: "Barn", price: 250_000, status: "under_offer" }
@@ -1882,6 +1946,14 @@ test "the queue says who takes a free slot, who replaces whom and who waits" {
     record = read_file("agency/state/north.json")
     expect_queue(expected)
     expect read_file("agency/state/north.json") == record
+  })
+}
+
+test "the queue holds no slot for a home that has a mistake" {
+  with_no_stays_kept(`, "min_stay_seconds": 20`, () => {
+    save_portals([("north", `"slots": 3, "min_photos": 0, "min_stay_seconds": 20`)])
+    save_home("flat", Sheet { ..bare_flat, tour: "www.video.example/1" })
+    expect_queue("1. loft: takes a free slot\n")
   })
 }
 

@@ -227,6 +227,40 @@ test "once edits stop, the swaps end with the best homes live, whatever goes wro
   expect live.map(home => priorities[Int(home)]).sorted() == priorities.sorted()[2..]
 }
 
+test "once swaps have begun, their slots go to their newcomers, through any saves and failures" (
+  is_second_better: Bool,
+  steps: List<(Step, Bool, Bool)>,
+) {
+  var world = World {}
+  for home in [Name.a, Name.b] { world.play(:list(home, false, false)) }
+  for step in [Step.end_all_calls, :end_all_calls, :pass_time(255)] { world.play(step) }
+
+  waiting = [
+    Home { id: "c", source: :offered(offer(200, ["old"], 1)) },
+    Home { id: "d", source: :offered(offer(200, ["old"], Int(is_second_better))) },
+  ]
+  newcomers = waiting[..1 + Int(is_second_better)]
+  for home in waiting { world.homes[home.id] = home }
+  for _ in 0..2 { world.play(:end_all_calls) }
+  expect world.under_way.count(job => job is :withdraw(_)) == newcomers.size
+
+  for (step, is_first_half_saved, is_second_half_saved) in steps {
+    for at, home in newcomers {
+      half_saved = Home { id: home.id, source: :unavailable(:removed), is_settled: false }
+      world.homes[home.id] = if [is_first_half_saved, is_second_half_saved][at] {
+        half_saved
+      } else {
+        home
+      }
+    }
+
+    if step is not :list(_, _, _) | :sell(_) { world.play(step) }
+    expect world.under_way.all(
+      job => job is :withdraw(_) or newcomers.any(home => home.id == job.home())
+    )
+  }
+}
+
 test "a photo that an unanswered change dropped is uploaded again if it's put back" {
   check_story([
     :end_all_calls,
