@@ -8,14 +8,14 @@ None.
 2. A home goes live only after the portal has accepted every photo in its advert, and at least as many as the portal requires.
 3. A hidden street address is never sent. Nor are its house number and road, whichever comes first and whatever stands before them in the street. That goes for a tour link too.
 4. Withdrawals go ahead of all other waiting work, and a sold home doesn't stay on a portal or come back to it.
-5. A freed slot goes to the best eligible home.
+5. A freed slot goes to the best eligible home. One that a swap freed first waits while its newcomer is being edited.
 6. Once edits and failures stop, each portal shows what the listings say, and agents are told that a home is live only if the portal confirmed it.
 7. Only a home that's for sale or under offer is ever sent to a portal, however its listing was saved.
 8. A home whose status can't be read is withdrawn when its grace ends, however often the worker restarts.
 9. `sync` never exits with 0 while a mistake in a listing keeps a portal out of date.
 10. Taking down a street that's now hidden never waits for a photo, or for another field to be corrected. Nor does it wait for an advert that has failed, or for an unconfirmed call.
 11. No home is withdrawn for another before its stay is over, or before the newcomer's photos are accepted.
-12. One newcomer costs at most one home its slot, even when calls fail or the worker restarts.
+12. One newcomer costs at most one home its slot, even when calls fail, the worker restarts or its file is caught half saved.
 13. Once edits stop, swapping stops: homes never take turns in a slot.
 14. A tour link that reaches a portal is exactly the one that the agent wrote.
 15. Once edits stop, no portal shows a link that was changed or removed, unless a mistake leaves that home as it is. As with a price, the calls that it takes have to get through first.
@@ -28,6 +28,7 @@ None.
 - A live home keeps its slot for as long as it's eligible, unless it's withdrawn to hide its street, or is replaced on a portal that has `min_stay_seconds`.
 - A stay is counted by the machine's date, so setting that forward shortens it, and setting it back lengthens it. Its start is recorded even without `min_stay_seconds`. A home that has never been confirmed in its slot hasn't begun its stay, unless its record is from before stays were kept.
 - A swap can't be called off once its withdrawal may have reached the portal. That home is paired before any other, whoever's stay ends meanwhile, and counts as gone if its pair doesn't stand. A withdrawal that had no effect commits it to nothing.
+- A freed slot waits for any edit to its newcomer, even a sale or a lower priority. A worker that starts during a swap gives its newcomer 2 quiet seconds first.
 - Homes that are over a lowered limit when a swap's withdrawal starts still go, so that none of them inherits the newcomer's slot.
 - No pair is ready while a home that has had its stay is being edited and its file is unreadable or missing, since it may be half saved, and be the one to go.
 - The best home has the highest `priority`, then is for sale and not under offer, then has the highest price, and then comes first by the name of its file, byte by byte and without `.json`.

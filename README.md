@@ -106,7 +106,7 @@ On a portal that has `min_stay_seconds`, a better home can take a live one's slo
 
 A *waiting* home is eligible and has no slot. The best take the free slots, including those of homes that are due to be withdrawn anyway. The best of the rest is paired with the worst home that has had its stay, the second best with the second worst, and so on, leaving out any home that's left as it is for a mistake or its photos. A pair stands only if the newcomer has a higher priority, or has the same and is for sale while the other is under offer. Price or name alone replaces nobody.
 
-The newcomer's photos go up first, and the live home is kept current meanwhile. It's withdrawn once the newcomer needs no upload, neither listing is being edited, and the same is true of every earlier pair. If the pair stops standing before that, it stays. The freed slot goes to the best eligible home, and the replaced one waits like any other, with a new stay if it returns. `run` acts when a stay ends. `sync` finishes the swaps that are due, and doesn't wait for a stay.
+The newcomer's photos go up first, and the live home is kept current meanwhile. It's withdrawn once the newcomer needs no upload, neither listing is being edited, and the same is true of every earlier pair. If the pair stops standing before that, it stays. The freed slot waits while its newcomer is being edited, for the usual quiet seconds, and then goes to the best eligible home. If the newcomer is still ineligible then, mending it later makes it a newcomer again, which can cost another home its slot. The replaced home waits like any other, with a new stay if it returns. `run` acts when a stay ends. `sync` finishes the swaps that are due, and doesn't wait for a stay.
 
 In `status`, the live home has `to make way for flat`, and then `to be withdrawn, because flat takes its slot`. The newcomer has `to replace barn` once its photos are up. `queue` lists the waiting homes, best first, and prints nothing if there are none:
 
@@ -157,7 +157,7 @@ The rules below all rely on these jobs, which are only tested:
 
 **Who gets a slot**
 - A home is *eligible* if it's on the market, meets the portal's terms and hasn't had that same advert refused. It isn't eligible while its listing has a mistake or a missing photo, is caught half saved, or gives away its hidden address.
-- Free slots are offered to the best eligible homes, by the ranking in NOTES.md. No eligible home is passed over, and no free slot is held back.
+- Free slots are offered to the best eligible homes, by the ranking in NOTES.md. No eligible home is passed over, and no free slot is held back, except that a swap's newcomer is offered none while it's being edited, and a slot that's empty or given up is left for it. Recording and forgetting newcomers are only tested.
 - An eligible home keeps the slot that it has, unless the limit was lowered, it's replaced, or it has to be withdrawn to hide its street.
 - A live home that has too few photos only because some aren't whole is left as it is, with the same exceptions, though only a swap that has already begun can replace it. So is one whose listing has a mistake, until any grace ends. That goes for a home whose advert is under way too, but not for one whose last change was refused. Finding and recording that a photo isn't whole are only tested.
 - Unless its file is being edited, an eligible home that keeps or is offered a slot is live, or its missing photos or its advert are planned.

@@ -43,6 +43,22 @@ pub spec fn wants_slot(home: Home, book: Ledger, terms: Terms) -> Bool {
   not book.slots.has(home.id) and is_eligible(home, book, terms)
 }
 
+pub spec fn is_newcomer_being_edited(home: Home, book: Ledger) -> Bool {
+  book.newcomers.has(home.id) and not book.slots.has(home.id) and not home.is_settled
+}
+
+pub spec fn competes_for_slot(home: Home, book: Ledger, terms: Terms) -> Bool {
+  wants_slot(home, book, terms) and not is_newcomer_being_edited(home, book)
+}
+
+// The slot of a home that's on its way out isn't free yet. And once the homes that have given up
+// their slots are gone, there has to be one left for each newcomer that's being edited.
+spec fn free_slots(homes: [Home], book: Ledger, terms: Terms) -> Int {
+  empty = terms.slots - book.slots.size
+  after_swaps = empty + book.slots.count((_, slot) => slot.is_given_up)
+  min(empty, after_swaps - homes.count(home => is_newcomer_being_edited(home, book)))
+}
+
 // Whether the home's status or its `is_hidden` has been unreadable for the portal's whole grace,
 // and for two seconds at least if it's being edited.
 pub spec fn has_used_its_grace(home: Home, book: Ledger, terms: Terms, date: Moment) -> Bool {
@@ -94,16 +110,16 @@ pub spec fn may_stay(home: Home, book: Ledger, terms: Terms, date: Moment) -> Bo
 }
 
 // Whether the home at `at` is entitled to a slot, swaps aside, and the better homes don't use them
-// all up. The slot of a home that's on its way out isn't free yet.
+// all up.
 pub spec fn has_place(homes: [Home], at: Int, book: Ledger, terms: Terms, date: Moment) -> Bool {
   home = homes.get(at) else return false
   if book.slots.has(home.id) {
     may_stay(home, book, terms, date)
       and homes[..at].count(better => may_stay(better, book, terms, date)) < terms.slots
   } else {
-    wants_slot(home, book, terms)
-      and homes[..at].count(better => wants_slot(better, book, terms))
-        < terms.slots - book.slots.size
+    competes_for_slot(home, book, terms)
+      and homes[..at].count(better => competes_for_slot(better, book, terms))
+        < free_slots(homes, book, terms)
   }
 }
 
@@ -189,7 +205,7 @@ pub proof fn no_home_is_passed_over(
 ) {
   require plan.is_ranked(homes), 0 <= given < homes.size, 0 <= rival < homes.size
   require not book.slots.has(homes[given].id), has_place(homes, given, book, terms, date)
-  require wants_slot(homes[rival], book, terms), plan.outranks(homes[rival], homes[given])
+  require competes_for_slot(homes[rival], book, terms), plan.outranks(homes[rival], homes[given])
   claim has_place(homes, rival, book, terms, date)
 }
 
@@ -202,9 +218,10 @@ pub proof fn no_slot_stands_idle(
   date: Moment,
 ) {
   require 0 <= waiting < homes.size
-  require wants_slot(homes[waiting], book, terms), not has_place(homes, waiting, book, terms, date)
+  require competes_for_slot(homes[waiting], book, terms),
+    not has_place(homes, waiting, book, terms, date)
   claim range_list(0, waiting).count(at => is_newcomer(homes, at, book, terms, date))
-    >= terms.slots - book.slots.size
+    >= free_slots(homes, book, terms)
 
   newcomers_fill_free_slots(homes, waiting, book, terms, date)
 }
@@ -222,8 +239,8 @@ proof fn newcomers_fill_free_slots(
 ) {
   require 0 <= end <= homes.size
   claim range_list(0, end).count(at => is_newcomer(homes, at, book, terms, date)) == min(
-    homes[..end].count(home => wants_slot(home, book, terms)),
-    max(terms.slots - book.slots.size, 0),
+    homes[..end].count(home => competes_for_slot(home, book, terms)),
+    max(free_slots(homes, book, terms), 0),
   )
 
   if end > 0 { newcomers_fill_free_slots(homes, end - 1, book, terms, date) }

@@ -55,6 +55,7 @@ pub type Ledger {
   pub readonly slots: Map<Text, Slot> = Map(),
   pub readonly photos: Map<Text, Map<Text, Verdict>> = Map(),
   pub readonly refusals: Map<Text, Refusal> = Map(),
+  pub readonly newcomers: Set<Text> = Set(),  // those whose swaps have begun, until they go live
 }
   // There's no other way to take a slot, or to free one.
   claim every method except [begin_publication, finish_publication, finish_withdrawal] {
@@ -404,6 +405,7 @@ pub fn Ledger.finish_publication(
 
   if answer is :refused(reason) { @refusals[home] = Refusal { version: ad.version, reason } }
   if answer is :accepted { @refusals.swap_remove(home) }
+  if answer is :accepted | :refused(_) { @newcomers.swap_remove(home) }
 }
 
 pub fn Ledger.begin_withdrawal(
@@ -436,6 +438,12 @@ pub fn Ledger.give_up_slots(edit self, homes: [Text]) {
   for home, edit slot in @slots {
     if homes.has(home) { slot.is_given_up = true }
   }
+}
+
+pub fn Ledger.note_newcomers(edit self, homes: [Text]) { @newcomers.extend(homes) }
+
+pub fn Ledger.forget_newcomers(edit self, homes: [Text]) {
+  @newcomers.retain(id => not homes.has(id))
 }
 
 pub fn Ledger.finish_withdrawal(edit self, sent: Withdrawal, answer: Answer, now: Duration) {

@@ -76,7 +76,7 @@ test "after a restart, a call that was under way is in doubt for the whole time 
 test "all that a ledger says of slots, photos and refusals is read back" (ledger: Ledger) {
   loaded = json.decode<Ledger>(json.encode(ledger))
   expect loaded.photos == ledger.photos and loaded.refusals == ledger.refusals
-  expect loaded.slots.size == ledger.slots.size
+  expect loaded.newcomers == ledger.newcomers and loaded.slots.size == ledger.slots.size
   for home, slot in ledger.slots {
     expect loaded.slots.get(home) == Slot { ..slot, last_doubt: 0s, is_publishing: false }
   }

@@ -2,8 +2,9 @@
 // The plan is always made afresh, so there's no queue of old edits to work through or to cancel.
 import ./advert { Advert, Offer, Photo, Shortfall, Terms }
 import ./entitlement {
-  are_ready_to_swap, awaits_whole_photos, due_photos, has_place, has_used_its_grace, hides_address,
-  is_next_step, is_stuck_with_its_street, may_replace, may_stay, usable_photos, wants_slot,
+  are_ready_to_swap, awaits_whole_photos, competes_for_slot, due_photos, has_place,
+  has_used_its_grace, hides_address, is_newcomer_being_edited, is_next_step,
+  is_stuck_with_its_street, may_replace, may_stay, usable_photos, wants_slot,
 }
 import ./ledger { Ledger }
 import ./listing { Essentials, Giveaway, Status }
@@ -309,6 +310,38 @@ fn may_be_half_saved(home: Home, book: Ledger, terms: Terms, date: Moment) -> Bo
     and swaps.has_had_stay(home, book, terms, date)
 }
 
+fn is_awaited(home: Home, book: Ledger) -> Bool {
+  claim result == is_newcomer_being_edited(home, book)
+
+  not home.is_settled and book.newcomers.has(home.id) and not book.slots.has(home.id)
+}
+
+// Counts the free slots that wait for newcomers' edits to settle. Slots are all alike, so those
+// that swaps have yet to free will do for some.
+fn held_slots(homes: [Home], book: Ledger) -> Size {
+  leaving = book.slots.count((_, slot) => slot.is_given_up)
+  max(homes.count(home => is_awaited(home, book)) - leaving, 0)
+}
+
+// Returns the newcomers that have settled as ineligible, or lost their slots to better homes.
+pub fn lapsed_newcomers(homes: [Home], book: Ledger, terms: Terms, date: Moment) -> List<Text> {
+  var lapsed = Set.of(book.newcomers.keys().filter(id => not book.slots.has(id)))
+  if lapsed.is_empty() { return [] }
+
+  for home in homes {
+    if not home.is_settled { lapsed.swap_remove(home.id) }
+  }
+
+  for Turn { home, prospect } in queue(homes, book, terms, date) {
+    if prospect is :takes_free_slot
+        or (prospect is :replaces(at) and book.has_given_up(homes[at].id)) {
+      lapsed.swap_remove(homes[home].id)
+    }
+  }
+
+  lapsed.keys()
+}
+
 // Returns what's in store for each home that's eligible and has no slot, best first.
 pub fn queue(homes: [Home], book: Ledger, terms: Terms, date: Moment) -> List<Turn> {
   claim every turn in result {
@@ -412,11 +445,16 @@ fn allot(homes: [Home], book: Ledger, terms: Terms, date: Moment) -> List<Placem
     result[i].standing is :left_out(_) or is_next_step(result[i].standing, home, book, terms)
   }
 
-  bids = homes.map(home => bid(home, book, terms, date))
-  awards = award_slots(bids, terms.slots, book.slots.size)
+  bids = homes.map(home => if is_awaited(home, book) {
+    Bid.out(:no_slot)
+  } else {
+    bid(home, book, terms, date)
+  })
+
+  awards = award_slots(bids, terms.slots, book.slots.size + held_slots(homes, book))
   prove every i in 0..homes.size { awards[i] == has_place(homes, i, book, terms, date) } by {
     prove bids[..i].count(bid => bid is :enter)
-      == homes[..i].count(better => wants_slot(better, book, terms))
+      == homes[..i].count(better => competes_for_slot(better, book, terms))
     prove bids[..i].count(bid => bid is :keep)
       == homes[..i].count(better => may_stay(better, book, terms, date))
   }
@@ -546,7 +584,7 @@ fn unusable_photo_count(id: Str, offer: Offer, book: Ledger) -> Size {
 }
 
 // Returns which of the bids, best first, get a slot. `taken` includes the slots of homes that are
-// on their way out.
+// on their way out, and those that are held for newcomers.
 fn award_slots(bids: [Bid], slots: Size, taken: Size) -> List<Bool> {
   claim result.size == bids.size
   claim every i in 0..bids.size {

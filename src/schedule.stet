@@ -279,6 +279,13 @@ fn Schedule.begin_withdrawal(edit self, placements: [Placement], now: Duration) 
     // A home that's over a lowered limit would otherwise inherit the room that this one leaves.
     surplus = placements.filter(other => other.standing is :left_out(:no_slot))
     @book.give_up_slots([next.home] + surplus.map(other => other.home))
+
+    // A new swap counts on the pairs before it. One that's repeated adds nobody, since its partner
+    // may be standing in for a newcomer that's half saved.
+    if not sent.was_given_up {
+      leaving = placements.filter(other => @book.has_given_up(other.home))
+      @book.note_newcomers(leaving.filter_map(other => other.partner))
+    }
   }
 
   sent
@@ -542,6 +549,13 @@ pub fn Schedule.note_doubts(edit self, homes: [Home], now: Duration) -> Bool {
   }
 
   has_changed
+}
+
+// Forgets the newcomers whose swaps are over. Returns whether the ledger changed.
+pub fn Schedule.end_swaps(edit self, homes: [Home], date: Moment) -> Bool {
+  lapsed = plan.lapsed_newcomers(homes, @book, @terms, date)
+  @book.forget_newcomers(lapsed)
+  not lapsed.is_empty()
 }
 
 // A call that's under way is open too, but may yet be answered.

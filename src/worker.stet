@@ -87,18 +87,18 @@ fn start(agency: Path, portals: [Portal]) -> (io.Lock, Worker) {
 
   // The clock starts after the lock is taken, so every call of an earlier run came before it.
   began = Clock.monotonic()
-  listings = Catalog.open(agency)
   var desks = List<Desk>()
-  for portal in portals {
-    var desk = open_desk(agency, portal)
+  for portal in portals { desks.push(open_desk(agency, portal)) }
+
+  listings = Catalog.open(agency, desks.flat_map(desk => desk.schedule.book.newcomers.keys()))
+  for edit desk in desks {
     desk.forget_unlisted(listings)
     desk.note_listings(listings.homes, Clock.now())
     desk.note_doubts(listings.homes, 0s)
+    desk.end_swaps(listings.homes)
     for home in listings.homes {
       if desk.schedule.recognize(home) { desk.is_saved = false }
     }
-
-    desks.push(desk)
   }
 
   (lock, Worker { tenure, began, catalog: listings, desks })
@@ -227,6 +227,7 @@ fn Worker.scan(edit self) {
   for edit desk in @desks {
     desk.note_listings(@catalog.homes, date)
     desk.note_doubts(@catalog.homes, now)
+    desk.end_swaps(@catalog.homes)
   }
 }
 
@@ -285,6 +286,12 @@ fn Desk.note_doubts(edit self, homes: [Home], now: Duration) {
   claim @news == old @news
 
   if @schedule.note_doubts(homes, now) { @is_saved = false }
+}
+
+fn Desk.end_swaps(edit self, homes: [Home]) {
+  claim @news == old @news
+
+  if @schedule.end_swaps(homes, @date) { @is_saved = false }
 }
 
 fn Desk.forget_unlisted(edit self, listings: Catalog) {

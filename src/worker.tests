@@ -30,6 +30,7 @@ data LateCall { job: Job, deadline: Duration }
 
 type World {
   homes: Map<Text, Home> = Map(),
+  half_saved: Set<Text> = Set(),  // the homes whose files are missing for a moment
   schedule: Schedule = Schedule.new(terms, late_limit, Ledger.new()),
   on_disk: Text = json.encode(Ledger.new()),
   now: Duration = 0s,
@@ -57,13 +58,21 @@ fn World.arrive(edit self, job: Job) {
 }
 
 fn World.start_calls(edit self) {
-  var homes = @homes.values()
+  var homes = @homes.map((id, home) => {
+    if @half_saved.has(id) {
+      Home { id, source: :unavailable(:removed), is_settled: false }
+    } else {
+      home
+    }
+  })
+
   plan.sort_best_first(edit homes)
   placements = plan.place(homes, @schedule.book, terms, @date)
   while @schedule.start_next(placements, @now) is some(job) {
     expect job is :withdraw(_) or @homes[job.home()].source is :offered(_)
     if job is not :upload(_) { @on_disk = json.encode(@schedule.book) }
     @under_way.push(job)
+    if job is :publish(sent) { @leaving.swap_remove(sent.home) }
     if job is :withdraw(sent) and not @leaving.has(sent.home) { @check_swap(sent.home) }
   }
 }
@@ -101,10 +110,7 @@ fn World.end_call(edit self, position: Size, fate: Fate) {
   @schedule.finish(job, outcome, @now, @date)
   if job is :publish(_) and fate is :works { _ = @confirmed_at.get_or_insert(job.home(), @date) }
   if job is :withdraw(_) and fate is not :is_dropped { @leaving.add(job.home()) }
-  if not @schedule.book.slots.has(job.home()) {
-    @confirmed_at.swap_remove(job.home())
-    @leaving.swap_remove(job.home())
-  }
+  if not @schedule.book.slots.has(job.home()) { @confirmed_at.swap_remove(job.home()) }
 }
 
 // A late call lands at the last moment, unless a step makes it land sooner.
@@ -118,6 +124,7 @@ fn World.pass_time(edit self, time: Duration) {
 
 fn World.restart(edit self) {
   for job in replace(edit @under_way, []) {
+    if job is :withdraw(sent) { @leaving.add(sent.home) }
     @late.push(LateCall { job, deadline: @now + late_limit })
   }
 
@@ -227,10 +234,8 @@ test "once edits stop, the swaps end with the best homes live, whatever goes wro
   expect live.map(home => priorities[Int(home)]).sorted() == priorities.sorted()[2..]
 }
 
-test "once swaps have begun, their slots go to their newcomers, through any saves and failures" (
-  is_second_better: Bool,
-  steps: List<(Step, Bool, Bool)>,
-) {
+// Each step comes with whether c, and whether d, is half saved.
+fn check_swaps(is_second_better: Bool, steps: [(Step, Bool, Bool)]) {
   var world = World {}
   for home in [Name.a, Name.b] { world.play(:list(home, false, false)) }
   for step in [Step.end_all_calls, :end_all_calls, :pass_time(255)] { world.play(step) }
@@ -245,20 +250,36 @@ test "once swaps have begun, their slots go to their newcomers, through any save
   expect world.under_way.count(job => job is :withdraw(_)) == newcomers.size
 
   for (step, is_first_half_saved, is_second_half_saved) in steps {
-    for at, home in newcomers {
-      half_saved = Home { id: home.id, source: :unavailable(:removed), is_settled: false }
-      world.homes[home.id] = if [is_first_half_saved, is_second_half_saved][at] {
-        half_saved
-      } else {
-        home
-      }
-    }
-
+    world.half_saved = Set()
+    if is_first_half_saved { world.half_saved.add("c") }
+    if is_second_half_saved { world.half_saved.add("d") }
     if step is not :list(_, _, _) | :sell(_) { world.play(step) }
     expect world.under_way.all(
       job => job is :withdraw(_) or newcomers.any(home => home.id == job.home())
     )
   }
+}
+
+test "once swaps have begun, their slots go to their newcomers, through any saves and failures" (
+  is_second_better: Bool,
+  steps: List<(Step, Bool, Bool)>,
+) {
+  check_swaps(is_second_better, steps)
+}
+
+test "slots wait for newcomers that have changed partners after a failed withdrawal" {
+  failures = each<List<Step>>(
+    [:end_call(1, :is_dropped), :pass_time(1)],
+    [
+      :end_call(1, :is_dropped),
+      :end_all_calls,
+      :end_call(0, :is_dropped),
+      :pass_time(1),
+      :end_call(1, :is_dropped),
+    ],
+  )
+  last = (each(Step.end_all_calls, Step.pass_time(0)), true, each(true, false))
+  check_swaps(true, failures.map(step => (step, false, false)) + [last])
 }
 
 test "a photo that an unanswered change dropped is uploaded again if it's put back" {
