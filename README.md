@@ -70,7 +70,7 @@ The check doesn't catch a misspelling, a paraphrase, `Mill Ln` without its numbe
 
 Even word for word, it misses `Rose Cottage` or `Via Roma` on its own in the examples above, `rue de la Paix` for `12 bis rue de la Paix`, `Via Roma 12` for `Via Roma 12 Como`, whose number doesn't end a part, and a number that isn't in digits, such as `八十八号`. So put a plain comma (`,`) after a house's name, and after the road and number if more follows them, and keep the postcode in its own field.
 
-A link is also read with its `%XX` escapes decoded, and with a new word wherever a capital follows a small letter, as in `MillLaneTour`. A number and a road of five letters or more count even inside a longer word, as in `12milllanetour`. But `milllanetour` and `2027MillLane` get through, and so does an address in any other encoding, such as an `xn--` host.
+A link is also read with its `%XX` escapes decoded, and with a new word wherever a capital follows a small letter, as in `MillLaneTour`. A number and a road of five letters or more, or one in a script without spaces, count even inside a longer word, as in `12milllanetour` or `viaroma12tour`. But `milllanetour` and `2027MillLane` get through, and so does an address in any other encoding, such as an `xn--` host.
 
 **Check a hidden home's video yourself.** Only the link's own text is searched, and the video, its title or its page may show the address.
 
@@ -123,6 +123,24 @@ Here lodge would be in a pair if every home in a slot had had its stay.
 
 **A portal may treat a returning home as a new listing.** A replaced home's advert is deleted, so it may come back without its history or enquiries, or be charged for again.
 
+## Known limits
+
+These can leave a hidden street up, besides the mentions that aren't caught:
+- An advert that takes a street down waits behind better homes' changes, and for up to 30 seconds while its home's edits go on or a photo is still being copied.
+- A pause of the whole portal holds it up too, as it does a sale, even if only an upload asked for that.
+- An advert that was under way can land after its home's withdrawal, and then shows until `late_seconds` have passed.
+- If a hidden street was misspelled, so that a mention got through, correcting it in a save that has a mistake leaves that advert up.
+
+These can cost a home its slot:
+- A file that an editor briefly renames away counts as deleted if a worker, or any `sync`, starts just then, or if that's 30 seconds into a run of edits or a photo's copy. A half-saved file gets no quiet seconds at those times either, except that a swap's newcomer does at a start.
+- A waiting home that's half saved as a slot comes free is passed over, unless its own swap has begun.
+- An empty listings/, as when a share isn't mounted, withdraws every home. Renaming barn.json to barn.JSON withdraws barn without a word.
+- A listing or photo that's a symbolic link out of its folder can't be read, so such a listing's home is withdrawn when its grace ends.
+- A copy such as `barn - Copy.json` is a second home, which takes a slot and stays up when barn is sold.
+- Ordinary words can mention a hidden address, as `Buy or rent` does `12 Main Street, Portland, OR`.
+- Stopping the worker while it takes a street down gets that home withdrawn.
+- A home can be replaced for nothing, if another that was due a free slot is then refused. It can also be replaced while listings/ is missing, or by a newcomer whose advert keeps failing, and its slot then stands empty.
+
 ## What a portal has to do
 
 | Call | Meaning |
@@ -159,7 +177,7 @@ The rules below all rely on these jobs, which are only tested:
 - A home is *eligible* if it's on the market, meets the portal's terms and hasn't had that same advert refused. It isn't eligible while its listing has a mistake or a missing photo, is caught half saved, or gives away its hidden address.
 - Free slots are offered to the best eligible homes, by the ranking in NOTES.md. No eligible home is passed over, and no free slot is held back, except that a swap's newcomer is offered none while it's being edited, and a slot that's empty or given up is left for it. Recording and forgetting newcomers are only tested.
 - An eligible home keeps the slot that it has, unless the limit was lowered, it's replaced, or it has to be withdrawn to hide its street.
-- A live home that has too few photos only because some aren't whole is left as it is, with the same exceptions, though only a swap that has already begun can replace it. So is one whose listing has a mistake, until any grace ends. That goes for a home whose advert is under way too, but not for one whose last change was refused. Finding and recording that a photo isn't whole are only tested.
+- A live home that has too few photos only because some aren't whole is left as it is, with the same exceptions, though only a swap that has already begun can replace it. So is one whose listing has a mistake, until any grace ends. That goes for a home whose advert is under way too, but not for one whose last change was refused. Noticing that such a change was taken back, and finding and recording that a photo isn't whole, are only tested.
 - Unless its file is being edited, an eligible home that keeps or is offered a slot is live, or its missing photos or its advert are planned.
 - Whenever the worker picks calls, it starts all that can start. Adverts go before uploads, and each kind goes best home first. How long it pauses after a failure, and that a plan which is used again between photos still offers the same slots, are only tested.
 
@@ -167,7 +185,7 @@ The rules below all rely on these jobs, which are only tested:
 - Without `min_stay_seconds`, no swap is planned.
 - A swap begins only once the home's recorded stay is over, and while neither listing is being edited. The newcomer has a higher priority, or the same and a better status, and all its photos are recorded as accepted.
 - A stay begins with the portal's first yes in that slot, and nothing moves it. That the right date is recorded is only tested.
-- In any one plan, no two homes make way for the same newcomer. A swap's withdrawal marks the slot as given up, and an unconfirmed answer leaves the mark. That only swaps set the mark, and that a newcomer costs just one home its slot through failures and restarts, are only tested.
+- In any one plan, no two homes make way for the same newcomer. A swap's withdrawal marks the slot as given up, and an unconfirmed answer leaves the mark. That only swaps set the mark, and that a newcomer costs just one home its slot through failures, saves and restarts, are only tested.
 - A newcomer outranks the home that it replaces, which can't replace it back unless a listing changes. That swapping comes to an end is only tested.
 - The queue has just the waiting homes, best first. In it, no two newcomers replace the same home, and a home that's due a free slot replaces nobody. That the worker makes just the swaps in the queue is only tested. So are replacing the worst home first, waiting for earlier pairs, and the words that `queue` prints.
 
@@ -186,7 +204,7 @@ The rules below all rely on these jobs, which are only tested:
 
 **Hidden addresses**
 - An advert made from a listing with a hidden address has no `street` or `postcode` field. An advert is sent only if a last reading of the listing's file gave the same details.
-- If the title, description, town or link of a listing with no mistake is found to mention its hidden address, the home is read as giving it away. Finding a mention is only tested, and it misses some, even word for word (see above, and REVIEWS.md). Removing photos' metadata is only tested too.
+- If the title, description, town or link of a listing with no mistake is found to mention its hidden address, the home is read as giving it away. Finding a mention is only tested, and it misses some, even word for word (see above). Removing photos' metadata is only tested too.
 - The record counts a street as shown from the moment that its advert may be sent. Once the address is hidden and the edits have settled, the plan withdraws the home or sends an advert without the street, unless that advert is already live. It never plans an upload first, or leaves the home as it is for a mistake.
 - That advert is given up on if it fails or is unconfirmed, or a check finds that it would have to wait out an unconfirmed call. It isn't planned again until the home has been withdrawn, or `is_hidden` is read as false. Making that check at each look at the listings is only tested.
 - In a listing that's JSON, `status` and `is_hidden` are each read whatever is wrong with the other fields. Interrupting the home's own uploads to hide its street is only tested.
