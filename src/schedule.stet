@@ -43,6 +43,8 @@ table answer_in(outcome: Outcome) -> Answer {
 type Rest { failures: Int = 0, until: Duration = 0s }
 
 fn Rest.lengthen(edit self, now: Duration, longest: Duration, at_least: Duration = 0s) {
+  claim if at_least >= 0s { @until >= now }
+
   @failures += 1
   @until = max(@until, now + max(backoff.delay_after(@failures, first_retry, longest), at_least))
 }
