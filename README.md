@@ -52,7 +52,7 @@ listings/barn.json:
 }
 ```
 
-`status` is `for_sale`, `under_offer`, `sold`, `withdrawn` or `draft`, and only the first two are advertised. `description`, `bedrooms`, `postcode`, `photos`, `tour` and `priority` (0) may be left out. A free slot goes to the highest priority, then to a home that isn't under offer, then to the highest price.
+`status` is `for_sale`, `under_offer`, `sold`, `withdrawn` or `draft`, and only the first two are advertised. `description`, `bedrooms`, `postcode`, `photos`, `tour` and `priority` (0) may be left out. A free slot goes to the highest priority, then to a home that isn't under offer, then to the highest price. A tie goes to the first by the name of its file, byte by byte and without `.json`.
 
 `tour` is one link to a video, or `null`. It starts with `https://`, has something after that, and has no spaces, line breaks or other control characters. Anything else is a mistake. It goes to every portal just as it's written, and the worker never visits it. Adding, changing or removing it is an edit like a change of price. It plays no part in a home's rank, and doesn't count toward `max_description`.
 
@@ -143,6 +143,8 @@ These can cost a home its slot:
 
 ## What a portal has to do
 
+A portal has to take these HTTP calls. One that doesn't needs an adapter.
+
 | Call | Meaning |
 |-|-|
 | `PUT /listings/REF/photos/ID` | Keeps this picture for the listing. It takes no slot |
@@ -175,7 +177,7 @@ The rules below all rely on these jobs, which are only tested:
 
 **Who gets a slot**
 - A home is *eligible* if it's on the market, meets the portal's terms and hasn't had that same advert refused. It isn't eligible while its listing has a mistake or a missing photo, is caught half saved, or gives away its hidden address.
-- Free slots are offered to the best eligible homes, by the ranking in NOTES.md. No eligible home is passed over, and no free slot is held back, except that a swap's newcomer is offered none while it's being edited, and a slot that's empty or given up is left for it. Recording and forgetting newcomers are only tested.
+- Free slots are offered to the best eligible homes, by the ranking above. No eligible home is passed over, and no free slot is held back, except that a swap's newcomer is offered none while it's being edited, and a slot that's empty or given up is left for it. Recording and forgetting newcomers are only tested.
 - An eligible home keeps the slot that it has, unless the limit was lowered, it's replaced, or it has to be withdrawn to hide its street.
 - A live home that has too few photos only because some aren't whole is left as it is, with the same exceptions, though only a swap that has already begun can replace it. So is one whose listing has a mistake, until any grace ends. That goes for a home whose advert is under way too, but not for one whose last change was refused. Noticing that such a change was taken back, and finding and recording that a photo isn't whole, are only tested.
 - Unless its file is being edited, an eligible home that keeps or is offered a slot is live, or its missing photos or its advert are planned.

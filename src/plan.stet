@@ -66,7 +66,7 @@ pub fn Placement.takes_street_down(self, book: Ledger) -> Bool {
   @standing is :needs_publishing(ad) and ad.details.street is none and book.may_show_street(@home)
 }
 
-// The ranking in NOTES.md. A home that isn't on offer comes after all those that are.
+// The ranking in README.md. A home that isn't on offer comes after all those that are.
 pub spec fn outranks(a: Home, b: Home) -> Bool {
   :offered(x) = a.source else return b.source is :unavailable(_) and a.id < b.id
   :offered(y) = b.source else return true
