@@ -4,14 +4,14 @@ import server/scenarios {
   read_file, remove_file, run_command, set_peer, start_command, wait, write_file,
 }
 import ./office {
-  Sheet, Slip, save_half_a_photo, save_home, save_photo, save_portals, set_up_agency, spoil,
-  status_of,
+  PortalEntry, Sheet, Slip, north, south, save_half_a_photo, save_home, save_photo, save_portals,
+  set_up_agency, spoil, status_of,
 }
 import ./portals { Body, Portals, Words }
 
 with scenarios, Peers = Portals {}
 
-fn with_agency(portals: [(Str, Str)], scene: fn()) {
+fn with_agency(portals: [PortalEntry], scene: fn()) {
   scenarios.run(main, autostart: false, () => {
     set_up_agency(portals)
     scene()
@@ -21,7 +21,7 @@ fn with_agency(portals: [(Str, Str)], scene: fn()) {
 // Runs the scene with one portal, north.
 fn with_north(slots: Int, scene: fn()) {
   Peers.open("north", slots)
-  with_agency([("north", "\"slots\": {slots}")], scene)
+  with_agency([PortalEntry { ..north, slots }], scene)
 }
 
 // Starts the worker, and gives it time to catch up.
@@ -32,7 +32,7 @@ fn start_worker() -> HostProcess {
 }
 
 test "the status says what each home is waiting for on each portal" {
-  with_agency([("north", `"slots": 1`), ("south", `"slots": 5, "needs_street": true`)], () => {
+  with_agency([north, PortalEntry { ..south, slots: 5, needs_street: true }], () => {
     save_home("barn", Sheet { is_hidden: true, price: 200 })
     save_home("flat")
     save_home("villa", Sheet { status: "sold" })
@@ -53,7 +53,7 @@ test "the status says what each home is waiting for on each portal" {
 }
 
 test "the status explains a mistake in a listing" {
-  with_agency([("north", `"slots": 1`)], () => {
+  with_agency([north], () => {
     save_home("a", Sheet { price: 0 })
     save_home("b", Sheet { photos: ["lost.jpg"] })
     save_home("c", Sheet { is_hidden: true, description: "On Mill Lane" })
@@ -66,45 +66,58 @@ test "the status explains a mistake in a listing" {
 }
 
 test "the status names the requirement that a home misses" {
-  (terms, sheet, expected) = each<(Str, Sheet, Str)>(
+  (portal, sheet, expected) = each<(PortalEntry, Sheet, Str)>(
     (
-      `"takes_under_offer": false`,
+      PortalEntry { ..north, takes_under_offer: false },
       Sheet { status: "under_offer" },
       "takes no homes that are under offer",
     ),
-    (`"min_price": 1000`, Sheet { price: 999 }, "needs a price of at least 1,000"),
     (
-      `"max_description": 3`,
+      PortalEntry { ..north, min_price: 1000 },
+      Sheet { price: 999 },
+      "needs a price of at least 1,000",
+    ),
+    (
+      PortalEntry { ..north, max_description: 3 },
       Sheet { description: "Cosy" },
       "allows at most 3 characters of description",
     ),
   )
-  with_agency([("north", "\"slots\": 1, {terms}")], () => {
+  with_agency([portal], () => {
     save_home("barn", sheet)
     expect status_of("barn") == "north not live: the portal {expected}"
   })
 }
 
+fn expect_portals_refused(complaint: Str) {
+  result = run_command(each("status agency", "queue agency north"))
+  expect result.exit_code == 2 and result.stderr.contains(complaint)
+}
+
 test "a mistake in portals.json is refused" {
-  (portals, complaint) = each<(List<(Str, Str)>, Str)>(
-    ([("north", `"slots": -1`)], "slots"),
-    ([("north", `"slots": 1, "min_fotos": 2`)], "min_fotos"),
-    ([("north", `"slots": 1, "min_photos": 3, "max_photos": 2`)], "max_photos is below"),
-    ([("north", `"slots": 1, "grace_seconds": -1`)], "grace_seconds"),
-    ([("north", `"slots": 1, "grace_seconds": "15m"`)], "grace_seconds"),
-    ([("north", `"slots": 1, "min_stay_seconds": -1`)], "min_stay_seconds"),
-    ([("north", `"slots": 1, "min_stay_seconds": "7d"`)], "min_stay_seconds"),
-    ([("North", `"slots": 1`)], "lower-case"),
-    ([("north", `"slots": 1`), ("north", `"slots": 2`)], "the same name"),
+  (portals, complaint) = each<(List<PortalEntry>, Str)>(
+    ([PortalEntry { ..north, slots: -1 }], "slots"),
+    ([PortalEntry { ..north, min_photos: 3, max_photos: 2 }], "max_photos is below"),
+    ([PortalEntry { ..north, grace_seconds: -1 }], "grace_seconds"),
+    ([PortalEntry { ..north, min_stay_seconds: -1 }], "min_stay_seconds"),
+    ([PortalEntry { name: "North" }], "lower-case"),
+    ([north, PortalEntry { ..north, slots: 2 }], "the same name"),
   )
-  with_agency(portals, () => {
-    result = run_command(each("status agency", "queue agency north"))
-    expect result.exit_code == 2 and result.stderr.contains(complaint)
+  with_agency(portals, () => expect_portals_refused(complaint))
+}
+
+test "a field in portals.json that's unknown, or of the wrong type, is refused" {
+  (field, value) =
+    each(("min_fotos", "2"), ("grace_seconds", `"15m"`), ("min_stay_seconds", `"7d"`))
+  with_agency([north], () => {
+    good = read_file("agency/portals.json") else panic("the agency has portals")
+    write_file("agency/portals.json", good.replace(`"slots"`, "\"{field}\": {value}, \"slots\""))
+    expect_portals_refused(field)
   })
 }
 
 test "a damaged state file isn't taken for an empty one" {
-  with_agency([("north", `"slots": 1`)], () => {
+  with_agency([north], () => {
     write_file("agency/state/north.json", "\{")
     result = run_command(each("status agency", "queue agency north"))
     expect result.exit_code == 3 and result.stderr.contains("damaged")
@@ -114,7 +127,7 @@ test "a damaged state file isn't taken for an empty one" {
 test "photos go first, and each portal gets the best homes that meet its terms" {
   Peers.open("north", 1)
   Peers.open("south", 2, min_photos: 2)
-  with_agency([("north", `"slots": 1`), ("south", `"slots": 2, "min_photos": 2`)], () => {
+  with_agency([north, PortalEntry { ..south, slots: 2, min_photos: 2 }], () => {
     save_home("barn", Sheet { price: 200 })
     save_home("flat", Sheet { photos: ["garden.jpg", "garden.jpg", "kitchen.jpg"] })
     _ = start_worker()
@@ -192,7 +205,7 @@ test "a withdrawal waits neither for its own home's uploads nor for another's" {
 
 test "a sale is acted on at once on every portal, while all of them are busy with uploads" {
   for name in ["north", "south"] { Peers.open(name, 2) }
-  with_agency([("north", `"slots": 2`), ("south", `"slots": 2`)], () => {
+  with_agency([PortalEntry { ..north, slots: 2 }, PortalEntry { ..south, slots: 2 }], () => {
     save_home("barn")
     _ = start_worker()
 
@@ -242,7 +255,7 @@ test "a publication that lands after the sale is withdrawn again, and keeps its 
 
 test "a change that's under way at a kill is in doubt for the portal's whole time after the restart" {
   Peers.open("north", 1)
-  with_agency([("north", `"slots": 1, "late_seconds": 100`)], () => {
+  with_agency([PortalEntry { ..north, late_seconds: 100 }], () => {
     save_home("barn")
     process = start_worker()
     _ = Peers.take_events("north")
@@ -405,7 +418,7 @@ test "a home whose change is refused is withdrawn, and returns when it's mended"
 
 test "agents see that a portal is down, which doesn't hold up the others" {
   for name in ["north", "south"] { Peers.open(name, 1) }
-  with_agency([("north", `"slots": 1`), ("south", `"slots": 1`)], () => {
+  with_agency([north, south], () => {
     save_home("barn")
     _ = start_worker()
     set_peer("north", :down)
@@ -520,7 +533,7 @@ test "a 410 confirms a withdrawal" {
 
 test "a photo that homes and portals share has to be accepted for each of them" {
   for name in ["north", "south"] { Peers.open(name, 2) }
-  with_agency([("north", `"slots": 2`), ("south", `"slots": 2`)], () => {
+  with_agency([PortalEntry { ..north, slots: 2 }, PortalEntry { ..south, slots: 2 }], () => {
     set_peer("south", each(PeerResponse.status(202), PeerResponse.status(409), PeerResponse.drop))
     save_home("barn")
     _ = start_worker()
@@ -676,7 +689,7 @@ test "when the slots are cut, the worst homes are withdrawn" {
   with_north(3, () => {
     for i, id in ["a", "b", "c"] { save_home(id, Sheet { price: 100 + i }) }
     sync()
-    save_portals([("north", `"slots": 1`)])
+    save_portals([PortalEntry { ..north, slots: 1 }])
     sync()
     expect Peers.showing("north") == "c at 102"
   })
@@ -685,7 +698,7 @@ test "when the slots are cut, the worst homes are withdrawn" {
 test "a portal's token goes to that portal alone" {
   for name in ["north", "south"] { Peers.open(name, 1) }
   Peers.require_token("north", "placeholder-token")
-  with_agency([("north", `"slots": 1`), ("south", `"slots": 1`)], () => {
+  with_agency([north, south], () => {
     write_file("agency/tokens/north", "placeholder-token\n")
     save_home("barn")
     sync()
@@ -700,7 +713,7 @@ test "a portal can't be dropped until it's been emptied" {
     save_portals([])
     expect run_command("sync agency").stderr.contains(`"north" still holds homes`)
 
-    save_portals([("north", `"slots": 0`)])
+    save_portals([PortalEntry { ..north, slots: 0 }])
     sync()
     expect Peers.showing("north") == ""
     save_portals([])
@@ -953,7 +966,7 @@ test "a home goes just when its grace ends, through any saves and restarts" (vis
 
 test "a running worker withdraws a home when its grace ends, though the bad saves never stop" {
   with_barn_live(() => {
-    save_portals([("north", `"slots": 1, "grace_seconds": 10`)])
+    save_portals([PortalEntry { ..north, grace_seconds: 10 }])
     _ = start_worker()
     for second in 0..12 {
       if second <= 10 { expect Peers.showing("north") == "barn at 100" }
@@ -969,7 +982,7 @@ test "a running worker withdraws a home when its grace ends, though the bad save
 
 test "with no grace, a home goes as soon as its file has settled" {
   with_barn_live(() => {
-    save_portals([("north", `"slots": 1, "grace_seconds": 0`)])
+    save_portals([PortalEntry { ..north, grace_seconds: 0 }])
     _ = start_worker()
     spoil("barn", :empty)
     wait(1s)
@@ -1012,8 +1025,8 @@ test "grace is counted while a sale's withdrawal is still waiting" {
 }
 
 // Runs the scene on a record in the first layout, in which barn is live and shows its street.
-fn with_old_record(terms: Str, scene: fn()) {
-  with_agency([("north", "\"slots\": 1, \"min_photos\": 0{terms}")], () => {
+fn with_old_record(grace_seconds: Int?, scene: fn()) {
+  with_agency([PortalEntry { ..north, min_photos: 0, grace_seconds }], () => {
     write_file(
       "agency/state/north.json",
       `{"ledger":{"slots":{"barn":{"shown":{"version":"088278fc4d4952ddf2ae9e7d","price":250000},`
@@ -1025,17 +1038,17 @@ fn with_old_record(terms: Str, scene: fn()) {
   })
 }
 
+const usual_grace: Int? = none
 const old_barn = Sheet { title: "Barn", price: 250_000, photos: [] }
 
 test "the status says whether a mistake leaves a home as it is" {
   odd_status = `"status": must be draft, for_sale, under_offer, sold or withdrawn`
-  no_grace = `, "grace_seconds": 0`
-  (terms, sheet, fate, why) = each<(Str, Sheet, Str, Str)>(
-    ("", Sheet { ..old_barn, status: "Sold" }, "left as it is", odd_status),
-    (no_grace, Sheet { ..old_barn, status: "Sold" }, "to be withdrawn", odd_status),
-    (no_grace, Sheet { ..old_barn, price: 0 }, "left as it is", `"price": must be at least 1`),
+  (grace_seconds, sheet, fate, why) = each<(Int?, Sheet, Str, Str)>(
+    (usual_grace, Sheet { ..old_barn, status: "Sold" }, "left as it is", odd_status),
+    (0, Sheet { ..old_barn, status: "Sold" }, "to be withdrawn", odd_status),
+    (0, Sheet { ..old_barn, price: 0 }, "left as it is", `"price": must be at least 1`),
   )
-  with_old_record(terms, () => {
+  with_old_record(grace_seconds, () => {
     save_home("barn", sheet)
     expected = """
       north: 1 of 1 slots taken
@@ -1050,7 +1063,7 @@ test "the status says whether a mistake leaves a home as it is" {
 
 test "sync names a home whose listing has a mistake, whether it's live or not" {
   (id, sheet) = each(("barn", Sheet { ..old_barn, status: "Sold" }), ("flat", Sheet { price: 0 }))
-  with_old_record("", () => {
+  with_old_record(usual_grace, () => {
     save_home(id, sheet)
     result = run_command("sync agency")
     expect result.exit_code == 1 and result.stdout == "" and result.stderr.contains(id)
@@ -1129,9 +1142,9 @@ test "sync blames no listing for a read that its time limit cut short" {
 }
 
 // Runs the scene just as barn's cut in price, to 90, reaches a portal that takes 5 seconds over it.
-fn with_cut_under_way(terms: Str, scene: fn(HostProcess)) {
+fn with_cut_under_way(portal: PortalEntry, scene: fn(HostProcess)) {
   with_barn_live(() => {
-    save_portals([("north", "\"slots\": 1{terms}")])
+    save_portals([portal])
     set_peer("north", :slow(5s))
     save_home("barn", Sheet { priority: 1, price: 90 })
     process = start_command("run agency")
@@ -1142,7 +1155,7 @@ fn with_cut_under_way(terms: Str, scene: fn(HostProcess)) {
 }
 
 test "a mistake that's saved during a call doesn't cost a live home its slot" {
-  with_cut_under_way("", _ => {
+  with_cut_under_way(north, _ => {
     spoil("barn", each(Slip.bad_tour, Slip.missing_photo))
     wait(2m)
     expect Peers.take_events("north") == "barn at 90"
@@ -1152,7 +1165,7 @@ test "a mistake that's saved during a call doesn't cost a live home its slot" {
 test "whatever mistake is saved during a call, the portal's answer decides the home's fate" {
   set_time_limit(120s)
   (answer, price) = each<(Int?, Int?)>((none, 90), (403, 100), (429, 100), (422, none), (500, none))
-  with_cut_under_way(`, "late_seconds": 5`, _ => {
+  with_cut_under_way(PortalEntry { ..north, late_seconds: 5 }, _ => {
     Peers.advert_status = answer
     if each(true, false) {
       spoil("barn", each(Slip.all))
@@ -1192,7 +1205,7 @@ test "a first advert is waited for too, even if the home is left with only a hal
 
 test "neither a sale, a hidden address nor the end of a grace waits for that call" {
   sheet = each(Sheet { status: "sold" }, hidden_barn, Sheet { status: "Sold" })
-  with_cut_under_way(`, "grace_seconds": 0`, _ => {
+  with_cut_under_way(PortalEntry { ..north, grace_seconds: 0 }, _ => {
     save_home("barn", Sheet { ..sheet, tour: "www.video.example/1" })
     wait(3.5s)
     expect Peers.take_events("north") == "barn withdrawn"
@@ -1200,7 +1213,7 @@ test "neither a sale, a hidden address nor the end of a grace waits for that cal
 }
 
 test "a restart doesn't save a home with a mistake, if its call was cut short or refused" {
-  with_cut_under_way("", process => {
+  with_cut_under_way(north, process => {
     Peers.advert_status = 422
     Peers.withdrawal_status = 403
     spoil("barn", :bad_tour)
@@ -1214,7 +1227,7 @@ test "a restart doesn't save a home with a mistake, if its call was cut short or
 }
 
 test "a refused change that was taken back doesn't count against a later mistake" {
-  with_cut_under_way("", _ => {
+  with_cut_under_way(north, _ => {
     Peers.advert_status = 422
     save_home("barn", Sheet { priority: 1, price: each(100, 80) })
     wait(4s)
@@ -1256,7 +1269,7 @@ test "a held-up home is withdrawn just if a portal may be showing its hidden str
 ) {
   set_time_limit(120s)
   with_barn_live(() => {
-    save_portals([("north", `"slots": 1, "late_seconds": 0`)])
+    save_portals([PortalEntry { ..north, late_seconds: 0 }])
     var may_show_street = true, is_confirmed = true, needs_upload = false
     for turn, Sending { is_hidden, reception } in sendings {
       response: PeerResponse = match reception {
@@ -1325,7 +1338,7 @@ test "the status says how an older record's street will be taken down" {
     ),
     (Sheet { ..hidden, price: 240_000 }, "to be published at 240,000"),
   )
-  with_old_record("", () => {
+  with_old_record(usual_grace, () => {
     save_home("barn", sheet)
     expect status_of("barn") == "north live at 250,000: {fate}"
     expect status_of("flat") == "north not live: there's no slot for it"
@@ -1350,12 +1363,12 @@ test "an older record's advert counts as public until a worker finds that it's t
 }
 
 test "any other reason for a withdrawal is given before that the address is now hidden" {
-  (terms, why) = each(
-    (`"slots": 0`, "there's no slot for it"),
-    (`"slots": 1, "needs_street": true`, "the portal needs the street address"),
+  (portal, why) = each(
+    (PortalEntry { ..north, slots: 0 }, "there's no slot for it"),
+    (PortalEntry { ..north, needs_street: true }, "the portal needs the street address"),
   )
   with_barn_live(() => {
-    save_portals([("north", terms)])
+    save_portals([portal])
     save_home("barn", Sheet { ..hidden_barn, photos: ["garden.jpg"] })
     expect status_of("barn") == "north live at 100: to be withdrawn, because {why}"
   })
@@ -1402,7 +1415,7 @@ test "no home's uploads hold up the advert that takes a street down" {
 
 test "a home is withdrawn if the advert that takes its street down fails" {
   with_barn_live(() => {
-    save_portals([("north", "\"slots\": 1, \"late_seconds\": {each(0, 60)}")])
+    save_portals([PortalEntry { ..north, late_seconds: each(0, 60) }])
     _ = start_worker()
     Peers.advert_status = each(403, 500)
     save_home("barn", hidden_barn)
@@ -1499,7 +1512,7 @@ test "a half-copied photo doesn't cost a live home its slot" {
 
 test "only a portal's refusals can leave a live home with too few photos to stay" {
   Peers.open("north", 1, min_photos: 2)
-  with_agency([("north", `"slots": 1, "min_photos": 2, "grace_seconds": 0`)], () => {
+  with_agency([PortalEntry { ..north, min_photos: 2, grace_seconds: 0 }], () => {
     photos: List<Text> = ["front.jpg", "garden.jpg", "kitchen.jpg"]
     save_home("barn", Sheet { photos })
     sync()
@@ -1548,7 +1561,7 @@ test "a running worker carries on when a live home's photo has been copied" {
 test "a half-copied photo keeps up neither a hidden street nor a home that misses other terms" {
   sheet = each(hidden_barn, Sheet { priority: 1, price: 99 })
   with_barn_live(() => {
-    save_portals([("north", `"slots": 1, "min_price": 100`)])
+    save_portals([PortalEntry { ..north, min_price: 100 }])
     save_home("flat", Sheet { photos: ["garden.jpg"] })
     save_half_a_photo("front.jpg")
     expect run_command("sync agency").exit_code == 1
@@ -1561,7 +1574,7 @@ test "a half-copied photo keeps up neither a hidden street nor a home that misse
 test "while listings/ can't be read, no grace begins, but one that has begun runs out" {
   has_begun = each(true, false)
   with_barn_live(() => {
-    save_portals([("north", `"slots": 1, "grace_seconds": 10`)])
+    save_portals([PortalEntry { ..north, grace_seconds: 10 }])
     if has_begun { spoil("barn", :odd_status) }
     _ = start_worker()
     main_host().edit_disk(disk => disk.denied.push("agency/listings"))
@@ -1576,7 +1589,7 @@ const promoted = Sheet { priority: 1, photos: ["garden.jpg"] }
 // Runs the scene just after barn, which is under offer, and mill have taken north's two slots.
 fn with_stay_of(seconds: Int, scene: fn()) {
   Peers.open("north", 2)
-  with_agency([("north", "\"slots\": 2, \"min_stay_seconds\": {seconds}")], () => {
+  with_agency([PortalEntry { ..north, slots: 2, min_stay_seconds: seconds }], () => {
     save_home("barn", agreed)
     save_home("mill")
     sync()
@@ -1625,7 +1638,7 @@ test "sync doesn't wait for a stay, which runs through edits, and starts afresh 
 test "live homes are kept current while the first newcomer's photos fail, and stay if it goes" {
   with_stay_of(0, () => {
     Peers.open("north", 2, min_photos: 0)
-    save_portals([("north", `"slots": 2, "min_photos": 0, "min_stay_seconds": 0`)])
+    save_portals([PortalEntry { ..north, slots: 2, min_photos: 0, min_stay_seconds: 0 }])
     Peers.takes_uploads = false
     save_home("flat", promoted)
     save_home("loft", Sheet { ..promoted, photos: [] })
@@ -1738,10 +1751,10 @@ test "turning swaps off calls off one whose withdrawal is unconfirmed" {
   with_barn_staying(() => {
     Peers.withdrawal_status = 500
     _ = run_command("sync agency --within 5s")
-    save_portals([("north", `"slots": 2`)])
+    save_portals([PortalEntry { ..north, slots: 2 }])
     sync()
     expect Peers.take_events("north") == "photo garden, photo front, mill at 100"
-    save_portals([("north", `"slots": 2` + a_week)])
+    save_portals([PortalEntry { ..north, slots: 2, min_stay_seconds: a_week }])
     expect status_of("mill") == "north live at 100"
   })
 }
@@ -1751,12 +1764,12 @@ test "a home that's over a lowered limit doesn't inherit a newcomer's slot" {
     for id in ["a", "b", "c", "d"] { save_home(id, agreed) }
     save_home("flat", Sheet { status: "draft" })
     Peers.open("north", 6, min_photos: 0)
-    save_portals([("north", `"slots": 6`)])
+    save_portals([PortalEntry { ..north, slots: 6 }])
     sync()
 
     // Mill's withdrawal is the first, and is confirmed while the others are turned down.
     save_home("flat", Sheet { ..promoted, photos: [] })
-    save_portals([("north", `"slots": 1, "min_photos": 0, "min_stay_seconds": 100`)])
+    save_portals([PortalEntry { ..north, slots: 1, min_photos: 0, min_stay_seconds: 100 }])
     Peers.withdraws_only = "mill"
     _ = run_command("sync agency --within 5s")
     Peers.withdraws_only = none
@@ -1769,7 +1782,7 @@ test "a home that's over a lowered limit doesn't inherit a newcomer's slot" {
 // seconds over it. Loft is live and has had its stay too, and shed is waiting.
 fn with_swap_under_way(scene: fn(HostProcess)) {
   Peers.open("north", 2)
-  with_agency([("north", `"slots": 2, "min_stay_seconds": 20, "late_seconds": 1`)], () => {
+  with_agency([PortalEntry { ..north, slots: 2, min_stay_seconds: 20, late_seconds: 1 }], () => {
     save_home("barn")
     save_home("loft", Sheet { price: 200 })
     sync()
@@ -1859,7 +1872,10 @@ test "no slot waits for a newcomer whose own went to a better home" {
   })
 }
 
-const a_week = `, "min_stay_seconds": 604800`
+// Two values for `min_stay_seconds`.
+const a_week: Int? = 604_800
+const no_swaps: Int? = none
+
 const bare = Sheet { street: "1 High Street", photos: [] }
 const bare_barn = Sheet { ..bare, title: "Barn", price: 250_000, status: "under_offer" }
 const bare_flat = Sheet { ..bare, price: 120_000, priority: 1 }
@@ -1867,8 +1883,8 @@ const bare_loft = Sheet { ..bare, price: 900_000 }
 
 // Runs the scene on a record from before stays were kept. Barn and mill are live, and flat and loft
 // are waiting.
-fn with_no_stays_kept(terms: Str, scene: fn()) {
-  with_agency([("north", "\"slots\": 2, \"min_photos\": 0{terms}")], () => {
+fn with_no_stays_kept(min_stay_seconds: Int?, scene: fn()) {
+  with_agency([PortalEntry { ..north, slots: 2, min_photos: 0, min_stay_seconds }], () => {
     rest = `"open_calls":0,"was_hidden":false,"may_show_street":true}`
     write_file(
       "agency/state/north.json",
@@ -1933,14 +1949,14 @@ fn expect_queue(lines: Str) {
 }
 
 test "the queue says who takes a free slot, who replaces whom and who waits" {
-  (terms, change, expected) = each(
-    ("", "", "1. flat: waits\n2. loft: waits\n"),
-    ("", "sale", "1. flat: takes a free slot\n2. loft: waits\n"),
+  (min_stay_seconds, change, expected) = each(
+    (no_swaps, "", "1. flat: waits\n2. loft: waits\n"),
+    (no_swaps, "sale", "1. flat: takes a free slot\n2. loft: waits\n"),
     (a_week, "", "1. flat: replaces barn\n2. loft: waits\n"),
     (a_week, "sale", "1. flat: takes a free slot\n2. loft: replaces barn\n"),
     (a_week, "mistake", "1. flat: replaces mill\n2. loft: waits\n"),
   )
-  with_no_stays_kept(terms, () => {
+  with_no_stays_kept(min_stay_seconds, () => {
     if change == "sale" { save_home("mill", Sheet { status: "sold" }) }
     if change == "mistake" { spoil("barn", :bad_price) }
     record = read_file("agency/state/north.json")
@@ -1950,8 +1966,8 @@ test "the queue says who takes a free slot, who replaces whom and who waits" {
 }
 
 test "the queue holds no slot for a home that has a mistake" {
-  with_no_stays_kept(`, "min_stay_seconds": 20`, () => {
-    save_portals([("north", `"slots": 3, "min_photos": 0, "min_stay_seconds": 20`)])
+  with_no_stays_kept(20, () => {
+    save_portals([PortalEntry { ..north, slots: 3, min_photos: 0, min_stay_seconds: 20 }])
     save_home("flat", Sheet { ..bare_flat, tour: "www.video.example/1" })
     expect_queue("1. loft: takes a free slot\n")
   })
@@ -1989,7 +2005,7 @@ const video = "https://video.example/watch?v=Qx7-aB3&t=5"
 
 test "adding, changing or removing a link sends the advert to every portal, with no uploads" {
   for name in ["north", "south"] { Peers.open(name, 1) }
-  with_agency([("north", `"slots": 1`), ("south", `"slots": 1, "max_description": 10`)], () => {
+  with_agency([north, PortalEntry { ..south, max_description: 10 }], () => {
     is_hidden = each(false, true)
     save_home("barn", Sheet { is_hidden })
     _ = start_worker()
@@ -2008,14 +2024,14 @@ test "adding, changing or removing a link sends the advert to every portal, with
 }
 
 test "a link doesn't count toward the description's limit" {
-  with_agency([("north", `"slots": 2, "min_photos": 0, "max_description": 10`)], () => {
+  with_agency([PortalEntry { ..north, slots: 2, min_photos: 0, max_description: 10 }], () => {
     save_home("flat", Sheet { ..bare_flat, tour: video })
     expect status_of("flat") == "north not live: to be published at 120,000"
   })
 }
 
 test "in an older record, only a home that gains a link is sent again" {
-  with_no_stays_kept("", () => {
+  with_no_stays_kept(no_swaps, () => {
     path = "agency/listings/mill.json"
     mill = read_file(path) else panic("the mill has a listing")
     write_file(path, mill.replace(`"price"`, each(`"price"`, `"tour": null, "price"`)))
@@ -2028,7 +2044,7 @@ test "in an older record, only a home that gains a link is sent again" {
 }
 
 test "a link plays no part in a home's rank" {
-  with_no_stays_kept(`, "min_stay_seconds": 0`, () => {
+  with_no_stays_kept(0, () => {
     save_home("flat", Sheet { ..bare_flat, priority: 0, tour: video })
     expect_queue("1. loft: replaces barn\n2. flat: waits\n")
   })
@@ -2058,7 +2074,7 @@ test "an old link doesn't stay up when the portal refuses the advert without it"
 test "sync names a tour that isn't a link, and leaves its home as it is" {
   tour: Text = each("http://video.example/v/81", "https://video.example/v/81 ", "https://", "")
   (id, sheet) = each(("barn", bare_barn), ("flat", bare_flat))
-  with_no_stays_kept("", () => {
+  with_no_stays_kept(no_swaps, () => {
     save_home(id, Sheet { ..sheet, tour })
     why = `its listing can't be read ("tour": must be an https:// link with no spaces, line breaks `
       + "or control characters)"
@@ -2070,7 +2086,7 @@ test "sync names a tour that isn't a link, and leaves its home as it is" {
 }
 
 test "a sale counts even if its tour isn't a link" {
-  with_no_stays_kept("", () => {
+  with_no_stays_kept(no_swaps, () => {
     save_home("barn", Sheet { ..bare_barn, status: "sold", tour: "to follow" })
     expect status_of("barn") == "north live at 250,000: to be withdrawn, because its status is sold"
   })
@@ -2191,7 +2207,7 @@ test "a day of edits, kills and unreliable portals ends with both portals right"
   set_time_limit(120s)
   Peers.open("north", 1)
   Peers.open("south", 2)
-  with_agency([("north", `"slots": 1`), ("south", `"slots": 2`)], () => {
+  with_agency([north, PortalEntry { ..south, slots: 2 }], () => {
     var prices: Map<Text, Int> = Map.of_pairs([("0", 1), ("1", 1), ("2", 1)])
     for id, price in prices { save_home(id, Sheet { price }) }
     for name in ["north", "south"] { set_peer(name, :flaky(40)) }

@@ -1,5 +1,5 @@
 // An agency's folder on a simulated machine, and the edits that its agents make.
-import json
+import json { Json }
 import server/scenarios { peer_address, read_file, run_command, write_file }
 import ./samples { jpeg, jpeg_segment }
 
@@ -82,15 +82,33 @@ pub fn save_half_a_photo(name: Str) {
   write_file("agency/photos/{name}", whole[..whole.size / 2])
 }
 
-// Each portal is a name, and its terms as JSON members.
-pub fn save_portals(portals: [(Str, Str)]) {
-  entries = portals.map(
-    ((name, terms)) => "\{\"name\": \"{name}\", \"url\": \"{peer_address(name)}\", {terms}\}"
-  )
-  write_file("agency/portals.json", "\{\"portals\": [{entries.join(", ")}]\}")
+// An entry in portals.json. A field that's none is left out, so that the program's default applies.
+pub data PortalEntry {
+  name: Text,
+  url: Text = "",  // `save_portals` fills this in.
+  slots: Int = 1,
+  min_photos: Int? = none,
+  max_photos: Int? = none,
+  min_price: Int? = none,
+  max_description: Int? = none,
+  needs_street: Bool? = none,
+  takes_under_offer: Bool? = none,
+  late_seconds: Int? = none,
+  grace_seconds: Int? = none,
+  min_stay_seconds: Int? = none,
 }
 
-pub fn set_up_agency(portals: [(Str, Str)]) {
+PortalEntry is Json
+
+pub const north = PortalEntry { name: "north" }
+pub const south = PortalEntry { name: "south" }
+
+pub fn save_portals(portals: [PortalEntry]) {
+  entries = portals.map(portal => PortalEntry { ..portal, url: peer_address(portal.name) })
+  write_file("agency/portals.json", "\{\"portals\": {json.encode(entries)}\}")
+}
+
+pub fn set_up_agency(portals: [PortalEntry]) {
   save_portals(portals)
   write_file("agency/listings/.keep", "")
   for name in ["front", "garden", "kitchen", "blurred"] { save_photo("{name}.jpg", name) }
