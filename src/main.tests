@@ -483,11 +483,10 @@ fn with_all_sold(ids: [Text], scene: fn()) {
 
 test "a sold home goes when the first pause ends, though four others keep getting a 503" {
   with_all_sold(["a", "b", "c", "d", "flat"], () => {
-    for id in ["a", "b", "c", "d"] { Peers.fail_withdrawals(id, pause(503, 1)) }
+    Peers.fail_withdrawals(["a", "b", "c", "d"], pause(503, 1))
     _ = start_command("run agency")
     wait(1s)
-    expect Peers.take_events("north").count("stuck") == 4
-      and Peers.showing("north").contains("flat")
+    expect Peers.failed_withdrawals.size == 4 and Peers.showing("north").contains("flat")
     wait(9s)  // Four failures in a row make a pause of eight seconds.
     expect Peers.take_events("north").contains("flat withdrawn")
   })
@@ -506,16 +505,16 @@ test "failing withdrawals take turns, however they fail and however short each r
   )
   failing = List.filled_by(each(4, 9), number => "{number}")
   with_all_sold(failing + ["flat"], () => {
-    for id in failing { Peers.fail_withdrawals(id, response) }
+    Peers.fail_withdrawals(failing, response)
     if each(true, false) {
       _ = run_command("sync agency --within 3m")
     } else {
       for _ in 0..6 { _ = run_command("sync agency --within 500ms") }
     }
 
-    events = Peers.take_events("north")
-    tries = failing.map(id => events.count("{id} stuck"))
-    expect events.contains("flat withdrawn")
+    failed = Peers.failed_withdrawals
+    tries = failing.map(id => failed.count(title => title == id))
+    expect Peers.take_events("north").contains("flat withdrawn")
     expect tries.all(count => count >= 2 and tries.all(other => other <= count + 1))
   })
 }
@@ -1215,12 +1214,12 @@ test "neither a sale, a hidden address nor the end of a grace waits for that cal
 test "a restart doesn't save a home with a mistake, if its call was cut short or refused" {
   with_cut_under_way(north, process => {
     Peers.advert_status = 422
-    Peers.withdrawal_status = 403
+    Peers.fail_withdrawals(["barn"], FakeResponse { status: 403 })
     spoil("barn", :bad_tour)
     wait(each(4s, 6.5s))
     process.signal(:kill)
     _ = process.wait_for_exit(1s)
-    Peers.withdrawal_status = none
+    Peers.accept_withdrawals()
     _ = start_worker()
     expect Peers.take_events("north").starts_with("barn withdrawn")
   })
@@ -1710,15 +1709,15 @@ fn with_barn_staying(scene: fn()) {
 test "a newcomer moves on to a worse home only if its first withdrawal had no effect" {
   (code, loser) = each((403, "barn"), (500, "mill"))
   with_barn_staying(() => {
-    Peers.withdrawal_status = code
+    Peers.fail_withdrawals(["barn", "mill"], FakeResponse { status: code })
     _ = run_command("sync agency --within 5s")
-    Peers.withdrawal_status = 403
+    Peers.fail_withdrawals(["barn", "mill"], FakeResponse { status: 403 })
     _ = run_command("sync agency --within 5s")
     expect status_of("mill").contains("to be withdrawn, because flat takes its slot; the last try")
 
     wait(30s)
     expect status_of("flat") == "north not live: to replace {loser}"
-    Peers.withdrawal_status = none
+    Peers.accept_withdrawals()
     sync()
 
     // Once it's out, mill is a newcomer in its turn.
@@ -1737,9 +1736,9 @@ test "if its newcomer is sold, a home stays unless its withdrawal may have had a
     ),
   )
   with_barn_staying(() => {
-    Peers.withdrawal_status = code
+    Peers.fail_withdrawals(["barn", "mill"], FakeResponse { status: code })
     _ = run_command("sync agency --within 5s")
-    Peers.withdrawal_status = none
+    Peers.accept_withdrawals()
     save_home("flat", Sheet { status: "sold" })
     expect status_of("mill") == "north {status}"
     sync()
@@ -1749,7 +1748,7 @@ test "if its newcomer is sold, a home stays unless its withdrawal may have had a
 
 test "turning swaps off calls off one whose withdrawal is unconfirmed" {
   with_barn_staying(() => {
-    Peers.withdrawal_status = 500
+    Peers.fail_withdrawals(["barn", "mill"], FakeResponse { status: 500 })
     _ = run_command("sync agency --within 5s")
     save_portals([PortalEntry { ..north, slots: 2 }])
     sync()
@@ -1770,9 +1769,9 @@ test "a home that's over a lowered limit doesn't inherit a newcomer's slot" {
     // Mill's withdrawal is the first, and is confirmed while the others are turned down.
     save_home("flat", Sheet { ..promoted, photos: [] })
     save_portals([PortalEntry { ..north, slots: 1, min_photos: 0, min_stay_seconds: 100 }])
-    Peers.withdraws_only = "mill"
+    Peers.fail_withdrawals(["a", "b", "c", "d", "barn"], FakeResponse { status: 403 })
     _ = run_command("sync agency --within 5s")
-    Peers.withdraws_only = none
+    Peers.accept_withdrawals()
     sync()
     expect Peers.showing("north") == "flat at 100"
   })

@@ -29,9 +29,8 @@ pub shared type Portals {
   pub upload_ms: Int = 0,
   pub takes_uploads: Bool = true,
   pub advert_status: Int? = none,  // If it's set, adverts get this answer, and have no effect.
-  pub withdrawal_status: Int? = none,  // The same, for withdrawals.
-  pub withdraws_only: Text? = none,  // If it's set, a home with any other title gets a 403.
-  pub stuck: Map<Text, FakeResponse> = Map(),  // what the withdrawals of these titles always get
+  pub withdrawal_failures: Map<Text, FakeResponse> = Map(),  // by the home's title
+  pub failed_withdrawals: List<Text> = [],  // the title in each call that got one of those
 }
 
 pub Portals is Peers {
@@ -51,14 +50,11 @@ pub Portals is Peers {
       }
       ["PUT", "listings", _] if @advert_status is some(status) => FakeResponse { status }
       ["PUT", "listings", listing] => site.publish(listing, request.body)
-      ["DELETE", "listings", _] if @withdrawal_status is some(status) => FakeResponse { status }
       ["DELETE", "listings", listing]
-        if @withdraws_only is some(title)
-          and site.adverts.get(listing)?.details.title != title => FakeResponse { status: 403 }
-      ["DELETE", "listings", listing]
-          if site.adverts.get(listing)?.details.title is some(title) and @stuck.has(title) => {
-        site.events.push("{title} stuck")
-        @stuck[title]
+          if site.adverts.get(listing)?.details.title is some(title)
+            and @withdrawal_failures.has(title) => {
+        @failed_withdrawals.push(title)
+        @withdrawal_failures[title]
       }
       ["DELETE", "listings", listing] => site.withdraw(listing)
       else => panic("that isn't a call that portals take")
@@ -106,9 +102,12 @@ pub fn Portals.open(edit self, name: Str, slots: Int, min_photos: Int = 1) {
   @sites[name].min_photos = min_photos
 }
 
-pub fn Portals.fail_withdrawals(edit self, title: Str, take response: FakeResponse) {
-  @stuck[title] = response
+// From now on, a withdrawal of one of these homes gets this response, and has no effect.
+pub fn Portals.fail_withdrawals(edit self, titles: [Text], response: FakeResponse) {
+  for title in titles { @withdrawal_failures[title] = response }
 }
+
+pub fn Portals.accept_withdrawals(edit self) { @withdrawal_failures = Map() }
 
 pub fn Portals.require_token(edit self, name: Str, token: Str) {
   @sites[name].authorization = "Bearer {token}"
