@@ -1,15 +1,9 @@
 import ./advert
 import ./ledger { Answer }
 import ./listing { Details, Listing }
-import ./samples { details, offer, today }
+import ./samples { details, home, sold, today }
 
 const two_slots = Terms { slots: 2, min_photos: 0 }
-
-fn home(id: Str, price: Int = 100, photo_ids: [Text] = [], priority: Int = 0) -> Home {
-  Home { id, source: :offered(offer(price, photo_ids, priority)) }
-}
-
-fn sold(id: Str) -> Home { Home { id, source: :unavailable(:off_market(:sold)) } }
 
 // Returns the ledger after the portal has given this answer to each home's publication.
 fn after_publishing(homes: [Home], answer: Answer = :accepted) -> Ledger {
@@ -83,7 +77,7 @@ test "a refused advert isn't sent again until it changes" {
 
 test "photos go first, and a refused one is replaced by the next until too few are left" {
   terms = Terms { slots: 1, min_photos: 2, max_photos: 2 }
-  homes = [home("a", 100, ["1", "2", "3"])]
+  homes = [home("a", photo_ids: ["1", "2", "3"])]
   var book = Ledger.new()
   book.record_photo("a", "1", :accepted)
   expect standings(homes, book, terms) is [:needs_photos([Photo { id: "2", .. }])]

@@ -1,6 +1,7 @@
 // Homes and photos for tests.
 import ./advert { Offer, Photo }
 import ./listing { Details, Listing, Price }
+import ./plan { Home }
 
 pub const today = Moment.from_seconds(1_800_000_000)
 
@@ -22,6 +23,12 @@ pub fn offer(price: Price = 100, photo_ids: [Text] = [], priority: Int = 0) -> O
   photos = photo_ids.map(id => Photo { name: "{id}.jpg", id })
   Offer.new(Listing { details: details(price), priority, photo_names: [] }, photos)
 }
+
+pub fn home(id: Str, price: Int = 100, photo_ids: [Text] = [], priority: Int = 0) -> Home {
+  Home { id, source: :offered(offer(price, photo_ids, priority)) }
+}
+
+pub fn sold(id: Str) -> Home { Home { id, source: :unavailable(:off_market(:sold)) } }
 
 pub fn jpeg_segment(marker: u8, content: [u8]) -> List<u8> {
   var segment: List<u8> = [0xff, marker]

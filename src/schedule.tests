@@ -1,11 +1,4 @@
-import ./plan { Home }
-import ./samples { offer, today }
-
-fn home(id: Str, photo_ids: [Text] = [], price: Int = 100) -> Home {
-  Home { id, source: :offered(offer(price, photo_ids)) }
-}
-
-fn sold(id: Str) -> Home { Home { id, source: :unavailable(:off_market(:sold)) } }
+import ./samples { home, sold, today }
 
 fn with_slots(slots: Size) -> Schedule {
   Schedule.new(Terms { slots, min_photos: 0 }, 60s, Ledger.new())
@@ -32,7 +25,7 @@ fn Schedule.finish_all(edit self, outcome: Outcome = :accepted, now: Duration = 
 
 test "photos go up three at a time, and the advert follows the last of them" {
   var portal = with_slots(1)
-  homes = [home("a", ["1", "2", "3", "4"])]
+  homes = [home("a", photo_ids: ["1", "2", "3", "4"])]
   expect portal.start(homes) == "upload 1, upload 2, upload 3"
   portal.finish_all()
   expect portal.start(homes) == "upload 4"
@@ -47,7 +40,7 @@ test "withdrawals go first, then adverts, then photos" {
   var portal = with_slots(3)
   _ = portal.start([home("b"), home("c")])
   portal.finish_all()
-  expect portal.start([home("a", ["1"]), home("b", price: 90), sold("c")])
+  expect portal.start([home("a", photo_ids: ["1"]), home("b", price: 90), sold("c")])
     == "withdraw c, publish b, upload 1"
 }
 
@@ -55,7 +48,7 @@ test "a withdrawal doesn't wait for other homes' uploads" {
   var portal = with_slots(2)
   _ = portal.start([home("b")])
   portal.finish_all()
-  busy = home("a", ["1", "2", "3", "4"])
+  busy = home("a", photo_ids: ["1", "2", "3", "4"])
   _ = portal.start([busy, home("b")])
   expect portal.start([busy, sold("b")]) == "withdraw b"
 }
@@ -130,7 +123,7 @@ test "a portal that asks for a pause gets no calls, and then the withdrawal firs
 
 test "a photo isn't sent twice from one plan" {
   var portal = with_slots(1)
-  placements = plan.place([home("a", ["1"])], portal.book, portal.terms, today)
+  placements = plan.place([home("a", photo_ids: ["1"])], portal.book, portal.terms, today)
   expect portal.start_next(placements, 0s) is some(:upload(_))
   portal.finish_all()
   expect portal.start_next(placements, 0s) is none

@@ -5,7 +5,7 @@ import json
 import system { FakeDisk }
 import ./ledger { Ledger }
 import ./advert { Terms }
-import ./samples { offer, today }
+import ./samples { offer, sold, today }
 
 type Name = a | b | c | d
 type Fate = works | is_dropped | loses_its_reply | lands_late
@@ -139,10 +139,7 @@ fn World.play(edit self, step: Step) {
       source = offer(if is_dear { 200 } else { 100 }, [if has_new_photo { "new" } else { "old" }])
       @homes[home.name] = Home { id: home.name, source: :offered(source) }
     }
-    :sell(home) => @homes[home.name] = Home {
-      id: home.name,
-      source: :unavailable(:off_market(:sold)),
-    }
+    :sell(home) => @homes[home.name] = sold(home.name)
     :end_call(which, fate) => if not @under_way.is_empty() {
       @end_call(Int(which) % @under_way.size, fate)
     }
