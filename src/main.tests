@@ -3,33 +3,21 @@ import server/scenarios {
   CommandResult, FakeResponse, HostProcess, PeerResponse, Peers, checkpoint, main_host, move_clock,
   read_file, remove_file, run_command, set_peer, start_command, wait, write_file,
 }
-import ./office {
-  PortalEntry, Sheet, Slip, north, south, save_half_a_photo, save_home, save_photo, save_portals,
-  set_up_agency, spoil, status_of,
+import ./scenes/helpers/commands {
+  complaints, expect_queue, kill_worker, start_worker, status_of, sync,
 }
-import ./portals { Body, Portals, Words }
+import ./scenes/helpers/office {
+  PortalEntry, Sheet, Slip, north, save_half_a_photo, save_home, save_photo, save_portals, south,
+  spoil,
+}
+import ./scenes/helpers/portals { Body, Portals, Words }
+import ./scenes/helpers/setups {
+  a_week, agreed, bare_barn, bare_flat, bare_loft, hidden_barn, no_swaps, old_barn, promoted,
+  usual_grace, video, with_agency, with_barn_live, with_no_stays_kept, with_north, with_old_record,
+  with_stay_of,
+}
 
 with scenarios, Peers = Portals {}
-
-fn with_agency(portals: [PortalEntry], scene: fn()) {
-  scenarios.run(main, autostart: false, () => {
-    set_up_agency(portals)
-    scene()
-  })
-}
-
-// Runs the scene with one portal, north.
-fn with_north(slots: Int, scene: fn()) {
-  Peers.open("north", slots)
-  with_agency([PortalEntry { ..north, slots }], scene)
-}
-
-// Starts the worker, and gives it time to catch up.
-fn start_worker() -> HostProcess {
-  process = start_command("run agency")
-  wait(5s)
-  process
-}
 
 test "the status says what each home is waiting for on each portal" {
   with_agency([north, PortalEntry { ..south, slots: 5, needs_street: true }], () => {
@@ -263,8 +251,7 @@ test "a change that's under way at a kill is in doubt for the portal's whole tim
     set_peer("north", :slow(90s))
     save_home("barn", Sheet { price: 90 })
     wait(5s)
-    process.signal(:kill)
-    _ = process.wait_for_exit(1s)
+    kill_worker(process)
     expect status_of("barn") == "north unconfirmed: to be published at 90"
 
     set_peer("north", :ok)
@@ -397,8 +384,7 @@ test "a home that has left the market leaves nothing in the record, whichever wo
 
     process = earlier else start_command(each("run agency", "sync agency"))
     wait(6s)
-    process.signal(:kill)
-    _ = process.wait_for_exit(1s)
+    kill_worker(process)
     expect read_file("agency/state/north.json") is some(record) and not record.contains("barn")
   })
 }
@@ -559,8 +545,6 @@ test "a typing mistake leaves a live home as it is" {
       .starts_with("north live at 100: left as it is, because its listing can't")
   })
 }
-
-fn sync() { expect run_command("sync agency").exit_code == 0 }
 
 test "sync does what's needed and exits, and a second one sends nothing" {
   with_north(1, () => {
@@ -902,17 +886,6 @@ test "a home is published if only its number, its road's last word or its town i
   })
 }
 
-// Runs the scene with barn live in north's only slot, and flat waiting for it.
-fn with_barn_live(scene: fn()) {
-  with_north(1, () => {
-    save_home("barn", Sheet { priority: 1 })
-    save_home("flat", Sheet { street: "1 High Street" })
-    sync()
-    expect Peers.take_events("north") == "photo front, barn at 100"
-    scene()
-  })
-}
-
 test "a sale that can't be read frees the slot after a quarter of an hour" {
   with_barn_live(() => {
     spoil("barn", each(Slip.odd_status, Slip.stray_comma, Slip.utf16))
@@ -950,8 +923,7 @@ test "a home goes just when its grace ends, through any saves and restarts" (vis
       if visit.is_killed {
         process = start_command("run agency")
         wait(500ms)
-        process.signal(:kill)
-        _ = process.wait_for_exit(1s)
+        kill_worker(process)
       } else {
         _ = run_command("sync agency")
       }
@@ -1023,23 +995,6 @@ test "grace is counted while a sale's withdrawal is still waiting" {
   })
 }
 
-// Runs the scene on a record in the first layout, in which barn is live and shows its street.
-fn with_old_record(grace_seconds: Int?, scene: fn()) {
-  with_agency([PortalEntry { ..north, min_photos: 0, grace_seconds }], () => {
-    write_file(
-      "agency/state/north.json",
-      `{"ledger":{"slots":{"barn":{"shown":{"version":"088278fc4d4952ddf2ae9e7d","price":250000},`
-        + `"open_calls":0}},"photos":{},"refusals":{}},"troubles":{}}`,
-    )
-    save_home("barn", old_barn)
-    save_home("flat", Sheet { price: 120_000, street: "1 High Street", photos: [] })
-    scene()
-  })
-}
-
-const usual_grace: Int? = none
-const old_barn = Sheet { title: "Barn", price: 250_000, photos: [] }
-
 test "the status says whether a mistake leaves a home as it is" {
   odd_status = `"status": must be draft, for_sale, under_offer, sold or withdrawn`
   (grace_seconds, sheet, fate, why) = each<(Int?, Sheet, Str, Str)>(
@@ -1091,11 +1046,6 @@ test "sync does its other work, and then gives each mistake as the status does" 
     for id in ["barn", "cottage"] { save_home(id) }
     sync()
   })
-}
-
-// Returns what the command said as it ended, without its log of calls.
-fn complaints(stderr: Str) -> List<Str> {
-  stderr.lines().filter_map(line => line.strip_prefix("publisher: "))
 }
 
 test "sync reports a mistake that's made while it runs, whatever the listing said before" {
@@ -1217,8 +1167,7 @@ test "a restart doesn't save a home with a mistake, if its call was cut short or
     Peers.fail_withdrawals(["barn"], FakeResponse { status: 403 })
     spoil("barn", :bad_tour)
     wait(each(4s, 6.5s))
-    process.signal(:kill)
-    _ = process.wait_for_exit(1s)
+    kill_worker(process)
     Peers.accept_withdrawals()
     _ = start_worker()
     expect Peers.take_events("north").starts_with("barn withdrawn")
@@ -1237,8 +1186,6 @@ test "a refused change that was taken back doesn't count against a later mistake
     expect status_of("barn").starts_with("north live at 100: left as it is")
   })
 }
-
-const hidden_barn = Sheet { priority: 1, is_hidden: true }
 
 test "hiding an address doesn't wait for a price or a photo" {
   sheet = each(
@@ -1317,8 +1264,7 @@ test "no later slip or restart calls off the hiding of an address" {
     spoil("barn", slip)
     expect Peers.shows_street("north")
     if each(true, false) {
-      process.signal(:kill)
-      _ = process.wait_for_exit(1s)
+      kill_worker(process)
       _ = start_command("run agency")
     }
 
@@ -1457,8 +1403,7 @@ test "a street waits neither for an unconfirmed call nor for an earlier advert's
     expect status_of("barn").contains("to be withdrawn, because its address is now hidden")
       == (code == 500)
     if each(true, false) {
-      process.signal(:kill)
-      _ = process.wait_for_exit(1s)
+      kill_worker(process)
       _ = start_command("run agency")
     }
 
@@ -1579,21 +1524,6 @@ test "while listings/ can't be read, no grace begins, but one that has begun run
     main_host().edit_disk(disk => disk.denied.push("agency/listings"))
     wait(20s)
     expect Peers.showing("north").contains("barn") == not has_begun
-  })
-}
-
-const agreed = Sheet { status: "under_offer" }
-const promoted = Sheet { priority: 1, photos: ["garden.jpg"] }
-
-// Runs the scene just after barn, which is under offer, and mill have taken north's two slots.
-fn with_stay_of(seconds: Int, scene: fn()) {
-  Peers.open("north", 2)
-  with_agency([PortalEntry { ..north, slots: 2, min_stay_seconds: seconds }], () => {
-    save_home("barn", agreed)
-    save_home("mill")
-    sync()
-    _ = Peers.take_events("north")
-    scene()
   })
 }
 
@@ -1828,8 +1758,7 @@ test "a freed slot waits for its newcomer, whatever its file briefly says, even 
     }
 
     if restarts {
-      process.signal(:kill)
-      _ = process.wait_for_exit(1s)
+      kill_worker(process)
       _ = start_command("run agency")
     }
 
@@ -1868,37 +1797,6 @@ test "no slot waits for a newcomer whose own went to a better home" {
     save_home("loft", Sheet { status: "sold" })
     wait(1.5s)
     expect Peers.showing("north") == "shed at 300, villa at 100"
-  })
-}
-
-// Two values for `min_stay_seconds`.
-const a_week: Int? = 604_800
-const no_swaps: Int? = none
-
-const bare = Sheet { street: "1 High Street", photos: [] }
-const bare_barn = Sheet { ..bare, title: "Barn", price: 250_000, status: "under_offer" }
-const bare_flat = Sheet { ..bare, price: 120_000, priority: 1 }
-const bare_loft = Sheet { ..bare, price: 900_000 }
-
-// Runs the scene on a record from before stays were kept. Barn and mill are live, and flat and loft
-// are waiting.
-fn with_no_stays_kept(min_stay_seconds: Int?, scene: fn()) {
-  with_agency([PortalEntry { ..north, slots: 2, min_photos: 0, min_stay_seconds }], () => {
-    rest = `"open_calls":0,"was_hidden":false,"may_show_street":true}`
-    write_file(
-      "agency/state/north.json",
-      `{"ledger":{"stet_version":2,"slots":{`
-        + `"mill":{"shown":{"version":"9a31e763c5fe941b0685eabf","price":180000},`
-        + rest
-        + `,"barn":{"shown":{"version":"b7d522cc0025cc0c1c358390","price":250000},`
-        + rest
-        + `},"photos":{},"refusals":{}},"troubles":{}}`,
-    )
-    save_home("barn", bare_barn)
-    save_home("mill", Sheet { ..bare, title: "Mill", price: 180_000 })
-    save_home("flat", bare_flat)
-    save_home("loft", bare_loft)
-    scene()
   })
 }
 
@@ -1941,10 +1839,6 @@ test "neither a higher price nor being for sale at a lower priority replaces a h
     save_home("loft", Sheet { ..bare_loft, status: "under_offer" })
     expect run_command("sync agency --within 5s") == CommandResult {}
   })
-}
-
-fn expect_queue(lines: Str) {
-  expect run_command("queue agency north") == CommandResult { stdout: lines }
 }
 
 test "the queue says who takes a free slot, who replaces whom and who waits" {
@@ -1999,8 +1893,6 @@ test "there's no queue for an unknown portal" {
       == CommandResult { exit_code: 1, stderr: "publisher: there's no such portal\n" }
   })
 }
-
-const video = "https://video.example/watch?v=Qx7-aB3&t=5"
 
 test "adding, changing or removing a link sends the advert to every portal, with no uploads" {
   for name in ["north", "south"] { Peers.open(name, 1) }
@@ -2222,15 +2114,13 @@ test "a day of edits, kills and unreliable portals ends with both portals right"
 
       wait(4s)
       if change.kills_worker {
-        process.signal(:kill)
-        _ = process.wait_for_exit(1s)
+        kill_worker(process)
         process = start_worker()
       }
     }
 
     for name in ["north", "south"] { set_peer(name, :ok, optional: true) }
-    process.signal(:kill)
-    _ = process.wait_for_exit(1s)
+    kill_worker(process)
     sync()
     for _, site in Peers.sites {
       expect site.adverts.size == min(site.slots, prices.size)

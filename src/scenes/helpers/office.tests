@@ -1,7 +1,7 @@
 // An agency's folder on a simulated machine, and the edits that its agents make.
 import json { Json }
-import server/scenarios { peer_address, read_file, run_command, write_file }
-import ./samples { jpeg, jpeg_segment }
+import server/scenarios { peer_address, read_file, write_file }
+import /src/samples { jpeg, jpeg_segment }
 
 pub data Sheet {
   status: Text = "for_sale",
@@ -112,11 +112,4 @@ pub fn set_up_agency(portals: [PortalEntry]) {
   save_portals(portals)
   write_file("agency/listings/.keep", "")
   for name in ["front", "garden", "kitchen", "blurred"] { save_photo("{name}.jpg", name) }
-}
-
-// Returns the lines that an agent sees for the home, less its name and the padding.
-pub fn status_of(id: Str) -> Text {
-  lines =
-    run_command("status agency {id}").stdout.lines().map(line => line.words().list()[1..].join(" "))
-  lines.join("; ")
 }
