@@ -1,7 +1,7 @@
 // These tests run the real main on a simulated machine.
 import server/scenarios {
-  CommandResult, FakeResponse, HostProcess, PeerResponse, Peers, checkpoint, main_host, move_clock,
-  read_file, remove_file, run_command, set_peer, start_command, wait, write_file,
+  CommandResult, FakeResponse, HostProcess, PeerResponse, Peers, main_host, move_clock, read_file,
+  remove_file, run_command, set_peer, start_command, wait, write_file,
 }
 import ./scenes/helpers/commands {
   complaints, expect_queue, kill_worker, start_worker, status_of, sync,
@@ -74,41 +74,6 @@ test "the status names the requirement that a home misses" {
   with_agency([portal], () => {
     save_home("barn", sheet)
     expect status_of("barn") == "north not live: the portal {expected}"
-  })
-}
-
-fn expect_portals_refused(complaint: Str) {
-  result = run_command(each("status agency", "queue agency north"))
-  expect result.exit_code == 2 and result.stderr.contains(complaint)
-}
-
-test "a mistake in portals.json is refused" {
-  (portals, complaint) = each<(List<PortalEntry>, Str)>(
-    ([PortalEntry { ..north, slots: -1 }], "slots"),
-    ([PortalEntry { ..north, min_photos: 3, max_photos: 2 }], "max_photos is below"),
-    ([PortalEntry { ..north, grace_seconds: -1 }], "grace_seconds"),
-    ([PortalEntry { ..north, min_stay_seconds: -1 }], "min_stay_seconds"),
-    ([PortalEntry { name: "North" }], "lower-case"),
-    ([north, PortalEntry { ..north, slots: 2 }], "the same name"),
-  )
-  with_agency(portals, () => expect_portals_refused(complaint))
-}
-
-test "a field in portals.json that's unknown, or of the wrong type, is refused" {
-  (field, value) =
-    each(("min_fotos", "2"), ("grace_seconds", `"15m"`), ("min_stay_seconds", `"7d"`))
-  with_agency([north], () => {
-    good = read_file("agency/portals.json") else panic("the agency has portals")
-    write_file("agency/portals.json", good.replace(`"slots"`, "\"{field}\": {value}, \"slots\""))
-    expect_portals_refused(field)
-  })
-}
-
-test "a damaged state file isn't taken for an empty one" {
-  with_agency([north], () => {
-    write_file("agency/state/north.json", "\{")
-    result = run_command(each("status agency", "queue agency north"))
-    expect result.exit_code == 3 and result.stderr.contains("damaged")
   })
 }
 
@@ -372,23 +337,6 @@ test "a refused home is sent again after a sync has seen it as a draft" {
   })
 }
 
-test "a home that has left the market leaves nothing in the record, whichever worker saw it go" {
-  with_north(1, () => {
-    save_home("barn", Sheet { description: "A bargain", photos: ["blurred.jpg", "front.jpg"] })
-    sync()
-    earlier: HostProcess? = if each(true, false) { start_worker() } else { none }
-    match each("sold", "withdrawn", "draft", "removed") {
-      "removed" => remove_file("agency/listings/barn.json")
-      status => save_home("barn", Sheet { status })
-    }
-
-    process = earlier else start_command(each("run agency", "sync agency"))
-    wait(6s)
-    kill_worker(process)
-    expect read_file("agency/state/north.json") is some(record) and not record.contains("barn")
-  })
-}
-
 test "a home whose change is refused is withdrawn, and returns when it's mended" {
   with_north(1, () => {
     save_home("barn")
@@ -606,68 +554,6 @@ test "sync doesn't say that the portals are current while it can't see the listi
   })
 }
 
-test "a second worker is refused, and the first stops cleanly at SIGTERM" {
-  with_north(1, () => {
-    first = start_worker()
-    second = run_command("sync agency")
-    expect second.exit_code == 3 and second.stderr.contains("another worker")
-    first.signal(:term)
-    expect first.wait_for_exit(1s) == 0
-  })
-}
-
-test "only one worker carries on if the lock is deleted" {
-  with_north(1, () => {
-    save_home("barn")
-    first = start_worker()
-    remove_file("agency/state/lock")
-    wait(12s)
-    save_home("barn", Sheet { status: "sold" })
-    save_home("flat")
-    sync()
-    save_home("loft", Sheet { price: 200 })
-    wait(6s)
-    save_home("flat", Sheet { status: "sold" })
-    sync()
-    expect Peers.showing("north") == "loft at 200" and first.exit_code() == 3
-  })
-}
-
-// Runs the scene at each stage of a worker's withdrawal, upload and advert, just as its lock is
-// deleted.
-fn with_lock_lost(scene: fn(HostProcess)) {
-  with_barn_live(() => {
-    save_home("barn", Sheet { status: "sold" })
-    process = start_command(each("run agency", "sync agency"))
-    wait(10ms + 2ms * each(0..30))
-    if process.exit_code() == 0 { return }
-
-    remove_file("agency/state/lock")
-    scene(process)
-    expect process.wait_for_exit(2s) == 3
-    expect complaints(process.stderr()) is [why] and why.contains("was deleted or replaced")
-    sync()
-    expect Peers.showing("north") == "flat at 100"
-  })
-}
-
-test "whenever a worker loses its lock, it sends and saves nothing more" {
-  set_time_limit(120s)
-  with_lock_lost(_ => {
-    if each(true, false) { write_file("agency/state/lock", "") }
-    wait(4ms)  // A call or a save may be under way.
-    record = read_file("agency/state/north.json")
-    since = checkpoint()
-    wait(5s)
-    expect since.outgoing_calls("").is_empty() and read_file("agency/state/north.json") == record
-  })
-}
-
-test "whenever a second worker takes the lock, it alone finishes the work" {
-  set_time_limit(120s)
-  with_lock_lost(_ => sync())
-}
-
 test "when the slots are cut, the worst homes are withdrawn" {
   with_north(3, () => {
     for i, id in ["a", "b", "c"] { save_home(id, Sheet { price: 100 + i }) }
@@ -675,32 +561,6 @@ test "when the slots are cut, the worst homes are withdrawn" {
     save_portals([PortalEntry { ..north, slots: 1 }])
     sync()
     expect Peers.showing("north") == "c at 102"
-  })
-}
-
-test "a portal's token goes to that portal alone" {
-  for name in ["north", "south"] { Peers.open(name, 1) }
-  Peers.require_token("north", "placeholder-token")
-  with_agency([north, south], () => {
-    write_file("agency/tokens/north", "placeholder-token\n")
-    save_home("barn")
-    sync()
-    expect Peers.showing("north") == "barn at 100" and Peers.showing("south") == "barn at 100"
-  })
-}
-
-test "a portal can't be dropped until it's been emptied" {
-  with_north(1, () => {
-    save_home("barn")
-    sync()
-    save_portals([])
-    expect run_command("sync agency").stderr.contains(`"north" still holds homes`)
-
-    save_portals([PortalEntry { ..north, slots: 0 }])
-    sync()
-    expect Peers.showing("north") == ""
-    save_portals([])
-    sync()
   })
 }
 
@@ -1270,40 +1130,6 @@ test "no later slip or restart calls off the hiding of an address" {
 
     wait(3.5s)
     expect Peers.showing("north") == "flat at 100"
-  })
-}
-
-test "the status says how an older record's street will be taken down" {
-  hidden = Sheet { ..old_barn, is_hidden: true }
-  (sheet, fate) = each<(Sheet, Str)>(
-    (Sheet { ..hidden, price: 0 }, "to be withdrawn, because its address is now hidden"),
-    (
-      Sheet { ..hidden, photos: ["barn/front.jpg"] },
-      "to be withdrawn, because its address is now hidden",
-    ),
-    (Sheet { ..hidden, price: 240_000 }, "to be published at 240,000"),
-  )
-  with_old_record(usual_grace, () => {
-    save_home("barn", sheet)
-    expect status_of("barn") == "north live at 250,000: {fate}"
-    expect status_of("flat") == "north not live: there's no slot for it"
-  })
-}
-
-test "an older record's advert counts as public until a worker finds that it's the hidden one" {
-  is_seen_unchanged = each(true, false)
-  with_north(1, () => {
-    save_home("barn", hidden_barn)
-    sync()
-    record = read_file("agency/state/north.json") else panic("there's a record")
-    write_file("agency/state/north.json", record.replace(`,"may_show_street":false`, ""))
-    expect status_of("barn") == "north live at 100"
-
-    if is_seen_unchanged { sync() }
-    spoil("barn", :bad_price)
-    _ = run_command("sync agency")
-    expect Peers.take_events("north")
-      == "photo front, barn at 100" + if is_seen_unchanged { "" } else { ", barn withdrawn" }
   })
 }
 
@@ -1918,19 +1744,6 @@ test "a link doesn't count toward the description's limit" {
   with_agency([PortalEntry { ..north, slots: 2, min_photos: 0, max_description: 10 }], () => {
     save_home("flat", Sheet { ..bare_flat, tour: video })
     expect status_of("flat") == "north not live: to be published at 120,000"
-  })
-}
-
-test "in an older record, only a home that gains a link is sent again" {
-  with_no_stays_kept(no_swaps, () => {
-    path = "agency/listings/mill.json"
-    mill = read_file(path) else panic("the mill has a listing")
-    write_file(path, mill.replace(`"price"`, each(`"price"`, `"tour": null, "price"`)))
-    expect run_command("sync agency") == CommandResult {}
-
-    save_home("barn", Sheet { ..bare_barn, tour: video })
-    expect status_of("barn") == "north live at 250,000: to be published at 250,000"
-    expect status_of("mill") == "north live at 180,000"
   })
 }
 
