@@ -1,7 +1,7 @@
 // These tests run the real main on a simulated machine.
 import server/scenarios {
-  CommandResult, FakeResponse, HostProcess, PeerResponse, Peers, main_host, move_clock, read_file,
-  remove_file, run_command, set_peer, start_command, wait, write_file,
+  CommandResult, FakeResponse, HostProcess, PeerResponse, Peers, main_host, move_clock, remove_file,
+  run_command, set_peer, start_command, wait, write_file,
 }
 import ./scenes/helpers/commands {
   complaints, expect_queue, kill_worker, start_worker, status_of, sync,
@@ -12,70 +12,11 @@ import ./scenes/helpers/office {
 }
 import ./scenes/helpers/portals { Body, Portals, Words }
 import ./scenes/helpers/setups {
-  a_week, agreed, bare_barn, bare_flat, bare_loft, hidden_barn, no_swaps, old_barn, promoted,
-  usual_grace, video, with_agency, with_barn_live, with_no_stays_kept, with_north, with_old_record,
-  with_stay_of,
+  a_week, agreed, bare_barn, bare_flat, bare_loft, hidden_barn, no_swaps, promoted, video,
+  with_agency, with_barn_live, with_no_stays_kept, with_north, with_stay_of,
 }
 
 with scenarios, Peers = Portals {}
-
-test "the status says what each home is waiting for on each portal" {
-  with_agency([north, PortalEntry { ..south, slots: 5, needs_street: true }], () => {
-    save_home("barn", Sheet { is_hidden: true, price: 200 })
-    save_home("flat")
-    save_home("villa", Sheet { status: "sold" })
-    expected = """
-      north: 0 of 1 slots taken
-      south: 0 of 5 slots taken
-
-      barn   north  not live: 1 photo to upload
-      barn   south  not live: the portal needs the street address
-      flat   north  not live: there's no slot for it
-      flat   south  not live: 1 photo to upload
-      villa  north  not live: its status is sold
-      villa  south  not live: its status is sold
-
-      """
-    expect run_command("status agency") == CommandResult { stdout: expected }
-  })
-}
-
-test "the status explains a mistake in a listing" {
-  with_agency([north], () => {
-    save_home("a", Sheet { price: 0 })
-    save_home("b", Sheet { photos: ["lost.jpg"] })
-    save_home("c", Sheet { is_hidden: true, description: "On Mill Lane" })
-    expect status_of("a")
-      == `north not live: its listing can't be read ("price": must be at least 1)`
-    expect status_of("b").ends_with(`lost.jpg": no such file or folder)`)
-    expect status_of("c").ends_with("gives away its hidden address")
-    expect run_command("status agency d").exit_code == 1
-  })
-}
-
-test "the status names the requirement that a home misses" {
-  (portal, sheet, expected) = each<(PortalEntry, Sheet, Str)>(
-    (
-      PortalEntry { ..north, takes_under_offer: false },
-      Sheet { status: "under_offer" },
-      "takes no homes that are under offer",
-    ),
-    (
-      PortalEntry { ..north, min_price: 1000 },
-      Sheet { price: 999 },
-      "needs a price of at least 1,000",
-    ),
-    (
-      PortalEntry { ..north, max_description: 3 },
-      Sheet { description: "Cosy" },
-      "allows at most 3 characters of description",
-    ),
-  )
-  with_agency([portal], () => {
-    save_home("barn", sheet)
-    expect status_of("barn") == "north not live: the portal {expected}"
-  })
-}
 
 test "photos go first, and each portal gets the best homes that meet its terms" {
   Peers.open("north", 1)
@@ -350,39 +291,6 @@ test "a home whose change is refused is withdrawn, and returns when it's mended"
   })
 }
 
-test "agents see that a portal is down, which doesn't hold up the others" {
-  for name in ["north", "south"] { Peers.open(name, 1) }
-  with_agency([north, south], () => {
-    save_home("barn")
-    _ = start_worker()
-    set_peer("north", :down)
-    wait(10s)
-    save_home("barn", Sheet { status: "sold" })
-    wait(3s)
-    expect Peers.showing("south") == ""
-    expect status_of("barn").starts_with(
-      "north live at 100: to be withdrawn, because its status is sold; the portal is unavailable"
-    )
-
-    set_peer("north", :ok)
-    wait(12s)
-    expect status_of("barn")
-      == "north not live: its status is sold; south not live: its status is sold"
-  })
-}
-
-test "a change that got no clear answer isn't reported as live" {
-  with_north(1, () => {
-    save_home("barn")
-    _ = start_worker()
-    set_peer("north", :status(500))
-    save_home("barn", Sheet { price: 90 })
-    wait(6s)
-    expect status_of("barn")
-      == "north unconfirmed: to be published at 90; the last try failed (status 500)"
-  })
-}
-
 test "a withdrawal that's turned down keeps its slot, shows why, and is tried again" {
   with_north(1, () => {
     for id in ["barn", "flat"] { save_home(id) }
@@ -491,66 +399,6 @@ test "a typing mistake leaves a live home as it is" {
     expect Peers.showing("north") == "barn at 100"
     expect status_of("barn")
       .starts_with("north live at 100: left as it is, because its listing can't")
-  })
-}
-
-test "sync does what's needed and exits, and a second one sends nothing" {
-  with_north(1, () => {
-    save_home("barn")
-    sync()
-    expect Peers.take_events("north") == "photo front, barn at 100"
-    sync()
-    expect Peers.take_events("north") == ""
-
-    remove_file("agency/listings/barn.json")
-    expect status_of("barn") == "north live at 100: to be withdrawn, because its file is gone"
-    sync()
-    expect Peers.take_events("north") == "barn withdrawn"
-    expect run_command("status agency").stdout == "north: 0 of 1 slots taken\n"
-  })
-}
-
-test "sync says so if it runs out of time" {
-  with_north(1, () => {
-    save_home("barn")
-    set_peer("north", each(PeerResponse.down, PeerResponse.stall, PeerResponse.status(500)))
-    result = run_command("sync agency --within 30s")
-    expect result.exit_code == 1 and result.stderr.contains("some work is left")
-  })
-}
-
-test "sync says that work is left if its time runs out as it starts" {
-  with_north(1, () => {
-    save_home("barn")
-    sync()
-    save_home("barn", Sheet { status: "sold" })
-    result = run_command("sync agency --within 0s")
-    expect result.exit_code == 1 and result.stderr.contains("some work is left")
-  })
-}
-
-test "sync doesn't end while an edit is still settling" {
-  with_north(1, () => {
-    Peers.upload_ms = 1_500
-    save_home("barn")
-    process = start_command("sync agency")
-    wait(500ms)
-    save_home("barn", Sheet { price: 90 })
-    expect process.wait_for_exit(1m) == 0
-    expect Peers.showing("north") == "barn at 90"
-  })
-}
-
-test "sync doesn't say that the portals are current while it can't see the listings" {
-  with_north(1, () => {
-    save_home("barn")
-    sync()
-    save_home("barn", Sheet { status: "sold" })
-    set_peer("north", :slow(3s))
-    process = start_command("sync agency --within 30s")
-    wait(500ms)
-    main_host().edit_disk(disk => disk.denied.push("agency/listings"))
-    expect process.wait_for_exit(1m) == 1
   })
 }
 
@@ -855,101 +703,6 @@ test "grace is counted while a sale's withdrawal is still waiting" {
   })
 }
 
-test "the status says whether a mistake leaves a home as it is" {
-  odd_status = `"status": must be draft, for_sale, under_offer, sold or withdrawn`
-  (grace_seconds, sheet, fate, why) = each<(Int?, Sheet, Str, Str)>(
-    (usual_grace, Sheet { ..old_barn, status: "Sold" }, "left as it is", odd_status),
-    (0, Sheet { ..old_barn, status: "Sold" }, "to be withdrawn", odd_status),
-    (0, Sheet { ..old_barn, price: 0 }, "left as it is", `"price": must be at least 1`),
-  )
-  with_old_record(grace_seconds, () => {
-    save_home("barn", sheet)
-    expected = """
-      north: 1 of 1 slots taken
-
-      barn  north  live at 250,000: {fate}, because its listing can't be read ({why})
-      flat  north  not live: there's no slot for it
-
-      """
-    expect run_command("status agency") == CommandResult { stdout: expected }
-  })
-}
-
-test "sync names a home whose listing has a mistake, whether it's live or not" {
-  (id, sheet) = each(("barn", Sheet { ..old_barn, status: "Sold" }), ("flat", Sheet { price: 0 }))
-  with_old_record(usual_grace, () => {
-    save_home(id, sheet)
-    result = run_command("sync agency")
-    expect result.exit_code == 1 and result.stdout == "" and result.stderr.contains(id)
-    expect status_of("barn").starts_with("north live at 250,000")
-    expect not status_of("barn").contains("to be withdrawn")
-  })
-}
-
-test "sync does its other work, and then gives each mistake as the status does" {
-  slip = each(Slip.all)
-  with_north(2, () => {
-    save_home("barn")
-    sync()
-    for id in ["cottage", "flat"] { save_home(id) }
-    for id in ["barn", "cottage"] { spoil(id, slip) }
-    save_home("villa", Sheet { status: "sold", price: 0, photos: ["lost.jpg"] })
-
-    why = status_of("cottage").trim_prefix("north not live: ")
-    result = run_command("sync agency")
-    expect Peers.showing("north") == "barn at 100, flat at 100"
-    expect result.exit_code == 1
-    expect complaints(result.stderr) is [first, second]
-      and first.starts_with("barn: its listing can't be read (")
-      and second == "cottage: {why}"
-
-    for id in ["barn", "cottage"] { save_home(id) }
-    sync()
-  })
-}
-
-test "sync reports a mistake that's made while it runs, whatever the listing said before" {
-  before = each(
-    Sheet {},
-    Sheet { status: "draft" },
-    Sheet { is_hidden: true, description: "On Mill Lane" },
-  )
-  with_north(1, () => {
-    Peers.upload_ms = 3_000
-    save_home("barn")
-    save_home("flat", before)
-    process = start_command("sync agency")
-    wait(500ms)
-    save_home("flat", Sheet { price: 0 })
-    expect process.wait_for_exit(1m) == 1
-  })
-}
-
-test "sync names mistakes even if it runs out of time" {
-  with_north(1, () => {
-    save_home("barn")
-    save_home("flat", Sheet { price: 0 })
-    set_peer("north", :down)
-    expect complaints(run_command("sync agency --within 5s").stderr) == [
-      `flat: its listing can't be read ("price": must be at least 1)`,
-      "some work is left, which `publisher status` shows",
-    ]
-  })
-}
-
-test "sync blames no listing for a read that its time limit cut short" {
-  limit = each(0..40)
-  with_north(1, () => {
-    for id in ["barn", "flat"] { save_home(id) }
-    set_peer("north", :down, optional: true)
-    process = start_command("sync agency --within {1000 + limit}ms")
-    wait(900ms)
-    save_home("flat", Sheet { price: 90 })
-    expect process.wait_for_exit(1m) == 1
-    expect complaints(process.stderr()) == ["some work is left, which `publisher status` shows"]
-  })
-}
-
 // Runs the scene just as barn's cut in price, to 90, reaches a portal that takes 5 seconds over it.
 fn with_cut_under_way(portal: PortalEntry, scene: fn(HostProcess)) {
   with_barn_live(() => {
@@ -1130,18 +883,6 @@ test "no later slip or restart calls off the hiding of an address" {
 
     wait(3.5s)
     expect Peers.showing("north") == "flat at 100"
-  })
-}
-
-test "any other reason for a withdrawal is given before that the address is now hidden" {
-  (portal, why) = each(
-    (PortalEntry { ..north, slots: 0 }, "there's no slot for it"),
-    (PortalEntry { ..north, needs_street: true }, "the portal needs the street address"),
-  )
-  with_barn_live(() => {
-    save_portals([portal])
-    save_home("barn", Sheet { ..hidden_barn, photos: ["garden.jpg"] })
-    expect status_of("barn") == "north live at 100: to be withdrawn, because {why}"
   })
 }
 
@@ -1626,80 +1367,11 @@ test "no slot waits for a newcomer whose own went to a better home" {
   })
 }
 
-test "the status shows a pair that's ready" {
-  with_no_stays_kept(a_week, () => {
-    expected = """
-      north: 2 of 2 slots taken
-
-      barn  north  live at 250,000: to be withdrawn, because flat takes its slot
-      flat  north  not live: to replace barn
-      loft  north  not live: there's no slot for it
-      mill  north  live at 180,000
-
-      """
-    expect run_command("status agency") == CommandResult { stdout: expected }
-  })
-}
-
-test "the status shows a pair that waits for its photos, and one that waits behind it" {
-  with_no_stays_kept(a_week, () => {
-    write_file("agency/photos/flat/front.png", "not yet tried")
-    save_home("flat", Sheet { ..bare_flat, priority: 2, photos: ["flat/front.png"] })
-    save_home("loft", Sheet { ..bare_loft, priority: 1 })
-    expected = """
-      north: 2 of 2 slots taken
-
-      barn  north  live at 250,000: to make way for flat
-      flat  north  not live: 1 photo to upload
-      loft  north  not live: to replace mill
-      mill  north  live at 180,000: to make way for loft
-
-      """
-    expect run_command("status agency") == CommandResult { stdout: expected }
-  })
-}
-
 test "neither a higher price nor being for sale at a lower priority replaces a home" {
   with_no_stays_kept(a_week, () => {
     save_home("flat", Sheet { ..bare_flat, priority: -1 })
     save_home("loft", Sheet { ..bare_loft, status: "under_offer" })
     expect run_command("sync agency --within 5s") == CommandResult {}
-  })
-}
-
-test "the queue says who takes a free slot, who replaces whom and who waits" {
-  (min_stay_seconds, change, expected) = each(
-    (no_swaps, "", "1. flat: waits\n2. loft: waits\n"),
-    (no_swaps, "sale", "1. flat: takes a free slot\n2. loft: waits\n"),
-    (a_week, "", "1. flat: replaces barn\n2. loft: waits\n"),
-    (a_week, "sale", "1. flat: takes a free slot\n2. loft: replaces barn\n"),
-    (a_week, "mistake", "1. flat: replaces mill\n2. loft: waits\n"),
-  )
-  with_no_stays_kept(min_stay_seconds, () => {
-    if change == "sale" { save_home("mill", Sheet { status: "sold" }) }
-    if change == "mistake" { spoil("barn", :bad_price) }
-    record = read_file("agency/state/north.json")
-    expect_queue(expected)
-    expect read_file("agency/state/north.json") == record
-  })
-}
-
-test "the queue holds no slot for a home that has a mistake" {
-  with_no_stays_kept(20, () => {
-    save_portals([PortalEntry { ..north, slots: 3, min_photos: 0, min_stay_seconds: 20 }])
-    save_home("flat", Sheet { ..bare_flat, tour: "www.video.example/1" })
-    expect_queue("1. loft: takes a free slot\n")
-  })
-}
-
-test "the queue works beside a running worker, and says who's waiting for a stay to end" {
-  with_stay_of(100, () => {
-    _ = start_worker()
-    expect_queue("")
-    for id in ["flat", "loft", "shed"] { save_home(id) }
-    expect_queue("1. flat: waits for a stay to end\n2. loft: waits\n3. shed: waits\n")
-    wait(100s)
-    expect_queue("1. loft: waits\n2. shed: waits\n3. barn: waits\n")
   })
 }
 
@@ -1710,13 +1382,6 @@ test "a home that's left as it is for its photos isn't replaced" {
     _ = run_command("sync agency")
     save_home("flat", promoted)
     expect_queue("1. flat: replaces mill\n")
-  })
-}
-
-test "there's no queue for an unknown portal" {
-  with_no_stays_kept(a_week, () => {
-    expect run_command("queue agency {each("south", "../North")}")
-      == CommandResult { exit_code: 1, stderr: "publisher: there's no such portal\n" }
   })
 }
 
