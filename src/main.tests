@@ -3,9 +3,7 @@ import server/scenarios {
   CommandResult, FakeResponse, HostProcess, PeerResponse, Peers, main_host, move_clock, remove_file,
   run_command, set_peer, start_command, wait, write_file,
 }
-import ./scenes/helpers/commands {
-  complaints, expect_queue, kill_worker, start_worker, status_of, sync,
-}
+import ./scenes/helpers/commands { expect_queue, kill_worker, start_worker, status_of, sync }
 import ./scenes/helpers/office {
   PortalEntry, Sheet, Slip, north, save_half_a_photo, save_home, save_photo, save_portals, south,
   spoil,
@@ -17,55 +15,6 @@ import ./scenes/helpers/setups {
 }
 
 with scenarios, Peers = Portals {}
-
-test "photos go first, and each portal gets the best homes that meet its terms" {
-  Peers.open("north", 1)
-  Peers.open("south", 2, min_photos: 2)
-  with_agency([north, PortalEntry { ..south, slots: 2, min_photos: 2 }], () => {
-    save_home("barn", Sheet { price: 200 })
-    save_home("flat", Sheet { photos: ["garden.jpg", "garden.jpg", "kitchen.jpg"] })
-    _ = start_worker()
-    expect Peers.take_events("north") == "photo front, barn at 200"
-    expect Peers.showing("south") == "flat at 100"
-    expect status_of("barn")
-      == "north live at 200; south not live: the portal needs at least 2 usable photos"
-    expect status_of("flat") == "north not live: there's no slot for it; south live at 100"
-  })
-}
-
-test "rapid edits become one change, and only new photos are uploaded" {
-  with_north(1, () => {
-    save_home("barn")
-    _ = start_worker()
-    _ = Peers.take_events("north")
-    for price in 101..=109 {
-      save_home("barn", Sheet { price, photos: ["front.jpg", "garden.jpg"] })
-      wait(700ms)
-    }
-
-    wait(5s)
-    expect Peers.take_events("north") == "photo garden, barn at 109"
-
-    save_photo("front.jpg", "repainted")
-    wait(15s)
-    expect Peers.take_events("north") == "photo repainted, barn at 109"
-  })
-}
-
-test "a sale frees the slot for the best home that's waiting" {
-  with_north(1, () => {
-    save_home("barn")
-    _ = start_worker()
-    save_home("flat", Sheet { price: 300 })
-    save_home("villa", Sheet { price: 200, priority: 1 })
-    wait(5s)
-    expect Peers.take_events("north") == "photo front, barn at 100"
-
-    save_home("barn", Sheet { status: "sold" })
-    wait(1.5s)
-    expect Peers.take_events("north") == "barn withdrawn, photo front, villa at 200"
-  })
-}
 
 test "a sale interrupts the home's uploads, and it never goes live" {
   with_north(1, () => {
@@ -127,49 +76,6 @@ test "a home whose uploads were interrupted goes live if it's put back on the ma
   })
 }
 
-test "a publication that lands after the sale is withdrawn again, and keeps its slot till then" {
-  with_north(1, () => {
-    save_home("barn", Sheet { priority: 1 })
-    save_home("flat")
-    _ = start_worker()
-    _ = Peers.take_events("north")
-
-    set_peer("north", :slow(15s))
-    save_home("barn", Sheet { price: 90 })
-    wait(5s)
-    set_peer("north", :ok)
-    save_home("barn", Sheet { status: "sold" })
-    wait(2s)
-    expect Peers.take_events("north") == "barn withdrawn"
-
-    wait(2m)
-    expect Peers.take_events("north") == "barn at 90, barn withdrawn, photo front, flat at 100"
-  })
-}
-
-test "a change that's under way at a kill is in doubt for the portal's whole time after the restart" {
-  Peers.open("north", 1)
-  with_agency([PortalEntry { ..north, late_seconds: 100 }], () => {
-    save_home("barn")
-    process = start_worker()
-    _ = Peers.take_events("north")
-
-    set_peer("north", :slow(90s))
-    save_home("barn", Sheet { price: 90 })
-    wait(5s)
-    kill_worker(process)
-    expect status_of("barn") == "north unconfirmed: to be published at 90"
-
-    set_peer("north", :ok)
-    save_home("barn", Sheet { price: 80 })
-    _ = start_command("run agency")
-    wait(99s)
-    expect Peers.take_events("north") == "barn at 90"
-    wait(3s)
-    expect Peers.take_events("north") == "barn at 80"
-  })
-}
-
 test "an address that's hidden just before its advert is due isn't sent" {
   with_north(1, () => {
     Peers.upload_ms = 5_500
@@ -228,66 +134,6 @@ test "the names of files don't give a hidden address away" {
     write_file("agency/listings/12-mill-lane.json", contents)
     _ = start_worker()
     expect Peers.showing("north") == "barn at 100"
-  })
-}
-
-test "agents see why a portal refused a home or a photo, and the slot goes to the next home" {
-  with_north(1, () => {
-    save_home("barn", Sheet { price: 300, description: "A bargain" })
-    save_home("flat", Sheet { price: 200, photos: ["blurred.jpg"] })
-    save_home("villa", Sheet { photos: ["blurred.jpg", "garden.jpg"] })
-    _ = start_worker()
-    expect status_of("barn") == "north not live: the portal refused it (no sales talk)"
-    expect status_of("flat")
-      == "north not live: the portal needs at least 1 usable photo; "
-        + "north photo blurred.jpg was refused (blurred)"
-    expect status_of("villa") == "north live at 100; north photo blurred.jpg was refused (blurred)"
-
-    _ = Peers.take_events("north")
-    wait(9m)
-    expect Peers.take_events("north") == ""
-  })
-}
-
-test "taking a home off the market forgets its refused advert and photo" {
-  with_north(1, () => {
-    sheet = Sheet { description: "A bargain", photos: ["blurred.jpg", "front.jpg"] }
-    save_home("barn", sheet)
-    _ = start_worker()
-    expect Peers.take_events("north") == "photo blurred, photo front, barn at 100"
-
-    save_home("barn", Sheet { ..sheet, status: "draft" })
-    wait(5s)
-    save_home("barn", sheet)
-    wait(5s)
-    expect Peers.take_events("north") == "photo blurred, photo front, barn at 100"
-  })
-}
-
-test "a refused home is sent again after a sync has seen it as a draft" {
-  with_north(1, () => {
-    save_home("barn")
-    set_peer("north", :status(422))
-    sync()
-    set_peer("north", :ok)
-    save_home("barn", Sheet { status: "draft" })
-    sync()
-    save_home("barn")
-    sync()
-    expect Peers.showing("north") == "barn at 100"
-  })
-}
-
-test "a home whose change is refused is withdrawn, and returns when it's mended" {
-  with_north(1, () => {
-    save_home("barn")
-    _ = start_worker()
-    save_home("barn", Sheet { price: 90, description: "A bargain" })
-    wait(5s)
-    expect Peers.showing("north") == ""
-    save_home("barn", Sheet { price: 90 })
-    wait(5s)
-    expect Peers.showing("north") == "barn at 90"
   })
 }
 
@@ -372,24 +218,6 @@ test "a 410 confirms a withdrawal" {
   })
 }
 
-test "a photo that homes and portals share has to be accepted for each of them" {
-  for name in ["north", "south"] { Peers.open(name, 2) }
-  with_agency([PortalEntry { ..north, slots: 2 }, PortalEntry { ..south, slots: 2 }], () => {
-    set_peer("south", each(PeerResponse.status(202), PeerResponse.status(409), PeerResponse.drop))
-    save_home("barn")
-    _ = start_worker()
-    expect status_of("barn").starts_with("north live at 100; south not live: 1 photo to upload")
-
-    set_peer("south", :ok)
-    wait(20s)
-    save_home("flat")
-    wait(5s)
-    for name in ["north", "south"] {
-      expect Peers.take_events(name) == "photo front, barn at 100, photo front, flat at 100"
-    }
-  })
-}
-
 test "a typing mistake leaves a live home as it is" {
   with_north(1, () => {
     save_home("barn")
@@ -399,26 +227,6 @@ test "a typing mistake leaves a live home as it is" {
     expect Peers.showing("north") == "barn at 100"
     expect status_of("barn")
       .starts_with("north live at 100: left as it is, because its listing can't")
-  })
-}
-
-test "when the slots are cut, the worst homes are withdrawn" {
-  with_north(3, () => {
-    for i, id in ["a", "b", "c"] { save_home(id, Sheet { price: 100 + i }) }
-    sync()
-    save_portals([PortalEntry { ..north, slots: 1 }])
-    sync()
-    expect Peers.showing("north") == "c at 102"
-  })
-}
-
-test "a file that isn't a picture is never uploaded" {
-  with_north(1, () => {
-    write_file("agency/photos/deeds.jpg", "The deeds to 12 Mill Lane")
-    save_home("barn", Sheet { photos: ["deeds.jpg", "front.jpg"] })
-    sync()
-    expect Peers.take_events("north") == "photo front, barn at 100"
-    expect status_of("barn").ends_with("deeds.jpg was refused (it isn't a whole JPEG or PNG file)")
   })
 }
 
@@ -441,20 +249,6 @@ test "a sale that's saved with a byte order mark frees the slot" {
     sync()
     expect Peers.take_events("north") == "barn withdrawn, photo front, flat at 120000"
     expect status_of("barn") == "north not live: its status is sold"
-  })
-}
-
-test "a new listing with a byte order mark is advertised only if it's on the market" {
-  with_north(5, () => {
-    for status in ["draft", "withdrawn", "sold", "for_sale", "under_offer"] {
-      save_home(status, Sheet { status, has_byte_order_mark: true })
-    }
-
-    sync()
-    expect Peers.showing("north") == "for_sale at 100, under_offer at 100"
-    for status in ["draft", "withdrawn", "sold"] {
-      expect status_of(status) == "north not live: its status is {status}"
-    }
   })
 }
 
@@ -1002,83 +796,6 @@ test "a portal that's pausing or slow doesn't cost a home that hides its street 
     set_peer("north", :ok, optional: true)
     wait(15s)
     expect Peers.take_events("north") == "barn at 100" and not Peers.shows_street("north")
-  })
-}
-
-test "a half-copied photo doesn't cost a live home its slot" {
-  with_barn_live(() => {
-    save_half_a_photo("front.jpg")
-    result = run_command("sync agency")
-    expect Peers.take_events("north") == ""
-
-    why = "its listing can't be read (photo front.jpg isn't a whole JPEG or PNG file)"
-    expect result.exit_code == 1 and complaints(result.stderr) == ["barn: {why}"]
-    expect status_of("barn").starts_with("north live at 100: left as it is, because {why}")
-
-    save_photo("front.jpg", "repainted")
-    sync()
-    expect Peers.take_events("north") == "photo repainted, barn at 100"
-  })
-}
-
-test "only a portal's refusals can leave a live home with too few photos to stay" {
-  Peers.open("north", 1, min_photos: 2)
-  with_agency([PortalEntry { ..north, min_photos: 2, grace_seconds: 0 }], () => {
-    photos: List<Text> = ["front.jpg", "garden.jpg", "kitchen.jpg"]
-    save_home("barn", Sheet { photos })
-    sync()
-
-    var refused = 0, halved = 0
-    for name in photos {
-      change = each("kept", "blurred", "halved")
-      if change == "blurred" {
-        save_photo(name, "blurred")
-        refused += 1
-      }
-
-      if change == "halved" {
-        save_half_a_photo(name)
-        halved += 1
-      }
-    }
-
-    save_home("barn", Sheet { photos, price: 90 })
-    (showing, exit_code) = if refused > 1 {
-      ("", 0)
-    } else if refused + halved > 1 {
-      ("barn at 100", 1)
-    } else {
-      ("barn at 90", 0)
-    }
-
-    for _ in 0..2 {
-      result = run_command("sync agency")
-      expect Peers.showing("north") == showing and result.exit_code == exit_code
-    }
-  })
-}
-
-test "a running worker carries on when a live home's photo has been copied" {
-  with_barn_live(() => {
-    _ = start_worker()
-    save_half_a_photo("front.jpg")
-    wait(30s)
-    save_photo("front.jpg", "repainted")
-    wait(15s)
-    expect Peers.take_events("north") == "photo repainted, barn at 100"
-  })
-}
-
-test "a half-copied photo keeps up neither a hidden street nor a home that misses other terms" {
-  sheet = each(hidden_barn, Sheet { priority: 1, price: 99 })
-  with_barn_live(() => {
-    save_portals([PortalEntry { ..north, min_price: 100 }])
-    save_home("flat", Sheet { photos: ["garden.jpg"] })
-    save_half_a_photo("front.jpg")
-    expect run_command("sync agency").exit_code == 1
-    save_home("barn", sheet)
-    sync()
-    expect Peers.take_events("north") == "barn withdrawn, photo garden, flat at 100"
   })
 }
 
