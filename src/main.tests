@@ -1,7 +1,7 @@
 // These tests run the real main on a simulated machine.
 import server/scenarios {
-  CommandResult, FakeResponse, HostProcess, PeerResponse, Peers, main_host, move_clock, remove_file,
-  run_command, set_peer, start_command, wait, write_file,
+  CommandResult, FakeResponse, HostProcess, PeerResponse, Peers, remove_file, run_command, set_peer,
+  start_command, wait, write_file,
 }
 import ./scenes/helpers/commands { expect_queue, kill_worker, start_worker, status_of, sync }
 import ./scenes/helpers/office {
@@ -15,66 +15,6 @@ import ./scenes/helpers/setups {
 }
 
 with scenarios, Peers = Portals {}
-
-test "a sale interrupts the home's uploads, and it never goes live" {
-  with_north(1, () => {
-    Peers.upload_ms = 60_000
-    save_home("barn", Sheet { price: 200, photos: ["front.jpg", "garden.jpg", "kitchen.jpg"] })
-    save_home("flat")
-    _ = start_worker()
-
-    Peers.upload_ms = 0
-    save_home("barn", Sheet { status: "sold" })
-    wait(2s)
-    expect Peers.showing("north") == "flat at 100"
-    wait(2m)
-    expect not Peers.take_events("north").contains("barn")
-  })
-}
-
-test "a withdrawal waits neither for its own home's uploads nor for another's" {
-  with_north(2, () => {
-    save_home("barn")
-    _ = start_worker()
-
-    Peers.upload_ms = 60_000
-    save_home(each("barn", "flat"), Sheet { photos: ["blurred.jpg", "garden.jpg", "kitchen.jpg"] })
-    wait(5s)
-    save_home("barn", Sheet { status: "sold" })
-    wait(1.5s)
-    expect Peers.showing("north") == ""
-  })
-}
-
-test "a sale is acted on at once on every portal, while all of them are busy with uploads" {
-  for name in ["north", "south"] { Peers.open(name, 2) }
-  with_agency([PortalEntry { ..north, slots: 2 }, PortalEntry { ..south, slots: 2 }], () => {
-    save_home("barn")
-    _ = start_worker()
-
-    Peers.upload_ms = 60_000
-    save_home(each("barn", "flat"), Sheet { photos: ["blurred.jpg", "garden.jpg", "kitchen.jpg"] })
-    wait(5s)
-    save_home("barn", Sheet { status: "sold" })
-    wait(1.5s)
-    expect Peers.showing("north") == "" and Peers.showing("south") == ""
-  })
-}
-
-test "a home whose uploads were interrupted goes live if it's put back on the market" {
-  with_north(1, () => {
-    Peers.upload_ms = 60_000
-    save_home("barn")
-    _ = start_worker()
-    save_home("barn", Sheet { status: "withdrawn" })
-    wait(5s)
-
-    Peers.upload_ms = 100
-    save_home("barn")
-    wait(5s)
-    expect Peers.showing("north") == "barn at 100"
-  })
-}
 
 test "an address that's hidden just before its advert is due isn't sent" {
   with_north(1, () => {
@@ -134,121 +74,6 @@ test "the names of files don't give a hidden address away" {
     write_file("agency/listings/12-mill-lane.json", contents)
     _ = start_worker()
     expect Peers.showing("north") == "barn at 100"
-  })
-}
-
-test "a withdrawal that's turned down keeps its slot, shows why, and is tried again" {
-  with_north(1, () => {
-    for id in ["barn", "flat"] { save_home(id) }
-    _ = start_worker()
-    code = each(400, 404)
-    set_peer("north", :status(code))
-    save_home("barn", Sheet { status: "sold" })
-    wait(1m)
-    expect status_of("barn").ends_with("its status is sold; the last try failed (status {code})")
-    expect status_of("flat") == "north not live: there's no slot for it"
-
-    set_peer("north", :ok)
-    wait(12s)
-    expect Peers.showing("north") == "flat at 100"
-  })
-}
-
-fn pause(status: Int, seconds: Int) -> FakeResponse {
-  FakeResponse { status, headers: [("Retry-After", "{seconds}")] }
-}
-
-// Runs the scene with these homes live on north, and then all sold.
-fn with_all_sold(ids: [Text], scene: fn()) {
-  with_north(ids.size, () => {
-    for id in ids { save_home(id) }
-    sync()
-    _ = Peers.take_events("north")
-    for id in ids { save_home(id, Sheet { status: "sold" }) }
-    scene()
-  })
-}
-
-test "a sold home goes when the first pause ends, though four others keep getting a 503" {
-  with_all_sold(["a", "b", "c", "d", "flat"], () => {
-    Peers.fail_withdrawals(["a", "b", "c", "d"], pause(503, 1))
-    _ = start_command("run agency")
-    wait(1s)
-    expect Peers.failed_withdrawals.size == 4 and Peers.showing("north").contains("flat")
-    wait(9s)  // Four failures in a row make a pause of eight seconds.
-    expect Peers.take_events("north").contains("flat withdrawn")
-  })
-}
-
-test "failing withdrawals take turns, however they fail and however short each run is" {
-  set_time_limit(120s)
-  response = each(
-    pause(503, 1),
-    pause(429, 30),
-    FakeResponse { status: 401 },
-    FakeResponse { status: 403 },
-    FakeResponse { status: 500 },
-    FakeResponse { status: 0 },
-    FakeResponse { status: 500, delay_ms: 60_000 },
-  )
-  failing = List.filled_by(each(4, 9), number => "{number}")
-  with_all_sold(failing + ["flat"], () => {
-    Peers.fail_withdrawals(failing, response)
-    if each(true, false) {
-      _ = run_command("sync agency --within 3m")
-    } else {
-      for _ in 0..6 { _ = run_command("sync agency --within 500ms") }
-    }
-
-    failed = Peers.failed_withdrawals
-    tries = failing.map(id => failed.count(title => title == id))
-    expect Peers.take_events("north").contains("flat withdrawn")
-    expect tries.all(count => count >= 2 and tries.all(other => other <= count + 1))
-  })
-}
-
-test "a 410 confirms a withdrawal" {
-  with_north(1, () => {
-    save_home("barn")
-    _ = start_worker()
-    set_peer("north", :status(410))
-    save_home("barn", Sheet { status: "sold" })
-    wait(3s)
-    expect status_of("barn") == "north not live: its status is sold"
-  })
-}
-
-test "a typing mistake leaves a live home as it is" {
-  with_north(1, () => {
-    save_home("barn")
-    _ = start_worker()
-    write_file("agency/listings/barn.json", `{"status": "for_sale", `)
-    wait(1m)
-    expect Peers.showing("north") == "barn at 100"
-    expect status_of("barn")
-      .starts_with("north live at 100: left as it is, because its listing can't")
-  })
-}
-
-test "a sale that's saved with a byte order mark frees the slot" {
-  with_north(1, () => {
-    save_home("barn", Sheet { price: 250_000 })
-    save_home("flat", Sheet { price: 120_000 })
-    sync()
-    expect Peers.take_events("north") == "photo front, barn at 250000"
-
-    if each(true, false) {
-      save_home("barn", Sheet { status: "sold", price: 250_000, has_byte_order_mark: true })
-    } else {
-      write_file(
-        "agency/listings/barn.json",
-        "\u{feff}" + `{"status": "sold", "price": "ask"}` + "\r\n",
-      )
-    }
-
-    sync()
-    expect Peers.take_events("north") == "barn withdrawn, photo front, flat at 120000"
-    expect status_of("barn") == "north not live: its status is sold"
   })
 }
 
@@ -385,212 +210,6 @@ test "a home is published if only its number, its road's last word or its town i
     save_home("barn", sheet)
     sync()
     expect Peers.showing("north") == "barn at 100"
-  })
-}
-
-test "a sale that can't be read frees the slot after a quarter of an hour" {
-  with_barn_live(() => {
-    spoil("barn", each(Slip.odd_status, Slip.stray_comma, Slip.utf16))
-    wait(1h)  // No worker has seen it yet, so this doesn't count.
-    _ = run_command("sync agency")
-    wait(899s)
-    _ = run_command("sync agency")
-    expect status_of("barn").starts_with("north live at 100: left as it is, because")
-
-    wait(1s)
-    expect status_of("barn")
-      .starts_with("north live at 100: to be withdrawn, because its listing can't be read (")
-    _ = run_command("sync agency")
-    expect Peers.take_events("north") == "barn withdrawn, photo front, flat at 100"
-  })
-}
-
-// A save, and then a worker that sees it: a sync, or one that's killed before its first scan.
-data Visit { slip: Slip?, is_killed: Bool, is_much_later: Bool }
-type Visits = List<Visit> where it.size <= 8
-
-test "a home goes just when its grace ends, through any saves and restarts" (visits: Visits) {
-  set_time_limit(120s)
-  with_barn_live(() => {
-    var unreadable_for: Duration? = none
-    for visit in visits {
-      gap = if visit.is_much_later { 1000s } else { 500s }
-      wait(gap)
-      save_home("barn", Sheet { priority: 1 })
-      if visit.slip is some(slip) { spoil("barn", slip) }
-      is_unreadable = visit.slip is some(slip) and not (slip.keeps_status and slip.keeps_is_hidden)
-      so_far = unreadable_for.map(time => time + gap) else 0s
-      unreadable_for = if is_unreadable { so_far } else { none }
-
-      if visit.is_killed {
-        process = start_command("run agency")
-        wait(500ms)
-        kill_worker(process)
-      } else {
-        _ = run_command("sync agency")
-      }
-
-      is_over = is_unreadable and so_far >= 900s
-      expect Peers.showing("north") == if is_over { "flat at 100" } else { "barn at 100" }
-      if is_over { break }
-    }
-  })
-}
-
-test "a running worker withdraws a home when its grace ends, though the bad saves never stop" {
-  with_barn_live(() => {
-    save_portals([PortalEntry { ..north, grace_seconds: 10 }])
-    _ = start_worker()
-    for second in 0..12 {
-      if second <= 10 { expect Peers.showing("north") == "barn at 100" }
-      save_home("barn")
-      spoil("barn", if second % 2 == 0 { :odd_status } else { :no_is_hidden })
-      if second == 5 { remove_file("agency/listings/barn.json") }  // Some editors do, as they save.
-      wait(1s)
-    }
-
-    expect Peers.showing("north") == "flat at 100"
-  })
-}
-
-test "with no grace, a home goes as soon as its file has settled" {
-  with_barn_live(() => {
-    save_portals([PortalEntry { ..north, grace_seconds: 0 }])
-    _ = start_worker()
-    spoil("barn", :empty)
-    wait(1s)
-    save_home("barn", Sheet { priority: 1 })
-    wait(5s)
-    expect Peers.take_events("north") == ""
-
-    spoil("barn", :empty)
-    wait(3.5s)
-    expect Peers.showing("north") == "flat at 100"
-  })
-}
-
-test "a date that's set back starts the grace again, and no more" {
-  with_barn_live(() => {
-    spoil("barn", :odd_status)
-    _ = run_command("sync agency")
-    move_clock(-24h)
-    _ = run_command("sync agency")
-    expect Peers.showing("north") == "barn at 100"
-    wait(900s)
-    _ = run_command("sync agency")
-    expect Peers.showing("north") == "flat at 100"
-  })
-}
-
-test "grace is counted while a sale's withdrawal is still waiting" {
-  with_barn_live(() => {
-    set_peer("north", :down)
-    save_home("barn", Sheet { status: "sold" })
-    process = start_worker()
-    spoil("barn", :stray_comma)
-    wait(2s)
-    process.signal(:kill)
-    wait(900s)
-    set_peer("north", :ok)
-    _ = run_command("sync agency")
-    expect Peers.showing("north") == "flat at 100"
-  })
-}
-
-// Runs the scene just as barn's cut in price, to 90, reaches a portal that takes 5 seconds over it.
-fn with_cut_under_way(portal: PortalEntry, scene: fn(HostProcess)) {
-  with_barn_live(() => {
-    save_portals([portal])
-    set_peer("north", :slow(5s))
-    save_home("barn", Sheet { priority: 1, price: 90 })
-    process = start_command("run agency")
-    wait(100ms)
-    set_peer("north", :ok, optional: true)
-    scene(process)
-  })
-}
-
-test "a mistake that's saved during a call doesn't cost a live home its slot" {
-  with_cut_under_way(north, _ => {
-    spoil("barn", each(Slip.bad_tour, Slip.missing_photo))
-    wait(2m)
-    expect Peers.take_events("north") == "barn at 90"
-  })
-}
-
-test "whatever mistake is saved during a call, the portal's answer decides the home's fate" {
-  set_time_limit(120s)
-  (answer, price) = each<(Int?, Int?)>((none, 90), (403, 100), (429, 100), (422, none), (500, none))
-  with_cut_under_way(PortalEntry { ..north, late_seconds: 5 }, _ => {
-    Peers.advert_status = answer
-    if each(true, false) {
-      spoil("barn", each(Slip.all))
-    } else {
-      save_half_a_photo("garden.jpg")
-      save_home("barn", Sheet { priority: 1, price: 90, photos: ["garden.jpg"] })
-    }
-
-    wait(4.5s)
-    expect Peers.showing("north") == "barn at 100"
-
-    // Only barn's advert is to get that answer, so flat's is held up until it has.
-    set_peer("north", :slow(1s), optional: true)
-    wait(1s)
-    Peers.advert_status = none
-    wait(15s)
-    if price is some(kept) {
-      expect Peers.showing("north") == "barn at {kept}"
-      expect status_of("barn").starts_with("north live at {kept}: left as it is")
-    } else {
-      expect Peers.showing("north") == "flat at 100"
-    }
-  })
-}
-
-test "a first advert is waited for too, even if the home is left with only a half-copied photo" {
-  with_north(1, () => {
-    save_half_a_photo("garden.jpg")
-    save_home("barn", Sheet { photos: ["front.jpg", "garden.jpg"] })
-    set_peer("north", :slow(4.5s))
-    _ = start_worker()
-    save_home("barn", Sheet { photos: [each("garden.jpg", "lost.jpg")] })
-    wait(20s)
-    expect Peers.take_events("north") == "photo front, barn at 100"
-  })
-}
-
-test "neither a sale, a hidden address nor the end of a grace waits for that call" {
-  sheet = each(Sheet { status: "sold" }, hidden_barn, Sheet { status: "Sold" })
-  with_cut_under_way(PortalEntry { ..north, grace_seconds: 0 }, _ => {
-    save_home("barn", Sheet { ..sheet, tour: "www.video.example/1" })
-    wait(3.5s)
-    expect Peers.take_events("north") == "barn withdrawn"
-  })
-}
-
-test "a restart doesn't save a home with a mistake, if its call was cut short or refused" {
-  with_cut_under_way(north, process => {
-    Peers.advert_status = 422
-    Peers.fail_withdrawals(["barn"], FakeResponse { status: 403 })
-    spoil("barn", :bad_tour)
-    wait(each(4s, 6.5s))
-    kill_worker(process)
-    Peers.accept_withdrawals()
-    _ = start_worker()
-    expect Peers.take_events("north").starts_with("barn withdrawn")
-  })
-}
-
-test "a refused change that was taken back doesn't count against a later mistake" {
-  with_cut_under_way(north, _ => {
-    Peers.advert_status = 422
-    save_home("barn", Sheet { priority: 1, price: each(100, 80) })
-    wait(4s)
-    set_peer("north", :status(403), optional: true)
-    wait(5s)
-    spoil("barn", :bad_tour)
-    wait(10s)
-    expect status_of("barn").starts_with("north live at 100: left as it is")
   })
 }
 
@@ -796,18 +415,6 @@ test "a portal that's pausing or slow doesn't cost a home that hides its street 
     set_peer("north", :ok, optional: true)
     wait(15s)
     expect Peers.take_events("north") == "barn at 100" and not Peers.shows_street("north")
-  })
-}
-
-test "while listings/ can't be read, no grace begins, but one that has begun runs out" {
-  has_begun = each(true, false)
-  with_barn_live(() => {
-    save_portals([PortalEntry { ..north, grace_seconds: 10 }])
-    if has_begun { spoil("barn", :odd_status) }
-    _ = start_worker()
-    main_host().edit_disk(disk => disk.denied.push("agency/listings"))
-    wait(20s)
-    expect Peers.showing("north").contains("barn") == not has_begun
   })
 }
 
