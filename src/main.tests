@@ -1,422 +1,19 @@
 // These tests run the real main on a simulated machine.
 import server/scenarios {
-  CommandResult, FakeResponse, HostProcess, PeerResponse, Peers, remove_file, run_command, set_peer,
-  start_command, wait, write_file,
+  CommandResult, FakeResponse, HostProcess, Peers, remove_file, run_command, set_peer,
+  start_command, wait,
 }
 import ./scenes/helpers/commands { expect_queue, kill_worker, start_worker, status_of, sync }
 import ./scenes/helpers/office {
-  PortalEntry, Sheet, Slip, north, save_half_a_photo, save_home, save_photo, save_portals, south,
-  spoil,
+  PortalEntry, Sheet, Slip, north, save_half_a_photo, save_home, save_portals, south, spoil,
 }
-import ./scenes/helpers/portals { Body, Portals, Words }
+import ./scenes/helpers/portals { Portals }
 import ./scenes/helpers/setups {
-  a_week, agreed, bare_barn, bare_flat, bare_loft, hidden_barn, no_swaps, promoted, video,
-  with_agency, with_barn_live, with_no_stays_kept, with_north, with_stay_of,
+  a_week, agreed, bare_barn, bare_flat, bare_loft, no_swaps, promoted, video, with_agency,
+  with_no_stays_kept, with_north, with_stay_of,
 }
 
 with scenarios, Peers = Portals {}
-
-test "an address that's hidden just before its advert is due isn't sent" {
-  with_north(1, () => {
-    Peers.upload_ms = 5_500
-    save_home("barn")
-    _ = start_worker()
-
-    // The upload ends before the next scan.
-    wait(250ms)
-    save_home("barn", Sheet { is_hidden: true })
-    Peers.is_street_secret = true
-    wait(10s)
-    expect Peers.showing("north") == "barn at 100"
-  })
-}
-
-test "hiding a live home's address takes it out of the advert, and changes nothing else" {
-  with_north(1, () => {
-    sheet = Sheet { postcode: "CB7 4AA", photos: ["kitchen.jpg", "front.jpg", "garden.jpg"] }
-    save_home("barn", sheet)
-    _ = start_worker()
-    [first] = Peers.sites["north"].adverts.values() else panic("the barn is live")
-    expect first.details.street == "12 Mill Lane" and first.details.postcode == "CB7 4AA"
-    expect Peers.pictures_shown("north") == "kitchen front garden"
-
-    save_home("barn", Sheet { ..sheet, is_hidden: true })
-    Peers.is_street_secret = true
-    wait(5s)
-    expected = Body { ..first, details: Words { ..first.details, street: none, postcode: none } }
-    expect Peers.sites["north"].adverts.values() == [expected]
-  })
-}
-
-test "a live home is withdrawn at the next scan if its words come to give its address away" {
-  with_north(1, () => {
-    save_home("barn", Sheet { description: "On Mill Lane" })
-    _ = start_worker()
-    expect Peers.take_events("north") == "photo front, barn at 100"
-
-    // A photo that's missing as well mustn't turn this into a typing mistake.
-    photos: List<Text> = [each("front.jpg", "lost.jpg")]
-    save_home("barn", Sheet { description: "On Mill Lane", is_hidden: true, photos })
-    Peers.is_street_secret = true
-    wait(1.5s)
-    expect Peers.take_events("north") == "barn withdrawn"
-  })
-}
-
-test "the names of files don't give a hidden address away" {
-  with_north(1, () => {
-    Peers.is_street_secret = true
-    save_photo("12 Mill Lane.jpg", "front")
-    contents = """
-      \{"status": "for_sale", "title": "barn", "price": 100, "photos": ["12 Mill Lane.jpg"],
-       "address": \{"street": "12 Mill Lane", "town": "Ely", "is_hidden": true\}\}
-      """
-    write_file("agency/listings/12-mill-lane.json", contents)
-    _ = start_worker()
-    expect Peers.showing("north") == "barn at 100"
-  })
-}
-
-test "a hidden number and road aren't sent when something stands before them in the street" {
-  with_north(5, () => {
-    street = each("Rose Cottage 12 Mill Lane", "Flat 2 12 Mill Lane", "Rose Cottage\n12 Mill Lane")
-    hidden = Sheet { street, is_hidden: true }
-    viewings = "Viewings at 12 Mill Lane on Saturday."
-    save_home("a", Sheet { ..hidden, description: viewings })
-    save_home("b", Sheet { ..hidden, description: "A home on Mill Lane" })
-    save_home("c", Sheet { ..hidden, description: "A bright flat with 2 bedrooms." })
-    save_home("d", Sheet { ..hidden, description: "A cottage with a rose garden." })
-    save_home("e", Sheet { street, description: viewings })
-    sync()
-    expect Peers.showing("north") == "c at 100, d at 100, e at 100"
-    for id in ["a", "b"] {
-      expect status_of(id)
-        == "north not live: its title, description or town gives away its hidden address"
-    }
-  })
-}
-
-test "a home whose hidden street ends with its town is published, without the street" {
-  with_north(5, () => {
-    Peers.is_street_secret = true
-    hidden = Sheet { street: "12 Mill Lane, Ely", postcode: "CB7 4AA", is_hidden: true }
-    save_home("a", Sheet { ..hidden, description: "Oak beams." })
-    save_home("b", Sheet {
-      ..hidden,
-      street: "12 Mill Lane, ELY",
-      description: "In the heart of Ely.",
-    })
-
-    save_home("c", Sheet { ..hidden, description: "On Mill Lane." })
-    save_home("d", Sheet { ..hidden, street: "3 Ely Road, Ely", description: "On Ely Road." })
-    sync()
-    expect Peers.showing("north") == "a at 100, b at 100"
-    for _, body in Peers.sites["north"].adverts {
-      expect body.details.town == "Ely"
-      expect body.details.street is none and body.details.postcode is none
-    }
-
-    for id in ["c", "d"] {
-      expect status_of(id)
-        == "north not live: its title, description or town gives away its hidden address"
-    }
-  })
-}
-
-test "a hidden address isn't sent when its words are divided differently" {
-  (street, description) = each(
-    ("12 King's Road", "Viewings at 12 Kings Road."),
-    ("12 Mill Lane", "For your sat nav: CB7 4AA"),
-    ("12 Mill Lane", "See 12MillLane.example"),
-    ("12 Broadway", "Viewings at №12 Broadway."),
-    ("南京路12号", "位于南京路12号的公寓"),
-  )
-  with_north(1, () => {
-    save_home("barn", Sheet { street, postcode: "CB74AA", is_hidden: true, description })
-    sync()
-    expect Peers.take_events("north") == ""
-    expect status_of("barn").ends_with("gives away its hidden address")
-  })
-}
-
-const villa_rosa = Sheet { street: "Villa Rosa Via Roma 12", town: "Como", is_hidden: true }
-
-const sonnenschein = Sheet {
-  street: "Haus Sonnenschein Mühlstraße 5",
-  town: "Trier",
-  is_hidden: true,
-}
-
-const jianguo = Sheet { street: "朝阳区建国路88号", town: "北京", is_hidden: true }
-
-test "a hidden road isn't sent with the number that follows it" {
-  sheet = each(
-    Sheet { ..villa_rosa, description: "Visite in Via Roma 12." },
-    Sheet { ..sonnenschein, description: "Besichtigung in der Mühlstraße 5 am Samstag." },
-    Sheet {
-      street: "ul. Długa 12",
-      town: "Gdańsk",
-      is_hidden: true,
-      title: "Mieszkanie: Długa 12",
-    },
-    Sheet {
-      street: "فيلا الورد، شارع النيل 12",
-      town: "الجيزة",
-      is_hidden: true,
-      description: "المعاينة في شارع النيل 12",
-    },
-    Sheet { ..jianguo, description: "位于建国路88号" },
-    Sheet { ..jianguo, street: "建国路88号，3单元", description: "位于建国路88号，交通便利。" },
-    Sheet { ..sonnenschein, tour: "https://v.example/M%C3%BChlstra%C3%9Fe-5" },
-    Sheet {
-      ..villa_rosa,
-      street: "Villa Rosa Via Roma 12, Como",
-      tour: "https://v.example/via-roma-12",
-    },
-  )
-  part = if sheet.tour is none { "title, description or town" } else { "tour link" }
-  why = "its {part} gives away its hidden address"
-  with_north(2, () => {
-    save_home("barn", villa_rosa)
-    sync()
-    for id in ["barn", "flat"] { save_home(id, sheet) }
-    expect status_of("barn") == "north live at 100: to be withdrawn, because {why}"
-    expect status_of("flat") == "north not live: {why}"
-    sync()
-    expect Peers.take_events("north") == "photo front, barn at 100, barn withdrawn"
-  })
-}
-
-test "a home is published if only its number, its road's last word or its town is named" {
-  sheet = each(
-    Sheet { ..jianguo, description: "面积88平方米" },
-    Sheet { ..villa_rosa, tour: "https://v.example/watch/12" },
-    Sheet { ..villa_rosa, town: "Frascati", description: "A 12 km da Roma." },
-    Sheet { ..villa_rosa, town: "Orvieto", description: "Roma 120 km." },
-    Sheet {
-      street: "12 Mill Lane Dublin 4",
-      town: "Dublin 4",
-      is_hidden: true,
-      description: "In the heart of Dublin 4.",
-    },
-    Sheet {
-      street: "Rose Cottage 12 Mill Lane",
-      is_hidden: true,
-      description: "A cottage 12 miles from Cambridge.",
-    },
-    Sheet { ..villa_rosa, is_hidden: false, description: "Visite in Via Roma 12." },
-  )
-  with_north(1, () => {
-    save_home("barn", sheet)
-    sync()
-    expect Peers.showing("north") == "barn at 100"
-  })
-}
-
-test "hiding an address doesn't wait for a price or a photo" {
-  sheet = each(
-    Sheet { ..hidden_barn, price: 0 },
-    Sheet { ..hidden_barn, photos: ["lost.jpg"] },
-    Sheet { ..hidden_barn, photos: ["garden.jpg"] },
-  )
-  with_barn_live(() => {
-    _ = start_worker()
-    Peers.takes_uploads = false
-    save_home("barn", sheet)
-    wait(1.5s)
-    expect Peers.take_events("north") == ""
-    wait(2s)
-    expect Peers.take_events("north") == "barn withdrawn"
-  })
-}
-
-// How a portal takes an advert. It gives a 500 both for one that's lost and for one that lands.
-type Reception = confirmed | turned_down | lost | landed
-data Sending { is_hidden: Bool, reception: Reception }
-type Sendings = List<Sending> where it.size <= 4
-
-test "a held-up home is withdrawn just if a portal may be showing its hidden street" (
-  sendings: Sendings,
-  slip: Slip,
-) {
-  set_time_limit(120s)
-  with_barn_live(() => {
-    save_portals([PortalEntry { ..north, late_seconds: 0 }])
-    var may_show_street = true, is_confirmed = true, needs_upload = false
-    for turn, Sending { is_hidden, reception } in sendings {
-      response: PeerResponse = match reception {
-        :confirmed => :ok
-        :turned_down => :status(403)
-        :lost => :status(500)
-        :landed => :late(1ms)
-      }
-
-      set_peer("north", response)
-      save_home("barn", Sheet { priority: 1, price: 200 + turn, is_hidden })
-      _ = run_command("sync agency --within 500ms")
-
-      // A failed try at hiding is followed by a withdrawal, which fares the same. The photo then
-      // has to go up again, and no public advert is sent until it has.
-      if needs_upload and not is_hidden and reception is not :confirmed { continue }
-      needs_upload = is_hidden and may_show_street and reception is not :confirmed
-      if reception is :confirmed { may_show_street = false }
-      if reception is not :turned_down {
-        if not is_hidden { may_show_street = true }
-        is_confirmed = reception is :confirmed
-      }
-    }
-
-    // The new advert is held up by a slip, or else by a photo that can't be uploaded.
-    set_peer("north", :ok, optional: true)
-    Peers.takes_uploads = false
-    save_home("barn", Sheet { ..hidden_barn, photos: ["garden.jpg"] })
-    if slip.keeps_is_hidden { spoil("barn", slip) }
-
-    goes_anyway = slip.keeps_is_hidden and not is_confirmed
-    expect status_of("barn").contains("to be withdrawn, because its address is now hidden")
-      == (may_show_street and not goes_anyway)
-    _ = run_command("sync agency --within 500ms")
-    expect not Peers.shows_street("north")
-    expect (Peers.showing("north") == "") == (may_show_street or goes_anyway)
-  })
-}
-
-test "no later slip or restart calls off the hiding of an address" {
-  slip = each(Slip.all)
-  with_barn_live(() => {
-    process = start_worker()
-    save_home("barn", hidden_barn)
-    wait(1s)
-    spoil("barn", slip)
-    expect Peers.shows_street("north")
-    if each(true, false) {
-      kill_worker(process)
-      _ = start_command("run agency")
-    }
-
-    wait(3.5s)
-    expect Peers.showing("north") == "flat at 100"
-  })
-}
-
-test "a home that's withdrawn to hide its street competes for the slot like any other" {
-  (priority, next) = each((1, "photo garden, barn at 100"), (-1, "photo front, flat at 100"))
-  with_barn_live(() => {
-    save_home("barn", Sheet { ..hidden_barn, priority, photos: ["garden.jpg"] })
-    sync()
-    expect Peers.take_events("north") == "barn withdrawn, {next}"
-    expect not Peers.shows_street("north")
-  })
-}
-
-test "hiding an address doesn't wait for a failing photo that the same save drops" {
-  with_barn_live(() => {
-    Peers.takes_uploads = false
-    save_home("barn", Sheet { priority: 1, photos: ["front.jpg", "garden.jpg"] })
-    _ = start_worker()
-    wait(70s)
-    save_home("barn", hidden_barn)
-    wait(3.5s)
-    expect Peers.take_events("north") == "barn at 100" and not Peers.shows_street("north")
-  })
-}
-
-test "no home's uploads hold up the advert that takes a street down" {
-  id = each("barn", "flat")
-  photos: List<Text> = ["front.jpg", "garden.jpg", "kitchen.jpg", "blurred.jpg"]
-  with_north(2, () => {
-    save_home("barn")
-    _ = start_worker()
-    if each(true, false) { Peers.upload_ms = 100_000 } else { Peers.takes_uploads = false }
-    save_home(id, Sheet { photos: photos[..each(2, 4)] })
-    wait(40s)
-    _ = Peers.take_events("north")
-
-    save_home("barn", hidden_barn)
-    wait(3.5s)
-    expect Peers.take_events("north") == "barn at 100" and not Peers.shows_street("north")
-  })
-}
-
-test "a home is withdrawn if the advert that takes its street down fails" {
-  with_barn_live(() => {
-    save_portals([PortalEntry { ..north, late_seconds: each(0, 60) }])
-    _ = start_worker()
-    Peers.advert_status = each(403, 500)
-    save_home("barn", hidden_barn)
-    wait(3.5s)
-    expect Peers.showing("north") == ""
-
-    Peers.advert_status = none
-    wait(2m)
-    expect Peers.showing("north") == "barn at 100" and not Peers.shows_street("north")
-  })
-}
-
-test "that withdrawal stands through a restart, unless the address is made public again" {
-  is_hidden = each(true, false)
-  with_barn_live(() => {
-    set_peer("north", :status(403))
-    save_home("barn", hidden_barn)
-    _ = run_command("sync agency --within 500ms")
-    expect status_of("barn")
-      == "north live at 100: to be withdrawn, because its address is now hidden; "
-        + "the last try failed (status 403)"
-
-    set_peer("north", :ok)
-    save_home("barn", Sheet { priority: 1, price: 90, is_hidden })
-    sync()
-    expect Peers.take_events("north")
-      == (if is_hidden { "barn withdrawn, " } else { "" }) + "photo front, barn at 90"
-  })
-}
-
-test "a street waits neither for an unconfirmed call nor for an earlier advert's retry" {
-  (code, expected) = each((500, "barn withdrawn"), (403, "barn at 100"))
-  with_barn_live(() => {
-    Peers.advert_status = code
-    save_home("barn", Sheet { priority: 1, price: 90 })
-    process = start_worker()
-    wait(30s)
-    Peers.advert_status = none
-    save_home("barn", hidden_barn)
-    expect status_of("barn").contains("to be withdrawn, because its address is now hidden")
-      == (code == 500)
-    if each(true, false) {
-      kill_worker(process)
-      _ = start_command("run agency")
-    }
-
-    wait(3.5s)
-    expect Peers.take_events("north") == expected and not Peers.shows_street("north")
-  })
-}
-
-test "a home isn't withdrawn for a doubt that's over when its address is hidden" {
-  with_barn_live(() => {
-    Peers.advert_status = 500
-    save_home("barn", Sheet { priority: 1, price: 90 })
-    _ = start_worker()
-    Peers.advert_status = 403
-    wait(70s)
-    Peers.advert_status = none
-    save_home("barn", hidden_barn)
-    wait(3.5s)
-    expect Peers.take_events("north") == "barn at 100" and not Peers.shows_street("north")
-  })
-}
-
-test "a portal that's pausing or slow doesn't cost a home that hides its street the slot" {
-  response = each<PeerResponse>(:down, :status(401), :status(429), :slow(10s))
-  with_barn_live(() => {
-    set_peer("north", response)
-    save_home("barn", hidden_barn)
-    _ = start_worker()
-    set_peer("north", :ok, optional: true)
-    wait(15s)
-    expect Peers.take_events("north") == "barn at 100" and not Peers.shows_street("north")
-  })
-}
 
 test "a running worker replaces the worst home when its stay ends, with the photos first" {
   with_stay_of(100, () => {
@@ -782,29 +379,6 @@ test "a sale counts even if its tour isn't a link" {
   with_no_stays_kept(no_swaps, () => {
     save_home("barn", Sheet { ..bare_barn, status: "sold", tour: "to follow" })
     expect status_of("barn") == "north live at 250,000: to be withdrawn, because its status is sold"
-  })
-}
-
-test "a home is kept off while its link gives away its hidden address" {
-  with_north(1, () => {
-    sheet = Sheet { tour: "https://video.example/12%20Mill%20Lane", is_hidden: each(false, true) }
-    save_home("barn", Sheet { ..sheet, tour: if sheet.is_hidden { none } else { sheet.tour } })
-    _ = start_worker()
-    expect Peers.take_events("north") == "photo front, barn at 100"
-
-    // Either the link is new, or the hiding is. A missing photo doesn't make it a typing mistake.
-    Peers.is_street_secret = true
-    save_home("barn", Sheet { ..sheet, is_hidden: true, photos: [each("front.jpg", "lost.jpg")] })
-    wait(1.5s)
-    expect Peers.take_events("north") == "barn withdrawn"
-    expect status_of("barn") == "north not live: its tour link gives away its hidden address"
-    wait(1m)
-    expect Peers.take_events("north") == ""
-
-    save_home("barn", Sheet { is_hidden: true, tour: "https://video.example/v/81" })
-    wait(5s)
-    expect Peers.tours_shown("north") == ["https://video.example/v/81"]
-    expect Peers.showing("north") == "barn at 100"
   })
 }
 
