@@ -3,13 +3,15 @@ import server/scenarios { Peers, read_file, run_command, write_file }
 import ./helpers/commands { sync }
 import ./helpers/office { PortalEntry, north, save_home, save_portals, south }
 import ./helpers/portals { Portals }
-import ./helpers/setups { with_agency, with_north }
+import ./helpers/setups {
+  bare_barn, bare_mill, save_barn_and_mill_as_live, with_agency, with_north,
+}
 
 with scenarios, Peers = Portals {}
 
 fn expect_portals_refused(complaint: Str) {
-  result = run_command(each("status agency", "queue agency north"))
-  expect result.exit_code == 2 and result.stderr.contains(complaint)
+  result = run_command(each("status agency", "queue agency north", "sync agency"))
+  expect result.exit_code == 2 and result.stdout == "" and result.stderr.contains(complaint)
 }
 
 test "a mistake in portals.json is refused" {
@@ -57,5 +59,15 @@ test "a portal can't be dropped until it's been emptied" {
     expect Peers.showing("north") == ""
     save_portals([])
     sync()
+  })
+}
+
+test "sync exits with 3 if a portal that holds homes has been replaced by another" {
+  with_agency([PortalEntry { ..south, slots: 2, min_photos: 0 }], () => {
+    save_barn_and_mill_as_live()
+    save_home("barn", bare_barn)
+    save_home("mill", bare_mill)
+    result = run_command("sync agency")
+    expect result.exit_code == 3 and result.stdout == "" and result.stderr.contains("north")
   })
 }

@@ -3,7 +3,9 @@ import server/scenarios { CommandResult, Peers, read_file, run_command, wait }
 import ./helpers/commands { expect_queue, start_worker }
 import ./helpers/office { PortalEntry, Sheet, north, save_home, save_portals, south, spoil }
 import ./helpers/portals { Portals }
-import ./helpers/setups { a_week, bare_flat, no_swaps, with_no_stays_kept, with_stay_of }
+import ./helpers/setups {
+  a_week, bare, bare_flat, no_swaps, with_agency, with_no_stays_kept, with_stay_of,
+}
 
 with scenarios, Peers = Portals {}
 
@@ -21,6 +23,27 @@ test "the queue says who takes a free slot, who replaces whom and who waits" {
     record = read_file("agency/state/north.json")
     expect_queue(expected)
     expect read_file("agency/state/north.json") == record
+  })
+}
+
+test "the queue ranks homes by priority, then status, then price, then name" {
+  with_agency([PortalEntry { ..north, slots: 2, min_photos: 0 }], () => {
+    for id in ["a", "a-2", "B"] { save_home(id, Sheet { ..bare, price: 200_000 }) }
+    save_home("dear", Sheet { ..bare, price: 200_001 })
+    save_home("agreed", Sheet { ..bare, status: "under_offer", price: 900_000 })
+    save_home("promoted", Sheet { ..bare, status: "under_offer", price: 1, priority: 1 })
+    save_home("lowest", Sheet { ..bare, price: 999_000, priority: -1 })
+    expected = """
+      1. promoted: takes a free slot
+      2. dear: takes a free slot
+      3. B: waits
+      4. a: waits
+      5. a-2: waits
+      6. agreed: waits
+      7. lowest: waits
+
+      """
+    expect_queue(expected)
   })
 }
 

@@ -4,8 +4,9 @@ import ./helpers/commands { start_worker, status_of }
 import ./helpers/office { PortalEntry, Sheet, north, save_home, save_portals, south }
 import ./helpers/portals { Portals }
 import ./helpers/setups {
-  a_week, bare_flat, bare_loft, hidden_barn, old_barn, usual_grace, with_agency, with_barn_live,
-  with_no_stays_kept, with_north, with_old_record,
+  a_week, bare, bare_barn, bare_flat, bare_loft, bare_mill, hidden_barn, old_barn,
+  save_barn_and_mill_as_live, usual_grace, with_agency, with_barn_live, with_no_stays_kept,
+  with_north, with_old_record,
 }
 
 with scenarios, Peers = Portals {}
@@ -65,6 +66,108 @@ test "the status names the requirement that a home misses" {
   with_agency([portal], () => {
     save_home("barn", sheet)
     expect status_of("barn") == "north not live: the portal {expected}"
+  })
+}
+
+test "the status takes a home that just meets a portal's terms, and none that just misses one" {
+  strict = PortalEntry {
+    ..north,
+    slots: 5,
+    min_photos: 0,
+    min_price: 100_000,
+    max_description: 4,
+    needs_street: true,
+    takes_under_offer: false,
+  }
+
+  with_agency([strict], () => {
+    fitting = Sheet { ..bare, price: 100_000 }
+    save_home("a", Sheet { ..fitting, description: "Café" })
+    save_home("b", Sheet { ..fitting, price: 99_999 })
+    save_home("c", Sheet { ..fitting, description: "Cafés" })
+    save_home("d", Sheet { ..fitting, is_hidden: true })
+    save_home("e", Sheet { ..fitting, status: "under_offer" })
+    expected = """
+      north: 0 of 5 slots taken
+
+      a  north  not live: to be published at 100,000
+      b  north  not live: the portal needs a price of at least 100,000
+      c  north  not live: the portal allows at most 4 characters of description
+      d  north  not live: the portal needs the street address
+      e  north  not live: the portal takes no homes that are under offer
+
+      """
+    expect run_command("status agency") == CommandResult { stdout: expected }
+  })
+}
+
+test "the status says which home goes when the slots have been lowered" {
+  portals = [
+    PortalEntry { ..north, slots: 1, min_photos: 0 },
+    PortalEntry { ..south, slots: 3, min_photos: 2 },
+  ]
+  with_agency(portals, () => {
+    save_barn_and_mill_as_live()
+    save_home("barn", bare_barn)
+    save_home("mill", bare_mill)
+    expected = """
+      north: 2 of 1 slots taken
+      south: 0 of 3 slots taken
+
+      barn  north  live at 250,000: to be withdrawn, because there's no slot for it
+      barn  south  not live: the portal needs at least 2 usable photos
+      mill  north  live at 180,000
+      mill  south  not live: the portal needs at least 2 usable photos
+
+      """
+    expect run_command("status agency") == CommandResult { stdout: expected }
+  })
+}
+
+test "the status counts the slots of an unconfirmed advert, and of a home whose file is gone" {
+  with_agency([PortalEntry { ..north, slots: 2, min_photos: 0 }], () => {
+    write_file(
+      "agency/state/north.json",
+      `{"ledger":{"stet_version":2,"slots":{`
+        + `"mill":{"shown":{"version":"9a31e763c5fe941b0685eabf","price":180000},`
+        + `"open_calls":1,"was_hidden":false,"may_show_street":true},`
+        + `"barn":{"shown":{"version":"b7d522cc0025cc0c1c358390","price":250000},`
+        + `"open_calls":0,"was_hidden":false,"may_show_street":true}},`
+        + `"photos":{},"refusals":{}},"troubles":{"mill":"status 500"}}`,
+    )
+    save_home("mill", bare_mill)
+    save_home("flat", Sheet { ..bare_flat, priority: 0 })
+    expected = """
+      north: 2 of 2 slots taken
+
+      barn  north  live at 250,000: to be withdrawn, because its file is gone
+      flat  north  not live: there's no slot for it
+      mill  north  unconfirmed: to be published at 180,000; the last try failed (status 500)
+
+      """
+    expect run_command("status agency") == CommandResult { stdout: expected }
+  })
+}
+
+test "the status gives a refusal only until the advert changes" {
+  with_agency([PortalEntry { ..north, slots: 2, min_photos: 0 }], () => {
+    write_file(
+      "agency/state/north.json",
+      `{"ledger":{"stet_version":2,"slots":{},"photos":{},"refusals":{`
+        + `"mill":{"version":"9a31e763c5fe941b0685eabf","reason":"outside your area"},`
+        + `"barn":{"version":"b7d522cc0025cc0c1c358390","reason":"outside your area"}}},`
+        + `"troubles":{},"outage":"status 429"}`,
+    )
+    save_home("barn", bare_barn)
+    save_home("mill", Sheet { ..bare_mill, price: 175_000 })
+    expected = """
+      north: 0 of 2 slots taken
+
+      barn  north  not live: the portal refused it (outside your area)
+      mill  north  not live: to be published at 175,000; the portal is unavailable (status 429)
+
+      """
+    expect run_command("status agency") == CommandResult { stdout: expected }
   })
 }
 
@@ -163,5 +266,13 @@ test "the status shows a pair that waits for its photos, and one that waits behi
 
       """
     expect run_command("status agency") == CommandResult { stdout: expected }
+  })
+}
+
+test "there's no status for an unknown home" {
+  with_agency([PortalEntry { ..north, min_photos: 0 }], () => {
+    save_home("mill", bare_mill)
+    expect run_command("status agency loft")
+      == CommandResult { exit_code: 1, stderr: "publisher: there's no such home\n" }
   })
 }

@@ -69,27 +69,34 @@ pub fn with_stay_of(seconds: Int, scene: fn()) {
 pub const a_week: Int? = 604_800
 pub const no_swaps: Int? = none
 
+// These homes have no photos, so their adverts' versions can be written out in a record.
 pub const bare = Sheet { street: "1 High Street", photos: [] }
 pub const bare_barn = Sheet { ..bare, title: "Barn", price: 250_000, status: "under_offer" }
+pub const bare_mill = Sheet { ..bare, title: "Mill", price: 180_000 }
 pub const bare_flat = Sheet { ..bare, price: 120_000, priority: 1 }
 pub const bare_loft = Sheet { ..bare, price: 900_000 }
+
+// Saves a record from before stays were kept, in which north shows `bare_barn` and `bare_mill`.
+pub fn save_barn_and_mill_as_live() {
+  rest = `"open_calls":0,"was_hidden":false,"may_show_street":true}`
+  write_file(
+    "agency/state/north.json",
+    `{"ledger":{"stet_version":2,"slots":{`
+      + `"mill":{"shown":{"version":"9a31e763c5fe941b0685eabf","price":180000},`
+      + rest
+      + `,"barn":{"shown":{"version":"b7d522cc0025cc0c1c358390","price":250000},`
+      + rest
+      + `},"photos":{},"refusals":{}},"troubles":{}}`,
+  )
+}
 
 // Runs the scene on a record from before stays were kept. Barn and mill are live, and flat and loft
 // are waiting.
 pub fn with_no_stays_kept(min_stay_seconds: Int?, scene: fn()) {
   with_agency([PortalEntry { ..north, slots: 2, min_photos: 0, min_stay_seconds }], () => {
-    rest = `"open_calls":0,"was_hidden":false,"may_show_street":true}`
-    write_file(
-      "agency/state/north.json",
-      `{"ledger":{"stet_version":2,"slots":{`
-        + `"mill":{"shown":{"version":"9a31e763c5fe941b0685eabf","price":180000},`
-        + rest
-        + `,"barn":{"shown":{"version":"b7d522cc0025cc0c1c358390","price":250000},`
-        + rest
-        + `},"photos":{},"refusals":{}},"troubles":{}}`,
-    )
+    save_barn_and_mill_as_live()
     save_home("barn", bare_barn)
-    save_home("mill", Sheet { ..bare, title: "Mill", price: 180_000 })
+    save_home("mill", bare_mill)
     save_home("flat", bare_flat)
     save_home("loft", bare_loft)
     scene()
