@@ -59,16 +59,16 @@ spec fn is_home_for(home: Home, id: Str, entry: Entry) -> Bool {
     and home.is_settled == (entry.burst is none)
 }
 
-// Whatever is there already counts as settled. But the newcomers of unfinished swaps get their
+// Whatever is there already counts as settled. But the successors of unfinished swaps get their
 // quiet time, since they may be half saved.
-pub fn Catalog.open(agency: Path, newcomers: [Text] = []) -> Catalog {
+pub fn Catalog.open(agency: Path, successors: [Text] = []) -> Catalog {
   var entries = Map<Text, Entry>()
-  for id in Set.of(home_ids(agency) + newcomers) {
+  for id in Set.of(home_ids(agency) + successors) {
     stat = stat_listing(agency, id)
     look = look_at(agency, id)
     entries[id] = Entry {
       stat,
-      burst: if newcomers.has(id) { Burst { began: 0s, latest: 0s } } else { none },
+      burst: if successors.has(id) { Burst { began: 0s, latest: 0s } } else { none },
       mistake: look.mistake(),
       source: look.source,
       essentials: look.essentials,

@@ -43,20 +43,20 @@ pub spec fn wants_slot(home: Home, book: Ledger, terms: Terms) -> Bool {
   not book.slots.has(home.id) and is_eligible(home, book, terms)
 }
 
-pub spec fn is_newcomer_being_edited(home: Home, book: Ledger) -> Bool {
-  book.newcomers.has(home.id) and not book.slots.has(home.id) and not home.is_settled
+pub spec fn is_successor_being_edited(home: Home, book: Ledger) -> Bool {
+  book.successors.has(home.id) and not book.slots.has(home.id) and not home.is_settled
 }
 
 pub spec fn competes_for_slot(home: Home, book: Ledger, terms: Terms) -> Bool {
-  wants_slot(home, book, terms) and not is_newcomer_being_edited(home, book)
+  wants_slot(home, book, terms) and not is_successor_being_edited(home, book)
 }
 
 // The slot of a home that's on its way out isn't free yet. And once the homes that have given up
-// their slots are gone, there has to be one left for each newcomer that's being edited.
+// their slots are gone, there has to be one left for each successor that's being edited.
 spec fn free_slots(homes: [Home], book: Ledger, terms: Terms) -> Int {
   empty = terms.slots - book.slots.size
   after_swaps = empty + book.slots.count((_, slot) => slot.is_given_up)
-  min(empty, after_swaps - homes.count(home => is_newcomer_being_edited(home, book)))
+  min(empty, after_swaps - homes.count(home => is_successor_being_edited(home, book)))
 }
 
 // Whether the home's status or its `is_hidden` has been unreadable for the portal's whole grace,
@@ -220,30 +220,24 @@ pub proof fn no_slot_stands_idle(
   require 0 <= waiting < homes.size
   require competes_for_slot(homes[waiting], book, terms),
     not has_place(homes, waiting, book, terms, date)
-  claim range_list(0, waiting).count(at => is_newcomer(homes, at, book, terms, date))
+  claim range_list(0, waiting).count(at => gets_free_slot(homes, at, book, terms, date))
     >= free_slots(homes, book, terms)
 
-  newcomers_fill_free_slots(homes, waiting, book, terms, date)
+  free_slots_go_in_order(homes, waiting, book, terms, date)
 }
 
-spec fn is_newcomer(homes: [Home], at: Int, book: Ledger, terms: Terms, date: Moment) -> Bool {
+spec fn gets_free_slot(homes: [Home], at: Int, book: Ledger, terms: Terms, date: Moment) -> Bool {
   has_place(homes, at, book, terms, date) and not book.slots.has(homes[at].id)
 }
 
-proof fn newcomers_fill_free_slots(
-  homes: [Home],
-  end: Int,
-  book: Ledger,
-  terms: Terms,
-  date: Moment,
-) {
+proof fn free_slots_go_in_order(homes: [Home], end: Int, book: Ledger, terms: Terms, date: Moment) {
   require 0 <= end <= homes.size
-  claim range_list(0, end).count(at => is_newcomer(homes, at, book, terms, date)) == min(
+  claim range_list(0, end).count(at => gets_free_slot(homes, at, book, terms, date)) == min(
     homes[..end].count(home => competes_for_slot(home, book, terms)),
     max(free_slots(homes, book, terms), 0),
   )
 
-  if end > 0 { newcomers_fill_free_slots(homes, end - 1, book, terms, date) }
+  if end > 0 { free_slots_go_in_order(homes, end - 1, book, terms, date) }
 }
 
 // Unless the limit has been lowered, only a swap makes an eligible home lose its slot to a better

@@ -55,7 +55,8 @@ pub type Ledger {
   pub readonly slots: Map<Text, Slot> = Map(),
   pub readonly photos: Map<Text, Map<Text, Verdict>> = Map(),
   pub readonly refusals: Map<Text, Refusal> = Map(),
-  pub readonly newcomers: Set<Text> = Set(),  // those whose swaps have begun, until they go live
+  // The newcomers whose swaps have begun, until they go live.
+  pub readonly successors: Set<Text> = Set(),
 }
   // There's no other way to take a slot, or to free one.
   claim every method except [begin_publication, finish_publication, finish_withdrawal] {
@@ -102,6 +103,7 @@ pub Slot is Json { skip last_doubt, is_publishing }
 
 pub Ledger is Json {
   version = 2
+  successors as "newcomers"
   fn upgrade(take old: LedgerV1) -> Ledger {
     var LedgerV1 { slots, photos, refusals } = take old
     for _, edit verdicts in photos {
@@ -405,7 +407,7 @@ pub fn Ledger.finish_publication(
 
   if answer is :refused(reason) { @refusals[home] = Refusal { version: ad.version, reason } }
   if answer is :accepted { @refusals.swap_remove(home) }
-  if answer is :accepted | :refused(_) { @newcomers.swap_remove(home) }
+  if answer is :accepted | :refused(_) { @successors.swap_remove(home) }
 }
 
 pub fn Ledger.begin_withdrawal(
@@ -440,10 +442,10 @@ pub fn Ledger.give_up_slots(edit self, homes: [Text]) {
   }
 }
 
-pub fn Ledger.note_newcomers(edit self, homes: [Text]) { @newcomers.extend(homes) }
+pub fn Ledger.add_successors(edit self, homes: [Text]) { @successors.extend(homes) }
 
-pub fn Ledger.forget_newcomers(edit self, homes: [Text]) {
-  @newcomers.retain(id => not homes.has(id))
+pub fn Ledger.forget_successors(edit self, homes: [Text]) {
+  @successors.retain(id => not homes.has(id))
 }
 
 pub fn Ledger.finish_withdrawal(edit self, sent: Withdrawal, answer: Answer, now: Duration) {

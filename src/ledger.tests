@@ -76,7 +76,7 @@ test "after a restart, a call that was under way is in doubt for the whole time 
 test "all that a ledger says of slots, photos and refusals is read back" (ledger: Ledger) {
   loaded = json.decode<Ledger>(json.encode(ledger))
   expect loaded.photos == ledger.photos and loaded.refusals == ledger.refusals
-  expect loaded.newcomers == ledger.newcomers and loaded.slots.size == ledger.slots.size
+  expect loaded.successors == ledger.successors and loaded.slots.size == ledger.slots.size
   for home, slot in ledger.slots {
     expect loaded.slots.get(home) == Slot { ..slot, last_doubt: 0s, is_publishing: false }
   }
@@ -138,4 +138,10 @@ test "a home in an older record has had its stay, even if it's unconfirmed" {
   expect state.ledger.has_stayed("a", 604_800, today)
   state.ledger.publish("a", :accepted)
   expect state.ledger.has_stayed("a", 604_800, today)
+}
+
+test "a record calls its successors newcomers" {
+  state = json.decode_saved<PortalState>(`{"ledger": {"stet_version": 2, "newcomers": ["a"]}}`)
+  expect state.ledger.successors.keys() == ["a"]
+  expect json.encode(state).contains(`"newcomers":["a"]`)
 }

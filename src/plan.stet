@@ -3,7 +3,7 @@
 import ./advert { Advert, Offer, Photo, Shortfall, Terms }
 import ./entitlement {
   are_ready_to_swap, awaits_whole_photos, competes_for_slot, due_photos, has_place,
-  has_used_its_grace, hides_address, is_newcomer_being_edited, is_next_step,
+  has_used_its_grace, hides_address, is_successor_being_edited, is_next_step,
   is_stuck_with_its_street, may_replace, may_stay, usable_photos, wants_slot,
 }
 import ./ledger { Ledger }
@@ -311,21 +311,21 @@ fn may_be_half_saved(home: Home, book: Ledger, terms: Terms, date: Moment) -> Bo
 }
 
 fn is_awaited(home: Home, book: Ledger) -> Bool {
-  claim result == is_newcomer_being_edited(home, book)
+  claim result == is_successor_being_edited(home, book)
 
-  not home.is_settled and book.newcomers.has(home.id) and not book.slots.has(home.id)
+  not home.is_settled and book.successors.has(home.id) and not book.slots.has(home.id)
 }
 
-// Counts the free slots that wait for newcomers' edits to settle. Slots are all alike, so those
+// Counts the free slots that wait for successors' edits to settle. Slots are all alike, so those
 // that swaps have yet to free will do for some.
 fn held_slots(homes: [Home], book: Ledger) -> Size {
   leaving = book.slots.count((_, slot) => slot.is_given_up)
   max(homes.count(home => is_awaited(home, book)) - leaving, 0)
 }
 
-// Returns the newcomers that have settled as ineligible, or lost their slots to better homes.
-pub fn lapsed_newcomers(homes: [Home], book: Ledger, terms: Terms, date: Moment) -> List<Text> {
-  var lapsed = Set.of(book.newcomers.keys().filter(id => not book.slots.has(id)))
+// Returns the successors that have settled as ineligible, or lost their slots to better homes.
+pub fn lapsed_successors(homes: [Home], book: Ledger, terms: Terms, date: Moment) -> List<Text> {
+  var lapsed = Set.of(book.successors.keys().filter(id => not book.slots.has(id)))
   if lapsed.is_empty() { return [] }
 
   for home in homes {
@@ -390,7 +390,7 @@ fn line_up(homes: [Home], book: Ledger, terms: Terms, date: Moment) -> Lineup {
   claim every at in result.waiting { at < homes.size and wants_slot(homes[at], book, terms) }
   claim result.waiting.size == homes.count(home => wants_slot(home, book, terms))
   claim is_best_first(result.waiting)
-  claim result.free_slots
+  claim result.vacancies
     == max(terms.slots - homes.count(home => may_stay(home, book, terms, date)), 0)
   claim every at in result.leaving { at < homes.size and book.has_given_up(homes[at].id) }
   claim every at in result.holders {
@@ -400,20 +400,20 @@ fn line_up(homes: [Home], book: Ledger, terms: Terms, date: Moment) -> Lineup {
   claim every at in result.holders { not book.has_given_up(homes[at].id) }
   claim is_worst_first(result.leaving) and is_worst_first(result.holders)
 
-  var lineup = Lineup { waiting: [], free_slots: terms.slots, leaving: [], holders: [] }
+  var lineup = Lineup { waiting: [], vacancies: terms.slots, leaving: [], holders: [] }
   for at, home in homes {
     invariant every earlier in lineup.waiting { earlier < at }
     invariant every earlier in lineup.leaving { earlier < at }
     invariant every earlier in lineup.holders { earlier < at }
     invariant is_best_first(lineup.leaving) and is_best_first(lineup.holders)
     invariant lineup.waiting.size == homes[..at].count(done => wants_slot(done, book, terms))
-    invariant lineup.free_slots
+    invariant lineup.vacancies
       == max(terms.slots - homes[..at].count(done => may_stay(done, book, terms, date)), 0)
 
     match bid(home, book, terms, date) {
       :enter => lineup.waiting.push(at)
-      :keep if lineup.free_slots > 0 => {
-        lineup.free_slots -= 1
+      :keep if lineup.vacancies > 0 => {
+        lineup.vacancies -= 1
         if terms.min_stay_seconds is none { continue }
         if book.has_given_up(home.id) {
           lineup.leaving.push(at)
@@ -584,7 +584,7 @@ fn unusable_photo_count(id: Str, offer: Offer, book: Ledger) -> Size {
 }
 
 // Returns which of the bids, best first, get a slot. `taken` includes the slots of homes that are
-// on their way out, and those that are held for newcomers.
+// on their way out, and those that are held for successors.
 fn award_slots(bids: [Bid], slots: Size, taken: Size) -> List<Bool> {
   claim result.size == bids.size
   claim every i in 0..bids.size {

@@ -283,10 +283,10 @@ fn Schedule.begin_withdrawal(edit self, placements: [Placement], now: Duration) 
     @book.give_up_slots([next.home] + surplus.map(other => other.home))
 
     // A new swap counts on the pairs before it. One that's repeated adds nobody, since its partner
-    // may be standing in for a newcomer that's half saved.
+    // may be standing in for a successor that's half saved.
     if not sent.was_given_up {
       leaving = placements.filter(other => @book.has_given_up(other.home))
-      @book.note_newcomers(leaving.filter_map(other => other.partner))
+      @book.add_successors(leaving.filter_map(other => other.partner))
     }
   }
 
@@ -553,10 +553,10 @@ pub fn Schedule.note_doubts(edit self, homes: [Home], now: Duration) -> Bool {
   has_changed
 }
 
-// Forgets the newcomers whose swaps are over. Returns whether the ledger changed.
+// Forgets the successors whose swaps are over. Returns whether the ledger changed.
 pub fn Schedule.end_swaps(edit self, homes: [Home], date: Moment) -> Bool {
-  lapsed = plan.lapsed_newcomers(homes, @book, @terms, date)
-  @book.forget_newcomers(lapsed)
+  lapsed = plan.lapsed_successors(homes, @book, @terms, date)
+  @book.forget_successors(lapsed)
   not lapsed.is_empty()
 }
 

@@ -1,5 +1,10 @@
-// Pairs the homes that are waiting for one of a portal's slots with the worse ones that they
-// replace. Each home is known by its position in the ranking.
+// On a portal that has `min_stay_seconds`, a waiting home can replace a worse one.
+//
+// A *pair* is a waiting home, its *newcomer*, and the *holder* of the slot that it would take.
+// Their swap begins with the holder's withdrawal. From then on the holder is *leaving*, and the
+// ledger names the newcomer as a *successor*, whose slot waits for it while it's being edited.
+//
+// Each home is known by its position in the ranking.
 import ./advert { Terms }
 import ./entitlement { has_had_its_stay, is_clearly_better }
 import ./ledger { Ledger }
@@ -7,7 +12,7 @@ import ./plan { Home }
 
 pub data Lineup {
   waiting: List<Size>,  // best first
-  free_slots: Size,     // including those of homes that are due to be withdrawn anyway
+  vacancies: Size,      // the slots that are empty, or whose homes are due to be withdrawn anyway
   leaving: List<Size>,  // the homes that have given up their slots, worst first
   holders: List<Size>,  // the others that are replaceable once they've had their stay, worst first
 }
@@ -24,11 +29,11 @@ pub fn Lineup.turns(self, homes: [Home], book: Ledger, terms: Terms, date: Momen
     newcomer = homes[@waiting[rank]]
 
     // Each home that's already leaving uses up a turn, so that no newcomer pushes out a second.
-    behind = rank - @free_slots - @leaving.size
-    prospect: Prospect = if rank < @free_slots {
+    behind = rank - @vacancies - @leaving.size
+    prospect: Prospect = if rank < @vacancies {
       :takes_free_slot
     } else if behind < 0 {
-      at = @leaving[rank - @free_slots]
+      at = @leaving[rank - @vacancies]
       stands = has_had_stay(homes[at], book, terms, date) and displaces(newcomer, homes[at])
       if stands { :replaces(at) } else { :takes_free_slot }
     } else if replaceable.get(behind) is some(at) and displaces(newcomer, homes[at]) {

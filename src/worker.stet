@@ -90,7 +90,7 @@ fn start(agency: Path, portals: [Portal]) -> (io.Lock, Worker) {
   var desks = List<Desk>()
   for portal in portals { desks.push(open_desk(agency, portal)) }
 
-  listings = Catalog.open(agency, desks.flat_map(desk => desk.schedule.book.newcomers.keys()))
+  listings = Catalog.open(agency, desks.flat_map(desk => desk.schedule.book.successors.keys()))
   for edit desk in desks {
     desk.forget_unlisted(listings)
     desk.note_listings(listings.homes, Clock.now())
