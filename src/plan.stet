@@ -3,12 +3,12 @@
 import ./advert { Advert, Offer, Photo, Shortfall, Terms }
 import ./entitlement {
   are_ready_to_swap, awaits_whole_photos, competes_for_slot, due_photos, has_place,
-  has_used_its_grace, hides_address, is_successor_being_edited, is_next_step,
-  is_stuck_with_its_street, may_replace, may_stay, usable_photos, wants_slot,
+  has_used_its_grace, hides_address, is_next_step, is_stuck_with_its_street, may_replace, may_stay,
+  usable_photos, wants_slot,
 }
 import ./ledger { Ledger }
 import ./listing { Essentials, Giveaway, Status }
-import ./swaps { Lineup, Turn }
+import ./swaps
 
 // Why a home shouldn't be on a portal.
 pub type Reason =
@@ -245,7 +245,7 @@ pub fn place(homes: [Home], book: Ledger, terms: Terms, date: Moment) -> List<Pl
   }
 
   var is_ready = not homes.any(home => may_be_half_saved(home, book, terms, date))
-  turns = queue(homes, book, terms, date)
+  turns = swaps.queue(homes, book, terms, date)
   for rank, turn in turns {
     invariant placements.size == allotted.size and every i in 0..placements.size {
       placements[i].home == allotted[i].home and (i < homes.size or placements[i] == allotted[i])
@@ -310,126 +310,6 @@ fn may_be_half_saved(home: Home, book: Ledger, terms: Terms, date: Moment) -> Bo
     and swaps.has_had_stay(home, book, terms, date)
 }
 
-fn is_awaited(home: Home, book: Ledger) -> Bool {
-  claim result == is_successor_being_edited(home, book)
-
-  not home.is_settled and book.successors.has(home.id) and not book.slots.has(home.id)
-}
-
-// Counts the free slots that wait for successors' edits to settle. Slots are all alike, so those
-// that swaps have yet to free will do for some.
-fn held_slots(homes: [Home], book: Ledger) -> Size {
-  leaving = book.slots.count((_, slot) => slot.is_given_up)
-  max(homes.count(home => is_awaited(home, book)) - leaving, 0)
-}
-
-// Returns the successors that have settled as ineligible, or lost their slots to better homes.
-pub fn lapsed_successors(homes: [Home], book: Ledger, terms: Terms, date: Moment) -> List<Text> {
-  var lapsed = Set.of(book.successors.keys().filter(id => not book.slots.has(id)))
-  if lapsed.is_empty() { return [] }
-
-  for home in homes {
-    if not home.is_settled { lapsed.swap_remove(home.id) }
-  }
-
-  for Turn { home, prospect } in queue(homes, book, terms, date) {
-    if prospect is :takes_free_slot
-        or (prospect is :replaces(at) and book.has_given_up(homes[at].id)) {
-      lapsed.swap_remove(homes[home].id)
-    }
-  }
-
-  lapsed.keys()
-}
-
-// Returns what's in store for each home that's eligible and has no slot, best first.
-pub fn queue(homes: [Home], book: Ledger, terms: Terms, date: Moment) -> List<Turn> {
-  claim every turn in result {
-    turn.home < homes.size and wants_slot(homes[turn.home], book, terms)
-  }
-
-  claim result.size == homes.count(home => wants_slot(home, book, terms))
-  claim every j in 0..result.size {
-    every i in 0..j { result[i].home < result[j].home }
-  }
-
-  claim every turn in result {
-    if turn.prospect is :replaces(at) { may_replace(homes, turn.home, at, book, terms, date) }
-  }
-
-  // No two newcomers count on the same slot.
-  claim every j in 0..result.size {
-    every i in 0..j {
-      result[i].prospect is not :replaces(_) or result[i].prospect != result[j].prospect
-    }
-  }
-
-  // The best take the slots that are free, or whose homes are due to go, and replace nobody.
-  claim every rank, turn in result {
-    if rank < terms.slots - homes.count(home => may_stay(home, book, terms, date)) {
-      turn.prospect is :takes_free_slot
-    }
-  }
-
-  line_up(homes, book, terms, date).turns(homes, book, terms, date)
-}
-
-spec fn is_best_first(positions: [Size]) -> Bool {
-  every j in 0..positions.size {
-    every i in 0..j { positions[i] < positions[j] }
-  }
-}
-
-spec fn is_worst_first(positions: [Size]) -> Bool {
-  every j in 0..positions.size {
-    every i in 0..j { positions[i] > positions[j] }
-  }
-}
-
-fn line_up(homes: [Home], book: Ledger, terms: Terms, date: Moment) -> Lineup {
-  claim every at in result.waiting { at < homes.size and wants_slot(homes[at], book, terms) }
-  claim result.waiting.size == homes.count(home => wants_slot(home, book, terms))
-  claim is_best_first(result.waiting)
-  claim result.vacancies
-    == max(terms.slots - homes.count(home => may_stay(home, book, terms, date)), 0)
-  claim every at in result.leaving { at < homes.size and book.has_given_up(homes[at].id) }
-  claim every at in result.holders {
-    at < homes.size and not awaits_whole_photos(homes[at], book, terms)
-  }
-
-  claim every at in result.holders { not book.has_given_up(homes[at].id) }
-  claim is_worst_first(result.leaving) and is_worst_first(result.holders)
-
-  var lineup = Lineup { waiting: [], vacancies: terms.slots, leaving: [], holders: [] }
-  for at, home in homes {
-    invariant every earlier in lineup.waiting { earlier < at }
-    invariant every earlier in lineup.leaving { earlier < at }
-    invariant every earlier in lineup.holders { earlier < at }
-    invariant is_best_first(lineup.leaving) and is_best_first(lineup.holders)
-    invariant lineup.waiting.size == homes[..at].count(done => wants_slot(done, book, terms))
-    invariant lineup.vacancies
-      == max(terms.slots - homes[..at].count(done => may_stay(done, book, terms, date)), 0)
-
-    match bid(home, book, terms, date) {
-      :enter => lineup.waiting.push(at)
-      :keep if lineup.vacancies > 0 => {
-        lineup.vacancies -= 1
-        if terms.min_stay_seconds is none { continue }
-        if book.has_given_up(home.id) {
-          lineup.leaving.push(at)
-        } else if home.source is :offered(_) and photo_mistake(home, book, terms) is none {
-          lineup.holders.push(at)
-        }
-      }
-      :keep | :out(_) => {}
-    }
-  }
-
-  lineup.leaving.reverse()
-  lineup.holders.reverse()
-  lineup
-}
-
 // Places the homes as they stand before any is replaced.
 fn allot(homes: [Home], book: Ledger, terms: Terms, date: Moment) -> List<Placement> {
   proved require is_ranked(homes)
@@ -445,13 +325,13 @@ fn allot(homes: [Home], book: Ledger, terms: Terms, date: Moment) -> List<Placem
     result[i].standing is :left_out(_) or is_next_step(result[i].standing, home, book, terms)
   }
 
-  bids = homes.map(home => if is_awaited(home, book) {
+  bids = homes.map(home => if swaps.is_awaited(home, book) {
     Bid.out(:no_slot)
   } else {
     bid(home, book, terms, date)
   })
 
-  awards = award_slots(bids, terms.slots, book.slots.size + held_slots(homes, book))
+  awards = award_slots(bids, terms.slots, book.slots.size + swaps.held_slots(homes, book))
   prove every i in 0..homes.size { awards[i] == has_place(homes, i, book, terms, date) } by {
     prove bids[..i].count(bid => bid is :enter)
       == homes[..i].count(better => competes_for_slot(better, book, terms))
@@ -486,9 +366,9 @@ fn allot(homes: [Home], book: Ledger, terms: Terms, date: Moment) -> List<Placem
 }
 
 // What a home asks for: to keep the slot that it has, to get one, or nothing.
-type Bid = keep | enter | out(Reason)
+pub type Bid = keep | enter | out(Reason)
 
-fn bid(home: Home, book: Ledger, terms: Terms, date: Moment) -> Bid {
+pub fn bid(home: Home, book: Ledger, terms: Terms, date: Moment) -> Bid {
   claim (result is :enter) == wants_slot(home, book, terms)
   claim (result is :keep) == may_stay(home, book, terms, date)
 

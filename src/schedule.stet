@@ -4,6 +4,7 @@ import backoff
 import ./advert { Advert, Photo, Terms }
 import ./ledger { Answer, Ledger, Publication, Shown, Withdrawal }
 import ./plan { Home, Placement }
+import ./swaps
 
 // The calls to one portal at a time. The last is kept for withdrawals, and adverts that take a
 // street down, so that they never wait for other homes' slow uploads.
@@ -555,7 +556,7 @@ pub fn Schedule.note_doubts(edit self, homes: [Home], now: Duration) -> Bool {
 
 // Forgets the successors whose swaps are over. Returns whether the ledger changed.
 pub fn Schedule.end_swaps(edit self, homes: [Home], date: Moment) -> Bool {
-  lapsed = plan.lapsed_successors(homes, @book, @terms, date)
+  lapsed = swaps.lapsed_successors(homes, @book, @terms, date)
   @book.forget_successors(lapsed)
   not lapsed.is_empty()
 }

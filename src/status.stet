@@ -6,6 +6,7 @@ import ./ledger { Ledger }
 import ./plan { Home, Placement, Reason, Source }
 import ./saved { PortalState }
 import ./schedule { Schedule }
+import ./swaps
 
 pub data PortalView { name: Text, terms: Terms, state: PortalState }
 
@@ -53,7 +54,7 @@ pub fn report(homes: [Home], portals: [PortalView], only: Str?, date: Moment) ->
 // Lists the homes that are waiting for a slot on the portal, best first.
 pub fn queue(homes: [Home], portal: PortalView, date: Moment) -> Text {
   var rows = List<List<Text>>()
-  for rank, turn in plan.queue(homes, portal.state.ledger, portal.terms, date) {
+  for rank, turn in swaps.queue(homes, portal.state.ledger, portal.terms, date) {
     prospect: Text = match turn.prospect {
       :takes_free_slot => "takes a free slot"
       :replaces(at) => "replaces {homes[at].id}"

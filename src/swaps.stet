@@ -6,11 +6,14 @@
 //
 // Each home is known by its position in the ranking.
 import ./advert { Terms }
-import ./entitlement { has_had_its_stay, is_clearly_better }
+import ./entitlement {
+  awaits_whole_photos, has_had_its_stay, is_clearly_better, is_successor_being_edited, may_replace,
+  may_stay, wants_slot,
+}
 import ./ledger { Ledger }
 import ./plan { Home }
 
-pub data Lineup {
+data Lineup {
   waiting: List<Size>,  // best first
   vacancies: Size,      // the slots that are empty, or whose homes are due to be withdrawn anyway
   leaving: List<Size>,  // the homes that have given up their slots, worst first
@@ -22,8 +25,96 @@ pub type Prospect = takes_free_slot | replaces(Size) | awaits_stay | waits
 
 pub data Turn { home: Size, prospect: Prospect }
 
+// Returns what's in store for each home that's eligible and has no slot, best first.
+pub fn queue(homes: [Home], book: Ledger, terms: Terms, date: Moment) -> List<Turn> {
+  claim every turn in result {
+    turn.home < homes.size and wants_slot(homes[turn.home], book, terms)
+  }
+
+  claim result.size == homes.count(home => wants_slot(home, book, terms))
+  claim every j in 0..result.size {
+    every i in 0..j { result[i].home < result[j].home }
+  }
+
+  claim every turn in result {
+    if turn.prospect is :replaces(at) { may_replace(homes, turn.home, at, book, terms, date) }
+  }
+
+  // No two newcomers count on the same slot.
+  claim every j in 0..result.size {
+    every i in 0..j {
+      result[i].prospect is not :replaces(_) or result[i].prospect != result[j].prospect
+    }
+  }
+
+  // The best take the slots that are free, or whose homes are due to go, and replace nobody.
+  claim every rank, turn in result {
+    if rank < terms.slots - homes.count(home => may_stay(home, book, terms, date)) {
+      turn.prospect is :takes_free_slot
+    }
+  }
+
+  line_up(homes, book, terms, date).turns(homes, book, terms, date)
+}
+
+spec fn is_best_first(positions: [Size]) -> Bool {
+  every j in 0..positions.size {
+    every i in 0..j { positions[i] < positions[j] }
+  }
+}
+
+spec fn is_worst_first(positions: [Size]) -> Bool {
+  every j in 0..positions.size {
+    every i in 0..j { positions[i] > positions[j] }
+  }
+}
+
+fn line_up(homes: [Home], book: Ledger, terms: Terms, date: Moment) -> Lineup {
+  claim every at in result.waiting { at < homes.size and wants_slot(homes[at], book, terms) }
+  claim result.waiting.size == homes.count(home => wants_slot(home, book, terms))
+  claim is_best_first(result.waiting)
+  claim result.vacancies
+    == max(terms.slots - homes.count(home => may_stay(home, book, terms, date)), 0)
+  claim every at in result.leaving { at < homes.size and book.has_given_up(homes[at].id) }
+  claim every at in result.holders {
+    at < homes.size and not awaits_whole_photos(homes[at], book, terms)
+  }
+
+  claim every at in result.holders { not book.has_given_up(homes[at].id) }
+  claim is_worst_first(result.leaving) and is_worst_first(result.holders)
+
+  var lineup = Lineup { waiting: [], vacancies: terms.slots, leaving: [], holders: [] }
+  for at, home in homes {
+    invariant every earlier in lineup.waiting { earlier < at }
+    invariant every earlier in lineup.leaving { earlier < at }
+    invariant every earlier in lineup.holders { earlier < at }
+    invariant is_best_first(lineup.leaving) and is_best_first(lineup.holders)
+    invariant lineup.waiting.size == homes[..at].count(done => wants_slot(done, book, terms))
+    invariant lineup.vacancies
+      == max(terms.slots - homes[..at].count(done => may_stay(done, book, terms, date)), 0)
+
+    match plan.bid(home, book, terms, date) {
+      :enter => lineup.waiting.push(at)
+      :keep if lineup.vacancies > 0 => {
+        lineup.vacancies -= 1
+        if terms.min_stay_seconds is none { continue }
+        if book.has_given_up(home.id) {
+          lineup.leaving.push(at)
+        } else if home.source is :offered(_) and plan.photo_mistake(home, book, terms) is none {
+          lineup.holders.push(at)
+        }
+      }
+      :keep | :out(_) => {}
+    }
+  }
+
+  lineup.leaving.reverse()
+  lineup.holders.reverse()
+  lineup
+}
+
 // Returns a turn for each waiting home, best first.
-pub fn Lineup.turns(self, homes: [Home], book: Ledger, terms: Terms, date: Moment) -> List<Turn> {
+fn Lineup.turns(self, homes: [Home], book: Ledger, terms: Terms, date: Moment) -> List<Turn> {
   replaceable = @holders.filter(at => has_had_stay(homes[at], book, terms, date))
   List.filled_by(@waiting.size, rank => {
     newcomer = homes[@waiting[rank]]
@@ -62,4 +153,37 @@ fn displaces(newcomer: Home, holder: Home) -> Bool {
   :offered(held) = holder.source else return false
   (new.priority, new.details.status is :for_sale)
     > (held.priority, held.details.status is :for_sale)
+}
+
+// Whether the home is a successor that a slot has to wait for.
+pub fn is_awaited(home: Home, book: Ledger) -> Bool {
+  claim result == is_successor_being_edited(home, book)
+
+  not home.is_settled and book.successors.has(home.id) and not book.slots.has(home.id)
+}
+
+// Counts the free slots that wait for successors' edits to settle. Slots are all alike, so those
+// that swaps have yet to free will do for some.
+pub fn held_slots(homes: [Home], book: Ledger) -> Size {
+  leaving = book.slots.count((_, slot) => slot.is_given_up)
+  max(homes.count(home => is_awaited(home, book)) - leaving, 0)
+}
+
+// Returns the successors that have settled as ineligible, or lost their slots to better homes.
+pub fn lapsed_successors(homes: [Home], book: Ledger, terms: Terms, date: Moment) -> List<Text> {
+  var lapsed = Set.of(book.successors.keys().filter(id => not book.slots.has(id)))
+  if lapsed.is_empty() { return [] }
+
+  for home in homes {
+    if not home.is_settled { lapsed.swap_remove(home.id) }
+  }
+
+  for Turn { home, prospect } in queue(homes, book, terms, date) {
+    if prospect is :takes_free_slot
+        or (prospect is :replaces(at) and book.has_given_up(homes[at].id)) {
+      lapsed.swap_remove(homes[home].id)
+    }
+  }
+
+  lapsed.keys()
 }
