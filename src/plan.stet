@@ -228,86 +228,8 @@ pub fn place(homes: [Home], book: Ledger, terms: Terms, date: Moment) -> List<Pl
   }
 
   var placements = allot(homes, book, terms, date)
-  if terms.min_stay_seconds is none { return placements }
-
-  spec allotted = placements
-  for at, home in homes {
-    invariant placements.size == allotted.size and every i in 0..placements.size {
-      placements[i] == allotted[i]
-        or (i < homes.size
-          and book.has_given_up(homes[i].id)
-          and placements[i] == Placement { ..allotted[i], standing: :left_out(:replaced) })
-    }
-
-    if book.has_given_up(home.id) and placements[at].standing is not :left_out(_) {
-      placements[at].standing = :left_out(:replaced)
-    }
-  }
-
-  var is_ready = not homes.any(home => may_be_half_saved(home, book, terms, date))
-  turns = swaps.queue(homes, book, terms, date)
-  for rank, turn in turns {
-    invariant placements.size == allotted.size and every i in 0..placements.size {
-      placements[i].home == allotted[i].home and (i < homes.size or placements[i] == allotted[i])
-    }
-
-    invariant every i in 0..homes.size {
-      placements[i].standing is :left_out(_)
-        or is_rightly_in(placements[i], homes, i, book, terms, date)
-    }
-
-    invariant every i, home in homes {
-      if has_place(homes, i, book, terms, date) and placements[i].standing is :left_out(_) {
-        book.has_given_up(home.id) or any j, other in homes {
-          placements[i].partner == other.id
-            and may_replace(homes, j, i, book, terms, date)
-            and are_ready_to_swap(other, home, book, terms)
-        }
-      }
-    }
-
-    invariant every i, home in homes {
-      every later in rank..turns.size {
-        if book.slots.has(home.id) { placements[i].partner != homes[turns[later].home].id }
-      }
-    }
-
-    invariant every i, home in homes {
-      every j in 0..i {
-        if book.slots.has(home.id) and book.slots.has(homes[j].id) {
-          placements[i].partner is none or placements[i].partner != placements[j].partner
-        }
-      }
-    }
-
-    invariant every later in rank..turns.size {
-      if turns[later].prospect is :replaces(at) { placements[at].partner is none }
-    }
-
-    :replaces(at) = turn.prospect else continue
-    newcomer = homes[turn.home]
-    holder = homes[at]
-    placements[turn.home].partner = holder.id
-    placements[at].partner = newcomer.id
-
-    // A newcomer's photos need no slot, but its advert waits for one like any other.
-    step = progress(newcomer, book, terms)
-    is_prepared = step is :needs_publishing(_)
-    if not is_prepared { placements[turn.home].standing = step }
-    is_ready = is_ready and is_prepared and holder.is_settled
-    prove may_replace(homes, turn.home, at, book, terms, date)
-    prove if is_ready { are_ready_to_swap(newcomer, holder, book, terms) }
-    if is_ready { placements[at].standing = :left_out(:replaced) }
-  }
-
+  swaps.add_to_plan(edit placements, homes, book, terms, date)
   placements
-}
-
-// Such a home has no rank until its file settles, and may then be the one that has to make way.
-fn may_be_half_saved(home: Home, book: Ledger, terms: Terms, date: Moment) -> Bool {
-  not home.is_settled
-    and home.source is :unavailable(:unreadable(_) | :removed)
-    and swaps.has_had_stay(home, book, terms, date)
 }
 
 // Places the homes as they stand before any is replaced.
@@ -501,8 +423,8 @@ fn award_slots(bids: [Bid], slots: Size, taken: Size) -> List<Bool> {
   awards
 }
 
-// Returns what's left to do for a home that has been awarded a slot.
-fn progress(home: Home, book: Ledger, terms: Terms) -> Standing {
+// Returns what's left to do for a home that has been awarded a slot, or is a pair's newcomer.
+pub fn progress(home: Home, book: Ledger, terms: Terms) -> Standing {
   claim is_next_step(result, home, book, terms)
 
   :offered(offer) = home.source else return :on_hold

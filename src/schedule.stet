@@ -278,19 +278,7 @@ fn Schedule.begin_withdrawal(edit self, placements: [Placement], now: Duration) 
     placement => (@withdrawal_due(placement.home), @book.slots[placement.home].withdrawal_turn)
   )
   sent = @book.begin_withdrawal(next.home, @late_limit, now)
-  if next.standing is :left_out(:replaced) {
-    // A home that's over a lowered limit would otherwise inherit the room that this one leaves.
-    surplus = placements.filter(other => other.standing is :left_out(:no_slot))
-    @book.give_up_slots([next.home] + surplus.map(other => other.home))
-
-    // A new swap counts on the pairs before it. One that's repeated adds nobody, since its partner
-    // may be standing in for a successor that's half saved.
-    if not sent.was_given_up {
-      leaving = placements.filter(other => @book.has_given_up(other.home))
-      @book.add_successors(leaving.filter_map(other => other.partner))
-    }
-  }
-
+  if next.standing is :left_out(:replaced) { swaps.begin(edit @book, sent, placements) }
   sent
 }
 
