@@ -61,11 +61,6 @@ None.
 - An advert in an older record is taken to show its street, until a worker starts while the listing is hidden and gives that very advert.
 - Portals never see the names of files.
 - Some innocent homes are held back: a county that's typed in the street can't be named, and `bedroom 2, the view` mentions `2 The Green`.
-- A town with a number followed by words, such as `29 Palms`, holds the home back if its hidden street repeats it. One that ends with its number, such as `Dublin 4` or even `Mühlstraße 5`, is public.
-- A hidden street's parts count both with and without its line breaks, so `12 Mill` mentions a street that has `12` on one line and `Mill Lane` on the next. A number counts even if it's joined to the word before it, as in `No12`.
-- Spacing doesn't matter to a mention, so `sea view` mentions a house called `Seaview`. It does matter between two digits, and in a phrase with under three letters: `1.2 acre` doesn't mention `12 Acre Lane`, nor does `1st` mention `1 St John's Road`. A postcode counts with one gap anywhere in it, even if it's all digits.
-- A number just before the town in a hidden street is secret together with it, so `12 Ely` mentions `Rose Cottage, 12, Ely`.
-- A number that ends a part is secret with the word before it even across a comma, as in `Via Roma, 12`, and even if that word alone is the town. For this, `，`, `、` and `،` end a part too, and `Roma 12` mentions both `Via Roma 12-14` and `Via Roma 12/A`.
 - A tour link's `https://` is in lower case. Its spaces, line breaks and control characters are Unicode's, so a no-break space is a mistake. Invisible formatting marks, such as a zero-width joiner or space, are sent as they are. A link that breaks the file's JSON, such as with a bare line break, is reported as broken JSON, without the field's name.
 - All of a link is searched for a hidden address, including its host. So a street that ends with `, UK` holds back a home whose link is at a `.uk` site.
 

@@ -62,9 +62,20 @@ If such a mistake is saved while the home's advert is being sent, the call finis
 
 Once a listing is JSON and its `is_hidden` is true, any advert that was sent with the street goes, confirmed or not, after the usual quiet seconds and with no grace. If the new advert needs no upload, it's sent. Otherwise, or if the listing has a mistake or a missing photo, the home is withdrawn, and then competes for a slot like any other. It's also withdrawn if that advert fails, or would have to wait out an unconfirmed call, but not for a pause of the whole portal.
 
-A home whose address is hidden is kept off every portal if its title, description, town or tour link *mentions* the address. That means having the postcode, the street or one of the street's parts, as whole words, in any case and with any accents, punctuation or spacing, so `Kings Road` mentions `King's Road`. In a script such as Chinese or Thai, it counts anywhere in a sentence. Commas and line breaks divide the parts, and a number that's followed by words also counts as the start of one. So `Rose Cottage 12 Mill Lane` is mentioned by `12 Mill Lane`, by `Mill Lane` without the number, and by `12 Mill`, but not by `rose` or `12` alone. Where a street has several parts, one that's just the town's name is no secret.
+### Mentions
 
-A number that ends a part is also secret together with the word just before it, so `Roma 12` mentions `Villa Rosa Via Roma 12`, unless the two are just the town, as in `Dublin 4`. In a script without spaces, any number is secret with the two characters before it, so `建国路88号` mentions `朝阳区建国路88号`.
+A home whose address is hidden is kept off every portal if its title, description, town or tour link *mentions* the address. That means having one of these phrases:
+
+1. The whole street, even if that's just the town's name.
+2. The postcode, with or without a gap anywhere in it.
+3. Any part of the street, unless it's just a number or the town's name. Plain commas (`,`) and line breaks divide the parts. A part also counts without its numbers if two words are left, and so do its opening number and the next word. So `Mill Lane` and `12 Mill` both mention `12 Mill Lane`, but `mill` or `12` alone doesn't.
+4. Any part that runs across a line break. So `12 Mill` mentions a street that has `12` on one line and `Mill Lane` on the next.
+5. A number and the words after it, which count as a part of their own, as `12 Mill Lane` does in `Rose Cottage 12 Mill Lane`. That holds even if the number is joined on, as in `No12`, or they're also the town, as in `29 Palms`.
+6. A number together with the town that follows it. So `12 Ely` mentions `Rose Cottage, 12, Ely`.
+7. A number that ends a part, together with the word before it, unless the two are just the town, as in `Dublin 4`. So `Roma 12` mentions `Villa Rosa Via Roma 12`, `Via Roma, 12`, `Via Roma 12-14` and `Via Roma 12/A`, even in the town of Roma. For this rule and the next, `，`, `、` and `،` end a part too.
+8. In a script without spaces, any number together with the two characters before it. So `建国路88号` mentions `朝阳区建国路88号`.
+
+A phrase counts as whole words, in any case and with any accents, punctuation or spacing. So `Kings Road` mentions `King's Road`, and `sea view` mentions a house called `Seaview`. In a script such as Chinese or Thai, it counts anywhere in a sentence. Spacing only matters between two digits, and in a phrase with under three letters: `1.2 acre` doesn't mention `12 Acre Lane`, nor does `1st` mention `1 St John's Road`.
 
 The check doesn't catch a misspelling, a paraphrase, `Mill Ln` without its number, or a house number in a picture. It misses a one-word road unless its whole number is right beside it, so `On Broadway` and `12 Broadway` both get through for `12-14 Broadway`, and `Mühlstraße Nr. 5` does for `Mühlstraße 5`. So does a word that's added, dropped, joined on or spelled another way, as in `Via Roma 12` for `Via Roma n. 12`, `12 Main Street` for `12 N Main Street`, `בהרצל 12` for `הרצל 12`, `Muehlstrasse 5` or `12&nbsp;Mill&nbsp;Lane`.
 

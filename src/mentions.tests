@@ -224,6 +224,12 @@ test "a line break in the street hides all that a comma would" {
   }
 }
 
+test "only a plain comma makes a part secret by itself, though any comma ends a number" {
+  comma = each(",", "，", "、", "،")
+  expect gives_away("朝阳区{comma}建国路88号", "位于朝阳区") == (comma == ",")
+  expect gives_away("Via Roma 12{comma} Como", "Roma 12")
+}
+
 test "a number and road are still found if a line break divides them" {
   expect gives_away("12\nMill Lane", "At 12 Mill Ln")
   expect gives_away("12 Old\nMill 3", "By the Old Mill")
