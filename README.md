@@ -152,6 +152,10 @@ These can cost a home its slot:
 - Stopping the worker while it takes a street down gets that home withdrawn.
 - A home can be replaced for nothing, if another that was due a free slot is then refused. It can also be replaced while listings/ is missing, or by a newcomer whose advert keeps failing, and its slot then stands empty.
 
+In two cases, `status` and `queue` take a home to be due for withdrawal, though the next worker will leave it up. In both, its listing has gone back to the live advert while no worker was running:
+- Its address is hidden, an older record didn't say so, and a change to its advert had failed.
+- A change had been refused, and it now has too few photos only because `min_photos` was raised and some files aren't whole.
+
 ## What a portal has to do
 
 A portal has to take these HTTP calls. One that doesn't needs an adapter.

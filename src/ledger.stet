@@ -84,7 +84,7 @@ pub type Ledger {
   }
 
   // Short of freeing its slot, there's no other way for a street to count as taken down.
-  claim every method except [begin_publication, finish_publication, recognize] {
+  claim every method except [begin_publication, finish_publication, mark_if_streetless] {
     every home, slot in @slots { slot.may_show_street == (old self).may_show_street(home) }
   }
 
@@ -265,7 +265,7 @@ pub fn Ledger.fail_hiding(edit self, home: Str) -> Bool {
 
 // An older record's advert is known to have no street if it's this one, which has none. Returns
 // whether that's news.
-pub fn Ledger.recognize(edit self, home: Str, ad: Advert) -> Bool {
+pub fn Ledger.mark_if_streetless(edit self, home: Str, ad: Advert) -> Bool {
   claim every id: Text {
     @may_show_street(id) == ((old self).may_show_street(id) and not (result and id == home))
   }
@@ -280,7 +280,7 @@ pub fn Ledger.recognize(edit self, home: Str, ad: Advert) -> Bool {
 
 // A refused change has been taken back if the listing's advert is the one that's shown. Returns
 // whether that's news.
-pub fn Ledger.note_advert(edit self, home: Str, version: Str) -> Bool {
+pub fn Ledger.take_back_refused_change(edit self, home: Str, version: Str) -> Bool {
   @confirmed(home)?.version == version and replace(edit @slots[home].is_change_refused, false)
 }
 
@@ -482,8 +482,14 @@ fn Ledger.forget_accepted_photos(edit self, home: Str, still_used: [Text]) {
   }
 }
 
-// Drops what's known of the photos and refusals of homes that have left the market.
-pub fn Ledger.keep_only(edit self, is_wanted: fn(Str) -> Bool) {
-  @photos.retain((home, _) => is_wanted(home))
-  @refusals.retain((home, _) => is_wanted(home))
+// Drops what's known of the photos and refusals of homes that have left the market. Returns whether
+// there was anything to drop.
+pub fn Ledger.forget_unlisted(edit self, is_listed: fn(Str) -> Bool) -> Bool {
+  if @photos.all((home, _) => is_listed(home)) and @refusals.all((home, _) => is_listed(home)) {
+    return false
+  }
+
+  @photos.retain((home, _) => is_listed(home))
+  @refusals.retain((home, _) => is_listed(home))
+  true
 }

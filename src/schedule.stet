@@ -6,6 +6,8 @@ import ./ledger { Answer, Ledger, Publication, Shown, Withdrawal }
 import ./plan { Home, Placement }
 import ./swaps
 
+part reconcile
+
 // The calls to one portal at a time. The last is kept for withdrawals, and adverts that take a
 // street down, so that they never wait for other homes' slow uploads.
 pub const max_calls = 4
@@ -503,72 +505,4 @@ pub fn Schedule.finish(edit self, job: Job, outcome: Outcome, now: Duration, dat
     (:upload(_), :accepted | :refused(_) | :not_whole) => @upload_rests.swap_remove(home)
     (:upload(_), _) => @upload_rests.get_or_insert(home, Rest {}).lengthen(now, longest_retry)
   }
-}
-
-// Returns whether the ledger changed.
-pub fn Schedule.note_listing(edit self, home: Home, date: Moment) -> Bool {
-  // The advert that takes a street down doesn't inherit the wait of one that showed it.
-  if home.essentials.is_hidden == true and @book.slots.get(home.id) is some(slot) {
-    if slot.may_show_street and not slot.was_hidden { @advert_rests.swap_remove(home.id) }
-  }
-
-  is_taken_back = @book.slots.get(home.id)?.is_change_refused == true
-    and home.source is :offered(offer)
-    and @book.note_advert(home.id, offer.version(plan.chosen_photos(home.id, offer, @book, @terms)))
-  @book.note_listing(home.id, home.essentials, date) or is_taken_back
-}
-
-// Gives up on each advert that would have to wait out a doubt to take a street down. Returns
-// whether the ledger changed.
-pub fn Schedule.note_doubts(edit self, homes: [Home], now: Duration) -> Bool {
-  claim every home in homes {
-    if home.is_settled
-        and home.source is :offered(offer)
-        and offer.details.street is none
-        and @book.may_show_street(home.id)
-        and @doubt_began(home.id) is some(began) {
-      now >= began + @late_limit or @book.has_hiding_failed(home.id)
-    }
-  }
-
-  var has_changed = false
-  for home in homes {
-    :offered(offer) = home.source else continue
-    if home.is_settled and offer.details.street is none and @is_in_doubt(home.id, now) {
-      if @book.fail_hiding(home.id) { has_changed = true }
-    }
-  }
-
-  has_changed
-}
-
-// Forgets the successors whose swaps are over. Returns whether the ledger changed.
-pub fn Schedule.end_swaps(edit self, homes: [Home], date: Moment) -> Bool {
-  lapsed = swaps.lapsed_successors(homes, @book, @terms, date)
-  @book.forget_successors(lapsed)
-  not lapsed.is_empty()
-}
-
-// A call that's under way is open too, but may yet be answered.
-fn Schedule.is_in_doubt(self, home: Str, now: Duration) -> Bool {
-  claim result == (@doubt_began(home) is some(began) and now < began + @late_limit)
-
-  slot = @book.slots.get(home) else return false
-  is_under_way = @running.any(job => job.home() == home and job is not :upload(_))
-  slot.open_calls > Int(is_under_way) and now < @book.doubt_ends(home, @late_limit)
-}
-
-// Fills in what an older record doesn't say of the home's advert. Returns whether the ledger
-// changed.
-pub fn Schedule.recognize(edit self, home: Home) -> Bool {
-  :offered(offer) = home.source else return false
-  @book.may_show_street(home.id)
-    and @book.recognize(home.id, offer.advert(plan.chosen_photos(home.id, offer, @book, @terms)))
-}
-
-// Drops what's remembered of homes that have left the market. Their slots still count.
-pub fn Schedule.keep_only(edit self, is_wanted: fn(Str) -> Bool) {
-  @book.keep_only(is_wanted)
-  @advert_rests.retain((home, _) => is_wanted(home))
-  @upload_rests.retain((home, _) => is_wanted(home))
 }

@@ -10,11 +10,18 @@ import ./swaps
 
 pub data PortalView { name: Text, terms: Terms, state: PortalState }
 
-// Sees the record as a worker that started now would.
+// Sees the record as a worker that started now would. Of the steps in `Desk.reconcile`, it takes
+// just the one that depends on a doubt's time, which a plan doesn't know. The others keep the
+// record right for later edits and runs, and one plan can do without them:
+// - It reads `is_hidden` itself, and takes any grace that the record lacks to be starting now.
+// - It holds no slot for a successor, since no listing counts as being edited here.
+// - It ignores the photos and refusals of homes that have left the market.
+// - It sees for itself that a listing has gone back to the live advert. A failed hiding or a
+//   refused change then stays marked, which matters only in the two cases among README.md's limits.
 pub fn PortalView.new(portal: Portal, state: PortalState, homes: [Home]) -> PortalView {
   terms = portal.terms.value
   var started = Schedule.new(terms, Duration.from_seconds(portal.late_seconds), state.ledger)
-  _ = started.note_doubts(homes, 0s)
+  _ = started.give_up_delayed_hidings(homes, 0s)
   PortalView { name: portal.name, terms, state: PortalState { ..state, ledger: started.book } }
 }
 

@@ -9,7 +9,7 @@ import ./entitlement { awaits_whole_photos }
 import ./ledger { Ledger }
 import ./plan { Home, Placement }
 import ./saved { PortalState, Tenure }
-import ./schedule { Job, Outcome, Schedule }
+import ./schedule { Job, Outcome, Schedule, is_counted }
 
 const scan_interval = 1s
 
@@ -91,15 +91,7 @@ fn start(agency: Path, portals: [Portal]) -> (io.Lock, Worker) {
   for portal in portals { desks.push(open_desk(agency, portal)) }
 
   listings = Catalog.open(agency, desks.flat_map(desk => desk.schedule.book.successors.keys()))
-  for edit desk in desks {
-    desk.forget_unlisted(listings)
-    desk.note_listings(listings.homes, Clock.now())
-    desk.note_doubts(listings.homes, 0s)
-    desk.end_swaps(listings.homes)
-    for home in listings.homes {
-      if desk.schedule.recognize(home) { desk.is_saved = false }
-    }
-  }
+  for edit desk in desks { desk.reconcile(listings, :first, 0s, Clock.now()) }
 
   (lock, Worker { tenure, began, catalog: listings, desks })
 }
@@ -221,14 +213,10 @@ fn Worker.scan(edit self) {
 
   @read_listings()
 
-  // A grace that has begun runs out even while the folder can't be read.
+  scan: Scan = if @is_scan_failing { :failed } else { :later }
   date = Clock.now()
   now = @now()
-  for edit desk in @desks {
-    desk.note_listings(@catalog.homes, date)
-    desk.note_doubts(@catalog.homes, now)
-    desk.end_swaps(@catalog.homes)
-  }
+  for edit desk in @desks { desk.reconcile(@catalog, scan, now, date) }
 }
 
 fn Worker.read_listings(edit self) {
@@ -244,7 +232,6 @@ fn Worker.read_listings(edit self) {
   }
 
   @is_scan_failing = false
-  for edit desk in @desks { desk.forget_unlisted(@catalog) }
 }
 
 fn Worker.save_changes(edit self) {
@@ -256,56 +243,37 @@ fn Worker.save_changes(edit self) {
   @tenure.check() catch io.Error(_) {}
 }
 
-// If the home has a slot and its essentials can't be read, its grace has begun, and not afresh.
-spec fn is_counted(home: Home, earlier: Ledger, book: Ledger, date: Moment) -> Bool {
-  was = earlier.slots.get(home.id) else return true
-  home.essentials.are_readable()
-    or book.slots.get(home.id)?.unreadable_since == min(was.unreadable_since else date, date)
-}
+// The worker's latest look at the listings.
+type Scan = first | later | failed
 
-fn Desk.note_listings(edit self, homes: [Home], date: Moment) {
-  proved require plan.is_ranked(homes)
+// Brings the portal's record up to date with the listings.
+fn Desk.reconcile(edit self, listings: Catalog, scan: Scan, now: Duration, date: Moment) {
   claim @news == old @news and @date == date
-  claim every home in homes { is_counted(home, (old @schedule).book, @schedule.book, date) }
+  claim every home in listings.homes {
+    is_counted(home, (old @schedule).book, @schedule.book, date)
+  }
 
   @date = date
-  for at, home in homes {
-    invariant every later in at..homes.size {
-      @schedule.book.slots.get(homes[later].id) == (old @schedule).book.slots.get(homes[later].id)
-    }
 
-    invariant every done in 0..at {
-      is_counted(homes[done], (old @schedule).book, @schedule.book, date)
-    }
-
-    if @schedule.note_listing(home, date) { @is_saved = false }
-  }
+  // While the folder can't be read, nothing is forgotten, but a grace that has begun runs out.
+  has_forgotten = scan is not :failed and @forget_unlisted(listings)
+  has_changed = @schedule.reconcile(listings.homes, now, date)
+  has_marked = scan is :first and @schedule.mark_streetless_adverts(listings.homes)
+  if has_forgotten or has_changed or has_marked { @is_saved = false }
 }
 
-fn Desk.note_doubts(edit self, homes: [Home], now: Duration) {
+// Returns whether the record changed.
+fn Desk.forget_unlisted(edit self, listings: Catalog) -> Bool {
   claim @news == old @news
 
-  if @schedule.note_doubts(homes, now) { @is_saved = false }
-}
+  var has_changed = @schedule.forget_unlisted(home => listings.is_listed(home))
+  @troubles.retain((home, _) => {
+    is_kept = listings.is_listed(home) or @schedule.book.slots.has(home)
+    if not is_kept { has_changed = true }
+    is_kept
+  })
 
-fn Desk.end_swaps(edit self, homes: [Home]) {
-  claim @news == old @news
-
-  if @schedule.end_swaps(homes, @date) { @is_saved = false }
-}
-
-fn Desk.forget_unlisted(edit self, listings: Catalog) {
-  claim @news == old @news
-
-  had = @note_count()
-  @schedule.keep_only(home => listings.is_listed(home))
-  @troubles.retain((home, _) => listings.is_listed(home) or @schedule.book.slots.has(home))
-  if @note_count() != had { @is_saved = false }
-}
-
-// Counts what's saved about homes, apart from their slots.
-fn Desk.note_count(self) -> Int {
-  @schedule.book.photos.size + @schedule.book.refusals.size + @troubles.size
+  has_changed
 }
 
 fn Desk.save(edit self, tenure: Tenure) {
