@@ -41,7 +41,7 @@ pub type Slot {
   pub readonly stay: Stay = :over,
   // Whether a swap that counts on this home's going may have reached the portal.
   pub readonly is_given_up: Bool = false,
-  // Each try at withdrawing it puts this past every other home's, so that turns survive a restart.
+  // Each try at withdrawing it puts this past every other home's. See `Schedule.withdrawal_order`.
   pub readonly withdrawal_turn: Size = 0,
 }
 

@@ -42,7 +42,7 @@ fn Schedule.note_listings(edit self, homes: [Home], date: Moment) -> Bool {
 fn Schedule.note_listing(edit self, home: Home, date: Moment) -> Bool {
   // The advert that takes a street down doesn't inherit the wait of one that showed it.
   if home.essentials.is_hidden == true and @book.slots.get(home.id) is some(slot) {
-    if slot.may_show_street and not slot.was_hidden { @advert_rests.swap_remove(home.id) }
+    if slot.may_show_street and not slot.was_hidden { @rests.end_for_advert(home.id) }
   }
 
   is_taken_back = @book.slots.get(home.id)?.is_change_refused == true
@@ -95,8 +95,7 @@ fn Schedule.end_lapsed_swaps(edit self, homes: [Home], date: Moment) -> Bool {
 
 // Drops what's remembered of homes that have left the market. Their slots still count.
 pub fn Schedule.forget_unlisted(edit self, is_listed: fn(Str) -> Bool) -> Bool {
-  @advert_rests.retain((home, _) => is_listed(home))
-  @upload_rests.retain((home, _) => is_listed(home))
+  @rests.forget_unlisted(is_listed)
   @book.forget_unlisted(is_listed)
 }
 

@@ -1,9 +1,9 @@
 // Decides which call to make to a portal next, and records how each one ended. Times are measured
 // from the start of this run.
-import backoff
 import ./advert { Advert, Photo, Terms }
 import ./ledger { Answer, Ledger, Publication, Shown, Withdrawal }
 import ./plan { Home, Placement }
+import ./rests { Rest, Rests }
 import ./swaps
 
 part reconcile
@@ -11,10 +11,6 @@ part reconcile
 // The calls to one portal at a time. The last is kept for withdrawals, and adverts that take a
 // street down, so that they never wait for other homes' slow uploads.
 pub const max_calls = 4
-
-const first_retry = 1s
-const longest_urgent_retry = 10s
-const longest_retry = 5m
 
 pub data Upload { home: Text, photo: Photo }
 pub type Job = upload(Upload) | publish(Publication) | withdraw(Withdrawal)
@@ -42,27 +38,12 @@ table answer_in(outcome: Outcome) -> Answer {
   :unknown(_)                                    => :unknown
 }
 
-// A wait before the next try.
-type Rest { failures: Int = 0, until: Duration = 0s }
-
-fn Rest.lengthen(edit self, now: Duration, longest: Duration, at_least: Duration = 0s) {
-  claim if at_least >= 0s { @until >= now }
-
-  @failures += 1
-  @until = max(@until, now + max(backoff.delay_after(@failures, first_retry, longest), at_least))
-}
-
 pub type Schedule {
   pub readonly terms: Terms,
   pub readonly late_limit: Duration,
   pub readonly book: Ledger,
   pub readonly running: List<Job> = [],
-  portal_rest: Rest = Rest {},
-  // These are apart, so that a withdrawal or an advert doesn't inherit the wait of a failing
-  // upload.
-  withdrawal_rests: Map<Text, Rest> = Map(),
-  advert_rests: Map<Text, Rest> = Map(),
-  upload_rests: Map<Text, Rest> = Map(),
+  rests: Rests = Rests.new(),
 }
   // Nothing takes the portal over its limit. It can only be over if the limit was lowered.
   claim every method { @book.slots.size <= max(old @book.slots.size, @terms.slots) }
@@ -86,7 +67,7 @@ pub type Schedule {
   claim every method except [finish] {
     @book.accepts_no_more_than(old @book)
       and @book.shows_no_more_than(old @book)
-      and @withdrawal_rests == old @withdrawal_rests
+      and @rests.withdrawals == old @rests.withdrawals
   }
 
   // Only the end of a call begins or ends a doubt.
@@ -124,14 +105,14 @@ pub spec fn calls_for(placement: Placement, job: Job) -> Bool {
 }
 
 spec fn Schedule.can_call(self, now: Duration) -> Bool {
-  now >= @portal_rest.until and @running.size < max_calls
+  now >= @rests.portal.until and @running.size < max_calls
 }
 
 // Whether the home's withdrawal is neither under way, nor resting after a try.
 spec fn Schedule.owes_withdrawal(self, placement: Placement, now: Duration) -> Bool {
   placement.standing is :left_out(_)
     and @book.slots.has(placement.home)
-    and now >= (@withdrawal_rests.get(placement.home)?.until else 0s)
+    and now >= (@rests.withdrawals.get(placement.home)?.until else 0s)
     and every job in @running { not (job is :withdraw(sent) and sent.home == placement.home) }
 }
 
@@ -152,14 +133,14 @@ spec fn Schedule.may_try(self, home: Str, rests: Map<Text, Rest>, now: Duration)
 
 spec fn Schedule.may_publish(self, placement: Placement, now: Duration) -> Bool {
   placement.standing is :needs_publishing(_)
-    and @may_try(placement.home, @advert_rests, now)
+    and @may_try(placement.home, @rests.adverts, now)
     and every job in @running { job.home() != placement.home }
 }
 
 spec fn Schedule.may_upload(self, placement: Placement, now: Duration) -> Bool {
   home = placement.home
   placement.standing is :needs_photos(photos)
-    and @may_try(home, @upload_rests, now)
+    and @may_try(home, @rests.uploads, now)
     and (every job in @running { job.home() != home or job is :upload(_) })
     and any photo in photos {
       not @book.has_accepted(home, photo.id) and every job in @running {
@@ -174,7 +155,7 @@ pub fn Schedule.start_next(edit self, placements: [Placement], now: Duration) ->
   claim if result is some(:upload(_) | :publish(_)) {
     every owed in placements {
       if owed.standing is :left_out(_) and (old @book).slots.has(owed.home) {
-        now < ((old @withdrawal_rests).get(owed.home)?.until else 0s)
+        now < ((old @rests.withdrawals).get(owed.home)?.until else 0s)
           or any other in old @running { other is :withdraw(sent) and sent.home == owed.home }
       }
     }
@@ -209,8 +190,8 @@ pub fn Schedule.start_next(edit self, placements: [Placement], now: Duration) ->
   claim if result is some(:withdraw(sent)) {
     every owed in placements {
       if (old self).may_withdraw(owed, now) {
-        ((old @withdrawal_rests).get(sent.home)?.until else 0s)
-          <= ((old @withdrawal_rests).get(owed.home)?.until else 0s)
+        ((old @rests.withdrawals).get(sent.home)?.until else 0s)
+          <= ((old @rests.withdrawals).get(owed.home)?.until else 0s)
       }
     }
   }
@@ -237,7 +218,7 @@ pub fn Schedule.start_next(edit self, placements: [Placement], now: Duration) ->
     result is some(:publish(_))
   }
 
-  if now < @portal_rest.until or @running.size >= max_calls { return none }
+  if now < @rests.portal.until or @running.size >= max_calls { return none }
   job = if placements.any(placement => @awaits_withdrawal(placement, now)) {
     Job.withdraw(try @begin_withdrawal(placements, now))
   } else if @next_advert(placements, now) is some((home, ad)) {
@@ -255,7 +236,17 @@ pub fn Schedule.start_next(edit self, placements: [Placement], now: Duration) ->
 }
 
 fn Schedule.withdrawal_due(self, home: Str) -> Duration {
-  @withdrawal_rests.get(home)?.until else 0s
+  @rests.withdrawals.get(home)?.until else 0s
+}
+
+// Of the withdrawals that can start, the one with the lowest of these goes first, and then the one
+// that's first in the plan. It has two parts, so that failing withdrawals take turns:
+// 1. When it fell due. That's the start of the run until it's tried, and each failure moves it to
+//    the end of a rest, behind all those that were due already.
+// 2. Its turn in the ledger, where each try puts it last. A restart loses the rests, and so makes
+//    them all due at once, and then this puts the one that was tried longest ago first.
+fn Schedule.withdrawal_order(self, home: Str) -> (Duration, Size) {
+  (@withdrawal_due(home), @book.slots[home].withdrawal_turn)
 }
 
 fn Schedule.awaits_withdrawal(self, placement: Placement, now: Duration) -> Bool {
@@ -276,9 +267,7 @@ fn Schedule.begin_withdrawal(edit self, placements: [Placement], now: Duration) 
   ready = placements.filter(
     placement => @awaits_withdrawal(placement, now) and not @is_busy(placement.home)
   )
-  next = try ready.min_by(
-    placement => (@withdrawal_due(placement.home), @book.slots[placement.home].withdrawal_turn)
-  )
+  next = try ready.min_by(placement => @withdrawal_order(placement.home))
   sent = @book.begin_withdrawal(next.home, @late_limit, now)
   if next.standing is :left_out(:replaced) { swaps.begin(edit @book, sent, placements) }
   sent
@@ -317,7 +306,7 @@ fn Schedule.next_advert(self, placements: [Placement], now: Duration) -> (Text, 
     :needs_publishing(ad) = placement.standing else continue
     if is_last_call and not placement.takes_street_down(@book) { continue }
     home = placement.home
-    if @is_rested(home, @advert_rests, now) and not @is_busy(home) { return (home, ad) }
+    if @is_rested(home, @rests.adverts, now) and not @is_busy(home) { return (home, ad) }
   }
 
   none
@@ -335,7 +324,7 @@ fn Schedule.next_upload(self, placements: [Placement], now: Duration) -> Upload?
 
     :needs_photos(photos) = standing else continue
     is_changing = @running.any(job => job.home() == home and job is not :upload(_))
-    if is_changing or not @is_rested(home, @upload_rests, now) { continue }
+    if is_changing or not @is_rested(home, @rests.uploads, now) { continue }
     for photo in photos {
       if @book.has_accepted(home, photo.id) { continue }  // The plan may be older than that.
       upload = Upload { home, photo }
@@ -421,8 +410,8 @@ pub fn Schedule.finish(edit self, job: Job, outcome: Outcome, now: Duration, dat
 
   // A withdrawal is put off only by a try of its own: for ten seconds at most if that failed, and
   // otherwise until the home's doubt is over.
-  claim every home, rest in @withdrawal_rests {
-    rest.until == (old @withdrawal_rests).get(home)?.until
+  claim every home, rest in @rests.withdrawals {
+    rest.until == (old @rests.withdrawals).get(home)?.until
       or (job is :withdraw(sent)
         and sent.home == home
         and rest.until
@@ -435,7 +424,7 @@ pub fn Schedule.finish(edit self, job: Job, outcome: Outcome, now: Duration, dat
 
   // However a withdrawal fails, it goes behind those that were due already.
   claim if job is :withdraw(sent) and outcome is not :accepted {
-    @withdrawal_rests.get(sent.home) is some(rest) and rest.until >= now
+    @rests.withdrawals.get(sent.home) is some(rest) and rest.until >= now
   }
 
   // A slot is freed only by a yes to its last withdrawal, or a no to its only publication.
@@ -458,51 +447,27 @@ pub fn Schedule.finish(edit self, job: Job, outcome: Outcome, now: Duration, dat
   }
 
   _ = @running.remove(@running.find(job) else panic("only a running job finishes"))
-  answer = answer_in(outcome)
+  record_outcome(edit @book, job, outcome, now, date)
+  if is_failed_hiding(job, outcome) { _ = @book.fail_hiding(job.home()) }
+  @rests.after_call(job, outcome, now, @book.doubt_ends(job.home(), @late_limit))
+}
+
+fn record_outcome(edit book: Ledger, job: Job, outcome: Outcome, now: Duration, date: Moment) {
   match job {
     :upload(Upload { home, photo }) => match outcome {
-      :accepted => @book.record_photo(home, photo.id, :accepted)
-      :refused(reason) => @book.record_photo(home, photo.id, :refused(reason))
-      :not_whole => @book.record_photo(home, photo.id, :not_whole)
+      :accepted => book.record_photo(home, photo.id, :accepted)
+      :refused(reason) => book.record_photo(home, photo.id, :refused(reason))
+      :not_whole => book.record_photo(home, photo.id, :not_whole)
       :failed(_) | :unavailable(_, _) | :unknown(_) => {}
     }
-    :publish(publication) => {
-      @book.finish_publication(publication, answer, now, date)
-      if publication.advert.details.street is none and outcome is :failed(_) | :unknown(_) {
-        _ = @book.fail_hiding(publication.home)
-      }
-    }
-    :withdraw(withdrawal) => @book.finish_withdrawal(withdrawal, answer, now)
+    :publish(sent) => book.finish_publication(sent, answer_in(outcome), now, date)
+    :withdraw(sent) => book.finish_withdrawal(sent, answer_in(outcome), now)
   }
+}
 
-  if outcome is :unavailable(_, wait) {
-    @portal_rest.lengthen(now, longest_urgent_retry, wait)
-
-    // A withdrawal loses its turn, but is due again by the time that any other work can start.
-    if job is :withdraw(sent) {
-      edit rest = @withdrawal_rests.get_or_insert(sent.home, Rest {})
-      rest.until = min(@portal_rest.until, now + longest_urgent_retry)
-    }
-
-    return
-  }
-
-  @portal_rest.failures = 0
-  home = job.home()
-  match (job, outcome) {
-    (:withdraw(sent), :accepted) if sent.is_final => {
-      @withdrawal_rests.swap_remove(home)
-      @advert_rests.swap_remove(home)
-      @upload_rests.swap_remove(home)
-    }
-    (:withdraw(_), :accepted) => @withdrawal_rests[home] = Rest {
-      until: @book.doubt_ends(home, @late_limit),
-    }
-    (:withdraw(_), _) =>
-      @withdrawal_rests.get_or_insert(home, Rest {}).lengthen(now, longest_urgent_retry)
-    (:publish(_), :accepted | :refused(_)) => @advert_rests.swap_remove(home)
-    (:publish(_), _) => @advert_rests.get_or_insert(home, Rest {}).lengthen(now, longest_retry)
-    (:upload(_), :accepted | :refused(_) | :not_whole) => @upload_rests.swap_remove(home)
-    (:upload(_), _) => @upload_rests.get_or_insert(home, Rest {}).lengthen(now, longest_retry)
-  }
+// Whether an advert without the street has had its one try. A pause of the portal doesn't count.
+fn is_failed_hiding(job: Job, outcome: Outcome) -> Bool {
+  job is :publish(sent)
+    and sent.advert.details.street is none
+    and outcome is :failed(_) | :unknown(_)
 }
