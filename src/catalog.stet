@@ -4,7 +4,7 @@ import io
 import tasks
 import ./advert { Offer, Photo }
 import ./listing { Details, Essentials }
-import ./plan { Home, Reason, Source, quiet_time }
+import ./plan { Home, Mistake, Source, Unavailability, quiet_time }
 
 // Edits are acted on once they've stopped for `quiet_time`, or have gone on for this long.
 const longest_hold = 30s
@@ -125,14 +125,14 @@ pub fn Catalog.is_listed(self, id: Str) -> Bool {
 }
 
 // Returns what's wrong with each listing that has a mistake or a missing photo.
-pub fn Catalog.mistakes(self) -> Map<Text, Text> {
+pub fn Catalog.mistakes(self) -> Map<Text, Mistake> {
   claim every home in @homes {
     if home.source is :unavailable(:unreadable(_)) { result.has(home.id) }
   }
 
-  var mistakes = Map<Text, Text>()
+  var mistakes = Map<Text, Mistake>()
   for id, entry in @entries {
-    if entry.mistake is some(why) { mistakes[id] = why }
+    if entry.mistake is some(why) { mistakes[id] = :unreadable(why) }
   }
 
   mistakes
@@ -236,8 +236,8 @@ fn look_at(agency: Path, id: Str) -> Look {
   claim every io.read_text(_, _) failed _ { result.essentials == nothing_read }
 
   contents = io.read_text(listing_path(agency, id)) catch e {
-    reason: Reason = if e.reason is :missing { :removed } else { :unreadable("{e.reason}") }
-    return Look { source: :unavailable(reason), essentials: nothing_read }
+    why: Unavailability = if e.reason is :missing { :removed } else { :unreadable("{e.reason}") }
+    return Look { source: :unavailable(why), essentials: nothing_read }
   }
 
   Look { source: source_in(agency, contents), essentials: listing.essentials(contents) }

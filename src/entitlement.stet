@@ -95,14 +95,12 @@ pub spec fn is_stuck_with_its_street(home: Home, book: Ledger, terms: Terms) -> 
 }
 
 // Besides an eligible home, one that's being edited keeps its slot, and so does a live one whose
-// listing has a mistake. (No listing is ever read as :now_hidden, :no_slot or :replaced, but the
-// type allows it.)
+// listing has a mistake.
 pub spec fn may_stay(home: Home, book: Ledger, terms: Terms, date: Moment) -> Bool {
   book.slots.has(home.id)
     and not plan.must_go(home)
     and not has_used_its_grace(home, book, terms, date)
     and not is_stuck_with_its_street(home, book, terms)
-    and home.source is not :unavailable(:now_hidden | :no_slot | :replaced)
     and (is_eligible(home, book, terms)
       or not home.is_settled
       or awaits_whole_photos(home, book, terms)

@@ -84,8 +84,8 @@ fn publish(agency: Path, setup: Config, until: Until, time_limit: Duration) -> u
 fn report_sync(summary: Summary) -> u8 {
   claim result == if summary.is_caught_up and summary.mistakes.is_empty() { 0 } else { 1 }
 
-  for home, why in summary.mistakes {
-    Log.line(system.unquoted_line("publisher: {home}: {status.explain(:unreadable(why))}"))
+  for home, mistake in summary.mistakes {
+    Log.line(system.unquoted_line("publisher: {home}: {status.explain_mistake(mistake)}"))
   }
 
   if not summary.is_caught_up {

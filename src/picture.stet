@@ -8,6 +8,9 @@ pub type Picture { pub readonly content_type: Text, pub readonly contents: List<
 const jpeg_start: [u8] = [0xff, 0xd8]
 const png_start: [u8] = [0x89, 'P', 'N', 'G', '\r', '\n', 0x1a, '\n']
 
+// What agents are told of a file that makes no Picture, after its name or "it".
+pub const not_whole: LogLine = "isn't a whole JPEG or PNG file"
+
 // Returns none unless the file is a whole JPEG or PNG.
 pub fn without_metadata(file: [u8]) -> Picture? {
   if file.starts_with(png_start) {

@@ -10,19 +10,26 @@ import ./ledger { Ledger }
 import ./listing { Essentials, Giveaway, Status }
 import ./swaps
 
-// Why a home shouldn't be on a portal.
-pub type Reason =
+// What a home's listing says, which is the same for every portal.
+pub type Source = offered(Offer) | unavailable(Unavailability)
+
+pub type Unavailability =
   | off_market(Status)
   | removed
   | reveals_address(Giveaway)
   | unreadable(Text)
+
+// Why a home is left out of one portal.
+pub type Reason =
+  | unavailable(Unavailability)
   | shortfall(Shortfall)
   | refused(Text)
   | now_hidden  // The portal may be showing its street, and the advert without it isn't ready.
   | no_slot
   | replaced
 
-pub type Source = offered(Offer) | unavailable(Reason)
+// Something that an agent has to mend. A live home is usually left as it is meanwhile.
+pub type Mistake = unreadable(why: Text) | half_copied_photo(name: Text)
 
 // For this long after an edit, more are likely to follow.
 pub const quiet_time = 2s
@@ -284,7 +291,7 @@ fn allot(homes: [Home], book: Ledger, terms: Terms, date: Moment) -> List<Placem
     placements.push(Placement { home: home.id, standing })
   }
 
-  placements + unlisted.map(home => Placement { home, standing: :left_out(:removed) })
+  placements + unlisted.map(home => Placement { home, standing: :left_out(:unavailable(:removed)) })
 }
 
 // What a home asks for: to keep the slot that it has, to get one, or nothing.
@@ -297,20 +304,24 @@ pub fn bid(home: Home, book: Ledger, terms: Terms, date: Moment) -> Bid {
   has_slot = book.slots.has(home.id)
   objection: Reason? = match home.source {
     :offered(offer) => ineligibility(home.id, offer, book, terms)
-    :unavailable(reason) => reason
+    :unavailable(why) => :unavailable(why)
   }
 
   reason = objection else return if has_slot { bid_to_stay(home, book, terms) } else { :enter }
-  stays = match reason {
-    :off_market(_) | :reveals_address(_) | :now_hidden | :no_slot | :replaced => false
-    :unreadable(_) if is_out_of_grace(home, book, terms, date) => false
-    // Until then, a typing mistake shouldn't cost a live home its slot.
-    :unreadable(_) => not home.is_settled or book.can_hold(home.id)
-    :shortfall(_) => not home.is_settled or photo_mistake(home, book, terms) is not none
-    :removed | :refused(_) => not home.is_settled
-  }
+  stays = has_slot and is_left_as_it_is(home, book, terms, date)
+  if stays { bid_to_stay(home, book, terms) } else { :out(reason) }
+}
 
-  if has_slot and stays { bid_to_stay(home, book, terms) } else { :out(reason) }
+// Whether a home that isn't eligible may keep its slot for now.
+fn is_left_as_it_is(home: Home, book: Ledger, terms: Terms, date: Moment) -> Bool {
+  match home.source {
+    :offered(_) => not home.is_settled or photo_mistake(home, book, terms) is not none
+    :unavailable(:off_market(_) | :reveals_address(_)) => false
+    :unavailable(:removed) => not home.is_settled
+    :unavailable(:unreadable(_)) if is_out_of_grace(home, book, terms, date) => false
+    // Until then, a typing mistake shouldn't cost a live home its slot.
+    :unavailable(:unreadable(_)) => not home.is_settled or book.can_hold(home.id)
+  }
 }
 
 // A street that's now hidden can't wait for an upload, a second try or the listing to be mended.
@@ -352,8 +363,8 @@ fn ineligibility(id: Str, offer: Offer, book: Ledger, terms: Terms) -> Reason? {
 }
 
 // If a live home has too few photos only because some files aren't whole, they count as missing,
-// since they may be half copied. Returns what to tell the agent.
-pub fn photo_mistake(home: Home, book: Ledger, terms: Terms) -> Text? {
+// since they may be half copied. Returns the first of them.
+pub fn photo_mistake(home: Home, book: Ledger, terms: Terms) -> Mistake? {
   claim (result is not none) == awaits_whole_photos(home, book, terms)
 
   :offered(offer) = home.source else return none
@@ -365,7 +376,7 @@ pub fn photo_mistake(home: Home, book: Ledger, terms: Terms) -> Text? {
   broken = offer.photos.filter(photo => book.verdict(home.id, photo.id) is some(:not_whole))
   proof unrefused_photos_are_usable_or_broken(home.id, offer.photos, book)
   if terms.shortfall(offer.details, usable + broken.size) is not none { return none }
-  "photo {broken[0].name} isn't a whole JPEG or PNG file"
+  :half_copied_photo(broken[0].name)
 }
 
 proof fn unrefused_photos_are_usable_or_broken(id: Str, photos: [Photo], book: Ledger) {

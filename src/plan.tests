@@ -55,7 +55,7 @@ test "free slots go to the best homes that are eligible" {
 test "a live home isn't pushed out, and a sold one's slot isn't free until it's withdrawn" {
   book = after_publishing([home("b"), home("c")])
   expect standings([home("a"), home("b"), sold("c")], book)
-    is [:left_out(:no_slot), :live, :left_out(:off_market(:sold))]
+    is [:left_out(:no_slot), :live, :left_out(:unavailable(:off_market(:sold)))]
 }
 
 test "if the limit is lowered, the worst homes go" {
@@ -93,16 +93,17 @@ test "a home that's being edited keeps its place, but a sale doesn't wait" {
   book = after_publishing([home("a"), home("b")])
   homes = [Home { ..home("a", 1), is_settled: false }, Home { ..sold("b"), is_settled: false }]
   expect standings(homes, book, Terms { ..two_slots, min_price: 2 })
-    == [:on_hold, :left_out(:off_market(:sold))]
+    == [:on_hold, :left_out(:unavailable(:off_market(:sold)))]
 }
 
 test "an unreadable listing stays only if the portal has confirmed it" {
   broken = [Home { id: "a", source: :unavailable(:unreadable("typo")) }]
   expect standings(broken, after_publishing([home("a")])) == [:on_hold]
-  expect standings(broken, after_publishing([home("a")], :unknown)) is [:left_out(:unreadable(_))]
+  expect standings(broken, after_publishing([home("a")], :unknown))
+    is [:left_out(:unavailable(:unreadable(_)))]
 }
 
 test "a home whose file is gone is withdrawn" {
   expect place([], after_publishing([home("a")]), two_slots, today)
-    == [Placement { home: "a", standing: :left_out(:removed) }]
+    == [Placement { home: "a", standing: :left_out(:unavailable(:removed)) }]
 }

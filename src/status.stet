@@ -3,7 +3,8 @@ import unicode
 import ./advert { Offer, Shortfall, Terms }
 import ./config { Portal }
 import ./ledger { Ledger }
-import ./plan { Home, Placement, Reason, Source }
+import ./picture
+import ./plan { Home, Mistake, Placement, Reason, Source, Unavailability }
 import ./saved { PortalState }
 import ./schedule { Schedule }
 import ./swaps
@@ -36,8 +37,8 @@ pub fn report(homes: [Home], portals: [PortalView], only: Str?, date: Moment) ->
     for i, placement in plan.place(homes, book, portal.terms, date) {
       if only is some(id) and id != placement.home { continue }
       source: Source = homes.get(i)?.source else :unavailable(:removed)
-      hold: Reason? = if homes.get(i) is some(home) {
-        reason_to_hold(home, book, portal.terms)
+      hold: Text? = if homes.get(i) is some(home) {
+        explain_hold(home, book, portal.terms)
       } else {
         none
       }
@@ -75,12 +76,15 @@ pub fn queue(homes: [Home], portal: PortalView, date: Moment) -> Text {
   unicode.format_table(rows, [])  // This also makes a file's name safe to print.
 }
 
-fn reason_to_hold(home: Home, book: Ledger, terms: Terms) -> Reason? {
-  if home.source is :unavailable(reason) { return reason }
-  :unreadable(try plan.photo_mistake(home, book, terms))
+// Says why the home would be left as it is, unless that's just for an edit.
+fn explain_hold(home: Home, book: Ledger, terms: Terms) -> Text? {
+  match home.source {
+    :unavailable(why) => explain_unavailability(why)
+    :offered(_) => explain_mistake(try plan.photo_mistake(home, book, terms))
+  }
 }
 
-fn describe(placement: Placement, hold: Reason?, state: PortalState) -> Text {
+fn describe(placement: Placement, hold: Text?, state: PortalState) -> Text {
   // An agent is told that a home is live exactly if the portal confirmed it, and at what price.
   claim if state.ledger.confirmed(placement.home) is some(shown) {
     result.starts_with("live at {shown.price.with_commas()}")
@@ -105,7 +109,7 @@ fn describe(placement: Placement, hold: Reason?, state: PortalState) -> Text {
     :live => return presence
     :needs_photos(photos) => "{photos.size.with_noun("photo", "photos")} to upload"
     :needs_publishing(ad) => "to be published at {ad.details.price.with_commas()}"
-    :on_hold if hold is some(reason) => "left as it is, because {explain(reason)}"
+    :on_hold if hold is some(why) => "left as it is, because {why}"
     :on_hold => "being edited"
     :left_out(:replaced) if placement.partner is some(newcomer) =>
       "to be withdrawn, because {newcomer} takes its slot"
@@ -127,19 +131,34 @@ fn describe(placement: Placement, hold: Reason?, state: PortalState) -> Text {
   "{presence}: {detail}"
 }
 
-pub fn explain(reason: Reason) -> Text {
+fn explain(reason: Reason) -> Text {
   match reason {
-    :off_market(status) => "its status is {status.name}"
-    :removed => "its file is gone"
-    :reveals_address(:words) => "its title, description or town gives away its hidden address"
-    :reveals_address(:tour) => "its tour link gives away its hidden address"
-    :unreadable(why) => "its listing can't be read ({why})"
+    :unavailable(why) => explain_unavailability(why)
     :refused(why) => "the portal refused it ({why})"
     :now_hidden => "its address is now hidden"
     :no_slot => "there's no slot for it"
     :replaced => "it has given up its slot"
     :shortfall(shortfall) => "the portal {requirement(shortfall)}"
   }
+}
+
+fn explain_unavailability(unavailability: Unavailability) -> Text {
+  match unavailability {
+    :off_market(status) => "its status is {status.name}"
+    :removed => "its file is gone"
+    :reveals_address(:words) => "its title, description or town gives away its hidden address"
+    :reveals_address(:tour) => "its tour link gives away its hidden address"
+    :unreadable(why) => explain_mistake(:unreadable(why))
+  }
+}
+
+pub fn explain_mistake(mistake: Mistake) -> Text {
+  detail: Text = match mistake {
+    :unreadable(why) => why
+    :half_copied_photo(name) => "photo {name} {picture.not_whole}"
+  }
+
+  "its listing can't be read ({detail})"
 }
 
 table requirement(shortfall: Shortfall) -> Text {
@@ -153,10 +172,10 @@ table requirement(shortfall: Shortfall) -> Text {
 fn photo_notes(home: Str, source: Source, book: Ledger) -> List<Text> {
   :offered(offer) = source else return []
   offer.photos.filter_map(photo => {
-    why: Str = match try book.verdict(home, photo.id) {
+    why: Text = match try book.verdict(home, photo.id) {
       :accepted => return none
       :refused(reason) => reason
-      :not_whole => "it isn't a whole JPEG or PNG file"
+      :not_whole => "it {picture.not_whole}"
     }
 
     "photo {photo.name} was refused ({why})"

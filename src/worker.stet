@@ -7,7 +7,8 @@ import ./config { Portal }
 import ./couriers { Order, Report }
 import ./entitlement { awaits_whole_photos }
 import ./ledger { Ledger }
-import ./plan { Home, Placement }
+import ./picture
+import ./plan { Home, Mistake, Placement }
 import ./saved { PortalState, Tenure }
 import ./schedule { Job, Outcome, Schedule, is_counted }
 
@@ -17,8 +18,8 @@ pub type Until = stopped | caught_up
 
 // How things stand when a worker ends.
 pub data Summary {
-  is_caught_up: Bool,                 // whether no portal needs a call
-  mistakes: Map<Text, Text> = Map(),  // what agents have to mend, for each home
+  is_caught_up: Bool,                    // whether no portal needs a call
+  mistakes: Map<Text, Mistake> = Map(),  // what agents have to mend, for each home
 }
 
 // The work for one portal.
@@ -174,7 +175,7 @@ fn Worker.is_caught_up(self) -> Bool {
     and @desks.all(desk => desk.is_done())
 }
 
-fn Worker.mistakes(self) -> Map<Text, Text> {
+fn Worker.mistakes(self) -> Map<Text, Mistake> {
   claim every home in @catalog.homes {
     if home.source is :unavailable(:unreadable(_)) { result.has(home.id) }
   }
@@ -191,15 +192,15 @@ fn Worker.mistakes(self) -> Map<Text, Text> {
   mistakes
 }
 
-fn Desk.add_photo_mistakes(self, homes: [Home], edit mistakes: Map<Text, Text>) {
+fn Desk.add_photo_mistakes(self, homes: [Home], edit mistakes: Map<Text, Mistake>) {
   claim every id, _ in old mistakes { mistakes.has(id) }
   claim every home in homes {
     if awaits_whole_photos(home, @schedule.book, @schedule.terms) { mistakes.has(home.id) }
   }
 
   for home in homes {
-    why = plan.photo_mistake(home, @schedule.book, @schedule.terms) else continue
-    mistakes[home.id] = why
+    mistake = plan.photo_mistake(home, @schedule.book, @schedule.terms) else continue
+    mistakes[home.id] = mistake
   }
 }
 
@@ -423,7 +424,7 @@ fn log_outcome(portal: Str, job: Job, outcome: Outcome) {
   ending: LogLine = match outcome {
     :accepted => "confirmed"
     :refused(why) => "refused: {why}"
-    :not_whole => "refused: it isn't a whole JPEG or PNG file"
+    :not_whole => "refused: it {picture.not_whole}"
     :failed(why) | :unavailable(why, _) => "not done: {why}"
     :unknown(why) => "unconfirmed: {why}"
   }

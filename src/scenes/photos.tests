@@ -45,6 +45,7 @@ test "a half-copied photo doesn't cost a live home its slot" {
 
     why = "its listing can't be read (photo front.jpg isn't a whole JPEG or PNG file)"
     expect result.exit_code == 1 and complaints(result.stderr) == ["barn: {why}"]
+    expect result.stderr.contains("upload of front.jpg refused: it isn't a whole JPEG or PNG file")
     expect status_of("barn").starts_with("north live at 100: left as it is, because {why}")
 
     save_photo("front.jpg", "repainted")
