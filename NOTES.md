@@ -68,5 +68,5 @@ None.
 - `sync` names mistakes even if its time runs out. A home that's kept off because it mentions its hidden address, misses a portal's terms or was refused isn't a mistake.
 - `status` and `queue` read the listings as they are now, and the worker's record as it was up to a second ago. They say what a worker that started now would do, so they take a call that's under way to be unconfirmed.
 - The worker won't start if a portal that still holds homes is missing from portals.json. Set its `slots` to 0 first.
-- The worker exits if it can't save its state, so run it under something that restarts it.
+- The worker exits if it can't save its state.
 - A worker that loses its lock exits even if no other has started, and leaves the calls that were under way unconfirmed. While the disk can't say whether the lock is in place, no call starts.

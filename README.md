@@ -283,61 +283,139 @@ The rules below all rely on these jobs, which are only tested:
 - Reading the clock, and coming back to make each call that's planned.
 - That the saved record survives a crash, and that a restarted worker carries on from all of it.
 
-**One worker**
-- Each call, and each save of the record, comes after a check that state/lock is still the file that the worker locked. The lock can still be lost while that call or save is under way. Taking the lock, noticing that the folder has moved, and exiting with 3 are only tested.
+### One worker
 
-**Slots**
+**Proved:**
+- Each call, and each save of the record, comes after a check that state/lock is still the file that the worker locked. The lock can still be lost while that call or save is under way.
+
+**Only tested:**
+- A worker takes the lock, notices that the folder has moved, and then exits with 3.
+
+### Slots
+
+**Proved:**
 - The record of a portal's taken slots never grows past its limit, and no advert can be sent without first taking a slot in it.
 - A slot is freed only if the home's one publication had no effect, or the portal confirms a withdrawal that began after any unconfirmed call's `late_seconds` were up.
 - Before an advert or a withdrawal is sent, the record has been saved with the home's slot marked as unconfirmed. Later saves keep the mark while the call is under way.
-- After an unconfirmed advert or withdrawal, no advert or photo starts for that home until `late_seconds` have passed. A home never has another call under way beside an advert or a withdrawal. Starting that time again after a restart is only tested.
-- Only a 200, 201 or 204, or a 410 to a withdrawal, confirms a call. A call is taken to have had no effect only if it wasn't sent, or got a 503 or a 4xx other than 408 and 499. What each of those then means, and that a 503 needs its Retry-After, are only tested.
+- After an unconfirmed advert or withdrawal, no advert or photo starts for that home until `late_seconds` have passed. A home never has another call under way beside an advert or a withdrawal.
+- Only a 200, 201 or 204, or a 410 to a withdrawal, confirms a call. A call is taken to have had no effect only if it wasn't sent, or got a 503 or a 4xx other than 408 and 499.
 
-**Who gets a slot**
+**Only tested:**
+- A restart starts an unconfirmed call's `late_seconds` again.
+- Each answer that had no effect leads to the right refusal, pause or retry, and a 503 is such an answer only with its Retry-After.
+
+### Who gets a slot
+
+**Proved:**
 - A home is *eligible* if it's on the market, meets the portal's terms and hasn't had that same advert refused. It isn't eligible while its listing has a mistake or a missing photo, is caught half saved, or gives away its hidden address.
-- Free slots are offered to the best eligible homes, by the ranking above. No eligible home is passed over, and no free slot is held back, except that a swap's newcomer is offered none while it's being edited, and a slot that's empty or given up is left for it. Recording and forgetting newcomers are only tested.
+- Free slots are offered to the best eligible homes, by the ranking above. No eligible home is passed over, and no free slot is held back, except that a swap's newcomer is offered none while it's being edited, and a slot that's empty or given up is left for it.
 - An eligible home keeps the slot that it has, unless the limit was lowered, it's replaced, or it has to be withdrawn to hide its street.
-- A live home that has too few photos only because some aren't whole is left as it is, with the same exceptions, though only a swap that has already begun can replace it. So is one whose listing has a mistake, until any grace ends. That goes for a home whose advert is under way too, but not for one whose last change was refused. Noticing that such a change was taken back, and finding and recording that a photo isn't whole, are only tested.
+- A live home that has too few photos only because some aren't whole is left as it is, with the same exceptions, though only a swap that has already begun can replace it. So is one whose listing has a mistake, until any grace ends. That goes for a home whose advert is under way too, but not for one whose last change was refused.
 - Unless its file is being edited, an eligible home that keeps or is offered a slot is live, or its missing photos or its advert are planned.
-- Whenever the worker picks calls, it starts all that can start. Adverts go before uploads, and each kind goes best home first. How long it pauses after a failure, and that a plan which is used again between photos still offers the same slots, are only tested.
+- Whenever the worker picks calls, it starts all that can start. Adverts go before uploads, and each kind goes best home first.
 
-**Swaps**
+**Only tested:**
+- A newcomer is recorded when its swap begins, and forgotten when that's over.
+- A worker notices that a refused change was taken back, and finds and records that a photo isn't whole.
+- A pause after a failure lasts as long as it should.
+- A plan that's used again between photos still offers the same slots.
+
+### Swaps
+
+**Proved:**
 - Without `min_stay_seconds`, no swap is planned.
 - A swap begins only once the home's recorded stay is over, and while neither listing is being edited. The newcomer has a higher priority, or the same and a better status, and all its photos are recorded as accepted.
-- A stay begins with the portal's first yes in that slot, and nothing moves it. That the right date is recorded is only tested.
-- In any one plan, no two homes make way for the same newcomer. A swap's withdrawal marks the slot as given up, and an unconfirmed answer leaves the mark. That only swaps set the mark, and that a newcomer costs just one home its slot through failures, saves and restarts, are only tested.
-- A newcomer outranks the home that it replaces, which can't replace it back unless a listing changes. That swapping comes to an end is only tested.
-- The queue has just the waiting homes, best first. In it, no two newcomers replace the same home, and a home that's due a free slot replaces nobody. That the worker makes just the swaps in the queue is only tested. So are replacing the worst home first, waiting for earlier pairs, and the words that `queue` prints.
+- A stay begins with the portal's first yes in that slot, and nothing moves it.
+- In any one plan, no two homes make way for the same newcomer. A swap's withdrawal marks the slot as given up, and an unconfirmed answer leaves the mark.
+- A newcomer outranks the home that it replaces, which can't replace it back unless a listing changes.
+- The queue has just the waiting homes, best first. In it, no two newcomers replace the same home, and a home that's due a free slot replaces nobody.
 
-**Photos**
+**Only tested:**
+- The right date is recorded for the start of a stay.
+- Only swaps mark a slot as given up.
+- A newcomer costs just one home its slot, through failures, saves and restarts, and swapping comes to an end.
+- The worker makes just the swaps in the queue. It replaces the worst home first, and waits for earlier pairs.
+- `queue` prints the right words.
+
+### Photos
+
+**Proved:**
 - No advert can be sent until each of its photos is recorded as accepted, and there are as many as the portal requires. The request has just that advert's details and photos.
-- A photo is recorded as accepted only when the upload of that photo, for that home, was confirmed. Pairing each portal's record with its URL, and forgetting the photos that a portal may have dropped, are only tested.
+- A photo is recorded as accepted only when the upload of that photo, for that home, was confirmed.
 
-**Sales and withdrawals**
+**Only tested:**
+- Each portal's record is paired with its own URL.
+- The photos that a portal may have dropped are forgotten.
+
+### Sales and withdrawals
+
+**Proved:**
 - A listing that's JSON in UTF-8, and whose one status is `sold`, `withdrawn` or `draft`, is read as off the market, whatever else is wrong with it. No advert is sent with a status other than `for_sale` or `under_offer`.
-- While a home is read as off the market or as giving away its hidden address, or its file has stayed away, the plan withdraws it and has no advert or photo for it. A later typing mistake doesn't undo either reading, unless the worker restarts. Interrupting the calls that are under way is only tested.
-- A home whose `status` or `is_hidden` can't be read is planned for withdrawal once `grace_seconds` have passed, and at least two seconds if it's being edited. The count begins when a worker first records the trouble. Nothing puts it off, and only reading both fields or freeing the slot ends it. Saving its start at once is only tested.
+- While a home is read as off the market or as giving away its hidden address, or its file has stayed away, the plan withdraws it and has no advert or photo for it. A later typing mistake doesn't undo either reading, unless the worker restarts.
+- A home whose `status` or `is_hidden` can't be read is planned for withdrawal once `grace_seconds` have passed, and at least two seconds if it's being edited. The count begins when a worker first records the trouble. Nothing puts it off, and only reading both fields or freeing the slot ends it.
 - No upload or advert starts on a portal while a planned withdrawal is waiting, unless that has been tried and is between tries. Of the withdrawals that can start, the one that has been due for longest goes first.
-- However a withdrawal fails, it goes behind those that were due already. Taking turns through restarts is only tested.
+- However a withdrawal fails, it goes behind those that were due already.
 - A withdrawal that failed is due again within ten seconds. One that has to be repeated after an unconfirmed call is due when that call's `late_seconds` are up. Either still waits while the whole portal is paused, which can last a day.
-- A withdrawal, or an advert that takes a street down, doesn't wait for other homes' uploads if one of the portal's four calls is free. That uploads always leave one free is only tested.
+- A withdrawal, or an advert that takes a street down, doesn't wait for other homes' uploads if one of the portal's four calls is free.
 
-**Hidden addresses**
+**Only tested:**
+- The calls that are under way for a home are interrupted when it has to go.
+- The start of a grace is saved at once.
+- Failing withdrawals keep taking turns through restarts.
+
+### Hidden addresses
+
+**Proved:**
 - An advert made from a listing with a hidden address has no `street` or `postcode` field. An advert is sent only if a last reading of the listing's file gave the same details.
-- If the title, description, town or link of a listing with no mistake is found to mention its hidden address, the home is read as giving it away. Finding a mention is only tested, and it misses some, even word for word (see above). Removing photos' metadata is only tested too.
+- If the title, description, town or link of a listing with no mistake is found to mention its hidden address, the home is read as giving it away.
 - The record counts a street as shown from the moment that its advert may be sent. Once the address is hidden and the edits have settled, the plan withdraws the home or sends an advert without the street, unless that advert is already live. It never plans an upload first, or leaves the home as it is for a mistake.
-- That advert is given up on if it fails or is unconfirmed, or a check finds that it would have to wait out an unconfirmed call. It isn't planned again until the home has been withdrawn, or `is_hidden` is read as false. Making that check at each look at the listings is only tested.
-- In a listing that's JSON, `status` and `is_hidden` are each read whatever is wrong with the other fields. Interrupting the home's own uploads to hide its street is only tested.
+- That advert is given up on if it fails or is unconfirmed, or a check finds that it would have to wait out an unconfirmed call. It isn't planned again until the home has been withdrawn, or `is_hidden` is read as false.
+- In a listing that's JSON, `status` and `is_hidden` are each read whatever is wrong with the other fields.
 
-**Tours**
-- An advert's link is exactly the one in a last reading of the listing's file, and it has none if that has none. Which texts count as links, that a changed or removed link leaves the portals, and that a home with no tour isn't sent again, are only tested.
+**Only tested:**
+- Mentions are found. Some [get through](#mentions-that-get-through), even word for word.
+- Photos lose their metadata.
+- The check for an advert that would have to wait is made at each look at the listings.
+- A home's own uploads are interrupted to hide its street.
 
-**What agents see**
-- `status` calls a home live only if the record says that it is. The reasons that it gives, and its table, are only tested.
-- `sync` reports success only if the listings, as it last read them, call for no upload, advert or withdrawal, none has a mistake or a missing photo, and no live home is waiting for whole photos. Its messages, a mistake that follows a sale in the same run, and passing the answer on as the exit code, are only tested.
+### Tours
 
-Everything else is only tested, including that edits collapse and that the portals end up right. The proofs don't rule out a panic: the worker checks at run time that a planned advert has its slot and its photos, and stops if it hasn't. The tests use fake portals that check the rules at each call, with lost and late calls, kills and power cuts. test/ runs the built program, with up to 3,000 homes.
+**Proved:**
+- An advert's link is exactly the one in a last reading of the listing's file, and it has none if that has none.
+
+**Only tested:**
+- Just the right texts count as links.
+- A link that's changed or removed leaves the portals.
+- A home with no tour isn't sent again, even if its record is from before there were tours.
+
+### What agents see
+
+**Proved:**
+- `status` calls a home live only if the record says that it is.
+- `sync` reports success only if the listings, as it last read them, call for no upload, advert or withdrawal, none has a mistake or a missing photo, and no live home is waiting for whole photos.
+
+**Only tested:**
+- `status` gives the right reasons, and lays them out in its table.
+- `sync` prints the right messages, names a mistake that follows a sale in the same run, and passes its answer on as the exit code.
+
+### The rest
+
+Everything else is only tested, including that edits collapse and that the portals end up right. The proofs don't rule out a panic: the worker checks at run time that a planned advert has its slot and its photos, and stops if it hasn't. The tests use fake portals that check the rules at each call, with lost and late calls, kills and power cuts. test/ runs the built program, on the example above and with up to 3,000 homes.
 
 ## The code
 
-src/catalog follows the listings, src/plan decides where each home stands on a portal, src/swaps says who replaces whom, src/schedule picks the next call, and src/ledger records what the portal holds. src/worker runs those in one loop, and src/couriers makes up to four calls to each portal at a time. src/entitlement says who's owed a slot, for the proofs alone. NOTES.md has the open questions and the smaller rules.
+An edit passes through these files in src/, in order.
+
+| File | What it does |
+|-|-|
+| listing.stet | Reads one listing, and keeps a hidden address from the rest of the program. Its part phrases.stet says what would give the address away, and its part mentions.stet searches for that |
+| catalog.stet | Follows the listings as they're edited |
+| plan.stet | Decides where each home stands on a portal, by the terms in advert.stet |
+| swaps.stet | Says who replaces whom, adds that to the plan, and follows each swap to its end |
+| schedule.stet | Picks the next call, and records how each one ended. Its part reconcile.stet brings the record up to date with the listings, and rests.stet keeps the waits between tries |
+| ledger.stet | Records what a portal holds, which saved.stet keeps in state/ |
+| couriers.stet | Makes up to four calls to each portal at a time, by api.stet, once picture.stet has removed any photo's metadata |
+
+worker.stet runs those in one loop. main.stet reads the command line, config.stet describes portals.json, and status.stet words what agents see. entitlement.stet says who's owed a slot, for the proofs alone. Keep it, the other spec functions and the tests' slow models apart from the code that they check.
+
+Each module's own tests are beside it, and share the homes in samples.tests. src/scenes/ runs the whole program on a simulated machine, with a file for each subject. Its fake portals and other shared helpers are in src/scenes/helpers/.
