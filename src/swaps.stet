@@ -87,6 +87,7 @@ fn line_up(homes: [Home], book: Ledger, terms: Terms, date: Moment) -> Lineup {
 
   var lineup = Lineup { waiting: [], vacancies: terms.slots, leaving: [], holders: [] }
   for at, home in homes {
+    // Each list grows in the order of the ranking.
     invariant every earlier in lineup.waiting { earlier < at }
     invariant every earlier in lineup.leaving { earlier < at }
     invariant every earlier in lineup.holders { earlier < at }
