@@ -28,7 +28,6 @@ None.
 - Deleting a listing's file withdraws the home, and renaming it makes a new one. If listings/ itself goes missing, a running worker withdraws nothing for that, though a grace or a stay that has begun still runs out.
 - A listing with a mistake, an unknown field or a missing photo sends nothing. It stays where it's confirmed as live, except as README.md says, and is withdrawn where it's unconfirmed, or its last change was refused and hasn't been taken back. Even a home's first advert is waited for, if it's under way.
 - Grace is counted by the machine's date. Setting that forward shortens it, and setting it back starts it again at worst. A file that can't be opened counts as unreadable, and one that's briefly missing doesn't end the count.
-- A running worker gives a file that has just been saved 2 seconds, even with no grace, since it may be half written.
 - If a sale's withdrawal is still waiting when its status becomes unreadable and the worker restarts, the home is left until its grace ends.
 
 ### Photos
@@ -49,7 +48,7 @@ None.
 - No pair is ready while a home that has had its stay is being edited and its file is unreadable or missing, since it may be half saved, and be the one to go.
 
 ### Calls
-- One of a portal's four calls at a time is kept for withdrawals. An advert that takes a street down may use it too, if uploads are in its way, and it interrupts its own home's uploads, which it doesn't need.
+- One of a portal's four calls at a time is kept for withdrawals. An advert that takes a street down may use it too, if uploads are in its way.
 - A withdrawal that failed doesn't block other work between its tries. It's tried again every 10 seconds or so, ahead of all but the withdrawals that haven't been tried or have been due for longer. That goes for one that paused the portal too. After a restart, the one that was tried longest ago goes first.
 - A withdrawal doesn't wait out an unconfirmed call. It's sent at once, and repeated after `late_seconds`.
 - A call times out after 20 seconds, and an upload after 2 minutes. A failed upload or publication is tried again for ever, at most 5 minutes apart, and its home keeps its turn for the slot meanwhile, even if that leaves a paid slot empty. A failed upload doesn't delay an advert that can do without it.
@@ -66,7 +65,7 @@ None.
 
 ### The commands
 - `sync` names mistakes even if its time runs out. A home that's kept off because it mentions its hidden address, misses a portal's terms or was refused isn't a mistake.
-- `status` and `queue` read the listings as they are now, and the worker's record as it was up to a second ago. They say what a worker that started now would do, so they take a call that's under way to be unconfirmed.
+- `status` and `queue` read the listings as they are now, and the worker's record as it was up to a second ago. They say what a worker that started now would do, apart from two of README.md's limits, so they take a call that's under way to be unconfirmed.
 - The worker won't start if a portal that still holds homes is missing from portals.json. Set its `slots` to 0 first.
 - The worker exits if it can't save its state.
 - A worker that loses its lock exits even if no other has started, and leaves the calls that were under way unconfirmed. While the disk can't say whether the lock is in place, no call starts.

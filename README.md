@@ -8,7 +8,7 @@ Its main promises are proved, though they rely on some jobs that are only tested
 |-|-|
 | No advert is sent without a slot in the publisher's record, which never grows past the portal's limit. | That record survives a crash. |
 | No advert is sent until its photos are recorded as accepted. | A changed photo or listing is noticed. |
-| A planned withdrawal starts before any other waiting work, unless it's between tries. | A sale interrupts the calls that are under way. |
+| A planned withdrawal starts before its portal's other waiting work, unless it's between tries. | A sale interrupts the calls that are under way. |
 | A hidden address is left out of an advert's fields. | Mentions of it in the text or the link are found. [Some get through](#known-limits). |
 
 ## Try it
@@ -362,6 +362,7 @@ The rules below all rely on these jobs, which are only tested:
 - The calls that are under way for a home are interrupted when it has to go.
 - The start of a grace is saved at once.
 - Failing withdrawals keep taking turns through restarts.
+- Uploads always leave one of a portal's four calls free.
 
 ### Hidden addresses
 
