@@ -85,7 +85,7 @@ kill $!
 
 For everyday use, leave `publisher run` running, under something that restarts it. A running `run` or `sync` is called a *worker*.
 
-publisher run agency            # keeps the portals current, until it's stopped
+    publisher run agency            # keeps the portals current, until it's stopped
     publisher sync agency           # brings them up to date and exits (--within 10m)
     publisher status agency         # shows where each home is live, or why it isn't
     publisher status agency barn    # the same for one home
@@ -200,7 +200,7 @@ Once a listing is JSON and its `is_hidden` is true, any advert that was sent wit
 A home whose address is hidden is kept off every portal if its title, description, town or tour link *mentions* the address. That means having one of these phrases:
 
 1. The whole street, even if that's just the town's name.
-2. The postcode, with or without a gap anywhere in it.
+2. The postcode, with or without one gap anywhere in it, even if it's all digits.
 3. Any part of the street, unless it's just a number or the town's name. Plain commas (`,`) and line breaks divide the parts. If two words are left, a part also counts without its opening number, or without any numbers. So does that opening number with the next word or two. For example, `Mill Lane` and `12 Mill` both mention `12 Mill Lane`, but `mill` or `12` alone doesn't.
 4. Any part that runs across a line break. So `12 Mill` mentions a street that has `12` on one line and `Mill Lane` on the next.
 5. A number and the words after it, which count as a part of their own, as `12 Mill Lane` does in `Rose Cottage 12 Mill Lane`. That holds even if the number is joined on, as in `No12`, or they're also the town, as in `29 Palms`.
@@ -241,7 +241,7 @@ Only one worker acts for an agency. If the folder is moved or replaced by a copy
 
 The check for [mentions](#mentions) doesn't catch a misspelling, a paraphrase, `Mill Ln` without its number, or a house number in a picture. It misses a one-word road unless its whole number is right beside it, so `On Broadway` and `12 Broadway` both get through for `12-14 Broadway`, and `Mühlstraße Nr. 5` does for `Mühlstraße 5`. So does a word that's added, dropped, joined on or spelled another way, as in `Via Roma 12` for `Via Roma n. 12`, `12 Main Street` for `12 N Main Street`, `בהרצל 12` for `הרצל 12`, `Muehlstrasse 5` or `12&nbsp;Mill&nbsp;Lane`.
 
-Even word for word, it misses `Rose Cottage` or `Via Roma` on its own in the examples above, `Mill Lane` for `12 Mill Lane Ely`, `rue de la Paix` for `12 bis rue de la Paix`, `Via Roma 12` for `Via Roma 12 Como`, whose number doesn't end a part, and a number that isn't in digits, such as `八十八号`. So put a plain comma (`,`) after a house's name, and after the road and number if more follows them, and keep the postcode in its own field.
+Even word for word, it misses `Rose Cottage` for `Rose Cottage 12 Mill Lane`, `Via Roma` for `Villa Rosa Via Roma 12`, `Mill Lane` for `12 Mill Lane Ely`, `rue de la Paix` for `12 bis rue de la Paix`, `Via Roma 12` for `Via Roma 12 Como`, whose number doesn't end a part, and a number that isn't in digits, such as `八十八号`. So put a plain comma (`,`) after a house's name, and after the road and number if more follows them, and keep the postcode in its own field.
 
 In a link, `milllanetour` and `2027MillLane` get through. So do a postcode inside a longer word, such as `tourcb74aa`, and an address in any other encoding, such as an `xn--` host.
 
